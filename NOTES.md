@@ -1,0 +1,27 @@
+# Notes
+
+## Open questions
+- **Are pages printed on one side?** We assume so, and each page is one sheet of A4. If they were printed on both sides, a changed page would bring its unchanged back with it.
+- **Should a printed page show its revision?** It doesn't. A page that's changed and then changed back stays in a binder that missed both changes, so two correct binders would disagree. It shows a check code instead, which depends only on its number and its words.
+- **Is there just one commander?** A commander may make others, such as a deputy. They share one draft.
+
+## Rules that must always hold
+Who may see and do what:
+- A visitor sees nothing. People join only when a commander invites them.
+- A keeper reads every published revision, and sees the binders that they keep and no others.
+- Only a commander sees the draft, edits it or publishes it.
+- A commander sees every binder. Only a commander adds one, gives it a keeper, retires it or corrects its record.
+- Only a binder's keeper confirms a swap. A commander may be a keeper too.
+
+The handbook:
+- A page keeps its number for good. An inserted page gets a number between its neighbors', such as 12A, and a number that has been published never goes to another page.
+- A revision is exactly the draft that the commander reviewed.
+- A published revision never changes.
+
+The binders:
+- Following a list turns the recorded binder into exactly that list's revision, however many it has missed.
+- A page that ends up unchanged is never reissued, even if it was changed in between.
+- A list doesn't change while its keeper is following it.
+- A confirmation records the revision that the keeper was shown, even if another has been published since.
+- A binder is never recorded at a revision that hasn't been published.
+- Each change to a binder's recorded revision is logged with who made it, and the log is never rewritten.
