@@ -25,3 +25,6 @@ The binders:
 - A confirmation records the revision that the keeper was shown, even if another has been published since.
 - A binder is never recorded at a revision that hasn't been published.
 - Each change to a binder's recorded revision is logged with who made it, and the log is never rewritten.
+
+## Other rules that a user would notice
+- Pages are filed as 12, 12.1, 12A, 12A1, 12B, 13. So a page between 12A and 12B is 12A1, one between 12 and 12A is 12.1, and one before page 1 is 0A.

@@ -1,0 +1,44 @@
+test "a page at the end gets the next whole number" {
+  expect number_between(none, none, []) == "1"
+  expect number_between("9", none, []) == "10"
+  expect number_between("12B", none, []) == "13"
+}
+
+test "an inserted page gets a number between its neighbors'" {
+  expect number_between("12", "13", []) == "12A"
+  expect number_between("12A", "13", []) == "12B"
+  expect number_between("12A", "12B", []) == "12A1"
+  expect number_between("12A1", "12A2", []) == "12A1A"
+  expect number_between("12A9", "12B", []) == "12A10"
+  expect number_between("12", "12A", []) == "12.1"
+  expect number_between("12Z", "13", []) == "12Z1"
+  expect number_between(none, "1", []) == "0A"
+  expect number_between(none, "0A", []) == "0.1"
+}
+
+test "a gap is only filled if its number was never used" {
+  expect number_between("12", "14", []) == "13"
+  expect number_between("12", "14", ["13"]) == "12A"
+  expect number_between("12", "13", ["12A", "12B"]) == "12C"
+  expect number_between("12", none, ["13"]) == "14"
+}
+
+test "numbers are filed by their parts, and not as text" {
+  filed: List<Text> = ["0A", "2", "12", "12.1", "12A", "12A1", "12A2", "12A10", "12B", "100"]
+  expect filed.reversed().sorted_by(number => place_of(number)) == filed
+}
+
+test "wherever pages are inserted and removed, numbers stay in order and none comes twice" (
+  changes: List<(u8, Bool)>,
+) {
+  var numbers = List<Text>(), used = List<Text>()
+  for (choice, is_removed_again) in changes {
+    at = Int(choice) % (numbers.size + 1)
+    number = number_between(numbers.get(at - 1), numbers.get(at), used)
+    expect not used.has(number) and written(place_of(number)) == number
+    numbers.insert(at, number)
+    for i in 1..numbers.size { expect place_of(numbers[i - 1]) < place_of(numbers[i]) }
+    used.push(number)
+    if is_removed_again { _ = numbers.remove(at) }
+  }
+}
