@@ -1,0 +1,18 @@
+// What's written on one page, which has to fit on one sheet of A4.
+
+pub const max_lines = 40
+const line_length = 80
+
+pub type Title = Text
+  where not it.is_blank() and it.char_count() <= 80, "Enter a title of up to 80 characters."
+
+pub type Body = Text
+  where not it.is_blank() and lines_used(it) <= max_lines,
+    "Enter text that fits on one sheet. If there's more, put the rest on a new page."
+
+pub data Content { title: Title, body: Body }
+
+// About how many lines `body` takes when it's printed.
+pub fn lines_used(body: Str) -> Int {
+  body.trim_end().lines().sum(line => max(1, line.char_count().ceil_div(line_length)))
+}

@@ -1,0 +1,63 @@
+// The list that turns one set of pages into another. It compares just those two sets, so whatever
+// happened to a page in between makes no difference.
+import ../share/sheet { Content }
+import ./numbering
+
+// A binder's pages, a revision's or the draft's, by number.
+pub type Pages = Map<Text, Content>
+
+// What to do at one page number. A page that's replaced has both parts.
+pub data Step { key number: Text, take_out: Content?, put_in: Content? }
+
+// Returns the steps in the order that their pages are filed.
+pub fn between(held: Pages, wanted: Pages) -> List<Step> {
+  // Following the list gives exactly the pages that are wanted.
+  claim every number: Text { after_following(result, held, number) == wanted.get(number) }
+
+  // A page that ends up unchanged isn't on it.
+  claim every step in result { held.get(step.number) != wanted.get(step.number) }
+
+  // Nobody looks for a page that isn't there, or files a new one beside the old.
+  claim every step in result { step.take_out == held.get(step.number) }
+  claim result.all_distinct(step => step.number)
+
+  changed = changed_numbers(held, wanted).sorted_by(number => numbering.place_of(number))
+  steps =
+    changed.map(number => Step { number, take_out: held.get(number), put_in: wanted.get(number) })
+  prove every number: Text { after_following(steps, held, number) == wanted.get(number) } by {
+    only_listed_pages_change(steps, held, wanted, number)
+  }
+
+  steps
+}
+
+fn changed_numbers(held: Pages, wanted: Pages) -> List<Text> {
+  claim every number: Text {
+    result.has(number) == (held.get(number) != wanted.get(number))
+  }
+
+  claim result.all_distinct(number => number)
+
+  var in_either = Set.of(held.keys())
+  for number, _ in wanted { in_either.add(number) }
+  in_either.keys().filter(number => held.get(number) != wanted.get(number))
+}
+
+// What a binder that began with `held` has at `number`, once someone has done each step in turn.
+spec fn after_following(steps: [Step], held: Pages, number: Text) -> Content? {
+  last = steps.last() else return held.get(number)
+  if last.number == number { return last.put_in }
+  after_following(steps[..steps.size - 1], held, number)
+}
+
+proof fn only_listed_pages_change(steps: [Step], held: Pages, wanted: Pages, number: Text) {
+  require every step in steps { step.put_in == wanted.get(step.number) }
+
+  spec is_listed = any step in steps { step.number == number }
+  claim after_following(steps, held, number)
+    == if is_listed { wanted.get(number) } else { held.get(number) }
+
+  if steps.size > 0 {
+    only_listed_pages_change(steps[..steps.size - 1], held, wanted, number)
+  }
+}
