@@ -10,6 +10,7 @@ pub type Body = Text
   where not it.is_blank() and lines_used(it) <= max_lines,
     "Enter text that fits on one sheet. If there's more, put the rest on a new page."
 
+// This is just what's printed. Any difference in it reissues the page, so add nothing else.
 pub data Content { title: Title, body: Body }
 
 // About how many lines `body` takes when it's printed.

@@ -1,8 +1,32 @@
 // Who may see and do what. Queries and mutations get their rows from these functions, and don't
 // test the user themselves.
-import server/backend { User }
+import server/backend { Staff, User }
+import server/private_rows
+import ../share/sheet { Content }
 import ./roles
 import ./state { Binder, State }
+import ./swap_list { Pages }
+
+// ## The draft
+
+pub fn draft_page(db: State, staff: Staff, number: Str) -> Content? {
+  claim if result is not none { roles.is_commander(staff.role) }
+
+  if not roles.is_commander(staff.role) { return none }
+  stored = try db.draft.get(number)
+  stored.read(private_rows.read_as(stored.owner))?.content
+}
+
+pub fn draft(db: State, staff: Staff) -> Pages {
+  var pages: Pages = Map()
+  for number in db.draft.all().keys() {
+    if draft_page(db, staff, number) is some(content) { pages[number] = content }
+  }
+
+  pages
+}
+
+// ## Binders
 
 fn may_see(user: User, saved: Binder) -> Bool {
   roles.is_commander(user.role) or saved.keeper_id == user.id

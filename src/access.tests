@@ -2,8 +2,10 @@ import server/access_test { Customer }
 import server/scenarios { anonymous }
 import server/two_worlds
 import ./account { joined, signed_in }
+import ./helpers { saying }
 import ./main { play }
 import ./people { invited }
+import ./draft
 
 // This fails if a keeper can see or change what's another's, or use what's only for a commander. It
 // finds each export by itself, and what's meant to be shared is listed here.
@@ -30,6 +32,16 @@ test "only a commander can tell what a keeper's email address is" with scenarios
   })
 }
 
+test "a keeper can't tell that anything has been drafted" with scenarios {
+  set_time_limit(5m)
+  two_worlds.run(play, worlds => {
+    (admin, (bo, _)) = (signed_in("admin"), invited("bo"))
+    _ = worlds.secretly(owner: admin, outsiders: [bo, anonymous()], () => {
+      admin.post_call(Server.draft.add(none, saying("Half written")))
+    })
+  })
+}
+
 // This is called for each of two users, on one server. If the test can't make an export work, it
 // prints a line to add here, and a release waits for that.
 fn set_up_users(name: Str) -> Customer {
@@ -39,7 +51,7 @@ fn set_up_users(name: Str) -> Customer {
   Customer {
     people: [user],
     staff: [copy admin],  // They may see every user's data.
-    staff_only: ["/_calls/people/*"],
+    staff_only: ["/_calls/people/*", "/_calls/draft/*"],
     refused: [(signed_out, "/_calls/account/me")],
     leavers: [(leaver, admin.new_call(Server.people.set_disabled(leaver_id, true)))],
   }

@@ -24,6 +24,8 @@ pub fn place_of(number: Str) -> Place {
   place
 }
 
+pub fn filed(numbers: [Text]) -> List<Text> { numbers.sorted_by(number => place_of(number)) }
+
 fn written(place: [Int]) -> Text {
   var number = ""
   for depth, part in place {

@@ -24,8 +24,8 @@ test "a gap is only filled if its number was never used" {
 }
 
 test "numbers are filed by their parts, and not as text" {
-  filed: List<Text> = ["0A", "2", "12", "12.1", "12A", "12A1", "12A2", "12A10", "12B", "100"]
-  expect filed.reversed().sorted_by(number => place_of(number)) == filed
+  in_order: List<Text> = ["0A", "2", "12", "12.1", "12A", "12A1", "12A2", "12A10", "12B", "100"]
+  expect filed(in_order.reversed()) == in_order
 }
 
 test "wherever pages are inserted and removed, numbers stay in order and none comes twice" (

@@ -34,3 +34,12 @@ test "only a commander manages the binders" {
   expect broken_rule("ewa", db => db.binders.put("c", spare)) == ""
   expect broken_rule("jan", db => db.binders.put("c", spare)).contains("manages the binders")
 }
+
+fn saying(body: Str) -> Content { Content { title: "Title", body } }
+
+test "only a commander edits the draft, and each edit gives it a new version" {
+  expect broken_rule("ewa", db => db.set_draft_page("2", saying("new"))) == ""
+  expect broken_rule("jan", db => db.set_draft_page("2", saying("new"))).contains("edits the draft")
+  uncounted = Private("commanders", Drafted { content: saying("new") })
+  expect broken_rule("ewa", db => db.draft.put("2", uncounted)).contains("a new version")
+}

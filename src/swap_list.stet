@@ -21,7 +21,7 @@ pub fn between(held: Pages, wanted: Pages) -> List<Step> {
   claim every step in result { step.take_out == held.get(step.number) }
   claim result.all_distinct(step => step.number)
 
-  changed = changed_numbers(held, wanted).sorted_by(number => numbering.place_of(number))
+  changed = numbering.filed(changed_numbers(held, wanted))
   steps =
     changed.map(number => Step { number, take_out: held.get(number), put_in: wanted.get(number) })
   prove every number: Text { after_following(steps, held, number) == wanted.get(number) } by {

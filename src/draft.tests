@@ -1,0 +1,59 @@
+import tasks
+import server/scenarios { TestClient }
+import ./account { joined }
+import ./helpers { add_pages, commander, insert_page, remove_page, rewrite_page, saying }
+import ./main { play }
+
+with scenarios
+
+fn listed(chief: TestClient) -> List<Text> {
+  chief.send(Server.draft.outline()).map(entry => "{entry.number} {entry.title}")
+}
+
+test "inserting and removing pages leaves the others' numbers alone" {
+  play(() => {
+    chief = commander()
+    add_pages(chief, ["Alarm", "Fire", "Flood"])
+    expect insert_page(chief, "1", "Muster") == "1A"
+    expect chief.send(Server.draft.add(none, saying("Preface"))) == "0A"
+    remove_page(chief, "2")
+    expect listed(chief) == ["0A Preface", "1 Alarm", "1A Muster", "3 Flood"]
+    expect insert_page(chief, "2", "Smoke") fails e and e.message.contains("has been removed")
+  })
+}
+
+test "pages that are inserted in one place at once all get their own numbers" {
+  play(() => {
+    chief = commander()
+    add_pages(chief, ["Alarm", "Fire"])
+    numbers = tasks.map_index(3, i => insert_page(chief, "1", "Page {i}"))
+    expect numbering.filed(numbers) == ["1.0A", "1.1", "1A"]
+  })
+}
+
+test "a page isn't overwritten or removed from a screen that's out of date" {
+  play(() => {
+    chief = commander()
+    add_pages(chief, ["Alarm"])
+    seen = chief.send(Server.draft.page("1"))
+    rewrite_page(chief, "1", "Second wording.")
+    late_edit = Server.draft.update("1", Edit.of(saying("Alarm"), saying("Siren")))
+    expect chief.send(late_edit) fails e and e.code == "changed_elsewhere"
+    expect chief.send(Server.draft.remove(Seen.of(seen))) fails e and e.code == "changed_elsewhere"
+    remove_page(chief, "1")
+    expect chief.send(late_edit) fails e and e.message.contains("has been removed")
+  })
+}
+
+test "a keeper can't read or edit the draft" {
+  play(() => {
+    jan = joined("jan")
+    expect jan.send(Server.draft.outline()) fails e and e.kind is :forbidden
+    expect jan.send(Server.draft.add(none, saying("Mine"))) fails e and e.kind is :forbidden
+  })
+}
+
+test "what can't be seen on paper is dropped, and indents are kept" {
+  typed = saying(" Poz\u{307}ar  pod ziemią ", "  one \r\n\ntwo\t\n\n")
+  expect tidy(typed) == saying("Pożar pod ziemią", "  one\n\ntwo")
+}

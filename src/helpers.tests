@@ -1,0 +1,31 @@
+// Steps that many scenes share.
+import calls { Edit, Seen }
+import server/scenarios { TestClient }
+import ../share/sheet { Content }
+import ./account { signed_in }
+import ./draft
+
+pub fn commander() -> TestClient { signed_in("admin") }
+
+pub fn saying(title: Str, body: Str = "First wording.") -> Content { Content { title, body } }
+
+// Adds pages at the end of the draft.
+pub fn add_pages(chief: TestClient, titles: [Str]) {
+  for title in titles {
+    last: Text? = chief.send(Server.draft.outline()).last()?.number
+    _ = chief.send(Server.draft.add(last, saying(title)))
+  }
+}
+
+pub fn insert_page(chief: TestClient, after: Str, title: Str) -> Text {
+  chief.send(Server.draft.add(after, saying(title)))
+}
+
+pub fn rewrite_page(chief: TestClient, number: Str, body: Str) {
+  saved = chief.send(Server.draft.page(number)).content else panic("it isn't in the draft")
+  _ = chief.send(Server.draft.update(number, Edit.of(saved, saying(saved.title, body))))
+}
+
+pub fn remove_page(chief: TestClient, number: Str) {
+  chief.send(Server.draft.remove(Seen.of(chief.send(Server.draft.page(number)))))
+}
