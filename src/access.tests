@@ -1,5 +1,6 @@
+import calls { Seen }
 import server/access_test { Customer }
-import server/scenarios { anonymous }
+import server/scenarios { TestClient, anonymous }
 import server/two_worlds
 import ./account { joined, signed_in }
 import ./helpers { saying }
@@ -29,6 +30,7 @@ test "only a commander can tell what a keeper's email address is" with scenarios
       () => admin.post_call(Server.people.invite("Ann", "ann@example.com", :keeper)),
       () => admin.post_call(Server.people.invite("Ann", "amy@example.com", :keeper)),
     )
+    try_restoring(bo)
   })
 }
 
@@ -39,7 +41,15 @@ test "a keeper can't tell that anything has been drafted" with scenarios {
     _ = worlds.secretly(owner: admin, outsiders: [bo, anonymous()], () => {
       admin.post_call(Server.draft.add(none, saying("Half written")))
     })
+
+    try_restoring(bo)
   })
+}
+
+// two_worlds can't make up this call by itself.
+fn try_restoring(outsider: TestClient) {
+  seen = Seen.of(draft.DraftPage { number: "1", content: none, published: none })
+  for caller in [copy outsider, anonymous()] { _ = caller.post_call(Server.draft.restore(seen, 1)) }
 }
 
 // This is called for each of two users, on one server. If the test can't make an export work, it
@@ -51,7 +61,7 @@ fn set_up_users(name: Str) -> Customer {
   Customer {
     people: [user],
     staff: [copy admin],  // They may see every user's data.
-    staff_only: ["/_calls/people/*", "/_calls/draft/*"],
+    staff_only: ["/_calls/people/*", "/_calls/draft/*", "/_calls/publishing/*"],
     refused: [(signed_out, "/_calls/account/me")],
     leavers: [(leaver, admin.new_call(Server.people.set_disabled(leaver_id, true)))],
   }

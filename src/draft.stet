@@ -7,18 +7,43 @@ import ./access
 import ./numbering
 import ./state { State }
 
-pub data Entry { key number: Text, title: Text }
+// How a page of the draft compares with the latest revision.
+pub type Status = unchanged | added | changed | removed
 
-// `content` is none if the draft has no page with this number.
-pub data DraftPage { number: Text, content: Content? }
+pub data Entry { key number: Text, title: Text, status: Status }
 
+// `content` is none if the draft hasn't got the page, and `published` if the latest revision
+// hasn't.
+pub data DraftPage { number: Text, content: Content?, published: Content? }
+
+// Lists the draft's pages, along with the published ones that it removes.
 export query outline(staff: Staff, db: State) -> List<Entry> {
-  pages = access.draft(db, staff)
-  numbering.filed(pages.keys()).map(number => Entry { number, title: pages[number].title })
+  (drafted, published) = (access.draft(db, staff), db.pages_at(db.latest()))
+  var entries = List<Entry>()
+  for number, content in drafted {
+    status: Status = match published.get(number) {
+      some(was) => if was == content { :unchanged } else { :changed }
+      none => :added
+    }
+
+    entries.push(Entry { number, title: content.title, status })
+  }
+
+  for number, content in published {
+    if not drafted.has(number) {
+      entries.push(Entry { number, title: content.title, status: :removed })
+    }
+  }
+
+  entries.sorted_by(entry => numbering.place_of(entry.number))
 }
 
 export query page(staff: Staff, db: State, number: Text) -> DraftPage {
-  DraftPage { number, content: access.draft_page(db, staff, number) }
+  DraftPage {
+    number,
+    content: access.draft_page(db, staff, number),
+    published: db.pages_at(db.latest()).get(number),
+  }
 }
 
 // Inserts a page after another, or with none at the front, and returns its number.
@@ -47,12 +72,31 @@ export mutation remove(staff: Staff, edit db: State, seen: Seen<DraftPage>) {
   db.set_draft_page(number, none)
 }
 
+// Puts a page back as the latest revision has it.
+export mutation undo(staff: Staff, edit db: State, seen: Seen<DraftPage>) {
+  saved = page(staff, db, seen.value.number)
+  seen.check_unchanged(saved)
+  db.set_draft_page(saved.number, saved.published)
+}
+
+// Puts a page back as an earlier revision had it, even if it has been removed since.
+export mutation restore(staff: Staff, edit db: State, seen: Seen<DraftPage>, revision: Int) {
+  number = seen.value.number
+  seen.check_unchanged(page(staff, db, number))
+  earlier = db.pages_at(revision)
+  content = earlier.get(number) else fail calls.invalid("That revision doesn't have this page.")
+  db.set_draft_page(number, content)
+}
+
 fn number_after(db: State, after: Text?) -> Text {
   numbers = numbering.filed(db.draft.all().keys())
-  previous = after else return numbering.number_between(none, numbers.first(), numbers)
+
+  // Another page may still say "see page 13", so a number that was published isn't given out again.
+  used = numbers + db.issues.all().keys().map(((number, _)) => number)
+  previous = after else return numbering.number_between(none, numbers.first(), used)
   at = numbers.find(previous)
     else fail calls.invalid("The page before this one has been removed. Choose another place.")
-  numbering.number_between(previous, numbers.get(at + 1), numbers)
+  numbering.number_between(previous, numbers.get(at + 1), used)
 }
 
 // Drops the differences that can't be seen on paper, so that they don't reissue a page.

@@ -1,7 +1,7 @@
 import tasks
 import server/scenarios { TestClient }
 import ./account { joined }
-import ./helpers { add_pages, commander, insert_page, remove_page, rewrite_page, saying }
+import ./helpers { add_pages, commander, insert_page, publish, remove_page, rewrite_page, saying }
 import ./main { play }
 
 with scenarios
@@ -40,8 +40,25 @@ test "a page isn't overwritten or removed from a screen that's out of date" {
     late_edit = Server.draft.update("1", Edit.of(saying("Alarm"), saying("Siren")))
     expect chief.send(late_edit) fails e and e.code == "changed_elsewhere"
     expect chief.send(Server.draft.remove(Seen.of(seen))) fails e and e.code == "changed_elsewhere"
+    expect chief.send(Server.draft.undo(Seen.of(seen))) fails e and e.code == "changed_elsewhere"
     remove_page(chief, "1")
     expect chief.send(late_edit) fails e and e.message.contains("has been removed")
+  })
+}
+
+test "a published number stays its page's, so a removed page can come back" {
+  play(() => {
+    chief = commander()
+    add_pages(chief, ["Alarm", "Fire", "Flood"])
+    publish(chief)
+    remove_page(chief, "2")
+    publish(chief)
+    expect insert_page(chief, "1", "Muster") == "1A"
+
+    removed = Seen.of(chief.send(Server.draft.page("2")))
+    expect chief.send(Server.draft.restore(removed, 2)) fails e and e.kind is :invalid
+    chief.send(Server.draft.restore(removed, 1))
+    expect listed(chief) == ["1 Alarm", "1A Muster", "2 Fire", "3 Flood"]
   })
 }
 

@@ -4,6 +4,7 @@ import server/scenarios { TestClient }
 import ../share/sheet { Content }
 import ./account { signed_in }
 import ./draft
+import ./publishing
 
 pub fn commander() -> TestClient { signed_in("admin") }
 
@@ -28,4 +29,9 @@ pub fn rewrite_page(chief: TestClient, number: Str, body: Str) {
 
 pub fn remove_page(chief: TestClient, number: Str) {
   chief.send(Server.draft.remove(Seen.of(chief.send(Server.draft.page(number)))))
+}
+
+pub fn publish(chief: TestClient, note: Str = "Routine update") {
+  reviewed = Seen.of(chief.send(Server.publishing.review()).draft_version)
+  _ = chief.send(Server.publishing.publish(reviewed, note))
 }

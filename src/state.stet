@@ -6,6 +6,7 @@ import server/saved_state
 import server/store
 import ../share/sheet { Content }
 import ./roles { Role }
+import ./swap_list { Pages }
 
 // A form shows the message that follows each `where`.
 pub type UserName = Text
@@ -14,7 +15,15 @@ pub type UserName = Text
 pub type Label = Text
   where not it.is_blank() and it.char_count() <= 60, "Enter a name of up to 60 characters."
 
+pub type Note = Text
+  where not it.is_blank() and it.char_count() <= 300, "Enter a note of up to 300 characters."
+
 pub data Drafted { content: Content }
+
+pub data Revision { note: Note, publisher_id: Text, published_at: Moment }
+
+// What one revision made of one page. `content` is none if it removed the page.
+pub data Issue { content: Content? }
 
 // `revision` is the one that its pages are recorded to be, or 0 if it has no pages yet.
 pub data Binder { station: Label, name: Label, keeper_id: Text?, revision: Int }
@@ -30,6 +39,11 @@ pub type State {
 
   // This goes up whenever the draft changes, so it tells whether a review is out of date.
   pub draft_version: Int = 0,
+
+  pub revisions: store.Table<Int, Revision> = store.Table(),  // by number, from 1
+
+  // By page number and revision. A revision has a row only for each page that it changed.
+  pub issues: store.Table<(Text, Int), Issue> = store.Table(),
 }
 
 pub State is store.Tables
@@ -54,7 +68,7 @@ pub State is saved_state.Stored {
   // This runs after every change, whichever mutation, job or sign-up made it. If a rule is broken,
   // nothing is saved. One with a `proved require` is also proved for every mutation.
   fn rules(before: State, after: State, edit tx: saved_state.Tx) {
-    State { names, binders, draft, draft_version } = after
+    State { names, binders, draft, draft_version, revisions, issues } = after
     is_commander = roles.is_commander(tx.role)
 
     only_own_name = names.all_changes(before.names, (member_id, _, _) => member_id == tx.user_id)
@@ -68,15 +82,53 @@ pub State is saved_state.Stored {
     kept_version = tx.keeps_rule("each edit gives the draft a new version", is_counted)
     proved require kept_version
 
+    only_commander = revisions.all_changes(before.revisions, (_, _, _) => is_commander)
+    kept_publisher = tx.keeps_rule("only a commander publishes", only_commander)
+    proved require kept_publisher
+
+    next = before.latest() + 1
+    only_adds = revisions.all_changes(before.revisions, (number, _, _) => number == next)
+      and issues.all_changes(before.issues, (key, _, _) => key.1 == next and revisions.has(next))
+    kept_published = tx.keeps_rule("a published revision never changes", only_adds)
+    proved require kept_published
+
+    is_the_draft = not revisions.has(next) or after.is_draft(after.pages_at(next))
+    tx.guard_rule("a revision is exactly the draft", is_the_draft)
+
     same_binders = binders.all_changes(before.binders, (_, _, _) => false)
     tx.guard_rule("only a commander manages the binders", is_commander or same_binders)
   }
 }
 
+// The newest revision's number, or 0 if none has been published.
+pub fn State.latest(self) -> Int { @revisions.size() }
+
+// The whole handbook as it stood at `revision`. At 0 it has no pages.
+pub fn State.pages_at(self, revision: Int) -> Pages {
+  var last_issued = Map<Text, Int>()
+  for (number, issued_in) in @issues.all().keys() {
+    if issued_in <= revision { last_issued[number] = issued_in }
+  }
+
+  var pages: Pages = Map()
+  for number, issued_in in last_issued {
+    if @issues.get((number, issued_in))?.content is some(content) { pages[number] = content }
+  }
+
+  pages
+}
+
+fn State.is_draft(self, pages: Pages) -> Bool {
+  pages.size == @draft.size()
+    and pages.all((number, content) => @draft.get(number) == drafted(content))
+}
+
+fn drafted(content: Content) -> Private<Drafted> { Private("commanders", Drafted { content }) }
+
 // With none, this removes the page.
 pub fn State.set_draft_page(edit self, number: Str, content: Content?) {
   match content {
-    some(written) => @draft.put(number, Private("commanders", Drafted { content: written }))
+    some(written) => @draft.put(number, drafted(written))
     none => @draft.remove(number)
   }
 

@@ -1,9 +1,14 @@
 // These tests break each rule in `State.rules` on purpose. The mutations never do, so nothing else
 // would notice if a rule were weakened or removed.
 
-// Ewa is the commander, and Jan keeps the one binder.
+// Ewa is the commander, and has published three wordings of page 1. Jan's binder has the first.
 fn sample_state() -> State {
   var sample = State {}
+  for body in ["first", "second", "third"] {
+    sample.set_draft_page("1", saying(body))
+    force_revision(edit sample, sample.latest() + 1, body)
+  }
+
   sample.binders.insert("b", Binder {
     station: "Bytom",
     name: "Van",
@@ -42,4 +47,33 @@ test "only a commander edits the draft, and each edit gives it a new version" {
   expect broken_rule("jan", db => db.set_draft_page("2", saying("new"))).contains("edits the draft")
   uncounted = Private("commanders", Drafted { content: saying("new") })
   expect broken_rule("ewa", db => db.draft.put("2", uncounted)).contains("a new version")
+}
+
+fn force_revision(edit db: State, number: Int, body: Str) {
+  db.revisions.put(number, Revision {
+    note: body,
+    publisher_id: "ewa",
+    published_at: Moment.epoch(),
+  })
+
+  db.issues.put(("1", number), Issue { content: saying(body) })
+}
+
+test "only a commander publishes, and just what's in the draft" {
+  expect broken_rule("ewa", db => force_revision(edit db, 4, "third")) == ""
+  expect broken_rule("jan", db => force_revision(edit db, 4, "third")).contains("publishes")
+  expect broken_rule("ewa", db => force_revision(edit db, 4, "other")).contains("exactly the draft")
+  expect broken_rule("ewa", db => {
+    db.set_draft_page("2", saying("left out"))
+    force_revision(edit db, 4, "third")
+  }).contains("exactly the draft")
+}
+
+test "a published revision never changes" {
+  expect broken_rule("ewa", db => force_revision(edit db, 3, "other")).contains("never changes")
+  expect broken_rule("ewa", db => db.revisions.remove(3)).contains("never changes")
+  expect broken_rule("ewa", db => db.issues.remove(("1", 2))).contains("never changes")
+  slipped_in = Issue { content: saying("extra") }
+  expect broken_rule("ewa", db => db.issues.put(("2", each(3, 4)), slipped_in))
+    .contains("never changes")
 }
