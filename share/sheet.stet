@@ -1,4 +1,5 @@
 // What's written on one page, which has to fit on one sheet of A4.
+import crc
 
 pub const max_lines = 40
 const line_length = 80
@@ -16,4 +17,10 @@ pub data Content { title: Title, body: Body }
 // About how many lines `body` takes when it's printed.
 pub fn lines_used(body: Str) -> Int {
   body.trim_end().lines().sum(line => max(1, line.char_count().ceil_div(line_length)))
+}
+
+// A short code that's printed on a page, so that a keeper can tell two wordings of it apart.
+pub fn check_code(number: Str, content: Content) -> Text {
+  sum = crc.crc32(0, "{number}\n{content.title}\n{content.body}")
+  Int(sum >> 8).hex(6).upper_ascii()
 }

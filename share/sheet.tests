@@ -5,3 +5,8 @@ test "a sheet holds 40 lines, and a long line counts for each 80 characters" {
   expect Body.of("line\n".repeat(41)) is none
   expect Body.of(" \n") is none
 }
+
+// Codes are on paper in every binder, so the way they're worked out mustn't change.
+test "a check code is the start of the page's CRC-32" {
+  expect check_code("12A", Content { title: "Pożar", body: "Call the dispatcher." }) == "4F3DBF"
+}

@@ -3,7 +3,7 @@
 /* The orange of a rescuer's overalls, on coal. */
 @palette { color: #c2410c; gray: warm }
 
-:root { --radius: 0.4rem }
+:root { --radius: 0.4rem; --font-size: 15px }
 
 .sign-in { width: 100%; max-width: 24rem; margin-inline: auto }
 .signed-out { visibility: hidden }
@@ -12,3 +12,34 @@
 .sign-in-again > .row { order: -1 }
 .sign-in-again::backdrop { background: var(--background) }
 fieldset[name=code] { display: contents }
+
+/* The frame */
+.outside { padding-top: 10vh }
+.outside .brand { display: flex; gap: 0.5rem; align-items: center; justify-content: center; font-size: 1.5rem; font-weight: 700 }
+a.account { color: inherit; text-decoration: none; --gap: 0.5rem }
+
+/* A list of pages, beside the one that's open */
+.outline > header { align-items: stretch; gap: 0.75rem }
+.outline ul { margin-inline: -0.5rem; padding: 0; list-style: none }
+.outline li a { display: flex; gap: 0.625rem; align-items: center; padding: 0.45rem 0.5rem; border-radius: var(--radius); color: inherit; text-decoration: none }
+.outline li a:is(:hover, [aria-current]) { background: var(--muted) }
+.outline li a[aria-current] .page-number { border-color: var(--primary); background: var(--primary); color: var(--primary-foreground) }
+.title { flex: 1; min-width: 0; overflow-wrap: anywhere }
+.struck { color: var(--muted-foreground); text-decoration: line-through }
+.page-text { min-height: 16rem; max-height: none }
+
+.page-number {
+  display: inline-block;
+  flex: none;
+  min-width: 2.75rem;
+  padding: 0.1rem 0.4rem;
+  border: 1px solid var(--border);
+  border-radius: 0.25rem;
+  background: var(--card);
+  font-weight: 700;
+  font-variant-numeric: tabular-nums;
+  text-align: center;
+}
+
+/* Paper */
+@media print { .screen-only { display: none } }

@@ -47,8 +47,8 @@ export query page(staff: Staff, db: State, number: Text) -> DraftPage {
 }
 
 // Inserts a page after another, or with none at the front, and returns its number.
-export mutation add(_: Staff, edit db: State, after: Text?, content: Content) -> Text {
-  number = number_after(db, after)
+export mutation add(_: Staff, edit db: State, previous: Text?, content: Content) -> Text {
+  number = number_after(db, previous)
   db.set_draft_page(number, tidy(content))
   number
 }

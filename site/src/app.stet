@@ -5,6 +5,7 @@ import site
 import ./layout { Outside }
 import ./account_screen
 import ./binders_screen
+import ./draft_screens
 import ./people_screen
 import ./reset_screens
 import ./sign_in { SignInForm }

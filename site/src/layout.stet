@@ -1,5 +1,6 @@
 // The frames that the screens are drawn in.
 import avatar { Avatar }
+import drafts
 import icons { Icon }
 import messages
 import router
@@ -11,6 +12,7 @@ import ./sign_in { SignInAgain }
 table Say       | text: Literal? {
   app_name      | `Rescue Binder`
   binders       | `Binders`
+  draft         | `Draft`
   people        | `People`
   your_account  | `Your account`
   sign_out      | `Sign out`
@@ -26,6 +28,7 @@ pub view Layout(children: view()) {
 
   // An invisible screen keeps its typing and its scroll position.
   <div class.signed-out={Server.session_ended}>children()</div>
+  <drafts.UnsavedDrafts/>
   <dialog.ConfirmDialog/>
   <toasts.ToastList/>
 
@@ -81,6 +84,9 @@ view Sections(is_commander: Bool) {
       <Icon name={icons.library_big}/>{say(:binders)}
     </a>
     if is_commander {
+      <a href="/draft" aria-current={if @section == "draft" { "page" }}>
+        <Icon name={icons.pencil_line}/>{say(:draft)}
+      </a>
       <a href="/people" aria-current={if @section == "people" { "page" }}>
         <Icon name={icons.users}/>{say(:people)}
       </a>
