@@ -41,5 +41,15 @@ a.account { color: inherit; text-decoration: none; --gap: 0.5rem }
   text-align: center;
 }
 
+/* Revisions */
+.change > header h3 { margin: 0 }
+.change summary { color: var(--muted-foreground) }
+.timeline { display: grid; padding: 0; list-style: none }
+.timeline > li { position: relative; margin: 0 0 0 0.5rem; padding: 0 0 2rem 1.75rem; border-left: 2px solid var(--border); --gap: 0.4rem }
+.timeline > li:last-child { border-color: transparent }
+.timeline > li::before { content: ""; position: absolute; top: 0; left: calc(-0.7rem - 1px); width: 1.4rem; height: 1.4rem; border: 0.3rem solid var(--background); border-radius: 50%; background: var(--muted-foreground) }
+.timeline > li:first-child::before { background: var(--primary) }
+.timeline p { max-width: 45rem; overflow-wrap: anywhere }
+
 /* Paper */
 @media print { .screen-only { display: none } }

@@ -1,10 +1,11 @@
 // Who may see and do what. Queries and mutations get their rows from these functions, and don't
 // test the user themselves.
+import calls
 import server/backend { Staff, User }
 import server/private_rows
 import ../share/sheet { Content }
 import ./roles
-import ./state { Binder, State }
+import ./state { Binder, Revision, State }
 import ./swap_list { Pages }
 
 // ## The draft
@@ -24,6 +25,13 @@ pub fn draft(db: State, staff: Staff) -> Pages {
   }
 
   pages
+}
+
+// ## Revisions
+
+// Everyone who has an account may read every revision.
+pub fn revision(db: State, _: User, number: Int) -> Revision {
+  db.revisions.get(number) else fail calls.not_found("That revision hasn't been published.")
 }
 
 // ## Binders

@@ -25,6 +25,12 @@ pub data Revision { note: Note, publisher_id: Text, published_at: Moment }
 // What one revision made of one page. `content` is none if it removed the page.
 pub data Issue { content: Content? }
 
+pub data IssueIndexes { revision: store.Index<Int> }
+
+pub IssueIndexes is store.Indexes<(Text, Int), Issue> {
+  fn add_keys(edit self, key: (Text, Int), _issue: Issue) { @revision.add(key.1) }
+}
+
 // `revision` is the one that its pages are recorded to be, or 0 if it has no pages yet.
 pub data Binder { station: Label, name: Label, keeper_id: Text?, revision: Int }
 
@@ -43,7 +49,7 @@ pub type State {
   pub revisions: store.Table<Int, Revision> = store.Table(),  // by number, from 1
 
   // By page number and revision. A revision has a row only for each page that it changed.
-  pub issues: store.Table<(Text, Int), Issue> = store.Table(),
+  pub issues: store.Table<(Text, Int), Issue, store.InMemory, IssueIndexes> = store.Table(),
 }
 
 pub State is store.Tables

@@ -8,6 +8,8 @@ import ./binders_screen
 import ./draft_screens
 import ./people_screen
 import ./reset_screens
+import ./review_screen
+import ./revision_screens
 import ./sign_in { SignInForm }
 
 // The page's settings, which an ordinary app leaves as they are.

@@ -10,6 +10,7 @@ table Say                 | text: Literal? {
   draft                   | `Draft`
   unpublished(count: Int) | `{count, plural, =0 {No unpublished changes} one {# unpublished change} other {# unpublished changes}}`
   new_page                | `New page`
+  review                  | `Review and publish`
   added                   | `New`
   changed                 | `Changed`
   removed                 | `Removed`
@@ -28,6 +29,9 @@ pub view DraftLayout(children: view()) in Shell {
         <hgroup><h1>{say(:draft)}</h1><p>{say(:unpublished(@change_count))}</p></hgroup>
         <div class="row">
           <a class="button" href="/draft/new"><Icon name={icons.plus}/>{say(:new_page)}</a>
+          if @change_count > 0 {
+            <a class="button" href="/draft/review"><Icon name={icons.send}/>{say(:review)}</a>
+          }
         </div>
       </header>
       <ul>

@@ -12,6 +12,7 @@ import ./sign_in { SignInAgain }
 table Say       | text: Literal? {
   app_name      | `Rescue Binder`
   binders       | `Binders`
+  revisions     | `Revisions`
   draft         | `Draft`
   people        | `People`
   your_account  | `Your account`
@@ -77,21 +78,30 @@ pub view Shell(children: view()) in Layout {
 pub view Column(children: view()) in Shell { <main class="flow">children()</main> }
 
 view Sections(is_commander: Bool) {
-  live section: Text = router.segments().first() else "binders"
-
   <nav>
-    <a href="/" aria-current={if @section == "binders" { "page" }}>
+    <SectionLink section="binders" href="/">
       <Icon name={icons.library_big}/>{say(:binders)}
-    </a>
+    </SectionLink>
+    <SectionLink section="revisions" href="/revisions">
+      <Icon name={icons.history}/>{say(:revisions)}
+    </SectionLink>
     if is_commander {
-      <a href="/draft" aria-current={if @section == "draft" { "page" }}>
+      <SectionLink section="draft" href="/draft">
         <Icon name={icons.pencil_line}/>{say(:draft)}
-      </a>
-      <a href="/people" aria-current={if @section == "people" { "page" }}>
+      </SectionLink>
+      <SectionLink section="people" href="/people">
         <Icon name={icons.users}/>{say(:people)}
-      </a>
+      </SectionLink>
     }
   </nav>
+}
+
+view SectionLink(section: Str, children: view(), ...a) {
+  live current: Text = router.segments().first() else "binders"
+
+  <a aria-current={if @current == section { "page" }} ...>
+    children()
+  </a>
 }
 
 // An input and its label. If what's typed is refused, Stet puts the reason after the label, inside

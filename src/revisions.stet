@@ -1,0 +1,42 @@
+// The revisions that have been published, which everyone in the brigade may read.
+import server/backend { User }
+import ./access
+import ./account
+import ./state { State }
+import ./swap_list { Step }
+import ./numbering
+
+// `page_numbers` has the pages that it changed, added or removed.
+pub data Publication {
+  key number: Int,
+  note: Text,
+  publisher: Text,
+  published_at: Moment,
+  page_numbers: List<Text>,
+}
+
+pub data Details { publication: Publication, changes: List<Step> }
+
+// Gives the newest first.
+export query list(user: User, db: State) -> List<Publication> {
+  db.revisions.all().reversed().keys().map(number => publication(db, user, number))
+}
+
+export query details(user: User, db: State, number: Int) -> Details {
+  Details {
+    publication: publication(db, user, number),
+    changes: swap_list.between(db.pages_at(number - 1), db.pages_at(number)),
+  }
+}
+
+fn publication(db: State, user: User, number: Int) -> Publication {
+  saved = access.revision(db, user, number)
+  issued = db.issues.all_with_key(it => it.revision, number).keys()
+  Publication {
+    number,
+    note: saved.note,
+    publisher: account.name_of(db, saved.publisher_id),
+    published_at: saved.published_at,
+    page_numbers: numbering.filed(issued.map(((page_number, _)) => page_number)),
+  }
+}

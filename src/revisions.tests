@@ -1,0 +1,53 @@
+import test_tabs { css }
+import server/scenarios { wait }
+import ./account { joined }
+import ./helpers { add_pages, commander, insert_page, publish, remove_page, rewrite_page }
+import ./main { play }
+
+with scenarios, test_tabs
+
+test "a commander reviews and publishes, and a keeper reads what changed" {
+  play(() => {
+    chief = commander()
+    add_pages(chief, ["Alarm", "Fire", "Flood"])
+    publish(chief, "First edition")
+    wait(48h)
+    _ = insert_page(chief, "1", "Muster")
+    rewrite_page(chief, "2", "Second wording.")
+    remove_page(chief, "3")
+    changes: List<Text> = ["1A Muster New", "2 Fire Changed", "3 Flood Removed"]
+
+    office = chief.open_tab("/draft")
+    office.click("Review and publish")
+    expect office.texts(css(".change > header")) == changes
+    office.type("Note for the keepers", "After the drill")
+    office.click("Publish revision 2")
+    expect office.address() == "/"
+
+    station = joined("jan").open_tab("/revisions")
+    expect station.texts(css(".timeline li")) == [
+      "Revision 2 After the drill Mar 3, 2027 · Commander 1A 2 3",
+      "Revision 1 First edition Mar 1, 2027 · Commander 1 2 3",
+    ]
+    station.click("Revision 2")
+    expect station.texts(css(".change > header")) == changes
+    expect station.has_text(css("del"), "First") and station.has_text(css("ins"), "Second")
+    station.visit("/revisions/3")
+    expect station.is_visible("That revision hasn't been published.")
+  })
+}
+
+test "Publish is stopped once if the draft changes under the review" {
+  play(() => {
+    chief = commander()
+    add_pages(chief, ["Alarm"])
+    tab = chief.open_tab("/draft/review")
+    tab.type("Note for the keepers", "First edition")
+    rewrite_page(chief, "1", "Slipped in.")
+    wait(each(0s, 30s))
+    tab.click("Publish revision 1")
+    expect chief.send(Server.revisions.list()).is_empty() and tab.is_visible("Slipped in.")
+    tab.click("Publish revision 1")
+    expect chief.send(Server.revisions.list()).size == 1
+  })
+}
