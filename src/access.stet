@@ -34,6 +34,12 @@ pub fn revision(db: State, _: User, number: Int) -> Revision {
   db.revisions.get(number) else fail calls.not_found("That revision hasn't been published.")
 }
 
+// Revision 0 is the empty handbook that comes before the first.
+pub fn published_pages(db: State, user: User, number: Int) -> Pages {
+  if number != 0 { _ = revision(db, user, number) }
+  db.pages_at(number)
+}
+
 // ## Binders
 
 fn may_see(user: User, saved: Binder) -> Bool {

@@ -5,6 +5,7 @@ import ./account
 import ./account_mail
 import ./binders
 import ./draft
+import ./handbook
 import ./people
 import ./publishing
 import ./reset
@@ -23,6 +24,7 @@ pub fn add(edit router: backend.Router) {
   account.add_routes(edit router)
   binders.add_routes(edit router)
   draft.add_routes(edit router)
+  handbook.add_routes(edit router)
   people.add_routes(edit router)
   publishing.add_routes(edit router)
   reset.add_routes(edit router)

@@ -6,6 +6,7 @@ import ./layout { Outside }
 import ./account_screen
 import ./binders_screen
 import ./draft_screens
+import ./handbook_screens
 import ./people_screen
 import ./reset_screens
 import ./review_screen

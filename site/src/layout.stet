@@ -12,6 +12,7 @@ import ./sign_in { SignInAgain }
 table Say       | text: Literal? {
   app_name      | `Rescue Binder`
   binders       | `Binders`
+  handbook      | `Handbook`
   revisions     | `Revisions`
   draft         | `Draft`
   people        | `People`
@@ -81,6 +82,9 @@ view Sections(is_commander: Bool) {
   <nav>
     <SectionLink section="binders" href="/">
       <Icon name={icons.library_big}/>{say(:binders)}
+    </SectionLink>
+    <SectionLink section="handbook" href="/handbook">
+      <Icon name={icons.book_open}/>{say(:handbook)}
     </SectionLink>
     <SectionLink section="revisions" href="/revisions">
       <Icon name={icons.history}/>{say(:revisions)}

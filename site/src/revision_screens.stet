@@ -10,6 +10,7 @@ table Say                | text: Literal? {
   revisions              | `Revisions`
   none_yet               | `Nothing has been published yet.`
   revision(number: Int)  | `Revision {number}`
+  read_it                | `Read this revision`
   more_pages(count: Int) | `and {count} more`
 }
 
@@ -49,6 +50,7 @@ view RevisionScreen(number: Int) at "/revisions/{number}" in Column {
   <title>{say(:revision(number))}</title>
   <header>
     <hgroup><h1>{say(:revision(number))}</h1><p>{byline(@details.publication)}</p></hgroup>
+    <a class="button" href="/handbook?revision={number}">{say(:read_it)}</a>
   </header>
   <p>{@details.publication.note}</p>
   <Changes steps={@details.changes}/>

@@ -1,0 +1,49 @@
+// Reading the handbook as it was published. A `revision` of none stands for the latest.
+import calls
+import text_search
+import server/backend { User }
+import ../share/sheet { Content }
+import ./access
+import ./numbering
+import ./state { State }
+
+pub data ListedPage { key number: Text, title: Text, check_code: Text }
+pub data Contents { revision: Int, latest: Int, page_count: Int, found: List<ListedPage> }
+
+// `changed_in` has every revision that changed the page, and `is_current` says whether the latest
+// has this wording.
+pub data PublishedPage { revision: Int, content: Content, is_current: Bool, changed_in: List<Int> }
+
+// Lists the pages that have every word of `search`.
+export query contents(user: User, db: State, revision: Int?, search: Text) -> Contents {
+  shown = revision else db.latest()
+  pages = access.published_pages(db, user, shown)
+  found = numbering.filed(pages.keys()).filter(number => is_match(number, pages[number], search))
+  Contents {
+    revision: shown,
+    latest: db.latest(),
+    page_count: pages.size,
+    found: found.map(number => ListedPage {
+      number,
+      title: pages[number].title,
+      check_code: sheet.check_code(number, pages[number]),
+    }),
+  }
+}
+
+export query page(user: User, db: State, number: Text, revision: Int?) -> PublishedPage {
+  shown = revision else db.latest()
+  pages = access.published_pages(db, user, shown)
+  content = pages.get(number) else fail calls.not_found("That revision doesn't have this page.")
+  PublishedPage {
+    revision: shown,
+    content,
+    is_current: db.pages_at(db.latest()).get(number) == content,
+    changed_in: db.issues.all().under(number).keys().map(((_, issued_in)) => issued_in),
+  }
+}
+
+fn is_match(number: Str, content: Content, search: Str) -> Bool {
+  text = "{number} {content.title} {content.body}"
+  search.words().list().all(word => text_search.contains(text, word))
+}
