@@ -31,3 +31,6 @@ The binders:
 - A page has a title and up to 40 lines of plain text. A long line counts once for each 80 characters.
 - What can't be seen on paper isn't a change: spaces at the end of a line, blank lines at the end, or how a letter such as "ż" is encoded.
 - A revision needs a note, and at least one page that differs from the last revision.
+- A binder is added as empty, or as holding a published revision. No two at a station have the same name, counting retired ones.
+- A binder is retired and never deleted. Its keeper no longer sees it, and it isn't counted as behind.
+- Disabling someone, or withdrawing their invitation, leaves their binders with no keeper.

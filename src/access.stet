@@ -5,7 +5,7 @@ import server/backend { Staff, User }
 import server/private_rows
 import ../share/sheet { Content }
 import ./roles
-import ./state { Binder, Revision, State }
+import ./state { Binder, LogEntry, Revision, State }
 import ./swap_list { Pages }
 
 // ## The draft
@@ -42,11 +42,30 @@ pub fn published_pages(db: State, user: User, number: Int) -> Pages {
 
 // ## Binders
 
+pub fn is_keeper(user: User, saved: Binder) -> Bool {
+  saved.keeper_id == user.id and not saved.is_retired
+}
+
 fn may_see(user: User, saved: Binder) -> Bool {
-  roles.is_commander(user.role) or saved.keeper_id == user.id
+  roles.is_commander(user.role) or is_keeper(user, saved)
 }
 
 // The binders that `user` may see, with their ids.
 pub fn binders(db: State, user: User) -> List<(Text, Binder)> {
   db.binders.all().to_list().filter(((_, saved)) => may_see(user, saved))
+}
+
+pub fn binder(db: State, user: User, id: Str) -> Binder {
+  if db.binders.get(id) is some(saved) and may_see(user, saved) { return saved }
+  fail calls.not_found("That isn't one of your binders.")
+}
+
+pub fn managed_binder(db: State, _: Staff, id: Str) -> Binder {
+  db.binders.get(id) else fail calls.not_found("There's no such binder.")
+}
+
+// Whoever may see a binder may see its log.
+pub fn log(db: State, user: User, binder_id: Str) -> List<LogEntry> {
+  _ = binder(db, user, binder_id)
+  db.log.all().under(binder_id).values()
 }

@@ -1,15 +1,110 @@
-// The paper binders, and how far behind each one is.
-import server/backend { User }
+// What a commander does to the register of paper binders.
+import calls { Edit, Seen }
+import unicode
+import server/backend { Staff, Tx }
 import ./access
-import ./state { State }
+import ./state { Binder, State }
 
-pub data Summary { key id: Text, station: Text, name: Text, revision: Int }
+pub type Label = state.Label
+pub type Note = state.Note
 
-export query list(user: User, db: State) -> List<Summary> {
-  access.binders(db, user).map(((id, saved)) => Summary {
-    id,
-    station: saved.station,
-    name: saved.name,
-    revision: saved.revision,
-  })
+pub data Details { station: Label, name: Label, keeper_id: Text? }
+
+// A binder's record, as a commander saw it when they chose to correct it.
+pub data Record { id: Text, revision: Int }
+
+pub fn details_of(saved: Binder) -> Details {
+  Details { station: saved.station, name: saved.name, keeper_id: saved.keeper_id }
+}
+
+pub fn record_of(id: Str, saved: Binder) -> Record { Record { id, revision: saved.revision } }
+
+// `revision` is the one that the binder holds already, or 0 if it's empty. Returns its id.
+export mutation add(
+  _: Staff,
+  edit db: State,
+  edit tx: Tx,
+  details: Details,
+  revision: Int,
+) -> Text {
+  id = tx.new_id()
+  check_details(db, tx, id, details)
+  check_published(db, revision)
+  Details { station, name, keeper_id } = details
+  db.binders.insert(id, Binder { station, name, keeper_id, revision })
+  db.add_to_log(tx, id, revision, :added)
+  id
+}
+
+export mutation update(
+  staff: Staff,
+  edit db: State,
+  edit tx: Tx,
+  id: Text,
+  change: Edit<Details>,
+) -> Details {
+  saved = access.managed_binder(db, staff, id)
+  details = change.over(details_of(saved))
+  check_details(db, tx, id, details)
+  Details { station, name, keeper_id } = details
+  db.binders.put(id, Binder { ..saved, station, name, keeper_id })
+  details
+}
+
+// For when the paper isn't what was recorded, as after a confirmation that was made by mistake.
+export mutation correct(
+  staff: Staff,
+  edit db: State,
+  edit tx: Tx,
+  seen: Seen<Record>,
+  revision: Int,
+  reason: Note,
+) {
+  id = seen.value.id
+  saved = access.managed_binder(db, staff, id)
+  seen.check_unchanged(record_of(id, saved))
+  check_published(db, revision)
+  corrected = Binder { ..saved, revision }
+  if corrected == saved {
+    fail calls.invalid("That's what is recorded already.", field: "revision")
+  }
+
+  db.binders.put(id, corrected)
+  db.add_to_log(tx, id, revision, :corrected(reason))
+}
+
+export mutation set_retired(staff: Staff, edit db: State, id: Text, is_retired: Bool) {
+  saved = access.managed_binder(db, staff, id)
+  db.binders.put(id, Binder { ..saved, is_retired })
+}
+
+// Takes away the binders of someone who has left, so that they show as needing a keeper.
+pub fn release_all(edit db: State, keeper_id: Str) {
+  for id in db.binders.all().keys() {
+    _ = db.binders.update(id, binder => {
+      if binder.keeper_id == keeper_id { binder.keeper_id = none }
+    })
+  }
+}
+
+fn check_published(db: State, revision: Int) {
+  if not db.is_known_revision(revision) {
+    fail calls.invalid("That revision hasn't been published.", field: "revision")
+  }
+}
+
+fn check_details(db: State, tx: Tx, id: Str, details: Details) {
+  if details.keeper_id is some(keeper_id) and tx.members.get(keeper_id)?.disabled != false {
+    fail calls.invalid("That person's account has been closed.", field: "keeper_id")
+  }
+
+  for row in db.binders.all() {
+    if row.key() != id and name_key(details_of(row.value())) == name_key(details) {
+      fail calls.invalid("That station already has a binder with this name.", field: "name")
+    }
+  }
+}
+
+fn name_key(details: Details) -> (Text, Text) {
+  (unicode.name_key(details.station), unicode.name_key(details.name))
 }

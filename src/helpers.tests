@@ -3,6 +3,7 @@ import calls { Edit, Seen }
 import server/scenarios { TestClient }
 import ../share/sheet { Content }
 import ./account { signed_in }
+import ./binders { Details }
 import ./draft
 import ./publishing
 
@@ -34,4 +35,8 @@ pub fn remove_page(chief: TestClient, number: Str) {
 pub fn publish(chief: TestClient, note: Str = "Routine update") {
   reviewed = Seen.of(chief.send(Server.publishing.review()).draft_version)
   _ = chief.send(Server.publishing.publish(reviewed, note))
+}
+
+pub fn add_binder(chief: TestClient, station: Str, keeper_id: Text?, revision: Int) -> Text {
+  chief.send(Server.binders.add(Details { station, name: "Duty room", keeper_id }, revision))
 }

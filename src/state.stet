@@ -32,12 +32,24 @@ pub IssueIndexes is store.Indexes<(Text, Int), Issue> {
 }
 
 // `revision` is the one that its pages are recorded to be, or 0 if it has no pages yet.
-pub data Binder { station: Label, name: Label, keeper_id: Text?, revision: Int }
+pub data Binder {
+  station: Label,
+  name: Label,
+  keeper_id: Text?,
+  revision: Int,
+  is_retired: Bool = false,
+}
+
+pub type Cause = added | corrected(reason: Note)
+
+// One change to the revision that a binder is recorded to hold.
+pub data LogEntry { revision: Int, cause: Cause, user_id: Text, at: Moment }
 
 pub type State {
   // By user id. Show these to others, and not email addresses.
   pub names: store.Table<Text, UserName> = store.Table(),
-  pub binders: store.Table<Text, Binder> = store.Table(),  // by id
+  pub binders: store.Table<Text, Binder> = store.Table(),       // by id
+  pub log: store.Table<(Text, Int), LogEntry> = store.Table(),  // by binder, and then from 0
 
   // Every page of the next revision, by number. A rescuer mustn't act on a procedure that's only
   // half written, so these are private to the commanders.
@@ -74,7 +86,7 @@ pub State is saved_state.Stored {
   // This runs after every change, whichever mutation, job or sign-up made it. If a rule is broken,
   // nothing is saved. One with a `proved require` is also proved for every mutation.
   fn rules(before: State, after: State, edit tx: saved_state.Tx) {
-    State { names, binders, draft, draft_version, revisions, issues } = after
+    State { names, binders, log, draft, draft_version, revisions, issues } = after
     is_commander = roles.is_commander(tx.role)
 
     only_own_name = names.all_changes(before.names, (member_id, _, _) => member_id == tx.user_id)
@@ -103,11 +115,35 @@ pub State is saved_state.Stored {
 
     same_binders = binders.all_changes(before.binders, (_, _, _) => false)
     tx.guard_rule("only a commander manages the binders", is_commander or same_binders)
+
+    is_logged = binders.all_changes(before.binders, (id, was, now) => {
+      entry = log.get((id, before.log.count_under(id)))
+      was?.revision == now?.revision
+        or (entry?.revision == now?.revision and entry?.user_id == tx.user_id)
+    })
+
+    kept_logged = tx.keeps_rule("each change of a binder's revision is logged", is_logged)
+    proved require kept_logged
+
+    kept_log = tx.keeps_rule("the log is never rewritten", log.all_old_rows(before.log, _ => false))
+    proved require kept_log
+
+    is_known = binders.all_new_values(
+      before.binders,
+      binder => binder.revision,
+      revision => after.is_known_revision(revision),
+    )
+    kept_known = tx.keeps_rule("a binder's revision has been published", is_known)
+    proved require kept_known
   }
 }
 
 // The newest revision's number, or 0 if none has been published.
 pub fn State.latest(self) -> Int { @revisions.size() }
+
+pub fn State.is_known_revision(self, revision: Int) -> Bool {
+  revision == 0 or @revisions.has(revision)
+}
 
 // The whole handbook as it stood at `revision`. At 0 it has no pages.
 pub fn State.pages_at(self, revision: Int) -> Pages {
@@ -139,4 +175,15 @@ pub fn State.set_draft_page(edit self, number: Str, content: Content?) {
   }
 
   @draft_version += 1
+}
+
+pub fn State.add_to_log(
+  edit self,
+  tx: saved_state.Tx,
+  binder_id: Str,
+  revision: Int,
+  cause: Cause,
+) {
+  entry = LogEntry { revision, cause, user_id: tx.user_id, at: tx.now }
+  @log.insert((binder_id, @log.count_under(binder_id)), entry)
 }

@@ -16,6 +16,7 @@ fn sample_state() -> State {
     revision: 1,
   })
 
+  force_log(edit sample, 0, "ewa", 1, :added)
   sample
 }
 
@@ -35,9 +36,9 @@ test "only a commander can set someone else's name" {
 }
 
 test "only a commander manages the binders" {
-  spare = Binder { station: "Bytom", name: "Spare", keeper_id: "jan", revision: 0 }
-  expect broken_rule("ewa", db => db.binders.put("c", spare)) == ""
-  expect broken_rule("jan", db => db.binders.put("c", spare)).contains("manages the binders")
+  expect broken_rule("ewa", db => edit_binder(edit db, it => { it.keeper_id = "ola" })) == ""
+  expect broken_rule("jan", db => edit_binder(edit db, it => { it.keeper_id = "ola" })) != ""
+  expect broken_rule("jan", db => edit_binder(edit db, it => { it.is_retired = true })) != ""
 }
 
 fn saying(body: Str) -> Content { Content { title: "Title", body } }
@@ -76,4 +77,29 @@ test "a published revision never changes" {
   slipped_in = Issue { content: saying("extra") }
   expect broken_rule("ewa", db => db.issues.put(("2", each(3, 4)), slipped_in))
     .contains("never changes")
+}
+
+fn edit_binder(edit db: State, change: fn(edit Binder)) {
+  _ = db.binders.update("b", it => change(edit it))
+}
+
+fn force_log(edit db: State, position: Int, user_id: Str, revision: Int, cause: Cause) {
+  db.log.put(("b", position), LogEntry { revision, cause, user_id, at: Moment.epoch() })
+}
+
+fn force_correction(edit db: State, revision: Int, logged: Int, logged_by: Str) {
+  edit_binder(edit db, it => { it.revision = revision })
+  force_log(edit db, 1, logged_by, logged, :corrected("Audit"))
+}
+
+test "each change of a binder's revision is logged, truly and for good" {
+  expect broken_rule("ewa", db => force_correction(edit db, 3, 3, "ewa")) == ""
+  expect broken_rule("ewa", db => force_correction(edit db, 3, 2, "ewa")).contains("is logged")
+  expect broken_rule("ewa", db => force_correction(edit db, 3, 3, "jan")).contains("is logged")
+  expect broken_rule("ewa", db => db.binders.remove("b")).contains("is logged")
+  expect broken_rule("ewa", db => force_log(edit db, 0, "jan", 1, :added)).contains("rewritten")
+}
+
+test "a binder's revision has been published" {
+  expect broken_rule("ewa", db => force_correction(edit db, 4, 4, "ewa")).contains("been published")
 }

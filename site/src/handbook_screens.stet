@@ -66,6 +66,7 @@ fn restore(number: Str, revision: Int) {
     if not await dialog.confirm(question, accept: say(:replace), is_destructive: true) { return }
   }
 
+  // allow(unchecked-edit): `drafted` was fetched by this press, so no refresh can have changed it.
   await Server.draft.restore(calls.Seen.of(drafted), revision)
   router.push("/draft/pages/{number}")
 }
