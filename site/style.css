@@ -51,5 +51,19 @@ a.account { color: inherit; text-decoration: none; --gap: 0.5rem }
 .timeline > li:first-child::before { background: var(--primary) }
 .timeline p { max-width: 45rem; overflow-wrap: anywhere }
 
+/* Binders */
+.cell-lines { padding-block: 0.3rem }
+.cell-lines > :not(:first-child) { display: block; margin-top: 0.15rem }
+.cell-lines .row-link { font-weight: 600 }
+.track { white-space: nowrap }
+.track > span { display: inline-block; width: 0.6rem; height: 0.9rem; margin-left: 3px; border-radius: 2px; vertical-align: middle; print-color-adjust: exact }
+.track .held { background: light-dark(#15803d, #4ade80) }
+.track .missed { border: 1.5px solid var(--destructive) }
+.shelf { display: grid; gap: 1.25rem; grid-template-columns: repeat(auto-fill, minmax(min(20rem, 100%), 1fr)) }
+.cover { border-left: 1rem solid #15803d; color: inherit; text-decoration: none; overflow-wrap: anywhere; --gap: 0.75rem }
+.cover.is-behind { border-left-color: var(--primary) }
+.cover:hover { box-shadow: 0 3px 12px #0002 }
+.cover strong { color: var(--primary-text) }
+
 /* Paper */
 @media print { .screen-only { display: none } }

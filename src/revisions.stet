@@ -17,6 +17,8 @@ pub data Publication {
 
 pub data Details { publication: Publication, changes: List<Step> }
 
+export query latest(_: User, db: State) -> Int { db.latest() }
+
 // Gives the newest first.
 export query list(user: User, db: State) -> List<Publication> {
   db.revisions.all().reversed().keys().map(number => publication(db, user, number))

@@ -1,0 +1,82 @@
+// The commander's table of every binder that's in use.
+import fields
+import messages
+import extra/data_table { DataTable }
+import ../../src/overview { Standing }
+import ./lag { LagBadge, Track }
+
+table Say   | text: Literal? {
+  binders   | `Binders`
+  station   | `Station`
+  keeper    | `Keeper`
+  no_keeper | `No keeper`
+  holds     | `Holds`
+  status    | `Status`
+  to_swap   | `Pages to swap`
+}
+
+Say is translated
+
+// The table sorts and searches by these fields.
+data Row {
+  station: Text,
+  name: Text,
+  keeper: Text,
+  revision: Int,
+  behind: Int,
+  pages: Int,
+  binder: Standing,
+}
+
+Row is fields.Fields
+
+fn Row.new(binder: Standing) -> Row {
+  Row {
+    station: binder.details.station,
+    name: binder.details.name,
+    keeper: binder.keeper else "",
+    revision: binder.record.revision,
+    behind: binder.behind,
+    pages: binder.pages_out + binder.pages_in,
+    binder,
+  }
+}
+
+pub view BinderTable(binders: List<Standing>) {
+  live rows = binders.map(binder => Row(binder))
+  live columns = [
+    data_table.column("station", say(:station), filter: true, cell_class: "wrap", also_shows: [
+      "name",
+    ]),
+    data_table.column("keeper", say(:keeper), cell_class: "wrap"),
+    data_table.column("revision", say(:holds)),
+    data_table.column("behind", say(:status), searchable: false),
+    data_table.column("pages", say(:to_swap), searchable: false),
+  ]
+  live table =
+    data_table.table(@rows, row => row.binder.id, @columns, default_sort: "-behind,station")
+
+  <DataTable table={@table} label={say(:binders)}>
+    view cell(row, field) { <Cell binder={row.binder} field={field}/> }
+  </DataTable>
+}
+
+view Cell(binder: Standing, field: Str) {
+  <div class="cell-lines">
+    match field {
+      "station" => {
+        <a class="row-link" href="/binders/{binder.id}">{binder.details.station}</a>
+        <small class="muted">{binder.details.name}</small>
+      }
+      "keeper" => <span class.danger={binder.keeper is none}>
+        {binder.keeper else say(:no_keeper)}
+      </span>
+      "revision" => {
+        <span>{lag.revision_name(binder.record.revision)}</span>
+        <Track binder={binder}/>
+      }
+      "behind" => <LagBadge binder={binder}/>
+      else => <span>{lag.pages_to_swap(binder)}</span>
+    }
+  </div>
+}

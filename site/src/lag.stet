@@ -1,0 +1,45 @@
+// The ways to show how far behind a binder is.
+import locale
+import messages
+import ../../src/overview { Standing }
+
+table Say                       | text: Literal? {
+  up_to_date                    | `Up to date`
+  behind(count: Int)            | `{count, plural, one {# revision behind} other {# revisions behind}}`
+  since(date: Text)             | `since {date}`
+  empty                         | `No pages`
+  revision(number: Int)         | `Revision {number}`
+  to_swap(taken: Int, put: Int) | `{taken} out, {put} in`
+}
+
+Say is translated
+
+const max_marks = 10
+
+pub view LagBadge(binder: Standing) {
+  match binder.behind {
+    0 => <span class="badge success">{say(:up_to_date)}</span>
+    1 => <span class="badge warning">{say(:behind(1))}</span>
+    else => <span class="badge danger">{say(:behind(binder.behind))}</span>
+  }
+  if binder.behind_since is some(since) {
+    <small class="muted">{say(:since(locale.moment_date(since)))}</small>
+  }
+}
+
+// A mark for each recent revision, which is filled if the binder has had it.
+pub view Track(binder: Standing) {
+  <span class="track" aria-hidden="true">
+    for number in max(1, binder.latest - max_marks + 1)..=binder.latest {
+      <span class={if number <= binder.record.revision { "held" } else { "missed" }}></span>
+    }
+  </span>
+}
+
+pub fn revision_name(number: Int) -> Text {
+  if number == 0 { say(:empty) } else { say(:revision(number)) }
+}
+
+pub fn pages_to_swap(binder: Standing) -> Text {
+  if binder.behind == 0 { "–" } else { say(:to_swap(binder.pages_out, binder.pages_in)) }
+}
