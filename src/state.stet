@@ -6,6 +6,7 @@ import server/saved_state
 import server/store
 import ../share/sheet { Content }
 import ./roles { Role }
+import ./rule_checks
 import ./swap_list { Pages }
 
 // A form shows the message that follows each `where`.
@@ -86,40 +87,40 @@ pub State is saved_state.Stored {
   // This runs after every change, whichever mutation, job or sign-up made it. If a rule is broken,
   // nothing is saved. One with a `proved require` is also proved for every mutation.
   fn rules(before: State, after: State, edit tx: saved_state.Tx) {
-    State { names, binders, log, draft, draft_version, revisions, issues } = after
+    State { names, binders, log, draft, draft_version, revisions, issues: _ } = after
     is_commander = roles.is_commander(tx.role)
 
     only_own_name = names.all_changes(before.names, (member_id, _, _) => member_id == tx.user_id)
     tx.guard_rule("only a commander can set someone else's name", only_own_name or is_commander)
 
     same_draft = draft.all_changes(before.draft, (_, _, _) => false)
-    kept_draft = tx.keeps_rule("only a commander edits the draft", is_commander or same_draft)
-    proved require kept_draft
+    kept_editor = tx.keeps_rule("only a commander edits the draft", same_draft or is_commander)
+    proved require kept_editor
 
     is_counted = same_draft or draft_version > before.draft_version
     kept_version = tx.keeps_rule("each edit gives the draft a new version", is_counted)
     proved require kept_version
 
-    only_commander = revisions.all_changes(before.revisions, (_, _, _) => is_commander)
-    kept_publisher = tx.keeps_rule("only a commander publishes", only_commander)
+    same_revisions = revisions.all_changes(before.revisions, (_, _, _) => false)
+    kept_publisher = tx.keeps_rule("only a commander publishes", same_revisions or is_commander)
     proved require kept_publisher
 
-    next = before.latest() + 1
-    only_adds = revisions.all_changes(before.revisions, (number, _, _) => number == next)
-      and issues.all_changes(before.issues, (key, _, _) => key.1 == next and revisions.has(next))
+    only_adds = rule_checks.only_adds_next_revision(before, after)
     kept_published = tx.keeps_rule("a published revision never changes", only_adds)
     proved require kept_published
 
-    is_the_draft = not revisions.has(next) or after.is_draft(after.pages_at(next))
+    is_the_draft = same_revisions or after.is_draft(after.pages_at(after.latest()))
     tx.guard_rule("a revision is exactly the draft", is_the_draft)
 
     same_binders = binders.all_changes(before.binders, (_, _, _) => false)
     tx.guard_rule("only a commander manages the binders", is_commander or same_binders)
 
+    is_known = rule_checks.uses_published_revisions(before, after)
+    kept_known = tx.keeps_rule("a binder's revision has been published", is_known)
+    proved require kept_known
+
     is_logged = binders.all_changes(before.binders, (id, was, now) => {
-      entry = log.get((id, before.log.count_under(id)))
-      was?.revision == now?.revision
-        or (entry?.revision == now?.revision and entry?.user_id == tx.user_id)
+      rule_checks.is_logged(was, now, log.get((id, before.log.count_under(id))), tx.user_id)
     })
 
     kept_logged = tx.keeps_rule("each change of a binder's revision is logged", is_logged)
@@ -127,14 +128,6 @@ pub State is saved_state.Stored {
 
     kept_log = tx.keeps_rule("the log is never rewritten", log.all_old_rows(before.log, _ => false))
     proved require kept_log
-
-    is_known = binders.all_new_values(
-      before.binders,
-      binder => binder.revision,
-      revision => after.is_known_revision(revision),
-    )
-    kept_known = tx.keeps_rule("a binder's revision has been published", is_known)
-    proved require kept_known
   }
 }
 
