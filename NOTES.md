@@ -34,3 +34,7 @@ The binders:
 - A binder is added as empty, or as holding a published revision. No two at a station have the same name, counting retired ones.
 - A binder is retired and never deleted. Its keeper no longer sees it, and it isn't counted as behind.
 - Disabling someone, or withdrawing their invitation, leaves their binders with no keeper.
+- A keeper opens a list before they see it. It stays open on every device, and for a new keeper, until it's confirmed or put away. It can be put away only while nothing on it is ticked.
+- A keeper may confirm without ticking every page, since they may have worked from a printout.
+- A binder whose missed revisions cancel out still counts as behind, until its keeper confirms the empty list.
+- A commander's correction needs a reason, and closes any open list.

@@ -60,6 +60,15 @@ pub fn binder(db: State, user: User, id: Str) -> Binder {
   fail calls.not_found("That isn't one of your binders.")
 }
 
+pub fn kept_binder(db: State, user: User, id: Str) -> Binder {
+  saved = binder(db, user, id)
+  if not is_keeper(user, saved) {
+    fail calls.forbidden("Only a binder's keeper can swap its pages.")
+  }
+
+  saved
+}
+
 pub fn managed_binder(db: State, _: Staff, id: Str) -> Binder {
   db.binders.get(id) else fail calls.not_found("There's no such binder.")
 }

@@ -3,16 +3,17 @@ import server/access_test { Customer }
 import server/scenarios { TestClient, anonymous }
 import server/two_worlds
 import ./account { joined, signed_in }
-import ./helpers { add_binder, saying }
+import ./helpers { add_binder, add_pages, open_list, publish, saying }
 import ./main { play }
 import ./people { invited }
 import ./draft
+import ./swaps
 
 // This fails if a keeper can see or change what's another's, or use what's only for a commander. It
 // finds each export by itself, and what's meant to be shared is listed here.
 test "each route keeps users apart" with scenarios {
   set_time_limit(5m)
-  access_test.run(play, set_up_users, [
+  access_test.run(play_with_handbook, set_up_users, [
     :shared("/_calls/account/join"),
     :shared("/_calls/reset/*"),
     :shared("/_calls/handbook/*"),
@@ -54,13 +55,25 @@ fn try_restoring(outsider: TestClient) {
   for caller in [copy outsider, anonymous()] { _ = caller.post_call(Server.draft.restore(seen, 1)) }
 }
 
+fn play_with_handbook(scene: fn()) {
+  play(() => {
+    admin = signed_in("admin")
+    for title in ["Alarm", "Fire"] {
+      add_pages(admin, [title])
+      publish(admin)
+    }
+
+    scene()
+  })
+}
+
 // This is called for each of two users, on one server. If the test can't make an export work, it
 // prints a line to add here, and a release waits for that.
 fn set_up_users(name: Str) -> Customer {
   ((user, user_id), signed_out, admin) = (invited(name), joined("old-{name}"), signed_in("admin"))
   expect signed_out.post("/_calls/sign_out", "").status() == 204
   (leaver, leaver_id) = invited("left-{name}", :commander)
-  _ = add_binder(admin, "Station of {name}", user_id, 0)
+  work_on_binder(user, add_binder(admin, "Station of {name}", user_id, 0))
   Customer {
     people: [user],
     staff: [copy admin],  // They may see every user's data.
@@ -70,4 +83,11 @@ fn set_up_users(name: Str) -> Customer {
     refused: [(signed_out, "/_calls/account/me")],
     leavers: [(leaver, admin.new_call(Server.people.set_disabled(leaver_id, true)))],
   }
+}
+
+// Shows the test one of each call that a keeper makes, and leaves a list open.
+fn work_on_binder(keeper: TestClient, binder_id: Str) {
+  keeper.send(Server.swaps.close(Seen.of(open_list(keeper, binder_id, 1).id)))
+  keeper.send(Server.swaps.confirm(Seen.of(open_list(keeper, binder_id, 1).id)))
+  keeper.send(Server.swaps.set_ticked("2", open_list(keeper, binder_id, 2).id, true))
 }

@@ -11,13 +11,15 @@ pub type Note = state.Note
 pub data Details { station: Label, name: Label, keeper_id: Text? }
 
 // A binder's record, as a commander saw it when they chose to correct it.
-pub data Record { id: Text, revision: Int }
+pub data Record { id: Text, revision: Int, swapping_to: Int? }
 
 pub fn details_of(saved: Binder) -> Details {
   Details { station: saved.station, name: saved.name, keeper_id: saved.keeper_id }
 }
 
-pub fn record_of(id: Str, saved: Binder) -> Record { Record { id, revision: saved.revision } }
+pub fn record_of(id: Str, saved: Binder) -> Record {
+  Record { id, revision: saved.revision, swapping_to: saved.open_list?.to }
+}
 
 // `revision` is the one that the binder holds already, or 0 if it's empty. Returns its id.
 export mutation add(
@@ -52,6 +54,7 @@ export mutation update(
 }
 
 // For when the paper isn't what was recorded, as after a confirmation that was made by mistake.
+// This closes any open list, since that began from the wrong pages.
 export mutation correct(
   staff: Staff,
   edit db: State,
@@ -64,7 +67,7 @@ export mutation correct(
   saved = access.managed_binder(db, staff, id)
   seen.check_unchanged(record_of(id, saved))
   check_published(db, revision)
-  corrected = Binder { ..saved, revision }
+  corrected = Binder { ..saved, revision, open_list: none }
   if corrected == saved {
     fail calls.invalid("That's what is recorded already.", field: "revision")
   }

@@ -6,6 +6,7 @@ import ./account { signed_in }
 import ./binders { Details }
 import ./draft
 import ./publishing
+import ./swaps { SwapList }
 
 pub fn commander() -> TestClient { signed_in("admin") }
 
@@ -65,4 +66,9 @@ pub fn publish_three_revisions() -> TestClient {
   for number in ["3", "3A"] { remove_page(chief, number) }
   publish(chief, "After the inspection")
   chief
+}
+
+pub fn open_list(keeper: TestClient, binder_id: Str, to: Int) -> SwapList {
+  keeper.send(Server.swaps.open(binder_id, to))
+  keeper.send(Server.swaps.list(binder_id)) else panic("it has just been opened")
 }

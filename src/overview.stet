@@ -4,7 +4,6 @@ import ./access
 import ./account
 import ./binders { Details, Record }
 import ./state { Binder, State }
-import ./swap_list
 
 // The page counts are for a swap to the latest revision. `behind_since` is when the first revision
 // that the binder has missed was published.
@@ -48,7 +47,7 @@ export query log(user: User, db: State, id: Text) -> List<LoggedChange> {
 
 fn standing(db: State, user: User, id: Str, saved: Binder) -> Standing {
   latest = db.latest()
-  steps = swap_list.between(db.pages_at(saved.revision), db.pages_at(latest))
+  steps = db.steps_between(saved.revision, latest)
   Standing {
     id,
     details: binders.details_of(saved),

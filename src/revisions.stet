@@ -27,7 +27,7 @@ export query list(user: User, db: State) -> List<Publication> {
 export query details(user: User, db: State, number: Int) -> Details {
   Details {
     publication: publication(db, user, number),
-    changes: swap_list.between(db.pages_at(number - 1), db.pages_at(number)),
+    changes: db.steps_between(number - 1, number),
   }
 }
 

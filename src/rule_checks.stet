@@ -21,3 +21,21 @@ pub fn uses_published_revisions(before: State, after: State) -> Bool {
 pub fn is_logged(was: Binder?, now: Binder?, entry: LogEntry?, user_id: Str) -> Bool {
   was?.revision == now?.revision or (entry?.revision == now?.revision and entry?.user_id == user_id)
 }
+
+// A keeper may change their own binder's revision and its open list, and nothing else about it.
+pub fn is_keepers_work(was: Binder?, now: Binder?, user_id: Str) -> Bool {
+  (some(before), some(after)) = (was, now) else return false
+  before.keeper_id == user_id
+    and not before.is_retired
+    and after == Binder { ..before, revision: after.revision, open_list: after.open_list }
+}
+
+pub fn confirms_open_list(binder: Binder?, entry: LogEntry?, user_id: Str) -> Bool {
+  binder?.keeper_id == user_id and binder?.open_list?.to == entry?.revision
+}
+
+pub fn keeps_open_list(was: Binder?, now: Binder?) -> Bool {
+  was?.open_list is none
+    or now?.open_list is none
+    or (was?.revision == now?.revision and was?.open_list?.to == now?.open_list?.to)
+}

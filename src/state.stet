@@ -7,7 +7,7 @@ import server/store
 import ../share/sheet { Content }
 import ./roles { Role }
 import ./rule_checks
-import ./swap_list { Pages }
+import ./swap_list { Pages, Step }
 
 // A form shows the message that follows each `where`.
 pub type UserName = Text
@@ -32,16 +32,20 @@ pub IssueIndexes is store.Indexes<(Text, Int), Issue> {
   fn add_keys(edit self, key: (Text, Int), _issue: Issue) { @revision.add(key.1) }
 }
 
+// The list that a keeper is following. `ticked` has the numbers of the pages that they've done.
+pub data OpenList { to: Int, ticked: List<Text> = [] }
+
 // `revision` is the one that its pages are recorded to be, or 0 if it has no pages yet.
 pub data Binder {
   station: Label,
   name: Label,
   keeper_id: Text?,
   revision: Int,
+  open_list: OpenList? = none,
   is_retired: Bool = false,
 }
 
-pub type Cause = added | corrected(reason: Note)
+pub type Cause = added | swapped | corrected(reason: Note)
 
 // One change to the revision that a binder is recorded to hold.
 pub data LogEntry { revision: Int, cause: Cause, user_id: Text, at: Moment }
@@ -112,8 +116,28 @@ pub State is saved_state.Stored {
     is_the_draft = same_revisions or after.is_draft(after.pages_at(after.latest()))
     tx.guard_rule("a revision is exactly the draft", is_the_draft)
 
-    same_binders = binders.all_changes(before.binders, (_, _, _) => false)
-    tx.guard_rule("only a commander manages the binders", is_commander or same_binders)
+    only_swaps = binders.all_changes(
+      before.binders,
+      (_, was, now) => is_commander or rule_checks.is_keepers_work(was, now, tx.user_id),
+    )
+    kept_manager = tx.keeps_rule("only a commander manages the binders", only_swaps)
+    proved require kept_manager
+
+    is_earned = log.all_changes(before.log, (key, _, entry) => {
+      if entry?.cause == :swapped {
+        rule_checks.confirms_open_list(before.binders.get(key.0), entry, tx.user_id)
+      } else {
+        is_commander
+      }
+    })
+
+    kept_confirmation = tx.keeps_rule("only its keeper confirms a binder's open list", is_earned)
+    proved require kept_confirmation
+
+    is_steady =
+      binders.all_changes(before.binders, (_, was, now) => rule_checks.keeps_open_list(was, now))
+    kept_list = tx.keeps_rule("a list doesn't change while it's open", is_steady)
+    proved require kept_list
 
     is_known = rule_checks.uses_published_revisions(before, after)
     kept_known = tx.keeps_rule("a binder's revision has been published", is_known)
@@ -151,6 +175,10 @@ pub fn State.pages_at(self, revision: Int) -> Pages {
   }
 
   pages
+}
+
+pub fn State.steps_between(self, from: Int, to: Int) -> List<Step> {
+  swap_list.between(@pages_at(from), @pages_at(to))
 }
 
 fn State.is_draft(self, pages: Pages) -> Bool {

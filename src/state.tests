@@ -1,7 +1,8 @@
 // These tests break each rule in `State.rules` on purpose. The mutations never do, so nothing else
 // would notice if a rule were weakened or removed.
 
-// Ewa is the commander, and has published three wordings of page 1. Jan's binder has the first.
+// Ewa is the commander, and has published three wordings of page 1. Jan's binder has the first,
+// and he has opened the list for the second.
 fn sample_state() -> State {
   var sample = State {}
   for body in ["first", "second", "third"] {
@@ -14,6 +15,7 @@ fn sample_state() -> State {
     name: "Van",
     keeper_id: "jan",
     revision: 1,
+    open_list: OpenList { to: 2 },
   })
 
   force_log(edit sample, 0, "ewa", 1, :added)
@@ -83,12 +85,19 @@ fn edit_binder(edit db: State, change: fn(edit Binder)) {
   _ = db.binders.update("b", it => change(edit it))
 }
 
+fn set_revision(edit db: State, revision: Int) {
+  edit_binder(edit db, it => {
+    it.revision = revision
+    it.open_list = none
+  })
+}
+
 fn force_log(edit db: State, position: Int, user_id: Str, revision: Int, cause: Cause) {
   db.log.put(("b", position), LogEntry { revision, cause, user_id, at: Moment.epoch() })
 }
 
 fn force_correction(edit db: State, revision: Int, logged: Int, logged_by: Str) {
-  edit_binder(edit db, it => { it.revision = revision })
+  set_revision(edit db, revision)
   force_log(edit db, 1, logged_by, logged, :corrected("Audit"))
 }
 
@@ -102,4 +111,23 @@ test "each change of a binder's revision is logged, truly and for good" {
 
 test "a binder's revision has been published" {
   expect broken_rule("ewa", db => force_correction(edit db, 4, 4, "ewa")).contains("been published")
+}
+
+fn force_confirmation(edit db: State, user_id: Str, revision: Int) {
+  set_revision(edit db, revision)
+  force_log(edit db, 1, user_id, revision, :swapped)
+}
+
+test "only its keeper confirms a swap, and only to the open list's revision" {
+  expect broken_rule("jan", db => force_confirmation(edit db, "jan", 2)) == ""
+  expect broken_rule("jan", db => force_confirmation(edit db, "jan", 3)).contains("confirms")
+  expect broken_rule("ewa", db => force_confirmation(edit db, "ewa", 2)).contains("confirms")
+  expect broken_rule("jan", db => force_correction(edit db, 3, 3, "jan")).contains("confirms")
+  expect broken_rule("ola", db => set_revision(edit db, 1)).contains("manages the binders")
+}
+
+test "a list doesn't change while it's open" {
+  newer = OpenList { to: 3 }
+  expect broken_rule(each("jan", "ewa"), db => edit_binder(edit db, it => { it.open_list = newer }))
+    .contains("while it's open")
 }

@@ -1,0 +1,122 @@
+// Bringing a binder up to date. Its keeper opens a list, follows it, and confirms.
+//
+// The open list is saved with the binder. A keeper may print it on Monday and confirm from their
+// phone on Friday, and it has to be the same list, whatever has been published in between.
+import calls { Seen }
+import server/backend { Tx, User }
+import ./access
+import ./numbering
+import ./state { Binder, OpenList, State }
+import ./swap_list { Step }
+
+// Revisions never change, so this says exactly what's on a list.
+pub data ListId { binder_id: Text, from: Int, to: Int }
+
+// `goes_after` is the page that this one is filed behind, and is none for the first.
+pub data Instruction { step: Step, goes_after: Text?, is_ticked: Bool }
+
+pub data SwapList { id: ListId, is_open: Bool, instructions: List<Instruction>, page_count: Int }
+
+// Gives the open list. If there's none, a commander gets a preview, and the keeper gets nothing, so
+// that they can't start on a list that might change.
+export query list(user: User, db: State, binder_id: Text) -> SwapList? {
+  saved = access.binder(db, user, binder_id)
+  if saved.open_list is some(opened) { return shown(db, binder_id, saved, opened) }
+  if access.is_keeper(user, saved) or saved.revision == db.latest() { return none }
+  shown(db, binder_id, saved, OpenList { to: db.latest() })
+}
+
+fn shown(db: State, binder_id: Str, saved: Binder, opened: OpenList) -> SwapList {
+  wanted = db.pages_at(opened.to)
+  in_order = numbering.filed(wanted.keys())
+  SwapList {
+    id: ListId { binder_id, from: saved.revision, to: opened.to },
+    is_open: saved.open_list is not none,
+    instructions: swap_list.between(db.pages_at(saved.revision), wanted).map(step => Instruction {
+      step,
+      goes_after: number_before(in_order, step.number),
+      is_ticked: opened.ticked.has(step.number),
+    }),
+    page_count: wanted.size,
+  }
+}
+
+fn number_before(in_order: [Text], number: Str) -> Text? {
+  in_order.get((try in_order.find(number)) - 1)
+}
+
+export mutation open(user: User, edit db: State, binder_id: Text, to: Int) {
+  saved = access.kept_binder(db, user, binder_id)
+  if saved.open_list is not none {
+    fail calls.invalid("A list is already open for this binder.")
+  }
+
+  _ = access.revision(db, user, to)
+  if to <= saved.revision {
+    fail calls.invalid("This binder has already had that revision.")
+  }
+
+  db.binders.put(binder_id, Binder { ..saved, open_list: OpenList { to } })
+}
+
+// Ticks only help a keeper to find their place again.
+export mutation set_ticked(
+  user: User,
+  edit db: State,
+  number: Text,
+  list_id: ListId,
+  is_ticked: Bool,
+) {
+  saved = access.kept_binder(db, user, list_id.binder_id)
+  var opened = still_open(saved, list_id)
+  if not db.steps_between(list_id.from, list_id.to).any(step => step.number == number) {
+    fail calls.invalid("That page isn't on the list.")
+  }
+
+  opened.ticked.retain(other => other != number)
+  if is_ticked { opened.ticked.push(number) }
+  db.binders.put(list_id.binder_id, Binder { ..saved, open_list: opened })
+}
+
+export mutation confirm(user: User, edit db: State, edit tx: Tx, seen: Seen<ListId>) {
+  // What's recorded is the revision that the keeper was shown, whichever is the latest.
+  claim if succeeds {
+    db.binders.row(seen.value.binder_id)?.revision == seen.value.to
+  }
+
+  // The list that they followed began from the binder as it was recorded.
+  claim if succeeds {
+    (old db).binders.row(seen.value.binder_id)?.revision == seen.value.from
+  }
+
+  id = seen.value.binder_id
+  saved = access.kept_binder(db, user, id)
+  revision = still_open(saved, seen.value).to
+  _ = access.revision(db, user, revision)
+  db.binders.put(id, Binder { ..saved, revision, open_list: none })
+  db.add_to_log(tx, id, revision, :swapped)
+}
+
+// Puts away a list that hasn't been started. A binder that's half swapped is no revision at all, so
+// no other list would be right for it.
+export mutation close(user: User, edit db: State, seen: Seen<ListId>) {
+  id = seen.value.binder_id
+  saved = access.kept_binder(db, user, id)
+  if not still_open(saved, seen.value).ticked.is_empty() {
+    fail calls.invalid("Some of these pages have been swapped already. Finish this list first.")
+  }
+
+  db.binders.put(id, Binder { ..saved, open_list: none })
+}
+
+fn still_open(saved: Binder, list_id: ListId) -> OpenList {
+  claim succeeds == (saved.revision == list_id.from and saved.open_list?.to == list_id.to)
+
+  if saved.open_list is some(opened) and (saved.revision, opened.to) == (list_id.from, list_id.to) {
+    return opened
+  }
+
+  fail calls.invalid(
+    "That list has been confirmed or closed since you saw it. Nothing was changed."
+  )
+}

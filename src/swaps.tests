@@ -1,0 +1,133 @@
+import tasks
+import server/scenarios { TestClient, anonymous, kill, start }
+import ./helpers { add_binder, open_list, publish, publish_three_revisions, rewrite_page }
+import ./main { play }
+import ./overview
+import ./people { invited }
+import ./binders
+
+with scenarios
+
+// Returns the commander, Jan, and the id of Jan's binder, which holds revision 1 of 3.
+fn set_up() -> (TestClient, TestClient, Text) {
+  (chief, (jan, jan_id)) = (publish_three_revisions(), invited("jan"))
+  id = add_binder(chief, "Bytom", jan_id, 1)
+  (chief, jan, id)
+}
+
+fn numbers(listed: SwapList) -> List<Text> { listed.instructions.map(it => copy it.step.number) }
+
+fn logged(chief: TestClient, id: Str) -> List<Int> {
+  chief.send(Server.overview.log(id)).map(entry => entry.revision)
+}
+
+test "a list leaves out a page that was changed back, and one that came and went" {
+  play(() => {
+    (_, jan, id) = set_up()
+    expect jan.send(Server.swaps.list(id)) is none
+    listed = open_list(jan, id, 3)
+    expect numbers(listed) == ["1A", "2", "3"] and listed.page_count == 4
+    expect listed.instructions[1].step.put_in?.body == "Third wording."
+  })
+}
+
+test "a confirmation records the revision shown, after another is published and a restart" {
+  play(() => {
+    (chief, jan, id) = set_up()
+    listed = open_list(jan, id, 3)
+    rewrite_page(chief, "4", "Second wording.")
+    publish(chief)
+    kill()
+    start([])
+    expect jan.send(Server.swaps.list(id)) == listed
+    jan.send(Server.swaps.confirm(Seen.of(listed.id)))
+    expect logged(chief, id) == [3, 1] and numbers(open_list(jan, id, 4)) == ["4"]
+  })
+}
+
+test "a keeper can't confirm a list that they haven't opened, or open one that makes no sense" {
+  play(() => {
+    (_, jan, id) = set_up()
+    unseen = Seen.of(ListId { binder_id: id, from: 1, to: 3 })
+    expect jan.send(Server.swaps.confirm(unseen)) fails e and e.kind is :invalid
+    expect open_list(jan, id, 1) fails e and e.message.contains("already had")
+    expect open_list(jan, id, 4) fails e and e.message.contains("hasn't been published")
+    listed = open_list(jan, id, 2)
+    expect open_list(jan, id, 3) fails e and e.message.contains("already open")
+    expect jan.send(Server.swaps.confirm(unseen)) fails e and e.kind is :invalid
+    expect jan.send(Server.swaps.set_ticked("4", listed.id, true)) fails e and e.kind is :invalid
+  })
+}
+
+test "nobody but its keeper works on a binder's list" {
+  play(() => {
+    (chief, jan, id) = set_up()
+    list_id = open_list(jan, id, 3).id
+    others: List<(TestClient, calls.CallErrorKind)> = [
+      (chief, :forbidden),
+      (invited("ola").0, :not_found),
+      (anonymous(), :signed_out),
+    ]
+    for (other, kind) in others {
+      expect other.send(Server.swaps.open(id, 3)) fails e and e.kind == kind
+      expect other.send(Server.swaps.set_ticked("2", list_id, true)) fails e and e.kind == kind
+      expect other.send(Server.swaps.confirm(Seen.of(list_id))) fails e and e.kind == kind
+      expect other.send(Server.swaps.close(Seen.of(list_id))) fails e and e.kind == kind
+    }
+  })
+}
+
+test "a list that has been started can't be put away, and passes to a new keeper" {
+  play(() => {
+    ((chief, jan, id), (ola, ola_id)) = (set_up(), invited("ola"))
+    seen = Seen.of(open_list(jan, id, 3).id)
+    jan.send(Server.swaps.set_ticked("2", seen.value, true))
+    expect jan.send(Server.swaps.close(seen)) fails e and e.message.contains("Finish this list")
+
+    details = chief.send(Server.overview.one(id)).details
+    handover = calls.Edit.of(details, binders.Details { ..details, keeper_id: ola_id })
+    _ = chief.send(Server.binders.update(id, handover))
+    expect jan.send(Server.swaps.confirm(seen)) fails e and e.kind is :not_found
+    listed = ola.send(Server.swaps.list(id)) else panic("it's still open")
+    expect listed.instructions.map(it => it.is_ticked) == [false, true, false]
+    ola.send(Server.swaps.confirm(seen))
+  })
+}
+
+test "a correction closes the open list, which began from the wrong pages" {
+  play(() => {
+    (chief, jan, id) = set_up()
+    stale = Seen.of(open_list(jan, id, 3).id)
+    record = Seen.of(chief.send(Server.overview.one(id)).record)
+    chief.send(Server.binders.correct(record, 2, "Audit"))
+    expect numbers(open_list(jan, id, 3)) == ["1", "2", "3", "3A"]
+    expect jan.send(Server.swaps.confirm(stale)) fails e and e.message.contains("since you saw it")
+  })
+}
+
+test "of two confirmations and a correction that race, just one is recorded" {
+  play(() => {
+    (chief, jan, id) = set_up()
+    confirming = Server.swaps.confirm(Seen.of(open_list(jan, id, 3).id))
+    record = Seen.of(chief.send(Server.overview.one(id)).record)
+    correcting = Server.binders.correct(record, 0, "Lost")
+    statuses = simulate(only: [], () => tasks.map_index(3, i => {
+      if i == 0 { chief.post_call(correcting).status() } else { jan.post_call(confirming).status() }
+    }))
+
+    expect statuses.count(status => status == 200) == 1
+    expect logged(chief, id) == [if statuses[0] == 200 { 0 } else { 3 }, 1]
+  })
+}
+
+test "a confirmation is saved once, even if the server crashes or its disk fails" {
+  set_time_limit(2m)
+  play(() => {
+    (chief, jan, id) = set_up()
+    confirming = Server.swaps.confirm(Seen.of(open_list(jan, id, 3).id))
+    same_call = jan.with_header("idempotency-key", "confirmation")
+    _ = simulate(() => same_call.post_call(confirming))
+    same_call.send(confirming)
+    expect logged(chief, id) == [3, 1]
+  })
+}
