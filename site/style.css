@@ -52,6 +52,7 @@ a.account { color: inherit; text-decoration: none; --gap: 0.5rem }
 .timeline p { max-width: 45rem; overflow-wrap: anywhere }
 
 /* Binders */
+.stats { margin-bottom: 1.5rem }
 .cell-lines { padding-block: 0.3rem }
 .cell-lines > :not(:first-child) { display: block; margin-top: 0.15rem }
 .cell-lines .row-link { font-weight: 600 }
@@ -65,5 +66,30 @@ a.account { color: inherit; text-decoration: none; --gap: 0.5rem }
 .cover:hover { box-shadow: 0 3px 12px #0002 }
 .cover strong { color: var(--primary-text) }
 
+/* A swap list */
+.panel > * + *, .instructions > * + * { margin-top: 1rem }
+.instructions { padding: 0; list-style: none }
+.confirmation { position: sticky; bottom: calc(var(--look-bars) - 2.5rem); padding-block: 0.75rem; box-shadow: 0 4px 20px #0003 }
+.confirmation label { flex: 1 1 6rem; max-width: 14rem }
+.panel > h3 { margin-top: 2rem }
+.glance { display: grid; gap: 1rem; grid-template-columns: repeat(auto-fit, minmax(10rem, 1fr)) }
+.glance > div { align-content: start; padding: 0.9rem 1rem; border-radius: var(--radius); --gap: 0.4rem }
+.glance h3 { flex-basis: 100% }
+.glance .out { background: light-dark(#fde8e6, #361714) }
+.glance .in { background: light-dark(#e3f5e6, #122b1a) }
+
+@media screen {
+  main.binder { max-width: 56rem; margin-inline: auto }
+}
+
 /* Paper */
-@media print { .screen-only { display: none } }
+.print-only { display: none }
+
+@media print {
+  :root { --background: white }
+  .screen-only { display: none }
+  .print-only { display: block; margin: 0 }
+  .print-only > * { break-before: page }
+  .instructions > * + * { margin-top: 0 }
+  main, main > article { padding: 0 }
+}

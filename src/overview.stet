@@ -5,6 +5,9 @@ import ./account
 import ./binders { Details, Record }
 import ./state { Binder, State }
 
+// How much of an open list has been ticked.
+pub data Progress { to: Int, done: Int, total: Int }
+
 // The page counts are for a swap to the latest revision. `behind_since` is when the first revision
 // that the binder has missed was published.
 pub data Standing {
@@ -19,6 +22,7 @@ pub data Standing {
   behind_since: Moment?,
   pages_out: Int,
   pages_in: Int,
+  progress: Progress?,
 }
 
 pub type Cause = state.Cause
@@ -60,5 +64,10 @@ fn standing(db: State, user: User, id: Str, saved: Binder) -> Standing {
     behind_since: db.revisions.get(saved.revision + 1)?.published_at,
     pages_out: steps.count(step => step.take_out is not none),
     pages_in: steps.count(step => step.put_in is not none),
+    progress: saved.open_list.map(opened => Progress {
+      to: opened.to,
+      done: opened.ticked.size,
+      total: db.steps_between(saved.revision, opened.to).size,
+    }),
   }
 }

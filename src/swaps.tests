@@ -9,7 +9,7 @@ import ./binders
 with scenarios
 
 // Returns the commander, Jan, and the id of Jan's binder, which holds revision 1 of 3.
-fn set_up() -> (TestClient, TestClient, Text) {
+pub fn set_up() -> (TestClient, TestClient, Text) {
   (chief, (jan, jan_id)) = (publish_three_revisions(), invited("jan"))
   id = add_binder(chief, "Bytom", jan_id, 1)
   (chief, jan, id)
@@ -17,7 +17,7 @@ fn set_up() -> (TestClient, TestClient, Text) {
 
 fn numbers(listed: SwapList) -> List<Text> { listed.instructions.map(it => copy it.step.number) }
 
-fn logged(chief: TestClient, id: Str) -> List<Int> {
+pub fn logged(chief: TestClient, id: Str) -> List<Int> {
   chief.send(Server.overview.log(id)).map(entry => entry.revision)
 }
 

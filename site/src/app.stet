@@ -4,6 +4,7 @@ import calls { CallError }
 import site
 import ./layout { Outside }
 import ./account_screen
+import ./binder_screen
 import ./binders_screen
 import ./draft_screens
 import ./handbook_screens

@@ -53,8 +53,7 @@ pub view BinderTable(binders: List<Standing>) {
     data_table.column("behind", say(:status), searchable: false),
     data_table.column("pages", say(:to_swap), searchable: false),
   ]
-  live table =
-    data_table.table(@rows, row => row.binder.id, @columns, default_sort: "-behind,station")
+  live table = data_table.table(@rows, row => row.binder.id, @columns, default_sort: "-behind")
 
   <DataTable table={@table} label={say(:binders)}>
     view cell(row, field) { <Cell binder={row.binder} field={field}/> }

@@ -3,13 +3,14 @@ import locale
 import messages
 import ../../src/overview { Standing }
 
-table Say                       | text: Literal? {
-  up_to_date                    | `Up to date`
-  behind(count: Int)            | `{count, plural, one {# revision behind} other {# revisions behind}}`
-  since(date: Text)             | `since {date}`
-  empty                         | `No pages`
-  revision(number: Int)         | `Revision {number}`
-  to_swap(taken: Int, put: Int) | `{taken} out, {put} in`
+table Say                                  | text: Literal? {
+  up_to_date                               | `Up to date`
+  behind(count: Int)                       | `{count, plural, one {# revision behind} other {# revisions behind}}`
+  since(date: Text)                        | `since {date}`
+  swapping(to: Int, done: Int, total: Int) | `Swapping to revision {to}: {done} of {total} done`
+  empty                                    | `No pages`
+  revision(number: Int)                    | `Revision {number}`
+  to_swap(taken: Int, put: Int)            | `{taken} out, {put} in`
 }
 
 Say is translated
@@ -24,6 +25,9 @@ pub view LagBadge(binder: Standing) {
   }
   if binder.behind_since is some(since) {
     <small class="muted">{say(:since(locale.moment_date(since)))}</small>
+  }
+  if binder.progress is some(progress) {
+    <small class="swapping">{say(:swapping(progress.to, progress.done, progress.total))}</small>
   }
 }
 

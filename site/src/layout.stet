@@ -53,7 +53,7 @@ pub view Shell(children: view()) in Layout {
   task live { await Server.follow_changes() }
 
   <div class="shell">
-    <header class="dark">
+    <header class="dark screen-only">
       <a class="brand" href="/"><Icon name={icons.hard_hat}/>{say(:app_name)}</a>
       <Sections is_commander={@me.is_commander}/>
       <div class="row">

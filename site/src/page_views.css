@@ -5,7 +5,7 @@
   flex-direction: column;
   gap: 1rem;
   max-width: 50rem;
-  min-height: 20rem;
+  min-height: 12rem;
   padding: 1.75rem clamp(1rem, 4vw, 2.25rem) 1rem clamp(2.25rem, 8vw, 3.75rem);
   border: 1px solid #d6d0c9;
   background: var(--hole) 2% 30% / 1rem 1rem no-repeat, var(--hole) 2% 70% / 1rem 1rem no-repeat, #fffefb;

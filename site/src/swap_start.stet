@@ -1,0 +1,58 @@
+// What a binder's screen shows while there's no list.
+import icons { Icon }
+import messages
+import ../../src/overview { Standing }
+import ../../src/revisions
+import ../../src/swaps
+
+table Say                      | text: Literal? {
+  up_to_date                   | `There's nothing to swap.`
+  heading(latest: Int)         | `One list brings this binder to revision {latest}`
+  totals(taken: Int, put: Int) | `Pages to take out: {taken}. Pages to put in: {put}.`
+  stays                        | `Once you open the list, it stays the same until you confirm it, even on another device.`
+  open                         | `Open the list`
+  missed                       | `What it has missed`
+  revision(number: Int)        | `Revision {number}`
+  stop_at(number: Int)         | `Stop at revision {number}`
+}
+
+Say is translated
+
+pub view NothingToSwap() {
+  <div class="empty">
+    <Icon name={icons.circle_check} class="success"/><h2>{say(:up_to_date)}</h2>
+  </div>
+}
+
+pub view SwapStart(binder: Standing) {
+  live publications = Server.revisions.list()
+
+  <div class="card stack">
+    <h2>{say(:heading(binder.latest))}</h2>
+    <p>{say(:totals(binder.pages_out, binder.pages_in))}</p>
+    <p class="muted">{say(:stays)}</p>
+    <div>
+      <button class="primary" on.click={await Server.swaps.open(binder.id, binder.latest)}>
+        <Icon name={icons.list_checks}/>{say(:open)}
+      </button>
+    </div>
+  </div>
+  <h3>{say(:missed)}</h3>
+  <ul class="list">
+    for missed in (@publications else []) if missed.number > binder.record.revision {
+      <li>
+        <div>
+          <a href="/revisions/{missed.number}">{say(:revision(missed.number))}</a>
+          <small>{missed.note}</small>
+        </div>
+
+        // A station may have been sent its pages before the latest revision came out.
+        if missed.number < binder.latest {
+          <button class="small" on.click={await Server.swaps.open(binder.id, missed.number)}>
+            {say(:stop_at(missed.number))}
+          </button>
+        }
+      </li>
+    }
+  </ul>
+}

@@ -1,0 +1,122 @@
+// A keeper swaps pages, through the page.
+import calls { Seen }
+import test_tabs { BrowserTab, css }
+import server/scenarios { wait }
+import ../share/sheet
+import ./helpers { open_list, publish, rewrite_page, saying }
+import ./main { play }
+import ./swaps { ListId, logged, set_up }
+
+with scenarios, test_tabs
+
+fn confirm(tab: BrowserTab, revision: Int) {
+  tab.click("Confirm revision {revision}")
+  tab.click("Yes, record it")
+}
+
+test "a keeper follows one list for two missed revisions, and the commander watches" {
+  play(() => {
+    (chief, jan, _) = set_up()
+    (office, tab) = (chief.open_tab("/"), jan.open_tab("/"))
+    tab.click(css(".cover"))
+    expect tab.texts(css(".list small")) == ["After the inspection", "After the drill"]
+    tab.click("Open the list")
+    expect tab.is_visible("From revision 1 to revision 3")
+    expect tab.texts(css(".instruction > header"))
+      == ["1A Put in Muster Done", "2 Replace Fire Done", "3 Take out Flood Done"]
+    expect tab.texts(css(".move")) == [
+      "Put in the sheet with code {sheet.check_code("1A", saying("Muster"))}, after page 1.",
+      "Take out the sheet with code {sheet.check_code("2", saying("Fire"))}.",
+      "Put in the sheet with code {sheet.check_code("2", saying("Fire", "Third wording."))}, after page 1A.",
+      "Take out the sheet with code {sheet.check_code("3", saying("Flood"))}.",
+    ]
+    expect tab.texts(css(".incoming p")) == ["First wording.", "Third wording."]
+
+    for number in ["1A", "2", "1A"] { tab.click("Page {number} done") }
+    tab.reload()
+    expect tab.is_checked("Page 2 done") and tab.is_visible("1 of 3 done")
+    expect not tab.is_visible("Put this list away")
+    wait(15s)
+    expect office.has_text(css("tbody"), "Swapping to revision 3: 1 of 3 done")
+
+    tab.click("Confirm revision 3")
+    expect tab.has_text(css("dialog"), "2 pages aren't ticked.")
+    tab.click("Yes, record it")
+    expect tab.texts(css(".standing")) == ["Revision 3 Up to date"]
+    wait(15s)
+    expect office.texts(css("tbody tr")) == ["Bytom Duty room jan Revision 3 Up to date –"]
+  })
+}
+
+test "a list on the screen stays put when another revision is published" {
+  play(() => {
+    (chief, jan, id) = set_up()
+    tab = jan.open_tab("/binders/{id}")
+    tab.click("Open the list")
+    rewrite_page(chief, "2", "Fourth wording.")
+    publish(chief)
+    if each(true, false) { tab.reload() } else { wait(15s) }
+    expect tab.has_text(css(".alert"), "Revision 4 has been published too.")
+    expect tab.texts(css(".incoming p")) == ["First wording.", "Third wording."]
+
+    confirm(tab, 3)
+    expect tab.texts(css(".standing")) == ["Revision 3 1 revision behind since Mar 3, 2027"]
+    tab.click("Open the list")
+    expect tab.texts(css(".incoming p")) == ["Fourth wording."]
+  })
+}
+
+test "a keeper can stop at an earlier revision, or put an untouched list away" {
+  play(() => {
+    (_, jan, id) = set_up()
+    tab = jan.open_tab("/binders/{id}")
+    tab.click("Open the list")
+    tab.click("Put this list away")
+    tab.click("Yes, I've moved nothing")
+    tab.click("Stop at revision 2")
+    expect tab.texts(css(".glance > div"))
+      == ["2 pages to take out 1 2", "4 pages to put in 1 1A 2 3A"]
+    expect tab.is_visible("Afterwards the binder has 6 pages.")
+    confirm(tab, 2)
+    expect tab.is_visible("Pages to take out: 4. Pages to put in: 2.")
+  })
+}
+
+test "a yes that was meant for one list doesn't confirm another" {
+  play(() => {
+    (chief, jan, id) = set_up()
+    tab = jan.open_tab("/binders/{id}")
+    tab.click("Stop at revision 2")
+    tab.click("Confirm revision 2")
+    jan.send(Server.swaps.close(Seen.of(ListId { binder_id: id, from: 1, to: 2 })))
+    wait(each(0s, 15s))
+    _ = open_list(jan, id, 3)
+    wait(each(0s, 15s))
+    if tab.is_visible("Yes, record it") { tab.click("Yes, record it") }
+    expect logged(chief, id) == [1]
+  })
+}
+
+test "a confirmation is recorded once, whatever the network does" {
+  play(() => {
+    (chief, jan, id) = set_up()
+    tab = jan.open_tab("/binders/{id}")
+    tab.click("Open the list")
+    tab.set_network(each(:lost_request(1), :lost_reply(1), :repeat(5s)))
+    confirm(tab, 3)
+    wait(45s)
+    expect logged(chief, id) == [3, 1] and tab.is_visible("There's nothing to swap.")
+  })
+}
+
+test "a printout has the checklist and the new sheets, and none of the old ones" {
+  play(() => {
+    (_, jan, id) = set_up()
+    tab = jan.open_tab("/binders/{id}")
+    tab.click("Open the list")
+    tab.set_printing(true)
+    expect tab.texts(css(".paper header")) == ["Muster 1A", "Fire 2"]
+    expect tab.texts(css(".paper p")) == ["First wording.", "Third wording."]
+    expect tab.texts(css(".move")).size == 4 and not tab.is_visible("Confirm revision 3")
+  })
+}
