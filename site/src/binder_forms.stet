@@ -2,22 +2,29 @@
 import editing { Draft }
 import messages
 import widgets/dialog { Dialog }
-import ../../src/binders { Details }
+import ../../src/binders { Details, Note, Record }
+import ../../src/overview { Standing }
 import ../../src/people
 import ../../src/revisions
 import ./lag
 import ./layout { Field }
 
-table Say     | text: Literal? {
-  add_heading | `Add a binder`
-  add         | `Add`
-  cancel      | `Cancel`
-  station     | `Station's name`
-  binder_name | `Binder's name`
-  name_hint   | `Such as Duty room, or Vehicle 2`
-  keeper      | `Kept by`
-  nobody      | `Nobody yet`
-  holds       | `What it holds now`
+table Say         | text: Literal? {
+  add_heading     | `Add a binder`
+  add             | `Add`
+  edit_heading    | `Name and keeper`
+  correct_heading | `Correct the record`
+  correct_advice  | `The keeper's next list starts from this. If nobody is sure what's in the binder, choose No pages, and they'll get the whole handbook.`
+  closes_list     | `The keeper has a list open, and may have swapped some of it. This closes that list.`
+  reason          | `Reason`
+  save            | `Save`
+  cancel          | `Cancel`
+  station         | `Station's name`
+  binder_name     | `Binder's name`
+  name_hint       | `Such as Duty room, or Vehicle 2`
+  keeper          | `Kept by`
+  nobody          | `Nobody yet`
+  holds           | `What it holds now`
 }
 
 Say is translated
@@ -39,6 +46,45 @@ pub view AddBinderDialog(on.close) {
       <DetailFields typed={edit @typed}/>
       <RevisionField initial={0}/>
       <Buttons accept={say(:add)} on.cancel={on.close()}/>
+    </form>
+  </Dialog>
+}
+
+pub view EditBinderDialog(binder: Standing, on.close) {
+  var typed = Draft.of(binder.details)
+
+  <Dialog aria-label={say(:edit_heading)} on.close={on.close()}>
+    <form
+      edits={edit @typed}
+      key={binder.id}
+      on.submit={
+        await Server.binders.update(binder.id, form)
+        on.close()
+      }
+    >
+      <h2>{say(:edit_heading)}</h2>
+      <DetailFields typed={edit @typed}/>
+      <Buttons accept={say(:save)} on.cancel={on.close()}/>
+    </form>
+  </Dialog>
+}
+
+pub data Correction { revision: Int, reason: Note }
+
+pub view CorrectionDialog(record: Record, on.correct: Correction, on.close) {
+  <Dialog aria-label={say(:correct_heading)} on.close={on.close()}>
+    <form
+      on.submit={
+        await on.correct(form)
+        on.close()
+      }
+    >
+      <h2>{say(:correct_heading)}</h2>
+      <p class="muted">{say(:correct_advice)}</p>
+      if record.swapping_to is not none { <p class="alert warning">{say(:closes_list)}</p> }
+      <RevisionField initial={record.revision}/>
+      <Field label={say(:reason)} name="reason" required autocomplete="off"/>
+      <Buttons accept={say(:save)} on.cancel={on.close()}/>
     </form>
   </Dialog>
 }

@@ -1,0 +1,70 @@
+// What a binder should have in it, and how its record came to say so.
+import icons { Icon }
+import locale
+import messages
+import ../../src/handbook
+import ../../src/overview { LoggedChange, Standing }
+import ./handbook_layout { page_link }
+import ./lag
+import ./page_views { PageNumber }
+
+table Say                             | text: Literal? {
+  heading(revision: Int, count: Int)  | `At revision {revision} it has {count, plural, one {# page} other {# pages}}`
+  how_to_check                        | `Compare each code with the one at the foot of the sheet. Open a page to print it again.`
+  is_empty                            | `This binder is recorded as having no pages yet.`
+  print                               | `Print the contents`
+  added(name: Text)                   | `Added by {name}`
+  swapped(name: Text)                 | `Swap confirmed by {name}`
+  corrected(name: Text, reason: Text) | `Corrected by {name}: {reason}`
+}
+
+Say is translated
+
+pub view BinderContents(binder: Standing) {
+  live revision = binder.record.revision
+  live loaded = Server.handbook.contents(@revision, "")
+
+  if @revision == 0 {
+    <p class="empty">{say(:is_empty)}</p>
+  } else if @loaded is some(contents) {
+    <header class="row">
+      <hgroup>
+        <h2>{say(:heading(@revision, contents.page_count))}</h2><p>{say(:how_to_check)}</p>
+      </hgroup>
+      <button class="end screen-only" on.click={Window.print()}>
+        <Icon name={icons.printer}/>{say(:print)}
+      </button>
+    </header>
+    <ul class="list">
+      for page in contents.found {
+        <li>
+          <PageNumber number={page.number}/>
+          <a class="title" href={page_link(page.number, @revision)}>{page.title}</a>
+          <code>{page.check_code}</code>
+        </li>
+      }
+    </ul>
+  }
+}
+
+pub view BinderLog(binder: Standing) {
+  live loaded = Server.overview.log(binder.id)
+
+  <ol class="timeline">
+    for i, change in (@loaded else []) key i {
+      <li class="stack">
+        <h3>{lag.revision_name(change.revision)}</h3>
+        <p>{describe(change)}</p>
+        <small class="muted">{locale.date_time(change.at)}</small>
+      </li>
+    }
+  </ol>
+}
+
+fn describe(change: LoggedChange) -> Text {
+  match change.cause {
+    :added => say(:added(change.name))
+    :swapped => say(:swapped(change.name))
+    :corrected(reason) => say(:corrected(change.name, reason))
+  }
+}

@@ -1,0 +1,82 @@
+// A binder's contents and its log, and what a commander does to it, through the page.
+import calls { Seen }
+import test_tabs { BrowserTab, css }
+import server/scenarios
+import ../share/sheet
+import ./helpers { open_list, saying }
+import ./main { play }
+import ./people { invited }
+import ./swaps { logged, set_up }
+
+with scenarios, test_tabs
+
+fn manage(tab: BrowserTab, choice: Str) {
+  tab.click("Manage")
+  tab.click(choice)
+}
+
+test "a binder's contents are its own revision's, so a lost page is reprinted as it was" {
+  play(() => {
+    (_, jan, id) = set_up()
+    tab = jan.open_tab("/binders/{id}")
+    expect not tab.is_visible("Manage")
+    tab.click("Contents")
+    expect tab.is_visible("At revision 1 it has 4 pages")
+    expect tab.texts(css(".list a")) == ["Alarm", "Fire", "Flood", "Gas"]
+    code = sheet.check_code("2", saying("Fire"))
+    expect tab.texts(css(".list li"))[1] == "2 Fire {code}"
+    tab.click("Fire")
+    expect tab.is_visible("First wording.") and tab.is_visible("Check code {code}")
+  })
+}
+
+test "a commander corrects a mistaken confirmation, and the log tells the whole story" {
+  play(() => {
+    (chief, jan, id) = set_up()
+    jan.send(Server.swaps.confirm(Seen.of(open_list(jan, id, 3).id)))
+    tab = chief.open_tab("/binders/{id}")
+    manage(tab, "Correct its record")
+    tab.type("What it holds now", "Revision 2")
+    tab.type("Reason", "Found at the audit")
+    tab.click("Save")
+    expect tab.is_visible("From revision 2 to revision 3") and tab.is_disabled("Page 2 done")
+    expect not tab.is_visible("Confirm revision 3")
+
+    tab.click("Log")
+    expect tab.texts(css(".timeline h3")) == ["Revision 2", "Revision 3", "Revision 1"]
+    expect tab.texts(css(".timeline p")) == [
+      "Corrected by Commander: Found at the audit",
+      "Swap confirmed by jan",
+      "Added by Commander",
+    ]
+  })
+}
+
+test "a correction is stopped if the keeper confirms while it's being typed" {
+  play(() => {
+    (chief, jan, id) = set_up()
+    tab = chief.open_tab("/binders/{id}")
+    manage(tab, "Correct its record")
+    tab.type("What it holds now", "No pages")
+    tab.type("Reason", "Lost")
+    jan.send(Server.swaps.confirm(Seen.of(open_list(jan, id, 3).id)))
+    scenarios.wait(each(0s, 15s))
+    tab.click("Save")
+    expect tab.has_text(css("body"), "has changed since") and logged(chief, id) == [3, 1]
+  })
+}
+
+test "a commander hands a binder over, retires it, and puts it back in use" {
+  play(() => {
+    ((chief, _, id), _) = (set_up(), invited("ola"))
+    tab = chief.open_tab("/binders/{id}")
+    manage(tab, "Change its name or keeper")
+    tab.type("Kept by", "ola (ola@example.com)")
+    tab.click("Save")
+    expect tab.is_visible("Keeper: ola")
+    manage(tab, "Retire it")
+    expect tab.has_text(css("main"), "This binder is retired") and tab.count(css(".move")) == 0
+    manage(tab, "Put it back in use")
+    expect tab.is_visible("2 revisions behind")
+  })
+}
