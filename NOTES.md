@@ -38,3 +38,4 @@ The binders:
 - A keeper may confirm without ticking every page, since they may have worked from a printout.
 - A binder whose missed revisions cancel out still counts as behind, until its keeper confirms the empty list.
 - A commander's correction needs a reason, and closes any open list.
+- Publishing mails each keeper a list of their binders that are behind.

@@ -1,7 +1,8 @@
 // Turning the draft into a revision.
 import calls { Seen }
-import server/backend { Now, Staff }
+import server/backend { Staff, Tx }
 import ./access
+import ./keeper_mail
 import ./state { Issue, Revision, State }
 import ./swap_list { Step }
 
@@ -17,8 +18,8 @@ export query review(staff: Staff, db: State) -> Review {
 // Returns the new revision's number. `reviewed` is the `draft_version` that the commander saw.
 export mutation publish(
   staff: Staff,
-  now: Now,
   edit db: State,
+  edit tx: Tx,
   reviewed: Seen<Int>,
   note: Note,
 ) -> Int {
@@ -32,11 +33,12 @@ export mutation publish(
   }
 
   revision = db.latest() + 1
-  db.revisions.insert(revision, Revision { note, publisher_id: staff.id, published_at: now })
+  db.revisions.insert(revision, Revision { note, publisher_id: staff.id, published_at: tx.now })
   for step in steps {
     db.issues.insert((step.number, revision), Issue { content: step.put_in })
   }
 
+  keeper_mail.queue_for_all(db, edit tx)
   revision
 }
 

@@ -6,6 +6,7 @@ import ./account_mail
 import ./binders
 import ./draft
 import ./handbook
+import ./keeper_mail
 import ./overview
 import ./people
 import ./publishing
@@ -36,6 +37,7 @@ pub fn add(edit router: backend.Router) {
   backend.add_sign_out(edit router, database)
   router.background(() => account_mail.send_codes(database))
   router.background(() => account_mail.send_links(database))
+  router.background(() => keeper_mail.send_queued())
 }
 
 // Says who sent each request.

@@ -1,0 +1,56 @@
+// The mail that tells a keeper that there are pages to swap. It's in both languages, since the
+// server doesn't know which one they read.
+import error
+import smtp
+import server/jobs
+import server/mail
+import server/saved_state { Tx }
+import ./mail_settings { Mailer }
+import ./state { database, State }
+
+// Each job holds a keeper's id.
+data Notices {}
+
+Notices is jobs.Queue { name = "revision_notices" }
+
+// Queues one mail for each keeper, however many binders they have.
+pub fn queue_for_all(db: State, edit tx: Tx) {
+  in_use = db.binders.all().values().filter(binder => not binder.is_retired)
+  for keeper_id in Set.of(in_use.filter_map(binder => copy binder.keeper_id)) {
+    Notices {}.add(edit tx, "brigade", keeper_id)
+  }
+}
+
+// Sends them until the server stops. account_mail.stet logs what's wrong with the settings.
+pub fn send_queued() {
+  (mailer, site_url) = (mail_settings.mailer(), mail_settings.site_url()) catch _ { return }
+  Notices {}.run_calls(database, :one_peer, job => send(mailer, site_url, job.value))
+}
+
+// If this fails, it's called again later. By then the keeper may have caught up, or left.
+fn send(mailer: Mailer, site_url: Href, keeper_id: Str) {
+  latest = database.state().latest()
+  behind = binders_behind(database.state(), keeper_id)
+  keeper = database.members().get(keeper_id) else return
+  if behind.is_empty() { return }
+
+  address =
+    smtp.Address.parse_international(keeper.name) else fail jobs.give_up(error.other("bad address"))
+  message = smtp.Mail {
+    sender: smtp.Mailbox { name: "", address: mailer.sender },
+    to: [smtp.Mailbox { name: "", address }],
+    subject: "Wydanie {latest} / Revision {latest}",
+    text: "{opening}\n\n{behind.join("\n")}\n\n{site_url}\n",
+  }
+
+  with mail.Transport = mailer.relay { jobs.require_sent(mail.try_send("", message)) }
+}
+
+const opening = "Te segregatory wymagają aktualizacji. / These binders need updating."
+
+fn binders_behind(db: State, keeper_id: Str) -> List<Text> {
+  db.binders.all()
+    .values()
+    .filter(it => it.keeper_id == keeper_id and not it.is_retired and it.revision < db.latest())
+    .map(it => "- {it.station}, {it.name}")
+}

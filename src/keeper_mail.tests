@@ -1,0 +1,25 @@
+import server/scenarios { checkpoint, last_as_reply, wait }
+import ./binders
+import ./helpers { add_binder, add_pages, commander, publish }
+import ./main { play }
+import ./people { invited }
+
+test "publishing mails each keeper once, about just their binders that are in use" with scenarios {
+  play(() => {
+    (chief, (_, jan_id), (_, ola_id), _) =
+      (commander(), invited("jan"), invited("ola"), invited("bo"))
+    for station in ["Bytom", "Zabrze"] { _ = add_binder(chief, station, jan_id, 0) }
+    _ = add_binder(chief, "Jaworzno", ola_id, 0)
+    chief.send(Server.binders.set_retired(add_binder(chief, "Lubin", jan_id, 0), true))
+    add_pages(chief, ["Alarm"])
+    since = checkpoint()
+    publish(chief)
+    wait(1m)
+
+    to_jan = since.outgoing_calls("MAIL jan@example.com")
+    expect to_jan.size == 1 and since.outgoing_calls("MAIL bo@example.com").is_empty()
+    body = last_as_reply(to_jan).body
+    expect body.contains("- Bytom, Duty room") and body.contains("- Zabrze, Duty room")
+    expect body.count("Duty room") == 2 and body.contains("https://app.example")
+  })
+}
