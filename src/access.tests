@@ -14,7 +14,6 @@ import ./swaps
 test "each route keeps users apart" with scenarios {
   set_time_limit(5m)
   access_test.run(play_with_handbook, set_up_users, [
-    :shared("/_calls/account/join"),
     :shared("/_calls/reset/*"),
     :shared("/_calls/handbook/*"),
     :shared("/_calls/revisions/*"),
