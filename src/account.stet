@@ -1,4 +1,5 @@
 // Signing in, and a user's own account. People only get one by an invitation, in people.stet.
+import calls { Edit }
 import server/backend { Password, Session, User }
 import ./roles
 import ./state { database, State }
@@ -7,10 +8,20 @@ pub type UserName = state.UserName
 
 pub fn name_of(db: State, user_id: Str) -> Text { db.names.get(user_id) else "" }
 
-pub data Me { name: Text, is_commander: Bool }
+pub data Me { name: UserName, is_commander: Bool }
 
 export query me(user: User, db: State) -> Me {
-  Me { name: name_of(db, user.id), is_commander: roles.is_commander(user.role) }
+  Me { name: own_name(db, user), is_commander: roles.is_commander(user.role) }
+}
+
+export mutation rename(user: User, edit db: State, change: Edit<UserName>) -> UserName {
+  name = change.over(own_name(db, user))
+  db.names.put(user.id, name)
+  name
+}
+
+fn own_name(db: State, user: User) -> UserName {
+  db.names.get(user.id) else panic("every account is given a name")
 }
 
 export mutation sign_in(edit session: Session, email: Text, password: Password) by anyone {

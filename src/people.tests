@@ -31,9 +31,11 @@ test "a commander invites another, demotes them, and disables them" with scenari
 
     ann = signed_in("ann")
     expect ann.send(Server.people.list()).size == 2
-    office.click("Make ann@example.com keeper")
+    office.click("Change ann@example.com")
+    office.click("Make a keeper")
     expect ann.send(Server.people.list()) fails e and e.kind is :forbidden
-    office.click("Disable ann@example.com")
+    office.click("Change ann@example.com")
+    office.click("Disable, and take away their binders")
     expect ann.send(Server.people.list()) fails e and e.kind is :signed_out
   })
 }

@@ -1,38 +1,73 @@
 // A user's own account.
-import ../../src/account
-import ./layout { Field, Column }
+import editing { Draft }
+import messages
+import widgets/toasts
+import ../../src/account { UserName }
+import ./layout { Column, Field }
+
+table Say          | text: Literal? {
+  heading          | `Your account`
+  your_name        | `Your name`
+  name_hint        | `It's shown beside what you publish or confirm.`
+  change_name      | `Change name`
+  name_changed     | `Your name has been changed.`
+  current_password | `Current password`
+  new_password     | `New password`
+  change_password  | `Change password`
+  password_changed | `Your password has been changed.`
+}
+
+Say is translated
 
 view AccountScreen() at "/account" in Column {
-  var is_changed = false
+  live me = await Server.account.me()
 
-  <title>"Your account"</title>
-  <h1>"Your account"</h1>
+  <title>{say(:heading)}</title>
+  <h1>{say(:heading)}</h1>
+  <div class="columns"><NameForm name={@me.name}/><PasswordForm/></div>
+}
+
+view NameForm(name: UserName) {
+  var typed = Draft.of(name)
+
+  <form
+    class="card"
+    edits={edit @typed}
+    key={1}
+    on.submit={
+      await Server.account.rename(form)
+      toasts.show(say(:name_changed), kind: :success)
+    }
+  >
+    <Field label={say(:your_name)} value={edit @typed} required autocomplete="name"/>
+    <p class="muted">{say(:name_hint)}</p>
+    <button>{say(:change_name)}</button>
+  </form>
+}
+
+view PasswordForm() {
   <form
     class="card"
     on.submit={
-      @is_changed = false
       await Server.account.change_password(form)
       form.reset()
-      @is_changed = true
+      toasts.show(say(:password_changed), kind: :success)
     }
   >
     <Field
-      label="Current password"
+      label={say(:current_password)}
       name="old_password"
       type="password"
       required
       autocomplete="current-password"
     />
     <Field
-      label="New password"
+      label={say(:new_password)}
       name="new_password"
       type="password"
       required
       autocomplete="new-password"
     />
-    <button class="primary">"Change password"</button>
-    <p role="status">
-      if @is_changed { "Your password has been changed." }
-    </p>
+    <button>{say(:change_password)}</button>
   </form>
 }

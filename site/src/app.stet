@@ -1,6 +1,7 @@
 // The page. Each screen is a view with an address. To add one, write it in a file of its own and
 // import that file here.
 import calls { CallError }
+import messages
 import site
 import ./layout { Outside }
 import ./account_screen
@@ -14,6 +15,12 @@ import ./review_screen
 import ./revision_screens
 import ./sign_in { SignInForm }
 
+table Say | text: Literal? {
+  go_home | `Go to the binders`
+}
+
+Say is translated
+
 // The page's settings, which an ordinary app leaves as they are.
 const config = site.Config {}
 
@@ -25,6 +32,6 @@ view ErrorPage(error: CallError) at else in Outside {
     <SignInForm/>
   } else {
     <h1>{error.message}</h1>
-    <a href="/">"Go to the binders"</a>
+    <a href="/">{say(:go_home)}</a>
   }
 }

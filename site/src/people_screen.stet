@@ -1,17 +1,53 @@
-// The staff's list of accounts. For anyone else the query is refused, and they get the error page.
+// The commander's list of accounts. For a keeper the query is refused, and they get the error page.
+import avatar { Avatar }
+import icons { Icon }
+import messages
+import widgets/menus { Menu, MenuItem }
 import ../../src/people { Person }
 import ../../src/roles { Role }
-import ./layout { Field, Column }
+import ./layout { Column, Field }
+
+table Say             | text: Literal? {
+  people              | `People`
+  keeper              | `Keeper`
+  commander           | `Commander`
+  invited             | `Invited`
+  disabled            | `Disabled`
+  invite_heading      | `Invite someone`
+  their_name          | `Their name`
+  their_email         | `Their email`
+  their_role          | `Their role`
+  warning             | `A commander can demote or disable any other, including you.`
+  invite              | `Invite`
+  change(email: Text) | `Change {email}`
+  make_keeper         | `Make a keeper`
+  make_commander      | `Make a commander`
+  enable              | `Enable`
+  disable             | `Disable, and take away their binders`
+  withdraw            | `Withdraw the invitation`
+}
+
+Say is translated
+
+table role_name(role: Role) -> Say {
+  :keeper    => :keeper
+  :commander => :commander
+}
 
 view PeopleScreen() at "/people" in Column {
   live everyone = await Server.people.list()
 
-  <title>"People"</title>
-  <h1>"People"</h1>
-  <ul class="list">
-    for person in @everyone { <PersonRow person={person}/> }
-  </ul>
-  <h2>"Invite someone"</h2>
+  <title>{say(:people)}</title>
+  <h1>{say(:people)}</h1>
+  <div class="columns">
+    <ul class="list wide">
+      for person in @everyone { <PersonRow person={person}/> }
+    </ul>
+    <InvitationForm/>
+  </div>
+}
+
+view InvitationForm() {
   <form
     class="card"
     on.submit={
@@ -19,54 +55,50 @@ view PeopleScreen() at "/people" in Column {
       form.reset()
     }
   >
-    <Field label="Their name" name="name" required autocomplete="off"/>
-    <Field label="Their email" name="email" type="email" required autocomplete="off"/>
+    <h2>{say(:invite_heading)}</h2>
+    <Field label={say(:their_name)} name="name" required autocomplete="off"/>
+    <Field label={say(:their_email)} name="email" type="email" required autocomplete="off"/>
     <label>
-      "Their role"
+      {say(:their_role)}
       <select name="role">
-        for role in Role.all key role {
-          <option value={role}>{role.name}</option>
-        }
+        for role in Role.all { <option value={role}>{say(role_name(role))}</option> }
       </select>
     </label>
-    <p class="muted">"A commander can demote or disable any other, including you."</p>
-    <button class="primary">"Invite"</button>
+    <p class="muted">{say(:warning)}</p>
+    <button class="primary">{say(:invite)}</button>
   </form>
 }
 
 view PersonRow(person: Person) {
   <li tabindex="-1">
-    <div>
-      "{person.name} ({person.email})"
-      <small>
-        {person.role.name}
-        if person.is_invited { ", invited" }
-      </small>
-    </div>
-    if person.may_change {
-      for role in Role.all.filter(it => it != person.role) key role {
-        <button
-          aria-label="Make {person.email} {role.name}"
-          on.click={await Server.people.set_role(person.id, role)}
-        >
-          "Make {role.name}"
-        </button>
-      }
-      verb = if person.is_disabled { "Enable" } else { "Disable" }
-      <button
-        aria-label="{verb} {person.email}"
-        on.click={await Server.people.set_disabled(person.id, not person.is_disabled)}
-      >
-        {verb}
-      </button>
-      if person.is_invited {
-        <button
-          aria-label="Delete {person.email}"
-          on.click={await Server.people.withdraw(person.id)}
-        >
-          "Delete"
-        </button>
-      }
-    }
+    <Avatar name={person.name}/>
+    <div>{person.name}<small>{person.email}</small></div>
+    if person.is_invited { <span class="badge warning">{say(:invited)}</span> }
+    if person.is_disabled { <span class="badge danger">{say(:disabled)}</span> }
+    <span class="badge" class.primary={person.role is :commander}>
+      {say(role_name(person.role))}
+    </span>
+    if person.may_change { <PersonMenu person={person}/> }
   </li>
+}
+
+view PersonMenu(person: Person) {
+  <Menu class="ghost icon" aria-label={say(:change(person.email))}>
+    view label() { <Icon name={icons.ellipsis}/> }
+    if person.role is :keeper {
+      <MenuItem on.click={await Server.people.set_role(person.id, :commander)}>
+        {say(:make_commander)}
+      </MenuItem>
+    } else {
+      <MenuItem on.click={await Server.people.set_role(person.id, :keeper)}>
+        {say(:make_keeper)}
+      </MenuItem>
+    }
+    <MenuItem on.click={await Server.people.set_disabled(person.id, not person.is_disabled)}>
+      {say(if person.is_disabled { :enable } else { :disable })}
+    </MenuItem>
+    if person.is_invited {
+      <MenuItem on.click={await Server.people.withdraw(person.id)}>{say(:withdraw)}</MenuItem>
+    }
+  </Menu>
 }
