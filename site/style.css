@@ -15,6 +15,7 @@
 /* The frame */
 .outside { padding-top: 10vh }
 .outside .brand { display: flex; gap: 0.5rem; align-items: center; justify-content: center; font-size: 1.5rem; font-weight: 700 }
+.language { text-align: center }
 a.account { color: inherit; text-decoration: none; --gap: 0.5rem }
 
 /* A list of pages, beside the one that's open */

@@ -78,7 +78,7 @@ test "a keeper can stop at an earlier revision, or put an untouched list away" {
       == ["2 pages to take out 1 2", "4 pages to put in 1 1A 2 3A"]
     expect tab.is_visible("Afterwards the binder has 6 pages.")
     confirm(tab, 2)
-    expect tab.is_visible("Pages to take out: 4. Pages to put in: 2.")
+    expect tab.is_visible("You'll take out 4 pages and put in 2 pages.")
   })
 }
 
@@ -118,5 +118,23 @@ test "a printout has the checklist and the new sheets, and none of the old ones"
     expect tab.texts(css(".paper header")) == ["Muster 1A", "Fire 2"]
     expect tab.texts(css(".paper p")) == ["First wording.", "Third wording."]
     expect tab.texts(css(".move")).size == 4 and not tab.is_visible("Confirm revision 3")
+  })
+}
+
+test "a keeper can do it all in Polish" {
+  play(() => {
+    (_, jan, id) = set_up()
+    tab = jan.open_tab("/binders/{id}")
+    tab.click("Polski")
+    tab.click("Otwórz listę")
+    expect tab.is_visible("2 zaległe wydania")
+    expect tab.texts(css(".glance > div"))
+      == ["2 strony do wyjęcia 2 3", "2 strony do włożenia 1A 2"]
+    expect tab.texts(css(".instruction .badge")) == ["Włóż", "Wymień", "Wyjmij"]
+    tab.click("Potwierdź wydanie 3")
+    tab.click("Tak, zapisz")
+    expect tab.is_visible("Aktualny")
+    tab.visit("/binders/another")
+    expect tab.is_visible("To nie jest Twój segregator.")
   })
 }

@@ -75,6 +75,7 @@ pub view CorrectionDialog(record: Record, on.correct: Correction, on.close) {
   <Dialog aria-label={say(:correct_heading)} on.close={on.close()}>
     <form
       on.submit={
+        // allow(unchecked-edit): the caller sends this with a Seen of the record.
         await on.correct(form)
         on.close()
       }

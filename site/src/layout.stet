@@ -2,6 +2,7 @@
 import avatar { Avatar }
 import drafts
 import icons { Icon }
+import locale
 import messages
 import router
 import widgets/dialog
@@ -43,6 +44,7 @@ pub view Outside(children: view()) in Layout {
   <main class="flow narrow outside">
     <p class="brand"><Icon name={icons.hard_hat}/>{say(:app_name)}</p>
     children()
+    <p class="language"><LanguageLink/></p>
   </main>
 }
 
@@ -57,6 +59,7 @@ pub view Shell(children: view()) in Layout {
       <a class="brand" href="/"><Icon name={icons.hard_hat}/>{say(:app_name)}</a>
       <Sections is_commander={@me.is_commander}/>
       <div class="row">
+        <LanguageLink/>
         <a class="account row" href="/account" aria-label={say(:your_account)}>
           <Avatar name={@me.name}/>
           <span class="wide-only">{@me.name}</span>
@@ -98,6 +101,14 @@ view Sections(is_commander: Bool) {
       </SectionLink>
     }
   </nav>
+}
+
+view LanguageLink() {
+  if locale.language().starts_with("pl") {
+    <a class="button ghost small" href="?lang=en" lang="en" aria-label="English">"EN"</a>
+  } else {
+    <a class="button ghost small" href="?lang=pl" lang="pl" aria-label="Polski">"PL"</a>
+  }
 }
 
 view SectionLink(section: Str, children: view(), ...a) {

@@ -8,7 +8,7 @@ import ../../src/swaps
 table Say                      | text: Literal? {
   up_to_date                   | `There's nothing to swap.`
   heading(latest: Int)         | `One list brings this binder to revision {latest}`
-  totals(taken: Int, put: Int) | `Pages to take out: {taken}. Pages to put in: {put}.`
+  totals(taken: Int, put: Int) | `You'll take out {taken, plural, one {# page} other {# pages}} and put in {put, plural, one {# page} other {# pages}}.`
   stays                        | `Once you open the list, it stays the same until you confirm it, even on another device.`
   open                         | `Open the list`
   missed                       | `What it has missed`
