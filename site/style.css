@@ -13,10 +13,16 @@
 .sign-in-again::backdrop { background: var(--background) }
 
 /* The frame */
-.outside { padding-top: 10vh }
-.outside .brand { display: flex; gap: 0.5rem; align-items: center; justify-content: center; font-size: 1.5rem; font-weight: 700 }
-.language { text-align: center }
-a.account { color: inherit; text-decoration: none; --gap: 0.5rem }
+.entrance { max-width: 26rem; margin-inline: auto; padding: 8vh 1rem 2rem }
+.entrance > header { display: grid; gap: 0.4rem; justify-items: center; margin-bottom: 0.5rem; text-align: center }
+.entrance > header svg { width: 4rem; height: 4rem; padding: 0.8rem; border-radius: 1rem; background: var(--primary); color: var(--primary-foreground) }
+.entrance > header strong { font-size: 1.75rem }
+.entrance h1, .refusal h1 { font-size: 1.25rem }
+a.account { flex-wrap: nowrap; color: inherit; text-decoration: none; --gap: 0.5rem }
+a.account .name { max-width: 10rem; overflow: hidden; text-overflow: ellipsis; white-space: nowrap }
+
+@media (width < 72rem) { a.account .name { display: none } }
+@media (40rem < width < 62rem) { .brand span { display: none } }
 
 /* A list of pages, beside the one that's open */
 .outline > header { align-items: stretch; gap: 0.75rem }
@@ -24,6 +30,7 @@ a.account { color: inherit; text-decoration: none; --gap: 0.5rem }
 .outline li a { display: flex; gap: 0.625rem; align-items: center; padding: 0.45rem 0.5rem; border-radius: var(--radius); color: inherit; text-decoration: none }
 .outline li a:is(:hover, [aria-current]) { background: var(--muted) }
 .outline li a[aria-current] .page-number { border-color: var(--primary); background: var(--primary); color: var(--primary-foreground) }
+.split > article > :is(form, .alert), .panel > .alert { max-width: none }
 .title { flex: 1; min-width: 0; overflow-wrap: anywhere }
 .struck { color: var(--muted-foreground); text-decoration: line-through }
 .page-text { min-height: 16rem; max-height: none }
@@ -43,6 +50,7 @@ a.account { color: inherit; text-decoration: none; --gap: 0.5rem }
 
 /* Revisions */
 .change > header h3 { margin: 0 }
+.change details { border: 0 }
 .change summary { color: var(--muted-foreground) }
 .timeline { display: grid; padding: 0; list-style: none }
 .timeline > li { position: relative; margin: 0 0 0 0.5rem; padding: 0 0 2rem 1.75rem; border-left: 2px solid var(--border); --gap: 0.4rem }
@@ -53,7 +61,6 @@ a.account { color: inherit; text-decoration: none; --gap: 0.5rem }
 
 /* Binders */
 .stats { margin-bottom: 1.5rem }
-.cell-lines { padding-block: 0.3rem }
 .cell-lines > :not(:first-child) { display: block; margin-top: 0.15rem }
 .cell-lines .row-link { font-weight: 600 }
 .track { white-space: nowrap }

@@ -190,6 +190,7 @@
   "site/src/layout.Say.app_name: Rescue Binder": "Segregator Ratownika",
   "site/src/layout.Say.handbook: Handbook": "Instrukcja",
   "site/src/layout.Say.people: People": "Osoby",
+  "site/src/layout.Say.purpose: The right pages in every binder, at every station.": "Właściwe strony w każdym segregatorze, na każdej stacji.",
   "site/src/layout.Say.revisions: Revisions": "Wydania",
   "site/src/layout.Say.sign_in_again: Sign in again": "Zaloguj się ponownie",
   "site/src/layout.Say.sign_out: Sign out": "Wyloguj się",
@@ -395,6 +396,7 @@
   "text: Waiting for the server. Please keep this page open.": "Czekamy na serwer. Nie zamykaj tej karty.",
   "text: What you had typed here has been put back.": "Przywrócono wpisany wcześniej tekst.",
   "text: You don't have enough storage left for that.": "Nie masz na to dość miejsca.",
+  "text: You don't have permission to do that.": "Nie masz do tego uprawnień.",
   "text: You removed a row.": "Usunięto wiersz.",
   "text: You sign in with your organization's account, so you can't add another way to sign in.": "Logujesz się kontem swojej organizacji, więc nie możesz dodać innego sposobu logowania.",
   "text: You typed this earlier, and it hasn't been saved.": "Ten tekst wpisano wcześniej i nie został zapisany.",

@@ -3,7 +3,7 @@
 import calls { CallError }
 import messages
 import site
-import ./layout { Outside }
+import ./layout { Entrance, Layout }
 import ./account_screen
 import ./binder_screen
 import ./binders_screen
@@ -26,12 +26,14 @@ const config = site.Config {}
 
 // This takes a screen's place if there's no such address, or if a query that the screen awaits is
 // refused.
-view ErrorPage(error: CallError) at else in Outside {
+view ErrorPage(error: CallError) at else in Layout {
   // If a session has just ended, the layout is already offering a sign-in.
   if error.kind is :signed_out and not Server.session_ended {
-    <SignInForm/>
+    <Entrance><SignInForm/></Entrance>
   } else {
-    <h1>{error.message}</h1>
-    <a href="/">{say(:go_home)}</a>
+    <div class="empty refusal">
+      <h1>{error.message}</h1>
+      <a href="/">{say(:go_home)}</a>
+    </div>
   }
 }

@@ -27,7 +27,9 @@ pub view LagBadge(binder: Standing) {
     <small class="muted">{say(:since(locale.moment_date(since)))}</small>
   }
   if binder.progress is some(progress) {
-    <small class="swapping">{say(:swapping(progress.to, progress.done, progress.total))}</small>
+    <span>
+      <span class="badge">{say(:swapping(progress.to, progress.done, progress.total))}</span>
+    </span>
   }
 }
 

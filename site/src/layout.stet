@@ -12,6 +12,7 @@ import ./sign_in { SignInAgain }
 
 table Say       | text: Literal? {
   app_name      | `Rescue Binder`
+  purpose       | `The right pages in every binder, at every station.`
   binders       | `Binders`
   handbook      | `Handbook`
   revisions     | `Revisions`
@@ -40,11 +41,17 @@ pub view Layout(children: view()) {
 }
 
 // Goes around the screens that need no account.
-pub view Outside(children: view()) in Layout {
-  <main class="flow narrow outside">
-    <p class="brand"><Icon name={icons.hard_hat}/>{say(:app_name)}</p>
+pub view Outside(children: view()) in Layout { <Entrance>children()</Entrance> }
+
+pub view Entrance(children: view()) {
+  <main class="entrance stack">
+    <header>
+      <Icon name={icons.hard_hat}/>
+      <strong>{say(:app_name)}</strong>
+      <p class="muted">{say(:purpose)}</p>
+    </header>
     children()
-    <p class="language"><LanguageLink/></p>
+    <LanguageLink/>
   </main>
 }
 
@@ -56,13 +63,15 @@ pub view Shell(children: view()) in Layout {
 
   <div class="shell">
     <header class="dark screen-only">
-      <a class="brand" href="/"><Icon name={icons.hard_hat}/>{say(:app_name)}</a>
+      <a class="brand" href="/" aria-label={say(:app_name)}>
+        <Icon name={icons.hard_hat}/><span>{say(:app_name)}</span>
+      </a>
       <Sections is_commander={@me.is_commander}/>
       <div class="row">
         <LanguageLink/>
         <a class="account row" href="/account" aria-label={say(:your_account)}>
           <Avatar name={@me.name}/>
-          <span class="wide-only">{@me.name}</span>
+          <span class="name">{@me.name}</span>
         </a>
         <button
           class="ghost icon"

@@ -125,11 +125,11 @@ view Confirmation(list: SwapList) {
         {say(:progress(@done, @total))} <progress value={@done} max={@total}></progress>
       </label>
     }
-    <div class="row end">
-      if @done == 0 {
-        <button class="ghost" on.click={await put_away()}>{say(:put_away)}</button>
-      }
-      <button class="primary" on.click={await confirm()}>{say(:confirm(list.id.to))}</button>
-    </div>
+    <button class="primary end" on.click={await confirm()}>{say(:confirm(list.id.to))}</button>
   </div>
+  if @done == 0 {
+    <button class="ghost screen-only" on.click={await put_away()}>
+      <Icon name={icons.x}/>{say(:put_away)}
+    </button>
+  }
 }
