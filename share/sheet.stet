@@ -16,7 +16,12 @@ pub data Content { title: Title, body: Body }
 
 // About how many lines `body` takes when it's printed.
 pub fn lines_used(body: Str) -> Int {
-  body.trim_end().lines().sum(line => max(1, line.char_count().ceil_div(line_length)))
+  body.trim_end().lines().sum(line => max(1, width(line).ceil_div(line_length)))
+}
+
+// Capitals are about half as wide again, and a warning may be written all in them.
+fn width(line: Str) -> Int {
+  line.char_count() + line.bytes.count(byte => byte is 'A'..='Z') / 2
 }
 
 // A short code that's printed on a page, so that a keeper can tell two wordings of it apart.
