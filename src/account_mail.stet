@@ -24,18 +24,29 @@ pub fn send_links<D: members.Database>(database: D) {
     password_reset.mail_codes(
       mailer.sender.as_str(),
       database,
-      code => link_text(site_url, code, "an hour"),
-      subject: "Reset your password",
-      invitation_text: code => link_text(site_url, code, "a week of being invited"),
-      invitation_subject: "You're invited",
+      code => link_text(site_url, code, "godziny", "an hour"),
+      subject: "Nowe hasło / Reset your password",
+      invitation_text: code => link_text(
+        site_url,
+        code,
+        "tygodnia od zaproszenia",
+        "a week of being invited",
+      ),
+      invitation_subject: "Zaproszenie / You're invited",
     )
   }
 }
 
 // A browser doesn't send what follows the # to any server, so the code stays out of access logs.
-fn link_text(site_url: Href, code: Str, limit: Str) -> Text {
+fn link_text(site_url: Href, code: Str, polish_limit: Str, english_limit: Str) -> Text {
   link: Href = "{site_url}/reset#{code}"
-  "{link}\n\nTo choose a password, open that link within {limit}. {closing}"
-}
+  """
+    {link}
 
-const closing = "If you didn't expect this email, ignore it.\n"
+    Aby ustawić hasło do Segregatora Ratownika, otwórz ten link w ciągu {polish_limit}.
+    Jeśli nie spodziewasz się tej wiadomości, zignoruj ją.
+
+    To choose a password for Rescue Binder, open that link within {english_limit}.
+    If you didn't expect this email, ignore it.
+    """
+}
