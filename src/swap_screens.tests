@@ -3,8 +3,9 @@ import calls { Seen }
 import test_tabs { BrowserTab, css }
 import server/scenarios { wait }
 import ../share/sheet
-import ./helpers { open_list, publish, rewrite_page, saying }
+import ./helpers { add_binder, add_pages, commander, open_list, publish, rewrite_page, saying }
 import ./main { play }
+import ./people { invited }
 import ./swaps { ListId, logged, set_up }
 
 with scenarios, test_tabs
@@ -79,6 +80,30 @@ test "a keeper can stop at an earlier revision, or put an untouched list away" {
     expect tab.is_visible("Afterwards the binder has 6 pages.")
     confirm(tab, 2)
     expect tab.is_visible("You'll take out 4 pages and put in 2 pages.")
+  })
+}
+
+test "an empty binder gets every page, and later changes that cancel out get none" {
+  play(() => {
+    (chief, (deputy, deputy_id)) = (commander(), invited("deputy", :commander))
+    add_pages(chief, ["Alarm", "Fire"])
+    publish(chief)
+    tab = deputy.open_tab("/binders/{add_binder(chief, "Bytom", deputy_id, 0)}")
+    tab.click("Open the list")
+    expect tab.texts(css(".glance > div")) == ["Nothing to take out", "2 pages to put in 1 2"]
+    expect tab.texts(css(".move"))[0].ends_with("at the front.")
+    confirm(tab, 1)
+
+    for body in ["Second wording.", "First wording."] {
+      rewrite_page(chief, "1", body)
+      publish(chief)
+    }
+
+    tab.reload()
+    tab.click("Open the list")
+    expect tab.has_text(css("main"), "The changes cancel out") and tab.count(css(".paper")) == 0
+    confirm(tab, 3)
+    expect tab.texts(css(".standing")) == ["Revision 3 Up to date"]
   })
 }
 
