@@ -78,6 +78,7 @@ test "a keeper can stop at an earlier revision, or put an untouched list away" {
     expect tab.texts(css(".glance > div"))
       == ["2 pages to take out 1 2", "4 pages to put in 1 1A 2 3A"]
     expect tab.is_visible("Afterwards the binder has 6 pages.")
+    expect tab.is_visible("Swapping to revision 2: 0 of 4 done")
     confirm(tab, 2)
     expect tab.is_visible("You'll take out 4 pages and put in 2 pages.")
   })
