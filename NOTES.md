@@ -4,6 +4,7 @@
 - **Are pages printed on one side?** We assume so, and each page is one sheet of A4. If they were printed on both sides, a changed page would bring its unchanged back with it.
 - **Should a printed page show its revision?** It doesn't. A page that's changed and then changed back stays in a binder that missed both changes, so two correct binders would disagree. It shows a check code instead, which depends only on its number and its words.
 - **Is there just one commander?** A commander may make others, such as a deputy. They share one draft.
+- **Are the Polish terms the brigade's own?** We use *wydanie* for a revision, *projekt* for the draft, *opiekun* for a keeper and *dowódca* for the commander. No Polish speaker has checked the translation.
 
 ## Rules that must always hold
 Who may see and do what:
