@@ -38,8 +38,7 @@ fn changed_numbers(held: Pages, wanted: Pages) -> List<Text> {
 
   claim result.all_distinct(number => number)
 
-  var in_either = Set.of(held.keys())
-  for number, _ in wanted { in_either.add(number) }
+  in_either = Set.of(held.keys() + wanted.keys())
   in_either.keys().filter(number => held.get(number) != wanted.get(number))
 }
 
