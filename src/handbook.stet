@@ -32,6 +32,12 @@ export query contents(user: User, db: State, revision: Int?, search: Text) -> Co
 }
 
 export query page(user: User, db: State, number: Text, revision: Int?) -> PublishedPage {
+  // Anyone can read any page of a published revision, and gets that revision's wording.
+  spec asked = revision else db.latest()
+  spec published = state.page_at(db.issues, asked, number)
+  claim succeeds == (db.revisions.has(asked) and published is not none)
+  claim if succeeds { result.revision == asked and published == result.content }
+
   shown = revision else db.latest()
   pages = access.published_pages(db, user, shown)
   content = pages.get(number) else fail calls.not_found("That revision doesn't have this page.")

@@ -1,5 +1,7 @@
 // What the server saves, and the rules that it follows. Rows are held in memory, and each change is
 // synced to a log on disk before the reply is sent.
+part history
+
 import server/members
 import server/private_rows { Private }
 import server/saved_state
@@ -113,6 +115,11 @@ pub State is saved_state.Stored {
     kept_published = tx.keeps_rule("a published revision never changes", only_adds)
     proved require kept_published
 
+    // The same rule as a reader sees it: each revision has the pages that it had.
+    if not tx.skips_proof {
+      proved require reads_the_same(before.issues, after.issues, before.latest())
+    }
+
     is_the_draft = same_revisions or after.is_draft(after.pages_at(after.latest()))
     tx.guard_rule("a revision is exactly the draft", is_the_draft)
 
@@ -160,21 +167,6 @@ pub fn State.latest(self) -> Int { @revisions.size() }
 
 pub fn State.is_known_revision(self, revision: Int) -> Bool {
   revision == 0 or @revisions.has(revision)
-}
-
-// The whole handbook as it stood at `revision`. At 0 it has no pages.
-pub fn State.pages_at(self, revision: Int) -> Pages {
-  var last_issued = Map<Text, Int>()
-  for (number, issued_in) in @issues.all().keys() {
-    if issued_in <= revision { last_issued[number] = issued_in }
-  }
-
-  var pages: Pages = Map()
-  for number, issued_in in last_issued {
-    if @issues.get((number, issued_in))?.content is some(content) { pages[number] = content }
-  }
-
-  pages
 }
 
 pub fn State.steps_between(self, from: Int, to: Int) -> List<Step> {
