@@ -36,6 +36,26 @@ pub fn State.pages_at(self, revision: Int) -> Pages {
   pages
 }
 
+pub fn State.steps_between(self, from: Int, to: Int) -> List<Step> {
+  claim is_list_between(result, @issues, from, to)
+
+  swap_list.between(@pages_at(from), @pages_at(to))
+}
+
+// Whether following `steps` turns revision `from` into exactly revision `to`. Each step takes out
+// just what's there and puts in something else, and no page comes twice.
+pub spec fn is_list_between(steps: [Step], issues: Issues, from: Int, to: Int) -> Bool {
+  reaches_it = every number: Text {
+    swap_list.after_following(steps, number, page_at(issues, from, number)) == page_at(issues, to, number)
+  }
+
+  is_needed = every step in steps {
+    step.take_out == page_at(issues, from, step.number) and step.put_in == page_at(issues, to, step.number) and step.take_out != step.put_in
+  }
+
+  reaches_it and is_needed and steps.all_distinct(step => step.number)
+}
+
 // For each page number, the last revision up to `revision` that issued it.
 fn last_issues(keys: [(Text, Int)], revision: Int) -> Map<Text, Int> {
   claim every number, last in result { 0 < last <= revision and keys.has((number, last)) }

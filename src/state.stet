@@ -47,6 +47,11 @@ pub data Binder {
   is_retired: Bool = false,
 }
 
+// Claims use this and not access.stet's test, so that a mistake there can't be in them too.
+pub spec fn is_kept_by(binder: Binder?, user_id: Str) -> Bool {
+  binder?.keeper_id == user_id and binder?.is_retired == false
+}
+
 pub type Cause = added | swapped | corrected(reason: Note)
 
 // One change to the revision that a binder is recorded to hold.
@@ -167,10 +172,6 @@ pub fn State.latest(self) -> Int { @revisions.size() }
 
 pub fn State.is_known_revision(self, revision: Int) -> Bool {
   revision == 0 or @revisions.has(revision)
-}
-
-pub fn State.steps_between(self, from: Int, to: Int) -> List<Step> {
-  swap_list.between(@pages_at(from), @pages_at(to))
 }
 
 fn State.is_draft(self, pages: Pages) -> Bool {

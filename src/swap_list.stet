@@ -12,19 +12,24 @@ pub data Step { key number: Text, take_out: Content?, put_in: Content? }
 // Returns the steps in the order that their pages are filed.
 pub fn between(held: Pages, wanted: Pages) -> List<Step> {
   // Following the list gives exactly the pages that are wanted.
-  claim every number: Text { after_following(result, held, number) == wanted.get(number) }
+  claim every number: Text {
+    after_following(result, number, held.get(number)) == wanted.get(number)
+  }
 
   // A page that ends up unchanged isn't on it.
   claim every step in result { held.get(step.number) != wanted.get(step.number) }
 
   // Nobody looks for a page that isn't there, or files a new one beside the old.
   claim every step in result { step.take_out == held.get(step.number) }
+  claim every step in result { step.put_in == wanted.get(step.number) }
   claim result.all_distinct(step => step.number)
 
   changed = numbering.filed(changed_numbers(held, wanted))
   steps =
     changed.map(number => Step { number, take_out: held.get(number), put_in: wanted.get(number) })
-  prove every number: Text { after_following(steps, held, number) == wanted.get(number) } by {
+  prove every number: Text {
+    after_following(steps, number, held.get(number)) == wanted.get(number)
+  } by {
     only_listed_pages_change(steps, held, wanted, number)
   }
 
@@ -42,18 +47,18 @@ fn changed_numbers(held: Pages, wanted: Pages) -> List<Text> {
   in_either.keys().filter(number => held.get(number) != wanted.get(number))
 }
 
-// What a binder that began with `held` has at `number`, once someone has done each step in turn.
-spec fn after_following(steps: [Step], held: Pages, number: Text) -> Content? {
-  last = steps.last() else return held.get(number)
+// What a binder has at `number`, where it had `held`, once someone has done each step in turn.
+pub spec fn after_following(steps: [Step], number: Text, held: Content?) -> Content? {
+  last = steps.last() else return held
   if last.number == number { return last.put_in }
-  after_following(steps[..steps.size - 1], held, number)
+  after_following(steps[..steps.size - 1], number, held)
 }
 
 proof fn only_listed_pages_change(steps: [Step], held: Pages, wanted: Pages, number: Text) {
   require every step in steps { step.put_in == wanted.get(step.number) }
 
   spec is_listed = any step in steps { step.number == number }
-  claim after_following(steps, held, number)
+  claim after_following(steps, number, held.get(number))
     == if is_listed { wanted.get(number) } else { held.get(number) }
 
   if steps.size > 0 {

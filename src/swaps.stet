@@ -6,7 +6,7 @@ import calls { Seen }
 import server/backend { Tx, User }
 import ./access
 import ./numbering
-import ./state { Binder, OpenList, State }
+import ./state { Binder, is_kept_by, OpenList, State }
 import ./swap_list { Step }
 
 // Revisions never change, so this says exactly what's on a list.
@@ -20,6 +20,29 @@ pub data SwapList { id: ListId, is_open: Bool, instructions: List<Instruction>, 
 // Gives the open list. If there's none, a commander gets a preview, and the keeper gets nothing, so
 // that they can't start on a list that might change.
 export query list(user: User, db: State, binder_id: Text) -> SwapList? {
+  spec binder = db.binders.row(binder_id)
+
+  // A keeper always gets their open list, and never any other.
+  claim if is_kept_by(binder, user.id) { succeeds and result?.id.to == binder?.open_list?.to }
+
+  // A list goes from the binder's recorded revision to the open list's, or in a preview the latest.
+  claim if succeeds and result is some(listed) {
+    listed.id.binder_id == binder_id
+      and binder?.revision == listed.id.from
+      and listed.id.to == (binder?.open_list?.to else db.latest())
+      and listed.is_open == (binder?.open_list is not none)
+  }
+
+  // Following it gives exactly that revision, and reissues no page that ends up unchanged.
+  claim if succeeds and result is some(listed) {
+    state.is_list_between(
+      listed.instructions.map(it => it.step),
+      db.issues,
+      listed.id.from,
+      listed.id.to,
+    )
+  }
+
   saved = access.binder(db, user, binder_id)
   if saved.open_list is some(opened) { return shown(db, binder_id, saved, opened) }
   if access.is_keeper(user, saved) or saved.revision == db.latest() { return none }
