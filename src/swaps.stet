@@ -69,6 +69,18 @@ fn number_before(in_order: [Text], number: Str) -> Text? {
 }
 
 export mutation open(user: User, edit db: State, binder_id: Text, to: Int) {
+  // A keeper who has no list open can open one to any later revision, and that's all it changes.
+  spec was = (old db).binders.row(binder_id)
+  claim succeeds
+    == (is_kept_by(was, user.id)
+      and was is some(binder)
+      and binder.open_list is none
+      and binder.revision < to
+      and (old db).revisions.has(to))
+  claim if succeeds and was is some(binder) {
+    only_saves(old db, db, binder_id, Binder { ..binder, open_list: OpenList { to } })
+  }
+
   saved = access.kept_binder(db, user, binder_id)
   if saved.open_list is not none {
     fail calls.invalid("A list is already open for this binder.")
@@ -90,6 +102,24 @@ export mutation set_ticked(
   list_id: ListId,
   is_ticked: Bool,
 ) {
+  // A keeper can tick just the pages of their open list.
+  spec was = (old db).binders.row(list_id.binder_id)
+  spec is_listed = state.page_at((old db).issues, list_id.from, number)
+    != state.page_at((old db).issues, list_id.to, number)
+  claim succeeds == (is_own_open_list(was, user, list_id) and is_listed)
+
+  // Every other tick stays as it was.
+  claim if succeeds {
+    every other: Text {
+      has_tick(db.binders.row(list_id.binder_id), other)
+        == if other == number { is_ticked } else { has_tick(was, other) }
+    }
+  }
+
+  claim if succeeds {
+    db.binders.differs_only_at((old db).binders, list_id.binder_id)
+  }
+
   saved = access.kept_binder(db, user, list_id.binder_id)
   var opened = still_open(saved, list_id)
   if not db.steps_between(list_id.from, list_id.to).any(step => step.number == number) {
@@ -112,6 +142,20 @@ export mutation confirm(user: User, edit db: State, edit tx: Tx, seen: Seen<List
     (old db).binders.row(seen.value.binder_id)?.revision == seen.value.from
   }
 
+  // Its keeper's confirmation of the open list is accepted, and no other is.
+  spec was = (old db).binders.row(seen.value.binder_id)
+  claim succeeds
+    == (is_own_open_list(was, user, seen.value) and (old db).revisions.has(seen.value.to))
+
+  // It closes the list, and leaves every other binder alone, even the same keeper's.
+  claim if succeeds and was is some(binder) {
+    only_saves(old db, db, seen.value.binder_id, Binder {
+      ..binder,
+      revision: seen.value.to,
+      open_list: none,
+    })
+  }
+
   id = seen.value.binder_id
   saved = access.kept_binder(db, user, id)
   revision = still_open(saved, seen.value).to
@@ -123,6 +167,12 @@ export mutation confirm(user: User, edit db: State, edit tx: Tx, seen: Seen<List
 // Puts away a list that hasn't been started. A binder that's half swapped is no revision at all, so
 // no other list would be right for it.
 export mutation close(user: User, edit db: State, seen: Seen<ListId>) {
+  spec was = (old db).binders.row(seen.value.binder_id)
+  claim succeeds == (is_own_open_list(was, user, seen.value) and was?.open_list?.ticked.size == 0)
+  claim if succeeds and was is some(binder) {
+    only_saves(old db, db, seen.value.binder_id, Binder { ..binder, open_list: none })
+  }
+
   id = seen.value.binder_id
   saved = access.kept_binder(db, user, id)
   if not still_open(saved, seen.value).ticked.is_empty() {
@@ -142,4 +192,19 @@ fn still_open(saved: Binder, list_id: ListId) -> OpenList {
   fail calls.invalid(
     "That list has been confirmed or closed since you saw it. Nothing was changed."
   )
+}
+
+spec fn is_own_open_list(binder: Binder?, user: User, list_id: ListId) -> Bool {
+  is_kept_by(binder, user.id)
+    and binder?.revision == list_id.from
+    and binder?.open_list?.to == list_id.to
+}
+
+spec fn has_tick(binder: Binder?, number: Text) -> Bool {
+  binder?.open_list?.ticked.has(number) == true
+}
+
+// Whether `now` has `binder` under `id`, and every other binder as `was` has it.
+spec fn only_saves(was: State, now: State, id: Text, binder: Binder) -> Bool {
+  now.binders.row(id) == binder and now.binders.differs_only_at(was.binders, id)
 }

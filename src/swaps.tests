@@ -45,6 +45,18 @@ test "a confirmation records the revision shown, after another is published and 
   })
 }
 
+test "a confirmation leaves the keeper's other binder, and its ticks, alone" {
+  play(() => {
+    (chief, jan, id) = set_up()
+    other_id = add_binder(chief, "Zabrze", people.id_of(chief, "jan"), 1)
+    jan.send(Server.swaps.set_ticked("2", open_list(jan, other_id, 3).id, true))
+    other_list = jan.send(Server.swaps.list(other_id))
+    jan.send(Server.swaps.confirm(Seen.of(open_list(jan, id, 3).id)))
+    expect logged(chief, id) == [3, 1] and logged(chief, other_id) == [1]
+    expect jan.send(Server.swaps.list(other_id)) == other_list
+  })
+}
+
 test "a keeper can't confirm a list that they haven't opened, or open one that makes no sense" {
   play(() => {
     (_, jan, id) = set_up()
