@@ -46,11 +46,14 @@ pub fn State.steps_between(self, from: Int, to: Int) -> List<Step> {
 // just what's there and puts in something else, and no page comes twice.
 pub spec fn is_list_between(steps: [Step], issues: Issues, from: Int, to: Int) -> Bool {
   reaches_it = every number: Text {
-    swap_list.after_following(steps, number, page_at(issues, from, number)) == page_at(issues, to, number)
+    swap_list.after_following(steps, number, page_at(issues, from, number))
+      == page_at(issues, to, number)
   }
 
   is_needed = every step in steps {
-    step.take_out == page_at(issues, from, step.number) and step.put_in == page_at(issues, to, step.number) and step.take_out != step.put_in
+    step.take_out == page_at(issues, from, step.number)
+      and step.put_in == page_at(issues, to, step.number)
+      and step.take_out != step.put_in
   }
 
   reaches_it and is_needed and steps.all_distinct(step => step.number)

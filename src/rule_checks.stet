@@ -39,3 +39,21 @@ pub fn keeps_open_list(was: Binder?, now: Binder?) -> Bool {
     or now?.open_list is none
     or (was?.revision == now?.revision and was?.open_list?.to == now?.open_list?.to)
 }
+
+// A binder that's half swapped is no revision at all, so only its open list says what it holds.
+pub fn keeps_started_list(was: Binder?, now: Binder?, entry: LogEntry?) -> Bool {
+  is_started = was?.open_list is some(opened) and not opened.ticked.is_empty()
+  not is_started or now?.open_list is not none or entry?.cause is some(:swapped | :corrected(_))
+}
+
+// All that anyone else can do to a list is close it, by a correction.
+pub fn leaves_list_to_keeper(was: Binder?, now: Binder?, entry: LogEntry?, user_id: Str) -> Bool {
+  was?.open_list == now?.open_list
+    or (was?.keeper_id == user_id and was?.is_retired == false)
+    or (now?.open_list is none and entry?.cause is some(:corrected(_)))
+}
+
+// `binder` is as the change that logged `entry` left it.
+pub fn is_recorded(binder: Binder?, entry: LogEntry?) -> Bool {
+  binder?.revision == entry?.revision and binder?.open_list is none
+}

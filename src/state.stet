@@ -164,6 +164,33 @@ pub State is saved_state.Stored {
 
     kept_log = tx.keeps_rule("the log is never rewritten", log.all_old_rows(before.log, _ => false))
     proved require kept_log
+
+    is_finished = binders.all_changes(before.binders, (id, was, now) => {
+      rule_checks.keeps_started_list(was, now, log.get((id, before.log.count_under(id))))
+    })
+
+    kept_started =
+      tx.keeps_rule("a ticked list stays until it's confirmed or corrected", is_finished)
+    proved require kept_started
+
+    is_own_list = binders.all_changes(before.binders, (id, was, now) => {
+      rule_checks.leaves_list_to_keeper(
+        was,
+        now,
+        log.get((id, before.log.count_under(id))),
+        tx.user_id,
+      )
+    })
+
+    kept_own_list = tx.keeps_rule("only its keeper opens, ticks or puts away a list", is_own_list)
+    proved require kept_own_list
+
+    is_true = log.all_changes(
+      before.log,
+      (key, _, entry) => rule_checks.is_recorded(binders.get(key.0), entry),
+    )
+    kept_true = tx.keeps_rule("what's logged is what's recorded", is_true)
+    proved require kept_true
   }
 }
 

@@ -24,7 +24,10 @@ fn sample_state() -> State {
 
 // Returns the name of the first rule that refuses this edit of the sample, or "" if none does.
 fn broken_rule(user_id: Str, make_edit: fn(edit State)) -> Text {
-  before = sample_state()
+  broken_rule_from(sample_state(), user_id, make_edit)
+}
+
+fn broken_rule_from(before: State, user_id: Str, make_edit: fn(edit State)) -> Text {
   role: Role = if user_id == "ewa" { :commander } else { :keeper }
   var after = copy before, tx = saved_state.fake_tx(user_id, Moment.epoch(), role.rank())
   make_edit(edit after)
@@ -130,4 +133,53 @@ test "a list doesn't change while it's open" {
   newer = OpenList { to: 3 }
   expect broken_rule(each("jan", "ewa"), db => edit_binder(edit db, it => { it.open_list = newer }))
     .contains("while it's open")
+}
+
+fn set_list(edit db: State, opened: OpenList?) {
+  edit_binder(edit db, it => { it.open_list = opened })
+}
+
+fn sample_with(opened: OpenList?) -> State {
+  var sample = sample_state()
+  set_list(edit sample, opened)
+  sample
+}
+
+const started = OpenList { to: 2, ticked: ["1"] }
+
+test "a ticked list stays until it's confirmed or corrected" {
+  before = sample_with(started)
+  expect broken_rule_from(before, "jan", db => force_confirmation(edit db, "jan", 2)) == ""
+  expect broken_rule_from(before, "ewa", db => force_correction(edit db, 1, 1, "ewa")) == ""
+  expect broken_rule_from(before, "jan", db => set_list(edit db, OpenList { to: 2 })) == ""
+  expect broken_rule_from(before, each("jan", "ewa"), db => set_list(edit db, none))
+    .contains("a ticked list stays")
+  expect broken_rule_from(before, "ewa", db => {
+    set_list(edit db, none)
+    force_log(edit db, 1, "ewa", 1, :added)
+  }).contains("a ticked list stays")
+}
+
+test "only its keeper opens, ticks or puts away a list" {
+  unstarted = OpenList { to: 2 }
+  changes: List<(OpenList?, OpenList?)> = [
+    (none, unstarted),
+    (unstarted, started),
+    (started, unstarted),
+    (unstarted, none),
+  ]
+  for (was, now) in changes {
+    expect broken_rule_from(sample_with(was), "jan", db => set_list(edit db, now)) == ""
+    expect broken_rule_from(sample_with(was), "ewa", db => set_list(edit db, now))
+      .contains("only its keeper opens")
+  }
+}
+
+test "what's logged is what's recorded" {
+  expect broken_rule("ewa", db => force_log(edit db, 1, "ewa", each(1, 3), :corrected("Audit")))
+    .contains("what's recorded")
+  expect broken_rule("jan", db => {
+    set_list(edit db, none)
+    force_log(edit db, 1, "jan", 2, :swapped)
+  }).contains("what's recorded")
 }
