@@ -9,6 +9,11 @@ pub fn only_adds_next_revision(before: State, after: State) -> Bool {
     and after.issues.all_changes(before.issues, (key, _, _) => is_added and key.1 == next)
 }
 
+pub fn opens_forward(was: Binder?, now: Binder?, after: State) -> Bool {
+  (some(binder), some(to)) = (now, now?.open_list?.to) else return true
+  was?.open_list is not none or (binder.revision < to and after.revisions.has(to))
+}
+
 pub fn uses_published_revisions(before: State, after: State) -> Bool {
   after.binders.all_new_values(
     before.binders,

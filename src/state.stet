@@ -1,6 +1,7 @@
 // What the server saves, and the rules that it follows. Rows are held in memory, and each change is
 // synced to a log on disk before the reply is sent.
 part history
+part validity
 
 import server/members
 import server/private_rows { Private }
@@ -155,6 +156,13 @@ pub State is saved_state.Stored {
     kept_known = tx.keeps_rule("a binder's revision has been published", is_known)
     proved require kept_known
 
+    is_forward = binders.all_changes(
+      before.binders,
+      (_, was, now) => rule_checks.opens_forward(was, now, after),
+    )
+    kept_forward = tx.keeps_rule("a list leads forward, to a published revision", is_forward)
+    proved require kept_forward
+
     is_logged = binders.all_changes(before.binders, (id, was, now) => {
       rule_checks.is_logged(was, now, log.get((id, before.log.count_under(id))), tx.user_id)
     })
@@ -191,6 +199,20 @@ pub State is saved_state.Stored {
     )
     kept_true = tx.keeps_rule("what's logged is what's recorded", is_true)
     proved require kept_true
+
+    if not tx.skips_proof {
+      proved require if before.is_valid() { after.is_valid() }
+    }
+  }
+
+  // A start on rows that another release has saved runs this with an empty `before`.
+  fn invariants(before: State, after: State, edit checks: saved_state.Checks) {
+    was_empty = before.revisions.size() == 0 and before.binders.size() == 0
+    checks.guard_rule(
+      "the revisions, binders and log agree",
+      not was_empty or after.has_valid_rows(),
+    )
+    proved require if before.is_valid() and checks.have_passed() { after.is_valid() }
   }
 }
 
@@ -225,6 +247,12 @@ pub fn State.add_to_log(
   revision: Int,
   cause: Cause,
 ) {
-  entry = LogEntry { revision, cause, user_id: tx.user_id, at: tx.now }
-  @log.insert((binder_id, @log.count_under(binder_id)), entry)
+  append(edit @log, binder_id, LogEntry { revision, cause, user_id: tx.user_id, at: tx.now })
+}
+
+fn append(edit log: BinderLog, binder_id: Str, entry: LogEntry) {
+  claim if has_free_ends(old log) { has_free_ends(log) }
+
+  log.insert((binder_id, log.count_under(binder_id)), entry)
+  prove every id: Text { log.count_in(:under(id)) >= (old log).count_in(:under(id)) }
 }

@@ -183,3 +183,24 @@ test "what's logged is what's recorded" {
     force_log(edit db, 1, "jan", 2, :swapped)
   }).contains("what's recorded")
 }
+
+test "a list leads forward, to a published revision" {
+  before = sample_with(none)
+  expect broken_rule_from(before, "jan", db => set_list(edit db, OpenList { to: 3 })) == ""
+  expect broken_rule_from(before, "jan", db => set_list(edit db, OpenList { to: each(0, 1, 4) }))
+    .contains("leads forward")
+}
+
+test "a start's check finds rows that disagree" {
+  var db = sample_state()
+  expect db.has_valid_rows()
+  match each(0..5) {
+    0 => db.revisions.remove(1)
+    1 => set_revision(edit db, 4)
+    2 => set_list(edit db, OpenList { to: 1 })
+    3 => set_list(edit db, OpenList { to: 4 })
+    else => force_log(edit db, 2, "ewa", 1, :added)
+  }
+
+  expect not db.has_valid_rows()
+}

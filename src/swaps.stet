@@ -144,8 +144,7 @@ export mutation confirm(user: User, edit db: State, edit tx: Tx, seen: Seen<List
 
   // Its keeper's confirmation of the open list is accepted, and no other is.
   spec was = (old db).binders.row(seen.value.binder_id)
-  claim succeeds
-    == (is_own_open_list(was, user, seen.value) and (old db).revisions.has(seen.value.to))
+  claim if (old db).is_valid() { succeeds == is_own_open_list(was, user, seen.value) }
 
   // It closes the list, and leaves every other binder alone, even the same keeper's.
   claim if succeeds and was is some(binder) {
@@ -162,6 +161,15 @@ export mutation confirm(user: User, edit db: State, edit tx: Tx, seen: Seen<List
   _ = access.revision(db, user, revision)
   db.binders.put(id, Binder { ..saved, revision, open_list: none })
   db.add_to_log(tx, id, revision, :swapped)
+}
+
+// Nothing calls this. The claims above say nothing of a call that panics, so it shows that none
+// does.
+pub fn confirming_never_panics(user: User, edit db: State, edit tx: Tx, seen: Seen<ListId>) {
+  proved require db.is_valid()
+  claim never panics
+
+  confirm(user, edit db, edit tx, seen)
 }
 
 // Puts away a list that hasn't been started. A binder that's half swapped is no revision at all, so
