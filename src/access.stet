@@ -12,6 +12,7 @@ import ./swap_list { Pages }
 
 pub fn draft_page(db: State, staff: Staff, number: Str) -> Content? {
   claim if result is not none { roles.is_commander(staff.role) }
+  claim if roles.is_commander(staff.role) { result == db.drafted_page(number) }
 
   if not roles.is_commander(staff.role) { return none }
   stored = try db.draft.get(number)
@@ -19,8 +20,16 @@ pub fn draft_page(db: State, staff: Staff, number: Str) -> Content? {
 }
 
 pub fn draft(db: State, staff: Staff) -> Pages {
+  claim if roles.is_commander(staff.role) {
+    every number: Text { result.get(number) == db.drafted_page(number) }
+  }
+
   var pages: Pages = Map()
-  for number in db.draft.all().keys() {
+  numbers = db.draft.all().keys()
+  for done, number in numbers {
+    invariant every other: Text {
+      pages.get(other) == if numbers[..done].has(other) { draft_page(db, staff, other) } else { none }
+    }
     if draft_page(db, staff, number) is some(content) { pages[number] = content }
   }
 

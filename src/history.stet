@@ -59,6 +59,43 @@ pub spec fn is_list_between(steps: [Step], issues: Issues, from: Int, to: Int) -
   reaches_it and is_needed and steps.all_distinct(step => step.number)
 }
 
+// Saves `steps` as what `revision` changes.
+pub fn issue_pages(edit issues: Issues, revision: Int, steps: [Step]) {
+  require revision > 0
+  claim every key: (Text, Int) {
+    key.1 == revision or issues.row(key) == (old issues).row(key)
+  }
+
+  claim if none_later(old issues, revision - 1) {
+    every number: Text {
+      page_at(issues, revision, number)
+        == swap_list.after_following(steps, number, page_at(old issues, revision - 1, number))
+    }
+  }
+
+  for done, step in steps {
+    invariant every key: (Text, Int) {
+      key.1 == revision or issues.row(key) == (old issues).row(key)
+    }
+
+    invariant if none_later(old issues, revision - 1) {
+      every number: Text {
+        earlier = page_at(old issues, revision - 1, number)
+        swap_list.after_following(steps[..done], number, earlier)
+          == if issues.row((number, revision)) is some(issue) { issue.content } else { earlier }
+      }
+    }
+
+    issues.insert((step.number, revision), Issue { content: step.put_in })
+  }
+
+  prove every number: Text {
+    page_at(issues, revision - 1, number) == page_at(old issues, revision - 1, number)
+  } by {
+    ignores_later_issues(old issues, issues, revision - 1, number)
+  }
+}
+
 // For each page number, the last revision up to `revision` that issued it.
 fn last_issues(keys: [(Text, Int)], revision: Int) -> Map<Text, Int> {
   claim every number, last in result { 0 < last <= revision and keys.has((number, last)) }

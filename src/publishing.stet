@@ -3,7 +3,8 @@ import calls { Seen }
 import server/backend { Staff, Tx }
 import ./access
 import ./keeper_mail
-import ./state { Issue, Revision, State }
+import ./roles
+import ./state { page_at, Revision, State }
 import ./swap_list { Step }
 
 pub type Note = state.Note
@@ -12,6 +13,16 @@ pub type Note = state.Note
 pub data Review { revision: Int, draft_version: Int, changes: List<Step> }
 
 export query review(staff: Staff, db: State) -> Review {
+  claim succeeds and result.revision == db.latest() + 1 and result.draft_version == db.draft_version
+
+  // The changes that it shows are all that the draft makes to the latest revision.
+  claim if succeeds and roles.is_commander(staff.role) {
+    every number: Text {
+      swap_list.after_following(result.changes, number, page_at(db.issues, db.latest(), number))
+        == db.drafted_page(number)
+    }
+  }
+
   Review { revision: db.latest() + 1, draft_version: db.draft_version, changes: changes(db, staff) }
 }
 
@@ -23,6 +34,26 @@ export mutation publish(
   reviewed: Seen<Int>,
   note: Note,
 ) -> Int {
+  spec was = old db
+  spec is_commander = roles.is_commander(staff.role)
+
+  // It's accepted just if the draft is still the version that was reviewed, and has something new.
+  spec has_changes = any number: Text {
+    was.drafted_page(number) != page_at(was.issues, was.latest(), number)
+  }
+
+  claim if is_commander {
+    succeeds == (reviewed.value == was.draft_version and has_changes)
+  }
+
+  // The next revision then reads back as exactly that draft.
+  claim if succeeds { result == was.latest() + 1 and db.latest() == result }
+  claim if succeeds and is_commander and was.is_valid() {
+    every number: Text {
+      page_at(db.issues, result, number) == was.drafted_page(number)
+    }
+  }
+
   reviewed.check_unchanged(
     db.draft_version,
     message: "The draft has changed since you reviewed it. Read it again before you publish.",
@@ -34,10 +65,7 @@ export mutation publish(
 
   revision = db.latest() + 1
   db.revisions.insert(revision, Revision { note, publisher_id: staff.id, published_at: tx.now })
-  for step in steps {
-    db.issues.insert((step.number, revision), Issue { content: step.put_in })
-  }
-
+  state.issue_pages(edit db.issues, revision, steps)
   keeper_mail.queue_for_all(db, edit tx)
   revision
 }

@@ -109,7 +109,8 @@ pub State is saved_state.Stored {
     kept_editor = tx.keeps_rule("only a commander edits the draft", same_draft or is_commander)
     proved require kept_editor
 
-    is_counted = same_draft or draft_version > before.draft_version
+    is_counted =
+      draft_version > before.draft_version or (same_draft and draft_version == before.draft_version)
     kept_version = tx.keeps_rule("each edit gives the draft a new version", is_counted)
     proved require kept_version
 
@@ -128,6 +129,17 @@ pub State is saved_state.Stored {
 
     is_the_draft = same_revisions or after.is_draft(after.pages_at(after.latest()))
     tx.guard_rule("a revision is exactly the draft", is_the_draft)
+    if not tx.skips_proof {
+      proved require if before.is_valid() and after.latest() != before.latest() {
+        every number: Text {
+          page_at(after.issues, after.latest(), number) == before.drafted_page(number)
+        }
+      }
+    }
+
+    kept_review =
+      tx.keeps_rule("nothing is slipped in as it's published", same_revisions or same_draft)
+    proved require kept_review
 
     only_swaps = binders.all_changes(
       before.binders,
@@ -209,7 +221,7 @@ pub State is saved_state.Stored {
   fn invariants(before: State, after: State, edit checks: saved_state.Checks) {
     was_empty = before.revisions.size() == 0 and before.binders.size() == 0
     checks.guard_rule(
-      "the revisions, binders and log agree",
+      "the revisions, pages, binders and log agree",
       not was_empty or after.has_valid_rows(),
     )
     proved require if before.is_valid() and checks.have_passed() { after.is_valid() }
@@ -221,6 +233,12 @@ pub fn State.latest(self) -> Int { @revisions.size() }
 
 pub fn State.is_known_revision(self, revision: Int) -> Bool {
   revision == 0 or @revisions.has(revision)
+}
+
+// What the draft has at a page number. Only claims can use this.
+pub spec fn State.drafted_page(self, number: Text) -> Content? {
+  stored = try @draft.row(number)
+  stored.read(private_rows.read_as(stored.owner))?.content
 }
 
 fn State.is_draft(self, pages: Pages) -> Bool {

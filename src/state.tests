@@ -53,6 +53,9 @@ test "only a commander edits the draft, and each edit gives it a new version" {
   expect broken_rule("jan", db => db.set_draft_page("2", saying("new"))).contains("edits the draft")
   uncounted = Private("commanders", Drafted { content: saying("new") })
   expect broken_rule("ewa", db => db.draft.put("2", uncounted)).contains("a new version")
+
+  // An old review would be taken for a new one, if a version came round again.
+  expect broken_rule("ewa", db => { db.draft_version = 0 }).contains("a new version")
 }
 
 fn force_revision(edit db: State, number: Int, body: Str) {
@@ -73,6 +76,13 @@ test "only a commander publishes, and just what's in the draft" {
     db.set_draft_page("2", saying("left out"))
     force_revision(edit db, 4, "third")
   }).contains("exactly the draft")
+}
+
+test "nothing is slipped in as it's published" {
+  expect broken_rule("ewa", db => {
+    db.set_draft_page("1", saying("unreviewed"))
+    force_revision(edit db, 4, "unreviewed")
+  }).contains("slipped in")
 }
 
 test "a published revision never changes" {
@@ -194,11 +204,12 @@ test "a list leads forward, to a published revision" {
 test "a start's check finds rows that disagree" {
   var db = sample_state()
   expect db.has_valid_rows()
-  match each(0..5) {
+  match each(0..6) {
     0 => db.revisions.remove(1)
     1 => set_revision(edit db, 4)
     2 => set_list(edit db, OpenList { to: 1 })
     3 => set_list(edit db, OpenList { to: 4 })
+    4 => db.issues.put(("1", 4), Issue { content: none })
     else => force_log(edit db, 2, "ewa", 1, :added)
   }
 

@@ -7,7 +7,10 @@ type Binders = store.Table<Text, Binder>
 type BinderLog = store.Table<(Text, Int), LogEntry>
 
 pub spec fn State.is_valid(self) -> Bool {
-  has_no_gaps(@revisions) and are_published(@binders, @latest()) and has_free_ends(@log)
+  has_no_gaps(@revisions)
+    and are_published(@binders, @latest())
+    and has_free_ends(@log)
+    and none_later(@issues, @latest())
 }
 
 pub proof fn new_state_is_valid() { claim State {}.is_valid() }
@@ -16,7 +19,10 @@ pub proof fn new_state_is_valid() { claim State {}.is_valid() }
 fn State.has_valid_rows(self) -> Bool {
   claim result == @is_valid()
 
-  check_revisions(@revisions) and check_binders(@binders, @latest()) and check_log(@log)
+  check_revisions(@revisions)
+    and check_binders(@binders, @latest())
+    and check_log(@log)
+    and check_issues(@issues, @latest())
 }
 
 // Revisions are numbered from 1, so their count is the latest one's number.
@@ -39,6 +45,17 @@ fn check_revisions(revisions: Revisions) -> Bool {
   }
 
   true
+}
+
+// No page is waiting under a revision that's still to come.
+spec fn none_later(issues: Issues, latest: Int) -> Bool {
+  every key: (Text, Int) { key.1 <= latest or issues.row(key) is none }
+}
+
+fn check_issues(issues: Issues, latest: Int) -> Bool {
+  claim result == none_later(issues, latest)
+
+  issues.all().keys().all(key => key.1 <= latest)
 }
 
 // Each binder is empty or at a published revision, and its open list leads to a later one.
