@@ -48,6 +48,15 @@ export query page(staff: Staff, db: State, number: Text) -> DraftPage {
 
 // Inserts a page after another, or with none at the front, and returns its number.
 export mutation add(_: Staff, edit db: State, previous: Text?, content: Content) -> Text {
+  // The new page's number has never been published, and no other page is moved or overwritten.
+  claim if succeeds {
+    is_unused(old db, result) and db.draft.differs_only_at((old db).draft, result)
+  }
+
+  claim if succeeds {
+    is_next_after(old db, previous, result) and db.draft.has(result)
+  }
+
   number = number_after(db, previous)
   db.set_draft_page(number, tidy(content))
   number
@@ -89,14 +98,42 @@ export mutation restore(staff: Staff, edit db: State, seen: Seen<DraftPage>, rev
 }
 
 fn number_after(db: State, after: Text?) -> Text {
+  claim fails == (after is some(it) and not db.draft.has(it))
+  claim if succeeds { is_unused(db, result) }
+  claim if succeeds { is_next_after(db, after, result) }
+
   numbers = numbering.filed(db.draft.all().keys())
 
   // Another page may still say "see page 13", so a number that was published isn't given out again.
   used = numbers + db.issues.all().keys().map(((number, _)) => number)
-  previous = after else return numbering.number_between(none, numbers.first(), used)
-  at = numbers.find(previous)
-    else fail calls.invalid("The page before this one has been removed. Choose another place.")
-  numbering.number_between(previous, numbers.get(at + 1), used)
+  var at = 0
+  if after is some(previous) {
+    found = numbers.find(previous)
+      else fail calls.invalid("The page before this one has been removed. Choose another place.")
+    at = found + 1
+  }
+
+  number = numbering.number_between(after, numbers.get(at), used)
+  prove if at < numbers.size {
+    every later in at..numbers.size { numbering.is_before(number, numbers[later]) }
+  } by {
+    numbering.is_before_the_rest(number, numbers, at)
+  }
+
+  number
+}
+
+spec fn is_unused(db: State, number: Text) -> Bool {
+  not db.draft.has(number) and every revision: Int { not db.issues.has((number, revision)) }
+}
+
+// Whether `number` is filed straight after `previous`, with no page of the draft between them.
+spec fn is_next_after(db: State, previous: Text?, number: Text) -> Bool {
+  follows = if previous is some(it) { numbering.is_before(it, number) } else { true }
+  follows and every other: Text {
+    is_later = if previous is some(it) { numbering.is_before(it, other) } else { true }
+    if db.draft.has(other) and is_later { numbering.is_before(number, other) }
+  }
 }
 
 // Drops the differences that can't be seen on paper, so that they don't reissue a page.

@@ -9,9 +9,31 @@ pub type Place = List<Int>
 
 const letters = ".ABCDEFGHIJKLMNOPQRSTUVWXYZ"
 
+// The place that a number stands for.
+pub spec fn meaning(number: [u8]) -> [Int] {
+  last = number.last() else return []
+  parts = meaning(number[..number.size - 1])
+  if last == '.' { return parts + [0] }
+  if 'A' <= last <= 'Z' { return parts + [Int(last) - 'A' + 1] }
+
+  digit = Int(last) - '0'
+  if parts.size % 2 == 0 { return parts + [digit] }
+  parts[..parts.size - 1] + [parts[parts.size - 1] * 10 + digit]
+}
+
+spec fn can_be_written(place: [Int]) -> Bool {
+  every depth, part in place { part >= 0 and (depth % 2 == 0 or part <= 26) }
+}
+
 pub fn place_of(number: Str) -> Place {
+  claim result == meaning(number.bytes)
+  claim can_be_written(result)
+
   var place: Place = []
-  for byte in number.bytes {
+  for at, byte in number.bytes {
+    invariant place == meaning(number.bytes[..at])
+    invariant can_be_written(place)
+
     if letters.bytes.find(byte) is some(letter) {
       place.push(letter)
     } else {
@@ -24,20 +46,45 @@ pub fn place_of(number: Str) -> Place {
   place
 }
 
-pub fn filed(numbers: [Text]) -> List<Text> { numbers.sorted_by(number => place_of(number)) }
+pub spec fn is_before(first: Str, second: Str) -> Bool {
+  meaning(first.bytes) < meaning(second.bytes)
+}
+
+pub fn filed(numbers: [Text]) -> List<Text> {
+  claim is_permutation(result, numbers)
+  claim every j in 0..result.size {
+    every i in 0..j { not is_before(result[j], result[i]) }
+  }
+
+  numbers.sorted_by(number => place_of(number))
+}
 
 fn written(place: [Int]) -> Text {
+  claim if can_be_written(place) { meaning(result.bytes) == place }
+
   var number = ""
   for depth, part in place {
+    invariant if can_be_written(place) { meaning(number.bytes) == place[..depth] }
+
+    proof digits_make_one_part(number.bytes, part)
     if depth % 2 == 0 { number.add("{part}") } else { number.add(letters[part..part + 1]) }
   }
 
   number
 }
 
+pub proof fn no_two_places_are_written_alike(first: Place, second: Place) {
+  require can_be_written(first) and can_be_written(second) and first != second
+  claim if written(first) returns one and written(second) returns other { one != other }
+}
+
 // The number for a page that's inserted between two neighbors, where none is an end of the
 // handbook. It's never one of those that are `used`.
 pub fn number_between(previous: Str?, next: Str?, used: [Text]) -> Text {
+  claim not used.has(result)
+  claim if previous is some(number) { is_before(number, result) }
+  claim if next is some(number) { is_before(result, number) }
+
   taken = Set.of(used.map(number => place_of(number)))
   written(place_between(place_of(previous else ""), next.map(number => place_of(number)), taken))
 }
@@ -48,6 +95,7 @@ fn place_between(low: Place, high: Place?, taken: Set<Place>) -> Place {
   claim low < result
   claim if high is some(limit) { result < limit }
   claim not taken.has(result)
+  claim if can_be_written(low) { can_be_written(result) }
 
   var place: Place = []
   loop {
@@ -60,4 +108,19 @@ fn place_between(low: Place, high: Place?, taken: Set<Place>) -> Place {
     if is_writable and not is_too_late { return place }
     place[depth] = lowest
   }
+}
+
+proof fn digits_make_one_part(start: [u8], part: Int) {
+  claim if part >= 0 and meaning(start).size % 2 == 0 {
+    meaning(start + signed_decimal(part)) == meaning(start) + [part]
+  }
+
+  if part >= 10 { digits_make_one_part(start, part / 10) }
+}
+
+// What comes before one of the `filed` numbers comes before all the later ones.
+pub proof fn is_before_the_rest(number: Str, in_order: [Text], at: Int) {
+  require 0 <= at < in_order.size and is_before(number, in_order[at])
+  require every later in at + 1..in_order.size { not is_before(in_order[later], in_order[at]) }
+  claim every later in at..in_order.size { is_before(number, in_order[later]) }
 }
