@@ -68,6 +68,8 @@ export mutation update(
   number: Text,
   change: Edit<Content>,
 ) -> Content {
+  claim if succeeds { only_drafts(old db, db, number, result) }
+
   saved = access.draft_page(db, staff, number)
     else fail calls.not_found("That page has been removed from the draft.")
   content = tidy(change.over(saved))
@@ -76,6 +78,8 @@ export mutation update(
 }
 
 export mutation remove(staff: Staff, edit db: State, seen: Seen<DraftPage>) {
+  claim if succeeds { only_drafts(old db, db, seen.value.number, none) }
+
   number = seen.value.number
   seen.check_unchanged(page(staff, db, number))
   db.set_draft_page(number, none)
@@ -83,6 +87,9 @@ export mutation remove(staff: Staff, edit db: State, seen: Seen<DraftPage>) {
 
 // Puts a page back as the latest revision has it.
 export mutation undo(staff: Staff, edit db: State, seen: Seen<DraftPage>) {
+  spec published = state.page_at((old db).issues, (old db).latest(), seen.value.number)
+  claim if succeeds { only_drafts(old db, db, seen.value.number, published) }
+
   saved = page(staff, db, seen.value.number)
   seen.check_unchanged(saved)
   db.set_draft_page(saved.number, saved.published)
@@ -90,6 +97,9 @@ export mutation undo(staff: Staff, edit db: State, seen: Seen<DraftPage>) {
 
 // Puts a page back as an earlier revision had it, even if it has been removed since.
 export mutation restore(staff: Staff, edit db: State, seen: Seen<DraftPage>, revision: Int) {
+  spec published = state.page_at((old db).issues, revision, seen.value.number)
+  claim if succeeds { only_drafts(old db, db, seen.value.number, published) }
+
   number = seen.value.number
   seen.check_unchanged(page(staff, db, number))
   earlier = db.pages_at(revision)
@@ -121,6 +131,13 @@ fn number_after(db: State, after: Text?) -> Text {
   }
 
   number
+}
+
+// Whether `now` has `content` at `number`, and every other page where `was` has it.
+spec fn only_drafts(was: State, now: State, number: Text, content: Content?) -> Bool {
+  every other: Text {
+    now.drafted_page(other) == if other == number { content } else { was.drafted_page(other) }
+  }
 }
 
 spec fn is_unused(db: State, number: Text) -> Bool {

@@ -5,6 +5,9 @@ pub type Issues = store.Table<(Text, Int), Issue, store.InMemory, IssueIndexes>
 
 // What a revision has at a page number: whatever was last issued there, by it or an earlier one.
 pub spec fn page_at(issues: Issues, revision: Int, number: Text) -> Content? {
+  claim result is none
+    or any issued_in in 1..=revision { issues.row((number, issued_in))?.content == result }
+
   if revision <= 0 { return none }
   issue = issues.row((number, revision)) else return page_at(issues, revision - 1, number)
   issue.content

@@ -1,6 +1,25 @@
 // The longer tests that `State.rules` makes of a change. No mutation calls these, so a mistake in
 // one of those can't be in its rule too.
-import ./state { Binder, LogEntry, State }
+import server/private_rows { Private }
+import ../share/sheet { Content }
+import ./state { Binder, Drafted, LogEntry, State }
+
+// A number that has been published can only return to the draft with a wording that it has had.
+pub fn may_take_number(db: State, number: Str, page: Private<Drafted>) -> Bool {
+  spec is_new = every revision: Int { not db.issues.has((number, revision)) }
+  spec is_back = any revision: Int { has_wording(page, db.issues.row((number, revision))?.content) }
+  claim result == (is_new or is_back)
+
+  keys = db.issues.all().under(number).keys()
+  prove every revision: Int { db.issues.has((number, revision)) == keys.has((number, revision)) }
+  prove every key in keys { key.0 == number and db.issues.has((number, key.1)) }
+  prove keys.is_empty() or db.issues.has((number, keys[0].1))
+  keys.is_empty() or keys.any(key => has_wording(page, db.issues.get(key)?.content))
+}
+
+fn has_wording(page: Private<Drafted>, wording: Content?) -> Bool {
+  wording is some(content) and page == Private(page.owner, Drafted { content })
+}
 
 pub fn only_adds_next_revision(before: State, after: State) -> Bool {
   next = before.latest() + 1

@@ -114,6 +114,14 @@ pub State is saved_state.Stored {
     kept_version = tx.keeps_rule("each edit gives the draft a new version", is_counted)
     proved require kept_version
 
+    is_same_page = draft.all_changes(before.draft, (number, was, now) => {
+      (none, some(added)) = (was, now) else return true
+      rule_checks.may_take_number(before, number, added)
+    })
+
+    kept_number = tx.keeps_rule("a published number only comes back with its page", is_same_page)
+    proved require kept_number
+
     same_revisions = revisions.all_changes(before.revisions, (_, _, _) => false)
     kept_publisher = tx.keeps_rule("only a commander publishes", same_revisions or is_commander)
     proved require kept_publisher

@@ -58,6 +58,15 @@ test "only a commander edits the draft, and each edit gives it a new version" {
   expect broken_rule("ewa", db => { db.draft_version = 0 }).contains("a new version")
 }
 
+test "a published number only comes back with its page" {
+  var before = sample_state()
+  before.set_draft_page("1", none)
+  expect broken_rule_from(before, "ewa", db => db.set_draft_page("1", saying("second"))) == ""
+  expect broken_rule_from(before, "ewa", db => db.set_draft_page("1A", saying("another"))) == ""
+  expect broken_rule_from(before, "ewa", db => db.set_draft_page("1", saying("another")))
+    .contains("comes back")
+}
+
 fn force_revision(edit db: State, number: Int, body: Str) {
   db.revisions.put(number, Revision {
     note: body,
