@@ -61,6 +61,10 @@ fn may_see(user: User, saved: Binder) -> Bool {
 
 // The binders that `user` may see, with their ids.
 pub fn binders(db: State, user: User) -> List<(Text, Binder)> {
+  claim every id: Text {
+    if db.binders.row(id) is some(saved) and may_see(user, saved) { result.any(row => row.0 == id) }
+  }
+
   db.binders.all().to_list().filter(((_, saved)) => may_see(user, saved))
 }
 

@@ -3,7 +3,9 @@ import server/backend { User }
 import ./access
 import ./account
 import ./binders { Details, Record }
-import ./state { Binder, State }
+import ./roles
+import ./state { Binder, is_kept_by, State }
+import ./swap_list { Step }
 
 // How much of an open list has been ticked.
 pub data Progress { to: Int, done: Int, total: Int }
@@ -31,16 +33,27 @@ pub data LoggedChange { revision: Int, cause: Cause, name: Text, at: Moment }
 
 // Gives those that are furthest behind first.
 export query list(user: User, db: State) -> List<Standing> {
+  // A commander sees every binder, and a keeper sees just those that they keep.
+  claim succeeds and every id: Text { result.any(it => it.id == id) == is_visible(db, user, id) }
+  claim succeeds and every it in result { is_true(it, db) }
+
   visible = access.binders(db, user).sorted_by(((_, saved)) => saved.revision)
-  visible.map(((id, saved)) => standing(db, user, id, saved))
+  standings = visible.map(((id, saved)) => standing(db, user, id, saved))
+  prove every at, row in visible { standings[at].id == row.0 }
+  standings
 }
 
 export query one(user: User, db: State, id: Text) -> Standing {
+  claim succeeds == is_visible(db, user, id)
+  claim if succeeds { result.id == id and is_true(result, db) }
+
   standing(db, user, id, access.binder(db, user, id))
 }
 
 // Gives the newest first.
 export query log(user: User, db: State, id: Text) -> List<LoggedChange> {
+  claim succeeds == is_visible(db, user, id)
+
   access.log(db, user, id).reversed().map(entry => LoggedChange {
     revision: entry.revision,
     cause: entry.cause,
@@ -50,6 +63,8 @@ export query log(user: User, db: State, id: Text) -> List<LoggedChange> {
 }
 
 fn standing(db: State, user: User, id: Str, saved: Binder) -> Standing {
+  claim result.id == id and if db.binders.row(id) == saved { is_true(result, db) }
+
   latest = db.latest()
   steps = db.steps_between(saved.revision, latest)
   Standing {
@@ -69,5 +84,39 @@ fn standing(db: State, user: User, id: Str, saved: Binder) -> Standing {
       done: opened.ticked.size,
       total: db.steps_between(saved.revision, opened.to).size,
     }),
+  }
+}
+
+spec fn is_visible(db: State, user: User, id: Text) -> Bool {
+  db.binders.has(id) and (roles.is_commander(user.role) or is_kept_by(db.binders.row(id), user.id))
+}
+
+// Whether `shown` says truly how far behind its binder is, in revisions and in pages.
+spec fn is_true(shown: Standing, db: State) -> Bool {
+  binder = db.binders.row(shown.id) else return false
+  counts_pages = any steps: List<Step> {
+    state.is_list_between(steps, db.issues, binder.revision, db.latest())
+      and shown.pages_out == steps.count(step => step.take_out is not none)
+      and shown.pages_in == steps.count(step => step.put_in is not none)
+  }
+
+  shown.record.revision == binder.revision
+    and shown.latest == db.latest()
+    and shown.behind == db.latest() - binder.revision
+    and shown.behind_since == db.revisions.row(shown.record.revision + 1)?.published_at
+    and counts_pages
+}
+
+// A binder is never called up to date while it has missed a revision, or while a page differs.
+pub proof fn up_to_date_means_it(shown: Standing, db: State) {
+  require db.is_valid() and is_true(shown, db)
+
+  spec held = shown.record.revision
+  claim shown.behind >= 0
+  claim (shown.behind > 0) == any later: Int { later > held and db.revisions.has(later) }
+  claim if shown.pages_out == 0 and shown.pages_in == 0 {
+    every number: Text {
+      state.page_at(db.issues, held, number) == state.page_at(db.issues, db.latest(), number)
+    }
   }
 }
