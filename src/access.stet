@@ -28,8 +28,10 @@ pub fn draft(db: State, staff: Staff) -> Pages {
   numbers = db.draft.all().keys()
   for done, number in numbers {
     invariant every other: Text {
-      pages.get(other) == if numbers[..done].has(other) { draft_page(db, staff, other) } else { none }
+      pages.get(other)
+        == if numbers[..done].has(other) { draft_page(db, staff, other) } else { none }
     }
+
     if draft_page(db, staff, number) is some(content) { pages[number] = content }
   }
 
@@ -61,6 +63,7 @@ fn may_see(user: User, saved: Binder) -> Bool {
 
 // The binders that `user` may see, with their ids.
 pub fn binders(db: State, user: User) -> List<(Text, Binder)> {
+  claim identical(result, db.binders.entries().filter(((_, saved)) => may_see(user, saved)))
   claim every id: Text {
     if db.binders.row(id) is some(saved) and may_see(user, saved) { result.any(row => row.0 == id) }
   }

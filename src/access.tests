@@ -48,6 +48,25 @@ test "a keeper can't tell that anything has been drafted" with scenarios {
   })
 }
 
+test "a keeper can't tell what's done with another keeper's binder" with scenarios {
+  set_time_limit(5m)
+  two_worlds.run(play_with_handbook, worlds => {
+    (admin, (ann, ann_id), (bo, bo_id)) = (signed_in("admin"), invited("ann"), invited("bo"))
+    seen = Seen.of(open_list(ann, add_binder(admin, "Bytom", ann_id, 0), 2).id)
+    work_on_binder(bo, add_binder(admin, "Zabrze", bo_id, 0))
+    _ = worlds.secretly(
+      owner: ann,
+      outsiders: [bo, anonymous()],
+      () => ann.post_call(Server.swaps.confirm(seen)),
+    )
+    _ = bo.post_call(Server.swaps.open(seen.value.binder_id, 2))
+    _ = bo.post_call(Server.swaps.set_ticked("1", seen.value, true))
+    _ = bo.post_call(Server.swaps.close(seen))
+    _ = bo.post_call(Server.swaps.confirm(seen))
+    try_restoring(bo)
+  })
+}
+
 // two_worlds can't make up this call by itself.
 fn try_restoring(outsider: TestClient) {
   seen = Seen.of(draft.DraftPage { number: "1", content: none, published: none })

@@ -17,23 +17,30 @@ pub spec fn page_at(issues: Issues, revision: Int, number: Text) -> Content? {
 pub fn State.pages_at(self, revision: Int) -> Pages {
   claim every number: Text { result.get(number) == page_at(@issues, revision, number) }
 
-  last_issued = last_issues(@issues.all().keys(), revision)
+  read_pages(@issues, revision)
+}
+
+// This is given just the one table, so a proof knows that no other can affect it.
+fn read_pages(issues: Issues, revision: Int) -> Pages {
+  claim every number: Text { result.get(number) == page_at(issues, revision, number) }
+
+  last_issued = last_issues(issues.all().keys(), revision)
   var pages: Pages = Map()
   for number, issued_in in last_issued {
     invariant every other: Text {
       pages.get(other)
         == if last_issued.get(other) is some(last) and not _rest.has(other) {
-          @issues.row((other, last))?.content
+          issues.row((other, last))?.content
         } else {
           none
         }
     }
 
-    if @issues.get((number, issued_in))?.content is some(content) { pages[number] = content }
+    if issues.get((number, issued_in))?.content is some(content) { pages[number] = content }
   }
 
-  prove every number: Text { pages.get(number) == page_at(@issues, revision, number) } by {
-    stays_until_reissued(@issues, last_issued.get(number) else 0, revision, number)
+  prove every number: Text { pages.get(number) == page_at(issues, revision, number) } by {
+    stays_until_reissued(issues, last_issued.get(number) else 0, revision, number)
   }
 
   pages

@@ -54,6 +54,17 @@ export query one(user: User, db: State, id: Text) -> Standing {
 export query log(user: User, db: State, id: Text) -> List<LoggedChange> {
   claim succeeds == is_visible(db, user, id)
 
+  // Each entry is from this binder's own log.
+  claim if succeeds {
+    every shown in result {
+      any key: (Text, Int) {
+        key.0 == id
+          and db.log.row(key) is some(entry)
+          and (entry.revision, entry.cause, entry.at) == (shown.revision, shown.cause, shown.at)
+      }
+    }
+  }
+
   access.log(db, user, id).reversed().map(entry => LoggedChange {
     revision: entry.revision,
     cause: entry.cause,

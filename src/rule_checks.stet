@@ -7,11 +7,17 @@ import ./state { Binder, Drafted, LogEntry, State }
 // A number that has been published can only return to the draft with a wording that it has had.
 pub fn may_take_number(db: State, number: Str, page: Private<Drafted>) -> Bool {
   spec is_new = every revision: Int { not db.issues.has((number, revision)) }
-  spec is_back = any revision: Int { has_wording(page, db.issues.row((number, revision))?.content) }
+  spec is_back = any revision: Int {
+    has_wording(page, db.issues.row((number, revision))?.content)
+  }
+
   claim result == (is_new or is_back)
 
   keys = db.issues.all().under(number).keys()
-  prove every revision: Int { db.issues.has((number, revision)) == keys.has((number, revision)) }
+  prove every revision: Int {
+    db.issues.has((number, revision)) == keys.has((number, revision))
+  }
+
   prove every key in keys { key.0 == number and db.issues.has((number, key.1)) }
   prove keys.is_empty() or db.issues.has((number, keys[0].1))
   keys.is_empty() or keys.any(key => has_wording(page, db.issues.get(key)?.content))
