@@ -3,7 +3,7 @@ import calls { Edit, Seen }
 import unicode
 import server/backend { Staff, Tx }
 import ./access
-import ./state { Binder, State }
+import ./state { Binder, only_saves, State }
 
 pub type Label = state.Label
 pub type Note = state.Note
@@ -29,6 +29,17 @@ export mutation add(
   details: Details,
   revision: Int,
 ) -> Text {
+  spec asked = Binder {
+    station: details.station,
+    name: details.name,
+    keeper_id: details.keeper_id,
+    revision,
+  }
+
+  claim if succeeds {
+    not (old db).binders.has(result) and only_saves(old db, db, result, asked)
+  }
+
   id = tx.new_id()
   check_details(db, tx, id, details)
   check_published(db, revision)
@@ -45,6 +56,16 @@ export mutation update(
   id: Text,
   change: Edit<Details>,
 ) -> Details {
+  // A new name or keeper leaves its revision, its open list and its ticks as they were.
+  claim if succeeds and (old db).binders.row(id) is some(was) {
+    only_saves(old db, db, id, Binder {
+      ..was,
+      station: result.station,
+      name: result.name,
+      keeper_id: result.keeper_id,
+    })
+  }
+
   saved = access.managed_binder(db, staff, id)
   details = change.over(details_of(saved))
   check_details(db, tx, id, details)
@@ -63,6 +84,13 @@ export mutation correct(
   revision: Int,
   reason: Note,
 ) {
+  // It only replaces the record that the commander saw, and with the revision that they gave.
+  claim if succeeds {
+    (old db).binders.row(seen.value.id) is some(was)
+      and (was.revision, was.open_list?.to) == (seen.value.revision, seen.value.swapping_to)
+      and only_saves(old db, db, seen.value.id, Binder { ..was, revision, open_list: none })
+  }
+
   id = seen.value.id
   saved = access.managed_binder(db, staff, id)
   seen.check_unchanged(record_of(id, saved))
@@ -77,6 +105,10 @@ export mutation correct(
 }
 
 export mutation set_retired(staff: Staff, edit db: State, id: Text, is_retired: Bool) {
+  claim if (old db).binders.row(id) is some(was) {
+    succeeds and only_saves(old db, db, id, Binder { ..was, is_retired })
+  }
+
   saved = access.managed_binder(db, staff, id)
   db.binders.put(id, Binder { ..saved, is_retired })
 }

@@ -25,6 +25,11 @@ export query list(user: User, db: State) -> List<Publication> {
 }
 
 export query details(user: User, db: State, number: Int) -> Details {
+  claim succeeds == db.revisions.has(number)
+  claim if succeeds {
+    state.is_list_between(result.changes, db.issues, number - 1, number)
+  }
+
   Details {
     publication: publication(db, user, number),
     changes: db.steps_between(number - 1, number),

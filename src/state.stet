@@ -243,6 +243,11 @@ pub fn State.is_known_revision(self, revision: Int) -> Bool {
   revision == 0 or @revisions.has(revision)
 }
 
+// Whether `now` has `binder` under `id`, and every other binder as `was` has it.
+pub spec fn only_saves(was: State, now: State, id: Text, binder: Binder) -> Bool {
+  now.binders.row(id) == binder and now.binders.differs_only_at(was.binders, id)
+}
+
 // What the draft has at a page number. Only claims can use this.
 pub spec fn State.drafted_page(self, number: Text) -> Content? {
   stored = try @draft.row(number)

@@ -6,7 +6,7 @@ import calls { Seen }
 import server/backend { Tx, User }
 import ./access
 import ./numbering
-import ./state { Binder, is_kept_by, OpenList, State }
+import ./state { Binder, is_kept_by, only_saves, OpenList, State }
 import ./swap_list { Step }
 
 // Revisions never change, so this says exactly what's on a list.
@@ -41,6 +41,15 @@ export query list(user: User, db: State, binder_id: Text) -> SwapList? {
       listed.id.from,
       listed.id.to,
     )
+  }
+
+  // It's in filing order, and shows just the ticks that were saved.
+  claim if succeeds and result is some(listed) {
+    every at, it in listed.instructions {
+      it.is_ticked == has_tick(binder, it.step.number)
+        and (at == 0
+          or not numbering.is_before(it.step.number, listed.instructions[at - 1].step.number))
+    }
   }
 
   saved = access.binder(db, user, binder_id)
@@ -210,9 +219,4 @@ spec fn is_own_open_list(binder: Binder?, user: User, list_id: ListId) -> Bool {
 
 spec fn has_tick(binder: Binder?, number: Text) -> Bool {
   binder?.open_list?.ticked.has(number) == true
-}
-
-// Whether `now` has `binder` under `id`, and every other binder as `was` has it.
-spec fn only_saves(was: State, now: State, id: Text, binder: Binder) -> Bool {
-  now.binders.row(id) == binder and now.binders.differs_only_at(was.binders, id)
 }
