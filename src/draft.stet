@@ -156,7 +156,7 @@ spec fn is_next_after(db: State, previous: Text?, number: Text) -> Bool {
 // Drops the differences that can't be seen on paper, so that they don't reissue a page.
 fn tidy(content: Content) -> Content {
   title = unicode.nfc(unicode.trim(content.title)).words().list().join(" ")
-  body = unicode.nfc(content.body).lines().map(line => line.trim_end()).join("\n")
+  body = unicode.nfc(content.body).lines().map(line => without_end_spaces(line)).join("\n")
 
   // A few rare characters are split in two by that.
   too_long = calls.invalid("That's a little too long for one sheet.")
@@ -165,3 +165,6 @@ fn tidy(content: Content) -> Content {
     body: Body.of(body.trim_end()) else fail too_long,
   }
 }
+
+// `trim_end` only knows ASCII's spaces.
+fn without_end_spaces(line: Str) -> Str { unicode.split_suffix_where(line, it => it.is_space()).0 }

@@ -74,3 +74,9 @@ test "what can't be seen on paper is dropped, and indents are kept" {
   typed = saying(" Poz\u{307}ar  pod ziemią ", "  one \r\n\ntwo\t\n\n")
   expect tidy(typed) == saying("Pożar pod ziemią", "  one\n\ntwo")
 }
+
+// Polish text that's pasted from a word processor is full of these.
+test "a no-break space at the end of a line isn't a change, and one inside it is kept" {
+  typed = saying("Fire\u{a0}", "\u{a0}w\u{a0}bazie\u{a0} \ntwo\u{202f}\n\u{a0}\n")
+  expect tidy(typed) == saying("Fire", "\u{a0}w\u{a0}bazie\ntwo")
+}
