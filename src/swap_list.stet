@@ -23,7 +23,9 @@ pub fn between(held: Pages, wanted: Pages) -> List<Step> {
   claim every step in result { step.take_out == held.get(step.number) }
   claim every step in result { step.put_in == wanted.get(step.number) }
   claim result.all_distinct(step => step.number)
-  claim every at in 1..result.size { not numbering.is_before(result[at].number, result[at - 1].number) }
+  claim every at in 1..result.size {
+    not numbering.is_before(result[at].number, result[at - 1].number)
+  }
 
   changed = numbering.filed(changed_numbers(held, wanted))
   steps =
