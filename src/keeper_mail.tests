@@ -23,3 +23,17 @@ test "publishing mails each keeper once, about just their binders that are in us
     expect body.count("Duty room") == 2 and body.contains("https://app.example")
   })
 }
+
+// A mail may be sent long after it was queued.
+test "a mail leaves out a binder that has caught up" {
+  var db = State {}
+  db.revisions.put(1, state.Revision {
+    note: "First",
+    publisher_id: "ewa",
+    published_at: Moment.epoch(),
+  })
+
+  db.binders.put("a", state.Binder { station: "Bytom", name: "Van", keeper_id: "jan", revision: 1 })
+  db.binders.put("b", state.Binder { station: "Lubin", name: "Van", keeper_id: "jan", revision: 0 })
+  expect binders_behind(db, "jan") == ["- Lubin, Van"]
+}

@@ -3,6 +3,7 @@
 import calls { Seen }
 import server/scenarios { TestClient }
 import ./draft
+import ./handbook
 import ./helpers { add_binder, commander, open_list, publish, remove_page, rewrite_page, saying }
 import ./main { play }
 import ./people { invited }
@@ -38,6 +39,15 @@ test "however many revisions a binder misses, its list makes it that revision" (
 
       if round.is_swapped { _ = open_list(jan, id, editions.size - 1) }
     }
+
+    for revision, pages in editions { expect read_back(jan, revision) == pages }
+  })
+}
+
+fn read_back(reader: TestClient, revision: Int) -> List<Paper> {
+  reader.send(Server.handbook.contents(revision, "")).found.map(it => Paper {
+    number: it.number,
+    body: reader.send(Server.handbook.page(it.number, revision)).content.body,
   })
 }
 
@@ -79,4 +89,6 @@ fn follow(listed: SwapList, edit binder: List<Paper>) {
 
     binder.insert(at, page)
   }
+
+  expect binder.size == listed.page_count
 }

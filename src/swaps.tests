@@ -132,6 +132,25 @@ test "of two confirmations and a correction that race, just one is recorded" {
   })
 }
 
+test "a tick that races with putting the list away isn't accepted and then lost" {
+  play(() => {
+    (_, jan, id) = set_up()
+    list_id = open_list(jan, id, 3).id
+    ticker = each(0, 1)
+    statuses = simulate(only: [], () => tasks.map_index(2, i => {
+      if i == ticker {
+        return jan.post_call(Server.swaps.set_ticked("2", list_id, true)).status()
+      }
+
+      jan.post_call(Server.swaps.close(Seen.of(list_id))).status()
+    }))
+
+    expect statuses.count(status => status == 200) == 1
+    expect jan.send(Server.overview.one(id)).progress?.done
+      == if statuses[ticker] == 200 { some(1) } else { none }
+  })
+}
+
 test "a confirmation is saved once, even if the server crashes or its disk fails" {
   set_time_limit(2m)
   play(() => {
