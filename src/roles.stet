@@ -14,3 +14,6 @@ pub fn is_commander(rank: Int) -> Bool { rank >= Role.commander.rank() }
 pub fn with_rank(rank: Int) -> Role {
   if is_commander(rank) { :commander } else { :keeper }
 }
+
+// The rules and claims ask `is_commander` just as the code does, so it needs a claim of its own.
+claim every role: Role { is_commander(role.rank()) == (role == :commander) }
