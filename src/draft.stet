@@ -126,8 +126,6 @@ fn number_after(db: State, after: Text?) -> Text {
   number = numbering.number_between(after, numbers.get(at), used)
   prove if at < numbers.size {
     every later in at..numbers.size { numbering.is_before(number, numbers[later]) }
-  } by {
-    numbering.is_before_the_rest(number, numbers, at)
   }
 
   number

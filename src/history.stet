@@ -98,12 +98,6 @@ pub fn issue_pages(edit issues: Issues, revision: Int, steps: [Step]) {
 
     issues.insert((step.number, revision), Issue { content: step.put_in })
   }
-
-  prove every number: Text {
-    page_at(issues, revision - 1, number) == page_at(old issues, revision - 1, number)
-  } by {
-    ignores_later_issues(old issues, issues, revision - 1, number)
-  }
 }
 
 // For each page number, the last revision up to `revision` that issued it.

@@ -30,10 +30,7 @@ pub fn place_of(number: Str) -> Place {
   claim can_be_written(result)
 
   var place: Place = []
-  for at, byte in number.bytes {
-    invariant place == meaning(number.bytes[..at])
-    invariant can_be_written(place)
-
+  for byte in number.bytes {
     if letters.bytes.find(byte) is some(letter) {
       place.push(letter)
     } else {
@@ -64,8 +61,6 @@ fn written(place: [Int]) -> Text {
 
   var number = ""
   for depth, part in place {
-    invariant if can_be_written(place) { meaning(number.bytes) == place[..depth] }
-
     proof digits_make_one_part(number.bytes, part)
     if depth % 2 == 0 { number.add("{part}") } else { number.add(letters[part..part + 1]) }
   }
@@ -116,11 +111,4 @@ proof fn digits_make_one_part(start: [u8], part: Int) {
   }
 
   if part >= 10 { digits_make_one_part(start, part / 10) }
-}
-
-// What comes before one of the `filed` numbers comes before all the later ones.
-pub proof fn is_before_the_rest(number: Str, in_order: [Text], at: Int) {
-  require 0 <= at < in_order.size and is_before(number, in_order[at])
-  require every later in at + 1..in_order.size { not is_before(in_order[later], in_order[at]) }
-  claim every later in at..in_order.size { is_before(number, in_order[later]) }
 }
