@@ -12,7 +12,7 @@ Who may see and do what:
 - A keeper reads every published revision, and sees the binders that they keep and no others.
 - Only a commander sees the draft, edits it or publishes it.
 - A commander sees every binder. Only a commander adds one, gives it a keeper, retires it or corrects its record.
-- Only a binder's keeper confirms a swap. A commander may be a keeper too.
+- Only a binder's keeper opens its list, ticks it, puts it away or confirms it. A commander may be a keeper too.
 
 The handbook:
 - A page keeps its number for good. An inserted page gets a number between its neighbors', such as 12A, and a number that has been published never goes to another page.
@@ -22,15 +22,16 @@ The handbook:
 The binders:
 - Following a list turns the recorded binder into exactly that list's revision, however many it has missed.
 - A page that ends up unchanged is never reissued, even if it was changed in between.
-- A list doesn't change while its keeper is following it.
-- A confirmation records the revision that the keeper was shown, even if another has been published since.
+- A list leads forward, to a published revision, and doesn't change while its keeper is following it.
+- A list that has a tick on it is only closed by a confirmation or a correction.
+- A confirmation records the revision that the keeper was shown, even if another has been published since. It changes no other binder.
 - A binder is never recorded at a revision that hasn't been published.
 - Each change to a binder's recorded revision is logged with who made it, and the log is never rewritten.
 
 ## Other rules that a user would notice
 - Pages are filed as 12, 12.1, 12A, 12A1, 12B, 13. So a page between 12A and 12B is 12A1, one between 12 and 12A is 12.1, and one before page 1 is 0A.
 - A page has a title and up to 40 lines of plain text. A long line counts once for each 80 characters, where a capital is one and a half.
-- What can't be seen on paper isn't a change: spaces at the end of a line, blank lines at the end, or how a letter such as "ż" is encoded.
+- What can't be seen on paper isn't a change: spaces of any kind at the end of a line, blank lines at the end, or how a letter such as "ż" is encoded.
 - A revision needs a note, and at least one page that differs from the last revision.
 - A binder is added as empty, or as holding a published revision. No two at a station have the same name, counting retired ones.
 - A binder is retired and never deleted. Its keeper no longer sees it, and it isn't counted as behind.

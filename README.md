@@ -15,17 +15,48 @@ Open http://127.0.0.1:8081 and sign in as that first commander. Write some pages
 Start reading at src/swap_list.stet, which works out a list, and src/swaps.stet, where a keeper follows one. src/state.stet has the data and its rules, src/access.stet says who may do what, and the page is in site/. NOTES.md has the rules in plain words.
 
 ## What's proved
-By `stet prove --thorough`, which takes the store's own code on trust:
-- Given two sets of pages, following their list turns the first into exactly the second. No unchanged page is on it, and none is on it twice. Reading a revision's pages from the store is only tested, and so are the list's order and its "after page 12" hints.
-- A confirmation that's accepted records the revision of the list that the keeper sent back. That list began from the binder's recorded revision, and was the one that was open. That the screen sends back the list that it showed is only tested.
-- A new page's position is between the two that it's given, and isn't one that's taken. Finding those, and writing a position as "12A", are only tested.
-- No mutation changes a published revision, changes which revisions an open list goes between, records a binder at an unpublished revision, changes a binder's revision without logging it, or rewrites that log.
-- Only a commander edits the draft, publishes, or manages binders, and only a binder's keeper confirms its swap.
+By `stet prove --thorough`. The proofs are about the server's queries and mutations, and stop short of the page. They take the store's own code on trust, and that sign-in finds the right person and role. Apart from a confirmation's, they say nothing of a call that panics.
 
-That a revision is exactly the draft is checked at every publication. The compiler checks that only one function can read a page of the draft, and it's proved to give a keeper nothing.
+**Lists** (src/swaps.stet)
+- A keeper always gets their open list, which goes from the binder's recorded revision to the one that they opened. Following it turns the first into exactly the second.
+- No unchanged page is on it, and none is on it twice. It's in filing order, and has just the ticks that were saved. Its "after page 12" hints and its count of pages are only tested.
+- An open list leads forward, to a published revision, and never changes its revisions. Only its keeper opens it, ticks it or puts it away. While it has a tick, only a confirmation or a commander's correction closes it.
+
+**Confirmations** (src/swaps.stet)
+- Its keeper's confirmation of the open list is accepted, with no panic, and no other is. So is each fair request to open a list, tick it or put it away, unless it panics.
+- It records the revision of the list that the keeper sent back, whatever has been published since, and leaves every other binder alone. That the screen sends back the list that it showed is only tested.
+
+**Revisions** (src/publishing.stet and src/history.stet)
+- A review shows every change that the draft makes. Publishing is refused if the draft has been edited since, or has nothing new. That the screen sends back the version that it showed is only tested.
+- The new revision reads back as exactly that draft, and no later change alters what it reads back as. Anyone who is signed in gets that wording when they ask for a page. The list of contents and the search are only tested.
+
+**Page numbers** (src/draft.stet and src/numbering.stet)
+- A new page's number is filed straight after the page that was chosen. It isn't in the draft, and has never been published. No two positions are written as one number. That a number is always found, and is a short one, is only tested.
+- Adding, editing, removing or restoring a page leaves every other as it was. A published number only returns to the draft with a wording that it has had. Nothing stops a commander from rewriting a page completely.
+
+**Binders** (src/overview.stet and src/binders.stet)
+- The overview says truly how many revisions each binder is behind, since when, and how many pages go out and in. Its order, its keepers' names and an open list's progress are only tested.
+- A binder is empty or at a published revision. Each change of that is logged with who made it, and the log is never rewritten. A new name or keeper leaves its revision and its list alone, and a correction only replaces the record that the commander saw.
+
+**Who may see and do what** (src/state.stet and src/privacy.stet)
+- Only a commander edits the draft, publishes or manages binders. A commander sees every binder, and a keeper sees just their own that aren't retired.
+- No reply to a keeper's query, not even a refusal, depends on the draft or on another's binder. Nor does one depend on another binder's log, though of their own log it's only proved that each entry is their binder's.
+- That covers the queries that are listed in src/privacy.stet, so add each new one there. It doesn't cover timing, mail, or what a mutation's refusal says.
+
+The compiler checks that only one function can read a page of the draft, and that no change skips the rules' proofs.
+
+## What's checked at run time
+- Each named rule in `State.rules` is checked at every change. One of them isn't proved too: that only a commander sets someone else's name.
+- Each publication is compared with the draft once more before it's saved. That a fair one gets through that check is only tested.
+- A server doesn't start on rows from another release unless they agree with each other, as src/validity.stet says. The proofs rest on that.
 
 ## What's only tested
-Everything else, by `stet test --thorough --scripts`. That includes that a fair request is accepted, that a draft isn't published from an outdated review, who sees which binders, the mail, the printouts and all that the screens show. src/paper_model.tests follows the real server's lists with a pile of paper of its own, through generated histories. Whether a page fits on one sheet is an estimate, which is tested on a few full pages.
+Everything else, by `stet test --thorough --scripts`. That includes accounts, that a visitor sees nothing, that a keeper can't call a commander's queries, that a commander's fair edits are accepted, which differences in a text don't count as changes, races and crashes, the mail, the printouts and all that the screens show.
+- src/paper_model.tests follows the real server's lists with a pile of paper of its own, through generated histories.
+- src/register_model.tests compares the server with a plain register, while three people work on two binders.
+- src/access.tests plays a scene with and without a secret, and compares what an outsider is sent, by mutations too.
+
+Whether a page fits on one sheet is an estimate, which is tested on a few full pages.
 
 ## Stet's parts
 The page uses the starter's look, data_table, diff_view, dialog, toasts, tabs, menus, avatar and icons. It leaves out sortable, since a page never moves once it's numbered; tree_view, since the pages are one flat list; panes, since the look's `split` already suits a phone; and combobox, since a plain select is enough for a brigade's keepers.
