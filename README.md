@@ -23,7 +23,7 @@ By `stet prove --thorough`. The proofs are about the server's queries and mutati
 - An open list leads forward, to a published revision, and never changes its revisions. Only its keeper opens it, ticks it or puts it away. While it has a tick, only a confirmation or a commander's correction closes it.
 
 **Confirmations** (src/swaps.stet)
-- Its keeper's confirmation of the open list is accepted, with no panic, and no other is. So is each fair request to open a list, tick it or put it away, unless it panics.
+- Only its keeper's confirmation of the open list is accepted. That one never panics, and is never refused. Nor is a fair request to open a list, tick it or put it away ever refused.
 - It records the revision of the list that the keeper sent back, whatever has been published since, and leaves every other binder alone. That the screen sends back the list that it showed is only tested.
 
 **Revisions** (src/publishing.stet and src/history.stet)
