@@ -70,25 +70,3 @@ test "a commander restores an old wording, and is asked before it replaces unpub
     expect tab.address() == "/draft/pages/2" and tab.value("Text") == "First wording."
   })
 }
-
-test "the fullest page fits on a sheet of A4, even in capitals" {
-  play(() => {
-    words = each(
-      "Wycofać załogę ze strefy zagrożenia. ",
-      "WYCOFAĆ ZAŁOGĘ ZE STREFY ZAGROŻENIA. ",
-      "Stop.\n",
-    )
-    var body = ""
-    while sheet.lines_used(body + words) <= 40 { body.add(words) }
-    chief = commander()
-    _ = chief.send(Server.draft.add(none, helpers.saying("Ewakuacja ".repeat(8), body)))
-    publish(chief)
-
-    // Inside its margins, a sheet is 170 by 267 mm.
-    tab = chief.open_tab("/handbook/1")
-    tab.resize(642, 1009)
-    tab.set_printing(true)
-    printed = tab.bounding_box(css(".paper"))
-    expect printed.y + printed.height <= 1009.0
-  })
-}

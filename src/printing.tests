@@ -1,0 +1,51 @@
+// A page is one sheet. Whatever spilled onto a second would have no number, so no list would ever
+// take it out.
+import test_tabs { BrowserTab, css }
+import server/scenarios
+import ../share/sheet { Content }
+import ./draft
+import ./helpers { commander, publish, saying }
+import ./main { play }
+
+with scenarios, test_tabs
+
+// Inside its margins, a sheet of A4 is 170 by 267 mm.
+const sheet_width = 642
+const sheet_height = 1009
+
+fn lay_out_on_a4(tab: BrowserTab) {
+  tab.resize(sheet_width, sheet_height)
+  tab.set_printing(true)
+}
+
+fn expect_one_sheet(content: Content) {
+  chief = commander()
+  _ = chief.send(Server.draft.add(none, content))
+  publish(chief)
+  tab = chief.open_tab("/handbook/1")
+  lay_out_on_a4(tab)
+  printed = tab.bounding_box(css(".paper"))
+  expect printed.y + printed.height <= F64(sheet_height)
+}
+
+// Repeats `words` for as long as the page would be accepted.
+fn fullest_body(words: Str) -> Text {
+  var body = ""
+  while sheet.lines_used(body + words) <= 40 { body.add(words) }
+  body
+}
+
+test "the fullest page fits on a sheet of A4, even in capitals" {
+  play(() => {
+    words = each(
+      "Wycofać załogę ze strefy zagrożenia. ",
+      "WYCOFAĆ ZAŁOGĘ ZE STREFY ZAGROŻENIA. ",
+      "Stop.\n",
+    )
+    expect_one_sheet(saying("Ewakuacja ".repeat(8), fullest_body(words)))
+  })
+}
+
+test "a form with dotted lines to write on fits on its sheet" {
+  play(() => expect_one_sheet(saying("Meldunek", "Ratownik: {"…".repeat(50)}\n".repeat(20))))
+}
