@@ -1,10 +1,11 @@
 // A page is one sheet. Whatever spilled onto a second would have no number, so no list would ever
 // take it out.
+import random
 import test_tabs { BrowserTab, css }
 import server/scenarios
 import ../share/sheet { Content }
 import ./draft
-import ./helpers { commander, publish, saying }
+import ./helpers { add_binder, commander, publish, saying }
 import ./main { play }
 
 with scenarios, test_tabs
@@ -48,4 +49,34 @@ test "the fullest page fits on a sheet of A4, even in capitals" {
 
 test "a form with dotted lines to write on fits on its sheet" {
   play(() => expect_one_sheet(saying("Meldunek", "Ratownik: {"…".repeat(50)}\n".repeat(20))))
+}
+
+const characters =
+  `!"#$%&'()*+,-./0123456789:;<=>?@ABCDEFGHIJKLMNOPQRSTUVWXYZ[\]^_abcdefghijklmnopqrstuvwxyz{|}~`
+    + "ĄĆĘŁŃÓŚŹŻąćęłńóśźż„”«»–—…•·°±×§²³₂‰≤≥→⟹─█☐✓⚠ЖЩüß🔥\t\u{a0}\u{2003}"
+
+// A full page of words that are made of `character`, in lines of any length.
+fn drawn_page(edit rng: random.Rng, character: Char) -> Content {
+  word = "{character}".repeat(1 + rng.below(78)) + "i "
+  line = word.repeat(1 + rng.below(240 / word.char_count()))
+  saying("i" + "{character}".repeat(79), fullest_body("{line}\n"))
+}
+
+test "every page that's accepted prints whole on one sheet, whatever it's written in" {
+  set_time_limit(2m)
+  play(() => {
+    chief = commander()
+    var rng = random.new(each(1, 2, 3)), last: Text? = none
+    for character in characters.chars {
+      last = chief.send(Server.draft.add(last, drawn_page(edit rng, character)))
+    }
+
+    publish(chief)
+    tab = chief.open_tab("/binders/{add_binder(chief, "Bytom", none, 0)}")
+    lay_out_on_a4(tab)
+    printed = tab.bounding_boxes(css(".print-only .paper"))
+    expect printed.size == characters.char_count()
+    expect printed.count(it => it.height > F64(sheet_height)) == 0
+    expect not tab.overflows_horizontally(css(".print-only"))
+  })
 }
