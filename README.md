@@ -56,7 +56,7 @@ Everything else, by `stet test --thorough --scripts`. That includes accounts, th
 - src/register_model.tests compares the server with a plain register, while three people work on two binders.
 - src/access.tests plays a scene with and without a secret, and compares what an outsider is sent, by mutations too.
 
-Whether a page fits on one sheet is an estimate, which is tested on a few full pages.
+The size of type that keeps a page on one sheet is an estimate, from the widths of Arial's letters. src/printing.tests measures full pages of every letter and common symbol, in Chromium only.
 
 ## Stet's parts
 The page uses the starter's look, data_table, diff_view, dialog, toasts, tabs, menus, avatar and icons. It leaves out sortable, since a page never moves once it's numbered; tree_view, since the pages are one flat list; panes, since the look's `split` already suits a phone; and combobox, since a plain select is enough for a brigade's keepers.

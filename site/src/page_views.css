@@ -25,5 +25,5 @@
 
 @media print {
   .paper { max-width: none; min-height: 260mm; padding: 0; border: 0; background: none; box-shadow: none; break-inside: avoid }
-  .paper p { font: 10.5pt / 1.35 Arial, "Liberation Sans", sans-serif }
+  .paper p { max-width: none; font: var(--type-size) / 1.35 Arial, "Liberation Sans", sans-serif }
 }

@@ -3,6 +3,7 @@ import messages
 import extra/diff_view
 import extra/prose_diff
 import ../../share/sheet { Content }
+import ./sheet_fit
 
 table Say                | text: Literal? {
   page(number: Text)     | `Page {number}`
@@ -20,7 +21,7 @@ pub view Sheet(number: Str, content: Content) {
       <h3>{content.title}</h3>
       <strong>{number}</strong>
     </header>
-    <p>{content.body}</p>
+    <p style.--type-size="{sheet_fit.type_size(content.body)}pt">{content.body}</p>
     <footer>
       <span>{say(:handbook)}</span>
       <span>{say(:check_code(sheet.check_code(number, content)))}</span>
