@@ -32,7 +32,7 @@ The binders:
 - Pages are filed as 12, 12.1, 12A, 12A1, 12B, 13. So a page between 12A and 12B is 12A1, one between 12 and 12A is 12.1, and one before page 1 is 0A.
 - A page has a title and up to 40 lines of plain text. A long line counts once for each 80 characters, where a capital is one and a half.
 - A page that wouldn't fit on its sheet at 10.5 points, such as a form full of dotted lines, is printed in smaller type.
-- What can't be seen on paper isn't a change: spaces of any kind at the end of a line, blank lines at the end, or how a letter such as "ż" is encoded.
+- What can't be seen on paper isn't a change: spaces of any kind at the end of a line, blank lines at the end, invisible characters such as a soft hyphen, or how a letter such as "ż" is encoded. A no-break space inside a line is a change, since it can move a word to the next.
 - A revision needs a note, and at least one page that differs from the last revision.
 - A binder is added as empty, or as holding a published revision. No two at a station have the same name, counting retired ones.
 - A binder is retired and never deleted. Its keeper no longer sees it, and it isn't counted as behind.

@@ -72,7 +72,7 @@ export mutation update(
 
   saved = access.draft_page(db, staff, number)
     else fail calls.not_found("That page has been removed from the draft.")
-  content = tidy(change.over(saved))
+  content = as_published(db, number, tidy(change.over(saved)))
   if content != saved { db.set_draft_page(number, content) }
   content
 }
@@ -151,18 +151,41 @@ spec fn is_next_after(db: State, previous: Text?, number: Text) -> Bool {
   }
 }
 
-// Drops the differences that can't be seen on paper, so that they don't reissue a page.
-fn tidy(content: Content) -> Content {
-  title = unicode.nfc(unicode.trim(content.title)).words().list().join(" ")
-  body = unicode.nfc(content.body).lines().map(line => without_end_spaces(line)).join("\n")
-
-  // A few rare characters are split in two by that.
-  too_long = calls.invalid("That's a little too long for one sheet.")
-  Content {
-    title: Title.of(title) else fail too_long,
-    body: Body.of(body.trim_end()) else fail too_long,
-  }
+// A published wording may not be tidy, and never changes. So one that reads the same is saved with
+// that very text, and the binders that have it keep their sheet.
+fn as_published(db: State, number: Str, content: Content) -> Content {
+  wordings = db.issues.all().under(number).values().filter_map(issue => copy issue.content)
+  typed = visible_text(content)
+  wordings.last_where(wording => visible_text(wording) == typed) else content
 }
 
-// `trim_end` only knows ASCII's spaces.
-fn without_end_spaces(line: Str) -> Str { unicode.split_suffix_where(line, it => it.is_space()).0 }
+fn tidy(content: Content) -> Content {
+  (title, body) = visible_text(content)
+  if title.is_blank() or body.is_blank() { fail calls.invalid("Enter a title and some text.") }
+
+  // `unicode.nfc` splits a few rare characters in two.
+  too_long = calls.invalid("That's a little too long for one sheet.")
+  Content { title: Title.of(title) else fail too_long, body: Body.of(body) else fail too_long }
+}
+
+// A page's title and body, without the differences that can't be seen on paper, so that those
+// don't reissue it.
+fn visible_text(content: Content) -> (Text, Text) {
+  title = unicode.trim(visible_line(content.title)).words().list().join(" ")
+  body = content.body.lines().map(line => visible_line(line)).join("\n")
+  (title, body.trim_end())
+}
+
+const joiner = '\u{200d}'
+
+fn visible_line(line: Str) -> Text {
+  shown = unicode.nfc(unicode.split_where(line, is_invisible).join(""))
+  unicode.split_suffix_where(shown, it => it.is_space() or it == joiner).0
+}
+
+// A joiner or a variation selector isn't seen itself, but changes how an emoji is drawn.
+fn is_invisible(character: Char) -> Bool {
+  unicode.is_default_ignorable(character)
+    and character != joiner
+    and character is not '\u{fe00}'..='\u{fe0f}'
+}

@@ -117,3 +117,21 @@ test "every spelling of a page is saved as the same text, with all that can be s
   typed = saying(disguised(edit rng, " Pożar  pod ziemią"), body + disguised(edit rng, ""))
   expect tidy(typed) == saying("Pożar pod ziemią", lines.join("\n"))
 }
+
+test "a page with nothing that can be seen is refused" {
+  expect tidy(each(saying("\u{ad}"), saying("Fire", "\u{200e}"))) fails e
+    and e.message == "Enter a title and some text."
+}
+
+test "a wording that was published untidy is kept, if what's typed reads the same" {
+  untidy = saying("Fire", "Run.\u{a0}\nCall the dis\u{ad}patcher.")
+  var db = State {}
+  db.issues.put(("1", 1), state.Issue { content: untidy })
+  if each(true, false) {
+    db.issues.put(("1", 2), state.Issue { content: saying("Fire") })
+  }
+
+  expect as_published(db, "1", tidy(untidy)) == untidy
+  expect as_published(db, "1A", tidy(untidy)) == saying("Fire", "Run.\nCall the dispatcher.")
+  expect as_published(db, "1", saying("Fire", "Run.")) == saying("Fire", "Run.")
+}

@@ -293,6 +293,7 @@
   "text: Enter a name of up to 100 characters.": "Wpisz imię i nazwisko (do 100 znaków).",
   "text: Enter a name of up to 60 characters.": "Wpisz nazwę (do 60 znaków).",
   "text: Enter a note of up to 300 characters.": "Wpisz opis (do 300 znaków).",
+  "text: Enter a title and some text.": "Wpisz tytuł i treść.",
   "text: Enter a title of up to 80 characters.": "Wpisz tytuł (do 80 znaków).",
   "text: Enter a whole number.": "Wpisz liczbę całkowitą.",
   "text: Enter text that fits on one sheet. If there's more, put the rest on a new page.": "Wpisz treść, która zmieści się na jednej kartce. Resztę przenieś na nową stronę.",
