@@ -1,5 +1,5 @@
 #!/usr/bin/env python3
-"""Runs the built server with 500 full pages, 100 revisions and 50 binders, and checks one list."""
+"""Runs the built server with 500 full pages, 100 revisions and 50 binders, and reads them back."""
 import contextlib
 import json
 import os
@@ -67,6 +67,15 @@ def add_binder(revision):
     return call("binders/add", details=details, revision=revision)
 
 
+def search(words):
+    """Returns the numbers of the pages that are found."""
+    started = time.monotonic()
+    contents = call("handbook/contents", revision=None, search=" ".join(words))
+    took = time.monotonic() - started
+    assert took < 5, f"A search for {len(words)} words took {took:.0f} s."
+    return [int(page["number"]) for page in contents["found"]]
+
+
 if __name__ == "__main__":
     with running_server():
         fill_handbook()
@@ -80,3 +89,5 @@ if __name__ == "__main__":
         instructions = call("swaps/list", binder_id=binders[10])["instructions"]
         assert [it["step"]["number"] for it in instructions] == [str(n) for n in range(11, 101)]
         assert len(call("swaps/list", binder_id=binders[0])["instructions"]) == 500
+
+        assert search(["wariant"] * 4000) == list(range(1, 501))
