@@ -3,6 +3,7 @@
 import contextlib
 import json
 import os
+import random
 import subprocess
 import time
 import urllib.request
@@ -76,6 +77,14 @@ def search(words):
     return [int(page["number"]) for page in contents["found"]]
 
 
+def drawn_words(count):
+    """Every page has all of these, in some case, so no search can stop early."""
+    rng = random.Random(count)
+    for word in rng.choices("Wycofać zaloge zagrożenia zameldowac Procedura".split(), k=count):
+        start, end = sorted(rng.sample(range(len(word) + 1), 2))
+        yield "".join(rng.choice([letter, letter.upper()]) for letter in word[start:end])
+
+
 if __name__ == "__main__":
     with running_server():
         fill_handbook()
@@ -91,3 +100,7 @@ if __name__ == "__main__":
         assert len(call("swaps/list", binder_id=binders[0])["instructions"]) == 500
 
         assert search(["wariant"] * 4000) == list(range(1, 501))
+        for count in [1, 10, 100, 1000, 10_000, 100_000]:
+            words = list(drawn_words(count))
+            assert search([*words, "2."]) == list(range(2, 101))
+            assert search([*words, "metan"]) == []
