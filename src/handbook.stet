@@ -18,7 +18,8 @@ pub data PublishedPage { revision: Int, content: Content, is_current: Bool, chan
 export query contents(user: User, db: State, revision: Int?, search: Text) -> Contents {
   shown = revision else db.latest()
   pages = access.published_pages(db, user, shown)
-  found = numbering.filed(pages.keys()).filter(number => is_match(number, pages[number], search))
+  words = Set.of(text_search.fold(search).words().list().map(word => Text(word))).keys()
+  found = numbering.filed(pages.keys()).filter(number => is_match(number, pages[number], words))
   Contents {
     revision: shown,
     latest: db.latest(),
@@ -49,7 +50,8 @@ export query page(user: User, db: State, number: Text, revision: Int?) -> Publis
   }
 }
 
-fn is_match(number: Str, content: Content, search: Str) -> Bool {
-  text = "{number} {content.title} {content.body}"
-  search.words().list().all(word => text_search.contains(text, word))
+// `words` have been folded. That's the slow part, so it's done once for a page, and not per word.
+fn is_match(number: Str, content: Content, words: [Text]) -> Bool {
+  text = text_search.fold("{number} {content.title} {content.body}")
+  words.all(word => text.contains(word))
 }
