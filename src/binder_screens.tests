@@ -52,6 +52,19 @@ test "a commander corrects a mistaken confirmation, and the log tells the whole 
   })
 }
 
+// Revision 2 rewords page 1, and revision 3 changes it back.
+test "a page that was swapped before a correction isn't left off the next list" {
+  play(() => {
+    (chief, jan, id) = set_up()
+    jan.send(Server.swaps.set_ticked("1", open_list(jan, id, 2).id, true))
+    tab = chief.open_tab("/binders/{id}")
+    manage(tab, "Correct its record")
+    tab.type("Reason", "So that Jan can go straight to revision 3")
+    tab.click("Save")
+    expect open_list(jan, id, 3).instructions.any(it => it.step.put_in == saying("Alarm"))
+  })
+}
+
 test "a correction is stopped if the keeper confirms while it's being typed" {
   play(() => {
     (chief, jan, id) = set_up()
