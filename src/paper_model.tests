@@ -1,13 +1,14 @@
 // Plays generated histories against the real server. The test keeps its own copy of each revision
 // and its own pile of paper, and files pages only by what a list says.
 import calls { Seen }
+import test_tabs
 import server/scenarios { TestClient }
 import ./draft
 import ./handbook
 import ./helpers { add_binder, commander, open_list, publish, remove_page, rewrite_page, saying }
 import ./main { play }
 import ./people { invited }
-import ./swaps { SwapList }
+import ./swaps { Instruction, SwapList }
 import ./overview
 
 data Paper { number: Text, body: Text }
@@ -44,6 +45,33 @@ test "however many revisions a binder misses, its list makes it that revision" (
   })
 }
 
+test "a binder whose list a commander closes partway is still put right by its next"
+    with scenarios, test_tabs {
+  set_time_limit(2m)
+  play(() => {
+    (chief, (jan, jan_id)) = (helpers.publish_three_revisions(), invited("jan"))
+    (from, to) = each((1, 2), (1, 3), (2, 3))
+    id = add_binder(chief, "Bytom", jan_id, from)
+    var binder = read_back(jan, from)
+    begun = open_list(jan, id, to)
+    is_on_printout = each(true, false)
+    for instruction in begun.instructions[..each(1, 3)] {
+      carry_out(instruction, edit binder)
+      if is_on_printout { continue }
+      jan.send(Server.swaps.set_ticked(instruction.step.number, begun.id, true))
+    }
+
+    // The commander takes whatever the dialog offers.
+    tab = chief.open_tab("/binders/{id}")
+    for label in ["Manage", "Correct its record"] { tab.click(label) }
+    tab.type("Reason", "Start again")
+    tab.click("Save")
+
+    follow(open_list(jan, id, 3), edit binder)
+    expect binder == read_back(jan, 3)
+  })
+}
+
 fn read_back(reader: TestClient, revision: Int) -> List<Paper> {
   reader.send(Server.handbook.contents(revision, "")).found.map(it => Paper {
     number: it.number,
@@ -69,26 +97,30 @@ fn make_change(chief: TestClient, edit pages: List<Paper>, change: Change) {
 }
 
 fn follow(listed: SwapList, edit binder: List<Paper>) {
+  // Such a list begins by saying to take every page out.
+  if listed.id.from == 0 { binder.clear() }
   as_it_was = copy binder
   for instruction in listed.instructions {
-    number = instruction.step.number
-    if instruction.step.take_out is some(content) {
-      _ = binder.remove(
-        binder.find(Paper { number, body: content.body }) else panic("no such page")
-      )
-    }
-
+    carry_out(instruction, edit binder)
     content = instruction.step.put_in else continue
-    page = Paper { number, body: content.body }
-    expect not as_it_was.has(page)
-    at = match instruction.goes_after {
-      some(previous) =>
-        (binder.find_where(it => it.number == previous) else panic("no such page")) + 1
-      none => 0
-    }
-
-    binder.insert(at, page)
+    expect not as_it_was.has(Paper { number: instruction.step.number, body: content.body })
   }
 
   expect binder.size == listed.page_count
+}
+
+fn carry_out(instruction: Instruction, edit binder: List<Paper>) {
+  number = instruction.step.number
+  if instruction.step.take_out is some(content) {
+    _ = binder.remove(binder.find(Paper { number, body: content.body }) else panic("no such page"))
+  }
+
+  content = instruction.step.put_in else return
+  at = match instruction.goes_after {
+    some(previous) =>
+      (binder.find_where(it => it.number == previous) else panic("no such page")) + 1
+    none => 0
+  }
+
+  binder.insert(at, Paper { number, body: content.body })
 }
