@@ -40,5 +40,5 @@ The binders:
 - A keeper opens a list before they see it. It stays open on every device, and for a new keeper, until it's confirmed or put away. It can be put away only while nothing on it is ticked.
 - A keeper may confirm without ticking every page, since they may have worked from a printout.
 - A binder whose missed revisions cancel out still counts as behind, until its keeper confirms the empty list.
-- A commander's correction needs a reason, and closes any open list.
+- A commander's correction needs a reason, and closes any open list. If there is one, it offers "No pages", so that the keeper gets the whole handbook.
 - Publishing mails each keeper a list of their binders that are behind.

@@ -87,7 +87,7 @@
   "site/src/binder_forms.Say.add_heading: Add a binder": "Dodaj segregator",
   "site/src/binder_forms.Say.binder_name: Binder's name": "Nazwa segregatora",
   "site/src/binder_forms.Say.cancel: Cancel": "Anuluj",
-  "site/src/binder_forms.Say.closes_list: The keeper has a list open, and may have swapped some of it. This closes that list.": "Opiekun ma otwartą listę i mógł już wymienić część stron. Korekta zamknie tę listę.",
+  "site/src/binder_forms.Say.closes_list: The keeper has a list open, and may have swapped some of it. This closes that list. Only choose a revision if every sheet has been checked against it.": "Opiekun ma otwartą listę i mógł już wymienić część stron. Korekta zamknie tę listę. Wybierz wydanie tylko wtedy, gdy porównano z nim każdą kartkę.",
   "site/src/binder_forms.Say.correct_advice: The keeper's next list starts from this. If nobody is sure what's in the binder, choose No pages, and they'll get the whole handbook.": "Od tego stanu zacznie się następna lista opiekuna. Jeśli nie wiadomo, co jest w segregatorze, wybierz „Brak stron”, a opiekun dostanie całą instrukcję.",
   "site/src/binder_forms.Say.correct_heading: Correct the record": "Korekta ewidencji",
   "site/src/binder_forms.Say.edit_heading: Name and keeper": "Nazwa i opiekun",
