@@ -67,6 +67,20 @@ test "two commanders who edit one page are asked which wording to keep" {
   })
 }
 
+test "what was typed in a page that's then removed doesn't turn up in the next new page" {
+  play(() => {
+    chief = commander()
+    add_pages(chief, ["Alarm", "Fire"])
+    tab = chief.open_tab("/draft/pages/2")
+    tab.type("Text", "Use the extinguisher.")
+    for label in ["Remove", "Remove it", "New page"] { tab.click(label) }
+    tab.type("Title", "Gas")
+    tab.type("Text", "Cut the power.")
+    tab.click("Add to the draft")
+    expect tab.address() == "/draft/pages/2" and tab.value("Text") == "Cut the power."
+  })
+}
+
 test "a keeper isn't offered the draft, and can't open it by its address" {
   play(() => {
     add_pages(commander(), ["Unfinished"])
