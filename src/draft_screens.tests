@@ -1,9 +1,9 @@
 // A commander writes the draft, through the page.
-import test_tabs { css }
-import server/scenarios { wait }
+import test_tabs { BrowserTab, css }
+import server/scenarios { TestClient, wait }
 import ./account { joined }
 import ./draft
-import ./helpers { add_pages, commander, publish, rewrite_page }
+import ./helpers { add_pages, commander, publish, remove_page, rewrite_page }
 import ./main { play }
 
 with scenarios, test_tabs
@@ -78,6 +78,45 @@ test "what was typed in a page that's then removed doesn't turn up in the next n
     tab.type("Text", "Cut the power.")
     tab.click("Add to the draft")
     expect tab.address() == "/draft/pages/2" and tab.value("Text") == "Cut the power."
+  })
+}
+
+// Page 1 has been published and changed since, and has something unsaved in one of its fields.
+fn tab_with_typing(chief: TestClient) -> BrowserTab {
+  add_pages(chief, ["Alarm"])
+  publish(chief)
+  rewrite_page(chief, "1", "Second wording.")
+  tab = chief.open_tab("/draft/pages/1")
+  tab.type(each("Title", "Text"), "Half a sente")
+  tab
+}
+
+test "once a commander agrees to lose a page's text, its editor has just what the draft has" {
+  play(() => {
+    tab = tab_with_typing(commander())
+    if each(true, false) { tab.reload() }
+    presses: List<Text> =
+      each(["Undo changes", "Put it back"], ["Remove", "Remove it", "Undo changes"])
+    for label in presses { tab.click(label) }
+    if each(true, false) { tab.reload() }
+    expect tab.value("Title") == "Alarm" and tab.value("Text") == "First wording."
+    expect not tab.screen().contains("Half a sente")
+  })
+}
+
+test "typing is kept if someone else removes the page, or if an undo is refused" {
+  play(() => {
+    chief = commander()
+    tab = tab_with_typing(chief)
+    if each(true, false) {
+      remove_page(chief, "1")
+    } else {
+      rewrite_page(chief, "1", "Third wording.")
+      for label in ["Undo changes", "Put it back"] { tab.click(label) }
+    }
+
+    wait(15s)
+    expect tab.screen().contains("Half a sente")
   })
 }
 
