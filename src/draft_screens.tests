@@ -91,16 +91,31 @@ fn tab_with_typing(chief: TestClient) -> BrowserTab {
   tab
 }
 
+fn go_back_to_published(tab: BrowserTab) {
+  presses: List<Text> =
+    each(["Undo changes", "Put it back"], ["Remove", "Remove it", "Undo changes"])
+  for label in presses { tab.click(label) }
+}
+
 test "once a commander agrees to lose a page's text, its editor has just what the draft has" {
   play(() => {
     tab = tab_with_typing(commander())
     if each(true, false) { tab.reload() }
-    presses: List<Text> =
-      each(["Undo changes", "Put it back"], ["Remove", "Remove it", "Undo changes"])
-    for label in presses { tab.click(label) }
-    if each(true, false) { tab.reload() }
+    go_back_to_published(tab)
     expect tab.value("Title") == "Alarm" and tab.value("Text") == "First wording."
+    tab.reload()
     expect not tab.screen().contains("Half a sente")
+  })
+}
+
+test "an edit that follows an undo is saved, and isn't taken for a conflict" {
+  play(() => {
+    chief = commander()
+    tab = tab_with_typing(chief)
+    go_back_to_published(tab)
+    tab.type("Text", "Third wording.")
+    tab.click("Save to the draft")
+    expect chief.send(Server.draft.page("1")).content == helpers.saying("Alarm", "Third wording.")
   })
 }
 

@@ -1,5 +1,6 @@
 // Where a commander writes the next revision, a page at a time.
 import calls
+import drafts
 import icons { Icon }
 import messages
 import router
@@ -52,16 +53,26 @@ view NewPage(after: Text? = none) at "/draft/new" in DraftLayout {
 
 view EditPage(number: Text) at "/draft/pages/{number}" in DraftLayout {
   live page = await Server.draft.page(number)
+  var discard_count = 0
+
+  // What's unsaved is kept on the device too, and would return to any page with this number.
+  fn discard_typing() {
+    for unsaved in drafts.all.filter(it => it.path == "/draft/pages/{number}") {
+      drafts.discard(unsaved)
+    }
+
+    @discard_count += 1
+  }
 
   <title>{say(:page(number))}</title>
   <article>
     <AllPagesLink href="/draft"/>
     <header class="row">
       <h2>{say(:page(number))}</h2>
-      <PageButtons page={@page}/>
+      <PageButtons page={@page} on.discard={discard_typing()}/>
     </header>
     if @page.content is some(content) {
-      <PageEditor number={number} content={content}/>
+      <PageEditor key={@discard_count} number={number} content={content}/>
       if @page.published is some(published) and published != content {
         <h3>{say(:difference)}</h3>
         <Difference before={published} after={content}/>
@@ -75,19 +86,22 @@ view EditPage(number: Text) at "/draft/pages/{number}" in DraftLayout {
   </article>
 }
 
-view PageButtons(page: DraftPage) {
+view PageButtons(page: DraftPage, on.discard) {
   live decision = calls.deciding_on(page)
 
   fn undo() {
-    question = say(:undo_question(page.number))
-    if page.content is none or await may_discard(question, say(:put_back)) {
+    if page.content is none {
       await Server.draft.undo(@decision.seen)
+    } else if await may_discard(say(:undo_question(page.number)), say(:put_back)) {
+      await Server.draft.undo(@decision.seen)
+      await on.discard()
     }
   }
 
   fn remove() {
     if await may_discard(say(:remove_question(page.number)), say(:remove_it)) {
       await Server.draft.remove(@decision.seen)
+      await on.discard()
       if page.published is none { router.push("/draft") }
     }
   }
