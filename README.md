@@ -19,7 +19,7 @@ By `stet prove --thorough`. The proofs are about the server's queries and mutati
 
 **Lists** (src/swaps.stet)
 - A keeper always gets their open list, which goes from the binder's recorded revision to the one that they opened. Following it turns the first into exactly the second.
-- No unchanged page is on it, and none is on it twice. It's in filing order, and has just the ticks that were saved. Its "after page 12" hints and its count of pages are only tested.
+- No unchanged page is on it, and none is on it twice. It's in filing order, and has just the ticks that were saved. Each "after page 12" hint names the page that comes just before the new sheet in that revision. Its count of pages is only tested.
 - An open list leads forward, to a published revision, and never changes its revisions. Only its keeper opens it, ticks it or puts it away. While it has a tick, only a confirmation or a commander's correction closes it.
 
 **Confirmations** (src/swaps.stet)
@@ -27,8 +27,8 @@ By `stet prove --thorough`. The proofs are about the server's queries and mutati
 - It records the revision of the list that the keeper sent back, whatever has been published since, and leaves every other binder alone. That the screen sends back the list that it showed is only tested.
 
 **Revisions** (src/publishing.stet and src/history.stet)
-- A review shows every change that the draft makes. Publishing is refused if the draft has been edited since, or has nothing new. That the screen sends back the version that it showed is only tested.
-- The new revision reads back as exactly that draft, and no later change alters what it reads back as. Anyone who is signed in gets that wording when they ask for a page. The list of contents and the search are only tested.
+- A review shows every change that the draft makes and no other, each against the published wording. Publishing is refused if the draft has been edited since, or has nothing new. That the screen sends back the version that it showed is only tested.
+- The new revision reads back as exactly that draft, and no later change alters what it reads back as. Anyone who is signed in gets that wording when they ask for a page, and is told truly whether it's still the current one. The list of contents and the search are only tested.
 
 **Page numbers** (src/draft.stet and src/numbering.stet)
 - A new page's number is filed straight after the page that was chosen. It isn't in the draft, and has never been published. No two positions are written as one number. That a number is always found, and is a short one, is only tested.

@@ -39,6 +39,11 @@ export query page(user: User, db: State, number: Text, revision: Int?) -> Publis
   claim succeeds == (db.revisions.has(asked) and published is not none)
   claim if succeeds { result.revision == asked and published == result.content }
 
+  // A wording that has been changed or removed since is never passed off as the current one.
+  claim if succeeds {
+    result.is_current == (state.page_at(db.issues, db.latest(), number) == published)
+  }
+
   shown = revision else db.latest()
   pages = access.published_pages(db, user, shown)
   content = pages.get(number) else fail calls.not_found("That revision doesn't have this page.")

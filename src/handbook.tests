@@ -3,7 +3,6 @@ import server/scenarios { TestClient, anonymous, wait }
 import ./account { joined }
 import ./helpers { add_pages, commander, insert_page, publish, remove_page, rewrite_page }
 import ./main { play }
-import ./draft
 
 with scenarios, test_tabs
 

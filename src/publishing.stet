@@ -23,6 +23,11 @@ export query review(staff: Staff, db: State) -> Review {
     }
   }
 
+  // Each is shown against the published wording, so none can be made to look smaller than it is.
+  claim succeeds and every step in result.changes {
+    step.take_out == page_at(db.issues, db.latest(), step.number) and step.take_out != step.put_in
+  }
+
   Review { revision: db.latest() + 1, draft_version: db.draft_version, changes: changes(db, staff) }
 }
 

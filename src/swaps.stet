@@ -52,6 +52,13 @@ export query list(user: User, db: State, binder_id: Text) -> SwapList? {
     }
   }
 
+  // A new sheet is sent to its place: behind the page that comes just before it in that revision.
+  claim if succeeds and result is some(listed) {
+    every it in listed.instructions {
+      it.step.put_in is none or is_next_after(db, listed.id.to, it.goes_after, it.step.number)
+    }
+  }
+
   saved = access.binder(db, user, binder_id)
   if saved.open_list is some(opened) { return shown(db, binder_id, saved, opened) }
   if access.is_keeper(user, saved) or saved.revision == db.latest() { return none }
@@ -219,4 +226,22 @@ spec fn is_own_open_list(binder: Binder?, user: User, list_id: ListId) -> Bool {
 
 spec fn has_tick(binder: Binder?, number: Text) -> Bool {
   binder?.open_list?.ticked.has(number) == true
+}
+
+// Whether `revision` has `previous` straight before `number`. With none, it has nothing before it.
+spec fn is_next_after(db: State, revision: Int, previous: Text?, number: Text) -> Bool {
+  is_there = if previous is some(it) {
+    state.page_at(db.issues, revision, it) is not none
+      and it != number
+      and not numbering.is_before(number, it)
+  } else {
+    true
+  }
+
+  is_there and every other: Text {
+    if state.page_at(db.issues, revision, other) is not none
+        and numbering.is_before(other, number) {
+      previous is some(it) and not numbering.is_before(it, other)
+    }
+  }
 }
