@@ -41,7 +41,7 @@ By `stet prove --thorough`. The proofs are about the server's queries and mutati
 **Who may see and do what** (src/state.stet and src/privacy.stet)
 - Only a commander edits the draft, publishes or manages binders. A commander sees every binder, and a keeper sees just their own that aren't retired.
 - No reply to a keeper's query, not even a refusal, depends on the draft or on another's binder. Nor does one depend on another binder's log, though of their own log it's only proved that each entry is their binder's.
-- That covers the queries that are listed in src/privacy.stet, so add each new one there. It doesn't cover timing, mail, or what a mutation's refusal says.
+- That covers the queries that are listed in src/privacy.stet, and test/private_queries.py fails until a new one is added there. The proofs don't cover timing, mail, or what a mutation's refusal says.
 
 The compiler checks that only one function can read a page of the draft, and that no change skips the rules' proofs.
 
