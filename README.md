@@ -15,12 +15,12 @@ Open http://127.0.0.1:8081 and sign in as that first commander. Write some pages
 Start reading at src/swap_list.stet, which works out a list, and src/swaps.stet, where a keeper follows one. src/state.stet has the data and its rules, src/access.stet says who may do what, and the page is in site/. NOTES.md has the rules in plain words.
 
 ## What's proved
-By `stet prove --thorough`. The proofs are about the server's queries and mutations, and stop short of the page. They take the store's own code on trust, and that sign-in finds the right person and role. Apart from a confirmation's, they say nothing of a call that panics.
+By `stet prove --thorough`. The proofs are about the server's queries and mutations, and stop short of the page. They're about a binder's record, and can't tell whether its paper agrees. They take the store's own code on trust, and that sign-in finds the right person and role. Apart from a confirmation's, they say nothing of a call that panics.
 
 **Lists** (src/swaps.stet)
 - A keeper always gets their open list, which goes from the binder's recorded revision to the one that they opened. Following it turns the first into exactly the second.
 - No unchanged page is on it, and none is on it twice. It's in filing order, and has just the ticks that were saved. Each "after page 12" hint names the page that comes just before the new sheet in that revision. Its count of pages is only tested.
-- An open list leads forward, to a published revision, and never changes its revisions. Only its keeper opens it, ticks it or puts it away. While it has a tick, only a confirmation or a commander's correction closes it.
+- An open list leads forward, to a published revision, and never changes its revisions. Only its keeper opens it, ticks it or puts it away. While it has a tick, only a confirmation or a commander's correction closes it. Its keeper can take the ticks off again.
 
 **Confirmations** (src/swaps.stet)
 - Only its keeper's confirmation of the open list is accepted. That one never panics, and is never refused. Nor is a fair request to open a list, tick it or put it away ever refused.
@@ -31,12 +31,12 @@ By `stet prove --thorough`. The proofs are about the server's queries and mutati
 - The new revision reads back as exactly that draft, and no later change alters what it reads back as. Anyone who is signed in gets that wording when they ask for a page, and is told truly whether it's still the current one. The list of contents and the search are only tested.
 
 **Page numbers** (src/draft.stet and src/numbering.stet)
-- A new page's number is filed straight after the page that was chosen. It isn't in the draft, and has never been published. No two positions are written as one number. That a number is always found, and is a short one, is only tested.
-- Adding, editing, removing or restoring a page leaves every other as it was. A published number only returns to the draft with a wording that it has had. Nothing stops a commander from rewriting a page completely.
+- A new page's number is filed straight after the page that was chosen. It isn't in the draft, and has never been published. No two positions are written as one number. That a number is always found is only tested, and it may be a long one.
+- Adding, editing, removing or restoring a page leaves every other as it was. A published number only returns to the draft with a wording that it has had. Nothing stops a commander from rewriting a page completely. That a page is saved as it was typed is only tested.
 
 **Binders** (src/overview.stet and src/binders.stet)
 - The overview says truly how many revisions each binder is behind, since when, and how many pages go out and in. Its order, its keepers' names and an open list's progress are only tested.
-- A binder is empty or at a published revision. Each change of that is logged with who made it, and the log is never rewritten. A new name or keeper leaves its revision and its list alone, and a correction only replaces the record that the commander saw.
+- A binder is empty or at a published revision. Each change of that is logged with the account that made it, and the log is never rewritten, though it shows each account's present name. A new name or keeper leaves its revision and its list alone, and a correction only replaces the record that the commander saw.
 
 **Who may see and do what** (src/state.stet and src/privacy.stet)
 - Only a commander edits the draft, publishes or manages binders. A commander sees every binder, and a keeper sees just their own that aren't retired.
