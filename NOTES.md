@@ -5,7 +5,7 @@
 - **May a keeper change their own name?** They can, even to "Commander" or another keeper's, and the log then shows the new name on their old confirmations. The alternative is that only a commander changes names, or that the log keeps the name of the day.
 - **Should a commander's invitations end when they're disabled?** They don't, so one who is about to leave can invite a second address of their own as a commander. It's listed under People, where another commander can withdraw it.
 - **Are long or look-alike page numbers acceptable?** Each page that's inserted straight after the same one gets a longer number: 7A, 7.1, 7.0A, and by the tenth 7.0.0.0.0.1. And 12I and 12O can be misread as 121 and 120. A published number can't change, so any other scheme should come soon.
-- **Is smaller type better than refusing a page?** We shrink a page that wouldn't fit, and the editor doesn't say so. A full form of dotted lines comes out at about 8.5 points, and a page of nothing but the widest symbols at about 4.
+- **Is smaller type better than refusing a page?** We shrink a page that wouldn't fit, and the editor doesn't say so. A full form of dotted lines comes out at about 8.5 points, and a page of nothing but the widest symbols at about 5.
 - **Are pages printed on one side?** We assume so, and each page is one sheet of A4. If they were printed on both sides, a changed page would bring its unchanged back with it.
 - **Should a printed page show its revision?** It doesn't. A page that's changed and then changed back stays in a binder that missed both changes, so two correct binders would disagree. It shows a check code instead, which depends only on its number and its words.
 - **Is there just one commander?** A commander may make others, such as a deputy. They share one draft.

@@ -62,6 +62,8 @@ fn max_width(character: Char) -> F64 {
     'a'..='z' | 'ą' | 'ć' | 'ę' | 'ń' | 'ó' | 'ś' | 'ź' | 'ż' => 0.56
     '0'..='9' | '_' | '„' | '”' | '–' | '•' | '°' => 0.56
     '!'..='~' => 0.59
+    '\u{2500}'..='\u{259f}' => 0.78      // for drawing boxes
+    '\t' | '\u{a1}'..='\u{52f}' => 1.06  // up to the end of Cyrillic
     else => 1.5
   }
 }

@@ -3,6 +3,7 @@ test "ordinary text is printed at the usual size, however full its page is" {
     "Wycofać załogę ze strefy zagrożenia i zameldować się w bazie, gdy CO > 26 ppm.\n",
     "WYCOFAĆ ZAŁOGĘ ZE STREFY ZAGROŻENIA I ZAMELDOWAĆ SIĘ.\n",
     "Odczyt: ________________________________________________________________________\n",
+    "{"─".repeat(58)}\n",
   )
   expect type_size(line.repeat(40)) == 10.5
 }
