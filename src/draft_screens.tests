@@ -5,6 +5,7 @@ import ./account { joined }
 import ./draft
 import ./helpers { add_pages, commander, publish, remove_page, rewrite_page }
 import ./main { play }
+import ./people { invited }
 
 with scenarios, test_tabs
 
@@ -78,6 +79,27 @@ test "what was typed in a page that's then removed doesn't turn up in the next n
     tab.type("Text", "Cut the power.")
     tab.click("Add to the draft")
     expect tab.address() == "/draft/pages/2" and tab.value("Text") == "Cut the power."
+  })
+}
+
+test "what was typed in a page that another commander removes stays out of the next new page" {
+  play(() => {
+    (chief, (deputy, _)) = (commander(), invited("deputy", :commander))
+    add_pages(chief, ["Alarm", "Fire"])
+    tab = chief.open_tab("/draft/pages/2")
+    tab.type("Text", "Use the extinguisher.")
+    remove_page(deputy, "2")
+    wait(15s)
+    expect tab.screen().contains("Use the extinguisher.")
+
+    tab.click("New page")
+    tab.type("Title", "Gas")
+    tab.type("Text", "Cut the power.")
+    tab.click("Add to the draft")
+    expect tab.address() == "/draft/pages/2"
+    expect tab.value("Title") == "Gas" and tab.value("Text") == "Cut the power."
+    tab.reload()
+    expect tab.value("Title") == "Gas" and tab.value("Text") == "Cut the power."
   })
 }
 
