@@ -1,0 +1,110 @@
+// Unsaved typing belongs to the page that it was typed in, whatever becomes of that page's number.
+import calls { Seen }
+import test_tabs { BrowserTab }
+import server/scenarios { TestClient, wait }
+import ../share/sheet { Content }
+import ./draft
+import ./helpers { add_pages, commander, publish, remove_page, saying }
+import ./main { play }
+import ./people { invited }
+
+with scenarios, test_tabs
+
+// Where the person who typed is, while others change the draft.
+type Absence = watching | on_another_screen | offline | browser_closed
+
+const typing = "Half a sente"
+
+// Types in page 2, and returns a tab that's on that page again after `meanwhile`.
+fn type_and_return(chief: TestClient, field: Str, meanwhile: fn()) -> BrowserTab {
+  var tab = chief.open_tab("/draft/pages/2")
+  tab.type(field, typing)
+  absence = each(Absence.watching, :on_another_screen, :offline, :browser_closed)
+  match absence {
+    :watching => {}
+    :on_another_screen => tab.click("Revisions")
+    :offline => tab.set_network(:offline)
+    :browser_closed => tab.close()
+  }
+
+  meanwhile()
+  match absence {
+    :watching => {}
+    :on_another_screen => tab.back()
+    :offline => tab.set_network(:ok)
+    :browser_closed => tab = chief.open_tab("/draft/pages/2")
+  }
+
+  wait(1m)
+  tab
+}
+
+fn in_editor(tab: BrowserTab) -> (Text, Text) { (tab.value("Title"), tab.value("Text")) }
+
+// Removes page 2, which was never published, and adds another that takes its number.
+fn replace_page(deputy: TestClient, content: Content) {
+  remove_page(deputy, "2")
+  expect deputy.send(Server.draft.add("1", content)) == "2"
+}
+
+test "a page that takes a number has just its own text, and the old typing can still be read" {
+  set_time_limit(2m)
+  play(() => {
+    (chief, (deputy, _)) = (commander(), invited("deputy", :commander))
+    add_pages(chief, ["Alarm", "Fire"])
+
+    // Even a page that reads the same is another page.
+    next = each(saying("Gas", "Cut the power."), saying("Fire"))
+    tab = type_and_return(chief, each("Title", "Text"), () => replace_page(deputy, next))
+    for _ in 0..2 {
+      expect in_editor(tab) == (next.title, next.body) and tab.screen().contains(typing)
+      tab.reload()
+    }
+
+    tab.click("Save to the draft")
+    expect chief.send(Server.draft.page("2")).content == next
+  })
+}
+
+test "a save from a screen that still shows the removed page doesn't reach the new one" {
+  play(() => {
+    (chief, (deputy, _)) = (commander(), invited("deputy", :commander))
+    add_pages(chief, ["Alarm", "Fire"])
+    tab = chief.open_tab("/draft/pages/2")
+    tab.type("Text", typing)
+    tab.set_network(:late_request(5s))
+    tab.click("Save to the draft")
+    replace_page(deputy, saying("Gas", "Cut the power."))
+    tab.set_network(:ok)
+    wait(1m)
+    expect in_editor(tab) == ("Gas", "Cut the power.") and tab.screen().contains(typing)
+    expect chief.send(Server.draft.page("2")).content == saying("Gas", "Cut the power.")
+  })
+}
+
+test "removing the page that took a number doesn't drop the earlier page's typing" {
+  play(() => {
+    (chief, (deputy, _)) = (commander(), invited("deputy", :commander))
+    add_pages(chief, ["Alarm", "Fire"])
+    tab = type_and_return(chief, "Text", () => replace_page(deputy, saying("Gas")))
+    tab.reload()
+    tab.type("Text", "Given up.")
+    for label in ["Remove", "Remove it"] { tab.click(label) }
+    tab.visit("/draft/pages/2")
+    expect tab.screen().contains(typing) and not tab.screen().contains("Given up.")
+  })
+}
+
+test "typing returns to its own page, even once that's published, removed and put back" {
+  play(() => {
+    (chief, (deputy, _)) = (commander(), invited("deputy", :commander))
+    add_pages(chief, ["Alarm", "Fire"])
+    tab = type_and_return(chief, "Text", () => {
+      publish(deputy)
+      remove_page(deputy, "2")
+      deputy.send(Server.draft.undo(Seen.of(deputy.send(Server.draft.page("2")))))
+    })
+
+    expect in_editor(tab) == ("Fire", typing)
+  })
+}
