@@ -21,6 +21,7 @@ Who may see and do what:
 
 The handbook:
 - A page keeps its number for good. An inserted page gets a number between its neighbors', such as 12A, and a number that has been published never goes to another page.
+- Unsaved typing never goes into the editor of another page that takes its number, on any device. If someone else removes its page, it can still be read and copied at that page's address.
 - A revision is exactly the draft that the commander reviewed.
 - A published revision never changes.
 

@@ -1,7 +1,7 @@
 // The commanders' working copy of the handbook. Keepers see none of it until it's published.
 import calls { Edit, Seen }
 import unicode
-import server/backend { Staff }
+import server/backend { Staff, Tx }
 import ../share/sheet { Body, Content, Title }
 import ./access
 import ./numbering
@@ -13,8 +13,8 @@ pub type Status = unchanged | added | changed | removed
 pub data Entry { key number: Text, title: Text, status: Status }
 
 // `content` is none if the draft hasn't got the page, and `published` if the latest revision
-// hasn't.
-pub data DraftPage { number: Text, content: Content?, published: Content? }
+// hasn't. Two pages that have had the same number never have the same `id`.
+pub data DraftPage { number: Text, id: Text? = none, content: Content?, published: Content? }
 
 // Lists the draft's pages, along with the published ones that it removes.
 export query outline(staff: Staff, db: State) -> List<Entry> {
@@ -41,13 +41,20 @@ export query outline(staff: Staff, db: State) -> List<Entry> {
 export query page(staff: Staff, db: State, number: Text) -> DraftPage {
   DraftPage {
     number,
+    id: db.page_ids.get(number),
     content: access.draft_page(db, staff, number),
     published: db.pages_at(db.latest()).get(number),
   }
 }
 
 // Inserts a page after another, or with none at the front, and returns its number.
-export mutation add(_: Staff, edit db: State, previous: Text?, content: Content) -> Text {
+export mutation add(
+  _: Staff,
+  edit db: State,
+  edit tx: Tx,
+  previous: Text?,
+  content: Content,
+) -> Text {
   // The new page's number has never been published, and no other page is moved or overwritten.
   claim if succeeds {
     is_unused(old db, result) and db.draft.differs_only_at((old db).draft, result)
@@ -59,6 +66,7 @@ export mutation add(_: Staff, edit db: State, previous: Text?, content: Content)
 
   number = number_after(db, previous)
   db.set_draft_page(number, tidy(content))
+  db.page_ids.put(number, tx.new_id())
   number
 }
 

@@ -75,6 +75,7 @@ pub fn draft_changes_no_reply(
   if roles.is_commander(user.role) { return proof_only(true) }
   before = reply_to(db, user, query)
   db.draft = copy other.draft
+  db.page_ids = copy other.page_ids
   db.draft_version = other.draft_version
   after = reply_to(db, user, query)
   proof_only(identical(before, after))

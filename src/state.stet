@@ -68,6 +68,10 @@ pub type State {
   // half written, so these are private to the commanders.
   pub draft: store.Table<Text, Private<Drafted>> = store.Table(),
 
+  // By number. One that was never published can go to another page, and this tells the two apart.
+  // A page that was added before these were kept has none.
+  pub page_ids: store.Table<Text, Text> = store.Table(),
+
   // This goes up whenever the draft changes, so it tells whether a review is out of date.
   pub draft_version: Int = 0,
 
@@ -99,7 +103,7 @@ pub State is saved_state.Stored {
   // This runs after every change, whichever mutation, job or sign-up made it. If a rule is broken,
   // nothing is saved. One with a `proved require` is also proved for every mutation.
   fn rules(before: State, after: State, edit tx: saved_state.Tx) {
-    State { names, binders, log, draft, draft_version, revisions, issues: _ } = after
+    State { names, binders, log, draft, page_ids: _, draft_version, revisions, issues: _ } = after
     is_commander = roles.is_commander(tx.role)
 
     only_own_name = names.all_changes(before.names, (member_id, _, _) => member_id == tx.user_id)

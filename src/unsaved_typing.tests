@@ -1,6 +1,6 @@
 // Unsaved typing belongs to the page that it was typed in, whatever becomes of that page's number.
 import calls { Seen }
-import test_tabs { BrowserTab }
+import test_tabs { BrowserTab, css }
 import server/scenarios { TestClient, wait }
 import ../share/sheet { Content }
 import ./draft
@@ -92,6 +92,24 @@ test "removing the page that took a number doesn't drop the earlier page's typin
     for label in ["Remove", "Remove it"] { tab.click(label) }
     tab.visit("/draft/pages/2")
     expect tab.screen().contains(typing) and not tab.screen().contains("Given up.")
+  })
+}
+
+test "removing a page leaves what's typed in the others" {
+  play(() => {
+    chief = commander()
+    add_pages(chief, ["Alarm", "Fire"])
+    tab = chief.open_tab("/draft/pages/1")
+    tab.type("Text", typing)
+    if each(true, false) {
+      tab.visit("/draft/pages/2")
+    } else {
+      tab.click(css("a", showing: "Fire"))
+    }
+
+    for label in ["Remove", "Remove it"] { tab.click(label) }
+    tab.visit("/draft/pages/1")
+    expect in_editor(tab) == ("Alarm", typing)
   })
 }
 

@@ -53,14 +53,11 @@ view NewPage(after: Text? = none) at "/draft/new" in DraftLayout {
 
 view EditPage(number: Text) at "/draft/pages/{number}" in DraftLayout {
   live page = await Server.draft.page(number)
+  live id = @page.id else "older {number}"
   var discard_count = 0
 
-  // What's unsaved is kept on the device too, and would return to any page with this number.
-  fn discard_typing() {
-    for unsaved in drafts.all.filter(it => it.path == "/draft/pages/{number}") {
-      drafts.discard(unsaved)
-    }
-
+  fn discard(typing: [drafts.Summary]) {
+    for unsaved in typing { drafts.discard(unsaved) }
     @discard_count += 1
   }
 
@@ -69,10 +66,10 @@ view EditPage(number: Text) at "/draft/pages/{number}" in DraftLayout {
     <AllPagesLink href="/draft"/>
     <header class="row">
       <h2>{say(:page(number))}</h2>
-      <PageButtons page={@page} on.discard={discard_typing()}/>
+      <PageButtons page={@page} on.discard={discard(value)}/>
     </header>
     if @page.content is some(content) {
-      <PageEditor key={@discard_count} number={number} content={content}/>
+      <PageEditor key="{@id} {@discard_count}" number={number} id={@id} content={content}/>
       if @page.published is some(published) and published != content {
         <h3>{say(:difference)}</h3>
         <Difference before={published} after={content}/>
@@ -86,22 +83,29 @@ view EditPage(number: Text) at "/draft/pages/{number}" in DraftLayout {
   </article>
 }
 
-view PageButtons(page: DraftPage, on.discard) {
+// What the device has kept for the editor on the screen, and not for an earlier page of its number.
+fn typing_in_editor(number: Str) -> List<drafts.Summary> {
+  drafts.all.filter(it => it.path == "/draft/pages/{number}" and it.has_form)
+}
+
+view PageButtons(page: DraftPage, on.discard: List<drafts.Summary>) {
   live decision = calls.deciding_on(page)
 
   fn undo() {
     if page.content is none {
       await Server.draft.undo(@decision.seen)
     } else if await may_discard(say(:undo_question(page.number)), say(:put_back)) {
+      typing = typing_in_editor(page.number)
       await Server.draft.undo(@decision.seen)
-      await on.discard()
+      await on.discard(typing)
     }
   }
 
   fn remove() {
     if await may_discard(say(:remove_question(page.number)), say(:remove_it)) {
+      typing = typing_in_editor(page.number)
       await Server.draft.remove(@decision.seen)
-      await on.discard()
+      await on.discard(typing)
       if page.published is none { router.push("/draft") }
     }
   }

@@ -52,19 +52,20 @@ pub view NewPageForm(pages: List<Entry>, after: Str) {
   </form>
 }
 
-pub view PageEditor(number: Str, content: Content) {
+// Unsaved typing is kept under `id`, since the number may go to another page.
+pub view PageEditor(number: Str, id: Str, content: Content) {
   var typed = Draft.of(content)
 
   <form
     edits={edit @typed}
-    key={number}
+    key={id}
     on.submit={
       await Server.draft.update(number, form)
       toasts.show(say(:saved(number)), kind: :success)
     }
   >
     <ContentFields typed={edit @typed}/>
-    <drafts.Autosave name="page {number}"/>
+    <drafts.Autosave name="page {id}"/>
     <footer><button class="primary">{say(:save)}</button></footer>
   </form>
 }
