@@ -35,6 +35,7 @@ data Entry {
   log: List<(Int, Person)>,
   open_to: Int? = none,
   is_ticked: Bool = false,
+  was_ever_ticked: Bool = false,
   is_retired: Bool = false,
 }
 
@@ -46,6 +47,7 @@ fn Entry.record(edit self, revision: Int, person: Person) {
   @log.insert(0, (revision, person))
   @open_to = none
   @is_ticked = false
+  @was_ever_ticked = false
 }
 
 // Returns whether the action is allowed. `held` is the list that `keeper` has in their hand.
@@ -54,9 +56,12 @@ fn Entry.act(edit self, action: Action, keeper: Person, held: ListId, latest: In
   match action {
     :open(to) if @is_kept_by(keeper) and @open_to is none and @revision() < to <= latest =>
       @open_to = to
-    :tick(is_ticked) if is_open => @is_ticked = is_ticked
+    :tick(is_ticked) if is_open => {
+      @is_ticked = is_ticked
+      if is_ticked { @was_ever_ticked = true }
+    }
     :confirm if is_open => @record(held.to, keeper)
-    :put_away if is_open and not @is_ticked => @open_to = none
+    :put_away if is_open and not @was_ever_ticked => @open_to = none
     :correct(to) if to <= latest and (to != @revision() or @open_to is not none) =>
       @record(to, :chief)
     :hand_over(person) => @keeper = person

@@ -72,8 +72,11 @@ pub fn keeps_open_list(was: Binder?, now: Binder?) -> Bool {
 
 // A binder that's half swapped is no revision at all, so only its open list says what it holds.
 pub fn keeps_started_list(was: Binder?, now: Binder?, entry: LogEntry?) -> Bool {
-  is_started = was?.open_list is some(opened) and not opened.ticked.is_empty()
-  not is_started or now?.open_list is not none or entry?.cause is some(:swapped | :corrected(_))
+  if was?.open_list?.is_started() != true { return true }
+  match now?.open_list {
+    some(opened) => opened.is_started()
+    none => entry?.cause is some(:swapped | :corrected(_))
+  }
 }
 
 // All that anyone else can do to a list is close it, by a correction.

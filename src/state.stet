@@ -36,7 +36,14 @@ pub IssueIndexes is store.Indexes<(Text, Int), Issue> {
 }
 
 // The list that a keeper is following. `ticked` has the numbers of the pages that they've done.
-pub data OpenList { to: Int, ticked: List<Text> = [] }
+pub data OpenList { to: Int, ticked: List<Text> = [], had_tick: Bool = false }
+
+// Whether it has ever had a tick. A list from an older release has only its ticks to show that.
+pub fn OpenList.is_started(self) -> Bool {
+  claim result == (@had_tick or @ticked.size > 0)
+
+  @had_tick or not @ticked.is_empty()
+}
 
 // `revision` is the one that its pages are recorded to be, or 0 if it has no pages yet.
 pub data Binder {
@@ -202,7 +209,7 @@ pub State is saved_state.Stored {
     })
 
     kept_started =
-      tx.keeps_rule("a ticked list stays until it's confirmed or corrected", is_finished)
+      tx.keeps_rule("a started list stays until it's confirmed or corrected", is_finished)
     proved require kept_started
 
     is_own_list = binders.all_changes(before.binders, (id, was, now) => {

@@ -164,19 +164,23 @@ fn sample_with(opened: OpenList?) -> State {
   sample
 }
 
-const started = OpenList { to: 2, ticked: ["1"] }
+const started = OpenList { to: 2, ticked: ["1"], had_tick: true }
+const unticked = OpenList { to: 2, had_tick: true }
 
-test "a ticked list stays until it's confirmed or corrected" {
-  before = sample_with(started)
+test "a started list stays until it's confirmed or corrected" {
+  from_older_release = OpenList { to: 2, ticked: ["1"] }
+  before = sample_with(each(started, unticked, from_older_release))
   expect broken_rule_from(before, "jan", db => force_confirmation(edit db, "jan", 2)) == ""
   expect broken_rule_from(before, "ewa", db => force_correction(edit db, 1, 1, "ewa")) == ""
-  expect broken_rule_from(before, "jan", db => set_list(edit db, OpenList { to: 2 })) == ""
+  expect broken_rule_from(before, "jan", db => set_list(edit db, unticked)) == ""
+  expect broken_rule_from(before, "jan", db => set_list(edit db, OpenList { to: 2 }))
+    .contains("a started list stays")
   expect broken_rule_from(before, each("jan", "ewa"), db => set_list(edit db, none))
-    .contains("a ticked list stays")
+    .contains("a started list stays")
   expect broken_rule_from(before, "ewa", db => {
     set_list(edit db, none)
     force_log(edit db, 1, "ewa", 1, :added)
-  }).contains("a ticked list stays")
+  }).contains("a started list stays")
 }
 
 test "only its keeper opens, ticks or puts away a list" {
@@ -184,7 +188,7 @@ test "only its keeper opens, ticks or puts away a list" {
   changes: List<(OpenList?, OpenList?)> = [
     (none, unstarted),
     (unstarted, started),
-    (started, unstarted),
+    (started, unticked),
     (unstarted, none),
   ]
   for (was, now) in changes {

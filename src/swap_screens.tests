@@ -84,6 +84,20 @@ test "a keeper can stop at an earlier revision, or put an untouched list away" {
   })
 }
 
+test "a keeper who takes their only tick off is told to finish the list" {
+  play(() => {
+    (_, jan, id) = set_up()
+    tab = jan.open_tab("/binders/{id}")
+    tab.click("Open the list")
+    expect not tab.screen().contains("ask a commander")
+    for _ in 0..2 { tab.click("Page 2 done") }
+    expect tab.is_visible("0 of 3 done") and not tab.is_visible("Put this list away")
+    expect tab.has_text(css("main"), "Finish it, or ask a commander for a correction.")
+    tab.click("Polski")
+    expect tab.has_text(css("main"), "Dokończ ją albo poproś dowódcę o korektę.")
+  })
+}
+
 test "an empty binder gets every page, and later changes that cancel out get none" {
   play(() => {
     (chief, (deputy, deputy_id)) = (commander(), invited("deputy", :commander))

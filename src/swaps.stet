@@ -15,7 +15,13 @@ pub data ListId { binder_id: Text, from: Int, to: Int }
 // `goes_after` is the page that this one is filed behind, and is none for the first.
 pub data Instruction { step: Step, goes_after: Text?, is_ticked: Bool }
 
-pub data SwapList { id: ListId, is_open: Bool, instructions: List<Instruction>, page_count: Int }
+pub data SwapList {
+  id: ListId,
+  is_open: Bool,
+  is_started: Bool,
+  instructions: List<Instruction>,
+  page_count: Int,
+}
 
 // Gives the open list. If there's none, a commander gets a preview, and the keeper gets nothing, so
 // that they can't start on a list that might change.
@@ -31,6 +37,7 @@ export query list(user: User, db: State, binder_id: Text) -> SwapList? {
       and binder?.revision == listed.id.from
       and listed.id.to == (binder?.open_list?.to else db.latest())
       and listed.is_open == (binder?.open_list is not none)
+      and listed.is_started == is_started(binder)
   }
 
   // Following it gives exactly that revision, and reissues no page that ends up unchanged.
@@ -71,6 +78,7 @@ fn shown(db: State, binder_id: Str, saved: Binder, opened: OpenList) -> SwapList
   SwapList {
     id: ListId { binder_id, from: saved.revision, to: opened.to },
     is_open: saved.open_list is not none,
+    is_started: opened.is_started(),
     instructions: swap_list.between(db.pages_at(saved.revision), wanted).map(step => Instruction {
       step,
       goes_after: number_before(in_order, step.number),
@@ -110,7 +118,7 @@ export mutation open(user: User, edit db: State, binder_id: Text, to: Int) {
   db.binders.put(binder_id, Binder { ..saved, open_list: OpenList { to } })
 }
 
-// Ticks only help a keeper to find their place again.
+// Ticks help a keeper to find their place again, and the first one starts the list for good.
 export mutation set_ticked(
   user: User,
   edit db: State,
@@ -133,6 +141,10 @@ export mutation set_ticked(
   }
 
   claim if succeeds {
+    is_started(db.binders.row(list_id.binder_id)) == (is_started(was) or is_ticked)
+  }
+
+  claim if succeeds {
     db.binders.differs_only_at((old db).binders, list_id.binder_id)
   }
 
@@ -142,6 +154,7 @@ export mutation set_ticked(
     fail calls.invalid("That page isn't on the list.")
   }
 
+  opened.had_tick = opened.is_started() or is_ticked
   opened.ticked.retain(other => other != number)
   if is_ticked { opened.ticked.push(number) }
   db.binders.put(list_id.binder_id, Binder { ..saved, open_list: opened })
@@ -192,15 +205,17 @@ pub fn confirming_never_panics(user: User, edit db: State, edit tx: Tx, seen: Se
 // no other list would be right for it.
 export mutation close(user: User, edit db: State, seen: Seen<ListId>) {
   spec was = (old db).binders.row(seen.value.binder_id)
-  claim succeeds == (is_own_open_list(was, user, seen.value) and was?.open_list?.ticked.size == 0)
+  claim succeeds == (is_own_open_list(was, user, seen.value) and not is_started(was))
   claim if succeeds and was is some(binder) {
     only_saves(old db, db, seen.value.binder_id, Binder { ..binder, open_list: none })
   }
 
   id = seen.value.binder_id
   saved = access.kept_binder(db, user, id)
-  if not still_open(saved, seen.value).ticked.is_empty() {
-    fail calls.invalid("Some of these pages have been swapped already. Finish this list first.")
+  if still_open(saved, seen.value).is_started() {
+    fail calls.invalid(
+      "This list has been started. Finish it, or ask a commander for a correction."
+    )
   }
 
   db.binders.put(id, Binder { ..saved, open_list: none })
@@ -223,6 +238,8 @@ spec fn is_own_open_list(binder: Binder?, user: User, list_id: ListId) -> Bool {
     and binder?.revision == list_id.from
     and binder?.open_list?.to == list_id.to
 }
+
+spec fn is_started(binder: Binder?) -> Bool { binder?.open_list?.is_started() == true }
 
 spec fn has_tick(binder: Binder?, number: Text) -> Bool {
   binder?.open_list?.ticked.has(number) == true

@@ -89,20 +89,56 @@ test "nobody but its keeper works on a binder's list" {
   })
 }
 
+fn hand_over(chief: TestClient, id: Str, keeper_id: Str) {
+  details = chief.send(Server.overview.one(id)).details
+  handover = calls.Edit.of(details, binders.Details { ..details, keeper_id })
+  _ = chief.send(Server.binders.update(id, handover))
+}
+
 test "a list that has been started can't be put away, and passes to a new keeper" {
   play(() => {
     ((chief, jan, id), (ola, ola_id)) = (set_up(), invited("ola"))
     seen = Seen.of(open_list(jan, id, 3).id)
     jan.send(Server.swaps.set_ticked("2", seen.value, true))
-    expect jan.send(Server.swaps.close(seen)) fails e and e.message.contains("Finish this list")
+    expect jan.send(Server.swaps.close(seen)) fails e and e.message.contains("Finish it")
 
-    details = chief.send(Server.overview.one(id)).details
-    handover = calls.Edit.of(details, binders.Details { ..details, keeper_id: ola_id })
-    _ = chief.send(Server.binders.update(id, handover))
+    hand_over(chief, id, ola_id)
     expect jan.send(Server.swaps.confirm(seen)) fails e and e.kind is :not_found
     listed = ola.send(Server.swaps.list(id)) else panic("it's still open")
     expect listed.instructions.map(it => it.is_ticked) == [false, true, false]
     ola.send(Server.swaps.confirm(seen))
+  })
+}
+
+test "a list whose tick was taken off stays open, so the next list takes that sheet out" {
+  play(() => {
+    (chief, (jan, jan_id), (ola, ola_id)) = (helpers.commander(), invited("jan"), invited("ola"))
+    helpers.add_pages(chief, ["Alarm"])
+    publish(chief)
+    id = add_binder(chief, "Bytom", jan_id, 1)
+    rewrite_page(chief, "1", "Second wording.")
+    publish(chief)
+    seen = Seen.of(open_list(jan, id, 2).id)
+    for is_ticked in [true, false] {
+      jan.send(Server.swaps.set_ticked("1", seen.value, is_ticked))
+    }
+
+    rewrite_page(chief, "1", "First wording.")
+    publish(chief)
+
+    expect jan.send(Server.swaps.close(seen)) fails e and e.message.contains("ask a commander")
+    kill()
+    start([])
+    expect jan.send(Server.swaps.close(seen)) fails e and e.message.contains("ask a commander")
+    hand_over(chief, id, ola_id)
+    expect ola.send(Server.swaps.close(seen)) fails e and e.message.contains("ask a commander")
+
+    ola.send(Server.swaps.confirm(seen))
+    next = open_list(ola, id, 3)
+    expect logged(chief, id) == [2, 1] and numbers(next) == ["1"]
+    expect next.instructions[0].step.take_out?.body == "Second wording."
+    ola.send(Server.swaps.close(Seen.of(next.id)))
+    expect ola.send(Server.swaps.list(id)) is none
   })
 }
 

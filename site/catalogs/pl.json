@@ -257,6 +257,7 @@
   "site/src/swap_list_view.Say.going_out: {count, plural, =0 {Nothing to take out} one {# page to take out} other {# pages to take out}}": "{count, plural, =0 {Nic do wyjęcia} one {# strona do wyjęcia} few {# strony do wyjęcia} many {# stron do wyjęcia} other {# strony do wyjęcia}}",
   "site/src/swap_list_view.Say.heading: From revision {from} to revision {to}": "Z wydania {from} do wydania {to}",
   "site/src/swap_list_view.Say.is_preview: This is a preview. The keeper's own list is fixed when they open it.": "To podgląd. Lista opiekuna zostanie ustalona, gdy ją otworzy.",
+  "site/src/swap_list_view.Say.is_started: This list has been started, so it can't be put away. Finish it, or ask a commander for a correction.": "Ta lista została rozpoczęta, więc nie można jej odłożyć. Dokończ ją albo poproś dowódcę o korektę.",
   "site/src/swap_list_view.Say.nothing_to_swap: The changes cancel out, so there are no pages to swap. It only needs confirming.": "Zmiany wzajemnie się znoszą, więc nie ma stron do wymiany. Wystarczy potwierdzić.",
   "site/src/swap_list_view.Say.overtaken: Revision {latest} has been published too. Finish this list, which records revision {to}, and you'll get another.": "Opublikowano już także wydanie {latest}. Dokończ tę listę, która zapisze wydanie {to}, a dostaniesz następną.",
   "site/src/swap_list_view.Say.print: Print the list and new pages": "Drukuj listę i nowe strony",
@@ -314,7 +315,6 @@
   "text: Sign in again first.": "Najpierw zaloguj się ponownie.",
   "text: Signing out. Please keep this page open while your changes are sent.": "Trwa wylogowywanie. Nie zamykaj karty, dopóki zmiany nie zostaną wysłane.",
   "text: Some changes haven't been saved. Sign out anyway?": "Niektórych zmian nie zapisano. Wylogować mimo to?",
-  "text: Some of these pages have been swapped already. Finish this list first.": "Część tych stron już wymieniono. Najpierw dokończ tę listę.",
   "text: Some of what you typed was missed while the form was busy. Please check the form before you send it.": "Formularz był zajęty i pominął część wpisanego tekstu. Sprawdź go przed wysłaniem.",
   "text: Something that you sent earlier may not have been saved.": "Coś, co wysłano wcześniej, mogło nie zostać zapisane.",
   "text: Something that you sent earlier wasn't saved.": "Coś, co wysłano wcześniej, nie zostało zapisane.",
@@ -378,6 +378,7 @@
   "text: This is required.": "To pole jest wymagane.",
   "text: This isn't valid.": "Nieprawidłowa wartość.",
   "text: This link has been used or has expired.": "Ten link został użyty lub wygasł.",
+  "text: This list has been started. Finish it, or ask a commander for a correction.": "Ta lista została rozpoczęta. Dokończ ją albo poproś dowódcę o korektę.",
   "text: This may already have been saved. Please check once you have a connection, and then say which.": "To mogło już zostać zapisane. Sprawdź po odzyskaniu połączenia i wskaż, jak jest.",
   "text: This may or may not have been saved. Please check.": "Nie wiadomo, czy to zapisano. Sprawdź.",
   "text: This page changed as it loaded, so nothing was done. Please try again.": "Widok zmienił się podczas wczytywania, więc nic nie zrobiono. Spróbuj ponownie.",
