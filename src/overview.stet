@@ -1,7 +1,6 @@
 // How far behind each binder is, and how its record came to be.
 import server/backend { User }
 import ./access
-import ./account
 import ./binders { Details, Record }
 import ./roles
 import ./state { Binder, is_kept_by, State }
@@ -54,13 +53,14 @@ export query one(user: User, db: State, id: Text) -> Standing {
 export query log(user: User, db: State, id: Text) -> List<LoggedChange> {
   claim succeeds == is_visible(db, user, id)
 
-  // Each entry is from this binder's own log.
+  // Each entry is from this binder's own log, and has the name that was saved with it.
   claim if succeeds {
     every shown in result {
       any key: (Text, Int) {
         key.0 == id
           and db.log.row(key) is some(entry)
           and (entry.revision, entry.cause, entry.at) == (shown.revision, shown.cause, shown.at)
+          and (entry.user_name is none or entry.user_name == shown.name)
       }
     }
   }
@@ -68,7 +68,7 @@ export query log(user: User, db: State, id: Text) -> List<LoggedChange> {
   access.log(db, user, id).reversed().map(entry => LoggedChange {
     revision: entry.revision,
     cause: entry.cause,
-    name: account.name_of(db, entry.user_id),
+    name: entry.user_name else db.name_of(entry.user_id),
     at: entry.at,
   })
 }
@@ -82,7 +82,7 @@ fn standing(db: State, user: User, id: Str, saved: Binder) -> Standing {
     id,
     details: binders.details_of(saved),
     record: binders.record_of(id, saved),
-    keeper: saved.keeper_id.map(keeper_id => account.name_of(db, keeper_id)),
+    keeper: saved.keeper_id.map(keeper_id => db.name_of(keeper_id)),
     is_mine: access.is_keeper(user, saved),
     is_retired: saved.is_retired,
     latest,

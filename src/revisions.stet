@@ -1,7 +1,6 @@
 // The revisions that have been published, which everyone in the brigade may read.
 import server/backend { User }
 import ./access
-import ./account
 import ./state { State }
 import ./swap_list { Step }
 import ./numbering
@@ -21,6 +20,10 @@ export query latest(_: User, db: State) -> Int { db.latest() }
 
 // Gives the newest first.
 export query list(user: User, db: State) -> List<Publication> {
+  claim if succeeds {
+    every it in result { has_saved_name(it, db) }
+  }
+
   db.revisions.all().reversed().keys().map(number => publication(db, user, number))
 }
 
@@ -28,6 +31,10 @@ export query details(user: User, db: State, number: Int) -> Details {
   claim succeeds == db.revisions.has(number)
   claim if succeeds {
     state.is_list_between(result.changes, db.issues, number - 1, number)
+  }
+
+  claim if succeeds {
+    result.publication.number == number and has_saved_name(result.publication, db)
   }
 
   Details {
@@ -42,8 +49,16 @@ fn publication(db: State, user: User, number: Int) -> Publication {
   Publication {
     number,
     note: saved.note,
-    publisher: account.name_of(db, saved.publisher_id),
+    publisher: saved.publisher_name else db.name_of(saved.publisher_id),
     published_at: saved.published_at,
     page_numbers: numbering.filed(issued.map(((page_number, _)) => page_number)),
+  }
+}
+
+spec fn has_saved_name(shown: Publication, db: State) -> Bool {
+  if db.revisions.row(shown.number)?.publisher_name is some(name) {
+    shown.publisher == name
+  } else {
+    true
   }
 }

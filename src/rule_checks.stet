@@ -34,6 +34,12 @@ pub fn only_adds_next_revision(before: State, after: State) -> Bool {
     and after.issues.all_changes(before.issues, (key, _, _) => is_added and key.1 == next)
 }
 
+pub fn has_authors_names(before: State, after: State, user_id: Str) -> Bool {
+  name = before.names.get(user_id) else ""
+  after.log.all_changes(before.log, (_, was, now) => was is not none or now?.user_name == name)
+    and after.revisions.all_changes(before.revisions, (_, was, now) => was is not none or now?.publisher_name == name)
+}
+
 pub fn opens_forward(was: Binder?, now: Binder?, after: State) -> Bool {
   (some(binder), some(to)) = (now, now?.open_list?.to) else return true
   was?.open_list is not none or (binder.revision < to and after.revisions.has(to))

@@ -24,7 +24,13 @@ pub type Note = Text
 
 pub data Drafted { content: Content }
 
-pub data Revision { note: Note, publisher_id: Text, published_at: Moment }
+// `publisher_name` is the one that they had then, and is none in a row from an older release.
+pub data Revision {
+  note: Note,
+  publisher_id: Text,
+  published_at: Moment,
+  publisher_name: Text? = none,
+}
 
 // What one revision made of one page. `content` is none if it removed the page.
 pub data Issue { content: Content? }
@@ -62,8 +68,15 @@ pub spec fn is_kept_by(binder: Binder?, user_id: Str) -> Bool {
 
 pub type Cause = added | swapped | corrected(reason: Note)
 
-// One change to the revision that a binder is recorded to hold.
-pub data LogEntry { revision: Int, cause: Cause, user_id: Text, at: Moment }
+// One change to the revision that a binder is recorded to hold. `user_name` is the one that they
+// had then, and is none in a row from an older release.
+pub data LogEntry {
+  revision: Int,
+  cause: Cause,
+  user_id: Text,
+  at: Moment,
+  user_name: Text? = none,
+}
 
 pub type State {
   // By user id. Show these to others, and not email addresses.
@@ -231,6 +244,10 @@ pub State is saved_state.Stored {
     kept_true = tx.keeps_rule("what's logged is what's recorded", is_true)
     proved require kept_true
 
+    is_signed = rule_checks.has_authors_names(before, after, tx.user_id)
+    kept_signed = tx.keeps_rule("a log entry or a revision has its author's name", is_signed)
+    proved require kept_signed
+
     if not tx.skips_proof {
       proved require if before.is_valid() { after.is_valid() }
     }
@@ -249,6 +266,9 @@ pub State is saved_state.Stored {
 
 // The newest revision's number, or 0 if none has been published.
 pub fn State.latest(self) -> Int { @revisions.size() }
+
+// The name that someone has now.
+pub fn State.name_of(self, user_id: Str) -> Text { @names.get(user_id) else "" }
 
 pub fn State.is_known_revision(self, revision: Int) -> Bool {
   revision == 0 or @revisions.has(revision)
@@ -289,7 +309,8 @@ pub fn State.add_to_log(
   revision: Int,
   cause: Cause,
 ) {
-  append(edit @log, binder_id, LogEntry { revision, cause, user_id: tx.user_id, at: tx.now })
+  (user_id, user_name) = (tx.user_id, @name_of(tx.user_id))
+  append(edit @log, binder_id, LogEntry { revision, cause, user_id, at: tx.now, user_name })
 }
 
 fn append(edit log: BinderLog, binder_id: Str, entry: LogEntry) {

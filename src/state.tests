@@ -5,6 +5,8 @@
 // and he has opened the list for the second.
 fn sample_state() -> State {
   var sample = State {}
+  sample.names.put("ewa", "Ewa")
+  sample.names.put("jan", "Jan Nowak")
   for body in ["first", "second", "third"] {
     sample.set_draft_page("1", saying(body))
     force_revision(edit sample, sample.latest() + 1, body)
@@ -72,6 +74,7 @@ fn force_revision(edit db: State, number: Int, body: Str) {
     note: body,
     publisher_id: "ewa",
     published_at: Moment.epoch(),
+    publisher_name: "Ewa",
   })
 
   db.issues.put(("1", number), Issue { content: saying(body) })
@@ -115,7 +118,13 @@ fn set_revision(edit db: State, revision: Int) {
 }
 
 fn force_log(edit db: State, position: Int, user_id: Str, revision: Int, cause: Cause) {
-  db.log.put(("b", position), LogEntry { revision, cause, user_id, at: Moment.epoch() })
+  db.log.put(("b", position), LogEntry {
+    revision,
+    cause,
+    user_id,
+    at: Moment.epoch(),
+    user_name: db.name_of(user_id),
+  })
 }
 
 fn force_correction(edit db: State, revision: Int, logged: Int, logged_by: Str) {
@@ -205,6 +214,19 @@ test "what's logged is what's recorded" {
     set_list(edit db, none)
     force_log(edit db, 1, "jan", 2, :swapped)
   }).contains("what's recorded")
+}
+
+test "a log entry or a revision has its author's name" {
+  name = each(none, some("Commander"))
+  expect broken_rule("jan", db => {
+    force_confirmation(edit db, "jan", 2)
+    _ = db.log.update(("b", 1), it => { it.user_name = name })
+  }).contains("author's name")
+
+  expect broken_rule("ewa", db => {
+    force_revision(edit db, 4, "third")
+    _ = db.revisions.update(4, it => { it.publisher_name = name })
+  }).contains("author's name")
 }
 
 test "a list leads forward, to a published revision" {
