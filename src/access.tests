@@ -97,6 +97,7 @@ fn set_up_users(name: Str) -> Customer {
     staff: [copy admin],  // They may see every user's data.
     staff_only: [
       "/_calls/people/*", "/_calls/binders/*", "/_calls/draft/*", "/_calls/publishing/*",
+      "/_calls/account/rename",
     ],
     refused: [(signed_out, "/_calls/account/me")],
     leavers: [(leaver, admin.new_call(Server.people.set_disabled(leaver_id, true)))],

@@ -1,6 +1,6 @@
 // Signing in, and a user's own account. People only get one by an invitation, in people.stet.
 import calls { Edit }
-import server/backend { Password, Session, User }
+import server/backend { Password, Session, Staff, User }
 import ./roles
 import ./state { database, State }
 
@@ -12,9 +12,15 @@ export query me(user: User, db: State) -> Me {
   Me { name: own_name(db, user), is_commander: roles.is_commander(user.role) }
 }
 
-export mutation rename(user: User, edit db: State, change: Edit<UserName>) -> UserName {
-  name = change.over(own_name(db, user))
-  db.names.put(user.id, name)
+// A keeper has to ask a commander, or they could sign the log as anyone.
+export mutation rename(staff: Staff, edit db: State, change: Edit<UserName>) -> UserName {
+  change_name(edit db, staff.id, change)
+}
+
+pub fn change_name(edit db: State, user_id: Str, change: Edit<UserName>) -> UserName {
+  saved = db.names.get(user_id) else fail calls.not_found()
+  name = change.over(saved)
+  db.names.put(user_id, name)
   name
 }
 

@@ -126,8 +126,9 @@ pub State is saved_state.Stored {
     State { names, binders, log, draft, page_ids: _, draft_version, revisions, issues: _ } = after
     is_commander = roles.is_commander(tx.role)
 
-    only_own_name = names.all_changes(before.names, (member_id, _, _) => member_id == tx.user_id)
-    tx.guard_rule("only a commander can set someone else's name", only_own_name or is_commander)
+    same_names = names.all_changes(before.names, (_, _, _) => false)
+    kept_names = tx.keeps_rule("only a commander changes a name", same_names or is_commander)
+    proved require kept_names
 
     same_draft = draft.all_changes(before.draft, (_, _, _) => false)
     kept_editor = tx.keeps_rule("only a commander edits the draft", same_draft or is_commander)

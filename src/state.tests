@@ -37,9 +37,10 @@ fn broken_rule_from(before: State, user_id: Str, make_edit: fn(edit State)) -> T
   if tx.broken_rule is some(rule) { "{rule.text()}" } else { "" }
 }
 
-test "only a commander can set someone else's name" {
-  expect broken_rule(each("jan", "ewa"), db => db.names.put("jan", "Jan")) == ""
-  expect broken_rule("ola", db => db.names.put("jan", "Jan")).contains("someone else's name")
+test "only a commander changes a name" {
+  expect broken_rule("ewa", db => db.names.put(each("jan", "ewa"), "Other")) == ""
+  expect broken_rule(each("jan", "ola"), db => db.names.put("jan", "Commander"))
+    .contains("changes a name")
 }
 
 test "only a commander manages the binders" {

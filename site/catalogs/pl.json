@@ -73,6 +73,7 @@
   "deps/extra/diff_view/diff_view.Say.unfold_paragraphs: Show {count, number} unchanged paragraphs": "Pokaż niezmienione akapity ({count, number})",
   "deps/extra/diff_view/diff_view.Say.whole_text: Show the whole text": "Pokaż cały tekst",
   "document: Rescue Binder": "Segregator Ratownika",
+  "site/src/account_screen.Say.ask_commander: It's shown beside what you confirm. To change it, ask a commander.": "Widać je przy tym, co potwierdzasz. Aby je zmienić, poproś dowódcę.",
   "site/src/account_screen.Say.change_name: Change name": "Zapisz",
   "site/src/account_screen.Say.change_password: Change password": "Zmień hasło",
   "site/src/account_screen.Say.current_password: Current password": "Obecne hasło",
@@ -208,6 +209,7 @@
   "site/src/page_views.Say.all_pages: ← All pages": "← Wszystkie strony",
   "site/src/page_views.Say.check_code: Check code {code}": "Kod kontrolny {code}",
   "site/src/page_views.Say.handbook: Mine rescue handbook": "Instrukcja ratownictwa górniczego",
+  "site/src/people_screen.Say.cancel: Cancel": "Anuluj",
   "site/src/people_screen.Say.change: Change {email}": "Zmień konto {email}",
   "site/src/people_screen.Say.commander: Commander": "Dowódca",
   "site/src/people_screen.Say.disable: Disable, and take away their binders": "Zablokuj i odbierz segregatory",
@@ -219,6 +221,9 @@
   "site/src/people_screen.Say.keeper: Keeper": "Opiekun",
   "site/src/people_screen.Say.make_commander: Make a commander": "Mianuj dowódcą",
   "site/src/people_screen.Say.make_keeper: Make a keeper": "Mianuj opiekunem",
+  "site/src/people_screen.Say.new_name: New name": "Nowe imię i nazwisko",
+  "site/src/people_screen.Say.rename: Change the name": "Zmień imię i nazwisko",
+  "site/src/people_screen.Say.save: Save": "Zapisz",
   "site/src/people_screen.Say.their_email: Their email": "Adres e-mail",
   "site/src/people_screen.Say.their_name: Their name": "Imię i nazwisko",
   "site/src/people_screen.Say.their_role: Their role": "Rola",

@@ -9,6 +9,7 @@ table Say          | text: Literal? {
   heading          | `Your account`
   your_name        | `Your name`
   name_hint        | `It's shown beside what you publish or confirm.`
+  ask_commander | `It's shown beside what you confirm. To change it, ask a commander.`
   change_name      | `Change name`
   name_changed     | `Your name has been changed.`
   current_password | `Current password`
@@ -24,7 +25,10 @@ view AccountScreen() at "/account" in Column {
 
   <title>{say(:heading)}</title>
   <h1>{say(:heading)}</h1>
-  <div class="columns"><NameForm name={@me.name}/><PasswordForm/></div>
+  <div class="columns">
+    if @me.is_commander { <NameForm name={@me.name}/> } else { <NameCard name={@me.name}/> }
+    <PasswordForm/>
+  </div>
 }
 
 view NameForm(name: UserName) {
@@ -43,6 +47,13 @@ view NameForm(name: UserName) {
     <p class="muted">{say(:name_hint)}</p>
     <button>{say(:change_name)}</button>
   </form>
+}
+
+view NameCard(name: Str) {
+  <section class="card">
+    <dl><dt>{say(:your_name)}</dt><dd>{name}</dd></dl>
+    <p class="muted">{say(:ask_commander)}</p>
+  </section>
 }
 
 view PasswordForm() {

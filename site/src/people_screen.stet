@@ -1,7 +1,9 @@
 // The commander's list of accounts. For a keeper the query is refused, and they get the error page.
 import avatar { Avatar }
+import editing { Draft }
 import icons { Icon }
 import messages
+import widgets/dialog { Dialog }
 import widgets/menus { Menu, MenuItem }
 import ../../src/people { Person }
 import ../../src/roles { Role }
@@ -20,6 +22,10 @@ table Say             | text: Literal? {
   warning             | `A commander can demote or disable any other, including you.`
   invite              | `Invite`
   change(email: Text) | `Change {email}`
+  rename | `Change the name`
+  new_name | `New name`
+  save | `Save`
+  cancel | `Cancel`
   make_keeper         | `Make a keeper`
   make_commander      | `Make a commander`
   enable              | `Enable`
@@ -78,27 +84,55 @@ view PersonRow(person: Person) {
     <span class="badge" class.primary={person.role is :commander}>
       {say(role_name(person.role))}
     </span>
-    if person.may_change { <PersonMenu person={person}/> }
+    <PersonMenu person={person}/>
   </li>
 }
 
 view PersonMenu(person: Person) {
+  var is_renaming = false
+
   <Menu class="ghost icon" aria-label={say(:change(person.email))}>
     view label() { <Icon name={icons.ellipsis}/> }
-    if person.role is :keeper {
-      <MenuItem on.click={await Server.people.set_role(person.id, :commander)}>
-        {say(:make_commander)}
-      </MenuItem>
-    } else {
-      <MenuItem on.click={await Server.people.set_role(person.id, :keeper)}>
-        {say(:make_keeper)}
+    <MenuItem on.click={@is_renaming = true}>{say(:rename)}</MenuItem>
+    if person.may_change {
+      if person.role is :keeper {
+        <MenuItem on.click={await Server.people.set_role(person.id, :commander)}>
+          {say(:make_commander)}
+        </MenuItem>
+      } else {
+        <MenuItem on.click={await Server.people.set_role(person.id, :keeper)}>
+          {say(:make_keeper)}
+        </MenuItem>
+      }
+      <MenuItem on.click={await Server.people.set_disabled(person.id, not person.is_disabled)}>
+        {say(if person.is_disabled { :enable } else { :disable })}
       </MenuItem>
     }
-    <MenuItem on.click={await Server.people.set_disabled(person.id, not person.is_disabled)}>
-      {say(if person.is_disabled { :enable } else { :disable })}
-    </MenuItem>
     if person.is_invited {
       <MenuItem on.click={await Server.people.withdraw(person.id)}>{say(:withdraw)}</MenuItem>
     }
   </Menu>
+  if @is_renaming { <RenameDialog person={person} on.close={@is_renaming = false}/> }
+}
+
+view RenameDialog(person: Person, on.close) {
+  var typed = Draft.of(person.name)
+
+  <Dialog aria-label={say(:rename)} on.close={on.close()}>
+    <form
+      edits={edit @typed}
+      key={person.id}
+      on.submit={
+        await Server.people.rename(person.id, form)
+        on.close()
+      }
+    >
+      <hgroup><h2>{say(:rename)}</h2><p>{person.email}</p></hgroup>
+      <Field label={say(:new_name)} value={edit @typed} required autocomplete="off"/>
+      <footer>
+        <button type="button" on.click={on.close()}>{say(:cancel)}</button>
+        <button class="primary">{say(:save)}</button>
+      </footer>
+    </form>
+  </Dialog>
 }
