@@ -91,6 +91,8 @@ fn set_up_users(name: Str) -> Customer {
   ((user, user_id), signed_out, admin) = (invited(name), joined("old-{name}"), signed_in("admin"))
   expect signed_out.post("/_calls/sign_out", "").status() == 204
   (leaver, leaver_id) = invited("left-{name}", :commander)
+  admin.send(Server.people.set_role(user_id, :keeper, withdrawing: []))
+  admin.send(Server.people.set_disabled(user_id, false, withdrawing: []))
   work_on_binder(user, add_binder(admin, "Station of {name}", user_id, 0))
   Customer {
     people: [user],

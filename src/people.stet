@@ -33,6 +33,7 @@ pub data Person {
   email: Text,
   role: Role,
   is_invited: Bool,
+  inviter_id: Text?,  // until they accept
   is_disabled: Bool,
   may_change: Bool,
 }
@@ -47,6 +48,7 @@ export query list(staff: Staff) -> List<Person> {
     email: member.name,
     role: roles.with_rank(member.role),
     is_invited: member.invited,
+    inviter_id: db.inviters.get(member.id),
     is_disabled: member.disabled,
     may_change: member.id != staff.id,
   })
@@ -67,22 +69,50 @@ Invitation is backend.Change {
     member = password_reset.invite(edit tx, @email, members.as_staff(staff), database)
     members.set_role(edit tx, member.id, @role.rank(), members.as_staff(staff), database)
     db.names.put(member.id, @name)
+    db.inviters.put(member.id, staff.id)
   }
 }
 
 // Removes someone who hasn't accepted, which ends their link and frees their address.
 export mutation withdraw(staff: Staff, edit db: State, edit tx: Tx, id: Text) {
+  withdraw_one(staff, edit db, edit tx, id)
+}
+
+fn withdraw_one(staff: Staff, edit db: State, edit tx: Tx, id: Str) {
   members.withdraw_invitation(edit tx, id, members.as_staff(staff), database)
   db.names.remove(id)
+  db.inviters.remove(id)
   binders.release_all(edit db, id)
+}
+
+// Otherwise a commander who is about to leave could invite a second address of their own.
+fn withdraw_sent_by(staff: Staff, edit db: State, edit tx: Tx, sender_id: Str, shown: List<Text>?) {
+  invited = db.inviters.all().keys().filter(id => db.inviters.get(id) == sender_id)
+  if shown is some(ids) and ids.sorted() != invited {
+    fail calls.invalid(
+      "Their invitations have changed since you saw them. Nothing was changed, so try again."
+    )
+  }
+
+  for id in invited { withdraw_one(staff, edit db, edit tx, id) }
 }
 
 export mutation rename(_: Staff, edit db: State, id: Text, change: Edit<UserName>) -> UserName {
   account.change_name(edit db, id, change)
 }
 
-export mutation set_role(staff: Staff, edit _db: State, edit tx: Tx, id: Text, role: Role) {
+// Here and in `set_disabled`, `withdrawing` has the ids of the invitations that the commander was
+// shown. A caller who leaves it out withdraws whichever there are.
+export mutation set_role(
+  staff: Staff,
+  edit db: State,
+  edit tx: Tx,
+  id: Text,
+  role: Role,
+  withdrawing: List<Text>? = none,
+) {
   members.set_role(edit tx, id, role.rank(), members.as_staff(staff), database)
+  if role is :keeper { withdraw_sent_by(staff, edit db, edit tx, id, withdrawing) }
 }
 
 // For someone who has left. They're signed out and can't sign in, and stay in the logs.
@@ -92,10 +122,12 @@ export mutation set_disabled(
   edit tx: Tx,
   id: Text,
   is_disabled: Bool,
+  withdrawing: List<Text>? = none,
 ) {
   if is_disabled {
     members.disable(edit tx, id, members.as_staff(staff), database)
     binders.release_all(edit db, id)
+    withdraw_sent_by(staff, edit db, edit tx, id, withdrawing)
   } else {
     members.enable(edit tx, id, members.as_staff(staff), database)
   }

@@ -1,8 +1,19 @@
 // The longer tests that `State.rules` makes of a change. No mutation calls these, so a mistake in
 // one of those can't be in its rule too.
+import server/members { Member, Members }
 import server/private_rows { Private }
 import ../share/sheet { Content }
+import ./roles
 import ./state { Binder, Drafted, LogEntry, State }
+
+pub fn is_in_command(member: Member?) -> Bool {
+  member is some(it) and roles.is_commander(it.role) and not it.disabled
+}
+
+// `sender` is none if the change forgot who sent the invitation to `id`.
+pub fn may_set_inviter(id: Str, sender: Text?, everyone: Members, user_id: Str) -> Bool {
+  if sender is none { everyone.get(id)?.invited != true } else { sender == user_id }
+}
 
 // A number that has been published can only return to the draft with a wording that it has had.
 pub fn may_take_number(db: State, number: Str, page: Private<Drafted>) -> Bool {

@@ -81,6 +81,11 @@ pub data LogEntry {
 pub type State {
   // By user id. Show these to others, and not email addresses.
   pub names: store.Table<Text, UserName> = store.Table(),
+
+  // For each invitation that hasn't been accepted, by its user's id, who last sent it. One that
+  // was sent by an older release has no row.
+  pub inviters: store.Table<Text, Text> = store.Table(),
+
   pub binders: store.Table<Text, Binder> = store.Table(),       // by id
   pub log: store.Table<(Text, Int), LogEntry> = store.Table(),  // by binder, and then from 0
 
@@ -123,12 +128,32 @@ pub State is saved_state.Stored {
   // This runs after every change, whichever mutation, job or sign-up made it. If a rule is broken,
   // nothing is saved. One with a `proved require` is also proved for every mutation.
   fn rules(before: State, after: State, edit tx: saved_state.Tx) {
-    State { names, binders, log, draft, page_ids: _, draft_version, revisions, issues: _ } = after
+    State {
+      names,
+      inviters,
+      binders,
+      log,
+      draft,
+      page_ids: _,
+      draft_version,
+      revisions,
+      issues: _,
+    } = after
+
     is_commander = roles.is_commander(tx.role)
 
     same_names = names.all_changes(before.names, (_, _, _) => false)
     kept_names = tx.keeps_rule("only a commander changes a name", same_names or is_commander)
     proved require kept_names
+
+    is_backed = inviters.all().values().all(id => rule_checks.is_in_command(tx.members.get(id)))
+    tx.guard_rule("an invitation's sender is still a commander", is_backed)
+
+    is_senders = inviters.all_changes(before.inviters, (id, _, sender) => {
+      rule_checks.may_set_inviter(id, sender, tx.members, tx.user_id)
+    })
+
+    tx.guard_rule("an invitation is its last sender's until it's accepted or withdrawn", is_senders)
 
     same_draft = draft.all_changes(before.draft, (_, _, _) => false)
     kept_editor = tx.keeps_rule("only a commander edits the draft", same_draft or is_commander)

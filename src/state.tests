@@ -1,5 +1,6 @@
 // These tests break each rule in `State.rules` on purpose. The mutations never do, so nothing else
 // would notice if a rule were weakened or removed.
+import server/password_reset
 
 // Ewa is the commander, and has published three wordings of page 1. Jan's binder has the first,
 // and he has opened the list for the second.
@@ -41,6 +42,22 @@ test "only a commander changes a name" {
   expect broken_rule("ewa", db => db.names.put(each("jan", "ewa"), "Other")) == ""
   expect broken_rule(each("jan", "ola"), db => db.names.put("jan", "Commander"))
     .contains("changes a name")
+}
+
+test "an invitation's sender is still a commander" {
+  expect broken_rule("ewa", db => db.inviters.put("ola", "gone")).contains("still a commander")
+  ewa = members.Member { id: "ewa", name: "ewa@example.com", role: Role.commander.rank() }
+  expect rule_checks.is_in_command(ewa)
+  expect not rule_checks.is_in_command(members.Member { ..ewa, disabled: true })
+  expect not rule_checks.is_in_command(members.Member { ..ewa, role: Role.keeper.rank() })
+}
+
+test "an invitation is its last sender's until it's accepted or withdrawn" {
+  var tx = saved_state.fake_tx("ewa", Moment.epoch(), Role.commander.rank())
+  ola = password_reset.invite(edit tx, "ola@example.com", members.allowed_by_app(), database)
+  expect rule_checks.may_set_inviter(ola.id, "ewa", tx.members, "ewa")
+  expect not rule_checks.may_set_inviter(ola.id, each(none, some("jan")), tx.members, "ewa")
+  expect rule_checks.may_set_inviter("withdrawn", none, tx.members, "ewa")
 }
 
 test "only a commander manages the binders" {

@@ -213,12 +213,15 @@
   "site/src/people_screen.Say.change: Change {email}": "Zmień konto {email}",
   "site/src/people_screen.Say.commander: Commander": "Dowódca",
   "site/src/people_screen.Say.disable: Disable, and take away their binders": "Zablokuj i odbierz segregatory",
+  "site/src/people_screen.Say.disable_question: Disable {name}?": "{name}: zablokować konto?",
   "site/src/people_screen.Say.disabled: Disabled": "Zablokowano",
   "site/src/people_screen.Say.enable: Enable": "Odblokuj",
+  "site/src/people_screen.Say.go_on: Withdraw and go on": "Wycofaj i kontynuuj",
   "site/src/people_screen.Say.invite: Invite": "Zaproś",
   "site/src/people_screen.Say.invite_heading: Invite someone": "Zaproś osobę",
   "site/src/people_screen.Say.invited: Invited": "Zaproszono",
   "site/src/people_screen.Say.keeper: Keeper": "Opiekun",
+  "site/src/people_screen.Say.keeper_question: Make {name} a keeper?": "{name}: mianować opiekunem?",
   "site/src/people_screen.Say.make_commander: Make a commander": "Mianuj dowódcą",
   "site/src/people_screen.Say.make_keeper: Make a keeper": "Mianuj opiekunem",
   "site/src/people_screen.Say.new_name: New name": "Nowe imię i nazwisko",
@@ -229,6 +232,7 @@
   "site/src/people_screen.Say.their_role: Their role": "Rola",
   "site/src/people_screen.Say.warning: A commander can demote or disable any other, including you.": "Dowódca może odebrać rolę lub zablokować konto każdemu innemu dowódcy, także Tobie.",
   "site/src/people_screen.Say.withdraw: Withdraw the invitation": "Wycofaj zaproszenie",
+  "site/src/people_screen.Say.withdraws: {count, plural, one {This withdraws an invitation that they sent} other {This withdraws # invitations that they sent}}: {people}.": "Spowoduje to wycofanie {count, plural, one {zaproszenia wysłanego} few {# zaproszeń wysłanych} many {# zaproszeń wysłanych} other {# zaproszenia wysłanego}} przez tę osobę: {people}.",
   "site/src/reset_screens.Say.back: Back": "Wróć",
   "site/src/reset_screens.Say.choose: Choose a password": "Ustaw hasło",
   "site/src/reset_screens.Say.email: Email": "E-mail",
@@ -369,6 +373,7 @@
   "text: The server isn't answering, so your change may not have been saved. This page will keep checking.": "Serwer nie odpowiada, więc zmiana mogła nie zostać zapisana. Sprawdzanie trwa.",
   "text: The server refused that.": "Serwer odmówił.",
   "text: The server refused to sign you out, so you may still be signed in.": "Serwer odmówił wylogowania, więc sesja może nadal trwać.",
+  "text: Their invitations have changed since you saw them. Nothing was changed, so try again.": "Zaproszenia tej osoby zmieniły się w międzyczasie. Niczego nie zapisano, więc spróbuj ponownie.",
   "text: There have been too many attempts. Try again later.": "Zbyt wiele prób. Spróbuj później.",
   "text: There have been too many tries. Please wait a while, and try again.": "Zbyt wiele prób. Odczekaj chwilę i spróbuj ponownie.",
   "text: There's no such binder.": "Nie ma takiego segregatora.",

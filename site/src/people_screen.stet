@@ -31,6 +31,10 @@ table Say             | text: Literal? {
   enable              | `Enable`
   disable             | `Disable, and take away their binders`
   withdraw            | `Withdraw the invitation`
+  keeper_question(name: Text) | `Make {name} a keeper?`
+  disable_question(name: Text) | `Disable {name}?`
+  withdraws(count: Int, people: Text) | `{count, plural, one {This withdraws an invitation that they sent} other {This withdraws # invitations that they sent}}: {people}.`
+  go_on | `Withdraw and go on`
 }
 
 Say is translated
@@ -47,7 +51,7 @@ view PeopleScreen() at "/people" in Column {
   <h1>{say(:people)}</h1>
   <div class="columns">
     <ul class="list wide">
-      for person in @everyone { <PersonRow person={person}/> }
+      for person in @everyone { <PersonRow person={person} everyone={@everyone}/> }
     </ul>
     <InvitationForm/>
   </div>
@@ -75,7 +79,7 @@ view InvitationForm() {
   </form>
 }
 
-view PersonRow(person: Person) {
+view PersonRow(person: Person, everyone: List<Person>) {
   <li tabindex="-1">
     <Avatar name={person.name}/>
     <div>{person.name}<small>{person.email}</small></div>
@@ -84,12 +88,33 @@ view PersonRow(person: Person) {
     <span class="badge" class.primary={person.role is :commander}>
       {say(role_name(person.role))}
     </span>
-    <PersonMenu person={person}/>
+    <PersonMenu person={person} everyone={everyone}/>
   </li>
 }
 
-view PersonMenu(person: Person) {
+view PersonMenu(person: Person, everyone: List<Person>) {
   var is_renaming = false
+
+  // Shows the invitations that would go with their command, and gives those ids if that's agreed.
+  fn agree_to_withdraw(question: Str) -> List<Text>? {
+    invited = everyone.filter(it => it.inviter_id == person.id)
+    detail = say(:withdraws(invited.size, invited.map(it => "{it.name} ({it.email})").join(", ")))
+    if not invited.is_empty() and not await dialog.confirm(question, detail: detail, accept: say(:go_on), is_destructive: true) {
+      return none
+    }
+
+    invited.map(it => copy it.id)
+  }
+
+  fn make_keeper() {
+    withdrawing = (await agree_to_withdraw(say(:keeper_question(person.name)))) else return
+    await Server.people.set_role(person.id, :keeper, withdrawing: withdrawing)
+  }
+
+  fn disable() {
+    withdrawing = (await agree_to_withdraw(say(:disable_question(person.name)))) else return
+    await Server.people.set_disabled(person.id, true, withdrawing: withdrawing)
+  }
 
   <Menu class="ghost icon" aria-label={say(:change(person.email))}>
     view label() { <Icon name={icons.ellipsis}/> }
@@ -100,13 +125,13 @@ view PersonMenu(person: Person) {
           {say(:make_commander)}
         </MenuItem>
       } else {
-        <MenuItem on.click={await Server.people.set_role(person.id, :keeper)}>
-          {say(:make_keeper)}
-        </MenuItem>
+        <MenuItem on.click={await make_keeper()}>{say(:make_keeper)}</MenuItem>
       }
-      <MenuItem on.click={await Server.people.set_disabled(person.id, not person.is_disabled)}>
-        {say(if person.is_disabled { :enable } else { :disable })}
-      </MenuItem>
+      if person.is_disabled {
+        <MenuItem on.click={await Server.people.set_disabled(person.id, false)}>{say(:enable)}</MenuItem>
+      } else {
+        <MenuItem on.click={await disable()}>{say(:disable)}</MenuItem>
+      }
     }
     if person.is_invited {
       <MenuItem on.click={await Server.people.withdraw(person.id)}>{say(:withdraw)}</MenuItem>
