@@ -64,6 +64,8 @@ export mutation add(
     is_next_after(old db, previous, result) and db.draft.has(result)
   }
 
+  claim if succeeds { numbering.adds_no_i_or_o(result, previous) }
+
   number = number_after(db, previous)
   db.set_draft_page(number, tidy(content))
   db.page_ids.put(number, tx.new_id())
@@ -119,6 +121,7 @@ fn number_after(db: State, after: Text?) -> Text {
   claim fails == (after is some(it) and not db.draft.has(it))
   claim if succeeds { is_unused(db, result) }
   claim if succeeds { is_next_after(db, after, result) }
+  claim if succeeds { numbering.adds_no_i_or_o(result, after) }
 
   numbers = numbering.filed(db.draft.all().keys())
 

@@ -3,7 +3,7 @@ import tasks
 import server/scenarios { TestClient }
 import ./account { joined }
 import ./helpers { add_pages, commander, insert_page, publish, remove_page, rewrite_page, saying }
-import ./main { play }
+import ./main { play, play_program, serve_after }
 
 with scenarios
 
@@ -20,6 +20,32 @@ test "inserting and removing pages leaves the others' numbers alone" {
     remove_page(chief, "2")
     expect listed(chief) == ["0A Preface", "1 Alarm", "1A Muster", "3 Flood"]
     expect insert_page(chief, "2", "Smoke") fails e and e.message.contains("has been removed")
+  })
+}
+
+test "inserted pages skip the letters I and O" {
+  play(() => {
+    chief = commander()
+    add_pages(chief, ["Alarm", "Fire"])
+    var numbers: List<Text> = ["1"]
+    for at in 0..14 { numbers.push(insert_page(chief, numbers[at], "Muster")) }
+    expect numbers.join(" ") == "1 1A 1B 1C 1D 1E 1F 1G 1H 1J 1K 1L 1M 1N 1P"
+    expect insert_page(chief, "1H", "Muster") == "1H1"
+  })
+}
+
+fn with_page_1i() -> u8 {
+  serve_after((db, _) => {
+    for number in ["1J", "1I", "1H"] { db.set_draft_page(number, saying("Older")) }
+  })
+}
+
+test "an older page 1I keeps its place, and one after it is 1I1" {
+  play_program(with_page_1i, () => {
+    chief = commander()
+    publish(chief)
+    expect insert_page(chief, "1I", "Muster") == "1I1"
+    expect listed(chief) == ["1H Older", "1I Older", "1I1 Muster", "1J Older"]
   })
 }
 

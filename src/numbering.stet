@@ -9,6 +9,9 @@ pub type Place = List<Int>
 
 const letters = ".ABCDEFGHIJKLMNOPQRSTUVWXYZ"
 
+// I and O read as 1 and 0. Older numbers have them, so they keep their places among the letters.
+fn is_misread(depth: Int, part: Int) -> Bool { depth % 2 == 1 and (part == 9 or part == 15) }
+
 // The place that a number stands for.
 pub spec fn meaning(number: [u8]) -> [Int] {
   last = number.last() else return []
@@ -47,6 +50,19 @@ pub spec fn is_before(first: Str, second: Str) -> Bool {
   meaning(first.bytes) < meaning(second.bytes)
 }
 
+// Whether any I or O in `number` is in a start that it shares with `previous`, as in 12I1.
+pub spec fn adds_no_i_or_o(number: Str, previous: Str?) -> Bool {
+  only_inherits_i_or_o(meaning(number.bytes), meaning((previous else "").bytes))
+}
+
+spec fn only_inherits_i_or_o(place: [Int], low: [Int]) -> Bool {
+  every depth, part in place {
+    if depth % 2 == 1 and (part == 'I' - 'A' + 1 or part == 'O' - 'A' + 1) {
+      depth < low.size and depth < place.size - 1 and every at in 0..=depth { place[at] == low[at] }
+    }
+  }
+}
+
 pub fn filed(numbers: [Text]) -> List<Text> {
   claim is_permutation(result, numbers)
   claim every j in 0..result.size {
@@ -79,6 +95,7 @@ pub fn number_between(previous: Str?, next: Str?, used: [Text]) -> Text {
   claim not used.has(result)
   claim if previous is some(number) { is_before(number, result) }
   claim if next is some(number) { is_before(result, number) }
+  claim adds_no_i_or_o(result, previous)
 
   taken = Set.of(used.map(number => place_of(number)))
   written(place_between(place_of(previous else ""), next.map(number => place_of(number)), taken))
@@ -91,13 +108,14 @@ fn place_between(low: Place, high: Place?, taken: Set<Place>) -> Place {
   claim if high is some(limit) { result < limit }
   claim not taken.has(result)
   claim if can_be_written(low) { can_be_written(result) }
+  claim only_inherits_i_or_o(result, low)
 
   var place: Place = []
   loop {
     depth = place.size
     lowest = low.get(depth) else 0
     place.push(lowest + 1)
-    while taken.has(place) { place[depth] += 1 }
+    while taken.has(place) or is_misread(depth, place[depth]) { place[depth] += 1 }
     is_writable = depth % 2 == 0 or place[depth] < letters.size
     is_too_late = high is some(limit) and limit <= place
     if is_writable and not is_too_late { return place }

@@ -16,6 +16,18 @@ test "an inserted page gets a number between its neighbors'" {
   expect number_between(none, "0A", []) == "0.1"
 }
 
+test "a new number skips I and O, but may build on an older one that has them" {
+  expect number_between("12H", "13", []) == "12J"
+  expect number_between("12N", "13", []) == "12P"
+  expect number_between("12H", "12J", []) == "12H1"
+  expect number_between("12G", "13", ["12H", "12J"]) == "12K"
+  expect number_between("12A1N", "12A2", []) == "12A1P"
+  expect number_between("12H", "12I", []) == "12H1"
+  expect number_between("12I", "12J", []) == "12I1"
+  expect number_between("12O", "13", []) == "12P"
+  expect number_between("8", none, []) == "9" and number_between("1A14", "1B", []) == "1A15"
+}
+
 test "a gap is only filled if its number was never used" {
   expect number_between("12", "14", []) == "13"
   expect number_between("12", "14", ["13"]) == "12A"
@@ -36,6 +48,7 @@ test "wherever pages are inserted and removed, numbers stay in order and none co
     at = Int(choice) % (numbers.size + 1)
     number = number_between(numbers.get(at - 1), numbers.get(at), used)
     expect not used.has(number) and written(place_of(number)) == number
+    expect not number.has('I') and not number.has('O')
     numbers.insert(at, number)
     for i in 1..numbers.size { expect place_of(numbers[i - 1]) < place_of(numbers[i]) }
     used.push(number)
