@@ -3,6 +3,7 @@ import calls { Edit, Seen }
 import unicode
 import server/backend { Staff, Tx }
 import ../share/sheet { Body, Content, Title }
+import ../share/sheet_fit
 import ./access
 import ./numbering
 import ./state { State }
@@ -67,7 +68,9 @@ export mutation add(
   claim if succeeds { numbering.adds_no_i_or_o(result, previous) }
 
   number = number_after(db, previous)
-  db.set_draft_page(number, tidy(content))
+  tidied = tidy(content)
+  check_legible(tidied)
+  db.set_draft_page(number, tidied)
   db.page_ids.put(number, tx.new_id())
   number
 }
@@ -82,7 +85,10 @@ export mutation update(
 
   saved = access.draft_page(db, staff, number)
     else fail calls.not_found("That page has been removed from the draft.")
-  content = as_published(db, number, tidy(change.over(saved)))
+  tidied = tidy(change.over(saved))
+  published = as_published(db, number, tidied)
+  if published is none and tidied != saved { check_legible(tidied) }
+  content = published else tidied
   if content != saved { db.set_draft_page(number, content) }
   content
 }
@@ -164,10 +170,19 @@ spec fn is_next_after(db: State, previous: Text?, number: Text) -> Bool {
 
 // A published wording may not be tidy, and never changes. So one that reads the same is saved with
 // that very text, and the binders that have it keep their sheet.
-fn as_published(db: State, number: Str, content: Content) -> Content {
+fn as_published(db: State, number: Str, content: Content) -> Content? {
   wordings = db.issues.all().under(number).values().filter_map(issue => copy issue.content)
   typed = visible_text(content)
-  wordings.last_where(wording => visible_text(wording) == typed) else content
+  wordings.last_where(wording => visible_text(wording) == typed)
+}
+
+fn check_legible(content: Content) {
+  if not sheet_fit.is_legible(content.body) {
+    fail calls.invalid(
+      "Enter text that fits on one sheet. If there's more, put the rest on a new page.",
+      field: "body",
+    )
+  }
 }
 
 fn tidy(content: Content) -> Content {

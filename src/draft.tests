@@ -158,6 +158,6 @@ test "a wording that was published untidy is kept, if what's typed reads the sam
   }
 
   expect as_published(db, "1", tidy(untidy)) == untidy
-  expect as_published(db, "1A", tidy(untidy)) == saying("Fire", "Run.\nCall the dispatcher.")
-  expect as_published(db, "1", saying("Fire", "Run.")) == saying("Fire", "Run.")
+  expect as_published(db, "1A", tidy(untidy)) is none
+  expect as_published(db, "1", saying("Fire", "Run.")) is none
 }

@@ -2,11 +2,11 @@
 // take it out.
 import random
 import test_tabs { BrowserTab, css }
-import server/scenarios
+import server/scenarios { TestClient }
 import ../share/sheet { Content }
 import ./draft
 import ./helpers { add_binder, commander, publish, saying }
-import ./main { play }
+import ./main { play, play_program, serve_after }
 
 with scenarios, test_tabs
 
@@ -23,6 +23,10 @@ fn expect_one_sheet(content: Content) {
   chief = commander()
   _ = chief.send(Server.draft.add(none, content))
   publish(chief)
+  expect_page_1_on_one_sheet(chief)
+}
+
+pub fn expect_page_1_on_one_sheet(chief: TestClient) {
   tab = chief.open_tab("/handbook/1")
   lay_out_on_a4(tab)
   printed = tab.bounding_box(css(".paper"))
@@ -62,21 +66,31 @@ fn drawn_page(edit rng: random.Rng, character: Char) -> Content {
   saying("i" + "{character}".repeat(79), fullest_body("{line}\n"))
 }
 
-test "every page that's accepted prints whole on one sheet, whatever it's written in" {
-  set_time_limit(2m)
-  play(() => {
-    chief = commander()
-    var rng = random.new(each(1, 2, 3)), last: Text? = none
+// These are saved as by an older release, since many would now be refused for their small type.
+fn with_drawn_pages(seed: Int) -> u8 {
+  serve_after((db, _) => {
+    var rng = random.new(seed), number = 0
     for character in characters.chars {
-      last = chief.send(Server.draft.add(last, drawn_page(edit rng, character)))
+      number += 1
+      db.set_draft_page("{number}", drawn_page(edit rng, character))
     }
-
-    publish(chief)
-    tab = chief.open_tab("/binders/{add_binder(chief, "Bytom", none, 0)}")
-    lay_out_on_a4(tab)
-    printed = tab.bounding_boxes(css(".print-only .paper"))
-    expect printed.size == characters.char_count()
-    expect printed.count(it => it.height > F64(sheet_height)) == 0
-    expect not tab.overflows_horizontally(css(".print-only"))
   })
+}
+
+test "every page that was ever accepted prints whole on one sheet, whatever it's written in" {
+  set_time_limit(2m)
+  seed = each(1, 2, 3)
+  play_program(
+    () => with_drawn_pages(seed),
+    () => {
+      chief = commander()
+      publish(chief)
+      tab = chief.open_tab("/binders/{add_binder(chief, "Bytom", none, 0)}")
+      lay_out_on_a4(tab)
+      printed = tab.bounding_boxes(css(".print-only .paper"))
+      expect printed.size == characters.char_count()
+      expect printed.count(it => it.height > F64(sheet_height)) == 0
+      expect not tab.overflows_horizontally(css(".print-only"))
+    },
+  )
 }

@@ -3,7 +3,7 @@ import messages
 import extra/diff_view
 import extra/prose_diff
 import ../../share/sheet { Content }
-import ./sheet_fit
+import ../../share/sheet_fit
 
 table Say                | text: Literal? {
   page(number: Text)     | `Page {number}`

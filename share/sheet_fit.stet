@@ -1,15 +1,20 @@
 // The size of type that keeps a page on one sheet.
 //
-// The limit in share/sheet.stet counts characters, and some are far wider than others. It can't be
+// The limit in sheet.stet counts characters, and some are far wider than others. It can't be
 // made stricter, since pages that were published under it have to stay valid.
 
 // In points. The height is what's left of a sheet by its footer and the longest title.
 const text_width = 480.0
 const text_height = 600.0
-const usual_size = 10.5
+pub const usual_size = 10.5
+const smallest_size = 8.0  // These sheets are read by cap lamp.
 
-// As in page_views.css.
+// As in site/src/page_views.css.
 const line_height = 1.35
+
+// A new wording has to be. One from an older release may not be, and prints as small as it needs
+// to.
+pub fn is_legible(body: Str) -> Bool { type_size(body) >= smallest_size }
 
 // In points.
 pub fn type_size(body: Str) -> F64 {

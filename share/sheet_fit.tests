@@ -13,3 +13,10 @@ test "wide characters only make the type smaller once the sheet is full" {
   expect type_size(line.repeat(10)) == 10.5
   expect 8.0 < type_size(line.repeat(20)) < 10.5
 }
+
+test "type is legible down to 8 points" {
+  expect 8.0 < type_size(form(53)) < 8.2 and is_legible(form(53))
+  expect 7.7 < type_size(form(54)) < 8.0 and not is_legible(form(54))
+}
+
+fn form(dots: Int) -> Text { "Ratownik: {"…".repeat(dots)}\n".repeat(40) }

@@ -1,0 +1,90 @@
+// A new wording may shrink to 8 points and no further. An older one stays valid at any size.
+import calls { Edit, Seen }
+import test_tabs { BrowserTab, css }
+import server/scenarios
+import ../share/sheet { Content }
+import ./draft
+import ./helpers { add_binder, add_pages, commander, open_list, publish, rewrite_page, saying }
+import ./main { play, play_program, serve_after }
+import ./people { invited }
+import ./printing { expect_page_1_on_one_sheet }
+
+with scenarios, test_tabs
+
+// Forty lines to write on. With 50 dots they print at 8.6 points, and with 70 at 6.3.
+fn form(dots: Int) -> Text { "Ratownik: {"…".repeat(dots)}\n".repeat(40).trim_end() }
+
+fn paste_over(tab: BrowserTab, body: Str) {
+  tab.type("Text", "")
+  tab.paste("Text", body)
+}
+
+const too_long = "Enter text that fits on one sheet."
+
+test "a wording that needs type below 8 points is refused, and one above is accepted" {
+  play(() => {
+    chief = commander()
+    (small, tiny) = (saying("Meldunek", form(50)), saying("Meldunek", form(70)))
+    expect chief.send(Server.draft.add(none, tiny)) fails e and e.message.contains(too_long)
+    expect chief.send(Server.draft.add(none, small)) == "1"
+    expect chief.send(Server.draft.update("1", Edit.of(small, tiny))) fails e
+      and e.message.contains(too_long)
+    expect chief.send(Server.draft.page("1")).content == small
+  })
+}
+
+test "the typing of a page that's refused for its small type is kept" {
+  play(() => {
+    chief = commander()
+    add_pages(chief, ["Alarm"])
+    (address, button) =
+      each(("/draft/new", "Add to the draft"), ("/draft/pages/1", "Save to the draft"))
+    tab = chief.open_tab(address)
+    tab.type("Title", "Meldunek")
+    paste_over(tab, form(70))
+    tab.click(button)
+    expect tab.has_text(css("form"), too_long) and tab.value("Text") == form(70)
+    tab.reload()
+    expect tab.value("Text") == form(70) and tab.texts(css(".outline li")) == ["1 Alarm New"]
+  })
+}
+
+fn with_tiny_page() -> u8 {
+  serve_after((db, _) => db.set_draft_page("1", saying("Meldunek", form(70))))
+}
+
+test "an older page in tiny type prints as before, and can be restored without being reissued" {
+  play_program(with_tiny_page, () => {
+    (chief, (jan, jan_id)) = (commander(), invited("jan"))
+    publish(chief)
+    id = add_binder(chief, "Bytom", jan_id, 1)
+    expect_page_1_on_one_sheet(chief)
+    expect jan.open_tab("/handbook/1").is_visible("Check code 3FB4B6")
+
+    rewrite_page(chief, "1", form(20))
+    publish(chief)
+    chief.send(Server.draft.restore(Seen.of(chief.send(Server.draft.page("1"))), 1))
+    publish(chief)
+    expect open_list(jan, id, 3).instructions.is_empty()
+  })
+}
+
+test "an older page in tiny type can be saved as it is, put back or typed again, but not reworded" {
+  play_program(with_tiny_page, () => {
+    (chief, tiny) = (commander(), saying("Meldunek", form(70)))
+    rewrite_page(chief, "1", form(70))
+    publish(chief)
+    reworded = each(saying("Meldunek", form(69)), saying("Raport", form(70)))
+    expect chief.send(Server.draft.update("1", Edit.of(tiny, reworded))) fails e
+      and e.message.contains(too_long)
+
+    rewrite_page(chief, "1", "Stop.")
+    if each(true, false) {
+      chief.send(Server.draft.undo(Seen.of(chief.send(Server.draft.page("1")))))
+    } else {
+      rewrite_page(chief, "1", form(70))
+    }
+
+    expect chief.send(Server.draft.page("1")).content == tiny
+  })
+}
