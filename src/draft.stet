@@ -1,9 +1,9 @@
 // The commanders' working copy of the handbook. Keepers see none of it until it's published.
 import calls { Edit, Seen }
-import unicode
 import server/backend { Staff, Tx }
 import ../share/sheet { Body, Content, Title }
 import ../share/sheet_fit
+import ../share/visible
 import ./access
 import ./numbering
 import ./state { State }
@@ -172,8 +172,8 @@ spec fn is_next_after(db: State, previous: Text?, number: Text) -> Bool {
 // that very text, and the binders that have it keep their sheet.
 fn as_published(db: State, number: Str, content: Content) -> Content? {
   wordings = db.issues.all().under(number).values().filter_map(issue => copy issue.content)
-  typed = visible_text(content)
-  wordings.last_where(wording => visible_text(wording) == typed)
+  typed = visible.text(content.title, content.body)
+  wordings.last_where(wording => visible.text(wording.title, wording.body) == typed)
 }
 
 fn check_legible(content: Content) {
@@ -186,32 +186,10 @@ fn check_legible(content: Content) {
 }
 
 fn tidy(content: Content) -> Content {
-  (title, body) = visible_text(content)
+  (title, body) = visible.text(content.title, content.body)
   if title.is_blank() or body.is_blank() { fail calls.invalid("Enter a title and some text.") }
 
   // `unicode.nfc` splits a few rare characters in two.
   too_long = calls.invalid("That's a little too long for one sheet.")
   Content { title: Title.of(title) else fail too_long, body: Body.of(body) else fail too_long }
-}
-
-// A page's title and body, without the differences that can't be seen on paper, so that those
-// don't reissue it.
-fn visible_text(content: Content) -> (Text, Text) {
-  title = unicode.trim(visible_line(content.title)).words().list().join(" ")
-  body = content.body.lines().map(line => visible_line(line)).join("\n")
-  (title, body.trim_end())
-}
-
-const joiner = '\u{200d}'
-
-fn visible_line(line: Str) -> Text {
-  shown = unicode.nfc(unicode.split_where(line, is_invisible).join(""))
-  unicode.split_suffix_where(shown, it => it.is_space() or it == joiner).0
-}
-
-// A joiner or a variation selector isn't seen itself, but changes how an emoji is drawn.
-fn is_invisible(character: Char) -> Bool {
-  unicode.is_default_ignorable(character)
-    and character != joiner
-    and character is not '\u{fe00}'..='\u{fe0f}'
 }

@@ -1,5 +1,6 @@
 import random
 import tasks
+import unicode
 import server/scenarios { TestClient }
 import ./account { joined }
 import ./helpers { add_pages, commander, insert_page, publish, remove_page, rewrite_page, saying }

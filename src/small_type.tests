@@ -88,3 +88,45 @@ test "an older page in tiny type can be saved as it is, put back or typed again,
     expect chief.send(Server.draft.page("1")).content == tiny
   })
 }
+
+fn notice(tab: BrowserTab) -> Text { tab.texts(css("form .alert")).join(" ") }
+
+const wont_fit = "This won't fit on one sheet. Shorten it, or put the rest on a new page."
+
+test "the editor gives a smaller size, or says that the page won't fit, before it's saved" {
+  play(() => {
+    chief = commander()
+    add_pages(chief, ["Alarm"])
+    tab = chief.open_tab(each("/draft/new", "/draft/pages/1"))
+    expect notice(tab) == ""
+    paste_over(tab, form(50))
+    expect notice(tab) == "This page will print in smaller type: 8.6 points."
+    paste_over(tab, form(70))
+    expect notice(tab) == wont_fit
+    paste_over(tab, "Stop.\n".repeat(40))
+    expect notice(tab) == ""
+    paste_over(tab, "Stop.\n".repeat(41))
+    expect notice(tab) == wont_fit
+  })
+}
+
+test "the editor measures what will be saved, without what can't be seen" {
+  play(() => {
+    chief = commander()
+    tab = chief.open_tab("/draft/new?lang=pl")
+    tab.type("Tytuł", "Meldunek")
+    tab.paste("Treść", form(53).replace(": ", ": \u{ad}\u{200b}") + "\n".repeat(20))
+    expect notice(tab) == "Ta strona zostanie wydrukowana mniejszą czcionką: 8,1 pkt."
+    tab.click("Dodaj do projektu")
+    expect chief.send(Server.draft.page("1")).content?.body == form(53)
+  })
+}
+
+test "the editor gives an older page's tiny size until it's reworded" {
+  play_program(with_tiny_page, () => {
+    tab = commander().open_tab("/draft/pages/1")
+    expect notice(tab) == "This page will print in smaller type: 6.3 points."
+    paste_over(tab, form(69))
+    expect notice(tab) == wont_fit
+  })
+}

@@ -205,7 +205,9 @@
   "site/src/page_forms.Say.place: Place": "Miejsce",
   "site/src/page_forms.Say.save: Save to the draft": "Zapisz w projekcie",
   "site/src/page_forms.Say.saved: Page {number} is saved in the draft.": "Stronę {number} zapisano w projekcie.",
+  "site/src/page_forms.Say.small_type: This page will print in smaller type: {size} points.": "Ta strona zostanie wydrukowana mniejszą czcionką: {size} pkt.",
   "site/src/page_forms.Say.title: Title": "Tytuł",
+  "site/src/page_forms.Say.wont_fit: This won't fit on one sheet. Shorten it, or put the rest on a new page.": "To nie zmieści się na jednej kartce. Skróć treść albo przenieś resztę na nową stronę.",
   "site/src/page_views.Say.all_pages: ← All pages": "← Wszystkie strony",
   "site/src/page_views.Say.check_code: Check code {code}": "Kod kontrolny {code}",
   "site/src/page_views.Say.handbook: Mine rescue handbook": "Instrukcja ratownictwa górniczego",

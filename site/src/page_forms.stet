@@ -1,10 +1,13 @@
 // The forms that write a new page of the draft, and edit one.
 import drafts
 import editing { Draft }
+import locale
 import messages
 import router
 import widgets/toasts
 import ../../share/sheet { Content, max_lines }
+import ../../share/sheet_fit
+import ../../share/visible
 import ../../src/draft { Entry }
 import ./layout { Field }
 
@@ -15,6 +18,8 @@ table Say                           | text: Literal? {
   title                             | `Title`
   body                              | `Text`
   lines_used(used: Int, limit: Int) | `Lines used: {used} of {limit}`
+  small_type(size: Text) | `This page will print in smaller type: {size} points.`
+  wont_fit | `This won't fit on one sheet. Shorten it, or put the rest on a new page.`
   add                               | `Add to the draft`
   added(number: Text)               | `Added as page {number}.`
   save                              | `Save to the draft`
@@ -53,7 +58,7 @@ pub view NewPageForm(pages: List<Entry>, after: Str) {
 }
 
 // Unsaved typing is kept under `id`, since the number may go to another page.
-pub view PageEditor(number: Str, id: Str, content: Content) {
+pub view PageEditor(number: Str, id: Str, content: Content, published: Content?) {
   var typed = Draft.of(content)
 
   <form
@@ -64,14 +69,15 @@ pub view PageEditor(number: Str, id: Str, content: Content) {
       toasts.show(say(:saved(number)), kind: :success)
     }
   >
-    <ContentFields typed={edit @typed}/>
+    <ContentFields typed={edit @typed} saved={content} published={published}/>
     <drafts.Autosave name="page {id}"/>
     <footer><button class="primary">{say(:save)}</button></footer>
   </form>
 }
 
-view ContentFields(edit typed: Draft<Content>) {
+view ContentFields(edit typed: Draft<Content>, saved: Content? = none, published: Content? = none) {
   live used = sheet.lines_used(@typed.body.text())
+  live size = printed_size(@typed.title.text(), @typed.body.text(), [published, saved])
 
   <Field label={say(:title)} value={edit @typed.title} required autocomplete="off"/>
   <div>
@@ -81,5 +87,25 @@ view ContentFields(edit typed: Draft<Content>) {
     <small class={if @used > max_lines { "danger" } else { "muted" }}>
       {say(:lines_used(@used, max_lines))}
     </small>
+    <div role="status">
+      if @size is some(points) {
+        if points < sheet_fit.usual_size {
+          <p class="alert warning">{say(:small_type(locale.number(points, decimals: 1)))}</p>
+        }
+      } else {
+        <p class="alert danger">{say(:wont_fit)}</p>
+      }
+    </div>
   </div>
+}
+
+// In points, or none if the page would be refused. A wording that it has `kept` never is.
+fn printed_size(title: Str, body: Str, kept: [Content?]) -> F64? {
+  if sheet.lines_used(body) > max_lines { return none }
+  tidied = visible.text(title, body)
+  for wording in kept {
+    if wording is some(it) and visible.text(it.title, it.body) == tidied { return sheet_fit.type_size(it.body) }
+  }
+
+  if sheet_fit.is_legible(tidied.1) { sheet_fit.type_size(tidied.1) } else { none }
 }
