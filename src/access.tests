@@ -91,9 +91,8 @@ fn set_up_users(name: Str) -> Customer {
   ((user, user_id), signed_out, admin) = (invited(name), joined("old-{name}"), signed_in("admin"))
   expect signed_out.post("/_calls/sign_out", "").status() == 204
   (leaver, leaver_id) = invited("left-{name}", :commander)
-  admin.send(Server.people.set_role(user_id, :keeper, withdrawing: []))
-  admin.send(Server.people.set_disabled(user_id, false, withdrawing: []))
   work_on_binder(user, add_binder(admin, "Station of {name}", user_id, 0))
+  remove_deputies(admin, name)
   Customer {
     people: [user],
     staff: [copy admin],  // They may see every user's data.
@@ -103,6 +102,23 @@ fn set_up_users(name: Str) -> Customer {
     ],
     refused: [(signed_out, "/_calls/account/me")],
     leavers: [(leaver, admin.new_call(Server.people.set_disabled(leaver_id, true)))],
+  }
+}
+
+// Shows the test each call that withdraws several invitations.
+fn remove_deputies(admin: TestClient, name: Str) {
+  for way in ["disabled", "demoted"] {
+    (deputy, id) = invited("{way}-{name}", :commander)
+    ids = ["a-{way}-{name}", "b-{way}-{name}"].map(guest => {
+      deputy.send(Server.people.invite(guest, "{guest}@example.com", :keeper))
+      people.id_of(admin, guest)
+    })
+
+    if way == "disabled" {
+      admin.send(Server.people.set_disabled(id, true, withdrawing: ids))
+    } else {
+      admin.send(Server.people.set_role(id, :keeper, withdrawing: ids))
+    }
   }
 }
 
