@@ -66,6 +66,9 @@ export mutation add(
   }
 
   claim if succeeds { numbering.adds_no_i_or_o(result, previous) }
+  claim if succeeds {
+    db.drafted_page(result) is some(saved) and sheet_fit.is_legible(saved.body)
+  }
 
   number = number_after(db, previous)
   tidied = tidy(content)
@@ -82,6 +85,12 @@ export mutation update(
   change: Edit<Content>,
 ) -> Content {
   claim if succeeds { only_drafts(old db, db, number, result) }
+
+  // A wording that needs type below 8 points was in the draft already, or has been published.
+  claim if succeeds and not sheet_fit.is_legible(result.body) {
+    (old db).drafted_page(number) == result
+      or any revision: Int { (old db).issues.row((number, revision))?.content == result }
+  }
 
   saved = access.draft_page(db, staff, number)
     else fail calls.not_found("That page has been removed from the draft.")
@@ -171,7 +180,11 @@ spec fn is_next_after(db: State, previous: Text?, number: Text) -> Bool {
 // A published wording may not be tidy, and never changes. So one that reads the same is saved with
 // that very text, and the binders that have it keep their sheet.
 fn as_published(db: State, number: Str, content: Content) -> Content? {
-  wordings = db.issues.all().under(number).values().filter_map(issue => copy issue.content)
+  claim result is none or any revision: Int { db.issues.row((number, revision))?.content == result }
+
+  keys = db.issues.all().under(number).keys()
+  prove every key in keys { key.0 == number }
+  wordings = keys.filter_map(key => db.issues.get((number, key.1))?.content)
   typed = visible.text(content.title, content.body)
   wordings.last_where(wording => visible.text(wording.title, wording.body) == typed)
 }

@@ -28,9 +28,15 @@ pub fn serve_after(save: fn(edit state.State, edit saved_state.Tx)) -> u8 {
 fn save_as_first_commander(save: fn(edit state.State, edit saved_state.Tx)) {
   rank = roles.Role.commander.rank()
   with saved_state.Store = database.open(state.store_options) {
-    members.add_admin_from_env_with("ADMIN_EMAIL", "ADMIN_PASSWORD", database, rank, (draft, admin) => {
-      draft.state.names.insert(admin.id, "Commander")
-      save(edit draft.state, edit draft.tx)
-    })
+    members.add_admin_from_env_with(
+      "ADMIN_EMAIL",
+      "ADMIN_PASSWORD",
+      database,
+      rank,
+      (draft, admin) => {
+        draft.state.names.insert(admin.id, "Commander")
+        save(edit draft.state, edit draft.tx)
+      },
+    )
   }
 }

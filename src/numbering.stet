@@ -112,10 +112,18 @@ fn place_between(low: Place, high: Place?, taken: Set<Place>) -> Place {
 
   var place: Place = []
   loop {
+    invariant every at, part in place { part == (low.get(at) else 0) }
+
     depth = place.size
     lowest = low.get(depth) else 0
     place.push(lowest + 1)
-    while taken.has(place) or is_misread(depth, place[depth]) { place[depth] += 1 }
+    while taken.has(place) or is_misread(depth, place[depth]) {
+      invariant place.size == depth + 1 and place[depth] > lowest
+      invariant every at in 0..depth { place[at] == (low.get(at) else 0) }
+
+      place[depth] += 1
+    }
+
     is_writable = depth % 2 == 0 or place[depth] < letters.size
     is_too_late = high is some(limit) and limit <= place
     if is_writable and not is_too_late { return place }

@@ -23,7 +23,10 @@ pub fn add_first_commander() {
     "ADMIN_PASSWORD",
     database,
     Role.commander.rank(),
-    (draft, admin) => { draft.state.names.insert(admin.id, "Commander") },
+    (draft, admin) => {
+      if not roles.is_commander(draft.tx.role) { panic("this change is the new commander's own") }
+      draft.state.names.insert(admin.id, "Commander")
+    },
   )
 }
 
@@ -87,6 +90,14 @@ fn withdraw_one(staff: Staff, edit db: State, edit tx: Tx, id: Str) {
 
 // Otherwise a commander who is about to leave could invite a second address of their own.
 fn withdraw_sent_by(staff: Staff, edit db: State, edit tx: Tx, sender_id: Str, shown: List<Text>?) {
+  // Their invitations all go, and everyone else's stay.
+  claim if succeeds {
+    every id: Text {
+      db.inviters.row(id)
+        == if (old db).inviters.row(id) == sender_id { none } else { (old db).inviters.row(id) }
+    }
+  }
+
   invited = db.inviters.all().keys().filter(id => db.inviters.get(id) == sender_id)
   if shown is some(ids) and ids.sorted() != invited {
     fail calls.invalid(
@@ -94,7 +105,15 @@ fn withdraw_sent_by(staff: Staff, edit db: State, edit tx: Tx, sender_id: Str, s
     )
   }
 
-  for id in invited { withdraw_one(staff, edit db, edit tx, id) }
+  for done, id in invited {
+    invariant if (old db).is_valid() { db.is_valid() }
+    invariant every other: Text {
+      db.inviters.row(other)
+        == if invited[..done].has(other) { none } else { (old db).inviters.row(other) }
+    }
+
+    withdraw_one(staff, edit db, edit tx, id)
+  }
 }
 
 export mutation rename(_: Staff, edit db: State, id: Text, change: Edit<UserName>) -> UserName {

@@ -69,7 +69,13 @@ export mutation publish(
   }
 
   revision = db.latest() + 1
-  db.revisions.insert(revision, Revision { note, publisher_id: staff.id, published_at: tx.now, publisher_name: db.name_of(tx.user_id) })
+  db.revisions.insert(revision, Revision {
+    note,
+    publisher_id: staff.id,
+    published_at: tx.now,
+    publisher_name: db.name_of(tx.user_id),
+  })
+
   state.issue_pages(edit db.issues, revision, steps)
   keeper_mail.queue_for_all(db, edit tx)
   revision

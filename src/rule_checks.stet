@@ -48,7 +48,10 @@ pub fn only_adds_next_revision(before: State, after: State) -> Bool {
 pub fn has_authors_names(before: State, after: State, user_id: Str) -> Bool {
   name = before.names.get(user_id) else ""
   after.log.all_changes(before.log, (_, was, now) => was is not none or now?.user_name == name)
-    and after.revisions.all_changes(before.revisions, (_, was, now) => was is not none or now?.publisher_name == name)
+    and after.revisions.all_changes(
+      before.revisions,
+      (_, was, now) => was is not none or now?.publisher_name == name,
+    )
 }
 
 pub fn opens_forward(was: Binder?, now: Binder?, after: State) -> Bool {

@@ -2,7 +2,6 @@
 import calls { Edit, Seen }
 import test_tabs { BrowserTab, css }
 import server/scenarios
-import ../share/sheet { Content }
 import ./draft
 import ./helpers { add_binder, add_pages, commander, open_list, publish, rewrite_page, saying }
 import ./main { play, play_program, serve_after }

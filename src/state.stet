@@ -8,7 +8,6 @@ import server/private_rows { Private }
 import server/saved_state
 import server/store
 import ../share/sheet { Content }
-import ../share/sheet_fit
 import ./roles { Role }
 import ./rule_checks
 import ./swap_list { Pages, Step }
@@ -172,16 +171,6 @@ pub State is saved_state.Stored {
 
     kept_number = tx.keeps_rule("a published number only comes back with its page", is_same_page)
     proved require kept_number
-
-    // A page that needs type below 8 points is one that was in the draft already, or was published.
-    if not tx.skips_proof {
-      proved require every number: Text {
-        if after.drafted_page(number) is some(content) and not sheet_fit.is_legible(content.body) {
-          before.drafted_page(number) == content
-            or any revision: Int { before.issues.row((number, revision))?.content == content }
-        }
-      }
-    }
 
     same_revisions = revisions.all_changes(before.revisions, (_, _, _) => false)
     kept_publisher = tx.keeps_rule("only a commander publishes", same_revisions or is_commander)

@@ -9,7 +9,7 @@ table Say          | text: Literal? {
   heading          | `Your account`
   your_name        | `Your name`
   name_hint        | `It's shown beside what you publish or confirm.`
-  ask_commander | `It's shown beside what you confirm. To change it, ask a commander.`
+  ask_commander    | `It's shown beside what you confirm. To change it, ask a commander.`
   change_name      | `Change name`
   name_changed     | `Your name has been changed.`
   current_password | `Current password`

@@ -69,7 +69,13 @@ view EditPage(number: Text) at "/draft/pages/{number}" in DraftLayout {
       <PageButtons page={@page} on.discard={discard(value)}/>
     </header>
     if @page.content is some(content) {
-      <PageEditor key="{@id} {@discard_count}" number={number} id={@id} content={content} published={@page.published}/>
+      <PageEditor
+        key="{@id} {@discard_count}"
+        number={number}
+        id={@id}
+        content={content}
+        published={@page.published}
+      />
       if @page.published is some(published) and published != content {
         <h3>{say(:difference)}</h3>
         <Difference before={published} after={content}/>

@@ -18,8 +18,8 @@ table Say                           | text: Literal? {
   title                             | `Title`
   body                              | `Text`
   lines_used(used: Int, limit: Int) | `Lines used: {used} of {limit}`
-  small_type(size: Text) | `This page will print in smaller type: {size} points.`
-  wont_fit | `This won't fit on one sheet. Shorten it, or put the rest on a new page.`
+  small_type(size: Text)            | `This page will print in smaller type: {size} points.`
+  wont_fit                          | `This won't fit on one sheet. Shorten it, or put the rest on a new page.`
   add                               | `Add to the draft`
   added(number: Text)               | `Added as page {number}.`
   save                              | `Save to the draft`
@@ -104,7 +104,9 @@ fn printed_size(title: Str, body: Str, kept: [Content?]) -> F64? {
   if sheet.lines_used(body) > max_lines { return none }
   tidied = visible.text(title, body)
   for wording in kept {
-    if wording is some(it) and visible.text(it.title, it.body) == tidied { return sheet_fit.type_size(it.body) }
+    if wording is some(it) and visible.text(it.title, it.body) == tidied {
+      return sheet_fit.type_size(it.body)
+    }
   }
 
   if sheet_fit.is_legible(tidied.1) { sheet_fit.type_size(tidied.1) } else { none }

@@ -9,32 +9,32 @@ import ../../src/people { Person }
 import ../../src/roles { Role }
 import ./layout { Column, Field }
 
-table Say             | text: Literal? {
-  people              | `People`
-  keeper              | `Keeper`
-  commander           | `Commander`
-  invited             | `Invited`
-  disabled            | `Disabled`
-  invite_heading      | `Invite someone`
-  their_name          | `Their name`
-  their_email         | `Their email`
-  their_role          | `Their role`
-  warning             | `A commander can demote or disable any other, including you.`
-  invite              | `Invite`
-  change(email: Text) | `Change {email}`
-  rename | `Change the name`
-  new_name | `New name`
-  save | `Save`
-  cancel | `Cancel`
-  make_keeper         | `Make a keeper`
-  make_commander      | `Make a commander`
-  enable              | `Enable`
-  disable             | `Disable, and take away their binders`
-  withdraw            | `Withdraw the invitation`
-  keeper_question(name: Text) | `Make {name} a keeper?`
-  disable_question(name: Text) | `Disable {name}?`
+table Say                             | text: Literal? {
+  people                              | `People`
+  keeper                              | `Keeper`
+  commander                           | `Commander`
+  invited                             | `Invited`
+  disabled                            | `Disabled`
+  invite_heading                      | `Invite someone`
+  their_name                          | `Their name`
+  their_email                         | `Their email`
+  their_role                          | `Their role`
+  warning                             | `A commander can demote or disable any other, including you.`
+  invite                              | `Invite`
+  change(email: Text)                 | `Change {email}`
+  rename                              | `Change the name`
+  new_name                            | `New name`
+  save                                | `Save`
+  cancel                              | `Cancel`
+  make_keeper                         | `Make a keeper`
+  make_commander                      | `Make a commander`
+  enable                              | `Enable`
+  disable                             | `Disable, and take away their binders`
+  withdraw                            | `Withdraw the invitation`
+  keeper_question(name: Text)         | `Make {name} a keeper?`
+  disable_question(name: Text)        | `Disable {name}?`
   withdraws(count: Int, people: Text) | `{count, plural, one {This withdraws an invitation that they sent} other {This withdraws # invitations that they sent}}: {people}.`
-  go_on | `Withdraw and go on`
+  go_on                               | `Withdraw and go on`
 }
 
 Say is translated
@@ -99,7 +99,13 @@ view PersonMenu(person: Person, everyone: List<Person>) {
   fn agree_to_withdraw(question: Str) -> List<Text>? {
     invited = everyone.filter(it => it.inviter_id == person.id)
     detail = say(:withdraws(invited.size, invited.map(it => "{it.name} ({it.email})").join(", ")))
-    if not invited.is_empty() and not await dialog.confirm(question, detail: detail, accept: say(:go_on), is_destructive: true) {
+    if not invited.is_empty()
+        and not await dialog.confirm(
+          question,
+          detail: detail,
+          accept: say(:go_on),
+          is_destructive: true,
+        ) {
       return none
     }
 
@@ -128,7 +134,9 @@ view PersonMenu(person: Person, everyone: List<Person>) {
         <MenuItem on.click={await make_keeper()}>{say(:make_keeper)}</MenuItem>
       }
       if person.is_disabled {
-        <MenuItem on.click={await Server.people.set_disabled(person.id, false)}>{say(:enable)}</MenuItem>
+        <MenuItem on.click={await Server.people.set_disabled(person.id, false)}>
+          {say(:enable)}
+        </MenuItem>
       } else {
         <MenuItem on.click={await disable()}>{say(:disable)}</MenuItem>
       }
@@ -137,7 +145,9 @@ view PersonMenu(person: Person, everyone: List<Person>) {
       <MenuItem on.click={await Server.people.withdraw(person.id)}>{say(:withdraw)}</MenuItem>
     }
   </Menu>
-  if @is_renaming { <RenameDialog person={person} on.close={@is_renaming = false}/> }
+  if @is_renaming {
+    <RenameDialog person={person} on.close={@is_renaming = false}/>
+  }
 }
 
 view RenameDialog(person: Person, on.close) {

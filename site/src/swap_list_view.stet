@@ -26,7 +26,7 @@ table Say                         | text: Literal? {
   record_it                       | `Yes, record it`
   recorded(to: Int)               | `The binder is recorded at revision {to}.`
   put_away                        | `Put this list away`
-  is_started | `This list has been started, so it can't be put away. Finish it, or ask a commander for a correction.`
+  is_started                      | `This list has been started, so it can't be put away. Finish it, or ask a commander for a correction.`
   put_away_question               | `Is the binder just as it was?`
   put_away_detail                 | `If you've moved any page, finish this list instead, or the next one will be wrong. Throw away any pages that you printed for it.`
   untouched                       | `Yes, I've moved nothing`
