@@ -34,6 +34,9 @@ a.account .name { max-width: 10rem; overflow: hidden; text-overflow: ellipsis; w
 .title { flex: 1; min-width: 0; overflow-wrap: anywhere }
 .struck { color: var(--muted-foreground); text-decoration: line-through }
 .page-text { min-height: 16rem; max-height: none }
+.type-notice { position: sticky; top: 0; z-index: 1 }
+.type-notice > .alert { max-width: none; margin-bottom: 0.5rem }
+.unsaved > :not(:empty) { max-height: 40vh; overflow: auto; padding: 1rem 1.5rem; background: var(--muted) }
 
 .page-number {
   display: inline-block;

@@ -30,9 +30,11 @@ pub view Layout(children: view()) {
   <title>{say(:app_name)}</title>
   if Server.session_ended { <SignInAgain/> }
 
+  // A screen fills the window, so typing whose page has gone wouldn't be noticed below it.
+  <div class="unsaved screen-only"><drafts.UnsavedDrafts/></div>
+
   // An invisible screen keeps its typing and its scroll position.
   <div class.signed-out={Server.session_ended}>children()</div>
-  <drafts.UnsavedDrafts/>
   <dialog.ConfirmDialog/>
   <toasts.ToastList/>
 

@@ -81,13 +81,7 @@ view ContentFields(edit typed: Draft<Content>, saved: Content? = none, published
 
   <Field label={say(:title)} value={edit @typed.title} required autocomplete="off"/>
   <div>
-    <label>
-      {say(:body)} <textarea class="page-text" value={edit @typed.body} required></textarea>
-    </label>
-    <small class={if @used > max_lines { "danger" } else { "muted" }}>
-      {say(:lines_used(@used, max_lines))}
-    </small>
-    <div role="status">
+    <div class="type-notice" role="status">
       if @size is some(points) {
         if points < sheet_fit.usual_size {
           <p class="alert warning">{say(:small_type(locale.number(points, decimals: 1)))}</p>
@@ -96,6 +90,12 @@ view ContentFields(edit typed: Draft<Content>, saved: Content? = none, published
         <p class="alert danger">{say(:wont_fit)}</p>
       }
     </div>
+    <label>
+      {say(:body)} <textarea class="page-text" value={edit @typed.body} required></textarea>
+    </label>
+    <small class={if @used > max_lines { "danger" } else { "muted" }}>
+      {say(:lines_used(@used, max_lines))}
+    </small>
   </div>
 }
 
