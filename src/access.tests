@@ -92,7 +92,7 @@ fn set_up_users(name: Str) -> Customer {
   expect signed_out.post("/_calls/sign_out", "").status() == 204
   (leaver, leaver_id) = invited("left-{name}", :commander)
   work_on_binder(user, add_binder(admin, "Station of {name}", user_id, 0))
-  remove_deputies(admin, name)
+  remove_deputy(admin, name)
   Customer {
     people: [user],
     staff: [copy admin],  // They may see every user's data.
@@ -105,21 +105,17 @@ fn set_up_users(name: Str) -> Customer {
   }
 }
 
-// Shows the test each call that withdraws several invitations.
-fn remove_deputies(admin: TestClient, name: Str) {
-  for way in ["disabled", "demoted"] {
-    (deputy, id) = invited("{way}-{name}", :commander)
-    ids = ["a-{way}-{name}", "b-{way}-{name}"].map(guest => {
-      deputy.send(Server.people.invite(guest, "{guest}@example.com", :keeper))
-      people.id_of(admin, guest)
-    })
+// Shows the test both calls that name invitations. A withdrawal only works once, so it has to end
+// the set-up, and the call before it leaves the deputy a commander.
+fn remove_deputy(admin: TestClient, name: Str) {
+  (deputy, id) = invited("deputy-{name}", :commander)
+  ids = ["a-{name}", "b-{name}"].map(guest => {
+    deputy.send(Server.people.invite(guest, "{guest}@example.com", :keeper))
+    people.id_of(admin, guest)
+  })
 
-    if way == "disabled" {
-      admin.send(Server.people.set_disabled(id, true, withdrawing: ids))
-    } else {
-      admin.send(Server.people.set_role(id, :keeper, withdrawing: ids))
-    }
-  }
+  admin.send(Server.people.set_role(id, :commander, withdrawing: ids))
+  admin.send(Server.people.set_disabled(id, true, withdrawing: ids))
 }
 
 // Shows the test one of each call that a keeper makes, and leaves a list open.
