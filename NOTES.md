@@ -33,7 +33,7 @@ The binders:
 - A new number skips the letters I and O, which read as 1 and 0. An older number that has one stays, and a new one may build on it, as in 12I1. A number may be long.
 - A page is one side of A4, and shows a check code and no revision. All the commanders share one draft.
 - A page has a title and up to 40 lines of plain text. A long line counts once for each 80 characters, where a capital is one and a half.
-- A page that wouldn't fit on its sheet at 10.5 points, such as a form full of dotted lines, is printed in smaller type, and the editor gives the size while it's typed.
+- A page that wouldn't fit on its sheet at 10.5 points, such as a form full of dotted lines, is printed in smaller type, and the editor gives the size while it's typed. Each step down is 5%, so the smallest that's accepted is 8.1 points.
 - A new wording that would need type below 8 points, by the program's estimate, is refused, even if only its title is new. One that's already in the draft, or that its page has been published with, prints as before, and can be published, put back, restored or typed again.
 - What can't be seen on paper isn't a change: spaces of any kind at the end of a line, blank lines at the end, invisible characters such as a soft hyphen, or how a letter such as "ż" is encoded. A no-break space inside a line is a change, since it can move a word to the next.
 - A revision needs a note, and at least one page that differs from the last revision.
@@ -41,7 +41,7 @@ The binders:
 - A binder is retired and never deleted. Its keeper no longer sees it, and it isn't counted as behind.
 - A commander changes their own name under their account, and anyone's under People. A keeper is told to ask a commander.
 - A log entry or a revision shows the name that its author had at the time. One from before names were saved with them shows the present name.
-- Disabling a commander, or making them a keeper, withdraws every unaccepted invitation that they were the last to send, and nothing brings those back. Whoever does it is shown them first, and has to look again if they've changed meanwhile. An invitation from before senders were recorded stays.
+- Disabling a commander, or making them a keeper, withdraws every unaccepted invitation that they were the last to send, and nothing brings those back. People shows them first, and does nothing if they've changed meanwhile. A direct call that doesn't say which were shown withdraws whichever there are. An invitation from before senders were recorded stays.
 - Disabling someone, or withdrawing their invitation, leaves their binders with no keeper.
 - A keeper opens a list before they see it. It stays open on every device, and for a new keeper, until it's confirmed or put away. It can be put away only if it has never had a tick. Ticks can still be taken off. A list from before this was recorded counts as started if it had a tick then.
 - A keeper may confirm without ticking every page, since they may have worked from a printout.

@@ -20,7 +20,8 @@ By `stet prove --thorough`. The proofs are about the server's queries and mutati
 **Lists** (src/swaps.stet)
 - A keeper always gets their open list, which goes from the binder's recorded revision to the one that they opened. Following it turns the first into exactly the second.
 - No unchanged page is on it, and none is on it twice. It's in filing order, and has just the ticks that were saved. Each "after page 12" hint names the page that comes just before the new sheet in that revision. Its count of pages is only tested.
-- An open list leads forward, to a published revision, and never changes its revisions. Only its keeper opens it, ticks it or puts it away. While it has a tick, only a confirmation or a commander's correction closes it. Its keeper can take the ticks off again.
+- An open list leads forward, to a published revision, and never changes its revisions. Only its keeper opens it, ticks it or puts it away. Once it has had a tick, only a confirmation or a commander's correction closes it, though its keeper can take the ticks off again.
+- **Two things still rest on a person's word:** putting away a list that was never ticked, and a commander's correction. If a sheet has been swapped all the same, or the revision that's chosen is wrong, the next list can leave a withdrawn sheet in a binder that's called up to date.
 
 **Confirmations** (src/swaps.stet)
 - Only its keeper's confirmation of the open list is accepted. That one never panics, and is never refused. Nor is a fair request to open a list, tick it or put it away ever refused.
@@ -31,12 +32,19 @@ By `stet prove --thorough`. The proofs are about the server's queries and mutati
 - The new revision reads back as exactly that draft, and no later change alters what it reads back as. Anyone who is signed in gets that wording when they ask for a page, and is told truly whether it's still the current one. The list of contents and the search are only tested.
 
 **Page numbers** (src/draft.stet and src/numbering.stet)
-- A new page's number is filed straight after the page that was chosen. It isn't in the draft, and has never been published. No two positions are written as one number. That a number is always found is only tested, and it may be a long one.
+- A new page's number is filed straight after the page that was chosen. It isn't in the draft, and has never been published. No two positions are written as one number. It has no I or O, unless it builds on the number before it, as 12I1 does. That a number is always found is only tested, and it may be a long one.
 - Adding, editing, removing or restoring a page leaves every other as it was. A published number only returns to the draft with a wording that it has had. Nothing stops a commander from rewriting a page completely. That a page is saved as it was typed is only tested.
+
+**Small type** (src/draft.stet)
+- Adding or editing a page never saves a wording that share/sheet_fit.stet calls illegible, unless that page has it already or has been published with it. That this means below 8 points, and that every other wording is accepted, are only tested.
+
+**Names and invitations** (src/state.stet and src/people.stet)
+- Only a commander changes a name. Each new log entry and revision is saved with the name that its author has then, is never rewritten, and is given out with that name. One from an older release has no name saved, and shows the present one.
+- Withdrawing a commander's invitations strikes every one of theirs off the record of senders, and nobody else's. That their links then stop working is only tested.
 
 **Binders** (src/overview.stet and src/binders.stet)
 - The overview says truly how many revisions each binder is behind, since when, and how many pages go out and in. Its order, its keepers' names and an open list's progress are only tested.
-- A binder is empty or at a published revision. Each change of that is logged with the account that made it, and the log is never rewritten, though it shows each account's present name. A new name or keeper leaves its revision and its list alone, and a correction only replaces the record that the commander saw.
+- A binder is empty or at a published revision. Each change of that is logged with the account that made it, and the log is never rewritten. A new name or keeper leaves its revision and its list alone, and a correction only replaces the record that the commander saw.
 
 **Who may see and do what** (src/state.stet and src/privacy.stet)
 - Only a commander edits the draft, publishes or manages binders. A commander sees every binder, and a keeper sees just their own that aren't retired.
@@ -46,7 +54,7 @@ By `stet prove --thorough`. The proofs are about the server's queries and mutati
 The compiler checks that only one function can read a page of the draft, and that no change skips the rules' proofs.
 
 ## What's checked at run time
-- Each named rule in `State.rules` is checked at every change. One of them isn't proved too: that only a commander sets someone else's name.
+- Each named rule in `State.rules` is checked at every change. Two of them aren't proved too: that each unaccepted invitation's recorded sender is a commander who isn't disabled, and that the record only changes when the invitation is sent again, accepted or withdrawn.
 - Each publication is compared with the draft once more before it's saved. That a fair one gets through that check is only tested.
 - A server doesn't start on rows from another release unless they agree with each other, as src/validity.stet says. The proofs rest on that.
 
@@ -54,6 +62,7 @@ The compiler checks that only one function can read a page of the draft, and tha
 Everything else, by `stet test --thorough --scripts`. That includes accounts, that a visitor sees nothing, that a keeper can't call a commander's queries, that a commander's fair edits are accepted, which differences in a text don't count as changes, races and crashes, the mail, the printouts and all that the screens show.
 - src/paper_model.tests follows the real server's lists with a pile of paper of its own, through generated histories.
 - src/register_model.tests compares the server with a plain register, while three people work on two binders.
+- src/unsaved_typing.tests gives a page's number to another while someone has typing in it, and checks that the typing stays out of the new page's editor. A save that's already on its way is refused too, unless the new page reads exactly as the old one did.
 - src/access.tests plays a scene with and without a secret, and compares what an outsider is sent, by mutations too.
 
 The size of type that keeps a page on one sheet is an estimate, from the widths of Arial's letters. src/printing.tests measures full pages of every letter and common symbol, in Chromium only.
@@ -70,5 +79,5 @@ For a hosting service, run `stet release --verify --target x86_64-linux-gnu` and
 - HOST=0.0.0.0 serves other machines, and PORT is 8080 by default. HOSTS lists the names that people call it by, separated by commas, such as notes.example.com or a router's nas.lan or nas.fritz.box. The server refuses any other, apart from an address or a local name such as localhost.
 - STET_BEHIND_PROXY=https says that a proxy in front of it handles TLS. With no proxy, as on a local network, set it to `none`. Passwords and cookies then travel unencrypted.
 - DATA is the folder that it saves in, which has to be on a disk that lasts. After the first start, set DATA_THERE=1, so that it won't start empty if that disk is missing. Back it up with `out/backup --from FOLDER --to NEW_FOLDER`, and never with cp.
-- ADMIN_EMAIL and ADMIN_PASSWORD add a commander. Use an address that's yours, since its mail can reset the password. If no commander can sign in, a new address adds another. Commanders can demote or disable each other.
+- ADMIN_EMAIL and ADMIN_PASSWORD add a commander. Use an address that's yours, since its mail can reset the password. If no commander can sign in, a new address adds another. Commanders can demote or disable each other, which withdraws their unaccepted invitations.
 - SMTP is the mail relay's HOST:PORT, and SMTP_LOGIN is user:password@HOST if it needs a login. MAIL_FROM is the sender's address, and SITE_URL is where a mail's links lead.
