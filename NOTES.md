@@ -12,6 +12,7 @@ Who may see and do what:
 - Only a commander changes a name, and no such change alters a log entry or a revision that was saved with its author's name.
 - Nobody joins by an invitation whose recorded sender has since stopped being a commander or been disabled.
 - Only a binder's keeper opens its list, ticks it, puts it away or confirms it. A commander may be a keeper too.
+- Only a binder's keeper or a commander inspects it, or learns of its findings. Only a commander saves an inspection while a list is open.
 
 The handbook:
 - A page keeps its number for good. An inserted page gets a number between its neighbors', such as 12A, and a number that has been published never goes to another page.
@@ -20,13 +21,17 @@ The handbook:
 - A published revision never changes.
 
 The binders:
-- Following a list turns the recorded binder into exactly that list's revision, however many it has missed.
+- The recorded binder is its revision, with its findings laid over it. Following a list turns that into exactly the list's revision, however many it has missed, and touches no sheet that's already right.
 - A page that ends up unchanged is never reissued, even if it was changed in between.
-- A list leads forward, to a published revision, and doesn't change while its keeper is following it.
-- A list that has ever had a tick is closed only by a confirmation or a commander's correction.
+- A list leads forward, to a published revision, or to the binder's own if it has findings. It doesn't change while its keeper is following it.
+- A list that has ever had a tick is closed only by a confirmation or a commander's correction. A commander's inspection that closes a list counts as a correction.
+- A tick, confirmation or putting away is refused if it's meant for a list from before the latest inspection, or for findings that have since been cleared.
 - A confirmation records the revision that the keeper was shown, even if another has been published since. It changes no other binder.
 - A binder is never recorded at a revision that hasn't been published.
-- Each change to a binder's recorded revision is logged with who made it, and the log is never rewritten.
+- A binder with findings is never called up to date. Only a logged inspection replaces them, and only a logged confirmation or correction clears them.
+- An inspection never changes the recorded revision, and no later publication alters what it found.
+- An inspection is refused if, after it began, the binder was confirmed, corrected or inspected, or got a list that's still open.
+- Each change to a binder's recorded revision, and each inspection with its findings, is logged with who made it, and the log is never rewritten.
 
 ## Other rules that a user would notice
 - Pages are filed as 12, 12.1, 12A, 12A1, 12B, 13. So a page between 12A and 12B is 12A1, one between 12 and 12A is 12.1, and one before page 1 is 0A.
@@ -46,5 +51,14 @@ The binders:
 - A keeper opens a list before they see it. It stays open on every device, and for a new keeper, until it's confirmed or put away. It can be put away only if it has never had a tick. Ticks can still be taken off. A list from before this was recorded counts as started if it had a tick then.
 - A keeper may confirm without ticking every page, since they may have worked from a printout.
 - A binder whose missed revisions cancel out still counts as behind, until its keeper confirms the empty list.
-- A commander's correction needs a reason, and closes any open list. If there is one, it offers "No pages", so that the keeper gets the whole handbook.
+- A commander's correction needs a reason, and closes any open list. If there is one, it offers "No pages", so that the keeper gets the whole handbook. It may name the same revision only if there's an open list or a finding, and is stopped if the binder has been inspected since the commander saw it.
 - Publishing mails each keeper a list of their binders that are behind.
+- A page number has at most one finding: missing, unusable or another sheet. What agrees with the recorded revision is no finding.
+- A check code is six characters, from 0 to 9 and A to F, in either case. Anything else is refused, as a slip in typing.
+- A code means the one published wording of its number that has it. If none or several do, the sheet is unusable, even if the recorded wording is one of them. A wording that was published twice counts once.
+- Codes are judged by the revisions that the inspector's screen had when they pressed Save. A code that's filled in from the last inspection is judged afresh.
+- A stray sheet's number has to have been published, in any revision. One that's only in the draft is refused like any other.
+- An inspection begins when its screen opens, and a reload carries on with one that has unsaved entries. Starting again drops those, and fills in the present findings.
+- A retired binder, or one with "No pages", can't be inspected and is never due. Any other is due 180 times 24 hours after its last inspection, or after it was added if it has had none.
+- A list doesn't take out a missing sheet. An unusable number counts as one page out, however many sheets have it. A step is marked as coming from a finding if its number has one.
+- The keeper is mailed if someone else saves an inspection with findings. A mail that's delayed goes to whoever keeps the binder by then, and is dropped if it has no findings left or is retired.
