@@ -126,3 +126,19 @@ test "typing returns to its own page, even once that's published, removed and pu
     expect in_editor(tab) == ("Fire", typing)
   })
 }
+
+test "the notice of unsaved typing is between the menu bar and the screen" {
+  play(() => {
+    (chief, (deputy, _)) = (commander(), invited("deputy", :commander))
+    add_pages(chief, ["Alarm", "Fire"])
+    tab = chief.open_tab("/draft/pages/2")
+    tab.resize(each(390, 1280), 800)
+    tab.type("Text", typing)
+    remove_page(deputy, "2")
+    tab.reload()
+    expect tab.has_text(css(".unsaved"), typing)
+    (bar, notice) = (tab.bounding_box(css(".shell > header")), tab.bounding_box(css(".unsaved")))
+    expect bar.y == 0.0 and notice.y == bar.height and notice.width == bar.width
+    expect tab.bounding_box(css("main")).y == notice.y + notice.height
+  })
+}

@@ -3,7 +3,7 @@
 import calls { CallError }
 import messages
 import site
-import ./layout { Entrance, Layout }
+import ./layout { Entrance, Layout, UnsavedTyping }
 import ./account_screen
 import ./binder_screen
 import ./binders_screen
@@ -27,6 +27,8 @@ const config = site.Config {}
 // This takes a screen's place if there's no such address, or if a query that the screen awaits is
 // refused.
 view ErrorPage(error: CallError) at else in Layout {
+  <UnsavedTyping/>
+
   // If a session has just ended, the layout is already offering a sign-in.
   if error.kind is :signed_out and not Server.session_ended {
     <Entrance><SignInForm/></Entrance>

@@ -30,9 +30,6 @@ pub view Layout(children: view()) {
   <title>{say(:app_name)}</title>
   if Server.session_ended { <SignInAgain/> }
 
-  // A screen fills the window, so typing whose page has gone wouldn't be noticed below it.
-  <div class="unsaved screen-only"><drafts.UnsavedDrafts/></div>
-
   // An invisible screen keeps its typing and its scroll position.
   <div class.signed-out={Server.session_ended}>children()</div>
   <dialog.ConfirmDialog/>
@@ -42,8 +39,15 @@ pub view Layout(children: view()) {
   if Server.session_ended { <title>{say(:sign_in_again)}</title> }
 }
 
+// Each frame draws this above its screen, and below any menu bar. A screen fills the window, so
+// typing whose form has gone wouldn't be noticed under it.
+pub view UnsavedTyping() { <div class="unsaved screen-only"><drafts.UnsavedDrafts/></div> }
+
 // Goes around the screens that need no account.
-pub view Outside(children: view()) in Layout { <Entrance>children()</Entrance> }
+pub view Outside(children: view()) in Layout {
+  <UnsavedTyping/>
+  <Entrance>children()</Entrance>
+}
 
 pub view Entrance(children: view()) {
   <main class="entrance stack">
@@ -85,6 +89,7 @@ pub view Shell(children: view()) in Layout {
         </button>
       </div>
     </header>
+    <UnsavedTyping/>
     children()
   </div>
 }
