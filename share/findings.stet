@@ -69,3 +69,12 @@ pub fn Finding.entry(self) -> Entry {
     :sheet(code, _) => Entry { number: @number, mark: :another_sheet, code }
   }
 }
+
+// A binder's record when an inspection began: how many entries its log had, and which list was
+// open.
+pub data Began { log_size: Int, list_number: Int? }
+
+// Each confirmation, correction and inspection is logged. A list that came and went moved no paper.
+pub fn Began.is_overtaken(self, now: Began) -> Bool {
+  now.log_size != @log_size or (now.list_number is not none and now.list_number != @list_number)
+}

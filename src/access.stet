@@ -85,6 +85,16 @@ pub fn kept_binder(db: State, user: User, id: Str) -> Binder {
   saved
 }
 
+// An inspection closes any open list, and a keeper may only do that by finishing it.
+pub fn inspected_binder(db: State, user: User, id: Str) -> Binder {
+  saved = binder(db, user, id)
+  if saved.open_list is not none and not roles.is_commander(user.role) {
+    fail calls.forbidden("Only a commander can save an inspection while a list is open.")
+  }
+
+  saved
+}
+
 pub fn managed_binder(db: State, _: Staff, id: Str) -> Binder {
   db.binders.get(id) else fail calls.not_found("There's no such binder.")
 }

@@ -2,8 +2,10 @@ import calls { Seen }
 import server/access_test { Customer }
 import server/scenarios { TestClient, anonymous }
 import server/two_worlds
+import ../share/findings { Began }
 import ./account { joined, signed_in }
-import ./helpers { add_binder, add_pages, open_list, publish, saying }
+import ./helpers { add_binder, add_pages, inspect, missing, open_list, publish, saying, unusable }
+import ./inspections { Inspection }
 import ./main { play }
 import ./people { invited }
 import ./draft
@@ -32,7 +34,7 @@ test "only a commander can tell what a keeper's email address is" with scenarios
       () => admin.post_call(Server.people.invite("Ann", "ann@example.com", :keeper)),
       () => admin.post_call(Server.people.invite("Ann", "amy@example.com", :keeper)),
     )
-    try_restoring(bo)
+    try_other_calls(bo)
   })
 }
 
@@ -44,7 +46,7 @@ test "a keeper can't tell that anything has been drafted" with scenarios {
       admin.post_call(Server.draft.add(none, saying("Half written")))
     })
 
-    try_restoring(bo)
+    try_other_calls(bo)
   })
 }
 
@@ -63,14 +65,43 @@ test "a keeper can't tell what's done with another keeper's binder" with scenari
     _ = bo.post_call(Server.swaps.set_ticked("1", seen.value, true))
     _ = bo.post_call(Server.swaps.close(seen))
     _ = bo.post_call(Server.swaps.confirm(seen))
-    try_restoring(bo)
+    try_other_calls(bo)
   })
 }
 
-// two_worlds can't make up this call by itself.
-fn try_restoring(outsider: TestClient) {
+test "a keeper can't tell what an inspection of another's binder found, or inspect the draft"
+    with scenarios {
+  set_time_limit(5m)
+  two_worlds.run(play_with_handbook, worlds => {
+    (admin, (_, ann_id), (bo, bo_id)) = (signed_in("admin"), invited("ann"), invited("bo"))
+    (anns, bos) = (add_binder(admin, "Bytom", ann_id, 2), add_binder(admin, "Zabrze", bo_id, 0))
+    work_on_binder(bo, bos)
+    spare = add_binder(admin, "Lubin", bo_id, 2)
+    _ = worlds.secretly(owner: admin, outsiders: [bo, anonymous()], () => {
+      _ = admin.send(Server.draft.add("2", saying("Half written")))
+      admin.post_call(Server.inspections.save(anns, 2, finding_unusable("1")))
+    })
+
+    for id in [anns, spare] {
+      _ = bo.post_call(Server.inspections.save(id, 2, finding_unusable("3")))
+    }
+
+    try_other_calls(bo)
+  })
+}
+
+// The first inspection of a binder that has just been added.
+fn finding_unusable(number: Str) -> Inspection {
+  Inspection { began: Began { log_size: 1, list_number: none }, entries: [unusable(number)] }
+}
+
+// two_worlds can't make up these calls by itself.
+fn try_other_calls(outsider: TestClient) {
   seen = Seen.of(draft.DraftPage { number: "1", content: none, published: none })
-  for caller in [copy outsider, anonymous()] { _ = caller.post_call(Server.draft.restore(seen, 1)) }
+  for caller in [copy outsider, anonymous()] {
+    _ = caller.post_call(Server.draft.restore(seen, 1))
+    _ = caller.post_call(Server.inspections.save("unknown", 1, finding_unusable("1")))
+  }
 }
 
 fn play_with_handbook(scene: fn()) {
@@ -122,5 +153,6 @@ fn remove_deputy(admin: TestClient, name: Str) {
 fn work_on_binder(keeper: TestClient, binder_id: Str) {
   keeper.send(Server.swaps.close(Seen.of(open_list(keeper, binder_id, 1).id)))
   keeper.send(Server.swaps.confirm(Seen.of(open_list(keeper, binder_id, 1).id)))
+  inspect(keeper, binder_id, [missing("1")])
   keeper.send(Server.swaps.set_ticked("2", open_list(keeper, binder_id, 2).id, true))
 }

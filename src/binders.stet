@@ -11,14 +11,19 @@ pub type Note = state.Note
 pub data Details { station: Label, name: Label, keeper_id: Text? }
 
 // A binder's record, as a commander saw it when they chose to correct it.
-pub data Record { id: Text, revision: Int, swapping_to: Int? }
+pub data Record { id: Text, revision: Int, swapping_to: Int?, findings_version: Int = 0 }
 
 pub fn details_of(saved: Binder) -> Details {
   Details { station: saved.station, name: saved.name, keeper_id: saved.keeper_id }
 }
 
 pub fn record_of(id: Str, saved: Binder) -> Record {
-  Record { id, revision: saved.revision, swapping_to: saved.open_list?.to }
+  Record {
+    id,
+    revision: saved.revision,
+    swapping_to: saved.open_list?.to,
+    findings_version: saved.findings_version,
+  }
 }
 
 // `revision` is the one that the binder holds already, or 0 if it's empty. Returns its id.
@@ -75,7 +80,7 @@ export mutation update(
 }
 
 // For when the paper isn't what was recorded, as after a confirmation that was made by mistake.
-// This closes any open list, since that began from the wrong pages.
+// This clears any findings, and closes any open list, since that began from the wrong pages.
 export mutation correct(
   staff: Staff,
   edit db: State,
@@ -88,14 +93,16 @@ export mutation correct(
   claim if succeeds {
     (old db).binders.row(seen.value.id) is some(was)
       and (was.revision, was.open_list?.to) == (seen.value.revision, seen.value.swapping_to)
-      and only_saves(old db, db, seen.value.id, Binder { ..was, revision, open_list: none })
+      and was.findings_version == seen.value.findings_version
+      and state.is_reset_to(was, db.binders.row(seen.value.id), revision)
+      and db.binders.differs_only_at((old db).binders, seen.value.id)
   }
 
   id = seen.value.id
   saved = access.managed_binder(db, staff, id)
   seen.check_unchanged(record_of(id, saved))
   check_published(db, revision)
-  corrected = Binder { ..saved, revision, open_list: none }
+  corrected = saved.recorded_at(revision)
   if corrected == saved {
     fail calls.invalid("That's what is recorded already.", field: "revision")
   }

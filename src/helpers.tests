@@ -1,10 +1,12 @@
 // Steps that many scenes share.
 import calls { Edit, Seen }
 import server/scenarios { TestClient, wait }
+import ../share/findings { Entry }
 import ../share/sheet { Content }
 import ./account { signed_in }
 import ./binders { Details }
 import ./draft
+import ./inspections { Inspection, Worksheet }
 import ./publishing
 import ./swaps { SwapList }
 
@@ -71,4 +73,23 @@ pub fn publish_three_revisions() -> TestClient {
 pub fn open_list(keeper: TestClient, binder_id: Str, to: Int) -> SwapList {
   keeper.send(Server.swaps.open(binder_id, to))
   keeper.send(Server.swaps.list(binder_id)) else panic("it has just been opened")
+}
+
+pub fn missing(number: Str) -> Entry { Entry { number, mark: :missing } }
+
+pub fn unusable(number: Str) -> Entry { Entry { number, mark: :unusable } }
+
+pub fn coded(number: Str, code: Str) -> Entry { Entry { number, mark: :another_sheet, code } }
+
+pub fn begin_inspection(inspector: TestClient, binder_id: Str) -> Worksheet {
+  inspector.send(Server.inspections.worksheet(binder_id))
+}
+
+pub fn save_inspection(inspector: TestClient, binder_id: Str, begun: Worksheet, entries: [Entry]) {
+  inspection = Inspection { began: begun.start.began, entries }
+  inspector.send(Server.inspections.save(binder_id, begun.latest, inspection))
+}
+
+pub fn inspect(inspector: TestClient, binder_id: Str, entries: [Entry]) {
+  save_inspection(inspector, binder_id, begin_inspection(inspector, binder_id), entries)
 }

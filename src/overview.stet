@@ -1,5 +1,6 @@
 // How far behind each binder is, and how its record came to be.
 import server/backend { User }
+import ../share/findings { Finding }
 import ./access
 import ./binders { Details, Record }
 import ./roles
@@ -24,6 +25,7 @@ pub data Standing {
   pages_out: Int,
   pages_in: Int,
   progress: Progress?,
+  findings: List<Finding>,
 }
 
 pub type Cause = state.Cause
@@ -95,6 +97,7 @@ fn standing(db: State, user: User, id: Str, saved: Binder) -> Standing {
       done: opened.ticked.size,
       total: db.steps_between(saved.revision, opened.to).size,
     }),
+    findings: saved.findings,
   }
 }
 

@@ -6,6 +6,7 @@ import server/backend { User }
 import ./access
 import ./account
 import ./handbook
+import ./inspections
 import ./overview
 import ./revisions
 import ./roles
@@ -24,6 +25,7 @@ pub type Query =
   | one_binder(id: Text)
   | log(id: Text)
   | swap_list(id: Text)
+  | worksheet(id: Text)
 
 type Reply =
   | me(account.Me)
@@ -36,6 +38,7 @@ type Reply =
   | one_binder(overview.Standing)
   | log(List<overview.LoggedChange>)
   | swap_list(swaps.SwapList?)
+  | worksheet(inspections.Worksheet)
   | refused(CallError)
   | failed(error.Error)
 
@@ -60,6 +63,7 @@ fn answer(db: State, user: User, query: Query) -> Reply {
     :one_binder(id) => :one_binder(overview.one(user, db, id))
     :log(id) => :log(overview.log(user, db, id))
     :swap_list(id) => :swap_list(swaps.list(user, db, id))
+    :worksheet(id) => :worksheet(inspections.worksheet(user, db, id))
   }
 }
 

@@ -6,6 +6,7 @@ import ./account_mail
 import ./binders
 import ./draft
 import ./handbook
+import ./inspections
 import ./keeper_mail
 import ./overview
 import ./people
@@ -28,6 +29,7 @@ pub fn add(edit router: backend.Router) {
   binders.add_routes(edit router)
   draft.add_routes(edit router)
   handbook.add_routes(edit router)
+  inspections.add_routes(edit router)
   overview.add_routes(edit router)
   people.add_routes(edit router)
   publishing.add_routes(edit router)

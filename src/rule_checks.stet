@@ -4,7 +4,7 @@ import server/members { Member, Members }
 import server/private_rows { Private }
 import ../share/sheet { Content }
 import ./roles
-import ./state { Binder, Drafted, LogEntry, State }
+import ./state { Binder, Cause, Drafted, LogEntry, State }
 
 pub fn is_in_command(member: Member?) -> Bool {
   member is some(it) and roles.is_commander(it.role) and not it.disabled
@@ -72,22 +72,66 @@ pub fn is_logged(was: Binder?, now: Binder?, entry: LogEntry?, user_id: Str) -> 
   was?.revision == now?.revision or (entry?.revision == now?.revision and entry?.user_id == user_id)
 }
 
-// A keeper may change their own binder's revision and its open list, and nothing else about it.
+// A keeper may swap their own binder's pages and inspect it, and change nothing else about it.
 pub fn is_keepers_work(was: Binder?, now: Binder?, user_id: Str) -> Bool {
   (some(before), some(after)) = (was, now) else return false
   before.keeper_id == user_id
     and not before.is_retired
-    and after == Binder { ..before, revision: after.revision, open_list: after.open_list }
+    and after == Binder {
+      ..before,
+      revision: after.revision,
+      open_list: after.open_list,
+      findings: after.findings,
+      findings_version: after.findings_version,
+      inspected_at: after.inspected_at,
+      lists_opened: after.lists_opened,
+    }
 }
 
 pub fn confirms_open_list(binder: Binder?, entry: LogEntry?, user_id: Str) -> Bool {
   binder?.keeper_id == user_id and binder?.open_list?.to == entry?.revision
 }
 
+// `binder` is as it was before the change that logged `entry`.
+pub fn is_fair_inspection(
+  binder: Binder?,
+  entry: LogEntry?,
+  user_id: Str,
+  is_commander: Bool,
+) -> Bool {
+  some(:inspected(_, closed_list)) = entry?.cause else return true
+  was = binder else return false
+  (is_commander or (was.keeper_id == user_id and was.open_list is none))
+    and not was.is_retired
+    and was.revision != 0
+    and entry?.revision == was.revision
+    and closed_list == (was.open_list is not none)
+}
+
+// `is_recorded` then says which findings that entry leaves.
+pub fn logs_findings(was: Binder?, now: Binder?, entry: LogEntry?, user_id: Str) -> Bool {
+  (some(before), some(after)) = (was, now) else return now?.findings.is_empty() != false
+  (before.findings == after.findings and before.inspected_at == after.inspected_at)
+    or (entry is some(logged) and logged.cause != :added and logged.user_id == user_id)
+}
+
+// An old list would be taken for the open one, if a version stayed or came round again.
+pub fn counts_findings(was: Binder?, now: Binder?) -> Bool {
+  (some(before), some(after)) = (was, now) else return true
+  after.findings_version > before.findings_version
+    or (after.findings_version == before.findings_version
+      and after.findings == before.findings
+      and after.inspected_at == before.inspected_at)
+}
+
 pub fn keeps_open_list(was: Binder?, now: Binder?) -> Bool {
   was?.open_list is none
     or now?.open_list is none
-    or (was?.revision == now?.revision and was?.open_list?.to == now?.open_list?.to)
+    or (was?.revision == now?.revision
+      and was?.findings == now?.findings
+      and was?.findings_version == now?.findings_version
+      and was?.lists_opened == now?.lists_opened
+      and was?.open_list?.to == now?.open_list?.to)
 }
 
 // A binder that's half swapped is no revision at all, so only its open list says what it holds.
@@ -95,7 +139,7 @@ pub fn keeps_started_list(was: Binder?, now: Binder?, entry: LogEntry?) -> Bool 
   if was?.open_list?.is_started() != true { return true }
   match now?.open_list {
     some(opened) => opened.is_started()
-    none => entry?.cause is some(:swapped | :corrected(_))
+    none => entry?.cause == :swapped or is_correction(entry?.cause)
   }
 }
 
@@ -103,10 +147,18 @@ pub fn keeps_started_list(was: Binder?, now: Binder?, entry: LogEntry?) -> Bool 
 pub fn leaves_list_to_keeper(was: Binder?, now: Binder?, entry: LogEntry?, user_id: Str) -> Bool {
   was?.open_list == now?.open_list
     or (was?.keeper_id == user_id and was?.is_retired == false)
-    or (now?.open_list is none and entry?.cause is some(:corrected(_)))
+    or (now?.open_list is none and is_correction(entry?.cause))
 }
+
+fn is_correction(cause: Cause?) -> Bool { cause is some(:corrected(_) | :inspected(_, true)) }
 
 // `binder` is as the change that logged `entry` left it.
 pub fn is_recorded(binder: Binder?, entry: LogEntry?) -> Bool {
-  binder?.revision == entry?.revision and binder?.open_list is none
+  has_its_findings = if entry?.cause is some(:inspected(findings, _)) {
+    binder?.findings == findings and binder?.inspected_at == entry?.at
+  } else {
+    binder?.findings.is_empty() != false
+  }
+
+  binder?.revision == entry?.revision and binder?.open_list is none and has_its_findings
 }

@@ -7,6 +7,7 @@ import server/members
 import server/private_rows { Private }
 import server/saved_state
 import server/store
+import ../share/findings { Finding }
 import ../share/sheet { Content }
 import ./roles { Role }
 import ./rule_checks
@@ -59,6 +60,42 @@ pub data Binder {
   revision: Int,
   open_list: OpenList? = none,
   is_retired: Bool = false,
+
+  // How its paper differs from that revision, in filing order.
+  findings: List<Finding> = [],
+
+  // This goes up at each inspection, and when findings are cleared. So it tells apart two lists
+  // that join the same revisions, but start from different paper.
+  findings_version: Int = 0,
+
+  inspected_at: Moment? = none,
+
+  // This tells an inspection whether the open list is the one that it began with.
+  lists_opened: Int = 0,
+}
+
+pub fn Binder.finding_at(self, number: Str) -> Finding? {
+  @findings.first_where(it => it.number == number)
+}
+
+pub fn Binder.can_be_inspected(self) -> Bool { not @is_retired and @revision != 0 }
+
+// The binder once a confirmation or a correction has said that it's exactly `revision`.
+pub fn Binder.recorded_at(self, revision: Int) -> Binder {
+  findings_version = @findings_version + if @findings.is_empty() { 0 } else { 1 }
+  Binder { ..self, revision, open_list: none, findings: [], findings_version }
+}
+
+// Whether `now` is `was` at exactly `revision`, with no list and no findings.
+pub spec fn is_reset_to(was: Binder, now: Binder?, revision: Int) -> Bool {
+  now is some(it)
+    and it == Binder {
+      ..was,
+      revision,
+      open_list: none,
+      findings: [],
+      findings_version: it.findings_version,
+    }
 }
 
 // Claims use this and not access.stet's test, so that a mistake there can't be in them too.
@@ -66,10 +103,15 @@ pub spec fn is_kept_by(binder: Binder?, user_id: Str) -> Bool {
   binder?.keeper_id == user_id and binder?.is_retired == false
 }
 
-pub type Cause = added | swapped | corrected(reason: Note)
+// An inspection that closed a list counts as a correction.
+pub type Cause =
+  | added
+  | swapped
+  | corrected(reason: Note)
+  | inspected(findings: List<Finding>, closed_list: Bool)
 
-// One change to the revision that a binder is recorded to hold. `user_name` is the one that they
-// had then, and is none in a row from an older release.
+// One change to what a binder is recorded to hold, or an inspection of it. `user_name` is the one
+// that they had then, and is none in a row from an older release.
 pub data LogEntry {
   revision: Int,
   cause: Cause,
@@ -210,12 +252,34 @@ pub State is saved_state.Stored {
       if entry?.cause == :swapped {
         rule_checks.confirms_open_list(before.binders.get(key.0), entry, tx.user_id)
       } else {
-        is_commander
+        is_commander or entry?.cause is some(:inspected(_, _))
       }
     })
 
     kept_confirmation = tx.keeps_rule("only its keeper confirms a binder's open list", is_earned)
     proved require kept_confirmation
+
+    is_inspected = log.all_changes(before.log, (key, _, entry) => {
+      rule_checks.is_fair_inspection(before.binders.get(key.0), entry, tx.user_id, is_commander)
+    })
+
+    kept_inspector =
+      tx.keeps_rule("its keeper or a commander inspects a binder, at its revision", is_inspected)
+    proved require kept_inspector
+
+    is_explained = binders.all_changes(before.binders, (id, was, now) => {
+      rule_checks.logs_findings(was, now, log.get((id, before.log.count_under(id))), tx.user_id)
+    })
+
+    kept_findings = tx.keeps_rule("findings only change with a log entry", is_explained)
+    proved require kept_findings
+
+    is_versioned = binders.all_changes(before.binders, (_, was, now) => {
+      rule_checks.counts_findings(was, now)
+    })
+
+    kept_findings_version = tx.keeps_rule("new findings have a new version", is_versioned)
+    proved require kept_findings_version
 
     is_steady =
       binders.all_changes(before.binders, (_, was, now) => rule_checks.keeps_open_list(was, now))

@@ -254,6 +254,74 @@ test "a list leads forward, to a published revision" {
     .contains("leads forward")
 }
 
+const lost = Finding { number: "1", found: :missing }
+
+fn force_findings(edit db: State, findings: [Finding]) {
+  edit_binder(edit db, it => {
+    it.findings = findings
+    it.findings_version += 1
+  })
+}
+
+fn force_inspection(edit db: State, user_id: Str, findings: [Finding], revision: Int = 1) {
+  had_list = db.binders.get("b")?.open_list is not none
+  force_findings(edit db, findings)
+  set_revision(edit db, revision)
+  edit_binder(edit db, it => { it.inspected_at = Moment.epoch() })
+  force_log(edit db, 1, user_id, revision, :inspected(findings, had_list))
+}
+
+test "its keeper or a commander inspects a binder, at its revision" {
+  var idle = sample_with(none)
+  inspector = each("jan", "ewa")
+  expect broken_rule_from(idle, inspector, db => force_inspection(edit db, inspector, [lost])) == ""
+  expect broken_rule_from(idle, "ola", db => force_inspection(edit db, "ola", [])) != ""
+  expect broken_rule_from(
+    idle,
+    inspector,
+    db => force_inspection(edit db, inspector, [], revision: 2),
+  ).contains("inspects a binder")
+
+  busy = sample_with(each(OpenList { to: 2 }, started))
+  expect broken_rule_from(busy, "ewa", db => force_inspection(edit db, "ewa", [lost])) == ""
+  expect broken_rule_from(busy, "jan", db => force_inspection(edit db, "jan", [lost]))
+    .contains("inspects a binder")
+
+  revision = each(0, 1)
+  set_revision(edit idle, revision)
+  edit_binder(edit idle, it => { it.is_retired = revision == 1 })
+  expect broken_rule_from(
+    idle,
+    "ewa",
+    db => force_inspection(edit db, "ewa", [], revision: revision),
+  ).contains("inspects a binder")
+}
+
+test "findings only change with a log entry, and as that says" {
+  var before = sample_with(none)
+  force_findings(edit before, [lost])
+  expect broken_rule_from(before, each("jan", "ewa"), db => force_findings(edit db, []))
+    .contains("only change with a log entry")
+  expect broken_rule_from(before, "ewa", db => force_correction(edit db, 1, 1, "ewa"))
+    .contains("what's recorded")
+  expect broken_rule_from(before, "ewa", db => {
+    force_correction(edit db, 1, 1, "ewa")
+    force_findings(edit db, [])
+  }) == ""
+
+  expect broken_rule_from(before, "jan", db => {
+    force_inspection(edit db, "jan", [lost])
+    force_findings(edit db, [])
+  }).contains("what's recorded")
+}
+
+test "new findings have a new version" {
+  expect broken_rule_from(sample_with(none), "jan", db => {
+    force_inspection(edit db, "jan", [lost][..each(0, 1)])
+    edit_binder(edit db, it => { it.findings_version = 0 })
+  }).contains("findings have a new version")
+}
+
 test "a start's check finds rows that disagree" {
   var db = sample_state()
   expect db.has_valid_rows()

@@ -102,7 +102,13 @@ export mutation open(user: User, edit db: State, binder_id: Text, to: Int) {
       and binder.revision < to
       and (old db).revisions.has(to))
   claim if succeeds and was is some(binder) {
-    only_saves(old db, db, binder_id, Binder { ..binder, open_list: OpenList { to } })
+    db.binders.row(binder_id) is some(now)
+      and now.lists_opened > binder.lists_opened
+      and only_saves(old db, db, binder_id, Binder {
+        ..binder,
+        open_list: OpenList { to },
+        lists_opened: now.lists_opened,
+      })
   }
 
   saved = access.kept_binder(db, user, binder_id)
@@ -115,7 +121,8 @@ export mutation open(user: User, edit db: State, binder_id: Text, to: Int) {
     fail calls.invalid("This binder has already had that revision.")
   }
 
-  db.binders.put(binder_id, Binder { ..saved, open_list: OpenList { to } })
+  lists_opened = saved.lists_opened + 1
+  db.binders.put(binder_id, Binder { ..saved, open_list: OpenList { to }, lists_opened })
 }
 
 // Ticks help a keeper to find their place again, and the first one starts the list for good.
@@ -175,20 +182,17 @@ export mutation confirm(user: User, edit db: State, edit tx: Tx, seen: Seen<List
   spec was = (old db).binders.row(seen.value.binder_id)
   claim if (old db).is_valid() { succeeds == is_own_open_list(was, user, seen.value) }
 
-  // It closes the list, and leaves every other binder alone, even the same keeper's.
+  // It closes the list and clears the findings. Every other binder stays, even the same keeper's.
   claim if succeeds and was is some(binder) {
-    only_saves(old db, db, seen.value.binder_id, Binder {
-      ..binder,
-      revision: seen.value.to,
-      open_list: none,
-    })
+    state.is_reset_to(binder, db.binders.row(seen.value.binder_id), seen.value.to)
+      and db.binders.differs_only_at((old db).binders, seen.value.binder_id)
   }
 
   id = seen.value.binder_id
   saved = access.kept_binder(db, user, id)
   revision = still_open(saved, seen.value).to
   _ = access.revision(db, user, revision)
-  db.binders.put(id, Binder { ..saved, revision, open_list: none })
+  db.binders.put(id, saved.recorded_at(revision))
   db.add_to_log(tx, id, revision, :swapped)
 }
 

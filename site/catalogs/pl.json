@@ -108,6 +108,7 @@
   "site/src/binder_records.Say.corrected: Corrected by {name}: {reason}": "Korekta ({name}): {reason}",
   "site/src/binder_records.Say.heading: At revision {revision} it has {count, plural, one {# page} other {# pages}}": "W wydaniu {revision} ma {count, plural, one {# stronę} few {# strony} many {# stron} other {# strony}}",
   "site/src/binder_records.Say.how_to_check: Compare each code with the one at the foot of the sheet. Open a page to print it again.": "Porównaj każdy kod z kodem w stopce kartki. Otwórz stronę, aby wydrukować ją ponownie.",
+  "site/src/binder_records.Say.inspected: Inspected by {name}: {count, plural, =0 {no findings} one {# finding} other {# findings}}": "Kontrola ({name}): {count, plural, =0 {bez usterek} one {# usterka} few {# usterki} many {# usterek} other {# usterki}}",
   "site/src/binder_records.Say.is_empty: This binder is recorded as having no pages yet.": "Według ewidencji ten segregator nie ma jeszcze żadnych stron.",
   "site/src/binder_records.Say.print: Print the contents": "Drukuj spis stron",
   "site/src/binder_records.Say.swapped: Swap confirmed by {name}": "Wymianę potwierdził(a): {name}",
@@ -288,9 +289,11 @@
   "site/src/swap_start.Say.totals: You'll take out {taken, plural, one {# page} other {# pages}} and put in {put, plural, one {# page} other {# pages}}.": "Trzeba wyjąć {taken, plural, one {# stronę} few {# strony} many {# stron} other {# strony}} i włożyć {put, plural, one {# stronę} few {# strony} many {# stron} other {# strony}}.",
   "site/src/swap_start.Say.up_to_date: There's nothing to swap.": "Nie ma nic do wymiany.",
   "text: (what you haven't saved will be lost)": "(niezapisane zmiany zostaną utracone)",
+  "text: A binder that's retired, or has no pages, can't be inspected.": "Nie można skontrolować segregatora, który wycofano z użytku lub który nie ma stron.",
   "text: A change made by the previous account may or may not have been saved.": "Nie wiadomo, czy zapisano zmianę z poprzedniego konta.",
   "text: A change wasn't kept, because its item has been closed, replaced or removed.": "Nie zachowano zmiany, bo jej element zamknięto, zastąpiono lub usunięto.",
   "text: A list is already open for this binder.": "Ten segregator ma już otwartą listę.",
+  "text: A page number can only be entered once.": "Każdy numer strony można wpisać tylko raz.",
   "text: A password has to be 1 to 4,096 bytes.": "Hasło musi mieć od 1 do 4096 bajtów.",
   "text: A service that this site needs isn't available. Please try again.": "Potrzebna usługa jest niedostępna. Spróbuj ponownie.",
   "text: Another tab is sending this.": "Inna karta właśnie to wysyła.",
@@ -314,10 +317,12 @@
   "text: It will keep trying.": "Próby będą ponawiane.",
   "text: Keep mine": "Zachowaj moją wersję",
   "text: Keep them": "Zachowaj",
+  "text: No page {number} has ever been published. Take that sheet out.": "Strony {number} nigdy nie opublikowano. Wyjmij tę kartkę.",
   "text: Nothing has changed since the last revision.": "Od ostatniego wydania nic się nie zmieniło.",
   "text: Notifications": "Powiadomienia",
   "text: OK": "OK",
   "text: Only a binder's keeper can swap its pages.": "Strony może wymieniać tylko opiekun segregatora.",
+  "text: Only a commander can save an inspection while a list is open.": "Gdy lista jest otwarta, kontrolę może zapisać tylko dowódca.",
   "text: Part of it may have been done, so please check.": "Część mogła zostać wykonana, więc to sprawdź.",
   "text: Part of this form may not have loaded. Continue anyway?": "Część formularza mogła się nie wczytać. Kontynuować?",
   "text: Please sign in.": "Zaloguj się.",
@@ -362,6 +367,7 @@
   "text: That's a little too long for one sheet.": "To trochę za dużo na jedną kartkę.",
   "text: That's what is recorded already.": "Tak właśnie jest w ewidencji.",
   "text: The change that this page was checking on was saved after all.": "Sprawdzana zmiana została jednak zapisana.",
+  "text: The code for page {number} needs six characters, from 0 to 9 and A to F.": "Kod strony {number} musi mieć sześć znaków, od 0 do 9 i od A do F.",
   "text: The draft has changed since you reviewed it. Read it again before you publish.": "Projekt zmienił się od Twojego przeglądu. Przeczytaj go ponownie przed publikacją.",
   "text: The form that you sent before this page loaded was saved.": "Formularz wysłany przed wczytaniem tej strony został zapisany.",
   "text: The form was busy, so it didn't take what you typed: “{text}”": "Formularz był zajęty i nie przyjął tekstu: „{text}”",
@@ -382,6 +388,7 @@
   "text: There's nothing at this address.": "Pod tym adresem nic nie ma.",
   "text: These couldn't be put back:": "Nie udało się przywrócić:",
   "text: This binder has already had that revision.": "Ten segregator otrzymał już to wydanie.",
+  "text: This binder's record or its list has changed since the inspection began. Nothing was saved, so start again.": "Od rozpoczęcia kontroli zmieniła się ewidencja tego segregatora lub jego lista. Niczego nie zapisano, więc zacznij od nowa.",
   "text: This browser is too old for this page, so parts of it may not work.": "Ta przeglądarka jest zbyt stara, więc część funkcji może nie działać.",
   "text: This changed to “{text}” while you were editing.": "W trakcie Twojej edycji ktoś zmienił to na „{text}”.",
   "text: This changed while you were editing.": "Ktoś to zmienił w trakcie Twojej edycji.",

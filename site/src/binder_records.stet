@@ -16,6 +16,7 @@ table Say                             | text: Literal? {
   added(name: Text)                   | `Added by {name}`
   swapped(name: Text)                 | `Swap confirmed by {name}`
   corrected(name: Text, reason: Text) | `Corrected by {name}: {reason}`
+  inspected(name: Text, count: Int)   | `Inspected by {name}: {count, plural, =0 {no findings} one {# finding} other {# findings}}`
 }
 
 Say is translated
@@ -66,5 +67,6 @@ fn describe(change: LoggedChange) -> Text {
     :added => say(:added(change.name))
     :swapped => say(:swapped(change.name))
     :corrected(reason) => say(:corrected(change.name, reason))
+    :inspected(findings, _) => say(:inspected(change.name, findings.size))
   }
 }

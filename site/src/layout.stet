@@ -41,7 +41,9 @@ pub view Layout(children: view()) {
 
 // Each frame draws this above its screen, and below any menu bar. A screen fills the window, so
 // typing whose form has gone wouldn't be noticed under it.
-pub view UnsavedTyping() { <div class="unsaved screen-only"><drafts.UnsavedDrafts/></div> }
+pub view UnsavedTyping() {
+  <div class="unsaved screen-only"><drafts.UnsavedDrafts/></div>
+}
 
 // Goes around the screens that need no account.
 pub view Outside(children: view()) in Layout {

@@ -1,0 +1,157 @@
+// Recording how a binder's paper differs from its recorded revision.
+import calls
+import server/backend { Tx, User }
+import ../share/findings { Began, Entry, Finding, Wording }
+import ../share/sheet { Content }
+import ./access
+import ./numbering
+import ./roles
+import ./state { Binder, is_kept_by, Issues, only_saves, page_at, State }
+
+// A number that has no entry is as recorded.
+pub data Inspection { began: Began, entries: List<Entry> }
+
+pub data PublishedNumber { key number: Text, wordings: List<Wording> }
+
+// `start` has an entry for each recorded page and each stray sheet, with the present findings
+// filled in. `numbers` has every one that has been published, up to revision `latest`.
+pub data Worksheet { start: Inspection, latest: Int, numbers: List<PublishedNumber> }
+
+export query worksheet(user: User, db: State, binder_id: Text) -> Worksheet {
+  saved = access.binder(db, user, binder_id)
+  check_inspectable(saved)
+  recorded = db.pages_at(saved.revision)
+  numbers = numbering.filed(Set.of(db.issues.all().keys().map(((number, _)) => number)).keys())
+  entries = numbers.filter_map(number => {
+    if saved.finding_at(number) is some(finding) { return finding.entry() }
+    if recorded.has(number) { Entry { number, mark: :as_recorded } } else { none }
+  })
+
+  Worksheet {
+    start: Inspection { began: beginning_now(db, binder_id, saved), entries },
+    latest: db.latest(),
+    numbers: numbers.map(number => PublishedNumber {
+      number,
+      wordings: wordings_of(db.issues, number, recorded.get(number), db.latest()),
+    }),
+  }
+}
+
+// `shown_latest` is the latest revision that the inspector's screen had. Codes are judged by that,
+// so that a publication can't turn what the screen said into something else.
+export mutation save(
+  user: User,
+  edit db: State,
+  edit tx: Tx,
+  binder_id: Text,
+  shown_latest: Int,
+  inspection: Inspection,
+) {
+  spec was = (old db).binders.row(binder_id)
+
+  // Only a commander inspects someone else's binder, or one whose list is open.
+  claim if succeeds {
+    roles.is_commander(user.role) or (is_kept_by(was, user.id) and was?.open_list is none)
+  }
+
+  // Nothing has been logged since it began, and any open list is the one that was open then.
+  claim if succeeds {
+    (old db).log.count_in(:under(binder_id)) == inspection.began.log_size
+      and (was?.open_list is none or was?.lists_opened == inspection.began.list_number)
+  }
+
+  // It replaces the findings and closes any list. The revision and every other binder stay.
+  claim if succeeds {
+    was is some(binder)
+      and db.binders.row(binder_id) is some(now)
+      and only_saves(old db, db, binder_id, Binder {
+        ..binder,
+        open_list: none,
+        findings: now.findings,
+        findings_version: now.findings_version,
+        inspected_at: tx.now,
+      })
+  }
+
+  saved = access.inspected_binder(db, user, binder_id)
+  check_inspectable(saved)
+  if inspection.began.is_overtaken(beginning_now(db, binder_id, saved)) {
+    fail calls.invalid(
+      "This binder's record or its list has changed since the inspection began. Nothing was saved, so start again."
+    )
+  }
+
+  if not saved.revision <= shown_latest <= db.latest() {
+    fail calls.invalid("That revision hasn't been published.")
+  }
+
+  found = findings_in(db, inspection.entries, saved.revision, shown_latest)
+  db.binders.put(binder_id, Binder {
+    ..saved,
+    open_list: none,
+    findings: found,
+    findings_version: saved.findings_version + 1,
+    inspected_at: tx.now,
+  })
+
+  db.add_to_log(tx, binder_id, saved.revision, :inspected(found, saved.open_list is not none))
+}
+
+fn check_inspectable(saved: Binder) {
+  if not saved.can_be_inspected() {
+    fail calls.invalid("A binder that's retired, or has no pages, can't be inspected.")
+  }
+}
+
+fn beginning_now(db: State, binder_id: Str, saved: Binder) -> Began {
+  Began {
+    log_size: db.log.count_under(binder_id),
+    list_number: saved.open_list.map(_ => saved.lists_opened),
+  }
+}
+
+// Gives them in filing order.
+fn findings_in(db: State, entries: [Entry], revision: Int, latest: Int) -> List<Finding> {
+  if Set.of(entries.map(it => it.number[..])).size != entries.size {
+    fail calls.invalid("A page number can only be entered once.")
+  }
+
+  recorded = db.pages_at(revision)
+  var found = List<Finding>()
+  for entry in entries {
+    number = entry.number
+    wordings = wordings_of(db.issues, number, recorded.get(number), latest)
+    if wordings.is_empty() {
+      fail calls.invalid(`No page {number} has ever been published. Take that sheet out.`)
+        .with_value("number", number)
+    }
+
+    match findings.judge(entry, wordings) {
+      :agrees => {}
+      :differs(how) => found.push(Finding { number, found: how })
+      :not_a_code => fail calls.invalid(
+        `The code for page {number} needs six characters, from 0 to 9 and A to F.`
+      ).with_value("number", number)
+    }
+  }
+
+  found.sorted_by(it => numbering.place_of(it.number))
+}
+
+// Each different wording that `number` has been published with, up to revision `latest`.
+fn wordings_of(issues: Issues, number: Str, recorded: Content?, latest: Int) -> List<Wording> {
+  var wordings = List<Wording>(), seen = Set<Content>()
+  for (_, issued_in) in issues.all().under(number).keys() {
+    content = issues.get((number, issued_in))?.content else continue
+    if issued_in > latest or seen.has(content) { continue }
+    seen.add(content)
+    wordings.push(Wording {
+      issued_in,
+      title: content.title,
+      code: sheet.check_code(number, content),
+      is_recorded: content == recorded,
+    })
+  }
+
+  wordings
+}

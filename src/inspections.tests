@@ -1,0 +1,214 @@
+import calls { Seen }
+import server/scenarios { TestClient, anonymous, kill, start }
+import ./binders
+import ./draft
+import ./helpers {
+  add_binder, begin_inspection, coded, commander, inspect, missing, open_list, publish, remove_page,
+  rewrite_page, save_inspection, saying, unusable,
+}
+import ./main { play }
+import ./overview
+import ./people { invited }
+import ./swaps
+
+with scenarios
+
+// Publishes these, and returns the commander, Jan, and the id of Jan's binder at `revision`.
+//
+//     Page        Revision 1   Revision 2
+//     1  Alarm    first        first
+//     1A Muster                first
+//     2  Fire     8AA04B       C75EA7
+//     3  Flood    B2168E
+//     4  Gas      E541DF       E541DF
+pub fn binder_at(revision: Int) -> (TestClient, TestClient, Text) {
+  (chief, (jan, jan_id)) = (commander(), invited("jan"))
+  var last: Text? = none
+  for page in [
+    saying("Alarm", "Sound the siren."),
+    saying("Fire", "Use water."),
+    saying("Flood", "Climb."),
+    saying("Gas", "Cut the power."),
+  ] {
+    last = chief.send(Server.draft.add(last, page))
+  }
+
+  publish(chief)
+  _ = chief.send(Server.draft.add("1", saying("Muster", "Count the crew.")))
+  rewrite_page(chief, "2", "Use foam.")
+  remove_page(chief, "3")
+  publish(chief)
+  id = add_binder(chief, "Bytom", jan_id, revision)
+  (chief, jan, id)
+}
+
+pub fn publish_wording(chief: TestClient, number: Str, body: Str) {
+  rewrite_page(chief, number, body)
+  publish(chief)
+}
+
+pub fn correct(chief: TestClient, id: Str, revision: Int) {
+  seen = Seen.of(chief.send(Server.overview.one(id)).record)
+  chief.send(Server.binders.correct(seen, revision, "Audit"))
+}
+
+pub fn written(found: [Finding]) -> List<Text> {
+  found.map(it => match it.found {
+    :missing => "{it.number} missing"
+    :unusable => "{it.number} unusable"
+    :sheet(code, issued_in) => "{it.number} {code} of {issued_in}"
+  })
+}
+
+pub fn findings_of(reader: TestClient, id: Str) -> List<Text> {
+  written(reader.send(Server.overview.one(id)).findings)
+}
+
+const start_again = "so start again"
+
+test "an inspection replaces the findings, leaves the revision, and is logged for good" {
+  play(() => {
+    (chief, jan, id) = binder_at(2)
+    inspect(jan, id, [unusable("4"), coded("3", "B2168E"), missing("1"), coded("2", "8aa04b")])
+    four: List<Text> = ["1 missing", "2 8AA04B of 1", "3 B2168E of 1", "4 unusable"]
+    expect findings_of(jan, id) == four
+    expect begin_inspection(chief, id).start.entries == [
+      missing("1"),
+      Entry { number: "1A", mark: :as_recorded },
+      coded("2", "8AA04B"),
+      coded("3", "B2168E"),
+      unusable("4"),
+    ]
+
+    inspect(chief, id, [missing("1A")])
+    _ = chief.send(Server.people.rename(people.id_of(chief, "jan"), calls.Edit.of("jan", "Jan N.")))
+    kill()
+    start([])
+    expect findings_of(jan, id) == ["1A missing"]
+    log = jan.send(Server.overview.log(id))
+    expect log.map(it => "{it.revision} {it.name}") == ["2 Commander", "2 jan", "2 Commander"]
+    expect log[1].cause is :inspected(found, false) and written(found) == four
+  })
+}
+
+test "what agrees with the record is no finding, and the draft makes no difference" {
+  play(() => {
+    (chief, jan, id) = binder_at(2)
+    rewrite_page(chief, "4", "Withdraw.")
+    expect chief.send(Server.draft.add("4", saying("Pumps"))) == "5"
+    inspect(jan, id, [coded("4", "E541DF"), missing("3")])
+    expect findings_of(jan, id).is_empty()
+
+    expect inspect(jan, id, [coded("4", "12345")]) fails e and e.message.contains("six characters")
+    expect inspect(jan, id, [missing("4"), unusable("4")]) fails e and e.message.contains("once")
+    for number in ["5", "99"] {
+      expect inspect(jan, id, [unusable(number)]) fails e
+        and e.message == "No page {number} has ever been published. Take that sheet out."
+    }
+
+    // The draft is published after the save, or between the screen's verdict and the save.
+    (begun, is_overtaken) = (begin_inspection(jan, id), each(false, true))
+    if is_overtaken { publish(chief) }
+    save_inspection(jan, id, begun, [coded("4", each("3DFA1A", "000000"))])
+    if not is_overtaken { publish(chief) }
+    expect findings_of(jan, id) == ["4 unusable"]
+
+    inspect(jan, id, [coded("4", "3DFA1A"), unusable("5")])
+    expect findings_of(jan, id) == ["4 3DFA1A of 3", "5 unusable"]
+  })
+}
+
+test "a code that two wordings share is unusable, but a wording that returns counts once" {
+  play(() => {
+    (chief, jan, id) = binder_at(2)
+    publish_wording(chief, "2", "Use water.")
+    publish_wording(chief, "4", "Call extension 885632.")
+    entries = [coded("2", "8AA04B"), coded("4", "8744EF")]
+    inspect(jan, id, entries)
+    publish_wording(chief, "4", "Call extension 537576.")
+    expect findings_of(jan, id) == ["2 8AA04B of 1", "4 8744EF of 4"]
+
+    correct(chief, id, each(2, 5))
+    inspect(jan, id, [coded("4", "8744EF")])
+    expect findings_of(jan, id) == ["4 unusable"]
+  })
+}
+
+type Meanwhile = confirmed | corrected | inspected | list_opened | list_put_away | published
+
+test "a save is refused if the record has changed since it began, or a list has been opened" {
+  play(() => {
+    (chief, jan, id) = binder_at(1)
+    (begun, meanwhile) = (begin_inspection(chief, id), each(Meanwhile.all))
+    match meanwhile {
+      :confirmed => jan.send(Server.swaps.confirm(Seen.of(open_list(jan, id, 2).id)))
+      :corrected => for revision in [2, 1] { correct(chief, id, revision) }
+      :inspected => inspect(jan, id, [])
+      :list_opened => _ = open_list(jan, id, 2)
+      :list_put_away => jan.send(Server.swaps.close(Seen.of(open_list(jan, id, 2).id)))
+      :published => publish_wording(chief, "4", "Withdraw.")
+    }
+
+    if meanwhile is :list_put_away | :published {
+      save_inspection(chief, id, begun, [missing("1")])
+      expect findings_of(jan, id) == ["1 missing"]
+    } else {
+      expect save_inspection(chief, id, begun, [missing("1")]) fails e
+        and e.message.contains(start_again)
+      expect findings_of(jan, id).is_empty()
+    }
+  })
+}
+
+test "only a commander inspects while a list is open, and only closes the one that they knew of" {
+  play(() => {
+    (chief, jan, id) = binder_at(1)
+    first = open_list(jan, id, 2)
+    expect inspect(jan, id, []) fails e and e.kind is :forbidden
+    begun = begin_inspection(chief, id)
+    jan.send(Server.swaps.close(Seen.of(first.id)))
+    second = open_list(jan, id, 2)
+    expect save_inspection(chief, id, begun, []) fails e and e.message.contains(start_again)
+
+    again = begin_inspection(chief, id)
+    jan.send(Server.swaps.set_ticked("2", second.id, true))
+    save_inspection(chief, id, again, [])
+    expect jan.send(Server.swaps.list(id)) is none
+    expect jan.send(Server.overview.log(id))[0].cause == :inspected([], true)
+  })
+}
+
+test "a correction clears the findings that its commander saw, and may name the same revision" {
+  play(() => {
+    (chief, jan, id) = binder_at(2)
+    seen = Seen.of(chief.send(Server.overview.one(id)).record)
+    inspect(jan, id, [missing("1")])
+    expect chief.send(Server.binders.correct(seen, 2, "Audit")) fails e
+      and e.code == "changed_elsewhere"
+    correct(chief, id, 2)
+    expect findings_of(jan, id).is_empty()
+    expect correct(chief, id, 2) fails e and e.message.contains("recorded already")
+  })
+}
+
+test "nobody else inspects a binder, and nobody inspects one that's retired or empty" {
+  play(() => {
+    (chief, _, id) = binder_at(2)
+    begun = begin_inspection(chief, id)
+    others: List<(TestClient, calls.CallErrorKind)> = [
+      (invited("ola").0, :not_found),
+      (anonymous(), :signed_out),
+    ]
+    for (other, kind) in others {
+      expect begin_inspection(other, id) fails e and e.kind == kind
+      expect save_inspection(other, id, begun, []) fails e and e.kind == kind
+    }
+
+    chief.send(Server.binders.set_retired(id, true))
+    for barred in [id, add_binder(chief, "Zabrze", none, 0)] {
+      expect begin_inspection(chief, barred) fails e and e.message.contains("can't be inspected")
+      expect save_inspection(chief, barred, begun, []) fails e
+        and e.message.contains("can't be inspected")
+    }
+  })
+}
