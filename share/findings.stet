@@ -6,17 +6,18 @@ pub type Mark = as_recorded | missing | unusable | another_sheet
 // `code` is as it was typed, and only counts for another sheet.
 pub data Entry { key number: Text, mark: Mark, code: Text = "" }
 
-// A sheet has the wording that revision `issued_in` gave its number, which nothing later can alter.
-pub type Found = missing | unusable | sheet(code: Text, issued_in: Int)
+// How a binder differs from its recorded revision at one page number. A sheet has the wording that
+// revision `issued_in` gave that number, which nothing later can alter.
+pub type Finding = missing | unusable | sheet(code: Text, issued_in: Int)
 
-// How a binder differs from its recorded revision at one page number.
-pub data Finding { key number: Text, found: Found }
+// By page number, in filing order.
+pub type Findings = Map<Text, Finding>
 
 // One of the different wordings that a number has been published with. `issued_in` is the first
 // revision that had it, and `is_recorded` says whether the binder's recorded revision has it.
 pub data Wording { issued_in: Int, title: Text, code: Text, is_recorded: Bool }
 
-pub type Verdict = agrees | differs(Found) | not_a_code
+pub type Verdict = agrees | differs(Finding) | not_a_code
 
 // `wordings` are all those of the entry's number.
 pub fn judge(entry: Entry, wordings: [Wording]) -> Verdict {
@@ -62,11 +63,11 @@ fn is_code(code: Str) -> Bool {
 }
 
 // The entry that the next inspection starts with.
-pub fn Finding.entry(self) -> Entry {
-  match @found {
-    :missing => Entry { number: @number, mark: :missing }
-    :unusable => Entry { number: @number, mark: :unusable }
-    :sheet(code, _) => Entry { number: @number, mark: :another_sheet, code }
+pub fn Finding.entry(self, number: Str) -> Entry {
+  match self {
+    :missing => Entry { number, mark: :missing }
+    :unusable => Entry { number, mark: :unusable }
+    :sheet(code, _) => Entry { number, mark: :another_sheet, code }
   }
 }
 

@@ -30,6 +30,6 @@ test "a slip in typing isn't taken for a code" {
 }
 
 test "a finding that's filled in and left alone is found again" {
-  found = each(Found.missing, :unusable, :sheet("8AA04B", 1))
-  expect judge(Finding { number: "2", found }.entry(), [water, foam]) == :differs(found)
+  found = each(Finding.missing, :unusable, :sheet("8AA04B", 1))
+  expect judge(found.entry("2"), [water, foam]) == :differs(found)
 }

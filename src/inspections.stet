@@ -1,7 +1,7 @@
 // Recording how a binder's paper differs from its recorded revision.
 import calls
 import server/backend { Tx, User }
-import ../share/findings { Began, Entry, Finding, Wording }
+import ../share/findings { Began, Entry, Findings, Wording }
 import ../share/sheet { Content }
 import ./access
 import ./numbering
@@ -23,7 +23,7 @@ export query worksheet(user: User, db: State, binder_id: Text) -> Worksheet {
   recorded = db.pages_at(saved.revision)
   numbers = numbering.filed(Set.of(db.issues.all().keys().map(((number, _)) => number)).keys())
   entries = numbers.filter_map(number => {
-    if saved.finding_at(number) is some(finding) { return finding.entry() }
+    if saved.findings.get(number) is some(finding) { return finding.entry(number) }
     if recorded.has(number) { Entry { number, mark: :as_recorded } } else { none }
   })
 
@@ -110,15 +110,14 @@ fn beginning_now(db: State, binder_id: Str, saved: Binder) -> Began {
   }
 }
 
-// Gives them in filing order.
-fn findings_in(db: State, entries: [Entry], revision: Int, latest: Int) -> List<Finding> {
+fn findings_in(db: State, entries: [Entry], revision: Int, latest: Int) -> Findings {
   if Set.of(entries.map(it => it.number[..])).size != entries.size {
     fail calls.invalid("A page number can only be entered once.")
   }
 
   recorded = db.pages_at(revision)
-  var found = List<Finding>()
-  for entry in entries {
+  var found: Findings = Map()
+  for entry in entries.sorted_by(it => numbering.place_of(it.number)) {
     number = entry.number
     wordings = wordings_of(db.issues, number, recorded.get(number), latest)
     if wordings.is_empty() {
@@ -128,14 +127,14 @@ fn findings_in(db: State, entries: [Entry], revision: Int, latest: Int) -> List<
 
     match findings.judge(entry, wordings) {
       :agrees => {}
-      :differs(how) => found.push(Finding { number, found: how })
+      :differs(finding) => found[number] = finding
       :not_a_code => fail calls.invalid(
         `The code for page {number} needs six characters, from 0 to 9 and A to F.`
       ).with_value("number", number)
     }
   }
 
-  found.sorted_by(it => numbering.place_of(it.number))
+  found
 }
 
 // Each different wording that `number` has been published with, up to revision `latest`.

@@ -52,11 +52,11 @@ pub fn correct(chief: TestClient, id: Str, revision: Int) {
   chief.send(Server.binders.correct(seen, revision, "Audit"))
 }
 
-pub fn written(found: [Finding]) -> List<Text> {
-  found.map(it => match it.found {
-    :missing => "{it.number} missing"
-    :unusable => "{it.number} unusable"
-    :sheet(code, issued_in) => "{it.number} {code} of {issued_in}"
+pub fn written(found: Findings) -> List<Text> {
+  found.map((number, finding) => match finding {
+    :missing => "{number} missing"
+    :unusable => "{number} unusable"
+    :sheet(code, issued_in) => "{number} {code} of {issued_in}"
   })
 }
 
@@ -174,7 +174,7 @@ test "only a commander inspects while a list is open, and only closes the one th
     jan.send(Server.swaps.set_ticked("2", second.id, true))
     save_inspection(chief, id, again, [])
     expect jan.send(Server.swaps.list(id)) is none
-    expect jan.send(Server.overview.log(id))[0].cause == :inspected([], true)
+    expect jan.send(Server.overview.log(id))[0].cause == :inspected(Map(), true)
   })
 }
 

@@ -1,6 +1,6 @@
 // How far behind each binder is, and how its record came to be.
 import server/backend { User }
-import ../share/findings { Finding }
+import ../share/findings { Findings }
 import ./access
 import ./binders { Details, Record }
 import ./roles
@@ -25,7 +25,7 @@ pub data Standing {
   pages_out: Int,
   pages_in: Int,
   progress: Progress?,
-  findings: List<Finding>,
+  findings: Findings,
 }
 
 pub type Cause = state.Cause

@@ -7,7 +7,7 @@ import server/members
 import server/private_rows { Private }
 import server/saved_state
 import server/store
-import ../share/findings { Finding }
+import ../share/findings { Findings }
 import ../share/sheet { Content }
 import ./roles { Role }
 import ./rule_checks
@@ -61,8 +61,8 @@ pub data Binder {
   open_list: OpenList? = none,
   is_retired: Bool = false,
 
-  // How its paper differs from that revision, in filing order.
-  findings: List<Finding> = [],
+  // How its paper differs from that revision.
+  findings: Findings = Map(),
 
   // This goes up at each inspection, and when findings are cleared. So it tells apart two lists
   // that join the same revisions, but start from different paper.
@@ -74,16 +74,12 @@ pub data Binder {
   lists_opened: Int = 0,
 }
 
-pub fn Binder.finding_at(self, number: Str) -> Finding? {
-  @findings.first_where(it => it.number == number)
-}
-
 pub fn Binder.can_be_inspected(self) -> Bool { not @is_retired and @revision != 0 }
 
 // The binder once a confirmation or a correction has said that it's exactly `revision`.
 pub fn Binder.recorded_at(self, revision: Int) -> Binder {
   findings_version = @findings_version + if @findings.is_empty() { 0 } else { 1 }
-  Binder { ..self, revision, open_list: none, findings: [], findings_version }
+  Binder { ..self, revision, open_list: none, findings: Map(), findings_version }
 }
 
 // Whether `now` is `was` at exactly `revision`, with no list and no findings.
@@ -93,7 +89,7 @@ pub spec fn is_reset_to(was: Binder, now: Binder?, revision: Int) -> Bool {
       ..was,
       revision,
       open_list: none,
-      findings: [],
+      findings: Map(),
       findings_version: it.findings_version,
     }
 }
@@ -108,7 +104,7 @@ pub type Cause =
   | added
   | swapped
   | corrected(reason: Note)
-  | inspected(findings: List<Finding>, closed_list: Bool)
+  | inspected(findings: Findings, closed_list: Bool)
 
 // One change to what a binder is recorded to hold, or an inspection of it. `user_name` is the one
 // that they had then, and is none in a row from an older release.

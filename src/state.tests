@@ -254,27 +254,29 @@ test "a list leads forward, to a published revision" {
     .contains("leads forward")
 }
 
-const lost = Finding { number: "1", found: :missing }
+fn as_missing(numbers: [Text]) -> Findings {
+  Map.of(numbers, number => (number, findings.Finding.missing))
+}
 
-fn force_findings(edit db: State, findings: [Finding]) {
+fn force_findings(edit db: State, missing: [Text]) {
   edit_binder(edit db, it => {
-    it.findings = findings
+    it.findings = as_missing(missing)
     it.findings_version += 1
   })
 }
 
-fn force_inspection(edit db: State, user_id: Str, findings: [Finding], revision: Int = 1) {
+fn force_inspection(edit db: State, user_id: Str, missing: [Text], revision: Int = 1) {
   had_list = db.binders.get("b")?.open_list is not none
-  force_findings(edit db, findings)
+  force_findings(edit db, missing)
   set_revision(edit db, revision)
   edit_binder(edit db, it => { it.inspected_at = Moment.epoch() })
-  force_log(edit db, 1, user_id, revision, :inspected(findings, had_list))
+  force_log(edit db, 1, user_id, revision, :inspected(as_missing(missing), had_list))
 }
 
 test "its keeper or a commander inspects a binder, at its revision" {
   var idle = sample_with(none)
   inspector = each("jan", "ewa")
-  expect broken_rule_from(idle, inspector, db => force_inspection(edit db, inspector, [lost])) == ""
+  expect broken_rule_from(idle, inspector, db => force_inspection(edit db, inspector, ["1"])) == ""
   expect broken_rule_from(idle, "ola", db => force_inspection(edit db, "ola", [])) != ""
   expect broken_rule_from(
     idle,
@@ -283,8 +285,8 @@ test "its keeper or a commander inspects a binder, at its revision" {
   ).contains("inspects a binder")
 
   busy = sample_with(each(OpenList { to: 2 }, started))
-  expect broken_rule_from(busy, "ewa", db => force_inspection(edit db, "ewa", [lost])) == ""
-  expect broken_rule_from(busy, "jan", db => force_inspection(edit db, "jan", [lost]))
+  expect broken_rule_from(busy, "ewa", db => force_inspection(edit db, "ewa", ["1"])) == ""
+  expect broken_rule_from(busy, "jan", db => force_inspection(edit db, "jan", ["1"]))
     .contains("inspects a binder")
 
   revision = each(0, 1)
@@ -299,7 +301,7 @@ test "its keeper or a commander inspects a binder, at its revision" {
 
 test "findings only change with a log entry, and as that says" {
   var before = sample_with(none)
-  force_findings(edit before, [lost])
+  force_findings(edit before, ["1"])
   expect broken_rule_from(before, each("jan", "ewa"), db => force_findings(edit db, []))
     .contains("only change with a log entry")
   expect broken_rule_from(before, "ewa", db => force_correction(edit db, 1, 1, "ewa"))
@@ -310,14 +312,14 @@ test "findings only change with a log entry, and as that says" {
   }) == ""
 
   expect broken_rule_from(before, "jan", db => {
-    force_inspection(edit db, "jan", [lost])
+    force_inspection(edit db, "jan", ["1"])
     force_findings(edit db, [])
   }).contains("what's recorded")
 }
 
 test "new findings have a new version" {
   expect broken_rule_from(sample_with(none), "jan", db => {
-    force_inspection(edit db, "jan", [lost][..each(0, 1)])
+    force_inspection(edit db, "jan", if each(true, false) { ["1"] } else { [] })
     edit_binder(edit db, it => { it.findings_version = 0 })
   }).contains("findings have a new version")
 }

@@ -19,31 +19,32 @@ Say is translated
 
 // The table sorts and searches by these fields.
 data Row {
+  id: Text,
   station: Text,
   name: Text,
   keeper: Text,
   revision: Int,
   behind: Int,
   pages: Int,
-  binder: Standing,
 }
 
 Row is fields.Fields
 
 fn Row.new(binder: Standing) -> Row {
   Row {
+    id: binder.id,
     station: binder.details.station,
     name: binder.details.name,
     keeper: binder.keeper else "",
     revision: binder.record.revision,
     behind: binder.behind,
     pages: binder.pages_out + binder.pages_in,
-    binder,
   }
 }
 
 pub view BinderTable(binders: List<Standing>) {
   live rows = binders.map(binder => Row(binder))
+  live by_id = Map.of(binders, binder => (binder.id, binder))
   live columns = [
     data_table.column("station", say(:station), filter: true, cell_class: "wrap", also_shows: [
       "name",
@@ -53,10 +54,12 @@ pub view BinderTable(binders: List<Standing>) {
     data_table.column("behind", say(:status), searchable: false),
     data_table.column("pages", say(:to_swap), searchable: false),
   ]
-  live table = data_table.table(@rows, row => row.binder.id, @columns, default_sort: "-behind")
+  live table = data_table.table(@rows, row => row.id, @columns, default_sort: "-behind")
 
   <DataTable table={@table} label={say(:binders)}>
-    view cell(row, field) { <Cell binder={row.binder} field={field}/> }
+    view cell(row, field) {
+      if @by_id.get(row.id) is some(binder) { <Cell binder={binder} field={field}/> }
+    }
   </DataTable>
 }
 
