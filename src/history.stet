@@ -64,6 +64,7 @@ pub spec fn is_list_between(steps: [Step], issues: Issues, from: Int, to: Int) -
     step.take_out == page_at(issues, from, step.number)
       and step.put_in == page_at(issues, to, step.number)
       and step.take_out != step.put_in
+      and not step.takes_out_all
   }
 
   reaches_it and is_needed and steps.all_distinct(step => step.number)

@@ -79,7 +79,7 @@ fn standing(db: State, user: User, id: Str, saved: Binder) -> Standing {
   claim result.id == id and if db.binders.row(id) == saved { is_true(result, db) }
 
   latest = db.latest()
-  steps = db.steps_between(saved.revision, latest)
+  steps = db.steps_for(saved, latest)
   Standing {
     id,
     details: binders.details_of(saved),
@@ -90,12 +90,12 @@ fn standing(db: State, user: User, id: Str, saved: Binder) -> Standing {
     latest,
     behind: latest - saved.revision,
     behind_since: db.revisions.get(saved.revision + 1)?.published_at,
-    pages_out: steps.count(step => step.take_out is not none),
+    pages_out: steps.count(step => step.takes_any_out()),
     pages_in: steps.count(step => step.put_in is not none),
     progress: saved.open_list.map(opened => Progress {
       to: opened.to,
       done: opened.ticked.size,
-      total: db.steps_between(saved.revision, opened.to).size,
+      total: db.steps_for(saved, opened.to).size,
     }),
     findings: saved.findings,
   }
@@ -109,8 +109,8 @@ spec fn is_visible(db: State, user: User, id: Text) -> Bool {
 spec fn is_true(shown: Standing, db: State) -> Bool {
   binder = db.binders.row(shown.id) else return false
   counts_pages = any steps: List<Step> {
-    state.is_list_between(steps, db.issues, binder.revision, db.latest())
-      and shown.pages_out == steps.count(step => step.take_out is not none)
+    state.is_list_for(steps, db.issues, binder, db.latest())
+      and shown.pages_out == steps.count(step => step.takes_any_out())
       and shown.pages_in == steps.count(step => step.put_in is not none)
   }
 
@@ -118,6 +118,7 @@ spec fn is_true(shown: Standing, db: State) -> Bool {
     and shown.latest == db.latest()
     and shown.behind == db.latest() - binder.revision
     and shown.behind_since == db.revisions.row(shown.record.revision + 1)?.published_at
+    and shown.findings == binder.findings
     and counts_pages
 }
 
@@ -130,7 +131,7 @@ pub proof fn up_to_date_means_it(shown: Standing, db: State) {
   claim (shown.behind > 0) == any later: Int { later > held and db.revisions.has(later) }
   claim if shown.pages_out == 0 and shown.pages_in == 0 {
     every number: Text {
-      state.page_at(db.issues, held, number) == state.page_at(db.issues, db.latest(), number)
+      db.binders.row(shown.id) is some(binder) and state.is_right(db.issues, binder, db.latest(), number)
     }
   }
 }

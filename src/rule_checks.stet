@@ -56,7 +56,8 @@ pub fn has_authors_names(before: State, after: State, user_id: Str) -> Bool {
 
 pub fn opens_forward(was: Binder?, now: Binder?, after: State) -> Bool {
   (some(binder), some(to)) = (now, now?.open_list?.to) else return true
-  was?.open_list is not none or (binder.revision < to and after.revisions.has(to))
+  is_repair = binder.revision == to and binder.findings.size > 0
+  was?.open_list is not none or ((binder.revision < to or is_repair) and after.revisions.has(to))
 }
 
 pub fn uses_published_revisions(before: State, after: State) -> Bool {

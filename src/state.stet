@@ -1,6 +1,7 @@
 // What the server saves, and the rules that it follows. Rows are held in memory, and each change is
 // synced to a log on disk before the reply is sent.
 part history
+part recorded_pages
 part validity
 
 import server/members
@@ -72,6 +73,11 @@ pub data Binder {
 
   // This tells an inspection whether the open list is the one that it began with.
   lists_opened: Int = 0,
+}
+
+// A list to its own revision only repairs it.
+pub fn Binder.may_have_list_to(self, to: Int) -> Bool {
+  @revision < to or (@revision == to and not @findings.is_empty())
 }
 
 pub fn Binder.can_be_inspected(self) -> Bool { not @is_retired and @revision != 0 }
@@ -290,7 +296,8 @@ pub State is saved_state.Stored {
       before.binders,
       (_, was, now) => rule_checks.opens_forward(was, now, after),
     )
-    kept_forward = tx.keeps_rule("a list leads forward, to a published revision", is_forward)
+    kept_forward =
+      tx.keeps_rule("a list leads forward or repairs, to a published revision", is_forward)
     proved require kept_forward
 
     is_logged = binders.all_changes(before.binders, (id, was, now) => {

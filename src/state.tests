@@ -179,6 +179,10 @@ test "a list doesn't change while it's open" {
   newer = OpenList { to: 3 }
   expect broken_rule(each("jan", "ewa"), db => edit_binder(edit db, it => { it.open_list = newer }))
     .contains("while it's open")
+  expect broken_rule("ewa", db => {
+    force_findings(edit db, ["1"])
+    force_log(edit db, 1, "ewa", 1, :corrected("Audit"))
+  }).contains("while it's open")
 }
 
 fn set_list(edit db: State, opened: OpenList?) {
@@ -247,10 +251,16 @@ test "a log entry or a revision has its author's name" {
   }).contains("author's name")
 }
 
-test "a list leads forward, to a published revision" {
-  before = sample_with(none)
+test "a list leads forward or repairs, to a published revision" {
+  var before = sample_with(none)
   expect broken_rule_from(before, "jan", db => set_list(edit db, OpenList { to: 3 })) == ""
   expect broken_rule_from(before, "jan", db => set_list(edit db, OpenList { to: each(0, 1, 4) }))
+    .contains("leads forward")
+
+  set_revision(edit before, 2)
+  force_findings(edit before, ["1"])
+  expect broken_rule_from(before, "jan", db => set_list(edit db, OpenList { to: 2 })) == ""
+  expect broken_rule_from(before, "jan", db => set_list(edit db, OpenList { to: 1 }))
     .contains("leads forward")
 }
 

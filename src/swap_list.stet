@@ -6,18 +6,40 @@ import ./numbering
 // A binder's pages, a revision's or the draft's, by number.
 pub type Pages = Map<Text, Content>
 
-// What to do at one page number. A page that's replaced has both parts.
-pub data Step { key number: Text, take_out: Content?, put_in: Content? }
+// What to do at one page number. A page that's replaced has both parts. With `takes_out_all`, every
+// sheet that has the number comes out, whatever it says.
+pub data Step {
+  key number: Text,
+  take_out: Content?,
+  put_in: Content?,
+  takes_out_all: Bool = false,
+}
 
-// Returns the steps in the order that their pages are filed.
-pub fn between(held: Pages, wanted: Pages) -> List<Step> {
+pub fn Step.takes_any_out(self) -> Bool {
+  claim result == (@take_out is not none or @takes_out_all)
+
+  @takes_out_all or @take_out is not none
+}
+
+// Returns the steps in the order that their pages are filed. `unusable` has the numbers at which
+// there's paper that can't stay.
+pub fn between(held: Pages, wanted: Pages, unusable: Set<Text> = Set()) -> List<Step> {
   // Following the list gives exactly the pages that are wanted.
   claim every number: Text {
     after_following(result, number, held.get(number)) == wanted.get(number)
   }
 
   // A page that ends up unchanged isn't on it.
-  claim every step in result { held.get(step.number) != wanted.get(step.number) }
+  claim every step in result {
+    held.get(step.number) != wanted.get(step.number) or unusable.has(step.number)
+  }
+
+  // Whatever is unusable comes out.
+  claim every number in unusable {
+    any step in result { step.number == number }
+  }
+
+  claim every step in result { step.takes_out_all == unusable.has(step.number) }
 
   // Nobody looks for a page that isn't there, or files a new one beside the old.
   claim every step in result { step.take_out == held.get(step.number) }
@@ -27,9 +49,14 @@ pub fn between(held: Pages, wanted: Pages) -> List<Step> {
     not numbering.is_before(result[at].number, result[at - 1].number)
   }
 
-  changed = numbering.filed(changed_numbers(held, wanted))
-  steps =
-    changed.map(number => Step { number, take_out: held.get(number), put_in: wanted.get(number) })
+  changed = numbering.filed(changed_numbers(held, wanted, unusable))
+  steps = changed.map(number => Step {
+    number,
+    take_out: held.get(number),
+    put_in: wanted.get(number),
+    takes_out_all: unusable.has(number),
+  })
+
   prove every number: Text {
     after_following(steps, number, held.get(number)) == wanted.get(number)
   } by {
@@ -39,15 +66,15 @@ pub fn between(held: Pages, wanted: Pages) -> List<Step> {
   steps
 }
 
-fn changed_numbers(held: Pages, wanted: Pages) -> List<Text> {
+fn changed_numbers(held: Pages, wanted: Pages, unusable: Set<Text>) -> List<Text> {
   claim every number: Text {
-    result.has(number) == (held.get(number) != wanted.get(number))
+    result.has(number) == (held.get(number) != wanted.get(number) or unusable.has(number))
   }
 
   claim result.all_distinct(number => number)
 
-  in_either = Set.of(held.keys() + wanted.keys())
-  in_either.keys().filter(number => held.get(number) != wanted.get(number))
+  in_any = Set.of(held.keys() + wanted.keys() + unusable.keys())
+  in_any.keys().filter(number => held.get(number) != wanted.get(number) or unusable.has(number))
 }
 
 // What a binder has at `number`, where it had `held`, once someone has done each step in turn.

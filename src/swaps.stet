@@ -9,11 +9,12 @@ import ./numbering
 import ./state { Binder, is_kept_by, only_saves, OpenList, State }
 import ./swap_list { Step }
 
-// Revisions never change, so this says exactly what's on a list.
-pub data ListId { binder_id: Text, from: Int, to: Int }
+// Revisions never change, nor does a version of the findings, so this says exactly what's on a
+// list.
+pub data ListId { binder_id: Text, from: Int, to: Int, findings_version: Int = 0 }
 
 // `goes_after` is the page that this one is filed behind, and is none for the first.
-pub data Instruction { step: Step, goes_after: Text?, is_ticked: Bool }
+pub data Instruction { step: Step, goes_after: Text?, is_ticked: Bool, is_from_finding: Bool }
 
 pub data SwapList {
   id: ListId,
@@ -35,25 +36,24 @@ export query list(user: User, db: State, binder_id: Text) -> SwapList? {
   claim if succeeds and result is some(listed) {
     listed.id.binder_id == binder_id
       and binder?.revision == listed.id.from
+      and binder?.findings_version == listed.id.findings_version
       and listed.id.to == (binder?.open_list?.to else db.latest())
       and listed.is_open == (binder?.open_list is not none)
       and listed.is_started == is_started(binder)
   }
 
-  // Following it gives exactly that revision, and reissues no page that ends up unchanged.
+  // Following it turns the binder, findings included, into exactly that revision, and touches no
+  // sheet that's right already.
   claim if succeeds and result is some(listed) {
-    state.is_list_between(
-      listed.instructions.map(it => it.step),
-      db.issues,
-      listed.id.from,
-      listed.id.to,
-    )
+    binder is some(held)
+      and state.is_list_for(listed.instructions.map(it => it.step), db.issues, held, listed.id.to)
   }
 
-  // It's in filing order, and shows just the ticks that were saved.
+  // It's in filing order, shows just the ticks that were saved, and marks each page with a finding.
   claim if succeeds and result is some(listed) {
     every at, it in listed.instructions {
       it.is_ticked == has_tick(binder, it.step.number)
+        and it.is_from_finding == binder?.findings.has(it.step.number)
         and (at == 0
           or not numbering.is_before(it.step.number, listed.instructions[at - 1].step.number))
     }
@@ -68,7 +68,7 @@ export query list(user: User, db: State, binder_id: Text) -> SwapList? {
 
   saved = access.binder(db, user, binder_id)
   if saved.open_list is some(opened) { return shown(db, binder_id, saved, opened) }
-  if access.is_keeper(user, saved) or saved.revision == db.latest() { return none }
+  if access.is_keeper(user, saved) or not saved.may_have_list_to(db.latest()) { return none }
   shown(db, binder_id, saved, OpenList { to: db.latest() })
 }
 
@@ -76,13 +76,19 @@ fn shown(db: State, binder_id: Str, saved: Binder, opened: OpenList) -> SwapList
   wanted = db.pages_at(opened.to)
   in_order = numbering.filed(wanted.keys())
   SwapList {
-    id: ListId { binder_id, from: saved.revision, to: opened.to },
+    id: ListId {
+      binder_id,
+      from: saved.revision,
+      to: opened.to,
+      findings_version: saved.findings_version,
+    },
     is_open: saved.open_list is not none,
     is_started: opened.is_started(),
-    instructions: swap_list.between(db.pages_at(saved.revision), wanted).map(step => Instruction {
+    instructions: db.steps_for(saved, opened.to).map(step => Instruction {
       step,
       goes_after: number_before(in_order, step.number),
       is_ticked: opened.ticked.has(step.number),
+      is_from_finding: saved.findings.has(step.number),
     }),
     page_count: wanted.size,
   }
@@ -93,13 +99,14 @@ fn number_before(in_order: [Text], number: Str) -> Text? {
 }
 
 export mutation open(user: User, edit db: State, binder_id: Text, to: Int) {
-  // A keeper who has no list open can open one to any later revision, and that's all it changes.
+  // A keeper who has no list open can open one to any later revision, or to its own if it has
+  // findings, and that's all it changes.
   spec was = (old db).binders.row(binder_id)
   claim succeeds
     == (is_kept_by(was, user.id)
       and was is some(binder)
       and binder.open_list is none
-      and binder.revision < to
+      and (binder.revision < to or (binder.revision == to and binder.findings.size > 0))
       and (old db).revisions.has(to))
   claim if succeeds and was is some(binder) {
     db.binders.row(binder_id) is some(now)
@@ -117,7 +124,7 @@ export mutation open(user: User, edit db: State, binder_id: Text, to: Int) {
   }
 
   _ = access.revision(db, user, to)
-  if to <= saved.revision {
+  if not saved.may_have_list_to(to) {
     fail calls.invalid("This binder has already had that revision.")
   }
 
@@ -135,8 +142,8 @@ export mutation set_ticked(
 ) {
   // A keeper can tick just the pages of their open list.
   spec was = (old db).binders.row(list_id.binder_id)
-  spec is_listed = state.page_at((old db).issues, list_id.from, number)
-    != state.page_at((old db).issues, list_id.to, number)
+  spec is_listed =
+    was is some(binder) and not state.is_right((old db).issues, binder, list_id.to, number)
   claim succeeds == (is_own_open_list(was, user, list_id) and is_listed)
 
   // Every other tick stays as it was.
@@ -157,7 +164,7 @@ export mutation set_ticked(
 
   saved = access.kept_binder(db, user, list_id.binder_id)
   var opened = still_open(saved, list_id)
-  if not db.steps_between(list_id.from, list_id.to).any(step => step.number == number) {
+  if not db.steps_for(saved, list_id.to).any(step => step.number == number) {
     fail calls.invalid("That page isn't on the list.")
   }
 
@@ -173,9 +180,11 @@ export mutation confirm(user: User, edit db: State, edit tx: Tx, seen: Seen<List
     db.binders.row(seen.value.binder_id)?.revision == seen.value.to
   }
 
-  // The list that they followed began from the binder as it was recorded.
+  // The list that they followed began from the binder as it was recorded, findings included.
   claim if succeeds {
     (old db).binders.row(seen.value.binder_id)?.revision == seen.value.from
+      and (old db).binders.row(seen.value.binder_id)?.findings_version
+        == seen.value.findings_version
   }
 
   // Its keeper's confirmation of the open list is accepted, and no other is.
@@ -226,11 +235,11 @@ export mutation close(user: User, edit db: State, seen: Seen<ListId>) {
 }
 
 fn still_open(saved: Binder, list_id: ListId) -> OpenList {
-  claim succeeds == (saved.revision == list_id.from and saved.open_list?.to == list_id.to)
+  claim succeeds == is_open_list(saved, list_id)
 
-  if saved.open_list is some(opened) and (saved.revision, opened.to) == (list_id.from, list_id.to) {
-    return opened
-  }
+  is_same_start =
+    (saved.revision, saved.findings_version) == (list_id.from, list_id.findings_version)
+  if saved.open_list is some(opened) and is_same_start and opened.to == list_id.to { return opened }
 
   fail calls.invalid(
     "That list has been confirmed or closed since you saw it. Nothing was changed."
@@ -238,8 +247,12 @@ fn still_open(saved: Binder, list_id: ListId) -> OpenList {
 }
 
 spec fn is_own_open_list(binder: Binder?, user: User, list_id: ListId) -> Bool {
-  is_kept_by(binder, user.id)
-    and binder?.revision == list_id.from
+  is_kept_by(binder, user.id) and is_open_list(binder, list_id)
+}
+
+spec fn is_open_list(binder: Binder?, list_id: ListId) -> Bool {
+  binder?.revision == list_id.from
+    and binder?.findings_version == list_id.findings_version
     and binder?.open_list?.to == list_id.to
 }
 

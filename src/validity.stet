@@ -58,12 +58,15 @@ fn check_issues(issues: Issues, latest: Int) -> Bool {
   issues.all().keys().all(key => key.1 <= latest)
 }
 
-// Each binder is empty or at a published revision, and its open list leads to a later one.
+// Each binder is empty or at a published revision, and its open list leads to a later one or
+// repairs it.
 spec fn are_published(binders: Binders, latest: Int) -> Bool {
   every id: Text {
     if binders.row(id) is some(binder) {
       0 <= binder.revision <= latest
-        and if binder.open_list is some(opened) { binder.revision < opened.to <= latest }
+        and if binder.open_list is some(opened) {
+          binder.may_have_list_to(opened.to) and opened.to <= latest
+        }
     }
   }
 }
@@ -74,7 +77,8 @@ fn check_binders(binders: Binders, latest: Int) -> Bool {
   for id in binders.all().keys() {
     binder = binders.get(id) else continue
     if not 0 <= binder.revision <= latest { return false }
-    if binder.open_list is some(opened) and not binder.revision < opened.to <= latest {
+    if binder.open_list is some(opened)
+        and not (binder.may_have_list_to(opened.to) and opened.to <= latest) {
       return false
     }
   }

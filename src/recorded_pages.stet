@@ -1,0 +1,73 @@
+// What a binder is recorded to hold: its revision, with its findings laid over it.
+part of state
+
+// The one good sheet that a binder has at a page number.
+pub spec fn sheet_at(issues: Issues, binder: Binder, number: Text) -> Content? {
+  match binder.findings.get(number) {
+    none => page_at(issues, binder.revision, number)
+    some(:missing | :unusable) => none
+    some(:sheet(_, issued_in)) => issues.row((number, issued_in))?.content
+  }
+}
+
+pub spec fn is_unusable(binder: Binder, number: Text) -> Bool {
+  binder.findings.get(number) == :unusable
+}
+
+// Whether a binder has just what revision `to` has at a page number, even if that's nothing.
+pub spec fn is_right(issues: Issues, binder: Binder, to: Int, number: Text) -> Bool {
+  sheet_at(issues, binder, number) == page_at(issues, to, number)
+    and not is_unusable(binder, number)
+}
+
+// Whether following `steps` turns a binder into exactly revision `to`. Each step takes out just
+// what's there, none touches a sheet that's right already, and no page comes twice.
+pub spec fn is_list_for(steps: [Step], issues: Issues, binder: Binder, to: Int) -> Bool {
+  reaches_it = every number: Text {
+    swap_list.after_following(steps, number, sheet_at(issues, binder, number))
+      == page_at(issues, to, number)
+  }
+
+  leaves_no_unusable = every number: Text {
+    if is_unusable(binder, number) {
+      any step in steps { step.number == number }
+    }
+  }
+
+  is_needed = every step in steps {
+    step.take_out == sheet_at(issues, binder, step.number)
+      and step.takes_out_all == is_unusable(binder, step.number)
+      and step.put_in == page_at(issues, to, step.number)
+      and not is_right(issues, binder, to, step.number)
+  }
+
+  reaches_it and leaves_no_unusable and is_needed and steps.all_distinct(step => step.number)
+}
+
+pub fn State.steps_for(self, binder: Binder, to: Int) -> List<Step> {
+  claim is_list_for(result, @issues, binder, to)
+
+  swap_list.between(good_sheets(@issues, binder), @pages_at(to), unusable: unusable_numbers(binder))
+}
+
+fn good_sheets(issues: Issues, binder: Binder) -> Pages {
+  claim every number: Text { result.get(number) == sheet_at(issues, binder, number) }
+
+  var pages = read_pages(issues, binder.revision)
+  for number, finding in binder.findings {
+    if finding is :sheet(_, issued_in)
+        and issues.get((number, issued_in))?.content is some(content) {
+      pages[number] = content
+    } else {
+      _ = pages.swap_remove(number)
+    }
+  }
+
+  pages
+}
+
+fn unusable_numbers(binder: Binder) -> Set<Text> {
+  claim every number: Text { result.has(number) == is_unusable(binder, number) }
+
+  Set.of(binder.findings.keys().filter(number => binder.findings.get(number) == :unusable))
+}
