@@ -20,6 +20,7 @@ pub data Standing {
   is_mine: Bool,
   is_retired: Bool,
   latest: Int,
+  is_up_to_date: Bool,
   behind: Int,
   behind_since: Moment?,
   pages_out: Int,
@@ -88,6 +89,7 @@ fn standing(db: State, user: User, id: Str, saved: Binder) -> Standing {
     is_mine: access.is_keeper(user, saved),
     is_retired: saved.is_retired,
     latest,
+    is_up_to_date: saved.revision == latest and saved.findings.is_empty(),
     behind: latest - saved.revision,
     behind_since: db.revisions.get(saved.revision + 1)?.published_at,
     pages_out: steps.count(step => step.takes_any_out()),
@@ -119,19 +121,27 @@ spec fn is_true(shown: Standing, db: State) -> Bool {
     and shown.behind == db.latest() - binder.revision
     and shown.behind_since == db.revisions.row(shown.record.revision + 1)?.published_at
     and shown.findings == binder.findings
+    and shown.is_up_to_date == (shown.behind == 0 and binder.findings.size == 0)
     and counts_pages
 }
 
-// A binder is never called up to date while it has missed a revision, or while a page differs.
+// A binder is never called up to date while it has missed a revision or has a finding, or while a
+// page differs.
 pub proof fn up_to_date_means_it(shown: Standing, db: State) {
   require db.is_valid() and is_true(shown, db)
 
   spec held = shown.record.revision
   claim shown.behind >= 0
   claim (shown.behind > 0) == any later: Int { later > held and db.revisions.has(later) }
-  claim if shown.pages_out == 0 and shown.pages_in == 0 {
+  claim if shown.is_up_to_date {
+    shown.behind == 0
+      and every number: Text { db.binders.row(shown.id)?.findings.has(number) == false }
+  }
+
+  claim if shown.is_up_to_date or (shown.pages_out == 0 and shown.pages_in == 0) {
     every number: Text {
-      db.binders.row(shown.id) is some(binder) and state.is_right(db.issues, binder, db.latest(), number)
+      db.binders.row(shown.id) is some(binder)
+        and state.is_right(db.issues, binder, db.latest(), number)
     }
   }
 }

@@ -10,7 +10,7 @@ import ./swaps { ListId, logged, set_up }
 
 with scenarios, test_tabs
 
-fn confirm(tab: BrowserTab, revision: Int) {
+pub fn confirm(tab: BrowserTab, revision: Int) {
   tab.click("Confirm revision {revision}")
   tab.click("Yes, record it")
 }

@@ -175,6 +175,8 @@
   "site/src/handbook_screens.Say.restore_question: Replace the unpublished changes to page {number}?": "Zastąpić nieopublikowane zmiany na stronie {number}?",
   "site/src/handbook_screens.Say.revision: Revision {number}": "Wydanie {number}",
   "site/src/instructions.Say.done: Done": "Gotowe",
+  "site/src/instructions.Say.every_sheet: Take out every sheet numbered {number}.": "Wyjmij wszystkie kartki z numerem {number}.",
+  "site/src/instructions.Say.from_finding: Found at inspection": "Wynik kontroli",
   "site/src/instructions.Say.new_first_sheet: Put in the sheet with code {code}, at the front.": "Włóż kartkę z kodem {code} na sam początek.",
   "site/src/instructions.Say.new_sheet: Put in the sheet with code {code}, after page {previous}.": "Włóż kartkę z kodem {code} za stroną {previous}.",
   "site/src/instructions.Say.old_sheet: Take out the sheet with code {code}.": "Wyjmij kartkę z kodem {code}.",
@@ -185,6 +187,7 @@
   "site/src/instructions.Say.take_out: Take out": "Wyjmij",
   "site/src/lag.Say.behind: {count, plural, one {# revision behind} other {# revisions behind}}": "{count, plural, one {# zaległe wydanie} few {# zaległe wydania} many {# zaległych wydań} other {# zaległego wydania}}",
   "site/src/lag.Say.empty: No pages": "Brak stron",
+  "site/src/lag.Say.needs_repair: Needs repair: {count, plural, one {# finding} other {# findings}}": "Wymaga naprawy: {count, plural, one {# usterka} few {# usterki} many {# usterek} other {# usterki}}",
   "site/src/lag.Say.since: since {date}": "od {date}",
   "site/src/lag.Say.swapping: Swapping to revision {to}: {done} of {total} done": "Wymiana do wydania {to}: {done} z {total}",
   "site/src/lag.Say.to_swap: {taken} out, {put} in": "{taken} do wyjęcia, {put} do włożenia",
@@ -279,11 +282,14 @@
   "site/src/swap_list_view.Say.put_away_question: Is the binder just as it was?": "Czy segregator jest nienaruszony?",
   "site/src/swap_list_view.Say.record_it: Yes, record it": "Tak, zapisz",
   "site/src/swap_list_view.Say.recorded: The binder is recorded at revision {to}.": "Zapisano, że segregator zawiera wydanie {to}.",
+  "site/src/swap_list_view.Say.repair_heading: Repair at revision {to}": "Naprawa w wydaniu {to}",
   "site/src/swap_list_view.Say.unticked: {count, plural, =0 {This is recorded under your name.} one {# page isn't ticked. Confirm only if you've swapped it too.} other {# pages aren't ticked. Confirm only if you've swapped them too.}}": "{count, plural, =0 {Zostanie to zapisane z Twoim nazwiskiem.} one {Nie odhaczono # strony. Potwierdź tylko wtedy, gdy ją też wymieniono.} few {Nie odhaczono # stron. Potwierdź tylko wtedy, gdy je też wymieniono.} many {Nie odhaczono # stron. Potwierdź tylko wtedy, gdy je też wymieniono.} other {Nie odhaczono # strony. Potwierdź tylko wtedy, gdy je też wymieniono.}}",
   "site/src/swap_list_view.Say.untouched: Yes, I've moved nothing": "Tak, jest nienaruszony",
   "site/src/swap_start.Say.heading: One list brings this binder to revision {latest}": "Jedna lista zaktualizuje ten segregator do wydania {latest}",
   "site/src/swap_start.Say.missed: What it has missed": "Zaległe wydania",
+  "site/src/swap_start.Say.only_repair: Or just repair it, and leave the missed revisions for later.": "Możesz też tylko go naprawić, a zaległe wydania zostawić na później.",
   "site/src/swap_start.Say.open: Open the list": "Otwórz listę",
+  "site/src/swap_start.Say.repair_heading: One list repairs this binder": "Jedna lista naprawi ten segregator",
   "site/src/swap_start.Say.stays: Once you open the list, it stays the same until you confirm it, even on another device.": "Otwarta lista nie zmieni się aż do potwierdzenia, nawet na innym urządzeniu.",
   "site/src/swap_start.Say.stop_at: Stop at revision {number}": "Tylko do wydania {number}",
   "site/src/swap_start.Say.totals: You'll take out {taken, plural, one {# page} other {# pages}} and put in {put, plural, one {# page} other {# pages}}.": "Trzeba wyjąć {taken, plural, one {# stronę} few {# strony} many {# stron} other {# strony}} i włożyć {put, plural, one {# stronę} few {# strony} many {# stron} other {# strony}}.",

@@ -77,7 +77,7 @@ view PagesToSwap(binder: Standing, swap: SwapList?) {
     <p class="empty">{say(:is_retired)}</p>
   } else if swap is some(list) {
     <SwapListView list={list} latest={binder.latest} is_mine={binder.is_mine}/>
-  } else if binder.behind > 0 {
+  } else if not binder.is_up_to_date {
     <SwapStart binder={binder}/>
   } else {
     <NothingToSwap/>

@@ -69,7 +69,7 @@ view AllBinders(all: List<Standing>, latest: Int) {
 }
 
 view Totals(binders: List<Standing>, latest: Int) {
-  live current = binders.count(binder => binder.behind == 0)
+  live current = binders.count(binder => binder.is_up_to_date)
   live most_missed = binders.map(binder => binder.behind).max() else 0
 
   <dl class="stats">
@@ -104,13 +104,13 @@ view OwnBinders(own: List<Standing>) {
 }
 
 view Cover(binder: Standing) {
-  <a class="card stack cover" class.is-behind={binder.behind > 0} href="/binders/{binder.id}">
+  <a class="card stack cover" class.is-behind={not binder.is_up_to_date} href="/binders/{binder.id}">
     <hgroup><h2>{binder.details.station}</h2><p>{binder.details.name}</p></hgroup>
     <div class="row">
       <span>{lag.revision_name(binder.record.revision)}</span><Track binder={binder}/>
     </div>
     <div class="row"><LagBadge binder={binder}/></div>
-    if binder.behind > 0 {
+    if not binder.is_up_to_date {
       <strong class="row">
         {say(:waiting(lag.pages_to_swap(binder)))}<Icon name={icons.arrow_right}/>
       </strong>

@@ -34,6 +34,8 @@ pub view Changes(steps: List<Step>) {
 
 pub fn title_of(step: Step) -> Text { step.put_in?.title else step.take_out?.title else "" }
 
+pub fn takes_any_out(step: Step) -> Bool { step.takes_out_all or step.take_out is not none }
+
 fn status_of(step: Step) -> Status {
   if step.take_out is none { :added } else if step.put_in is none { :removed } else { :changed }
 }

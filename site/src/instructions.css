@@ -1,7 +1,7 @@
 .instruction { gap: 0.6rem; break-inside: avoid }
 .instruction h3 { margin: 0; min-width: 10rem }
 .instruction input { width: 1.4rem; height: 1.4rem }
-.instruction label { align-items: center }
+.instruction label { align-items: center; margin-left: auto }
 .move { display: flex; gap: 0.5rem; align-items: center }
 details { margin: 0; padding: 0; border: 0 }
 summary { width: fit-content; padding: 0 0 0.4rem 1.6rem; color: var(--muted-foreground); font-weight: 400 }
@@ -12,7 +12,6 @@ summary { width: fit-content; padding: 0 0 0.4rem 1.6rem; color: var(--muted-for
 
 @media screen and (width < 40rem) {
   .instruction h3 { order: 1; flex-basis: 100% }
-  .instruction label { margin-left: auto }
 }
 
 @media print {

@@ -14,6 +14,8 @@ table Say                               | text: Literal? {
   done                                  | `Done`
   page_done(number: Text)               | `Page {number} done`
   old_sheet(code: Text)                 | `Take out the sheet with code {code}.`
+  every_sheet(number: Text) | `Take out every sheet numbered {number}.`
+  from_finding | `Found at inspection`
   new_sheet(code: Text, previous: Text) | `Put in the sheet with code {code}, after page {previous}.`
   new_first_sheet(code: Text)           | `Put in the sheet with code {code}, at the front.`
   show_text                             | `Its text`
@@ -30,7 +32,10 @@ pub view InstructionRow(instruction: Instruction, list_id: ListId, may_tick: Boo
     <header class="row">
       <PageNumber number={@step.number}/>
       <Verb step={@step}/>
-      <h3 class="title">{changes.title_of(@step)}</h3>
+      if instruction.is_from_finding {
+        <span class="badge"><Icon name={icons.clipboard_check}/>{say(:from_finding)}</span>
+      }
+      if changes.title_of(@step) != "" { <h3 class="title">{changes.title_of(@step)}</h3> }
       <label>
         <input
           type="checkbox"
@@ -42,6 +47,11 @@ pub view InstructionRow(instruction: Instruction, list_id: ListId, may_tick: Boo
         {say(:done)}
       </label>
     </header>
+    if @step.takes_out_all {
+      <p class="move">
+        <Icon name={icons.file_x} class="danger"/>{say(:every_sheet(@step.number))}
+      </p>
+    }
     if @step.take_out is some(content) { <OldSheet number={@step.number} content={content}/> }
     if @step.put_in is some(content) {
       <NewSheet number={@step.number} content={content} goes_after={instruction.goes_after}/>
@@ -50,7 +60,7 @@ pub view InstructionRow(instruction: Instruction, list_id: ListId, may_tick: Boo
 }
 
 view Verb(step: Step) {
-  if step.take_out is none {
+  if not changes.takes_any_out(step) {
     <span class="badge success">{say(:put_in)}</span>
   } else if step.put_in is none {
     <span class="badge danger">{say(:take_out)}</span>

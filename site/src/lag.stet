@@ -6,6 +6,7 @@ import ../../src/overview { Standing }
 table Say                                  | text: Literal? {
   up_to_date                               | `Up to date`
   behind(count: Int)                       | `{count, plural, one {# revision behind} other {# revisions behind}}`
+  needs_repair(count: Int) | `Needs repair: {count, plural, one {# finding} other {# findings}}`
   since(date: Text)                        | `since {date}`
   swapping(to: Int, done: Int, total: Int) | `Swapping to revision {to}: {done} of {total} done`
   empty                                    | `No pages`
@@ -18,10 +19,14 @@ Say is translated
 const max_marks = 10
 
 pub view LagBadge(binder: Standing) {
+  if binder.is_up_to_date { <span class="badge success">{say(:up_to_date)}</span> }
+  if not binder.findings.is_empty() {
+    <span><span class="badge danger">{say(:needs_repair(binder.findings.size))}</span></span>
+  }
   match binder.behind {
-    0 => <span class="badge success">{say(:up_to_date)}</span>
-    1 => <span class="badge warning">{say(:behind(1))}</span>
-    else => <span class="badge danger">{say(:behind(binder.behind))}</span>
+    0 => {}
+    1 => <span><span class="badge warning">{say(:behind(1))}</span></span>
+    else => <span><span class="badge danger">{say(:behind(binder.behind))}</span></span>
   }
   if binder.behind_since is some(since) {
     <small class="muted">{say(:since(locale.moment_date(since)))}</small>
@@ -47,5 +52,5 @@ pub fn revision_name(number: Int) -> Text {
 }
 
 pub fn pages_to_swap(binder: Standing) -> Text {
-  if binder.behind == 0 { "–" } else { say(:to_swap(binder.pages_out, binder.pages_in)) }
+  if binder.is_up_to_date { "–" } else { say(:to_swap(binder.pages_out, binder.pages_in)) }
 }

@@ -5,12 +5,14 @@ import messages
 import widgets/dialog
 import widgets/toasts
 import ../../src/swaps { SwapList }
+import ./changes
 import ./instructions { InstructionRow }
 import ./page_views { PageNumber, Sheet }
 
 table Say                         | text: Literal? {
   heading(from: Int, to: Int)     | `From revision {from} to revision {to}`
   first_heading(to: Int)          | `From an empty binder to revision {to}`
+  repair_heading(to: Int) | `Repair at revision {to}`
   afterwards(count: Int)          | `Afterwards the binder has {count, plural, one {# page} other {# pages}}.`
   going_out(count: Int)           | `{count, plural, =0 {Nothing to take out} one {# page to take out} other {# pages to take out}}`
   going_in(count: Int)            | `{count, plural, =0 {Nothing to put in} one {# page to put in} other {# pages to put in}}`
@@ -67,6 +69,8 @@ view Heading(list: SwapList) {
         {
           if list.id.from == 0 {
             say(:first_heading(list.id.to))
+          } else if list.id.from == list.id.to {
+            say(:repair_heading(list.id.to))
           } else {
             say(:heading(list.id.from, list.id.to))
           }
@@ -81,7 +85,7 @@ view Heading(list: SwapList) {
 }
 
 view AtAGlance(list: SwapList) {
-  live going_out = list.instructions.filter(it => it.step.take_out is not none)
+  live going_out = list.instructions.filter(it => changes.takes_any_out(it.step))
   live going_in = list.instructions.filter(it => it.step.put_in is not none)
 
   <div class="glance">

@@ -8,9 +8,11 @@ import ../../src/swaps
 table Say                      | text: Literal? {
   up_to_date                   | `There's nothing to swap.`
   heading(latest: Int)         | `One list brings this binder to revision {latest}`
+  repair_heading | `One list repairs this binder`
   totals(taken: Int, put: Int) | `You'll take out {taken, plural, one {# page} other {# pages}} and put in {put, plural, one {# page} other {# pages}}.`
   stays                        | `Once you open the list, it stays the same until you confirm it, even on another device.`
   open                         | `Open the list`
+  only_repair | `Or just repair it, and leave the missed revisions for later.`
   missed                       | `What it has missed`
   revision(number: Int)        | `Revision {number}`
   stop_at(number: Int)         | `Stop at revision {number}`
@@ -25,10 +27,8 @@ pub view NothingToSwap() {
 }
 
 pub view SwapStart(binder: Standing) {
-  live publications = Server.revisions.list()
-
   <div class="card stack">
-    <h2>{say(:heading(binder.latest))}</h2>
+    <h2>{if binder.behind > 0 { say(:heading(binder.latest)) } else { say(:repair_heading) }}</h2>
     <p>{say(:totals(binder.pages_out, binder.pages_in))}</p>
     <p class="muted">{say(:stays)}</p>
     <div>
@@ -37,9 +37,24 @@ pub view SwapStart(binder: Standing) {
       </button>
     </div>
   </div>
+  if binder.behind > 0 { <EarlierStops binder={binder}/> }
+}
+
+view EarlierStops(binder: Standing) {
+  live publications = Server.revisions.list()
+  live held = binder.record.revision
+
+  if not binder.findings.is_empty() {
+    <p class="row">
+      {say(:only_repair)}
+      <button class="small end" on.click={await Server.swaps.open(binder.id, @held)}>
+        {say(:stop_at(@held))}
+      </button>
+    </p>
+  }
   <h3>{say(:missed)}</h3>
   <ul class="list">
-    for missed in (@publications else []) if missed.number > binder.record.revision {
+    for missed in (@publications else []) if missed.number > @held {
       <li>
         <div>
           <a href="/revisions/{missed.number}">{say(:revision(missed.number))}</a>

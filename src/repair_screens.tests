@@ -1,0 +1,96 @@
+// A binder that has findings, through the page. inspections.tests has the pages of each revision.
+import test_tabs { css }
+import server/scenarios
+import ./helpers { add_binder, coded, inspect, missing, unusable }
+import ./inspections { binder_at, publish_wording }
+import ./main { play }
+import ./swap_screens { confirm }
+import ../share/sheet
+
+with scenarios, test_tabs
+
+test "a binder with findings needs repair until its keeper confirms the list that mends it" {
+  play(() => {
+    (chief, jan, id) = binder_at(2)
+    _ = add_binder(chief, "Zabrze", none, 2)
+    inspect(jan, id, [missing("1"), coded("2", "8aa04b"), coded("3", "B2168E"), unusable("4")])
+    office = chief.open_tab("/")
+    expect office.texts(css(".stats dd")) == ["2", "1 of 2", "0", "3"]
+    expect office.texts(css("tbody tr"))[0]
+      .contains("Revision 2 Needs repair: 4 findings 3 out, 3 in")
+    office.click("Bytom")
+    expect office.is_visible("Repair at revision 2") and office.is_disabled("Page 4 done")
+
+    tab = jan.open_tab("/")
+    expect tab.texts(css(".is-behind"))
+      == ["Bytom Duty room Revision 2 Needs repair: 4 findings Pages to swap: 3 out, 3 in"]
+    tab.click(css(".cover"))
+    expect tab.texts(css(".standing")) == ["Revision 2 Needs repair: 4 findings"]
+    expect tab.is_visible("You'll take out 3 pages and put in 3 pages.")
+    tab.click("Open the list")
+    expect tab.texts(css(".glance > div"))
+      == ["3 pages to take out 2 3 4", "3 pages to put in 1 2 4"]
+    alarm = sheet.check_code("1", helpers.saying("Alarm", "Sound the siren."))
+    for is_printing in [true, false] {
+      tab.set_printing(is_printing)
+      expect tab.texts(css(".instruction > header")) == [
+        "1 Put in Found at inspection Alarm Done",
+        "2 Replace Found at inspection Fire Done",
+        "3 Take out Found at inspection Flood Done",
+        "4 Replace Found at inspection Gas Done",
+      ]
+      expect tab.texts(css(".move")) == [
+        "Put in the sheet with code {alarm}, at the front.",
+        "Take out the sheet with code 8AA04B.",
+        "Put in the sheet with code C75EA7, after page 1A.",
+        "Take out the sheet with code B2168E.",
+        "Take out every sheet numbered 4.",
+        "Put in the sheet with code E541DF, after page 2.",
+      ]
+    }
+
+    for label in ["Put this list away", "Yes, I've moved nothing"] { tab.click(label) }
+    expect tab.is_visible("One list repairs this binder") and not tab.is_visible("Up to date")
+    tab.click("Open the list")
+    confirm(tab, 2)
+    expect tab.texts(css(".standing")) == ["Revision 2 Up to date"]
+  })
+}
+
+test "a keeper who is also behind can take both at once, or just repair" {
+  play(() => {
+    (_, jan, id) = binder_at(1)
+    inspect(jan, id, [missing("2"), unusable("3")])
+    tab = jan.open_tab("/binders/{id}")
+    expect tab.texts(css(".standing"))
+      == ["Revision 1 Needs repair: 2 findings 1 revision behind since Mar 1, 2027"]
+    tab.click("Open the list")
+    expect tab.texts(css(".instruction > header")) == [
+      "1A Put in Muster Done",
+      "2 Put in Found at inspection Fire Done",
+      "3 Take out Found at inspection Done",
+    ]
+
+    for label in ["Put this list away", "Yes, I've moved nothing"] { tab.click(label) }
+    tab.click("Stop at revision 1")
+    expect tab.texts(css(".incoming p")) == ["Use water.", "Climb."]
+    confirm(tab, 1)
+    expect tab.texts(css(".standing")) == ["Revision 1 1 revision behind since Mar 1, 2027"]
+    expect not tab.is_visible("Stop at revision 1")
+  })
+}
+
+test "a binder whose wrong sheet has become right isn't up to date until that's confirmed" {
+  play(() => {
+    (chief, jan, id) = binder_at(2)
+    inspect(jan, id, [coded("2", "8AA04B")])
+    publish_wording(chief, "2", "Use water.")
+    tab = jan.open_tab("/binders/{id}")
+    expect tab.texts(css(".standing"))
+      == ["Revision 2 Needs repair: 1 finding 1 revision behind since Mar 1, 2027"]
+    tab.click("Open the list")
+    expect tab.has_text(css("main"), "there are no pages to swap")
+    confirm(tab, 3)
+    expect tab.texts(css(".standing")) == ["Revision 3 Up to date"]
+  })
+}
