@@ -1,11 +1,13 @@
 // How far behind each binder is, and how its record came to be.
-import server/backend { User }
+import server/backend { Now, User }
 import ../share/findings { Findings }
 import ./access
 import ./binders { Details, Record }
 import ./roles
 import ./state { Binder, is_kept_by, State }
 import ./swap_list { Step }
+
+const inspection_interval = 24h * 180
 
 // How much of an open list has been ticked.
 pub data Progress { to: Int, done: Int, total: Int }
@@ -27,6 +29,9 @@ pub data Standing {
   pages_in: Int,
   progress: Progress?,
   findings: Findings,
+  can_be_inspected: Bool,
+  inspected_at: Moment?,
+  is_due: Bool,
 }
 
 pub type Cause = state.Cause
@@ -34,22 +39,22 @@ pub type Cause = state.Cause
 pub data LoggedChange { revision: Int, cause: Cause, name: Text, at: Moment }
 
 // Gives those that are furthest behind first.
-export query list(user: User, db: State) -> List<Standing> {
+export query list(user: User, db: State, now: Now) -> List<Standing> {
   // A commander sees every binder, and a keeper sees just those that they keep.
   claim succeeds and every id: Text { result.any(it => it.id == id) == is_visible(db, user, id) }
-  claim succeeds and every it in result { is_true(it, db) }
+  claim succeeds and every it in result { is_true(it, db, now) }
 
   visible = access.binders(db, user).sorted_by(((_, saved)) => saved.revision)
-  standings = visible.map(((id, saved)) => standing(db, user, id, saved))
+  standings = visible.map(((id, saved)) => standing(db, user, now, id, saved))
   prove every at, row in visible { standings[at].id == row.0 }
   standings
 }
 
-export query one(user: User, db: State, id: Text) -> Standing {
+export query one(user: User, db: State, now: Now, id: Text) -> Standing {
   claim succeeds == is_visible(db, user, id)
-  claim if succeeds { result.id == id and is_true(result, db) }
+  claim if succeeds { result.id == id and is_true(result, db, now) }
 
-  standing(db, user, id, access.binder(db, user, id))
+  standing(db, user, now, id, access.binder(db, user, id))
 }
 
 // Gives the newest first.
@@ -76,8 +81,8 @@ export query log(user: User, db: State, id: Text) -> List<LoggedChange> {
   })
 }
 
-fn standing(db: State, user: User, id: Str, saved: Binder) -> Standing {
-  claim result.id == id and if db.binders.row(id) == saved { is_true(result, db) }
+fn standing(db: State, user: User, now: Moment, id: Str, saved: Binder) -> Standing {
+  claim result.id == id and if db.binders.row(id) == saved { is_true(result, db, now) }
 
   latest = db.latest()
   steps = db.steps_for(saved, latest)
@@ -100,15 +105,25 @@ fn standing(db: State, user: User, id: Str, saved: Binder) -> Standing {
       total: db.steps_for(saved, opened.to).size,
     }),
     findings: saved.findings,
+    can_be_inspected: saved.can_be_inspected(),
+    inspected_at: saved.inspected_at,
+    is_due: is_due(db, id, saved, now),
   }
+}
+
+// A binder's log begins when it's added.
+fn is_due(db: State, id: Str, saved: Binder, now: Moment) -> Bool {
+  since = saved.inspected_at else db.log.get((id, 0))?.at else return saved.can_be_inspected()
+  saved.can_be_inspected() and now - since >= inspection_interval
 }
 
 spec fn is_visible(db: State, user: User, id: Text) -> Bool {
   db.binders.has(id) and (roles.is_commander(user.role) or is_kept_by(db.binders.row(id), user.id))
 }
 
-// Whether `shown` says truly how far behind its binder is, in revisions and in pages.
-spec fn is_true(shown: Standing, db: State) -> Bool {
+// Whether `shown` says truly how far behind its binder is, in revisions and in pages, and how its
+// inspections stand.
+spec fn is_true(shown: Standing, db: State, now: Moment) -> Bool {
   binder = db.binders.row(shown.id) else return false
   counts_pages = any steps: List<Step> {
     state.is_list_for(steps, db.issues, binder, db.latest())
@@ -116,19 +131,29 @@ spec fn is_true(shown: Standing, db: State) -> Bool {
       and shown.pages_in == steps.count(step => step.put_in is not none)
   }
 
+  since: Moment? = if binder.inspected_at is none {
+    db.log.row((shown.id, 0))?.at
+  } else {
+    binder.inspected_at
+  }
+
+  is_recent = since is some(then) and now - then < 4320h
+
   shown.record.revision == binder.revision
     and shown.latest == db.latest()
     and shown.behind == db.latest() - binder.revision
     and shown.behind_since == db.revisions.row(shown.record.revision + 1)?.published_at
     and shown.findings == binder.findings
     and shown.is_up_to_date == (shown.behind == 0 and binder.findings.size == 0)
+    and shown.inspected_at == binder.inspected_at
+    and shown.is_due == (not binder.is_retired and binder.revision != 0 and not is_recent)
     and counts_pages
 }
 
 // A binder is never called up to date while it has missed a revision or has a finding, or while a
 // page differs.
-pub proof fn up_to_date_means_it(shown: Standing, db: State) {
-  require db.is_valid() and is_true(shown, db)
+pub proof fn up_to_date_means_it(shown: Standing, db: State, now: Moment) {
+  require db.is_valid() and is_true(shown, db, now)
 
   spec held = shown.record.revision
   claim shown.behind >= 0

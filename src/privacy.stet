@@ -2,7 +2,7 @@
 // theirs, even by a count or a refusal. Nothing calls this code.
 import calls { CallError }
 import error
-import server/backend { User }
+import server/backend { Now, User }
 import ./access
 import ./account
 import ./handbook
@@ -21,8 +21,8 @@ pub type Query =
   | latest_revision
   | all_revisions
   | one_revision(number: Int)
-  | all_binders
-  | one_binder(id: Text)
+  | all_binders(now: Now)
+  | one_binder(now: Now, id: Text)
   | log(id: Text)
   | swap_list(id: Text)
   | worksheet(id: Text)
@@ -59,8 +59,8 @@ fn answer(db: State, user: User, query: Query) -> Reply {
     :latest_revision => :latest_revision(revisions.latest(user, db))
     :all_revisions => :all_revisions(revisions.list(user, db))
     :one_revision(number) => :one_revision(revisions.details(user, db, number))
-    :all_binders => :all_binders(overview.list(user, db))
-    :one_binder(id) => :one_binder(overview.one(user, db, id))
+    :all_binders(now) => :all_binders(overview.list(user, db, now))
+    :one_binder(now, id) => :one_binder(overview.one(user, db, now, id))
     :log(id) => :log(overview.log(user, db, id))
     :swap_list(id) => :swap_list(swaps.list(user, db, id))
     :worksheet(id) => :worksheet(inspections.worksheet(user, db, id))
@@ -95,7 +95,7 @@ pub fn others_binder_changes_no_reply(
 ) -> ProofOnly<Bool> fails nothing {
   claim result
 
-  if roles.is_commander(user.role) or query is :all_binders { return proof_only(true) }
+  if roles.is_commander(user.role) or query is :all_binders(_) { return proof_only(true) }
   spec is_own = is_kept_by(db.binders.row(id), user.id) or is_kept_by(other, user.id)
   before = reply_to(db, user, query)
   if other is some(binder) { db.binders.put(id, binder) } else { db.binders.remove(id) }
@@ -106,6 +106,7 @@ pub fn others_binder_changes_no_reply(
 pub fn others_binder_changes_no_overview(
   edit db: State,
   user: User,
+  now: Now,
   id: Text,
   other: Binder?,
 ) -> ProofOnly<Bool> fails nothing {
@@ -113,9 +114,9 @@ pub fn others_binder_changes_no_overview(
 
   if roles.is_commander(user.role) { return proof_only(true) }
   spec is_own = is_kept_by(db.binders.row(id), user.id) or is_kept_by(other, user.id)
-  (before, own_before) = (reply_to(db, user, :all_binders), access.binders(db, user))
+  (before, own_before) = (reply_to(db, user, :all_binders(now)), access.binders(db, user))
   if other is some(binder) { db.binders.put(id, binder) } else { db.binders.remove(id) }
-  (after, own_after) = (reply_to(db, user, :all_binders), access.binders(db, user))
+  (after, own_after) = (reply_to(db, user, :all_binders(now)), access.binders(db, user))
   prove is_own or identical(own_before, own_after)
   proof_only(is_own or identical(before, after))
 }

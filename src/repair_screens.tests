@@ -22,8 +22,9 @@ test "a binder with findings needs repair until its keeper confirms the list tha
     expect office.is_visible("Repair at revision 2") and office.is_disabled("Page 4 done")
 
     tab = jan.open_tab("/")
-    expect tab.texts(css(".is-behind"))
-      == ["Bytom Duty room Revision 2 Needs repair: 4 findings Pages to swap: 3 out, 3 in"]
+    expect tab.texts(css(".is-behind")) == [
+      "Bytom Duty room Revision 2 Needs repair: 4 findings Last inspection: Mar 1, 2027 Pages to swap: 3 out, 3 in",
+    ]
     tab.click(css(".cover"))
     expect tab.texts(css(".standing")) == ["Revision 2 Needs repair: 4 findings"]
     expect tab.is_visible("You'll take out 3 pages and put in 3 pages.")

@@ -45,7 +45,7 @@ test "a keeper follows one list for two missed revisions, and the commander watc
     tab.click("Yes, record it")
     expect tab.texts(css(".standing")) == ["Revision 3 Up to date"]
     wait(15s)
-    expect office.texts(css("tbody tr")) == ["Bytom Duty room jan Revision 3 Up to date –"]
+    expect office.texts(css("tbody tr")) == ["Bytom Duty room jan Revision 3 Up to date – Never"]
   })
 }
 

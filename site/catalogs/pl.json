@@ -118,9 +118,15 @@
   "site/src/binder_screen.Say.log: Log": "Dziennik",
   "site/src/binder_screen.Say.no_keeper: No keeper": "Brak opiekuna",
   "site/src/binder_screen.Say.pages: Pages to swap": "Strony do wymiany",
+  "site/src/binder_table.Say.all: All binders": "Wszystkie segregatory",
   "site/src/binder_table.Say.binders: Binders": "Segregatory",
+  "site/src/binder_table.Say.due: Due for inspection": "Do kontroli",
+  "site/src/binder_table.Say.either: Need repair, or due": "Do naprawy lub kontroli",
   "site/src/binder_table.Say.holds: Holds": "Zawiera",
+  "site/src/binder_table.Say.inspected: Last inspection": "Ostatnia kontrola",
   "site/src/binder_table.Say.keeper: Keeper": "Opiekun",
+  "site/src/binder_table.Say.repair: Need repair": "Do naprawy",
+  "site/src/binder_table.Say.show: Show": "Pokaż",
   "site/src/binder_table.Say.station: Station": "Stacja",
   "site/src/binder_table.Say.status: Status": "Stan",
   "site/src/binder_table.Say.to_swap: Pages to swap": "Do wymiany",
@@ -187,7 +193,9 @@
   "site/src/instructions.Say.take_out: Take out": "Wyjmij",
   "site/src/lag.Say.behind: {count, plural, one {# revision behind} other {# revisions behind}}": "{count, plural, one {# zaległe wydanie} few {# zaległe wydania} many {# zaległych wydań} other {# zaległego wydania}}",
   "site/src/lag.Say.empty: No pages": "Brak stron",
+  "site/src/lag.Say.last_inspection: Last inspection:": "Ostatnia kontrola:",
   "site/src/lag.Say.needs_repair: Needs repair: {count, plural, one {# finding} other {# findings}}": "Wymaga naprawy: {count, plural, one {# usterka} few {# usterki} many {# usterek} other {# usterki}}",
+  "site/src/lag.Say.not_yet: Never": "Nigdy",
   "site/src/lag.Say.since: since {date}": "od {date}",
   "site/src/lag.Say.swapping: Swapping to revision {to}: {done} of {total} done": "Wymiana do wydania {to}: {done} z {total}",
   "site/src/lag.Say.to_swap: {taken} out, {put} in": "{taken} do wyjęcia, {put} do włożenia",

@@ -6,7 +6,7 @@ import ../../src/overview { Standing }
 import ../../src/swaps { SwapList }
 import ./binder_menu { BinderMenu }
 import ./binder_records { BinderContents, BinderLog }
-import ./lag { LagBadge, Track }
+import ./lag { InspectionLine, LagBadge, Track }
 import ./layout { Shell }
 import ./swap_list_view { SwapListView }
 import ./swap_start { NothingToSwap, SwapStart }
@@ -52,6 +52,7 @@ view BinderScreen(id: Text, edit tab: Tab = :pages) at "/binders/{id}" in Shell 
       <Track binder={@binder}/>
       <LagBadge binder={@binder}/>
     </div>
+    <div class="screen-only"><InspectionLine binder={@binder}/></div>
     <tabs.Tabs
       id="binder"
       class="screen-only"

@@ -6,7 +6,7 @@ import ../../src/overview { Standing }
 import ../../src/revisions
 import ./binder_forms { AddBinderDialog }
 import ./binder_table { BinderTable }
-import ./lag { LagBadge, Track }
+import ./lag { InspectionLine, LagBadge, Track }
 import ./layout { Column }
 
 table Say                       | text: Literal? {
@@ -104,12 +104,17 @@ view OwnBinders(own: List<Standing>) {
 }
 
 view Cover(binder: Standing) {
-  <a class="card stack cover" class.is-behind={not binder.is_up_to_date} href="/binders/{binder.id}">
+  <a
+    class="card stack cover"
+    class.is-behind={not binder.is_up_to_date}
+    href="/binders/{binder.id}"
+  >
     <hgroup><h2>{binder.details.station}</h2><p>{binder.details.name}</p></hgroup>
     <div class="row">
       <span>{lag.revision_name(binder.record.revision)}</span><Track binder={binder}/>
     </div>
     <div class="row"><LagBadge binder={binder}/></div>
+    <InspectionLine binder={binder}/>
     if not binder.is_up_to_date {
       <strong class="row">
         {say(:waiting(lag.pages_to_swap(binder)))}<Icon name={icons.arrow_right}/>

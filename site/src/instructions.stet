@@ -14,8 +14,8 @@ table Say                               | text: Literal? {
   done                                  | `Done`
   page_done(number: Text)               | `Page {number} done`
   old_sheet(code: Text)                 | `Take out the sheet with code {code}.`
-  every_sheet(number: Text) | `Take out every sheet numbered {number}.`
-  from_finding | `Found at inspection`
+  every_sheet(number: Text)             | `Take out every sheet numbered {number}.`
+  from_finding                          | `Found at inspection`
   new_sheet(code: Text, previous: Text) | `Put in the sheet with code {code}, after page {previous}.`
   new_first_sheet(code: Text)           | `Put in the sheet with code {code}, at the front.`
   show_text                             | `Its text`

@@ -1,4 +1,4 @@
-// The ways to show how far behind a binder is.
+// The ways to show how far behind a binder is, and when it was inspected.
 import locale
 import messages
 import ../../src/overview { Standing }
@@ -6,9 +6,12 @@ import ../../src/overview { Standing }
 table Say                                  | text: Literal? {
   up_to_date                               | `Up to date`
   behind(count: Int)                       | `{count, plural, one {# revision behind} other {# revisions behind}}`
-  needs_repair(count: Int) | `Needs repair: {count, plural, one {# finding} other {# findings}}`
+  needs_repair(count: Int)                 | `Needs repair: {count, plural, one {# finding} other {# findings}}`
   since(date: Text)                        | `since {date}`
   swapping(to: Int, done: Int, total: Int) | `Swapping to revision {to}: {done} of {total} done`
+  not_yet                                  | `Never`
+  last_inspection                          | `Last inspection:`
+  due                                      | `Due for inspection`
   empty                                    | `No pages`
   revision(number: Int)                    | `Revision {number}`
   to_swap(taken: Int, put: Int)            | `{taken} out, {put} in`
@@ -36,6 +39,21 @@ pub view LagBadge(binder: Standing) {
       <span class="badge">{say(:swapping(progress.to, progress.done, progress.total))}</span>
     </span>
   }
+}
+
+pub view LastInspection(binder: Standing) {
+  <span>
+    {if binder.inspected_at is some(at) { locale.moment_date(at) } else { say(:not_yet) }}
+  </span>
+  if binder.is_due {
+    <span><span class="badge warning">{say(:due)}</span></span>
+  }
+}
+
+pub view InspectionLine(binder: Standing) {
+  <p class="row last-inspection">
+    <span class="muted">{say(:last_inspection)}</span><LastInspection binder={binder}/>
+  </p>
 }
 
 // A mark for each recent revision, which is filled if the binder has had it.

@@ -12,7 +12,7 @@ import ./page_views { PageNumber, Sheet }
 table Say                         | text: Literal? {
   heading(from: Int, to: Int)     | `From revision {from} to revision {to}`
   first_heading(to: Int)          | `From an empty binder to revision {to}`
-  repair_heading(to: Int) | `Repair at revision {to}`
+  repair_heading(to: Int)         | `Repair at revision {to}`
   afterwards(count: Int)          | `Afterwards the binder has {count, plural, one {# page} other {# pages}}.`
   going_out(count: Int)           | `{count, plural, =0 {Nothing to take out} one {# page to take out} other {# pages to take out}}`
   going_in(count: Int)            | `{count, plural, =0 {Nothing to put in} one {# page to put in} other {# pages to put in}}`

@@ -8,11 +8,11 @@ import ../../src/swaps
 table Say                      | text: Literal? {
   up_to_date                   | `There's nothing to swap.`
   heading(latest: Int)         | `One list brings this binder to revision {latest}`
-  repair_heading | `One list repairs this binder`
+  repair_heading               | `One list repairs this binder`
   totals(taken: Int, put: Int) | `You'll take out {taken, plural, one {# page} other {# pages}} and put in {put, plural, one {# page} other {# pages}}.`
   stays                        | `Once you open the list, it stays the same until you confirm it, even on another device.`
   open                         | `Open the list`
-  only_repair | `Or just repair it, and leave the missed revisions for later.`
+  only_repair                  | `Or just repair it, and leave the missed revisions for later.`
   missed                       | `What it has missed`
   revision(number: Int)        | `Revision {number}`
   stop_at(number: Int)         | `Stop at revision {number}`
@@ -28,7 +28,9 @@ pub view NothingToSwap() {
 
 pub view SwapStart(binder: Standing) {
   <div class="card stack">
-    <h2>{if binder.behind > 0 { say(:heading(binder.latest)) } else { say(:repair_heading) }}</h2>
+    <h2>
+      {if binder.behind > 0 { say(:heading(binder.latest)) } else { say(:repair_heading) }}
+    </h2>
     <p>{say(:totals(binder.pages_out, binder.pages_in))}</p>
     <p class="muted">{say(:stays)}</p>
     <div>
