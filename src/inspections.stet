@@ -4,6 +4,7 @@ import server/backend { Tx, User }
 import ../share/findings { Began, Entry, Findings, Wording }
 import ../share/sheet { Content }
 import ./access
+import ./keeper_mail
 import ./numbering
 import ./roles
 import ./state { Binder, is_kept_by, Issues, only_saves, page_at, State }
@@ -95,6 +96,9 @@ export mutation save(
   })
 
   db.add_to_log(tx, binder_id, saved.revision, :inspected(found, saved.open_list is not none))
+  if not found.is_empty() and saved.keeper_id is not none and not access.is_keeper(user, saved) {
+    keeper_mail.queue_for_repair(edit tx, binder_id)
+  }
 }
 
 fn check_inspectable(saved: Binder) {

@@ -1,6 +1,7 @@
 import server/scenarios { checkpoint, last_as_reply, wait }
 import ./binders
-import ./helpers { add_binder, add_pages, commander, publish }
+import ./helpers { add_binder, add_pages, commander, inspect, missing, publish }
+import ./inspections { binder_at }
 import ./main { play }
 import ./people { invited }
 
@@ -21,6 +22,28 @@ test "publishing mails each keeper once, about just their binders that are in us
     body = last_as_reply(to_jan).body
     expect body.contains("- Bytom, Duty room") and body.contains("- Zabrze, Duty room")
     expect body.count("Duty room") == 2 and body.contains("https://app.example")
+  })
+}
+
+test "a keeper is mailed just when someone else saves an inspection with findings" with scenarios {
+  play(() => {
+    (chief, jan, id) = binder_at(2)
+    (deputy, deputy_id) = invited("deputy", :commander)
+    since = checkpoint()
+    inspect(deputy, add_binder(chief, "Zabrze", deputy_id, 2), [missing("1")])
+    inspect(chief, add_binder(chief, "Lubin", none, 2), [missing("1")])
+    inspect(chief, id, [])
+    inspect(jan, id, [missing("1")])
+    wait(1m)
+    expect since.outgoing_calls("MAIL").is_empty()
+
+    inspect(chief, id, [missing("1")])
+    wait(1m)
+    to_jan = since.outgoing_calls("MAIL jan@example.com")
+    expect to_jan.size == 1 and since.outgoing_calls("MAIL").size == 1
+    body = last_as_reply(to_jan).body
+    expect body.contains("- Bytom, Duty room") and body.contains("https://app.example")
+    expect body.contains("Kontrola") and body.contains("An inspection")
   })
 }
 

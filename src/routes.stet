@@ -39,6 +39,7 @@ pub fn add(edit router: backend.Router) {
   backend.add_sign_out(edit router, database)
   router.background(() => account_mail.send_links(database))
   router.background(() => keeper_mail.send_queued())
+  router.background(() => keeper_mail.send_queued_repairs())
 }
 
 // Says who sent each request.
