@@ -93,6 +93,19 @@ a.account .name { max-width: 10rem; overflow: hidden; text-overflow: ellipsis; w
   main.binder { max-width: 56rem; margin-inline: auto }
 }
 
+/* An inspection */
+form.inspection, .binder > .alert, .inspection .alert { max-width: none }
+.inspection .alert { flex-basis: 100%; flex-wrap: wrap; align-items: center; margin: 0 }
+.entry { flex-wrap: wrap; align-items: center; padding-inline: 0.5rem }
+.entry.differs { background: light-dark(#fde8e6, #361714) }
+.entry .title { flex-basis: min(14rem, 70%) }
+.entry select { width: 12.5rem; margin-left: auto }
+.entry input { width: 9rem }
+.entry output { flex: 1 1 12rem; overflow-wrap: anywhere }
+.entry > .meaning { flex-basis: 100% }
+.stray { align-items: end }
+.inspection .form-error { scroll-margin-bottom: 5rem } /* clear of a phone's menu bar */
+
 /* Paper */
 .print-only { display: none }
 

@@ -113,6 +113,7 @@
   "site/src/binder_records.Say.print: Print the contents": "Drukuj spis stron",
   "site/src/binder_records.Say.swapped: Swap confirmed by {name}": "Wymianę potwierdził(a): {name}",
   "site/src/binder_screen.Say.contents: Contents": "Spis stron",
+  "site/src/binder_screen.Say.inspect: Inspect it": "Skontroluj",
   "site/src/binder_screen.Say.is_retired: This binder is retired, so nobody is keeping it up to date.": "Ten segregator wycofano z użytku i nikt go nie aktualizuje.",
   "site/src/binder_screen.Say.kept_by: Keeper: {name}": "Opiekun: {name}",
   "site/src/binder_screen.Say.log: Log": "Dziennik",
@@ -180,6 +181,36 @@
   "site/src/handbook_screens.Say.restore: Restore in the draft": "Przywróć w projekcie",
   "site/src/handbook_screens.Say.restore_question: Replace the unpublished changes to page {number}?": "Zastąpić nieopublikowane zmiany na stronie {number}?",
   "site/src/handbook_screens.Say.revision: Revision {number}": "Wydanie {number}",
+  "site/src/inspection_rows.Say.add: Add the sheet": "Dodaj kartkę",
+  "site/src/inspection_rows.Say.agrees: That's the recorded sheet, so it's no finding.": "To kartka zgodna z ewidencją, więc nie jest to usterka.",
+  "site/src/inspection_rows.Say.another_sheet: Another sheet": "Inna kartka",
+  "site/src/inspection_rows.Say.as_recorded: As recorded": "Zgodna z ewidencją",
+  "site/src/inspection_rows.Say.code: Check code on page {number}": "Kod kontrolny na stronie {number}",
+  "site/src/inspection_rows.Say.code_hint: Check code": "Kod kontrolny",
+  "site/src/inspection_rows.Say.is_listed: Page {number} is listed above. Mark it there.": "Strona {number} jest w spisie powyżej. Oznacz ją tam.",
+  "site/src/inspection_rows.Say.known_code: That's “{title}” as published in revision {revision}.": "To „{title}” w brzmieniu z wydania {revision}.",
+  "site/src/inspection_rows.Say.missing: Missing": "Brak kartki",
+  "site/src/inspection_rows.Say.never_published: No page {number} has ever been published. Take that sheet out.": "Strony {number} nigdy nie opublikowano. Wyjmij tę kartkę.",
+  "site/src/inspection_rows.Say.rightly_missing: The recorded revision has no such page, so that's no finding.": "W wydaniu z ewidencji nie ma tej strony, więc nie jest to usterka.",
+  "site/src/inspection_rows.Say.stray: Stray sheet": "Kartka spoza spisu",
+  "site/src/inspection_rows.Say.stray_number: Number of a sheet that isn't listed": "Numer kartki spoza spisu",
+  "site/src/inspection_rows.Say.type_code: Type the six characters at the foot of the sheet, from 0 to 9 and A to F.": "Wpisz sześć znaków ze stopki kartki, od 0 do 9 i od A do F.",
+  "site/src/inspection_rows.Say.unknown_code: That code doesn't identify one published wording, so the sheet counts as unusable.": "Ten kod nie wskazuje jednego opublikowanego brzmienia, więc kartka jest uznana za niezdatną.",
+  "site/src/inspection_rows.Say.unusable: Unusable: damaged, or several": "Niezdatna: zniszczona lub jest ich kilka",
+  "site/src/inspection_screen.Say.advice: Compare the binder with revision {revision}, by the code at the foot of each sheet. Mark only what differs, and add any sheet that isn't listed.": "Porównaj segregator z wydaniem {revision} według kodu w stopce każdej kartki. Oznacz tylko różnice i dodaj kartki spoza spisu.",
+  "site/src/inspection_screen.Say.back: ← Back to the binder": "← Wróć do segregatora",
+  "site/src/inspection_screen.Say.closes_list: This binder has a list open, and some of it may have been swapped. Saving closes that list, and counts as a correction. Check every sheet, including those that the list puts in.": "Ten segregator ma otwartą listę i część stron mogła już zostać wymieniona. Zapisanie kontroli zamknie tę listę i będzie korektą. Sprawdź każdą kartkę, także te, które lista każe włożyć.",
+  "site/src/inspection_screen.Say.count: {count, plural, =0 {No findings} one {# finding} other {# findings}}": "{count, plural, =0 {Bez usterek} one {# usterka} few {# usterki} many {# usterek} other {# usterki}}",
+  "site/src/inspection_screen.Say.drop_them: Yes, start again": "Tak, zacznij od nowa",
+  "site/src/inspection_screen.Say.heading: Inspection": "Kontrola",
+  "site/src/inspection_screen.Say.list_is_open: You can't save an inspection while this binder has a list open. Finish the list or put it away, or ask a commander to inspect the binder.": "Nie możesz zapisać kontroli, dopóki ten segregator ma otwartą listę. Dokończ ją lub odłóż albo poproś dowódcę o kontrolę.",
+  "site/src/inspection_screen.Say.overtaken: This binder's record or its list has changed since this inspection began, so it can't be saved.": "Od rozpoczęcia tej kontroli zmieniła się ewidencja segregatora lub jego lista, więc nie można jej zapisać.",
+  "site/src/inspection_screen.Say.restart_question: Drop these entries, and start from the present findings?": "Odrzucić te wpisy i zacząć od obecnie zapisanych usterek?",
+  "site/src/inspection_screen.Say.save: Save the inspection": "Zapisz kontrolę",
+  "site/src/inspection_screen.Say.save_detail: This records {count, plural, =0 {no findings} one {# finding} other {# findings}} under your name, in place of any earlier ones.": "Wynik ({count, plural, =0 {bez usterek} one {# usterka} few {# usterki} many {# usterek} other {# usterki}}) zostanie zapisany z Twoim nazwiskiem i zastąpi wcześniejszy.",
+  "site/src/inspection_screen.Say.save_question: Have you been through the whole binder?": "Czy sprawdzono cały segregator?",
+  "site/src/inspection_screen.Say.saved: The inspection is saved.": "Kontrola została zapisana.",
+  "site/src/inspection_screen.Say.start_again: Start again": "Zacznij od nowa",
   "site/src/instructions.Say.done: Done": "Gotowe",
   "site/src/instructions.Say.every_sheet: Take out every sheet numbered {number}.": "Wyjmij wszystkie kartki z numerem {number}.",
   "site/src/instructions.Say.from_finding: Found at inspection": "Wynik kontroli",
@@ -309,6 +340,7 @@
   "text: A list is already open for this binder.": "Ten segregator ma już otwartą listę.",
   "text: A page number can only be entered once.": "Każdy numer strony można wpisać tylko raz.",
   "text: A password has to be 1 to 4,096 bytes.": "Hasło musi mieć od 1 do 4096 bajtów.",
+  "text: A row": "Wiersz",
   "text: A service that this site needs isn't available. Please try again.": "Potrzebna usługa jest niedostępna. Spróbuj ponownie.",
   "text: Another tab is sending this.": "Inna karta właśnie to wysyła.",
   "text: Cancel": "Anuluj",
@@ -401,6 +433,7 @@
   "text: There's no such binder.": "Nie ma takiego segregatora.",
   "text: There's nothing at this address.": "Pod tym adresem nic nie ma.",
   "text: These couldn't be put back:": "Nie udało się przywrócić:",
+  "text: These were put in another order while you were editing.": "W trakcie Twojej edycji ktoś zmienił kolejność.",
   "text: This binder has already had that revision.": "Ten segregator otrzymał już to wydanie.",
   "text: This binder's record or its list has changed since the inspection began. Nothing was saved, so start again.": "Od rozpoczęcia kontroli zmieniła się ewidencja tego segregatora lub jego lista. Niczego nie zapisano, więc zacznij od nowa.",
   "text: This browser is too old for this page, so parts of it may not work.": "Ta przeglądarka jest zbyt stara, więc część funkcji może nie działać.",
@@ -442,5 +475,7 @@
   "text: Your earlier try was saved, so this one wasn't sent. Please check.": "Wcześniejsza próba została zapisana, więc tej nie wysłano. Sprawdź to.",
   "text: Your last change may not have been saved before you left. Please check.": "Ostatnia zmiana mogła nie zostać zapisana przed wyjściem. Sprawdź to.",
   "text: Your last change wasn't saved before you left.": "Ostatnia zmiana nie została zapisana przed wyjściem.",
-  "text: {reason} An earlier try may have been saved, so please check.": "{reason} Wcześniejsza próba mogła zostać zapisana, więc to sprawdź."
+  "text: {reason} An earlier try may have been saved, so please check.": "{reason} Wcześniejsza próba mogła zostać zapisana, więc to sprawdź.",
+  "text: {row} changed while you were editing, and you've removed it.": "{row}: ktoś to zmienił w trakcie Twojej edycji, a u Ciebie jest usunięte.",
+  "text: {row} was removed while you were editing, and you've changed it.": "{row}: ktoś to usunął w trakcie Twojej edycji, a u Ciebie jest zmienione."
 }

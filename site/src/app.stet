@@ -9,6 +9,7 @@ import ./binder_screen
 import ./binders_screen
 import ./draft_screens
 import ./handbook_screens
+import ./inspection_screen
 import ./people_screen
 import ./reset_screens
 import ./review_screen

@@ -1,4 +1,5 @@
 // One binder, as its keeper or a commander sees it.
+import icons { Icon }
 import messages
 import widgets/tabs
 import ../../src/account
@@ -15,6 +16,7 @@ table Say             | text: Literal? {
   kept_by(name: Text) | `Keeper: {name}`
   no_keeper           | `No keeper`
   is_retired          | `This binder is retired, so nobody is keeping it up to date.`
+  inspect             | `Inspect it`
   pages               | `Pages to swap`
   contents            | `Contents`
   log                 | `Log`
@@ -52,7 +54,14 @@ view BinderScreen(id: Text, edit tab: Tab = :pages) at "/binders/{id}" in Shell 
       <Track binder={@binder}/>
       <LagBadge binder={@binder}/>
     </div>
-    <div class="screen-only"><InspectionLine binder={@binder}/></div>
+    <div class="row screen-only">
+      <InspectionLine binder={@binder}/>
+      if @binder.can_be_inspected {
+        <a class="button small" href="/binders/{id}/inspection">
+          <Icon name={icons.clipboard_check}/>{say(:inspect)}
+        </a>
+      }
+    </div>
     <tabs.Tabs
       id="binder"
       class="screen-only"
