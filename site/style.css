@@ -66,6 +66,8 @@ a.account .name { max-width: 10rem; overflow: hidden; text-overflow: ellipsis; w
 .stats { margin-bottom: 1.5rem }
 .cell-lines > :not(:first-child) { display: block; margin-top: 0.15rem }
 .cell-lines .row-link { font-weight: 600 }
+.contents > li { flex-wrap: wrap }
+.contents .title:has(+ .badge) { min-width: 8rem }
 .last-inspection { margin: 0; --gap: 0.4rem }
 .track { white-space: nowrap }
 .track > span { display: inline-block; width: 0.6rem; height: 0.9rem; margin-left: 3px; border-radius: 2px; vertical-align: middle; print-color-adjust: exact }

@@ -95,3 +95,43 @@ test "a binder whose wrong sheet has become right isn't up to date until that's 
     expect tab.texts(css(".standing")) == ["Revision 3 Up to date"]
   })
 }
+
+test "the contents mark each finding, and the log keeps them after a correction clears them" {
+  play(() => {
+    (chief, jan, id) = binder_at(2)
+    inspect(jan, id, [missing("1A"), coded("2", "8aa04b"), coded("3", "B2168E"), unusable("4")])
+    tab = chief.open_tab("/binders/{id}?tab=contents")
+    expect tab.texts(css(".list li")) == [
+      "1 Alarm 99E8D0",
+      "1A Muster Missing 3EA4B9",
+      "2 Fire Has 8AA04B, from revision 1 C75EA7",
+      "4 Gas Unusable E541DF",
+      "3 Has B2168E, from revision 1",
+    ]
+
+    for label in ["Manage", "Correct its record"] { tab.click(label) }
+    expect tab.has_text(css("dialog"), "This clears the findings")
+    tab.type("Reason", "Mended by hand")
+    tab.click("Save")
+    expect tab.is_visible("Up to date") and tab.count(css(".list .badge")) == 0
+    expect not tab.is_visible("Stray sheets")
+
+    publish_wording(chief, "4", "Withdraw.")
+    _ = helpers.open_list(jan, id, 3)
+    inspect(chief, id, [])
+    tab.click("Log")
+    expect tab.texts(css(".timeline p")) == [
+      "Inspected by Commander: no findings",
+      "This closed the open list, and counts as a correction.",
+      "Corrected by Commander: Mended by hand",
+      "Inspected by jan: 4 findings",
+      "Added by Commander",
+    ]
+    expect tab.texts(css(".finding")) == [
+      "1A Missing",
+      "2 Has 8AA04B, from revision 1",
+      "3 Has B2168E, from revision 1",
+      "4 Unusable",
+    ]
+  })
+}

@@ -88,6 +88,7 @@
   "site/src/binder_forms.Say.add_heading: Add a binder": "Dodaj segregator",
   "site/src/binder_forms.Say.binder_name: Binder's name": "Nazwa segregatora",
   "site/src/binder_forms.Say.cancel: Cancel": "Anuluj",
+  "site/src/binder_forms.Say.clears_findings: This clears the findings of the last inspection. Only choose a revision if every sheet has been checked against it.": "Korekta usunie usterki z ostatniej kontroli. Wybierz wydanie tylko wtedy, gdy porównano z nim każdą kartkę.",
   "site/src/binder_forms.Say.closes_list: The keeper has a list open, and may have swapped some of it. This closes that list. Only choose a revision if every sheet has been checked against it.": "Opiekun ma otwartą listę i mógł już wymienić część stron. Korekta zamknie tę listę. Wybierz wydanie tylko wtedy, gdy porównano z nim każdą kartkę.",
   "site/src/binder_forms.Say.correct_advice: The keeper's next list starts from this. If nobody is sure what's in the binder, choose No pages, and they'll get the whole handbook.": "Od tego stanu zacznie się następna lista opiekuna. Jeśli nie wiadomo, co jest w segregatorze, wybierz „Brak stron”, a opiekun dostanie całą instrukcję.",
   "site/src/binder_forms.Say.correct_heading: Correct the record": "Korekta ewidencji",
@@ -105,13 +106,17 @@
   "site/src/binder_menu.Say.reinstate: Put it back in use": "Przywróć do użytku",
   "site/src/binder_menu.Say.retire: Retire it": "Wycofaj z użytku",
   "site/src/binder_records.Say.added: Added by {name}": "Dodał(a): {name}",
+  "site/src/binder_records.Say.another_sheet: Has {code}, from revision {revision}": "Jest {code}, z wydania {revision}",
+  "site/src/binder_records.Say.closed_list: This closed the open list, and counts as a correction.": "Kontrola zamknęła otwartą listę i jest korektą.",
   "site/src/binder_records.Say.corrected: Corrected by {name}: {reason}": "Korekta ({name}): {reason}",
   "site/src/binder_records.Say.heading: At revision {revision} it has {count, plural, one {# page} other {# pages}}": "W wydaniu {revision} ma {count, plural, one {# stronę} few {# strony} many {# stron} other {# strony}}",
   "site/src/binder_records.Say.how_to_check: Compare each code with the one at the foot of the sheet. Open a page to print it again.": "Porównaj każdy kod z kodem w stopce kartki. Otwórz stronę, aby wydrukować ją ponownie.",
   "site/src/binder_records.Say.inspected: Inspected by {name}: {count, plural, =0 {no findings} one {# finding} other {# findings}}": "Kontrola ({name}): {count, plural, =0 {bez usterek} one {# usterka} few {# usterki} many {# usterek} other {# usterki}}",
   "site/src/binder_records.Say.is_empty: This binder is recorded as having no pages yet.": "Według ewidencji ten segregator nie ma jeszcze żadnych stron.",
   "site/src/binder_records.Say.print: Print the contents": "Drukuj spis stron",
+  "site/src/binder_records.Say.strays: Stray sheets": "Kartki spoza spisu",
   "site/src/binder_records.Say.swapped: Swap confirmed by {name}": "Wymianę potwierdził(a): {name}",
+  "site/src/binder_records.Say.unusable: Unusable": "Niezdatna",
   "site/src/binder_screen.Say.contents: Contents": "Spis stron",
   "site/src/binder_screen.Say.inspect: Inspect it": "Skontroluj",
   "site/src/binder_screen.Say.is_retired: This binder is retired, so nobody is keeping it up to date.": "Ten segregator wycofano z użytku i nikt go nie aktualizuje.",

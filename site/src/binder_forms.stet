@@ -16,6 +16,7 @@ table Say         | text: Literal? {
   correct_heading | `Correct the record`
   correct_advice  | `The keeper's next list starts from this. If nobody is sure what's in the binder, choose No pages, and they'll get the whole handbook.`
   closes_list     | `The keeper has a list open, and may have swapped some of it. This closes that list. Only choose a revision if every sheet has been checked against it.`
+  clears_findings | `This clears the findings of the last inspection. Only choose a revision if every sheet has been checked against it.`
   reason          | `Reason`
   save            | `Save`
   cancel          | `Cancel`
@@ -71,7 +72,7 @@ pub view EditBinderDialog(binder: Standing, on.close) {
 
 pub data Correction { revision: Int, reason: Note }
 
-pub view CorrectionDialog(record: Record, on.correct: Correction, on.close) {
+pub view CorrectionDialog(record: Record, has_findings: Bool, on.correct: Correction, on.close) {
   // A binder that's half swapped is no revision at all, and its list needn't have any ticks.
   live offered = if record.swapping_to is none { record.revision } else { 0 }
 
@@ -86,6 +87,7 @@ pub view CorrectionDialog(record: Record, on.correct: Correction, on.close) {
       <h2>{say(:correct_heading)}</h2>
       <p class="muted">{say(:correct_advice)}</p>
       if record.swapping_to is not none { <p class="alert warning">{say(:closes_list)}</p> }
+      if has_findings { <p class="alert warning">{say(:clears_findings)}</p> }
       <RevisionField initial={@offered}/>
       <Field label={say(:reason)} name="reason" required autocomplete="off"/>
       <Buttons accept={say(:save)} on.cancel={on.close()}/>
