@@ -37,6 +37,7 @@ view InspectionScreen(id: Text) at "/binders/{id}/inspection" in Shell {
   live binder = await Server.overview.one(id)
   live worksheet = await Server.inspections.worksheet(id)
   live name = "{@binder.details.station} · {@binder.details.name}"
+  live has_list = @worksheet.start.began.list_number is not none
 
   // This doesn't follow the query, or someone else's change would pass for where this one began.
   var start = @worksheet.start
@@ -46,7 +47,7 @@ view InspectionScreen(id: Text) at "/binders/{id}/inspection" in Shell {
     <a href="/binders/{id}">{say(:back)}</a>
     <hgroup><h1>{say(:heading)}</h1><p>{@name}</p></hgroup>
     <p>{say(:advice(@binder.record.revision))}</p>
-    if @binder.progress is not none {
+    if @has_list {
       <p class="alert warning">
         {if @me.is_commander { say(:closes_list) } else { say(:list_is_open) }}
       </p>
@@ -55,7 +56,7 @@ view InspectionScreen(id: Text) at "/binders/{id}/inspection" in Shell {
       binder_id={id}
       start={@start}
       worksheet={@worksheet}
-      closes_list={@me.is_commander and @binder.progress is not none}
+      closes_list={@me.is_commander and @has_list}
       on.restart={@start = @worksheet.start}
     />
   </main>
