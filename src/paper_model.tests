@@ -3,9 +3,12 @@
 import calls { Seen }
 import test_tabs
 import server/scenarios { TestClient }
+import ../share/findings { Entry }
+import ../share/sheet
 import ./draft
 import ./handbook
 import ./helpers { add_binder, commander, open_list, publish, remove_page, rewrite_page, saying }
+import ./numbering
 import ./main { play }
 import ./people { invited }
 import ./swaps { Instruction, SwapList }
@@ -72,6 +75,94 @@ test "a binder whose list a commander closes partway is still put right by its n
   })
 }
 
+// A sheet that's left in is from any revision, and may be beside another with its number.
+type Mishap = lose(at: u8) | soak(at: u8) | leave_in(at: u8) | replace(at: u8)
+
+data Spell { changes: [Change; 2], mishaps: [Mishap; 3], stop: u8, swapped_early: u8? }
+
+test "whatever happens to its paper, an inspection and one list put a binder right" (
+  spells: [Spell; 4],
+) with scenarios {
+  set_time_limit(5m)
+  play(() => {
+    (chief, (jan, jan_id)) = (commander(), invited("jan"))
+    var drafted = List<Paper>()
+    for _ in 0..4 { make_change(chief, edit drafted, :insert(0)) }
+    publish(chief)
+    id = add_binder(chief, "Bytom", jan_id, 1)
+    var editions: List<List<Paper>> = [[], copy drafted], binder = copy drafted, held = 1
+    for spell in spells {
+      for change in spell.changes { make_change(chief, edit drafted, change) }
+      if editions.last() != drafted {
+        publish(chief)
+        editions.push(copy drafted)
+      }
+
+      latest = editions.size - 1
+      var inspector = copy jan
+      if spell.swapped_early is some(count) and held < latest {
+        begun = open_list(jan, id, latest).instructions
+        for instruction in begun[..Int(count) % (begun.size + 1)] {
+          carry_out(instruction, edit binder)
+        }
+
+        inspector = chief
+      }
+
+      printed = editions.flat_map(pages => copy pages)
+      for mishap in spell.mishaps { suffer(mishap, edit binder, printed) }
+      helpers.inspect(
+        inspector,
+        id,
+        Set.of(printed.map(it => copy it.number)).keys().map(number => look_at(binder, number)),
+      )
+      shown = jan.send(Server.overview.one(id))
+      expect shown.findings.is_empty() == (binder == editions[held])
+      expect shown.is_up_to_date == (binder == editions[held] and held == latest)
+
+      to = held + Int(spell.stop) % (latest - held + 1)
+      if to == held and shown.findings.is_empty() { continue }
+      listed = open_list(jan, id, to)
+      for it in listed.instructions {
+        number = it.step.number
+        expect numbered(binder, number) != numbered(editions[to], number)
+        expect it.is_from_finding == (numbered(binder, number) != numbered(editions[held], number))
+        carry_out(it, edit binder)
+      }
+
+      expect binder == editions[to]
+      jan.send(Server.swaps.confirm(Seen.of(listed.id)))
+      held = to
+    }
+  })
+}
+
+fn suffer(mishap: Mishap, edit binder: List<Paper>, printed: [Paper]) {
+  match mishap {
+    :leave_in(choice) | :replace(choice) => {
+      stray = printed[Int(choice) % printed.size]
+      if mishap is :replace(_) { binder.retain(it => it.number != stray.number) }
+      binder.push(stray)
+      binder.sort_by(it => numbering.place_of(it.number))
+    }
+    _ if binder.is_empty() => {}
+    :lose(choice) => _ = binder.remove(Int(choice) % binder.size)
+    :soak(choice) => binder[Int(choice) % binder.size].body = "Soaked"
+  }
+}
+
+fn numbered(pile: [Paper], number: Str) -> List<Paper> { pile.filter(it => it.number == number) }
+
+// The inspector says what's there, and leaves the server to work out what differs.
+fn look_at(binder: [Paper], number: Str) -> Entry {
+  match numbered(binder, number)[..] {
+    [] => helpers.missing(number)
+    [only] if only.body != "Soaked" =>
+      helpers.coded(number, sheet.check_code(number, saying("Title", only.body)))
+    else => helpers.unusable(number)
+  }
+}
+
 fn read_back(reader: TestClient, revision: Int) -> List<Paper> {
   reader.send(Server.handbook.contents(revision, "")).found.map(it => Paper {
     number: it.number,
@@ -111,6 +202,7 @@ fn follow(listed: SwapList, edit binder: List<Paper>) {
 
 fn carry_out(instruction: Instruction, edit binder: List<Paper>) {
   number = instruction.step.number
+  if instruction.step.takes_out_all { binder.retain(it => it.number != number) }
   if instruction.step.take_out is some(content) {
     _ = binder.remove(binder.find(Paper { number, body: content.body }) else panic("no such page"))
   }

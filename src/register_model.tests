@@ -3,7 +3,7 @@
 import calls { Edit, Seen }
 import server/scenarios { TestClient, kill, start }
 import ./binders { Details }
-import ./helpers { add_binder, publish, publish_three_revisions, rewrite_page }
+import ./helpers { add_binder, inspect, unusable, publish, publish_three_revisions, rewrite_page }
 import ./main { play }
 import ./overview
 import ./people { invited }
@@ -19,14 +19,17 @@ type Action =
   | confirm
   | put_away
   | correct(to: Revision)
+  | inspect(inspector: Person, finds_fault: Bool)
   | hand_over(Person)
   | set_retired(Bool)
   | publish
   | restart
 
+type Target = latest | next | same
+
 // Each turn begins by opening a list, or most actions would find none. The keeper who opened it
 // takes the keeper's actions, even once it's closed or the binder is someone else's.
-data Turn { station: Station, is_to_latest: Bool, actions: [Action; 4] }
+data Turn { station: Station, target: Target, reopens: Bool, actions: [Action; 4] }
 
 // `log` has the newest first, each as its revision and who recorded it.
 data Entry {
@@ -37,24 +40,40 @@ data Entry {
   is_ticked: Bool = false,
   was_ever_ticked: Bool = false,
   is_retired: Bool = false,
+  has_finding: Bool = false,
+
+  // Whether it has been inspected, or had a finding cleared, since the turn began.
+  is_list_outdated: Bool = false,
 }
 
 fn Entry.revision(self) -> Int { @log[0].0 }
 
 fn Entry.is_kept_by(self, person: Person) -> Bool { @keeper == person and not @is_retired }
 
+fn Entry.may_be_inspected_by(self, person: Person) -> Bool {
+  not @is_retired
+    and @revision() > 0
+    and (person == :chief or (@keeper == person and @open_to is none))
+}
+
 fn Entry.record(edit self, revision: Int, person: Person) {
   @log.insert(0, (revision, person))
   @open_to = none
   @is_ticked = false
   @was_ever_ticked = false
+  if @has_finding { @is_list_outdated = true }
+  @has_finding = false
 }
 
 // Returns whether the action is allowed. `held` is the list that `keeper` has in their hand.
 fn Entry.act(edit self, action: Action, keeper: Person, held: ListId, latest: Int) -> Bool {
-  is_open = @is_kept_by(keeper) and @revision() == held.from and @open_to == held.to
+  is_open = @is_kept_by(keeper)
+    and @revision() == held.from
+    and @open_to == held.to
+    and not @is_list_outdated
+  earliest = if @has_finding { @revision() } else { @revision() + 1 }
   match action {
-    :open(to) if @is_kept_by(keeper) and @open_to is none and @revision() < to <= latest =>
+    :open(to) if @is_kept_by(keeper) and @open_to is none and earliest <= to <= latest =>
       @open_to = to
     :tick(is_ticked) if is_open => {
       @is_ticked = is_ticked
@@ -62,8 +81,12 @@ fn Entry.act(edit self, action: Action, keeper: Person, held: ListId, latest: In
     }
     :confirm if is_open => @record(held.to, keeper)
     :put_away if is_open and not @was_ever_ticked => @open_to = none
-    :correct(to) if to <= latest and (to != @revision() or @open_to is not none) =>
+    :correct(to) if to <= latest and (to != @revision() or @open_to is not none or @has_finding) =>
       @record(to, :chief)
+    :inspect(inspector, finds_fault) if @may_be_inspected_by(inspector) => {
+      @record(@revision(), inspector)
+      (@has_finding, @is_list_outdated) = (finds_fault, true)
+    }
     :hand_over(person) => @keeper = person
     :set_retired(is_retired) => @is_retired = is_retired
     :publish | :restart => {}
@@ -95,10 +118,23 @@ test "the server agrees with a plain register of binders" (turns: [Turn; 4]) wit
       at = Int(turn.station)
       keeper = register[at].keeper
       from = register[at].revision()
-      to = register[at].open_to else if turn.is_to_latest { latest } else { from + 1 }
-      held = ListId { binder_id: register[at].id, from, to }
+      to = register[at].open_to else match turn.target {
+        :latest => latest
+        :next => from + 1
+        :same => from
+      }
+
+      findings_version = chief.send(Server.overview.one(register[at].id)).record.findings_version
+      held = ListId { binder_id: register[at].id, from, to, findings_version }
+      register[at].is_list_outdated = false
       var actions: List<Action> = [:open(held.to)]
-      actions.extend(turn.actions)
+      for action in turn.actions {
+        actions.push(action)
+
+        // The same two revisions are joined again, which mustn't revive the list in hand.
+        if action is :inspect(_, _) | :correct(_) and turn.reopens { actions.push(:open(held.to)) }
+      }
+
       for action in actions {
         is_allowed = register[at].act(action, keeper, held, latest)
         if action is :publish { latest += 1 }
@@ -117,6 +153,11 @@ test "the server agrees with a plain register of binders" (turns: [Turn; 4]) wit
 
 fn refusal(entry: Entry, action: Action, keeper: Person, latest: Int) -> calls.CallErrorKind {
   if action is :correct(_) { return :invalid }
+  if action is :inspect(inspector, _) {
+    if inspector != :chief and not entry.is_kept_by(inspector) { return :not_found }
+    return if entry.is_retired or entry.revision() == 0 { :invalid } else { :forbidden }
+  }
+
   if not entry.is_kept_by(keeper) {
     return if keeper == :chief { :forbidden } else { :not_found }
   }
@@ -131,7 +172,7 @@ fn send(accounts: [Account], action: Action, person: Person, held: ListId, lates
   match action {
     :open(to) => keeper.send(Server.swaps.open(id, to))
 
-    // Page 2 is different in every revision, so it's on every list.
+    // Page 2 is different in every revision, and is the one that's found, so it's on every list.
     :tick(is_ticked) => keeper.send(Server.swaps.set_ticked("2", held, is_ticked))
     :confirm => keeper.send(Server.swaps.confirm(Seen.of(held)))
     :put_away => keeper.send(Server.swaps.close(Seen.of(held)))
@@ -139,6 +180,8 @@ fn send(accounts: [Account], action: Action, person: Person, held: ListId, lates
       seen = Seen.of(chief.send(Server.overview.one(id)).record)
       chief.send(Server.binders.correct(seen, to, "Audit"))
     }
+    :inspect(inspector, finds_fault) =>
+      inspect(accounts[Int(inspector)].client, id, if finds_fault { [unusable("2")] } else { [] })
     :hand_over(next) => {
       was = chief.send(Server.overview.one(id)).details
       now = Details { ..was, keeper_id: accounts[Int(next)].id }
@@ -167,6 +210,8 @@ fn expect_shown(accounts: [Account], person: Person, register: [Entry], latest: 
     expect shown.behind == latest - entry.revision() and shown.is_retired == entry.is_retired
     expect shown.keeper == accounts[Int(entry.keeper)].name
       and shown.is_mine == entry.is_kept_by(person)
+    expect shown.findings.has("2") == entry.has_finding
+    expect shown.is_up_to_date == (entry.revision() == latest and not entry.has_finding)
     expect shown.progress?.to == entry.open_to
     expect (shown.progress?.done else 0) == if entry.is_ticked { 1 } else { 0 }
     expect client.send(Server.overview.log(entry.id)).map(it => "{it.revision} {it.name}")
