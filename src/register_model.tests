@@ -132,7 +132,9 @@ test "the server agrees with a plain register of binders" (turns: [Turn; 4]) wit
         actions.push(action)
 
         // The same two revisions are joined again, which mustn't revive the list in hand.
-        if action is :inspect(_, _) | :correct(_) and turn.reopens { actions.push(:open(held.to)) }
+        if action is :inspect(_, _) | :correct(_) and turn.reopens {
+          actions.extend([:open(held.to), :tick(true)])
+        }
       }
 
       for action in actions {
