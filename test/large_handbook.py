@@ -1,5 +1,7 @@
 #!/usr/bin/env python3
-"""Runs the built server with 500 full pages, 100 revisions and 50 binders, and reads them back."""
+"""Runs the built server with 500 full pages, 100 revisions and 50 binders, and reads them back.
+Then it finds fault with every page of every binder.
+"""
 import contextlib
 import json
 import os
@@ -13,6 +15,7 @@ URL = os.environ["URL"]
 LOGIN = {"email": "commander@example.com", "password": "a-long-password"}
 browser = urllib.request.build_opener(urllib.request.HTTPCookieProcessor())
 headers = {"content-type": "application/json"}
+slowest = {}
 
 
 def call(name, **arguments):
@@ -26,8 +29,8 @@ def call(name, **arguments):
 
 
 @contextlib.contextmanager
-def running_server():
-    settings = {"ADMIN_EMAIL": LOGIN["email"], "ADMIN_PASSWORD": LOGIN["password"]}
+def running_server(**settings):
+    settings |= {"ADMIN_EMAIL": LOGIN["email"], "ADMIN_PASSWORD": LOGIN["password"]}
     server = subprocess.Popen(
         [os.environ["PROGRAM"]], env={**os.environ, **settings}, stderr=subprocess.DEVNULL
     )
@@ -68,6 +71,39 @@ def add_binder(revision):
     return call("binders/add", details=details, revision=revision)
 
 
+def timed(name, **arguments):
+    started = time.monotonic()
+    reply = call(name, **arguments)
+    took = time.monotonic() - started
+    slowest[name] = max(took, slowest.get(name, 0))
+    assert took < 5, f"{name} took {took:.0f} s."
+    return reply
+
+
+def inspect(binder_id):
+    """Finds the first wording of pages 2 to 100, and finds every other page unusable."""
+    worksheet = timed("inspections/worksheet", binder_id=binder_id)
+    entries = [
+        {"number": it["number"], "mark": "another_sheet", "code": it["wordings"][0]["code"]}
+        if len(it["wordings"]) == 2
+        else {"number": it["number"], "mark": "unusable"}
+        for it in worksheet["numbers"]
+    ]
+    inspection = {"began": worksheet["start"]["began"], "entries": entries}
+    timed("inspections/save", binder_id=binder_id, shown_latest=100, inspection=inspection)
+
+
+def repair(binder_id):
+    was = call("overview/one", id=binder_id)["details"]
+    now = {**was, "keeper_id": call("people/list")[0]["id"]}
+    call("binders/update", id=binder_id, change={"was": was, "now": now})
+    timed("swaps/open", binder_id=binder_id, to=100)
+    listed = timed("swaps/list", binder_id=binder_id)
+    assert len(listed["instructions"]) == 500
+    timed("swaps/set_ticked", number="500", list_id=listed["id"], is_ticked=True)
+    timed("swaps/confirm", seen=listed["id"])
+
+
 def search(words):
     """Returns the numbers of the pages that are found."""
     started = time.monotonic()
@@ -104,3 +140,17 @@ if __name__ == "__main__":
             words = list(drawn_words(count))
             assert search([*words, "2."]) == list(range(2, 101))
             assert search([*words, "metan"]) == []
+
+        for revision in range(2, 100, 2):
+            inspect(binders[revision])
+        overview = timed("overview/list")[1:]
+        assert [len(it["findings"]) for it in overview] == list(range(402, 500, 2))
+        assert {(it["pages_out"], it["pages_in"]) for it in overview} == {(500, 500)}
+
+        for _ in range(100):
+            inspect(binders[98])
+        repair(binders[98])
+        assert call("overview/one", id=binders[98])["is_up_to_date"]
+        assert len(timed("overview/log", id=binders[98])) == 103
+        for name, took in slowest.items():
+            print(f"{name} took up to {took:.2f} s.")
