@@ -3,7 +3,7 @@ import calls { Edit, Seen }
 import unicode
 import server/backend { Staff, Tx }
 import ./access
-import ./state { Binder, only_saves, State }
+import ./state { Binder, FindingsVersion, only_saves, State }
 
 pub type Label = state.Label
 pub type Note = state.Note
@@ -11,7 +11,12 @@ pub type Note = state.Note
 pub data Details { station: Label, name: Label, keeper_id: Text? }
 
 // A binder's record, as a commander saw it when they chose to correct it.
-pub data Record { id: Text, revision: Int, swapping_to: Int?, findings_version: Int = 0 }
+pub data Record {
+  id: Text,
+  revision: Int,
+  swapping_to: Int?,
+  findings_version: FindingsVersion = FindingsVersion {},
+}
 
 pub fn details_of(saved: Binder) -> Details {
   Details { station: saved.station, name: saved.name, keeper_id: saved.keeper_id }
@@ -22,7 +27,7 @@ pub fn record_of(id: Str, saved: Binder) -> Record {
     id,
     revision: saved.revision,
     swapping_to: saved.open_list?.to,
-    findings_version: saved.findings_version,
+    findings_version: saved.findings_version(),
   }
 }
 
@@ -93,16 +98,20 @@ export mutation correct(
   claim if succeeds {
     (old db).binders.row(seen.value.id) is some(was)
       and (was.revision, was.open_list?.to) == (seen.value.revision, seen.value.swapping_to)
-      and was.findings_version == seen.value.findings_version
-      and state.is_reset_to(was, db.binders.row(seen.value.id), revision)
-      and db.binders.differs_only_at((old db).binders, seen.value.id)
+      and was.findings_version() == seen.value.findings_version
+      and only_saves(old db, db, seen.value.id, Binder {
+        ..was,
+        revision,
+        open_list: none,
+        findings: Map(),
+      })
   }
 
   id = seen.value.id
   saved = access.managed_binder(db, staff, id)
   seen.check_unchanged(record_of(id, saved))
   check_published(db, revision)
-  corrected = saved.recorded_at(revision)
+  corrected = Binder { ..saved, revision, open_list: none, findings: Map() }
   if corrected == saved {
     fail calls.invalid("That's what is recorded already.", field: "revision")
   }

@@ -1,7 +1,7 @@
 // Recording how a binder's paper differs from its recorded revision.
 import calls
 import server/backend { Tx, User }
-import ../share/findings { Began, Entry, Findings, Wording }
+import ../share/findings { Began, Entry, Finding, Findings, Wording }
 import ../share/sheet { Content }
 import ./access
 import ./keeper_mail
@@ -65,13 +65,22 @@ export mutation save(
   claim if succeeds {
     was is some(binder)
       and db.binders.row(binder_id) is some(now)
+      and now.inspection_count > binder.inspection_count
       and only_saves(old db, db, binder_id, Binder {
         ..binder,
         open_list: none,
         findings: now.findings,
-        findings_version: now.findings_version,
+        inspection_count: now.inspection_count,
         inspected_at: tx.now,
       })
+  }
+
+  // Each finding is of a number that was entered, and is a real difference from the revision.
+  claim if succeeds {
+    db.binders.row(binder_id) is some(now) and every number, finding in now.findings {
+      is_difference(db.issues, now.revision, number, finding)
+        and inspection.entries.any(it => it.number == number and it.mark != :as_recorded)
+    }
   }
 
   saved = access.inspected_binder(db, user, binder_id)
@@ -91,7 +100,7 @@ export mutation save(
     ..saved,
     open_list: none,
     findings: found,
-    findings_version: saved.findings_version + 1,
+    inspection_count: saved.inspection_count + 1,
     inspected_at: tx.now,
   })
 
@@ -115,6 +124,13 @@ fn beginning_now(db: State, binder_id: Str, saved: Binder) -> Began {
 }
 
 fn findings_in(db: State, entries: [Entry], revision: Int, latest: Int) -> Findings {
+  claim if succeeds {
+    every number, finding in result {
+      is_difference(db.issues, revision, number, finding)
+        and entries.any(it => it.number == number and it.mark != :as_recorded)
+    }
+  }
+
   if Set.of(entries.map(it => it.number[..])).size != entries.size {
     fail calls.invalid("A page number can only be entered once.")
   }
@@ -143,6 +159,12 @@ fn findings_in(db: State, entries: [Entry], revision: Int, latest: Int) -> Findi
 
 // Each different wording that `number` has been published with, up to revision `latest`.
 fn wordings_of(issues: Issues, number: Str, recorded: Content?, latest: Int) -> List<Wording> {
+  claim every it in result {
+    issues.row((number, it.issued_in))?.content is some(content)
+      and it.code == sheet.check_code(number, content)
+      and it.is_recorded == (content == recorded)
+  }
+
   var wordings = List<Wording>(), seen = Set<Content>()
   for (_, issued_in) in issues.all().under(number).keys() {
     content = issues.get((number, issued_in))?.content else continue
@@ -157,4 +179,16 @@ fn wordings_of(issues: Issues, number: Str, recorded: Content?, latest: Int) -> 
   }
 
   wordings
+}
+
+// Only a page that the revision has can be missing. Another sheet is a published wording of that
+// number, with the code that's saved, and isn't the revision's own.
+spec fn is_difference(issues: Issues, revision: Int, number: Text, finding: Finding) -> Bool {
+  match finding {
+    :missing => page_at(issues, revision, number) is not none
+    :unusable => true
+    :sheet(code, issued_in) => issues.row((number, issued_in))?.content is some(content)
+      and sheet.check_code(number, content) == code
+      and page_at(issues, revision, number) != content
+  }
 }

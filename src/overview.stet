@@ -45,8 +45,10 @@ export query list(user: User, db: State, now: Now) -> List<Standing> {
   claim succeeds and every it in result { is_true(it, db, now) }
 
   visible = access.binders(db, user).sorted_by(((_, saved)) => saved.revision)
+  prove every row in visible { identical(db.binders.row(row.0), some(row.1)) }
   standings = visible.map(((id, saved)) => standing(db, user, now, id, saved))
   prove every at, row in visible { standings[at].id == row.0 }
+  prove every at in 0..visible.size { is_true(standings[at], db, now) }
   standings
 }
 
@@ -82,7 +84,8 @@ export query log(user: User, db: State, id: Text) -> List<LoggedChange> {
 }
 
 fn standing(db: State, user: User, now: Moment, id: Str, saved: Binder) -> Standing {
-  claim result.id == id and if db.binders.row(id) == saved { is_true(result, db, now) }
+  claim result.id == id
+    and if identical(db.binders.row(id), some(saved)) { is_true(result, db, now) }
 
   latest = db.latest()
   steps = db.steps_for(saved, latest)

@@ -83,7 +83,7 @@ pub fn is_keepers_work(was: Binder?, now: Binder?, user_id: Str) -> Bool {
       revision: after.revision,
       open_list: after.open_list,
       findings: after.findings,
-      findings_version: after.findings_version,
+      inspection_count: after.inspection_count,
       inspected_at: after.inspected_at,
       lists_opened: after.lists_opened,
     }
@@ -116,12 +116,12 @@ pub fn logs_findings(was: Binder?, now: Binder?, entry: LogEntry?, user_id: Str)
     or (entry is some(logged) and logged.cause != :added and logged.user_id == user_id)
 }
 
-// An old list would be taken for the open one, if a version stayed or came round again.
+// An old list would be taken for the open one, if a FindingsVersion stayed or came round again.
 pub fn counts_findings(was: Binder?, now: Binder?) -> Bool {
   (some(before), some(after)) = (was, now) else return true
-  after.findings_version > before.findings_version
-    or (after.findings_version == before.findings_version
-      and after.findings == before.findings
+  after.inspection_count > before.inspection_count
+    or (after.inspection_count == before.inspection_count
+      and (after.findings == before.findings or after.findings.is_empty())
       and after.inspected_at == before.inspected_at)
 }
 
@@ -130,7 +130,7 @@ pub fn keeps_open_list(was: Binder?, now: Binder?) -> Bool {
     or now?.open_list is none
     or (was?.revision == now?.revision
       and was?.findings == now?.findings
-      and was?.findings_version == now?.findings_version
+      and was?.inspection_count == now?.inspection_count
       and was?.lists_opened == now?.lists_opened
       and was?.open_list?.to == now?.open_list?.to)
 }

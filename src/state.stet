@@ -65,10 +65,7 @@ pub data Binder {
   // How its paper differs from that revision.
   findings: Findings = Map(),
 
-  // This goes up at each inspection, and when findings are cleared. So it tells apart two lists
-  // that join the same revisions, but start from different paper.
-  findings_version: Int = 0,
-
+  inspection_count: Int = 0,
   inspected_at: Moment? = none,
 
   // This tells an inspection whether the open list is the one that it began with.
@@ -82,22 +79,14 @@ pub fn Binder.may_have_list_to(self, to: Int) -> Bool {
 
 pub fn Binder.can_be_inspected(self) -> Bool { not @is_retired and @revision != 0 }
 
-// The binder once a confirmation or a correction has said that it's exactly `revision`.
-pub fn Binder.recorded_at(self, revision: Int) -> Binder {
-  findings_version = @findings_version + if @findings.is_empty() { 0 } else { 1 }
-  Binder { ..self, revision, open_list: none, findings: Map(), findings_version }
-}
+// Findings are only replaced by an inspection, or cleared. So this tells apart two lists that join
+// the same revisions, but start from different paper.
+pub data FindingsVersion { inspection_count: Int = 0, has_findings: Bool = false }
 
-// Whether `now` is `was` at exactly `revision`, with no list and no findings.
-pub spec fn is_reset_to(was: Binder, now: Binder?, revision: Int) -> Bool {
-  now is some(it)
-    and it == Binder {
-      ..was,
-      revision,
-      open_list: none,
-      findings: Map(),
-      findings_version: it.findings_version,
-    }
+pub fn Binder.findings_version(self) -> FindingsVersion {
+  claim result.inspection_count == @inspection_count and result.has_findings == (@findings.size > 0)
+
+  FindingsVersion { inspection_count: @inspection_count, has_findings: not @findings.is_empty() }
 }
 
 // Claims use this and not access.stet's test, so that a mistake there can't be in them too.
@@ -276,12 +265,12 @@ pub State is saved_state.Stored {
     kept_findings = tx.keeps_rule("findings only change with a log entry", is_explained)
     proved require kept_findings
 
-    is_versioned = binders.all_changes(before.binders, (_, was, now) => {
+    is_tallied = binders.all_changes(before.binders, (_, was, now) => {
       rule_checks.counts_findings(was, now)
     })
 
-    kept_findings_version = tx.keeps_rule("new findings have a new version", is_versioned)
-    proved require kept_findings_version
+    kept_tally = tx.keeps_rule("only an inspection adds findings, and each is counted", is_tallied)
+    proved require kept_tally
 
     is_steady =
       binders.all_changes(before.binders, (_, was, now) => rule_checks.keeps_open_list(was, now))

@@ -271,7 +271,7 @@ fn as_missing(numbers: [Text]) -> Findings {
 fn force_findings(edit db: State, missing: [Text]) {
   edit_binder(edit db, it => {
     it.findings = as_missing(missing)
-    it.findings_version += 1
+    it.inspection_count += 1
   })
 }
 
@@ -327,11 +327,11 @@ test "findings only change with a log entry, and as that says" {
   }).contains("what's recorded")
 }
 
-test "new findings have a new version" {
+test "only an inspection adds findings, and each is counted" {
   expect broken_rule_from(sample_with(none), "jan", db => {
     force_inspection(edit db, "jan", if each(true, false) { ["1"] } else { [] })
-    edit_binder(edit db, it => { it.findings_version = 0 })
-  }).contains("findings have a new version")
+    edit_binder(edit db, it => { it.inspection_count = 0 })
+  }).contains("each is counted")
 }
 
 test "a start's check finds rows that disagree" {

@@ -6,12 +6,17 @@ import calls { Seen }
 import server/backend { Tx, User }
 import ./access
 import ./numbering
-import ./state { Binder, is_kept_by, only_saves, OpenList, State }
+import ./state { Binder, FindingsVersion, is_kept_by, only_saves, OpenList, State }
 import ./swap_list { Step }
 
 // Revisions never change, nor does a version of the findings, so this says exactly what's on a
 // list.
-pub data ListId { binder_id: Text, from: Int, to: Int, findings_version: Int = 0 }
+pub data ListId {
+  binder_id: Text,
+  from: Int,
+  to: Int,
+  findings_version: FindingsVersion = FindingsVersion {},
+}
 
 // `goes_after` is the page that this one is filed behind, and is none for the first.
 pub data Instruction { step: Step, goes_after: Text?, is_ticked: Bool, is_from_finding: Bool }
@@ -36,7 +41,7 @@ export query list(user: User, db: State, binder_id: Text) -> SwapList? {
   claim if succeeds and result is some(listed) {
     listed.id.binder_id == binder_id
       and binder?.revision == listed.id.from
-      and binder?.findings_version == listed.id.findings_version
+      and binder?.findings_version() == listed.id.findings_version
       and listed.id.to == (binder?.open_list?.to else db.latest())
       and listed.is_open == (binder?.open_list is not none)
       and listed.is_started == is_started(binder)
@@ -80,7 +85,7 @@ fn shown(db: State, binder_id: Str, saved: Binder, opened: OpenList) -> SwapList
       binder_id,
       from: saved.revision,
       to: opened.to,
-      findings_version: saved.findings_version,
+      findings_version: saved.findings_version(),
     },
     is_open: saved.open_list is not none,
     is_started: opened.is_started(),
@@ -183,7 +188,7 @@ export mutation confirm(user: User, edit db: State, edit tx: Tx, seen: Seen<List
   // The list that they followed began from the binder as it was recorded, findings included.
   claim if succeeds {
     (old db).binders.row(seen.value.binder_id)?.revision == seen.value.from
-      and (old db).binders.row(seen.value.binder_id)?.findings_version
+      and (old db).binders.row(seen.value.binder_id)?.findings_version()
         == seen.value.findings_version
   }
 
@@ -193,15 +198,19 @@ export mutation confirm(user: User, edit db: State, edit tx: Tx, seen: Seen<List
 
   // It closes the list and clears the findings. Every other binder stays, even the same keeper's.
   claim if succeeds and was is some(binder) {
-    state.is_reset_to(binder, db.binders.row(seen.value.binder_id), seen.value.to)
-      and db.binders.differs_only_at((old db).binders, seen.value.binder_id)
+    only_saves(old db, db, seen.value.binder_id, Binder {
+      ..binder,
+      revision: seen.value.to,
+      open_list: none,
+      findings: Map(),
+    })
   }
 
   id = seen.value.binder_id
   saved = access.kept_binder(db, user, id)
   revision = still_open(saved, seen.value).to
   _ = access.revision(db, user, revision)
-  db.binders.put(id, saved.recorded_at(revision))
+  db.binders.put(id, Binder { ..saved, revision, open_list: none, findings: Map() })
   db.add_to_log(tx, id, revision, :swapped)
 }
 
@@ -238,7 +247,7 @@ fn still_open(saved: Binder, list_id: ListId) -> OpenList {
   claim succeeds == is_open_list(saved, list_id)
 
   is_same_start =
-    (saved.revision, saved.findings_version) == (list_id.from, list_id.findings_version)
+    (saved.revision, saved.findings_version()) == (list_id.from, list_id.findings_version)
   if saved.open_list is some(opened) and is_same_start and opened.to == list_id.to { return opened }
 
   fail calls.invalid(
@@ -252,7 +261,7 @@ spec fn is_own_open_list(binder: Binder?, user: User, list_id: ListId) -> Bool {
 
 spec fn is_open_list(binder: Binder?, list_id: ListId) -> Bool {
   binder?.revision == list_id.from
-    and binder?.findings_version == list_id.findings_version
+    and binder?.findings_version() == list_id.findings_version
     and binder?.open_list?.to == list_id.to
 }
 

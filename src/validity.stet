@@ -65,7 +65,7 @@ spec fn are_published(binders: Binders, latest: Int) -> Bool {
     if binders.row(id) is some(binder) {
       0 <= binder.revision <= latest
         and if binder.open_list is some(opened) {
-          binder.may_have_list_to(opened.to) and opened.to <= latest
+          binder.may_have_list_to(opened.to) and 0 < opened.to <= latest
         }
     }
   }
@@ -78,7 +78,7 @@ fn check_binders(binders: Binders, latest: Int) -> Bool {
     binder = binders.get(id) else continue
     if not 0 <= binder.revision <= latest { return false }
     if binder.open_list is some(opened)
-        and not (binder.may_have_list_to(opened.to) and opened.to <= latest) {
+        and not (binder.may_have_list_to(opened.to) and 0 < opened.to <= latest) {
       return false
     }
   }

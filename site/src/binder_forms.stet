@@ -72,7 +72,7 @@ pub view EditBinderDialog(binder: Standing, on.close) {
 
 pub data Correction { revision: Int, reason: Note }
 
-pub view CorrectionDialog(record: Record, has_findings: Bool, on.correct: Correction, on.close) {
+pub view CorrectionDialog(record: Record, on.correct: Correction, on.close) {
   // A binder that's half swapped is no revision at all, and its list needn't have any ticks.
   live offered = if record.swapping_to is none { record.revision } else { 0 }
 
@@ -87,7 +87,9 @@ pub view CorrectionDialog(record: Record, has_findings: Bool, on.correct: Correc
       <h2>{say(:correct_heading)}</h2>
       <p class="muted">{say(:correct_advice)}</p>
       if record.swapping_to is not none { <p class="alert warning">{say(:closes_list)}</p> }
-      if has_findings { <p class="alert warning">{say(:clears_findings)}</p> }
+      if record.findings_version.has_findings {
+        <p class="alert warning">{say(:clears_findings)}</p>
+      }
       <RevisionField initial={@offered}/>
       <Field label={say(:reason)} name="reason" required autocomplete="off"/>
       <Buttons accept={say(:save)} on.cancel={on.close()}/>

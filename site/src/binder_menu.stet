@@ -36,7 +36,6 @@ pub view BinderMenu(binder: Standing) {
   if @is_correcting {
     <CorrectionDialog
       record={binder.record}
-      has_findings={not binder.findings.is_empty()}
       on.correct={await Server.binders.correct(@decision.seen, value.revision, value.reason)}
       on.close={@is_correcting = false}
     />
