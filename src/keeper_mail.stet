@@ -6,7 +6,7 @@ import server/jobs
 import server/mail
 import server/saved_state { Tx }
 import ./mail_settings { Mailer }
-import ./state { database, State }
+import ./state { Binder, database, State }
 
 // Each job holds a keeper's id.
 data Notices {}
@@ -51,14 +51,16 @@ fn send(mailer: Mailer, site_url: Href, keeper_id: Str) {
   mail_to(mailer, keeper_id, "Wydanie {latest} / Revision {latest}", text)
 }
 
-// By the time that this works, the binder may have been repaired, or have gone to someone else.
 fn send_repair(mailer: Mailer, site_url: Href, binder_id: Str) {
   binder = database.state().binders.get(binder_id) else return
-  keeper_id = binder.keeper_id else return
-  if binder.is_retired or binder.findings.is_empty() { return }
-
+  keeper_id = who_must_repair(binder) else return
   text = "{repair_opening}\n\n- {binder.station}, {binder.name}\n\n{site_url}\n"
   mail_to(mailer, keeper_id, "Segregator wymaga naprawy / Binder needs repair", text)
+}
+
+// By the time that a mail is sent, the binder may have been repaired, or have gone to someone else.
+fn who_must_repair(binder: Binder) -> Text? {
+  if binder.is_retired or binder.findings.is_empty() { none } else { binder.keeper_id }
 }
 
 fn mail_to(mailer: Mailer, keeper_id: Str, subject: Str, text: Str) {
