@@ -154,5 +154,8 @@ fn work_on_binder(keeper: TestClient, binder_id: Str) {
   keeper.send(Server.swaps.close(Seen.of(open_list(keeper, binder_id, 1).id)))
   keeper.send(Server.swaps.confirm(Seen.of(open_list(keeper, binder_id, 1).id)))
   inspect(keeper, binder_id, [missing("1")])
-  keeper.send(Server.swaps.set_ticked("2", open_list(keeper, binder_id, 2).id, true))
+  list_id = open_list(keeper, binder_id, 2).id
+  for is_ticked in [false, true] {
+    keeper.send(Server.swaps.set_ticked("2", list_id, is_ticked))
+  }
 }
