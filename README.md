@@ -4,6 +4,7 @@ A handbook tracker for a mine rescue brigade, in Polish and English. It tells ea
 
 - **The commander** edits a private draft, where an inserted page gets a number such as 12A, and then reviews and publishes it. They see how far behind every binder is, and can correct a record that's wrong.
 - **A keeper** is mailed, opens one combined list, prints it with the new sheets, ticks it off and confirms. An open list stays the same on every device, whatever is published meanwhile.
+- **A keeper or a commander** inspects a binder, and marks the sheets that are missing, unusable or wrong. It then needs repair, and its next list mends just those. A binder is marked due 180 days after its last inspection.
 - **Everyone** can read, search and reprint any revision. Each sheet has a check code, so a binder can be checked against its list of contents.
 
 ## Starting it
@@ -12,20 +13,28 @@ A handbook tracker for a mine rescue brigade, in Polish and English. It tells ea
 
 Open http://127.0.0.1:8081 and sign in as that first commander. Write some pages under Draft and publish them, invite the keepers under People, and add their binders. `stet run` prints the mail that it would send. It needs Node 22.15 or later.
 
-Start reading at src/swap_list.stet, which works out a list, and src/swaps.stet, where a keeper follows one. src/state.stet has the data and its rules, src/access.stet says who may do what, and the page is in site/. NOTES.md has the rules in plain words.
+Start reading at src/swap_list.stet, which works out a list, and src/swaps.stet, where a keeper follows one. src/inspections.stet saves findings, and src/recorded_pages.stet lays them over a revision. src/state.stet has the data and its rules, src/access.stet says who may do what, and the page is in site/. NOTES.md has the rules in plain words.
 
 ## What's proved
 By `stet prove --thorough`. The proofs are about the server's queries and mutations, and stop short of the page. They're about a binder's record, and can't tell whether its paper agrees. They take the store's own code on trust, and that sign-in finds the right person and role. Apart from a confirmation's, they say nothing of a call that panics.
 
 **Lists** (src/swaps.stet)
-- A keeper always gets their open list, which goes from the binder's recorded revision to the one that they opened. Following it turns the first into exactly the second.
-- No unchanged page is on it, and none is on it twice. It's in filing order, and has just the ticks that were saved. Each "after page 12" hint names the page that comes just before the new sheet in that revision. Its count of pages is only tested.
-- An open list leads forward, to a published revision, and never changes its revisions. Only its keeper opens it, ticks it or puts it away. Once it has had a tick, only a confirmation or a commander's correction closes it, though its keeper can take the ticks off again.
-- **Two things still rest on a person's word:** putting away a list that was never ticked, and a commander's correction. If a sheet has been swapped all the same, or the revision that's chosen is wrong, the next list can leave a withdrawn sheet in a binder that's called up to date.
+- A keeper always gets their open list, which goes from the recorded binder to the revision that they opened. The recorded binder is its revision with its findings laid over it, and following the list turns that into exactly the other revision. A missing sheet isn't taken out, and every sheet of an unusable number is.
+- No sheet that's already right is on it, and no page is on it twice. It's in filing order, has just the ticks that were saved, and marks just the pages that have findings. Each "after page 12" hint names the page that comes just before the new sheet in that revision. Its count of pages is only tested.
+- An open list leads forward to a published revision, or to the binder's own if it has findings. Its revisions and the findings never change while it's open. Only its keeper opens it, ticks it or puts it away. Once it has had a tick, only a confirmation or a commander's correction or inspection closes it, though its keeper can take the ticks off again.
+- **Three things still rest on a person's word:** putting away a list that was never ticked, a commander's correction, and an inspection. **Findings rest on the inspector's word,** and nothing checks them against the paper. If a sheet has been swapped all the same, the revision that's chosen is wrong, or a sheet is overlooked, the next list can leave a withdrawn sheet in a binder that's called up to date.
 
 **Confirmations** (src/swaps.stet)
 - Only its keeper's confirmation of the open list is accepted. That one never panics, and is never refused. Nor is a fair request to open a list, tick it or put it away ever refused.
-- It records the revision of the list that the keeper sent back, whatever has been published since, and leaves every other binder alone. That the screen sends back the list that it showed is only tested.
+- It records the revision of the list that the keeper sent back, whatever has been published since, clears the findings, and leaves every other binder alone. That the screen sends back the list that it showed is only tested.
+
+**Inspections** (src/inspections.stet, src/state.stet and share/findings.stet)
+- Only its keeper or a commander inspects a binder, and only a commander while a list is open. Nobody inspects one that's retired or has "No pages". An inspection leaves the recorded revision and every other binder alone.
+- A save is refused if anything has been logged for the binder since the beginning that it names, or another list is open. That the screen names the true beginning, even after a reload, and that a fair save is accepted, are only tested.
+- Findings only change along with a log entry by whoever changed them. An inspection's entry has the findings that it left, and a confirmation or a correction leaves none.
+- A tick, confirmation or putting away is refused if it names a list from before the latest inspection, or for findings that have been cleared.
+- Each finding is of a number that the inspector marked. Only a page of the recorded revision is saved as missing. Another sheet is saved as a published wording of its number, which isn't the recorded one. That every marked difference is saved is only tested.
+- Given a number's wordings, a code means the one that has it, and is unusable if none or several do. Gathering those wordings, and refusing a number that was never published, are only tested.
 
 **Revisions** (src/publishing.stet and src/history.stet)
 - A review shows every change that the draft makes and no other, each against the published wording. Publishing is refused if the draft has been edited since, or has nothing new. That the screen sends back the version that it showed is only tested.
@@ -43,7 +52,7 @@ By `stet prove --thorough`. The proofs are about the server's queries and mutati
 - Withdrawing a commander's invitations strikes every one of theirs off the record of senders, and nobody else's. That their links then stop working is only tested.
 
 **Binders** (src/overview.stet and src/binders.stet)
-- The overview says truly how many revisions each binder is behind, since when, and how many pages go out and in. Its order, its keepers' names and an open list's progress are only tested.
+- The overview says truly how many revisions each binder is behind, since when, and how many pages go out and in, allowing for its findings. It gives those, the last inspection and whether another is due, and never calls a binder up to date that's behind or has a finding. That the screens and their totals go by that is only tested. Its order, its keepers' names and an open list's progress are only tested too.
 - A binder is empty or at a published revision. Each change of that is logged with the account that made it, and the log is never rewritten. A new name or keeper leaves its revision and its list alone, and a correction only replaces the record that the commander saw.
 
 **Who may see and do what** (src/state.stet and src/privacy.stet)
@@ -60,15 +69,16 @@ The compiler checks that only one function can read a page of the draft, and tha
 
 ## What's only tested
 Everything else, by `stet test --thorough --scripts`. That includes accounts, that a visitor sees nothing, that a keeper can't call a commander's queries, that a commander's fair edits are accepted, which differences in a text don't count as changes, races and crashes, the mail, the printouts and all that the screens show.
-- src/paper_model.tests follows the real server's lists with a pile of paper of its own, through generated histories.
+- src/paper_model.tests follows the real server's lists with a pile of paper of its own, through generated histories. It also loses, soaks and leaves in sheets, and inspects the pile.
 - src/register_model.tests compares the server with a plain register, while three people work on two binders.
 - src/unsaved_typing.tests gives a page's number to another while someone has typing in it, and checks that the typing stays out of the new page's editor. A save that's already on its way is refused too, unless the new page reads exactly as the old one did.
 - src/access.tests plays a scene with and without a secret, and compares what an outsider is sent, by mutations too.
+- test/older_data.py starts the built server on data from before inspections, and confirms a list that was open in it.
 
 The size of type that keeps a page on one sheet is an estimate, from the widths of Arial's letters. src/printing.tests measures full pages of every letter and common symbol, in Chromium only.
 
 ## Stet's parts
-The page uses the starter's look, data_table, diff_view, dialog, toasts, tabs, menus, avatar and icons. It leaves out sortable, since a page never moves once it's numbered; tree_view, since the pages are one flat list; panes, since the look's `split` already suits a phone; and combobox, since a plain select is enough for a brigade's keepers.
+The page uses the starter's look, data_table, diff_view, dialog, toasts, tabs, menus, avatar and icons. It leaves out sortable, since a page never moves once it's numbered; tree_view, since the pages are one flat list; panes, since the look's `split` already suits a phone; and combobox, since a plain select is enough for a brigade's keepers. An inspection is a form with a row for each page, so it's a plain list and not a data_table.
 
 After changing any wording, run `stet build`, which lists what site/catalogs/pl.json lacks.
 
