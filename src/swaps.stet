@@ -80,6 +80,14 @@ export query list(user: User, db: State, binder_id: Text) -> SwapList? {
 fn shown(db: State, binder_id: Str, saved: Binder, opened: OpenList) -> SwapList {
   wanted = db.pages_at(opened.to)
   in_order = numbering.filed(wanted.keys())
+  steps = db.steps_for(saved, opened.to)
+
+  // These lead to `list`'s claim about where a new sheet goes.
+  prove every step in steps { step.put_in is none or in_order.has(step.number) }
+  prove every number: Text {
+    in_order.has(number) == (state.page_at(db.issues, opened.to, number) is not none)
+  }
+
   SwapList {
     id: ListId {
       binder_id,
@@ -89,7 +97,7 @@ fn shown(db: State, binder_id: Str, saved: Binder, opened: OpenList) -> SwapList
     },
     is_open: saved.open_list is not none,
     is_started: opened.is_started(),
-    instructions: db.steps_for(saved, opened.to).map(step => Instruction {
+    instructions: steps.map(step => Instruction {
       step,
       goes_after: number_before(in_order, step.number),
       is_ticked: opened.ticked.has(step.number),
