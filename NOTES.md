@@ -1,7 +1,7 @@
 # Notes
 
 ## Open questions
-None.
+- May a typed number be one that was published, once its page has been removed? The ticket "Type a new page's number" gives a new page any number that the draft hasn't got, but a published number never goes to another page, since other sheets may still say "see page 13". That rule is kept, so such a number is refused, whatever the new page says. The commander can restore the old page and edit it.
 
 ## Rules that must always hold
 Who may see and do what:
@@ -16,6 +16,8 @@ Who may see and do what:
 
 The handbook:
 - A page keeps its number for good. An inserted page gets a number between its neighbors', such as 12A, and a number that has been published never goes to another page.
+- A page that's added with a typed number gets exactly that number, and no other page changes.
+- The draft never has two pages with one number, even if two commanders add them at once.
 - Unsaved typing never goes into the editor of another page that takes its number, on any device. If someone else removes its page, it can still be read and copied at that page's address.
 - A revision is exactly the draft that the commander reviewed.
 - A published revision never changes.
@@ -35,7 +37,10 @@ The binders:
 
 ## Other rules that a user would notice
 - Pages are filed as 12, 12.1, 12A, 12A1, 12B, 13. So a page between 12A and 12B is 12A1, one between 12 and 12A is 12.1, and one before page 1 is 0A.
-- A new number skips the letters I and O, which read as 1 and 0. An older number that has one stays, and a new one may build on it, as in 12I1. A number may be long.
+- A commander may type a new page's number: 1 to 9999 with no leading zero, and then at most one letter from A to Z, other than I or O. Spaces of any kind around it are dropped, and a small letter becomes a capital. With none typed, the page is numbered by its place, and may fill a gap.
+- A typed number decides where its page is filed, so "Place" is switched off, and is ignored even if it names a page that has gone.
+- A typed number that the draft has is refused, with the title of the page that's there. One whose page was removed before it was ever published is free again.
+- An automatic number skips the letters I and O, which read as 1 and 0. An older number that has one stays, and a new one may build on it, as in 12I1. A number may be long.
 - A page is one side of A4, and shows a check code and no revision. All the commanders share one draft.
 - A page has a title and up to 40 lines of plain text. A long line counts once for each 80 characters, where a capital is one and a half.
 - A page that wouldn't fit on its sheet at 10.5 points, such as a form full of dotted lines, is printed in smaller type, and the editor gives the size while it's typed. Each step down is 5%, so the smallest that's accepted is 8.1 points.
