@@ -100,8 +100,8 @@ form.inspection, .binder > .alert, .inspection .alert { max-width: none }
 .inspection .alert { flex-basis: 100%; flex-wrap: wrap; align-items: center; margin: 0 }
 .entry { flex-wrap: wrap; align-items: center; padding-inline: 0.5rem }
 .entry.differs { background: light-dark(#fde8e6, #361714) }
-.entry .title { flex-basis: min(14rem, 70%) }
-.entry select { width: 12.5rem; margin-left: auto }
+.entry .title { flex-basis: min(14rem, 50%) }
+.entry select { width: auto; margin-left: auto } /* as wide as its longest choice */
 .entry input { width: 9rem }
 .entry output { flex: 1 1 12rem; overflow-wrap: anywhere }
 .entry > .meaning { flex-basis: 100% }

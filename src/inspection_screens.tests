@@ -220,6 +220,33 @@ test "on a phone, the rows fit, and a refusal is in sight however long the binde
   })
 }
 
+// A select doesn't say that it has cut its text off. So `longest` is the width of the longest
+// choice, in pixels, as measured in a picture.
+table Language | choices: [Str; 4] | longest: F64 {
+  en           | ["Missing", "Unusable: damaged, or several", "Another sheet", "As recorded"] | 208.0
+  pl           | ["Brak kartki", "Niezdatna: zniszczona lub jest ich kilka", "Inna kartka", "Zgodna z ewidencją"] | 260.0
+}
+
+const padding_and_arrow = 40.0
+
+test "each choice can be read whole once it's chosen" {
+  set_time_limit(2m)
+  play(() => {
+    (_, jan, id) = binder_at(2)
+    language = each(Language.en, :pl)
+    tab = jan.open_tab("/binders/{id}/inspection?lang={language.name}")
+    select = css(".entry:first-child select")
+    for width in [390, 1280] {
+      tab.resize(width, 800)
+      for choice in language.choices {
+        tab.type(select, choice)
+        expect tab.bounding_box(select).width >= language.longest + padding_and_arrow
+        expect not tab.overflows_horizontally(css(".entry, html"))
+      }
+    }
+  })
+}
+
 test "a keeper can inspect in Polish" {
   play(() => {
     (_, jan, id) = binder_at(2)
