@@ -4,7 +4,9 @@ import server/scenarios { TestClient, anonymous }
 import server/two_worlds
 import ../share/findings { Began }
 import ./account { joined, signed_in }
-import ./helpers { add_binder, add_pages, inspect, missing, open_list, publish, saying, unusable }
+import ./helpers {
+  add_binder, add_pages, inspect, missing, new_page, open_list, publish, saying, unusable,
+}
 import ./inspections { Inspection }
 import ./main { play }
 import ./people { invited }
@@ -43,7 +45,7 @@ test "a keeper can't tell that anything has been drafted" with scenarios {
   two_worlds.run(play, worlds => {
     (admin, (bo, _)) = (signed_in("admin"), invited("bo"))
     _ = worlds.secretly(owner: admin, outsiders: [bo, anonymous()], () => {
-      admin.post_call(Server.draft.add(none, saying("Half written")))
+      admin.post_call(Server.draft.add(none, new_page("Half written")))
     })
 
     try_other_calls(bo)
@@ -78,7 +80,7 @@ test "a keeper can't tell what an inspection of another's binder found, or inspe
     work_on_binder(bo, bos)
     spare = add_binder(admin, "Lubin", bo_id, 2)
     _ = worlds.secretly(owner: admin, outsiders: [bo, anonymous()], () => {
-      _ = admin.send(Server.draft.add("2", saying("Half written")))
+      _ = admin.send(Server.draft.add("2", new_page("Half written")))
       admin.post_call(Server.inspections.save(anns, 2, finding_unusable("1")))
     })
 

@@ -1,5 +1,6 @@
 // The commanders' working copy of the handbook. Keepers see none of it until it's published.
 import calls { Edit, Seen }
+import unicode
 import server/backend { Staff, Tx }
 import ../share/sheet { Body, Content, Title }
 import ../share/sheet_fit
@@ -16,6 +17,9 @@ pub data Entry { key number: Text, title: Text, status: Status }
 // `content` is none if the draft hasn't got the page, and `published` if the latest revision
 // hasn't. Two pages that have had the same number never have the same `id`.
 pub data DraftPage { number: Text, id: Text? = none, content: Content?, published: Content? }
+
+// What the form for a new page holds. `number` is as it was typed, and may be blank.
+pub data NewPage { number: Text = "", title: Title, body: Body }
 
 // Lists the draft's pages, along with the published ones that it removes.
 export query outline(staff: Staff, db: State) -> List<Entry> {
@@ -48,30 +52,36 @@ export query page(staff: Staff, db: State, number: Text) -> DraftPage {
   }
 }
 
-// Inserts a page after another, or with none at the front, and returns its number.
+// Adds a page, and returns its number. Unless that's typed, the page goes after `previous`, or with
+// none at the front.
 export mutation add(
-  _: Staff,
+  staff: Staff,
   edit db: State,
   edit tx: Tx,
   previous: Text?,
-  content: Content,
+  content: NewPage,
 ) -> Text {
   // The new page's number has never been published, and no other page is moved or overwritten.
   claim if succeeds {
     is_unused(old db, result) and db.draft.differs_only_at((old db).draft, result)
   }
 
-  claim if succeeds {
-    is_next_after(old db, previous, result) and db.draft.has(result)
+  claim if succeeds { db.draft.has(result) }
+  claim if succeeds and content.number.is_blank() {
+    is_next_after(old db, previous, result) and numbering.adds_no_i_or_o(result, previous)
   }
 
-  claim if succeeds { numbering.adds_no_i_or_o(result, previous) }
   claim if succeeds {
     db.drafted_page(result) is some(saved) and sheet_fit.is_legible(saved.body)
   }
 
-  number = number_after(db, previous)
-  tidied = tidy(content)
+  number = if content.number.is_blank() {
+    number_after(db, previous)
+  } else {
+    typed_number(db, staff, content.number)
+  }
+
+  tidied = tidy(Content { title: content.title, body: content.body })
   check_legible(tidied)
   db.set_draft_page(number, tidied)
   db.page_ids.put(number, tx.new_id())
@@ -130,6 +140,35 @@ export mutation restore(staff: Staff, edit db: State, seen: Seen<DraftPage>, rev
   earlier = db.pages_at(revision)
   content = earlier.get(number) else fail calls.invalid("That revision doesn't have this page.")
   db.set_draft_page(number, content)
+}
+
+fn typed_number(db: State, staff: Staff, typed: Str) -> Text {
+  number = unicode.trim(typed).upper_ascii()
+  if not numbering.is_typeable(number) {
+    fail calls.invalid(
+      "Enter a number such as 12 or 12A: from 1 to 9999 with no leading zero, and at most one letter from A to Z, other than I or O.",
+      field: "number",
+    )
+  }
+
+  if access.draft_page(db, staff, number) is some(holder) {
+    fail calls.invalid(
+      `Page {number} is already “{title}”. Choose another number.`,
+      field: "number",
+    )
+      .with_value("number", number)
+      .with_value("title", holder.title)
+  }
+
+  // Another page may still say "see page 13", even though page 13 has been removed.
+  if not db.issues.all().under(number).keys().is_empty() {
+    fail calls.invalid(
+      `Page {number} has been published before, so its number can't go to another page. Choose another number, or restore that page from a revision that has it.`,
+      field: "number",
+    ).with_value("number", number)
+  }
+
+  number
 }
 
 fn number_after(db: State, after: Text?) -> Text {

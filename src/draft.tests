@@ -3,12 +3,14 @@ import tasks
 import unicode
 import server/scenarios { TestClient }
 import ./account { joined }
-import ./helpers { add_pages, commander, insert_page, publish, remove_page, rewrite_page, saying }
+import ./helpers {
+  add_pages, commander, insert_page, new_page, publish, remove_page, rewrite_page, saying,
+}
 import ./main { play, play_program, serve_after }
 
 with scenarios
 
-fn listed(chief: TestClient) -> List<Text> {
+pub fn listed(chief: TestClient) -> List<Text> {
   chief.send(Server.draft.outline()).map(entry => "{entry.number} {entry.title}")
 }
 
@@ -17,7 +19,7 @@ test "inserting and removing pages leaves the others' numbers alone" {
     chief = commander()
     add_pages(chief, ["Alarm", "Fire", "Flood"])
     expect insert_page(chief, "1", "Muster") == "1A"
-    expect chief.send(Server.draft.add(none, saying("Preface"))) == "0A"
+    expect chief.send(Server.draft.add(none, new_page("Preface"))) == "0A"
     remove_page(chief, "2")
     expect listed(chief) == ["0A Preface", "1 Alarm", "1A Muster", "3 Flood"]
     expect insert_page(chief, "2", "Smoke") fails e and e.message.contains("has been removed")
@@ -94,7 +96,7 @@ test "a keeper can't read or edit the draft" {
   play(() => {
     jan = joined("jan")
     expect jan.send(Server.draft.outline()) fails e and e.kind is :forbidden
-    expect jan.send(Server.draft.add(none, saying("Mine"))) fails e and e.kind is :forbidden
+    expect jan.send(Server.draft.add(none, new_page("Mine"))) fails e and e.kind is :forbidden
   })
 }
 

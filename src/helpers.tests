@@ -5,7 +5,7 @@ import ../share/findings { Entry }
 import ../share/sheet { Content }
 import ./account { signed_in }
 import ./binders { Details }
-import ./draft
+import ./draft { NewPage }
 import ./inspections { Inspection, Worksheet }
 import ./publishing
 import ./swaps { SwapList }
@@ -14,16 +14,20 @@ pub fn commander() -> TestClient { signed_in("admin") }
 
 pub fn saying(title: Str, body: Str = "First wording.") -> Content { Content { title, body } }
 
+pub fn new_page(title: Str, body: Str = "First wording.", number: Str = "") -> NewPage {
+  NewPage { number, title, body }
+}
+
 // Adds pages at the end of the draft.
 pub fn add_pages(chief: TestClient, titles: [Str]) {
   for title in titles {
     last: Text? = chief.send(Server.draft.outline()).last()?.number
-    _ = chief.send(Server.draft.add(last, saying(title)))
+    _ = chief.send(Server.draft.add(last, new_page(title)))
   }
 }
 
 pub fn insert_page(chief: TestClient, after: Str, title: Str) -> Text {
-  chief.send(Server.draft.add(after, saying(title)))
+  chief.send(Server.draft.add(after, new_page(title)))
 }
 
 pub fn rewrite_page(chief: TestClient, number: Str, body: Str) {

@@ -4,7 +4,7 @@ import server/scenarios { checkpoint, wait }
 import ./binders
 import ./draft
 import ./helpers {
-  add_binder, add_pages, commander, inspect, open_list, publish, rewrite_page, saying,
+  add_binder, add_pages, commander, inspect, new_page, open_list, publish, rewrite_page, saying,
 }
 import ./inspections { binder_at, correct, findings_of, publish_wording }
 import ./main { play }
@@ -65,7 +65,7 @@ test "the screen says what each entry means, and refuses what the server would" 
   play(() => {
     (chief, jan, id) = binder_at(2)
     rewrite_page(chief, "4", "Withdraw.")
-    _ = chief.send(Server.draft.add("4", saying("Pumps")))
+    _ = chief.send(Server.draft.add("4", new_page("Pumps")))
     tab = jan.open_tab("/binders/{id}/inspection")
     type_code(tab, "4", "E541DF")
     add_stray(tab, "3")

@@ -3,8 +3,8 @@ import server/scenarios { TestClient, anonymous, kill, start }
 import ./binders
 import ./draft
 import ./helpers {
-  add_binder, begin_inspection, coded, commander, inspect, missing, open_list, publish, remove_page,
-  rewrite_page, save_inspection, saying, unusable,
+  add_binder, begin_inspection, coded, commander, inspect, missing, new_page, open_list, publish,
+  remove_page, rewrite_page, save_inspection, saying, unusable,
 }
 import ./main { play }
 import ./overview
@@ -25,16 +25,16 @@ pub fn binder_at(revision: Int) -> (TestClient, TestClient, Text) {
   (chief, (jan, jan_id)) = (commander(), invited("jan"))
   var last: Text? = none
   for page in [
-    saying("Alarm", "Sound the siren."),
-    saying("Fire", "Use water."),
-    saying("Flood", "Climb."),
-    saying("Gas", "Cut the power."),
+    new_page("Alarm", "Sound the siren."),
+    new_page("Fire", "Use water."),
+    new_page("Flood", "Climb."),
+    new_page("Gas", "Cut the power."),
   ] {
     last = chief.send(Server.draft.add(last, page))
   }
 
   publish(chief)
-  _ = chief.send(Server.draft.add("1", saying("Muster", "Count the crew.")))
+  _ = chief.send(Server.draft.add("1", new_page("Muster", "Count the crew.")))
   rewrite_page(chief, "2", "Use foam.")
   remove_page(chief, "3")
   publish(chief)
@@ -95,7 +95,7 @@ test "what agrees with the record is no finding, and the draft makes no differen
   play(() => {
     (chief, jan, id) = binder_at(2)
     rewrite_page(chief, "4", "Withdraw.")
-    expect chief.send(Server.draft.add("4", saying("Pumps"))) == "5"
+    expect chief.send(Server.draft.add("4", new_page("Pumps"))) == "5"
     inspect(jan, id, [coded("4", "E541DF"), missing("3")])
     expect findings_of(jan, id).is_empty()
 

@@ -89,6 +89,13 @@ pub proof fn no_two_places_are_written_alike(first: Place, second: Place) {
   claim if written(first) returns one and written(second) returns other { one != other }
 }
 
+// Whether a commander may choose `number`. Each place has just one such spelling, so 010 isn't 10.
+pub fn is_typeable(number: Str) -> Bool {
+  has_letter = number.bytes.last() is some('A'..='H' | 'J'..='N' | 'P'..='Z')
+  digits = number.bytes[..number.size - (if has_letter { 1 } else { 0 })]
+  1 <= digits.size <= 4 and digits[0] != '0' and digits.all(byte => byte is '0'..='9')
+}
+
 // The number for a page that's inserted between two neighbors, where none is an end of the
 // handbook. It's never one of those that are `used`.
 pub fn number_between(previous: Str?, next: Str?, used: [Text]) -> Text {

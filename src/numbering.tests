@@ -40,6 +40,23 @@ test "numbers are filed by their parts, and not as text" {
   expect filed(in_order.reversed()) == in_order
 }
 
+test "every number from 1 to 9999 can be typed, bare or with a letter other than I or O" {
+  for whole in 0..=10_001 {
+    expect is_typeable("{whole}") == (1 <= whole <= 9999)
+    expect not is_typeable("0{whole}")
+  }
+
+  for whole in [1, 10, 909, 9999] {
+    for letter in 'A'..='Z' {
+      expect is_typeable("{whole}{Char(letter)}") == (letter is not 'I' | 'O')
+    }
+  }
+}
+
+test "nothing else can be typed" {
+  expect not is_typeable(each("", "A", "0A", "10000A", "+3", "12.", "12 A", "A12", "1E3", "１２"))
+}
+
 test "wherever pages are inserted and removed, numbers stay in order and none comes twice" (
   changes: List<(u8, Bool)>,
 ) {

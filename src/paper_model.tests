@@ -7,7 +7,9 @@ import ../share/findings { Entry }
 import ../share/sheet
 import ./draft
 import ./handbook
-import ./helpers { add_binder, commander, open_list, publish, remove_page, rewrite_page, saying }
+import ./helpers {
+  add_binder, commander, new_page, open_list, publish, remove_page, rewrite_page, saying,
+}
 import ./numbering
 import ./main { play }
 import ./people { invited }
@@ -174,7 +176,7 @@ fn make_change(chief: TestClient, edit pages: List<Paper>, change: Change) {
   match change {
     :insert(choice) => {
       at = Int(choice) % (pages.size + 1)
-      number = chief.send(Server.draft.add(pages.get(at - 1)?.number, saying("Title", "Yes")))
+      number = chief.send(Server.draft.add(pages.get(at - 1)?.number, new_page("Title", "Yes")))
       pages.insert(at, Paper { number, body: "Yes" })
     }
     _ if pages.is_empty() => {}

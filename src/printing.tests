@@ -5,7 +5,7 @@ import test_tabs { BrowserTab, css }
 import server/scenarios { TestClient }
 import ../share/sheet { Content }
 import ./draft
-import ./helpers { add_binder, commander, publish, saying }
+import ./helpers { add_binder, commander, new_page, publish, saying }
 import ./main { play, play_program, serve_after }
 
 with scenarios, test_tabs
@@ -21,7 +21,7 @@ fn lay_out_on_a4(tab: BrowserTab) {
 
 fn expect_one_sheet(content: Content) {
   chief = commander()
-  _ = chief.send(Server.draft.add(none, content))
+  _ = chief.send(Server.draft.add(none, new_page(content.title, content.body)))
   publish(chief)
   expect_page_1_on_one_sheet(chief)
 }

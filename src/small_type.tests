@@ -3,7 +3,9 @@ import calls { Edit, Seen }
 import test_tabs { BrowserTab, css }
 import server/scenarios
 import ./draft
-import ./helpers { add_binder, add_pages, commander, open_list, publish, rewrite_page, saying }
+import ./helpers {
+  add_binder, add_pages, commander, new_page, open_list, publish, rewrite_page, saying,
+}
 import ./main { play, play_program, serve_after }
 import ./people { invited }
 import ./printing { expect_page_1_on_one_sheet }
@@ -24,8 +26,9 @@ test "a wording that needs type below 8 points is refused, and one above is acce
   play(() => {
     chief = commander()
     (small, tiny) = (saying("Meldunek", form(50)), saying("Meldunek", form(70)))
-    expect chief.send(Server.draft.add(none, tiny)) fails e and e.message.contains(too_long)
-    expect chief.send(Server.draft.add(none, small)) == "1"
+    expect chief.send(Server.draft.add(none, new_page(tiny.title, tiny.body))) fails e
+      and e.message.contains(too_long)
+    expect chief.send(Server.draft.add(none, new_page(small.title, small.body))) == "1"
     expect chief.send(Server.draft.update("1", Edit.of(small, tiny))) fails e
       and e.message.contains(too_long)
     expect chief.send(Server.draft.page("1")).content == small

@@ -4,7 +4,7 @@ import test_tabs { BrowserTab, css }
 import server/scenarios { TestClient, wait }
 import ../share/sheet { Content }
 import ./draft
-import ./helpers { add_pages, commander, publish, remove_page, saying }
+import ./helpers { add_pages, commander, new_page, publish, remove_page, saying }
 import ./main { play }
 import ./people { invited }
 
@@ -44,7 +44,7 @@ fn in_editor(tab: BrowserTab) -> (Text, Text) { (tab.value("Title"), tab.value("
 // Removes page 2, which was never published, and adds another that takes its number.
 fn replace_page(deputy: TestClient, content: Content) {
   remove_page(deputy, "2")
-  expect deputy.send(Server.draft.add("1", content)) == "2"
+  expect deputy.send(Server.draft.add("1", new_page(content.title, content.body))) == "2"
 }
 
 test "a page that takes a number has just its own text, and the old typing can still be read" {

@@ -359,6 +359,7 @@
   "text: Enter a name of up to 100 characters.": "Wpisz imię i nazwisko (do 100 znaków).",
   "text: Enter a name of up to 60 characters.": "Wpisz nazwę (do 60 znaków).",
   "text: Enter a note of up to 300 characters.": "Wpisz opis (do 300 znaków).",
+  "text: Enter a number such as 12 or 12A: from 1 to 9999 with no leading zero, and at most one letter from A to Z, other than I or O.": "Wpisz numer taki jak 12 lub 12A: od 1 do 9999, bez zera na początku, i najwyżej jedną literę od A do Z, oprócz I oraz O.",
   "text: Enter a title and some text.": "Wpisz tytuł i treść.",
   "text: Enter a title of up to 80 characters.": "Wpisz tytuł (do 80 znaków).",
   "text: Enter a whole number.": "Wpisz liczbę całkowitą.",
@@ -374,6 +375,8 @@
   "text: OK": "OK",
   "text: Only a binder's keeper can swap its pages.": "Strony może wymieniać tylko opiekun segregatora.",
   "text: Only a commander can save an inspection while a list is open.": "Gdy lista jest otwarta, kontrolę może zapisać tylko dowódca.",
+  "text: Page {number} has been published before, so its number can't go to another page. Choose another number, or restore that page from a revision that has it.": "Strona {number} była już opublikowana, więc jej numeru nie można nadać innej. Wybierz inny numer albo przywróć tę stronę z wydania, które ją zawiera.",
+  "text: Page {number} is already “{title}”. Choose another number.": "Numer {number} ma już strona „{title}”. Wybierz inny numer.",
   "text: Part of it may have been done, so please check.": "Część mogła zostać wykonana, więc to sprawdź.",
   "text: Part of this form may not have loaded. Continue anyway?": "Część formularza mogła się nie wczytać. Kontynuować?",
   "text: Please sign in.": "Zaloguj się.",

@@ -5,10 +5,10 @@ import locale
 import messages
 import router
 import widgets/toasts
-import ../../share/sheet { Content, max_lines }
+import ../../share/sheet { Body, Content, Title, max_lines }
 import ../../share/sheet_fit
 import ../../share/visible
-import ../../src/draft { Entry }
+import ../../src/draft { Entry, NewPage }
 import ./layout { Field }
 
 table Say                           | text: Literal? {
@@ -30,7 +30,7 @@ Say is translated
 
 // `after` is the place that's offered first, where "" is the front.
 pub view NewPageForm(pages: List<Entry>, after: Str) {
-  var typed = Draft<Content>.blank()
+  var typed = Draft<NewPage>.blank()
 
   <form
     edits={edit @typed}
@@ -51,7 +51,7 @@ pub view NewPageForm(pages: List<Entry>, after: Str) {
         }
       </select>
     </label>
-    <ContentFields typed={edit @typed}/>
+    <ContentFields title={edit @typed.title} body={edit @typed.body}/>
     <drafts.Autosave name="new page"/>
     <footer><button class="primary">{say(:add)}</button></footer>
   </form>
@@ -69,17 +69,27 @@ pub view PageEditor(number: Str, id: Str, content: Content, published: Content?)
       toasts.show(say(:saved(number)), kind: :success)
     }
   >
-    <ContentFields typed={edit @typed} saved={content} published={published}/>
+    <ContentFields
+      title={edit @typed.title}
+      body={edit @typed.body}
+      saved={content}
+      published={published}
+    />
     <drafts.Autosave name="page {id}"/>
     <footer><button class="primary">{say(:save)}</button></footer>
   </form>
 }
 
-view ContentFields(edit typed: Draft<Content>, saved: Content? = none, published: Content? = none) {
-  live used = sheet.lines_used(@typed.body.text())
-  live size = printed_size(@typed.title.text(), @typed.body.text(), [published, saved])
+view ContentFields(
+  edit title: Draft<Title>,
+  edit body: Draft<Body>,
+  saved: Content? = none,
+  published: Content? = none,
+) {
+  live used = sheet.lines_used(@body.text())
+  live size = printed_size(@title.text(), @body.text(), [published, saved])
 
-  <Field label={say(:title)} value={edit @typed.title} required autocomplete="off"/>
+  <Field label={say(:title)} value={edit @title} required autocomplete="off"/>
   <div>
     <div class="type-notice" role="status">
       if @size is some(points) {
@@ -91,7 +101,7 @@ view ContentFields(edit typed: Draft<Content>, saved: Content? = none, published
       }
     </div>
     <label>
-      {say(:body)} <textarea class="page-text" value={edit @typed.body} required></textarea>
+      {say(:body)} <textarea class="page-text" value={edit @body} required></textarea>
     </label>
     <small class={if @used > max_lines { "danger" } else { "muted" }}>
       {say(:lines_used(@used, max_lines))}

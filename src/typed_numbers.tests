@@ -1,0 +1,151 @@
+// A commander types a new page's number.
+import calls { Seen }
+import tasks
+import server/scenarios { TestClient }
+import ./draft { listed }
+import ./helpers {
+  add_binder, commander, insert_page, new_page, open_list, publish, remove_page, rewrite_page,
+  saying,
+}
+import ./main { play }
+import ./people { invited }
+import ./publishing
+import ./swaps
+
+with scenarios
+
+pub fn add_as(chief: TestClient, number: Str, title: Str, body: Str = "First wording.") -> Text {
+  chief.send(Server.draft.add(none, new_page(title, body, number: number)))
+}
+
+pub const three_pages: List<Text> = ["10 Alarm", "10A Muster", "20 Fire"]
+
+// Publishes `three_pages`, and returns the commander.
+pub fn publish_three_pages() -> TestClient {
+  chief = commander()
+  expect add_as(chief, "20", "Fire") == "20"
+  expect chief.send(Server.draft.add("20", new_page("Alarm", number: "10"))) == "10"
+  expect chief.send(Server.draft.add("20", new_page("Muster", number: " 10a "))) == "10A"
+  expect listed(chief) == three_pages
+  publish(chief)
+  chief
+}
+
+fn numbers(chief: TestClient) -> Text {
+  chief.send(Server.draft.outline()).map(entry => entry.number).join(" ")
+}
+
+test "automatic numbers are chosen as ever, and may fill a gap" {
+  play(() => {
+    chief = publish_three_pages()
+    expect ["20", "10A", "10"].map(after => insert_page(chief, after, "Gas"))
+      == ["21", "11", "10.1"]
+    expect add_as(chief, each("   ", "\u{a0}"), "Preface") == "1"
+    expect numbers(chief) == "1 10 10.1 10A 11 20 21"
+  })
+}
+
+test "a page is filed where its number belongs, and an automatic one may pass 9999" {
+  play(() => {
+    chief = publish_three_pages()
+    for number in ["9999", "100", "20z", "9"] { _ = add_as(chief, number, "Gas") }
+    expect numbers(chief) == "9 10 10A 20 20Z 100 9999"
+    expect insert_page(chief, "9999", "Index") == "10000"
+  })
+}
+
+test "a typed number ignores a place that has gone, and spaces of any kind" {
+  play(() => {
+    gas = new_page("Gas", number: "\u{a0}15\t")
+    expect commander().send(Server.draft.add("7", gas)) == "15"
+  })
+}
+
+pub const malformed: List<Text> = [
+  "0", "0A", "012", "10000", "-3", "A", "1 2", "12AB", "12A1", "12.1", "12I", "12o", "12Ż",
+]
+
+test "any other number is refused, and an earlier review can still be published" {
+  play(() => {
+    chief = publish_three_pages()
+    rewrite_page(chief, "20", "Second wording.")
+    reviewed = Seen.of(chief.send(Server.publishing.review()).draft_version)
+
+    // The capitals of the last two are in A to Z.
+    for number in malformed + ["12ſ", "12ß"] {
+      expect add_as(chief, number, "Gas") fails e
+        and e.field == "number"
+        and e.message.contains("such as 12 or 12A")
+    }
+
+    expect listed(chief) == three_pages
+    expect chief.send(Server.publishing.publish(reviewed, "Foam")) == 2
+  })
+}
+
+test "a number that the draft has is refused, with its page's title" {
+  play(() => {
+    chief = publish_three_pages()
+    _ = add_as(chief, "30", "Form \{number}")
+    (typed, number, title) = each(("10a", "10A", "Muster"), ("30", "30", "Form \{number}"))
+    as_it_was = chief.send(Server.draft.page(number))
+    expect add_as(chief, typed, "Gas") fails e
+      and e.field == "number"
+      and e.message == "Page {number} is already “{title}”. Choose another number."
+    expect chief.send(Server.draft.page(number)) == as_it_was
+  })
+}
+
+test "of two commanders who add one number at once, just one gets it" {
+  play(() => {
+    (chiefs, titles) = ([commander(), invited("deputy", :commander).0], ["Gas", "Pumps"])
+    answers = tasks.map_index(2, i => {
+      add_as(chiefs[i], ["30A", " 30a"][i], titles[i]) catch e { e.message }
+    })
+
+    winner = answers.find("30A") else panic("neither was accepted")
+    expect answers[1 - winner] == "Page 30A is already “{titles[winner]}”. Choose another number."
+    expect listed(chiefs[0]) == ["30A {titles[winner]}"]
+  })
+}
+
+test "a published number doesn't go to a new page, though its own can be restored" {
+  play(() => {
+    chief = publish_three_pages()
+    remove_page(chief, "10")
+    if each(true, false) { publish(chief) }
+    outline = chief.send(Server.draft.outline())
+    expect add_as(chief, "10", each("Gas", "Alarm")) fails e
+      and e.field == "number"
+      and e.message.starts_with("Page 10 has been published before")
+    expect chief.send(Server.draft.outline()) == outline
+
+    chief.send(Server.draft.restore(Seen.of(chief.send(Server.draft.page("10"))), 1))
+    expect listed(chief) == three_pages
+  })
+}
+
+test "a typed page is like any other in lists and inspections, and its neighbors keep their sheets" {
+  play(() => {
+    (chief, (jan, jan_id)) = (publish_three_pages(), invited("jan"))
+    id = add_binder(chief, "Bytom", jan_id, 0)
+    first = open_list(jan, id, 1)
+    expect first.instructions.map(it => "{it.step.number} after {it.goes_after else "none"}")
+      == ["10 after none", "10A after 10", "20 after 10A"]
+    jan.send(Server.swaps.confirm(Seen.of(first.id)))
+
+    _ = add_as(chief, "15", "Gas", "Cut the power.")
+    publish(chief)
+    second = open_list(jan, id, 2)
+    [only] = second.instructions else panic("it should have one step")
+    expect only.step.number == "15" and only.goes_after == "10A" and only.step.take_out is none
+    expect only.step.put_in == saying("Gas", "Cut the power.")
+    jan.send(Server.swaps.confirm(Seen.of(second.id)))
+    expect helpers.begin_inspection(jan, id).start.entries.map(it => it.number)
+      == ["10", "10A", "15", "20"]
+
+    for number in ["", "16", "10"] {
+      expect add_as(jan, number, "Mine") fails e and e.kind is :forbidden
+    }
+  })
+}
