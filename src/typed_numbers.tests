@@ -1,4 +1,4 @@
-// A commander types a new page's number.
+// A commander types a new page's number. typed_number_screens.tests does it through the page.
 import calls { Seen }
 import tasks
 import server/scenarios { TestClient }

@@ -12,6 +12,9 @@ import ../../src/draft { Entry, NewPage }
 import ./layout { Field }
 
 table Say                           | text: Literal? {
+  number | `Number`
+  number_hint | `Optional, such as 12 or 12A. If it's empty, the page is numbered by its place.`
+  by_number | `Where its number belongs`
   place                             | `Place`
   at_front                          | `At the front`
   after(number: Text, title: Text)  | `After page {number}, {title}`
@@ -31,6 +34,8 @@ Say is translated
 // `after` is the place that's offered first, where "" is the front.
 pub view NewPageForm(pages: List<Entry>, after: Str) {
   var typed = Draft<NewPage>.blank()
+  var chosen_place: Text? = none
+  live has_number = not @typed.number.text().is_blank()
 
   <form
     edits={edit @typed}
@@ -42,14 +47,32 @@ pub view NewPageForm(pages: List<Entry>, after: Str) {
       router.push("/draft/pages/{number}")
     }
   >
+    <div>
+      <label>
+        {say(:number)}
+        <input
+          value={edit @typed.number}
+          autocomplete="off"
+          autocapitalize="characters"
+          spellcheck="false"
+          aria-describedby="number-hint"
+        />
+      </label>
+      <small id="number-hint" class="muted">{say(:number_hint)}</small>
+    </div>
     <label>
       {say(:place)}
-      <select name="previous" value={after}>
-        <option value="">{say(:at_front)}</option>
-        for entry in pages {
-          <option value={entry.number}>{say(:after(entry.number, entry.title))}</option>
-        }
-      </select>
+      // A form isn't sent if it has a named field that's disabled, so a stand-in is drawn.
+      if @has_number {
+        <select disabled><option>{say(:by_number)}</option></select>
+      } else {
+        <select name="previous" value={@chosen_place else after} on.change={@chosen_place = value}>
+          <option value="">{say(:at_front)}</option>
+          for entry in pages {
+            <option value={entry.number}>{say(:after(entry.number, entry.title))}</option>
+          }
+        </select>
+      }
     </label>
     <ContentFields title={edit @typed.title} body={edit @typed.body}/>
     <drafts.Autosave name="new page"/>
