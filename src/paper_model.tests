@@ -15,11 +15,12 @@ import ./main { play }
 import ./people { invited }
 import ./swaps { Instruction, SwapList }
 import ./overview
+import ./revisions
 
 data Paper { number: Text, body: Text }
 
 // A page has only two wordings, so that it's often changed back.
-type Change = insert(at: u8) | reword(at: u8) | remove(at: u8)
+type Change = insert(at: u8) | add_as(choice: u8) | reword(at: u8) | remove(at: u8)
 
 data Round { changes: [Change; 3], is_swapped: Bool }
 
@@ -179,6 +180,7 @@ fn make_change(chief: TestClient, edit pages: List<Paper>, change: Change) {
       number = chief.send(Server.draft.add(pages.get(at - 1)?.number, new_page("Title", "Yes")))
       pages.insert(at, Paper { number, body: "Yes" })
     }
+    :add_as(choice) => add_typed(chief, edit pages, choice)
     _ if pages.is_empty() => {}
     :reword(choice) => {
       edit page = pages[Int(choice) % pages.size]
@@ -187,6 +189,23 @@ fn make_change(chief: TestClient, edit pages: List<Paper>, change: Change) {
     }
     :remove(choice) => remove_page(chief, pages.remove(Int(choice) % pages.size).number)
   }
+}
+
+// There are few numbers to choose from, so that they're often taken.
+fn add_typed(chief: TestClient, edit pages: List<Paper>, choice: u8) {
+  (whole, letter) = ([1, 2, 9, 10][Int(choice) % 4], ["", "A", "Z"][Int(choice) % 3])
+  number = "{whole}{letter}"
+  editions = List.filled_by(chief.send(Server.revisions.latest()), i => read_back(chief, i + 1))
+  is_taken = (editions + [copy pages]).any(pile => pile.any(it => it.number == number))
+  call = Server.draft.add(none, new_page("Title", "Yes", number: number.lower_ascii()))
+  if is_taken {
+    expect chief.send(call) fails e and e.field == "number"
+    return
+  }
+
+  expect chief.send(call) == number
+  pages.push(Paper { number, body: "Yes" })
+  pages.sort_by(it => numbering.place_of(it.number))
 }
 
 fn follow(listed: SwapList, edit binder: List<Paper>) {

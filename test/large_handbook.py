@@ -1,6 +1,6 @@
 #!/usr/bin/env python3
 """Runs the built server with 500 full pages, 100 revisions and 50 binders, and reads them back.
-Then it finds fault with every page of every binder.
+Then it finds fault with every page of every binder, and adds pages with typed numbers.
 """
 import contextlib
 import json
@@ -8,6 +8,7 @@ import os
 import random
 import subprocess
 import time
+import urllib.error
 import urllib.request
 import uuid
 
@@ -104,6 +105,14 @@ def repair(binder_id):
     timed("swaps/confirm", seen=listed["id"])
 
 
+def add_typed(number):
+    """Returns the number that the page is given, or none if the typed one is refused."""
+    try:
+        return timed("draft/add", content={**full_page(1), "number": number})
+    except urllib.error.HTTPError as refusal:
+        assert refusal.code == 400 and json.load(refusal)["field"] == "number"
+
+
 def search(words):
     """Returns the numbers of the pages that are found."""
     started = time.monotonic()
@@ -152,5 +161,10 @@ if __name__ == "__main__":
         repair(binders[98])
         assert call("overview/one", id=binders[98])["is_up_to_date"]
         assert len(timed("overview/log", id=binders[98])) == 103
+
+        typed = ["9999z", " " * 500_000 + "250a", "100", "9" * 500_000]
+        assert [add_typed(number) for number in typed] == ["9999Z", "250A", None, None]
+        numbers = [it["number"] for it in call("draft/outline")]
+        assert numbers == [*map(str, range(1, 251)), "250A", *map(str, range(251, 501)), "9999Z"]
         for name, took in slowest.items():
             print(f"{name} took up to {took:.2f} s.")
