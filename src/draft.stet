@@ -67,6 +67,10 @@ export mutation add(
   }
 
   claim if succeeds { db.draft.has(result) }
+  claim if succeeds and not content.number.is_blank() {
+    result == as_meant(content.number) and numbering.has_typed_form(result.bytes)
+  }
+
   claim if succeeds and content.number.is_blank() {
     is_next_after(old db, previous, result) and numbering.adds_no_i_or_o(result, previous)
   }
@@ -143,6 +147,10 @@ export mutation restore(staff: Staff, edit db: State, seen: Seen<DraftPage>, rev
 }
 
 fn typed_number(db: State, staff: Staff, typed: Str) -> Text {
+  spec meant = as_meant(typed)
+  claim succeeds == (numbering.has_typed_form(meant.bytes) and is_unused(db, meant))
+  claim if succeeds { result == meant }
+
   number = unicode.trim(typed).upper_ascii()
   if not numbering.is_typeable(number) {
     fail calls.invalid(
@@ -151,7 +159,8 @@ fn typed_number(db: State, staff: Staff, typed: Str) -> Text {
     )
   }
 
-  if access.draft_page(db, staff, number) is some(holder) {
+  if db.draft.has(number) {
+    holder = access.draft_page(db, staff, number) else panic("all staff are commanders")
     fail calls.invalid(
       `Page {number} is already “{title}”. Choose another number.`,
       field: "number",
@@ -161,7 +170,7 @@ fn typed_number(db: State, staff: Staff, typed: Str) -> Text {
   }
 
   // Another page may still say "see page 13", even though page 13 has been removed.
-  if not db.issues.all().under(number).keys().is_empty() {
+  if was_published(db, number) {
     fail calls.invalid(
       `Page {number} has been published before, so its number can't go to another page. Choose another number, or restore that page from a revision that has it.`,
       field: "number",
@@ -169,6 +178,19 @@ fn typed_number(db: State, staff: Staff, typed: Str) -> Text {
   }
 
   number
+}
+
+fn was_published(db: State, number: Str) -> Bool {
+  claim result == any revision: Int { db.issues.has((number, revision)) }
+
+  keys = db.issues.all().under(number).keys()
+  prove every revision: Int {
+    db.issues.has((number, revision)) == keys.has((number, revision))
+  }
+
+  prove every key in keys { key.0 == number and db.issues.has((number, key.1)) }
+  prove keys.is_empty() or db.issues.has((number, keys[0].1))
+  not keys.is_empty()
 }
 
 fn number_after(db: State, after: Text?) -> Text {
@@ -202,6 +224,8 @@ spec fn only_drafts(was: State, now: State, number: Text, content: Content?) -> 
     now.drafted_page(other) == if other == number { content } else { was.drafted_page(other) }
   }
 }
+
+spec fn as_meant(typed: Str) -> Text { unicode.trim(typed).upper_ascii() }
 
 spec fn is_unused(db: State, number: Text) -> Bool {
   not db.draft.has(number) and every revision: Int { not db.issues.has((number, revision)) }

@@ -89,10 +89,21 @@ pub proof fn no_two_places_are_written_alike(first: Place, second: Place) {
   claim if written(first) returns one and written(second) returns other { one != other }
 }
 
+// A whole number from 1 to 9999 as it's ordinarily written, and then perhaps one letter.
+pub spec fn has_typed_form(number: [u8]) -> Bool {
+  any whole in 1..=9999 {
+    number == decimal(whole)
+      or any letter in "ABCDEFGHJKLMNPQRSTUVWXYZ".bytes { number == decimal(whole) + [letter] }
+  }
+}
+
 // Whether a commander may choose `number`. Each place has just one such spelling, so 010 isn't 10.
 pub fn is_typeable(number: Str) -> Bool {
+  claim result == has_typed_form(number.bytes)
+
   has_letter = number.bytes.last() is some('A'..='H' | 'J'..='N' | 'P'..='Z')
   digits = number.bytes[..number.size - (if has_letter { 1 } else { 0 })]
+  proof one_decimal(digits)
   1 <= digits.size <= 4 and digits[0] != '0' and digits.all(byte => byte is '0'..='9')
 }
 

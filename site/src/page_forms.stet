@@ -12,9 +12,9 @@ import ../../src/draft { Entry, NewPage }
 import ./layout { Field }
 
 table Say                           | text: Literal? {
-  number | `Number`
-  number_hint | `Optional, such as 12 or 12A. If it's empty, the page is numbered by its place.`
-  by_number | `Where its number belongs`
+  number                            | `Number`
+  number_hint                       | `Optional, such as 12 or 12A. If it's empty, the page is numbered by its place.`
+  by_number                         | `Where its number belongs`
   place                             | `Place`
   at_front                          | `At the front`
   after(number: Text, title: Text)  | `After page {number}, {title}`
