@@ -2,7 +2,7 @@
 
 A handbook tracker for a mine rescue brigade, in Polish and English. It tells each station exactly which pages to take out of its paper binder and which to put in, however many revisions it has missed.
 
-- **The commander** edits a private draft, where an inserted page gets a number such as 12A, and then reviews and publishes it. They see how far behind every binder is, and can correct a record that's wrong.
+- **The commander** edits a private draft, where an inserted page gets a number such as 12A or the one that they type, and then reviews and publishes it. They see how far behind every binder is, and can correct a record that's wrong.
 - **A keeper** is mailed, opens one combined list, prints it with the new sheets, ticks it off and confirms. An open list stays the same on every device, whatever is published meanwhile.
 - **A keeper or a commander** inspects a binder, and marks the sheets that are missing, unusable or wrong. It then needs repair, and its next list mends just those. A binder is marked due 180 days after its last inspection.
 - **Everyone** can read, search and reprint any revision. Each sheet has a check code, so a binder can be checked against its list of contents.
@@ -41,7 +41,9 @@ By `stet prove --thorough`. The proofs are about the server's queries and mutati
 - The new revision reads back as exactly that draft, and no later change alters what it reads back as. Anyone who is signed in gets that wording when they ask for a page, and is told truly whether it's still the current one. The list of contents and the search are only tested.
 
 **Page numbers** (src/draft.stet and src/numbering.stet)
-- A new page's number is filed straight after the page that was chosen. It isn't in the draft, and has never been published. No two positions are written as one number. It has no I or O, unless it builds on the number before it, as 12I1 does. That a number is always found is only tested, and it may be a long one.
+- A new page's number isn't in the draft, and has never been published. So two pages never have one number, and neither is overwritten.
+- A page with a typed number gets just that, without the spaces around it and with its letter as a capital. The number is only refused if the draft has it, if it has been published, or if it isn't 1 to 9999 with no leading zero and at most one letter other than I or O. It's always refused then. What a refusal says, that it changes nothing, and that a fair page with such a number is saved, are only tested.
+- An automatic number is filed straight after the page that was chosen. No two positions are written as one number. It has no I or O, unless it builds on the number before it, as 12I1 does. That a number is always found is only tested, and it may be a long one.
 - Adding, editing, removing or restoring a page leaves every other as it was. A published number only returns to the draft with a wording that it has had. Nothing stops a commander from rewriting a page completely. That a page is saved as it was typed is only tested.
 
 **Small type** (src/draft.stet)
@@ -69,13 +71,13 @@ The compiler checks that only one function can read a page of the draft, and tha
 
 ## What's only tested
 Everything else, by `stet test --thorough --scripts`. That includes accounts, that a visitor sees nothing, that a keeper can't call a commander's queries, that a commander's fair edits are accepted, which differences in a text don't count as changes, races and crashes, the mail, the printouts and all that the screens show.
-- src/paper_model.tests follows the real server's lists with a pile of paper of its own, through generated histories. It also loses, soaks and leaves in sheets, and inspects the pile.
+- src/paper_model.tests follows the real server's lists with a pile of paper of its own, through generated histories, with typed numbers and automatic ones. It also loses, soaks and leaves in sheets, and inspects the pile.
 - src/register_model.tests compares the server with a plain register, while three people work on two binders.
 - src/unsaved_typing.tests gives a page's number to another while someone has typing in it, and checks that the typing stays out of the new page's editor. A save that's already on its way is refused too, unless the new page reads exactly as the old one did.
 - src/access.tests plays a scene with and without a secret, and compares what an outsider is sent, by mutations too.
 - test/older_data.py starts the built server on data from before inspections, and confirms a list that was open in it.
 
-The size of type that keeps a page on one sheet is an estimate, from the widths of Arial's letters. src/printing.tests measures full pages of every letter and common symbol, in Chromium only.
+The size of type that keeps a page on one sheet is an estimate, from the widths of Arial's letters. src/printing.tests measures full pages of every letter and common symbol, in Chromium only. That an inspection's choices can be read whole is tested there too, against widths that were measured by hand.
 
 ## Stet's parts
 The page uses the starter's look, data_table, diff_view, dialog, toasts, tabs, menus, avatar and icons. It leaves out sortable, since a page never moves once it's numbered; tree_view, since the pages are one flat list; panes, since the look's `split` already suits a phone; and combobox, since a plain select is enough for a brigade's keepers. An inspection is a form with a row for each page, so it's a plain list and not a data_table.
