@@ -18,7 +18,8 @@ pub data Entry { key number: Text, title: Text, status: Status }
 // hasn't. Two pages that have had the same number never have the same `id`.
 pub data DraftPage { number: Text, id: Text? = none, content: Content?, published: Content? }
 
-// What the form for a new page holds. `number` is as it was typed, and may be blank.
+// What the form for a new page holds. `number` is as it was typed, and may be blank. The
+// rest is spelled as in Content, so an older release's open tab or unsaved typing still fits.
 pub data NewPage { number: Text = "", title: Title, body: Body }
 
 // Lists the draft's pages, along with the published ones that it removes.
@@ -184,11 +185,6 @@ fn was_published(db: State, number: Str) -> Bool {
   claim result == any revision: Int { db.issues.has((number, revision)) }
 
   keys = db.issues.all().under(number).keys()
-  prove every revision: Int {
-    db.issues.has((number, revision)) == keys.has((number, revision))
-  }
-
-  prove every key in keys { key.0 == number and db.issues.has((number, key.1)) }
   prove keys.is_empty() or db.issues.has((number, keys[0].1))
   not keys.is_empty()
 }
