@@ -16,51 +16,62 @@ Open http://127.0.0.1:8081 and sign in as that first commander. Write some pages
 Start reading at src/swap_list.stet, which works out a list, and src/swaps.stet, where a keeper follows one. src/inspections.stet saves findings, and src/recorded_pages.stet lays them over a revision. src/state.stet has the data and its rules, src/access.stet says who may do what, and the page is in site/. NOTES.md has the rules in plain words.
 
 ## What's proved
-By `stet prove --thorough`. The proofs are about the server's queries and mutations, and stop short of the page. They're about a binder's record, and can't tell whether its paper agrees. They take the store's own code on trust, and that sign-in finds the right person and role. Apart from a confirmation's, they say nothing of a call that panics.
+By `stet prove --thorough`. Three limits apply to all of it:
+- **The proofs are about the server, and not the screens.** That a screen shows the server's answer, and sends back the list, review, place or inspection that the person had in front of them, is at most tested.
+- **They're about a binder's record, and not its paper.** Findings rest on the inspector's word. A confirmation, a correction, the revision that a binder is added with, and putting away a list that was never ticked rest on a person's word too. If any of those is wrong, a withdrawn sheet can stay in a binder that's called up to date.
+- They trust the store's own code, and that sign-in finds the right person and role. They don't rule out a call that panics, except for a confirmation.
 
 **Lists** (src/swaps.stet)
-- A keeper always gets their open list, which goes from the recorded binder to the revision that they opened. The recorded binder is its revision with its findings laid over it, and following the list turns that into exactly the other revision. A missing sheet isn't taken out, and every sheet of an unusable number is.
-- No sheet that's already right is on it, and no page is on it twice. It's in filing order, has just the ticks that were saved, and marks just the pages that have findings. Each "after page 12" hint names the page that comes just before the new sheet in that revision. Its count of pages is only tested.
-- An open list leads forward to a published revision, or to the binder's own if it has findings. Its revisions and the findings never change while it's open. Only its keeper opens it, ticks it or puts it away. Once it has had a tick, only a confirmation or a commander's correction or inspection closes it, though its keeper can take the ticks off again.
-- **Three things still rest on a person's word:** putting away a list that was never ticked, a commander's correction, and an inspection. **Findings rest on the inspector's word,** and nothing checks them against the paper. If a sheet has been swapped all the same, the revision that's chosen is wrong, or a sheet is overlooked, the next list can leave a withdrawn sheet in a binder that's called up to date.
+- A binder's record is its revision, plus whatever an inspection found to differ. Following a list turns that into exactly the list's revision. A missing sheet isn't taken out, and every sheet of an unusable number is.
+- No sheet that's already right is on a list, and no page is on it twice. "Right" means that its saved text is the same. Dropping characters that can't be seen, before a page is saved, is only tested.
+- A list is in filing order, has just the ticks that were saved, and marks just the pages that have findings. Each "after page 12" names the page just before the new sheet. Its count of pages is only tested.
+- A list leads forward to a published revision, or to the binder's own if it has findings. While it's open, it doesn't change, and its keeper always gets it.
+- Only its keeper opens a list, ticks it or puts it away. They can always open one if the binder needs it and none is open, tick or untick its pages, and put it away if it has never had a tick.
+- Once a list has had a tick, only a confirmation, or a commander's correction or inspection, closes it.
 
 **Confirmations** (src/swaps.stet)
-- Only its keeper's confirmation of the open list is accepted. That one never panics, and is never refused. Nor is a fair request to open a list, tick it or put it away ever refused.
-- It records the revision of the list that the keeper sent back, whatever has been published since, clears the findings, and leaves every other binder alone. That the screen sends back the list that it showed is only tested.
+- A keeper's confirmation of their open list is always accepted, and no other is.
+- It records that list's revision, whatever has been published since, clears the findings, and leaves every other binder alone.
 
 **Inspections** (src/inspections.stet, src/state.stet and share/findings.stet)
 - Only its keeper or a commander inspects a binder, and only a commander while a list is open. Nobody inspects one that's retired or has "No pages". An inspection leaves the recorded revision and every other binder alone.
-- A save is refused if anything has been logged for the binder since the beginning that it names, or another list is open. That the screen names the true beginning, even after a reload, and that a fair save is accepted, are only tested.
-- Findings only change along with a log entry by whoever changed them. An inspection's entry has the findings that it left, and a confirmation or a correction leaves none.
-- A tick, confirmation or putting away is refused if it names a list from before the latest inspection, or for findings that have been cleared.
-- Each finding is of a number that the inspector marked. Only a page of the recorded revision is saved as missing. Another sheet is saved as a published wording of its number, which isn't the recorded one. That every marked difference is saved is only tested.
-- Given a number's wordings, a code means the one that has it, and is unusable if none or several do. Gathering those wordings, and refusing a number that was never published, are only tested.
+- An inspection is refused if, after it began, the binder was confirmed, corrected or inspected, or got a list that's still open. Ticks made meanwhile don't stop it. That it's accepted otherwise is only tested.
+- Every change to the findings is logged, with who made it. An inspection's entry has its findings, and a confirmation or a correction leaves none.
+- A tick, confirmation or putting away is refused if it's for a list from before the latest inspection, or for findings that have been cleared.
+- A finding is only saved for a number that the inspector marked. Only a page of the recorded revision can be missing, and "another sheet" is always a different published wording of that number. That every mark is saved, and as what the inspector chose or typed, is only tested.
+- A check code means the one wording that has it, and the sheet is unusable if none or several do. Gathering a number's wordings, saving that answer, and refusing a number that was never published are only tested.
 
 **Revisions** (src/publishing.stet and src/history.stet)
-- A review shows every change that the draft makes and no other, each against the published wording. Publishing is refused if the draft has been edited since, or has nothing new. That the screen sends back the version that it showed is only tested.
-- The new revision reads back as exactly that draft, and no later change alters what it reads back as. Anyone who is signed in gets that wording when they ask for a page, and is told truly whether it's still the current one. The list of contents and the search are only tested.
+- A review has every change that the draft makes and no other, each against the published wording. Publishing is refused if the draft has been edited since the review, or has nothing new.
+- A revision is exactly the draft that was reviewed, and never changes.
+- Anyone who is signed in can read any page of any revision, and is told truly whether that wording is still current. The list of contents and the search are only tested.
 
 **Page numbers** (src/draft.stet and src/numbering.stet)
 - A new page's number isn't in the draft, and has never been published. So two pages never have one number, and neither is overwritten.
-- A page with a typed number gets just that, without the spaces around it and with its letter as a capital. The number is only refused if the draft has it, if it has been published, or if it isn't 1 to 9999 with no leading zero and at most one letter other than I or O. It's always refused then. What a refusal says, that it changes nothing, and that a fair page with such a number is saved, are only tested.
-- An automatic number is filed straight after the page that was chosen. No two positions are written as one number. It has no I or O, unless it builds on the number before it, as 12I1 does. That a number is always found is only tested, and it may be a long one.
-- Adding, editing, removing or restoring a page leaves every other as it was. A published number only returns to the draft with a wording that it has had. Nothing stops a commander from rewriting a page completely. That a page is saved as it was typed is only tested.
+- A page with a typed number gets exactly that number, without the spaces around it and with its letter as a capital.
+- A typed number is refused if the draft has it, if it has been published, or if it isn't 1 to 9999 with no leading zero and at most one letter other than I or O. Every other number passes that check. That the page is then added, what a refusal says, and that it changes nothing, are only tested.
+- An automatic number is filed straight after the page that's sent as its place. It has no I or O, unless it builds on a number that has one, as 12I1 does. That one is always found is only tested, and it may be long.
+- Adding, editing, removing or restoring a page leaves every other as it was. That the page itself is saved as it was typed is only tested.
+- A published number only returns to the draft with a wording that it has had. A commander can still rewrite that page completely.
 
 **Small type** (src/draft.stet)
-- Adding or editing a page never saves a wording that share/sheet_fit.stet calls illegible, unless that page has it already or has been published with it. That this means below 8 points, and that every other wording is accepted, are only tested.
+- Adding or editing a page never saves a wording that the program judges too small to read, unless that page has it already or has been published with it. The judgment itself (below 8 points, in share/sheet_fit.stet) is only tested, and so is accepting every other wording.
 
 **Names and invitations** (src/state.stet and src/people.stet)
-- Only a commander changes a name. Each new log entry and revision is saved with the name that its author has then, is never rewritten, and is given out with that name. One from an older release has no name saved, and shows the present one.
-- Withdrawing a commander's invitations strikes every one of theirs off the record of senders, and nobody else's. That their links then stop working is only tested.
+- Only a commander changes a name. A log entry or a revision keeps the name that its author had at the time, unless it's from before names were saved with them.
+- Withdrawing a commander's invitations picks all of theirs, and nobody else's. That this happens when they're disabled or made a keeper is checked at run time, and that the links then stop working is only tested.
 
 **Binders** (src/overview.stet and src/binders.stet)
-- The overview says truly how many revisions each binder is behind, since when, and how many pages go out and in, allowing for its findings. It gives those, the last inspection and whether another is due, and never calls a binder up to date that's behind or has a finding. That the screens and their totals go by that is only tested. Its order, its keepers' names and an open list's progress are only tested too.
-- A binder is empty or at a published revision. Each change of that is logged with the account that made it, and the log is never rewritten. A new name or keeper leaves its revision and its list alone, and a correction only replaces the record that the commander saw.
+- The overview says truly how many revisions each binder is behind, since when, and how many pages go out and in, allowing for its findings. It also says truly what those are, when it was last inspected and whether it's due. Its order, its totals, the keepers' names and an open list's progress are only tested.
+- A binder that's behind or has a finding is never called up to date.
+- A binder is empty or at a published revision. Each change of that is logged with who made it, and the log is never rewritten. That a reader gets every entry of the log is only tested.
+- A new name or keeper leaves a binder's revision and its list alone.
+- A correction is refused if the binder's revision, its findings or the revision of its open list isn't what the commander saw. The server doesn't compare the ticks.
 
 **Who may see and do what** (src/state.stet and src/privacy.stet)
 - Only a commander edits the draft, publishes or manages binders. A commander sees every binder, and a keeper sees just their own that aren't retired.
-- No reply to a keeper's query, not even a refusal, depends on the draft or on another's binder. Nor does one depend on another binder's log, though of their own log it's only proved that each entry is their binder's.
-- That covers the queries that are listed in src/privacy.stet, and test/private_queries.py fails until a new one is added there. The proofs don't cover timing, mail, or what a mutation's refusal says.
+- No query that's open to keepers tells them anything about the draft or about another's binder, even by a refusal. That goes for its log too, except that of their own log it's only proved that each entry is their binder's. test/private_queries.py fails if the proofs leave such a query out.
+- That a keeper can't call a commander's queries is only tested. The proofs don't cover timing, mail, or what's said when a change is refused.
 
 The compiler checks that only one function can read a page of the draft, and that no change skips the rules' proofs.
 
