@@ -43,3 +43,40 @@ The first three end the same way. The paper has "Use foam.", while the record st
 - A relay that refused one keeper and delayed another held up nobody else. The delayed mail arrived five minutes after a kill and a restart.
 - With 1,000 full pages, 101 revisions and 100 binders, the overview took 0.2 s, and the longest list opened in 1.5 s.
 - One panic, which the screen can't cause: a direct `inspections/save` with two entries, one of them numbered "-1" or "1 2", gets a 500 in place of the usual refusal.
+
+## 2027-01-08, a second look, of 422512e
+
+The code is the same as above, and so is the handbook in the examples. Everything here was seen on the built server, through Chromium or by direct calls. Bugs 1 and 2 are new cases of bugs 2 and 3 above, and a cure for just those examples would miss them.
+
+### Bugs, worst first
+
+**1. Changing the language on an invitation makes a good link look expired.**
+- Input: Ola opens her invitation, presses PL, types a password and presses "Zapisz hasło". It's the same with EN in a Polish browser.
+- Right: her password is set. The link is new and unused, and this is the first screen that she sees, so it's where she'd choose her language.
+- Seen: the address goes from /reset#CODE to /reset?lang=pl, and she's told that the link has been used or has expired. "Get a new link" sent no mail, since it was within ten minutes of the invitation. The first link still works if she opens it again, but nothing tells her so.
+
+**2. A pasted page break reissues a page that looks exactly the same.**
+- Input: in the editor, save page 4 as "Cut the power." with a form feed (U+000C) in front, and publish. Text that's taken from a PDF can have one at the start of a page.
+- Right: no change. NOTES.md says that what can't be seen on paper isn't one.
+- Seen: its code goes from E541DF to 4C141A, and the binder's list replaces page 4. Pictures of the two printed texts are identical. It's the same with a form feed inside a line, with U+2028 in place of a space, and with a tab in place of an indent of two spaces. The review does mark such characters.
+
+**3. Two small faults that lose nothing.**
+- Input: Jan marks page 2 as missing in an inspection, and a commander then takes the binder from him. Right: his unsaved marks are listed once. Seen: they're listed twice, each with its own Discard. So is the typing of a commander who's demoted.
+- Input: a tick fails while Jan is offline, and he later prints the list with that notice still up. Right: three sheets, as without the notice. Seen: a fourth, which is blank.
+
+### For the owner to decide
+The first two can leave a withdrawn sheet in a binder that's called up to date.
+1. **Should a list also take out any sheet that has a "missing" page's number?** An inspection finds page 2 missing. Jan's Contents marks it so, under "Open a page to print it again". That gives him revision 1's "Use water.", with a warning on the screen that it has changed since. If he files it, or the lost sheet turns up, the finding stays. His list to revision 2 then puts in "Use foam." and takes out nothing at 2, so the binder has both. NOTES.md has this rule, but the Contents invites the reprint.
+2. **What should be done after a backup is restored?** Revision 3 changes page 4, and Jan files it and confirms. The data then goes back to a copy from before that, and the commander publishes a change to page 1, which is called revision 3 too. Jan's list leaves out page 4, and his binder ends "Up to date" with a wording that the server has never heard of. README.md could say to inspect every binder after a restore.
+3. **Should the review warn of typing that hasn't been saved?** A commander rewrites page 4, and presses "Review and publish" beside the editor without saving. If another page has changed, the revision is published without page 4. The typing is kept in its editor, but neither the review nor the list of pages mentions it.
+4. **Should "Restore in the draft" drop unsaved typing, as Undo and Remove do?** After "Replace them", the editor opens on the old typing, marked as unsaved, and not on the restored wording. Saving it is stopped with a question.
+5. **Should a keeper be mailed when they're given a binder that's behind, or when a correction closes their list?** Neither sends a mail. A keeper who's working from a printout learns of the correction only when they come to confirm.
+
+### Also tried
+- The data folder, after a kill: each file cut short, emptied, altered or removed. The server either had the revisions and binders as before, or refused to start, except with its journal cut in half. It then started without the later changes, and said so in its log. A second server on the folder is refused, and a link to the folder works.
+- Nothing wrong: ADMIN_EMAIL set to a keeper, an invitee or a disabled commander; two commanders demoting each other at once, 40 times; and inviting someone again.
+- Nothing wrong: ticks while offline; an open list across a kill and a restart; a session that ends during an inspection; Back after saving one; and double clicks on Confirm.
+- Nothing wrong: a page that changes under Remove or Restore; a new page whose place is removed; and the dialog that adds a binder, across a refusal and a publication.
+- Nothing wrong: the Polish wording; the table's order and search with Polish names; searching the handbook with pasted spaces and quotes; odd addresses; and ten screens in Polish at 360 pixels.
+- With 1,000 full pages, an inspection opened in 1 s. With every line of them changed, the review took 11 s, the revision's screen 26 s, and each tick 2 s.
+- Not tried: out/backup, since `stet deploy docker` needs a tool that this toolchain lacks, and any browser but Chromium.
