@@ -81,7 +81,14 @@ test "a binder whose list a commander closes partway is still put right by its n
 // A sheet that's left in is from any revision, and may be beside another with its number.
 type Mishap = lose(at: u8) | soak(at: u8) | leave_in(at: u8) | replace(at: u8)
 
-data Spell { changes: [Change; 2], mishaps: [Mishap; 3], stop: u8, swapped_early: u8? }
+// `refiled` chooses which sheets of a missing page are filed after the inspection.
+data Spell {
+  changes: [Change; 2],
+  mishaps: [Mishap; 3],
+  refiled: [u8?; 2],
+  stop: u8,
+  swapped_early: u8?,
+}
 
 test "whatever happens to its paper, an inspection and one list put a binder right" (
   spells: [Spell; 4],
@@ -125,11 +132,20 @@ test "whatever happens to its paper, an inspection and one list put a binder rig
 
       to = held + Int(spell.stop) % (latest - held + 1)
       if to == held and shown.findings.is_empty() { continue }
+      inspected = copy binder
+      lost = editions[held].map(it => copy it.number).filter(it => numbered(binder, it).is_empty())
+      for number in lost {
+        for choice in spell.refiled.filter_map(it => it) {
+          suffer(:leave_in(choice), edit binder, numbered(printed, number))
+        }
+      }
+
       listed = open_list(jan, id, to)
       for it in listed.instructions {
         number = it.step.number
-        expect numbered(binder, number) != numbered(editions[to], number)
-        expect it.is_from_finding == (numbered(binder, number) != numbered(editions[held], number))
+        found = numbered(inspected, number)
+        expect found != numbered(editions[to], number) or lost.has(number)
+        expect it.is_from_finding == (found != numbered(editions[held], number))
         carry_out(it, edit binder)
       }
 

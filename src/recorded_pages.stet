@@ -44,6 +44,41 @@ pub spec fn is_list_for(steps: [Step], issues: Issues, binder: Binder, to: Int) 
   reaches_it and leaves_no_unusable and is_needed and steps.all_distinct(step => step.number)
 }
 
+// Whatever paper a binder may have at a page number, its list leaves just the revision's sheet.
+pub proof fn leaves_no_other_sheet(
+  steps: [Step],
+  issues: Issues,
+  binder: Binder,
+  to: Int,
+  number: Text,
+  pile: [Content],
+) {
+  require is_list_for(steps, issues, binder, to) and may_have(issues, binder, number, pile)
+
+  spec wanted = as_pile(page_at(issues, to, number))
+  claim every step in steps {
+    if step.number == number { after_step(step, pile) == wanted }
+  }
+
+  claim if not steps.any(step => step.number == number) { pile == wanted }
+}
+
+// Anything may be at an unusable number. So it may at a missing one, since the lost sheet can turn
+// up, or be printed again from any revision.
+spec fn may_have(issues: Issues, binder: Binder, number: Text, pile: [Content]) -> Bool {
+  binder.findings.get(number) is some(:missing | :unusable)
+    or pile == as_pile(sheet_at(issues, binder, number))
+}
+
+// The sheets with a step's number, once a keeper has done just what it says.
+spec fn after_step(step: Step, pile: [Content]) -> [Content] {
+  pile.filter(sheet => not step.takes_out_all and step.take_out != sheet) + as_pile(step.put_in)
+}
+
+spec fn as_pile(sheet: Content?) -> [Content] {
+  if sheet is some(it) { [it] } else { [] }
+}
+
 pub fn State.steps_for(self, binder: Binder, to: Int) -> List<Step> {
   claim is_list_for(result, @issues, binder, to)
 
