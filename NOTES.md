@@ -23,9 +23,9 @@ The handbook:
 - A published revision never changes.
 
 The binders:
-- The recorded binder is its revision, with its findings laid over it. Following a list turns that into exactly the list's revision, however many it has missed, and touches no sheet that's already right.
+- The recorded binder is its revision, with its findings laid over it. Following a list turns that into exactly the list's revision, however many it has missed, and even if a sheet that was found missing has been filed again. It touches no sheet that's recorded as right.
 - A page that ends up unchanged is never reissued, even if it was changed in between, unless an inspection found its sheet missing or wrong.
-- A list leads forward, to a published revision, or to the binder's own if it has findings. It doesn't change while its keeper is following it.
+- A list leads forward, to a published revision, or to the binder's own if it has findings. It doesn't change while its keeper is following it, except that one from an older release gains the lines for its missing pages, and keeps its ticks.
 - A list that has ever had a tick is closed only by a confirmation or a commander's correction. A commander's inspection that closes a list counts as a correction.
 - A tick, confirmation or putting away is refused if it's meant for a list from before the latest inspection, or for findings that have since been cleared.
 - A confirmation records the revision that the keeper was shown, even if another has been published since. It changes no other binder.
@@ -65,5 +65,5 @@ The binders:
 - A stray sheet's number has to have been published, in any revision. One that's only in the draft is refused like any other.
 - An inspection begins when its screen opens, and a reload carries on with one that has unsaved entries. If it has been overtaken by then, they're listed above a new one. Starting again drops them, and fills in the present findings.
 - A retired binder, or one with "No pages", can't be inspected and is never due. Any other is due 180 times 24 hours after its last inspection, or after it was added if it has had none.
-- A list doesn't take out a missing sheet. An unusable number counts as one page out, however many sheets have it. A step is marked as coming from a finding if its number has one.
+- For each number that was found missing, a list first takes out any sheet that has it, even if the list's revision has no such page. A missing or unusable number counts as one page out, however many sheets have it. A step is marked as coming from a finding if its number has one.
 - The keeper is mailed if someone else saves an inspection with findings. A mail that's delayed goes to whoever keeps the binder by then, and is dropped if it has no findings left or is retired.

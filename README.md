@@ -22,8 +22,8 @@ By `stet prove --thorough`. Three limits apply to all of it:
 - They trust the store's own code, and that sign-in finds the right person and role. They don't rule out a call that panics, except for a confirmation.
 
 **Lists** (src/swaps.stet)
-- A binder's record is its revision, plus whatever an inspection found to differ. Following a list turns that into exactly the list's revision. A missing sheet isn't taken out, and every sheet of an unusable number is.
-- No sheet that's already right is on a list, and no page is on it twice. "Right" means that its saved text is the same. Dropping characters that can't be seen, before a page is saved, is only tested.
+- A binder's record is its revision, plus whatever an inspection found to differ. Following a list turns that into exactly the list's revision. That holds whatever paper is at a number that was found missing or unusable, since every sheet with that number is taken out.
+- No sheet that's recorded as right is on a list, and no page is on it twice. "Right" means that its saved text is the same. Dropping characters that can't be seen, before a page is saved, is only tested.
 - A list is in filing order, has just the ticks that were saved, and marks just the pages that have findings. Each "after page 12" names the page just before the new sheet. Its count of pages is only tested.
 - A list leads forward to a published revision, or to the binder's own if it has findings. While it's open, it doesn't change, and its keeper always gets it.
 - Only its keeper opens a list, ticks it or puts it away. They can always open one if the binder needs it and none is open, tick or untick its pages, and put it away if it has never had a tick.
@@ -82,7 +82,7 @@ The compiler checks that only one function can read a page of the draft, and tha
 
 ## What's only tested
 Everything else, by `stet test --thorough --scripts`. That includes accounts, that a visitor sees nothing, that a keeper can't call a commander's queries, that a commander's fair edits are accepted, which differences in a text don't count as changes, races and crashes, the mail, the printouts and all that the screens show.
-- src/paper_model.tests follows the real server's lists with a pile of paper of its own, through generated histories, with typed numbers and automatic ones. It also loses, soaks and leaves in sheets, and inspects the pile.
+- src/paper_model.tests follows the real server's lists with a pile of paper of its own, through generated histories, with typed numbers and automatic ones. It also loses, soaks and leaves in sheets, inspects the pile, and files missing sheets again.
 - src/register_model.tests compares the server with a plain register, while three people work on two binders.
 - src/unsaved_typing.tests gives a page's number to another while someone has typing in it, and checks that the typing stays out of the new page's editor. A save that's already on its way is refused too, unless the new page reads exactly as the old one did.
 - src/access.tests plays a scene with and without a secret, and compares what an outsider is sent, by mutations too.

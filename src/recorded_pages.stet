@@ -10,14 +10,15 @@ pub spec fn sheet_at(issues: Issues, binder: Binder, number: Text) -> Content? {
   }
 }
 
-pub spec fn is_unusable(binder: Binder, number: Text) -> Bool {
-  binder.findings.get(number) == :unusable
+// Whether the record can't say what paper is at a page number.
+pub spec fn is_uncertain(binder: Binder, number: Text) -> Bool {
+  binder.findings.get(number) is some(:missing | :unusable)
 }
 
 // Whether a binder has just what revision `to` has at a page number, even if that's nothing.
 pub spec fn is_right(issues: Issues, binder: Binder, to: Int, number: Text) -> Bool {
   sheet_at(issues, binder, number) == page_at(issues, to, number)
-    and not is_unusable(binder, number)
+    and not is_uncertain(binder, number)
 }
 
 // Whether following `steps` turns a binder into exactly revision `to`. Each step takes out just
@@ -28,20 +29,20 @@ pub spec fn is_list_for(steps: [Step], issues: Issues, binder: Binder, to: Int) 
       == page_at(issues, to, number)
   }
 
-  leaves_no_unusable = every number: Text {
-    if is_unusable(binder, number) {
+  clears_uncertain = every number: Text {
+    if is_uncertain(binder, number) {
       any step in steps { step.number == number }
     }
   }
 
   is_needed = every step in steps {
     step.take_out == sheet_at(issues, binder, step.number)
-      and step.takes_out_all == is_unusable(binder, step.number)
+      and step.takes_out_all == is_uncertain(binder, step.number)
       and step.put_in == page_at(issues, to, step.number)
       and not is_right(issues, binder, to, step.number)
   }
 
-  reaches_it and leaves_no_unusable and is_needed and steps.all_distinct(step => step.number)
+  reaches_it and clears_uncertain and is_needed and steps.all_distinct(step => step.number)
 }
 
 // Whatever paper a binder may have at a page number, its list leaves just the revision's sheet.
@@ -82,7 +83,7 @@ spec fn as_pile(sheet: Content?) -> [Content] {
 pub fn State.steps_for(self, binder: Binder, to: Int) -> List<Step> {
   claim is_list_for(result, @issues, binder, to)
 
-  swap_list.between(good_sheets(@issues, binder), @pages_at(to), unusable: unusable_numbers(binder))
+  swap_list.between(good_sheets(@issues, binder), @pages_at(to), uncertain: uncertain_numbers(binder))
 }
 
 fn good_sheets(issues: Issues, binder: Binder) -> Pages {
@@ -101,8 +102,9 @@ fn good_sheets(issues: Issues, binder: Binder) -> Pages {
   pages
 }
 
-fn unusable_numbers(binder: Binder) -> Set<Text> {
-  claim every number: Text { result.has(number) == is_unusable(binder, number) }
+fn uncertain_numbers(binder: Binder) -> Set<Text> {
+  claim every number: Text { result.has(number) == is_uncertain(binder, number) }
 
-  Set.of(binder.findings.keys().filter(number => binder.findings.get(number) == :unusable))
+  findings = binder.findings
+  Set.of(findings.keys().filter(number => findings.get(number) is some(:missing | :unusable)))
 }

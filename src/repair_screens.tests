@@ -17,30 +17,31 @@ test "a binder with findings needs repair until its keeper confirms the list tha
     office = chief.open_tab("/")
     expect office.texts(css(".stats dd")) == ["2", "1 of 2", "0", "3"]
     expect office.texts(css("tbody tr"))[0]
-      .contains("Revision 2 Needs repair: 4 findings 3 out, 3 in")
+      .contains("Revision 2 Needs repair: 4 findings 4 out, 3 in")
     office.click("Bytom")
     expect office.is_visible("Repair at revision 2") and office.is_disabled("Page 4 done")
 
     tab = jan.open_tab("/")
     expect tab.texts(css(".is-behind")) == [
-      "Bytom Duty room Revision 2 Needs repair: 4 findings Last inspection: Mar 1, 2027 Pages to swap: 3 out, 3 in",
+      "Bytom Duty room Revision 2 Needs repair: 4 findings Last inspection: Mar 1, 2027 Pages to swap: 4 out, 3 in",
     ]
     tab.click(css(".cover"))
     expect tab.texts(css(".standing")) == ["Revision 2 Needs repair: 4 findings"]
-    expect tab.is_visible("You'll take out 3 pages and put in 3 pages.")
+    expect tab.is_visible("You'll take out 4 pages and put in 3 pages.")
     tab.click("Open the list")
     expect tab.texts(css(".glance > div"))
-      == ["3 pages to take out 2 3 4", "3 pages to put in 1 2 4"]
+      == ["4 pages to take out 1 2 3 4", "3 pages to put in 1 2 4"]
     alarm = sheet.check_code("1", helpers.saying("Alarm", "Sound the siren."))
     for is_printing in [true, false] {
       tab.set_printing(is_printing)
       expect tab.texts(css(".instruction > header")) == [
-        "1 Put in Found at inspection Alarm Done",
+        "1 Replace Found at inspection Alarm Done",
         "2 Replace Found at inspection Fire Done",
         "3 Take out Found at inspection Flood Done",
         "4 Replace Found at inspection Gas Done",
       ]
       expect tab.texts(css(".move")) == [
+        "Take out any sheet numbered 1, if there is one.",
         "Put in the sheet with code {alarm}, at the front.",
         "Take out the sheet with code 8AA04B.",
         "Put in the sheet with code C75EA7, after page 1A.",
@@ -68,7 +69,7 @@ test "a keeper who is also behind can take both at once, or just repair" {
     tab.click("Open the list")
     expect tab.texts(css(".instruction > header")) == [
       "1A Put in Muster Done",
-      "2 Put in Found at inspection Fire Done",
+      "2 Replace Found at inspection Fire Done",
       "3 Take out Found at inspection Done",
     ]
 

@@ -40,13 +40,13 @@ test "a list to a binder's own revision repairs it, and only its confirmation cl
   play(() => {
     (chief, jan, id) = binder_at(2)
     inspect(jan, id, [missing("1"), coded("2", "8aa04b"), coded("3", "B2168E"), unusable("4")])
-    expect standing(jan, id) == "at 2, 0 behind, 4 found, 3 out, 3 in"
+    expect standing(jan, id) == "at 2, 0 behind, 4 found, 4 out, 3 in"
     preview = chief.send(Server.swaps.list(id))
     expect open_list(jan, id, 1) fails e and e.message.contains("already had")
     listed = open_list(jan, id, 2)
     expect steps(listed) == steps(preview)
       and steps(listed) == [
-        "1 in Alarm after none *",
+        "1 out all in Alarm after none *",
         "2 out 8AA04B in C75EA7 after 1A *",
         "3 out B2168E *",
         "4 out all in E541DF after 2 *",
@@ -111,16 +111,17 @@ test "a list from before an inspection that found nothing, or for cleared findin
   })
 }
 
-test "a missing sheet isn't taken out, and a keeper can stop at the binder's own revision" {
+test "any sheet of a missing page is taken out, and a keeper can stop at the binder's own revision" {
   play(() => {
     (_, jan, id) = binder_at(1)
     inspect(jan, id, [missing("2"), missing("3")])
-    expect standing(jan, id) == "at 1, 1 behind, 2 found, 0 out, 2 in"
+    expect standing(jan, id) == "at 1, 1 behind, 2 found, 2 out, 2 in"
     forward = open_list(jan, id, 2)
-    expect steps(forward) == ["1A in Muster after 1", "2 in C75EA7 after 1A *"]
+    expect steps(forward)
+      == ["1A in Muster after 1", "2 out all in C75EA7 after 1A *", "3 out all *"]
     jan.send(Server.swaps.close(Seen.of(forward.id)))
     repair = open_list(jan, id, 1)
-    expect steps(repair) == ["2 in 8AA04B after 1 *", "3 in B2168E after 2 *"]
+    expect steps(repair) == ["2 out all in 8AA04B after 1 *", "3 out all in B2168E after 2 *"]
     confirm(jan, repair)
     expect standing(jan, id) == "at 1, 1 behind, 0 found, 2 out, 2 in"
   })

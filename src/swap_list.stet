@@ -7,7 +7,7 @@ import ./numbering
 pub type Pages = Map<Text, Content>
 
 // What to do at one page number. A page that's replaced has both parts. With `takes_out_all`, every
-// sheet that has the number comes out, whatever it says.
+// sheet that has the number comes out, whatever it says, and there may be none.
 pub data Step {
   key number: Text,
   take_out: Content?,
@@ -21,9 +21,9 @@ pub fn Step.takes_any_out(self) -> Bool {
   @takes_out_all or @take_out is not none
 }
 
-// Returns the steps in the order that their pages are filed. `unusable` has the numbers at which
-// there's paper that can't stay.
-pub fn between(held: Pages, wanted: Pages, unusable: Set<Text> = Set()) -> List<Step> {
+// Returns the steps in the order that their pages are filed. `uncertain` has the numbers at which
+// there may be paper that can't stay.
+pub fn between(held: Pages, wanted: Pages, uncertain: Set<Text> = Set()) -> List<Step> {
   // Following the list gives exactly the pages that are wanted.
   claim every number: Text {
     after_following(result, number, held.get(number)) == wanted.get(number)
@@ -31,15 +31,15 @@ pub fn between(held: Pages, wanted: Pages, unusable: Set<Text> = Set()) -> List<
 
   // A page that ends up unchanged isn't on it.
   claim every step in result {
-    held.get(step.number) != wanted.get(step.number) or unusable.has(step.number)
+    held.get(step.number) != wanted.get(step.number) or uncertain.has(step.number)
   }
 
-  // Whatever is unusable comes out.
-  claim every number in unusable {
+  // Whatever is at an uncertain number comes out.
+  claim every number in uncertain {
     any step in result { step.number == number }
   }
 
-  claim every step in result { step.takes_out_all == unusable.has(step.number) }
+  claim every step in result { step.takes_out_all == uncertain.has(step.number) }
 
   // Nobody looks for a page that isn't there, or files a new one beside the old.
   claim every step in result { step.take_out == held.get(step.number) }
@@ -49,12 +49,12 @@ pub fn between(held: Pages, wanted: Pages, unusable: Set<Text> = Set()) -> List<
     not numbering.is_before(result[at].number, result[at - 1].number)
   }
 
-  changed = numbering.filed(changed_numbers(held, wanted, unusable))
+  changed = numbering.filed(changed_numbers(held, wanted, uncertain))
   steps = changed.map(number => Step {
     number,
     take_out: held.get(number),
     put_in: wanted.get(number),
-    takes_out_all: unusable.has(number),
+    takes_out_all: uncertain.has(number),
   })
 
   prove every number: Text {
@@ -66,15 +66,15 @@ pub fn between(held: Pages, wanted: Pages, unusable: Set<Text> = Set()) -> List<
   steps
 }
 
-fn changed_numbers(held: Pages, wanted: Pages, unusable: Set<Text>) -> List<Text> {
+fn changed_numbers(held: Pages, wanted: Pages, uncertain: Set<Text>) -> List<Text> {
   claim every number: Text {
-    result.has(number) == (held.get(number) != wanted.get(number) or unusable.has(number))
+    result.has(number) == (held.get(number) != wanted.get(number) or uncertain.has(number))
   }
 
   claim result.all_distinct(number => number)
 
-  in_any = Set.of(held.keys() + wanted.keys() + unusable.keys())
-  in_any.keys().filter(number => held.get(number) != wanted.get(number) or unusable.has(number))
+  in_any = Set.of(held.keys() + wanted.keys() + uncertain.keys())
+  in_any.keys().filter(number => held.get(number) != wanted.get(number) or uncertain.has(number))
 }
 
 // What a binder has at `number`, where it had `held`, once someone has done each step in turn.

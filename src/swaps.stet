@@ -19,7 +19,13 @@ pub data ListId {
 }
 
 // `goes_after` is the page that this one is filed behind, and is none for the first.
-pub data Instruction { step: Step, goes_after: Text?, is_ticked: Bool, is_from_finding: Bool }
+pub data Instruction {
+  step: Step,
+  goes_after: Text?,
+  is_ticked: Bool,
+  is_from_finding: Bool,
+  was_missing: Bool,
+}
 
 pub data SwapList {
   id: ListId,
@@ -48,7 +54,7 @@ export query list(user: User, db: State, binder_id: Text) -> SwapList? {
   }
 
   // Following it turns the binder, findings included, into exactly that revision, and touches no
-  // sheet that's right already.
+  // sheet that's recorded as right already.
   claim if succeeds and result is some(listed) {
     binder is some(held)
       and state.is_list_for(listed.instructions.map(it => it.step), db.issues, held, listed.id.to)
@@ -59,6 +65,7 @@ export query list(user: User, db: State, binder_id: Text) -> SwapList? {
     every at, it in listed.instructions {
       it.is_ticked == has_tick(binder, it.step.number)
         and it.is_from_finding == binder?.findings.has(it.step.number)
+        and it.was_missing == (binder?.findings.get(it.step.number) == :missing)
         and (at == 0
           or not numbering.is_before(it.step.number, listed.instructions[at - 1].step.number))
     }
@@ -102,6 +109,7 @@ fn shown(db: State, binder_id: Str, saved: Binder, opened: OpenList) -> SwapList
       goes_after: number_before(in_order, step.number),
       is_ticked: opened.ticked.has(step.number),
       is_from_finding: saved.findings.has(step.number),
+      was_missing: saved.findings.get(step.number) == :missing,
     }),
     page_count: wanted.size,
   }

@@ -216,6 +216,7 @@
   "site/src/inspection_screen.Say.save_question: Have you been through the whole binder?": "Czy sprawdzono cały segregator?",
   "site/src/inspection_screen.Say.saved: The inspection is saved.": "Kontrola została zapisana.",
   "site/src/inspection_screen.Say.start_again: Start again": "Zacznij od nowa",
+  "site/src/instructions.Say.any_sheet: Take out any sheet numbered {number}, if there is one.": "Wyjmij każdą kartkę z numerem {number}, jeśli taka jest.",
   "site/src/instructions.Say.done: Done": "Gotowe",
   "site/src/instructions.Say.every_sheet: Take out every sheet numbered {number}.": "Wyjmij wszystkie kartki z numerem {number}.",
   "site/src/instructions.Say.from_finding: Found at inspection": "Wynik kontroli",
