@@ -1,9 +1,12 @@
 // A list that's followed from a preview isn't recorded, so the paper has to say which it is.
+import calls { Seen }
 import test_tabs { BrowserTab, css }
 import server/scenarios { wait }
 import ./inspections { binder_at }
 import ./main { play }
 import ./helpers
+import ./revisions
+import ./swaps
 
 with scenarios, test_tabs
 
@@ -31,6 +34,37 @@ test "a printed preview says so at its top, and not on its sheets or once the li
     wait(15s)
     for tab in [office, jan.open_tab("/binders/{id}?lang={language.name}")] {
       expect not printout(tab).contains(language.preview) and tab.texts(css(".paper")) == sheets
+    }
+  })
+}
+
+type Start = empty | behind | needs_repair | cancels_out
+
+test "a list of any kind prints as a preview just while the keeper hasn't got it open" {
+  set_time_limit(2m)
+  play(() => {
+    start = each(Start.empty, :behind, :needs_repair, :cancels_out)
+    (chief, jan, id) = binder_at(match start {
+      :empty => 0
+      :behind => 1
+      :needs_repair | :cancels_out => 2
+    })
+
+    if start == :needs_repair { helpers.inspect(jan, id, [helpers.missing("2")]) }
+    if start == :cancels_out {
+      for body in ["Use sand.", "Use foam."] { inspections.publish_wording(chief, "2", body) }
+    }
+
+    office = chief.open_tab("/binders/{id}")
+    for is_open in [false, true, false] {
+      if is_open {
+        _ = helpers.open_list(jan, id, jan.send(Server.revisions.latest()))
+      } else if jan.send(Server.swaps.list(id)) is some(listed) {
+        jan.send(Server.swaps.close(Seen.of(listed.id)))
+      }
+
+      wait(15s)
+      expect printout(office).contains(Language.en.warning) == not is_open
     }
   })
 }
