@@ -54,6 +54,7 @@ The binders:
 - Disabling a commander, or making them a keeper, withdraws every unaccepted invitation that they were the last to send, and nothing brings those back. People shows them first, and does nothing if they've changed meanwhile. A direct call that doesn't say which were shown withdraws whichever there are. An invitation from before senders were recorded stays.
 - Disabling someone, or withdrawing their invitation, leaves their binders with no keeper.
 - A keeper opens a list before they see it. It stays open on every device, and for a new keeper, until it's confirmed or put away. It can be put away only if it has never had a tick. Ticks can still be taken off. A list from before this was recorded counts as started if it had a tick then.
+- While no list is open, a commander sees a preview. Its printout says so at the top, and that no page may be moved until the keeper has opened a list. Its new sheets print as any others do.
 - A keeper may confirm without ticking every page, since they may have worked from a printout.
 - A binder whose missed revisions cancel out still counts as behind, until its keeper confirms the empty list.
 - A commander's correction needs a reason, and closes any open list. If there is one, it offers "No pages", so that the keeper gets the whole handbook. It may name the same revision only if there's an open list or a finding, and is stopped if the binder has been inspected since the commander saw it.

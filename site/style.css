@@ -81,6 +81,7 @@ a.account .name { max-width: 10rem; overflow: hidden; text-overflow: ellipsis; w
 
 /* A swap list */
 .panel > * + *, .instructions > * + * { margin-top: 1rem }
+@media screen { .preview-warning + * { margin-top: 0 } }
 .instructions { padding: 0; list-style: none }
 .confirmation { position: sticky; bottom: calc(var(--look-bars) - 2.5rem); padding-block: 0.75rem; box-shadow: 0 4px 20px #0003 }
 .confirmation label { flex: 1 1 6rem; max-width: 14rem }
@@ -116,6 +117,7 @@ form.inspection, .binder > .alert, .inspection .alert { max-width: none }
   .screen-only { display: none }
   .print-only { display: block; margin: 0 }
   .print-only > * { break-before: page }
+  .preview-warning { max-width: none; padding: 0.75rem 1rem; border: 3px solid; font-size: 1.1rem; font-weight: 700 }
   .instructions > * + * { margin-top: 0 }
   main, main > article { padding: 0 }
 }

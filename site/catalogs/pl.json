@@ -324,6 +324,7 @@
   "site/src/swap_list_view.Say.nothing_to_swap: The changes cancel out, so there are no pages to swap. It only needs confirming.": "Zmiany wzajemnie się znoszą, więc nie ma stron do wymiany. Wystarczy potwierdzić.",
   "site/src/swap_list_view.Say.overtaken: Revision {latest} has been published too. Finish this list, which records revision {to}, and you'll get another.": "Opublikowano już także wydanie {latest}. Dokończ tę listę, która zapisze wydanie {to}, a dostaniesz następną.",
   "site/src/swap_list_view.Say.print: Print the list and new pages": "Drukuj listę i nowe strony",
+  "site/src/swap_list_view.Say.printed_preview: This is only a preview. No page may be moved until the keeper has opened a list. That list is the one to follow.": "To tylko podgląd. Nie wolno wyjmować ani wkładać żadnej strony, dopóki opiekun nie otworzy listy. Należy postępować według tamtej listy.",
   "site/src/swap_list_view.Say.progress: {done} of {total} done": "Gotowe: {done} z {total}",
   "site/src/swap_list_view.Say.put_away: Put this list away": "Odłóż tę listę",
   "site/src/swap_list_view.Say.put_away_detail: If you've moved any page, finish this list instead, or the next one will be wrong. Throw away any pages that you printed for it.": "Jeśli choć jedną stronę wyjęto lub włożono, dokończ tę listę, bo następna będzie błędna. Wyrzuć strony wydrukowane do tej listy.",
