@@ -65,3 +65,71 @@ test "a new page is still inserted after 1A once the language is changed" {
     expect tab.address() == "/draft/pages/1B"
   })
 }
+
+// Each screen's address, with what's then pressed or typed there. ID stands for the binder's. Only
+// a visitor is asked for their email.
+const screens: List<(Text, List<(Text, Text?)>)> = [
+  ("/", [("Show", "Need repair")]),
+  ("/binders/ID", [("Contents", none)]),
+  ("/binders/ID?tab=log", []),
+  ("/binders/ID/inspection", [("Page 2", "Missing")]),
+  ("/handbook?revision=1", [("Search the pages", "water")]),
+  ("/handbook/3?revision=1", []),
+  ("/revisions", []),
+  ("/revisions/2", []),
+  ("/draft", []),
+  ("/draft/new?after=1", [("Title", "Lamps")]),
+  ("/draft/new?after=1", [("Place", "At the front"), ("Title", "Lamps")]),
+  ("/draft/pages/2", [("Text", "Use sand.")]),
+  ("/draft/review", [("Note for the keepers", "After the drill")]),
+  ("/people", [("Their name", "Ola")]),
+  ("/account", [("New password", "another-password")]),
+  ("/forgot-password", [("Email", "ola@example.com")]),
+  ("/reset#a-code", [("Password", "another-password")]),
+  ("/handbook/3?revision=1&from=%26%23#a%20b", [("Email", "ola@example.com")]),
+]
+
+test "on every screen, PL and then EN leave the address and all that's shown as they were" {
+  set_time_limit(2m)
+  play(() => {
+    (chief, _, id) = binder_at(1)
+    helpers.rewrite_page(chief, "4", "Withdraw.")
+    for at, (address, steps) in screens {
+      start = address.replace("ID", id)
+      person = if steps.any(it => it.0 == "Email") { anonymous() } else { copy chief }
+      tab = person.open_tab(start, browser: "browser {at}")
+      for (target, typing) in steps {
+        if typing is some(text) { tab.type(target, text) } else { tab.click(target) }
+      }
+
+      wait(1s)
+      (shown, was_at) = (tab.screen(), tab.address())
+      tab.click("Polski")
+      expect without_language(tab.address()) == was_at and tab.is_visible("English")
+      tab.click("English")
+      expect without_language(tab.screen()) == shown
+      tab.close()
+    }
+  })
+}
+
+fn without_language(text: Str) -> Text {
+  var plain = Text(text)
+  for parameter in ["lang=pl", "lang=en"] {
+    plain =
+      plain.replace("{parameter}&", "").replace("&{parameter}", "").replace("?{parameter}", "")
+  }
+
+  plain
+}
+
+test "changing the language doesn't scroll a list" {
+  play(() => {
+    (chief, _, id) = binder_at(0)
+    tab = chief.open_tab("/binders/{id}")
+    tab.resize(each(390, 1280), 600)
+    tab.scroll_by(css("main"), 0.0, 900.0)
+    tab.click("Polski")
+    expect tab.bounding_box(css("h1")).y < -500.0
+  })
+}
