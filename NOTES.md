@@ -14,6 +14,9 @@ Who may see and do what:
 - Only a binder's keeper opens its list, ticks it, puts it away or confirms it. A commander may be a keeper too.
 - Only a binder's keeper or a commander inspects it, or learns of its findings. Only a commander saves an inspection while a list is open.
 
+The screens:
+- Changing the language changes nothing else.
+
 The handbook:
 - A page keeps its number for good. An inserted page gets a number between its neighbors', such as 12A, and a number that has been published never goes to another page.
 - A page that's added with a typed number gets exactly that number, and no other page changes.

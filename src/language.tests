@@ -133,3 +133,12 @@ test "changing the language doesn't scroll a list" {
     expect tab.bounding_box(css("h1")).y < -500.0
   })
 }
+
+test "the device remembers the language" {
+  play(() => {
+    tab = commander().open_tab("/")
+    for label in ["Polski", "Wydania"] { tab.click(label) }
+    tab.reload()
+    expect tab.address() == "/revisions" and tab.is_visible("English")
+  })
+}

@@ -122,11 +122,26 @@ view Sections(is_commander: Bool) {
 }
 
 view LanguageLink() {
-  if locale.language().starts_with("pl") {
-    <a class="button ghost small" href="?lang=en" lang="en" aria-label="English">"EN"</a>
-  } else {
-    <a class="button ghost small" href="?lang=pl" lang="pl" aria-label="Polski">"PL"</a>
-  }
+  live other = if locale.language().starts_with("pl") { "en" } else { "pl" }
+
+  // A link that's followed in the usual way scrolls to the top.
+  <a
+    class="button ghost small"
+    href={in_language(@other)}
+    lang={@other}
+    aria-label={if @other == "en" { "English" } else { "Polski" }}
+    on.click.prevent={router.replace(in_language(@other))}
+  >
+    {@other.upper_ascii()}
+  </a>
+}
+
+// The present address with only its language changed. A mailed link's code is in the fragment.
+fn in_language(language: Str) -> Href {
+  fragment = router.fragment()
+  router.with_current_query(
+    if fragment.is_empty() { "?lang={language}" } else { "?lang={language}#{fragment}" }
+  )
 }
 
 view SectionLink(section: Str, children: view(), ...a) {
