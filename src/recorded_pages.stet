@@ -83,7 +83,11 @@ spec fn as_pile(sheet: Content?) -> [Content] {
 pub fn State.steps_for(self, binder: Binder, to: Int) -> List<Step> {
   claim is_list_for(result, @issues, binder, to)
 
-  swap_list.between(good_sheets(@issues, binder), @pages_at(to), uncertain: uncertain_numbers(binder))
+  swap_list.between(
+    good_sheets(@issues, binder),
+    @pages_at(to),
+    uncertain: uncertain_numbers(binder),
+  )
 }
 
 fn good_sheets(issues: Issues, binder: Binder) -> Pages {

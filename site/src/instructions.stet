@@ -15,7 +15,7 @@ table Say                               | text: Literal? {
   page_done(number: Text)               | `Page {number} done`
   old_sheet(code: Text)                 | `Take out the sheet with code {code}.`
   every_sheet(number: Text)             | `Take out every sheet numbered {number}.`
-  any_sheet(number: Text) | `Take out any sheet numbered {number}, if there is one.`
+  any_sheet(number: Text)               | `Take out any sheet numbered {number}, if there is one.`
   from_finding                          | `Found at inspection`
   new_sheet(code: Text, previous: Text) | `Put in the sheet with code {code}, after page {previous}.`
   new_first_sheet(code: Text)           | `Put in the sheet with code {code}, at the front.`
@@ -51,7 +51,13 @@ pub view InstructionRow(instruction: Instruction, list_id: ListId, may_tick: Boo
     if @step.takes_out_all {
       <p class="move">
         <Icon name={icons.file_x} class="danger"/>
-        {say(if instruction.was_missing { :any_sheet(@step.number) } else { :every_sheet(@step.number) })}
+        {say(
+          if instruction.was_missing {
+            :any_sheet(@step.number)
+          } else {
+            :every_sheet(@step.number)
+          }
+        )}
       </p>
     }
     if @step.take_out is some(content) { <OldSheet number={@step.number} content={content}/> }

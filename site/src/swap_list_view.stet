@@ -18,7 +18,7 @@ table Say                         | text: Literal? {
   going_in(count: Int)            | `{count, plural, =0 {Nothing to put in} one {# page to put in} other {# pages to put in}}`
   print                           | `Print the list and new pages`
   is_preview                      | `This is a preview. The keeper's own list is fixed when they open it.`
-  printed_preview | `This is only a preview. No page may be moved until the keeper has opened a list. That list is the one to follow.`
+  printed_preview                 | `This is only a preview. No page may be moved until the keeper has opened a list. That list is the one to follow.`
   overtaken(latest: Int, to: Int) | `Revision {latest} has been published too. Finish this list, which records revision {to}, and you'll get another.`
   empty_it                        | `If the binder has any pages in it, take them all out first.`
   nothing_to_swap                 | `The changes cancel out, so there are no pages to swap. It only needs confirming.`
@@ -38,7 +38,9 @@ table Say                         | text: Literal? {
 Say is translated
 
 pub view SwapListView(list: SwapList, latest: Int, is_mine: Bool) {
-  if not list.is_open { <p class="print-only preview-warning">{say(:printed_preview)}</p> }
+  if not list.is_open {
+    <p class="print-only preview-warning">{say(:printed_preview)}</p>
+  }
   <Heading list={list}/>
   if not list.is_open { <p class="alert screen-only">{say(:is_preview)}</p> }
   if is_mine and list.id.to < latest {
