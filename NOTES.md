@@ -41,6 +41,8 @@ The binders:
 ## Other rules that a user would notice
 - Pages are filed as 12, 12.1, 12A, 12A1, 12B, 13. So a page between 12A and 12B is 12A1, one between 12 and 12A is 12.1, and one before page 1 is 0A.
 - A commander may type a new page's number: 1 to 9999 with no leading zero, and then at most one letter from A to Z, other than I or O. Spaces of any kind around it are dropped, and a small letter becomes a capital. With none typed, the page is numbered by its place, and may fill a gap.
+- A half-written page comes back with the place that its form last showed, unless "Insert a page after" gives a new one. One that's begun at the end, with no place chosen, stays at the end for as long as its form is open.
+- A place is a page number, so it's gone while the draft has no page with that number. Typing that an older release kept has no place. In either case the form says so, and adds nothing until it's given a place or a number.
 - A typed number decides where its page is filed, so "Place" is switched off, and is ignored even if it names a page that has gone.
 - A typed number that the draft has is refused, with the title of the page that's there. One whose page was removed before it was ever published is free again.
 - An automatic number skips the letters I and O, which read as 1 and 0. An older number that has one stays, and a new one may build on it, as in 12I1. A number may be long.

@@ -36,6 +36,7 @@ a.account .name { max-width: 10rem; overflow: hidden; text-overflow: ellipsis; w
 .page-text { min-height: 16rem; max-height: none }
 .type-notice { position: sticky; top: 0; z-index: 1 }
 .type-notice > .alert { max-width: none; margin-bottom: 0.5rem }
+.alert.place-notice { max-width: none; margin-top: 0.5rem }
 .unsaved > :not(:empty) { max-height: 40vh; overflow: auto; padding: 1rem 1.5rem; background: var(--muted) }
 
 .page-number {

@@ -20,7 +20,8 @@ pub data DraftPage { number: Text, id: Text? = none, content: Content?, publishe
 
 // What the form for a new page holds. `number` is as it was typed, and may be blank. The
 // rest is spelled as in Content, so an older release's open tab or unsaved typing still fits.
-pub data NewPage { number: Text = "", title: Title, body: Body }
+// `place` is only here to be kept with that typing, and `add` goes by its own `previous`.
+pub data NewPage { number: Text = "", place: Text? = none, title: Title, body: Body }
 
 // Lists the draft's pages, along with the published ones that it removes.
 export query outline(staff: Staff, db: State) -> List<Entry> {

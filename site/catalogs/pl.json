@@ -251,10 +251,13 @@
   "site/src/page_forms.Say.at_front: At the front": "Na początku",
   "site/src/page_forms.Say.body: Text": "Treść",
   "site/src/page_forms.Say.by_number: Where its number belongs": "Tam, gdzie wskazuje numer",
+  "site/src/page_forms.Say.choose_place: Choose a place": "Wybierz miejsce",
   "site/src/page_forms.Say.lines_used: Lines used: {used} of {limit}": "Zajęte wiersze: {used} z {limit}",
   "site/src/page_forms.Say.number: Number": "Numer",
   "site/src/page_forms.Say.number_hint: Optional, such as 12 or 12A. If it's empty, the page is numbered by its place.": "Opcjonalny, np. 12 lub 12A. Jeśli pole jest puste, strona dostanie numer według miejsca.",
   "site/src/page_forms.Say.place: Place": "Miejsce",
+  "site/src/page_forms.Say.place_gone: The place for this page is gone. Choose another, or type a number.": "Miejsca wybranego dla tej strony już nie ma. Wybierz inne albo wpisz numer.",
+  "site/src/page_forms.Say.place_unknown: The place for this page isn't known. Choose one, or type a number.": "Nie wiadomo, gdzie ma trafić ta strona. Wybierz miejsce albo wpisz numer.",
   "site/src/page_forms.Say.save: Save to the draft": "Zapisz w projekcie",
   "site/src/page_forms.Say.saved: Page {number} is saved in the draft.": "Stronę {number} zapisano w projekcie.",
   "site/src/page_forms.Say.small_type: This page will print in smaller type: {size} points.": "Ta strona zostanie wydrukowana mniejszą czcionką: {size} pkt.",

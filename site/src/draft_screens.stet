@@ -42,12 +42,11 @@ view DraftStart() at "/draft" in DraftLayout {
 view NewPage(after: Text? = none) at "/draft/new" in DraftLayout {
   live entries = await Server.draft.outline()
   live pages = @entries.filter(entry => entry.status != :removed)
-  live place: Text = after else @pages.last()?.number else ""
 
   <article>
     <AllPagesLink href="/draft"/>
     <hgroup><h2>{say(:new_page)}</h2><p>{say(:numbering)}</p></hgroup>
-    <NewPageForm pages={@pages} after={@place}/>
+    <NewPageForm pages={@pages} after={after}/>
   </article>
 }
 

@@ -18,6 +18,9 @@ table Say                           | text: Literal? {
   place                             | `Place`
   at_front                          | `At the front`
   after(number: Text, title: Text)  | `After page {number}, {title}`
+  choose_place                      | `Choose a place`
+  place_gone                        | `The place for this page is gone. Choose another, or type a number.`
+  place_unknown                     | `The place for this page isn't known. Choose one, or type a number.`
   title                             | `Title`
   body                              | `Text`
   lines_used(used: Int, limit: Int) | `Lines used: {used} of {limit}`
@@ -31,17 +34,70 @@ table Say                           | text: Literal? {
 
 Say is translated
 
-// `after` is the place that's offered first, where "" is the front.
-pub view NewPageForm(pages: List<Entry>, after: Str) {
+// A place is the number of the page before, or "" for the front. `after` is the one in the address.
+pub view NewPageForm(pages: List<Entry>, after: Text?) {
   var typed = Draft<NewPage>.blank()
-  var chosen_place: Text? = none
   live has_number = not @typed.number.text().is_blank()
+  live has_typing = @has_number or @typed.title.text() != "" or @typed.body.text() != ""
+  live kept = @typed.place.value()
+  live end: Text = pages.last()?.number else ""
+
+  // This is none for typing that an older release kept, which has no place.
+  live place: Text? = if after is not none {
+    after
+  } else if @has_typing or @kept is not none {
+    @kept
+  } else {
+    @end
+  }
+
+  live is_placed = @place == "" or pages.any(it => it.number == @place)
+
+  // By the time that a key's handler runs, new typing looks just like that older typing.
+  var was_unknown = false
+
+  task note_unknown_place {
+    restart on @place
+    @was_unknown = @place is none
+  }
+
+  // A page that's begun at the end stays there while the form is open, whatever others add.
+  var followed_end: Text? = none
+
+  fn follow_end() {
+    @followed_end = if @has_typing { @end } else { none }
+    @typed.place.set(@followed_end)
+  }
+
+  task stay_at_end {
+    restart on @end, @has_typing
+    if @followed_end is not none and @followed_end == @kept { follow_end() }
+  }
+
+  // "Insert a page after" gives the typing a new place, but going Back to its address doesn't.
+  task take_given_place {
+    restart on after, @has_typing, @kept
+    if after is none or after == @kept { return }
+    if @kept is not none and router.arrival == :back_forward {
+      router.replace("/draft/new")
+    } else if @has_typing or @kept is not none {
+      @typed.place.set(after)
+    }
+  }
+
+  fn choose(chosen: Str) {
+    if after is not none { router.replace("/draft/new") }
+    @followed_end = none
+    @typed.place.set(Text(chosen))
+  }
 
   <form
     edits={edit @typed}
     key={1}
+    on.input={if after is none and @kept is none and not @was_unknown { follow_end() }}
     on.submit={
-      number = await Server.draft.add(form)
+      if not @has_number and not @is_placed { return Window.focus("place") }
+      number = await Server.draft.add(if @place == "" { none } else { @place }, form)
       form.reset()
       toasts.show(say(:added(number)), kind: :success)
       router.push("/draft/pages/{number}")
@@ -60,20 +116,33 @@ pub view NewPageForm(pages: List<Entry>, after: Str) {
       </label>
       <small id="number-hint" class="muted">{say(:number_hint)}</small>
     </div>
-    <label>
-      {say(:place)}
-      // A form isn't sent if it has a named field that's disabled, so a stand-in is drawn.
-      if @has_number {
-        <select disabled><option>{say(:by_number)}</option></select>
-      } else {
-        <select name="previous" value={@chosen_place else after} on.change={@chosen_place = value}>
-          <option value="">{say(:at_front)}</option>
-          for entry in pages {
-            <option value={entry.number}>{say(:after(entry.number, entry.title))}</option>
-          }
-        </select>
+    <div>
+      <label>
+        {say(:place)}
+        if @has_number {
+          <select disabled><option>{say(:by_number)}</option></select>
+        } else {
+          <select
+            id="place"
+            value={if @is_placed { @place else "" } else { "lost" }}
+            on.change={choose(value)}
+          >
+            if not @is_placed {
+              <option value="lost" disabled>{say(:choose_place)}</option>
+            }
+            <option value="">{say(:at_front)}</option>
+            for entry in pages {
+              <option value={entry.number}>{say(:after(entry.number, entry.title))}</option>
+            }
+          </select>
+        }
+      </label>
+      if not @has_number and not @is_placed {
+        <p class="alert danger place-notice" role="alert">
+          {say(if @place is none { :place_unknown } else { :place_gone })}
+        </p>
       }
-    </label>
+    </div>
     <ContentFields title={edit @typed.title} body={edit @typed.body}/>
     <drafts.Autosave name="new page"/>
     <footer><button class="primary">{say(:add)}</button></footer>
