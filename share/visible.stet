@@ -1,10 +1,15 @@
 // A page's text without the differences that can't be seen on paper, so that those don't reissue
 // it. This is what's saved, so it's also what the editor measures.
 import unicode
+import ./sheet { Content }
 
 pub fn text(title: Str, body: Str) -> (Text, Text) {
   lines = body.lines().map(line => visible_line(line))
   (unicode.trim(visible_line(title)).words().list().join(" "), lines.join("\n").trim_end())
+}
+
+pub fn reads_the_same(one: Content, other: Content) -> Bool {
+  text(one.title, one.body) == text(other.title, other.body)
 }
 
 const joiner = '\u{200d}'

@@ -1,6 +1,7 @@
 // Turning the draft into a revision.
 import calls { Seen }
 import server/backend { Staff, Tx }
+import ../share/visible
 import ./access
 import ./keeper_mail
 import ./roles
@@ -59,6 +60,11 @@ export mutation publish(
     }
   }
 
+  // However a wording got into the draft, it doesn't replace a sheet that reads the same.
+  claim if succeeds and is_commander {
+    every number: Text { not is_unseen_change(was, number) }
+  }
+
   reviewed.check_unchanged(
     db.draft_version,
     message: "The draft has changed since you reviewed it. Read it again before you publish.",
@@ -83,4 +89,11 @@ export mutation publish(
 
 fn changes(db: State, staff: Staff) -> List<Step> {
   swap_list.between(db.pages_at(db.latest()), access.draft(db, staff))
+}
+
+spec fn is_unseen_change(db: State, number: Text) -> Bool {
+  page_at(db.issues, db.latest(), number) is some(published)
+    and db.drafted_page(number) is some(drafted)
+    and published != drafted
+    and visible.reads_the_same(published, drafted)
 }
