@@ -28,6 +28,7 @@ The handbook:
 The binders:
 - The recorded binder is its revision, with its findings laid over it. Following a list turns that into exactly the list's revision, however many it has missed, and even if a sheet that was found missing has been filed again. It touches no sheet that's recorded as right.
 - A page that ends up unchanged is never reissued, even if it was changed in between, unless an inspection found its sheet missing or wrong.
+- A page that differs only by dropped characters is never reissued. README.md says which those are, and gives the limit.
 - A list leads forward, to a published revision, or to the binder's own if it has findings. It doesn't change while its keeper is following it, except that one from an older release gains the lines for its missing pages, and keeps its ticks.
 - A list that has ever had a tick is closed only by a confirmation or a commander's correction. A commander's inspection that closes a list counts as a correction.
 - A tick, confirmation or putting away is refused if it's meant for a list from before the latest inspection, or for findings that have since been cleared.
@@ -51,6 +52,7 @@ The binders:
 - A page that wouldn't fit on its sheet at 10.5 points, such as a form full of dotted lines, is printed in smaller type, and the editor gives the size while it's typed. Each step down is 5%, so the smallest that's accepted is 8.1 points.
 - A new wording that would need type below 8 points, by the program's estimate, is refused, even if only its title is new. One that's already in the draft, or that its page has been published with, prints as before, and can be published, put back, restored or typed again.
 - What can't be seen on paper isn't a change: spaces of any kind at the end of a line, blank lines at the end, invisible characters such as a soft hyphen, or how a letter such as "ż" is encoded. A no-break space inside a line is a change, since it can move a word to the next.
+- Restoring a wording that reads the same as the latest revision's is no change. If an older release left such a wording in the draft, publishing is refused until that page's changes are undone or it's saved again.
 - A revision needs a note, and at least one page that differs from the last revision.
 - A binder is added as empty, or as holding a published revision. No two at a station have the same name, counting retired ones.
 - A binder is retired and never deleted. Its keeper no longer sees it, and it isn't counted as behind.

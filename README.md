@@ -7,6 +7,13 @@ A handbook tracker for a mine rescue brigade, in Polish and English. It tells ea
 - **A keeper or a commander** inspects a binder, and marks the sheets that are missing, unusable or wrong. It then needs repair, and its next list mends just those. A binder is marked due 180 days after its last inspection.
 - **Everyone** can read, search and reprint any revision. Each sheet has a check code, so a binder can be checked against its list of contents.
 
+## Characters that can't be seen
+A page that differs only by these is never reissued. When a title or a text is saved:
+- A vertical tab, U+2028 and U+2029 count as spaces. Other control characters are dropped, except tabs and line ends.
+- Joiners and variation selectors are dropped, unless they're part of an emoji such as ⚠️ or 🧑‍🚒. Other invisible characters, such as a soft hyphen, are dropped too, and so are spaces at the end of a line.
+
+The limit is that this goes by characters, and not by how a page looks. A tab in a text differs from spaces, and so does a no-break space. A selector or a joiner in an emoji counts even where it doesn't change the picture. Published pages keep their text and their codes, so two wordings that an older release saved and that have both been published are still different sheets.
+
 ## Starting it
 
     ADMIN_EMAIL=you@example.com ADMIN_PASSWORD=a-long-password stet run --watch
@@ -43,6 +50,7 @@ By `stet prove --thorough`. Three limits apply to all of it:
 
 **Revisions** (src/publishing.stet and src/history.stet)
 - A review has every change that the draft makes and no other, each against the published wording. Publishing is refused if the draft has been edited since the review, or has nothing new.
+- A new revision never replaces a page of the one before with a wording that reads the same once unseen characters are dropped. Which characters those are is only tested.
 - A revision is exactly the draft that was reviewed, and never changes.
 - Anyone who is signed in can read any page of any revision, and is told truly whether that wording is still current. The list of contents and the search are only tested.
 

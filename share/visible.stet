@@ -12,16 +12,54 @@ pub fn reads_the_same(one: Content, other: Content) -> Bool {
   text(one.title, one.body) == text(other.title, other.body)
 }
 
-const joiner = '\u{200d}'
-
 fn visible_line(line: Str) -> Text {
-  shown = unicode.nfc(unicode.split_where(line, is_invisible).join(""))
-  unicode.split_suffix_where(shown, it => it.is_space() or it == joiner).0
+  var shown = "", gap = Gap {}
+  for character in line.chars {
+    match character {
+      '\u{200d}' => gap.has_joiner = true
+      '\u{fe0e}' | '\u{fe0f}' if gap.selector is none and not gap.has_joiner =>
+        gap.selector = character
+      _ if is_dropped(character) => {}
+      else => {
+        next = if character is '\u{b}' | '\u{2028}' | '\u{2029}' { ' ' } else { character }
+        gap.add_emoji_parts(edit shown, next)
+        shown.push_char(next)
+        gap = Gap { previous: next }
+      }
+    }
+  }
+
+  gap.add_emoji_parts(edit shown, ' ')
+  unicode.split_suffix_where(unicode.nfc(shown), it => it.is_space()).0
 }
 
-// A joiner or a variation selector isn't seen itself, but changes how an emoji is drawn.
-fn is_invisible(character: Char) -> Bool {
+fn is_dropped(character: Char) -> Bool {
   unicode.is_default_ignorable(character)
-    and character != joiner
-    and character is not '\u{fe00}'..='\u{fe0f}'
+    or (unicode.category(character) == :control and character is not '\t' | '\n' | '\u{b}' | '\r')
+}
+
+// The variation selector and the joiner that have come since the last character that's shown.
+data Gap { previous: Char = ' ', selector: Char? = none, has_joiner: Bool = false }
+
+// Neither is seen itself, but in an emoji they change how it's drawn.
+fn Gap.add_emoji_parts(self, edit shown: Text, next: Char) {
+  if @selector is some(selector) {
+    is_keycap = @previous is '0'..='9' | '#' | '*' and next == '\u{20e3}'
+    if is_keycap or is_picture(@previous) { shown.push_char(selector) }
+  }
+
+  is_skin_tone = @previous is '\u{1f3fb}'..='\u{1f3ff}'
+  if @has_joiner and (is_skin_tone or is_picture(@previous)) and is_picture(next) {
+    shown.push_char('\u{200d}')
+  }
+}
+
+// The first and the last character of each range.
+const pictures: List<Int> =
+  unicode.property_ranges("Extended_Pictographic") else panic("Unicode has that property")
+
+fn is_picture(character: Char) -> Bool {
+  code = Int(character)
+  at = pictures.partition_point(it => it < code)
+  at % 2 == 1 or pictures.get(at) == code
 }

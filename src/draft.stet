@@ -136,16 +136,26 @@ export mutation undo(staff: Staff, edit db: State, seen: Seen<DraftPage>) {
   db.set_draft_page(saved.number, saved.published)
 }
 
-// Puts a page back as an earlier revision had it, even if it has been removed since.
+// Puts a page back as an earlier revision had it, even if it has been removed since. If the latest
+// revision's wording reads the same, that one is used, so that the page isn't reissued.
 export mutation restore(staff: Staff, edit db: State, seen: Seen<DraftPage>, revision: Int) {
   spec published = state.page_at((old db).issues, revision, seen.value.number)
-  claim if succeeds { only_drafts(old db, db, seen.value.number, published) }
+  spec latest = state.page_at((old db).issues, (old db).latest(), seen.value.number)
+  spec is_alike =
+    published is some(one) and latest is some(other) and visible.reads_the_same(one, other)
+  claim if succeeds {
+    only_drafts(old db, db, seen.value.number, if is_alike { latest } else { published })
+  }
 
   number = seen.value.number
-  seen.check_unchanged(page(staff, db, number))
+  saved = page(staff, db, number)
+  seen.check_unchanged(saved)
   earlier = db.pages_at(revision)
   content = earlier.get(number) else fail calls.invalid("That revision doesn't have this page.")
-  db.set_draft_page(number, content)
+  is_current = saved.published is some(current) and visible.reads_the_same(content, current)
+  prove identical(published, some(content)) and identical(latest, saved.published)
+  prove is_current == is_alike
+  db.set_draft_page(number, if is_current { saved.published } else { some(content) })
 }
 
 fn typed_number(db: State, staff: Staff, typed: Str) -> Text {

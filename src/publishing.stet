@@ -43,13 +43,15 @@ export mutation publish(
   spec was = old db
   spec is_commander = roles.is_commander(staff.role)
 
-  // It's accepted just if the draft is still the version that was reviewed, and has something new.
+  // It's accepted just if the draft is still the version that was reviewed, has something new, and
+  // has no change that can't be seen.
   spec has_changes = any number: Text {
     was.drafted_page(number) != page_at(was.issues, was.latest(), number)
   }
 
+  spec has_unseen_change = any number: Text { is_unseen_change(was, number) }
   claim if is_commander {
-    succeeds == (reviewed.value == was.draft_version and has_changes)
+    succeeds == (reviewed.value == was.draft_version and has_changes and not has_unseen_change)
   }
 
   // The next revision then reads back as exactly that draft.
@@ -74,6 +76,13 @@ export mutation publish(
     fail calls.invalid("Nothing has changed since the last revision.")
   }
 
+  // Only an older release could have saved one of these.
+  if steps.first_where(step => is_unseen(step)) is some(step) {
+    fail calls.invalid(
+      `Page {number} differs from the published one only by characters that can't be seen. Undo its changes, and then publish.`
+    ).with_value("number", step.number)
+  }
+
   revision = db.latest() + 1
   db.revisions.insert(revision, Revision {
     note,
@@ -89,6 +98,10 @@ export mutation publish(
 
 fn changes(db: State, staff: Staff) -> List<Step> {
   swap_list.between(db.pages_at(db.latest()), access.draft(db, staff))
+}
+
+fn is_unseen(step: Step) -> Bool {
+  step.take_out is some(was) and step.put_in is some(now) and visible.reads_the_same(was, now)
 }
 
 spec fn is_unseen_change(db: State, number: Text) -> Bool {

@@ -383,6 +383,7 @@
   "text: OK": "OK",
   "text: Only a binder's keeper can swap its pages.": "Strony może wymieniać tylko opiekun segregatora.",
   "text: Only a commander can save an inspection while a list is open.": "Gdy lista jest otwarta, kontrolę może zapisać tylko dowódca.",
+  "text: Page {number} differs from the published one only by characters that can't be seen. Undo its changes, and then publish.": "Strona {number} różni się od opublikowanej tylko niewidocznymi znakami. Cofnij jej zmiany, a potem opublikuj.",
   "text: Page {number} has been published before, so its number can't go to another page. Choose another number, or restore that page from a revision that has it.": "Strona {number} była już opublikowana, więc jej numeru nie można nadać innej. Wybierz inny numer albo przywróć tę stronę z wydania, które ją zawiera.",
   "text: Page {number} is already “{title}”. Choose another number.": "Numer {number} ma już strona „{title}”. Wybierz inny numer.",
   "text: Part of it may have been done, so please check.": "Część mogła zostać wykonana, więc to sprawdź.",
