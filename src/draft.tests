@@ -7,6 +7,7 @@ import ./helpers {
   add_pages, commander, insert_page, new_page, publish, remove_page, rewrite_page, saying,
 }
 import ./main { play, play_program, serve_after }
+import ./inspections
 
 with scenarios
 
@@ -89,6 +90,19 @@ test "a published number stays its page's, so a removed page can come back" {
     expect chief.send(Server.draft.restore(removed, 2)) fails e and e.kind is :invalid
     chief.send(Server.draft.restore(removed, 1))
     expect listed(chief) == ["1 Alarm", "1A Muster", "2 Fire", "3 Flood"]
+  })
+}
+
+test "a page is only restored from a revision that has been published" {
+  play(() => {
+    chief = inspections.binder_at(1).0
+    before = chief.send(Server.draft.page("2"))
+    expect chief.send(
+      Server.draft.restore(Seen.of(before), each(3, 99, Int.max_value(), -1))
+    ) fails e and e.message == "That revision hasn't been published."
+    expect chief.send(Server.draft.page("2")) == before
+    chief.send(Server.draft.restore(Seen.of(before), 1))
+    expect chief.send(Server.draft.page("2")).content?.body == "Use water."
   })
 }
 
