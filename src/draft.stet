@@ -139,6 +139,8 @@ export mutation undo(staff: Staff, edit db: State, seen: Seen<DraftPage>) {
 // Puts a page back as an earlier revision had it, even if it has been removed since. If the latest
 // revision's wording reads the same, that one is used, so that the page isn't reissued.
 export mutation restore(staff: Staff, edit db: State, seen: Seen<DraftPage>, revision: Int) {
+  claim if succeeds { (old db).revisions.has(revision) }
+
   spec published = state.page_at((old db).issues, revision, seen.value.number)
   spec latest = state.page_at((old db).issues, (old db).latest(), seen.value.number)
   spec is_alike =

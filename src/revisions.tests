@@ -1,8 +1,15 @@
+import calls { Seen }
 import test_tabs { css }
 import server/scenarios { wait }
 import ./account { joined }
+import ./binders { Details }
 import ./helpers { add_pages, commander, insert_page, publish, remove_page, rewrite_page }
 import ./main { play }
+import ./inspections
+import ./draft
+import ./overview
+import ./handbook
+import ./swaps
 
 with scenarios, test_tabs
 
@@ -49,5 +56,30 @@ test "Publish is stopped once if the draft changes under the review" {
     expect chief.send(Server.revisions.list()).is_empty() and tab.is_visible("Slipped in.")
     tab.click("Publish revision 1")
     expect chief.send(Server.revisions.list()).size == 1
+  })
+}
+
+test "every call that names a revision refuses one that hasn't been published" (number: Int) {
+  if 0 <= number <= 2 { return }
+  play(() => {
+    (chief, jan, id) = inspections.binder_at(1)
+    page = Seen.of(chief.send(Server.draft.page("2")))
+    standing = chief.send(Server.overview.one(id))
+    details = Details { ..standing.details, station: "Zabrze" }
+    inspection = helpers.begin_inspection(jan, id).start
+    for revision in [number, 3] {
+      for reply in [
+        chief.post_call(Server.draft.restore(page, revision)),
+        chief.post_call(Server.binders.add(details, revision)),
+        chief.post_call(Server.binders.correct(Seen.of(standing.record), revision, "Audit")),
+        jan.post_call(Server.handbook.contents(revision, "")),
+        jan.post_call(Server.handbook.page("2", revision)),
+        jan.post_call(Server.revisions.details(revision)),
+        jan.post_call(Server.swaps.open(id, revision)),
+        jan.post_call(Server.inspections.save(id, revision, inspection)),
+      ] {
+        expect reply.status() is 400 | 404 and reply.body.contains("hasn't been published")
+      }
+    }
   })
 }
