@@ -60,7 +60,7 @@ By `stet prove --thorough`. Three limits apply to all of it:
 - A typed number is refused if the draft has it, if it has been published, or if it isn't 1 to 9999 with no leading zero and at most one letter other than I or O. Every other number passes that check. That the page is then added, what a refusal says, and that it changes nothing, are only tested.
 - An automatic number is filed straight after the page that's sent as its place. It has no I or O, unless it builds on a number that has one, as 12I1 does. That one is always found is only tested, and it may be long.
 - Adding, editing, removing or restoring a page leaves every other as it was. That the page itself is saved as it was typed is only tested.
-- A published number only returns to the draft with a wording that it has had. A commander can still rewrite that page completely.
+- A page is only restored from a revision that has been published, and a published number only returns to the draft with a wording that it has had. A commander can still rewrite that page completely.
 
 **Small type** (src/draft.stet)
 - Adding or editing a page never saves a wording that the program judges too small to read, unless that page has it already or has been published with it. The judgment itself (below 8 points, in share/sheet_fit.stet) is only tested, and so is accepting every other wording.

@@ -149,6 +149,7 @@ export mutation restore(staff: Staff, edit db: State, seen: Seen<DraftPage>, rev
     only_drafts(old db, db, seen.value.number, if is_alike { latest } else { published })
   }
 
+  if not db.revisions.has(revision) { fail calls.invalid("That revision hasn't been published.") }
   number = seen.value.number
   saved = page(staff, db, number)
   seen.check_unchanged(saved)
