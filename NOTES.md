@@ -1,7 +1,7 @@
 # Notes
 
 ## Open questions
-- May a typed number be one that was published, once its page has been removed? The ticket "Type a new page's number" gives a new page any number that the draft hasn't got, but a published number never goes to another page, since other sheets may still say "see page 13". That rule is kept, so such a number is refused, whatever the new page says. The commander can restore the old page and edit it.
+- Should a list also take out any sheet at a number where an inspection found another sheet? The Contents invites a reprint there too. A keeper who swaps that sheet by hand is later told to take out a code that's no longer in the binder, so the reprint can stay in. For now only missing and unusable numbers are cleared.
 
 ## Rules that must always hold
 Who may see and do what:
@@ -45,10 +45,10 @@ The binders:
 - A half-written page comes back with the place that its form last showed, unless "Insert a page after" gives a new one. One that's begun at the end, with no place chosen, stays at the end for as long as its form is open.
 - A place is a page number, so it's gone while the draft has no page with that number. Typing that an older release kept has no place. In either case the form says so, and adds nothing until it's given a place or a number.
 - A typed number decides where its page is filed, so "Place" is switched off, and is ignored even if it names a page that has gone.
-- A typed number that the draft has is refused, with the title of the page that's there. One whose page was removed before it was ever published is free again.
+- A typed number that the draft has is refused, with the title of the page that's there. One that has been published is refused too, even once its page is removed, since other sheets may still say "see page 13". One whose page was removed before it was ever published is free again.
 - An automatic number skips the letters I and O, which read as 1 and 0. An older number that has one stays, and a new one may build on it, as in 12I1. A number may be long.
 - A page is one side of A4, and shows a check code and no revision. All the commanders share one draft.
-- A page has a title and up to 40 lines of plain text. A long line counts once for each 80 characters, where a capital is one and a half.
+- A page has a title and up to 40 lines of plain text. A long line counts once for each 80 characters, where a capital from A to Z is one and a half, and any other, such as Ż, is one.
 - A page that wouldn't fit on its sheet at 10.5 points, such as a form full of dotted lines, is printed in smaller type, and the editor gives the size while it's typed. Each step down is 5%, so the smallest that's accepted is 8.1 points.
 - A new wording that would need type below 8 points, by the program's estimate, is refused, even if only its title is new. One that's already in the draft, or that its page has been published with, prints as before, and can be published, put back, restored or typed again.
 - What can't be seen on paper isn't a change: spaces of any kind at the end of a line, blank lines at the end, invisible characters such as a soft hyphen, or how a letter such as "ż" is encoded. A no-break space inside a line is a change, since it can move a word to the next.
