@@ -1,6 +1,7 @@
 #!/usr/bin/env python3
 """Runs the built server with 500 full pages, 100 revisions and 50 binders, and reads them back.
 Then it finds fault with every page of every binder, and adds pages with typed numbers.
+Last, it loses every page of a binder, and saves every page with characters that can't be seen.
 """
 import contextlib
 import json
@@ -105,6 +106,22 @@ def repair(binder_id):
     timed("swaps/confirm", seen=listed["id"])
 
 
+def lose_every_page(binder_id):
+    worksheet = timed("inspections/worksheet", binder_id=binder_id)
+    entries = [{"number": it["number"], "mark": "missing"} for it in worksheet["numbers"]]
+    inspection = {"began": worksheet["start"]["began"], "entries": entries}
+    timed("inspections/save", binder_id=binder_id, shown_latest=100, inspection=inspection)
+
+
+def save_with_unseen(number):
+    """Saves a page as it is, but for what's dropped. Then gives it a wording full of emoji."""
+    was = call("draft/page", number=number)["content"]
+    now = {**was, "body": was["body"].replace(".", ".\ufe0f\u200d\0") + "\f" * 50_000}
+    assert timed("draft/update", number=number, change={"was": was, "now": now}) == was
+    now = {**was, "body": "\n".join(["⚠\ufe0f🧑\u200d🚒" * 5] * 40)}
+    assert timed("draft/update", number=number, change={"was": was, "now": now}) == now
+
+
 def add_typed(number):
     """Returns the number that the page is given, or none if the typed one is refused."""
     try:
@@ -166,5 +183,17 @@ if __name__ == "__main__":
         assert [add_typed(number) for number in typed] == ["9999Z", "250A", None, None]
         numbers = [it["number"] for it in call("draft/outline")]
         assert numbers == [*map(str, range(1, 251)), "250A", *map(str, range(251, 501)), "9999Z"]
+
+        lose_every_page(binders[98])
+        lost = timed("overview/one", id=binders[98])
+        assert (lost["pages_out"], lost["pages_in"]) == (500, 500)
+        repair(binders[98])
+
+        for number in range(1, 501):
+            save_with_unseen(str(number))
+        reviewed = timed("publishing/review")["draft_version"]
+        assert timed("publishing/publish", reviewed=reviewed, note="Emoji") == 101
+        timed("draft/restore", seen=call("draft/page", number="2"), revision=1)
+        assert call("draft/page", number="2")["content"] == full_page(1)
         for name, took in slowest.items():
             print(f"{name} took up to {took:.2f} s.")
