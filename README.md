@@ -93,6 +93,8 @@ Everything else, by `stet test --thorough --scripts`. That includes accounts, th
 - src/paper_model.tests follows the real server's lists with a pile of paper of its own, through generated histories, with typed numbers and automatic ones. It also loses, soaks and leaves in sheets, inspects the pile, and files missing sheets again.
 - src/register_model.tests compares the server with a plain register, while three people work on two binders.
 - src/unsaved_typing.tests gives a page's number to another while someone has typing in it, and checks that the typing stays out of the new page's editor. A save that's already on its way is refused too, unless the new page reads exactly as the old one did.
+- src/places.tests leaves a half-written page's form in generated ways, and checks that its place comes back.
+- src/language.tests presses PL and EN on every screen, and checks that nothing else changes.
 - src/access.tests plays a scene with and without a secret, and compares what an outsider is sent, by mutations too.
 - test/older_data.py starts the built server on data from before inspections, and confirms a list that was open in it.
 
