@@ -12,7 +12,13 @@ A page that differs only by these is never reissued. When a title or a text is s
 - A vertical tab, U+2028 and U+2029 count as spaces. Other control characters are dropped, except tabs and line ends.
 - Joiners and variation selectors are dropped, unless they're part of an emoji such as ⚠️ or 🧑‍🚒. Other invisible characters, such as a soft hyphen, are dropped too, and so are spaces at the end of a line.
 
+Blank lines at the end are dropped as well, and it makes no difference how a letter such as "ż" is encoded.
+
 The limit is that this goes by characters, and not by how a page looks. A tab in a text differs from spaces, and so does a no-break space. A selector or a joiner in an emoji counts even where it doesn't change the picture. Published pages keep their text and their codes, so two wordings that an older release saved and that have both been published are still different sheets.
+
+## When to inspect a binder
+- After a backup is restored, inspect every binder, since a revision's number may be used again.
+- Whoever moves a sheet without a list should inspect the binder again.
 
 ## Starting it
 
