@@ -4,13 +4,11 @@ import server/scenarios { TestClient, anonymous }
 import server/two_worlds
 import ../share/findings { Began }
 import ./account { joined, signed_in }
-import ./helpers {
-  add_binder, add_pages, inspect, missing, new_page, open_list, publish, saying, unusable,
-}
+import ./draft
+import ./helpers { add_binder, add_pages, inspect, missing, new_page, open_list, publish, unusable }
 import ./inspections { Inspection }
 import ./main { play }
 import ./people { invited }
-import ./draft
 import ./swaps
 
 // This fails if a keeper can see or change what's another's, or use what's only for a commander. It

@@ -2,11 +2,11 @@
 import calls { Seen }
 import test_tabs { BrowserTab, css }
 import server/scenarios
-import ../share/sheet
 import ./helpers { open_list, saying }
 import ./main { play }
 import ./people { invited }
-import ./swaps { logged, set_up }
+import ./sample_handbook { binder_two_behind }
+import ./swaps { logged }
 
 with scenarios, test_tabs
 
@@ -17,22 +17,21 @@ fn manage(tab: BrowserTab, choice: Str) {
 
 test "a binder's contents are its own revision's, so a lost page is reprinted as it was" {
   play(() => {
-    (_, jan, id) = set_up()
+    (_, jan, id) = binder_two_behind()
     tab = jan.open_tab("/binders/{id}")
     expect not tab.is_visible("Manage")
     tab.click("Contents")
     expect tab.is_visible("At revision 1 it has 4 pages")
     expect tab.texts(css(".list a")) == ["Alarm", "Fire", "Flood", "Gas"]
-    code = sheet.check_code("2", saying("Fire"))
-    expect tab.texts(css(".list li"))[1] == "2 Fire {code}"
+    expect tab.texts(css(".list li"))[1] == "2 Fire 8AA04B"
     tab.click("Fire")
-    expect tab.is_visible("First wording.") and tab.is_visible("Check code {code}")
+    expect tab.is_visible("Use water.") and tab.is_visible("Check code 8AA04B")
   })
 }
 
 test "a commander corrects a mistaken confirmation, and the log tells the whole story" {
   play(() => {
-    (chief, jan, id) = set_up()
+    (chief, jan, id) = binder_two_behind()
     jan.send(Server.swaps.confirm(Seen.of(open_list(jan, id, 3).id)))
     tab = chief.open_tab("/binders/{id}")
     manage(tab, "Correct its record")
@@ -55,19 +54,20 @@ test "a commander corrects a mistaken confirmation, and the log tells the whole 
 // Revision 2 rewords page 1, and revision 3 changes it back.
 test "a page that was swapped before a correction isn't left off the next list" {
   play(() => {
-    (chief, jan, id) = set_up()
+    (chief, jan, id) = binder_two_behind()
     jan.send(Server.swaps.set_ticked("1", open_list(jan, id, 2).id, true))
     tab = chief.open_tab("/binders/{id}")
     manage(tab, "Correct its record")
     tab.type("Reason", "So that Jan can go straight to revision 3")
     tab.click("Save")
-    expect open_list(jan, id, 3).instructions.any(it => it.step.put_in == saying("Alarm"))
+    expect open_list(jan, id, 3).instructions
+      .any(it => it.step.put_in == saying("Alarm", "Sound the siren."))
   })
 }
 
 test "a correction is stopped if the keeper confirms while it's being typed" {
   play(() => {
-    (chief, jan, id) = set_up()
+    (chief, jan, id) = binder_two_behind()
     tab = chief.open_tab("/binders/{id}")
     manage(tab, "Correct its record")
     tab.type("What it holds now", "No pages")
@@ -81,7 +81,7 @@ test "a correction is stopped if the keeper confirms while it's being typed" {
 
 test "a commander hands a binder over, retires it, and puts it back in use" {
   play(() => {
-    ((chief, _, id), _) = (set_up(), invited("ola"))
+    ((chief, _, id), _) = (binder_two_behind(), invited("ola"))
     tab = chief.open_tab("/binders/{id}")
     manage(tab, "Change its name or keeper")
     tab.type("Kept by", "ola (ola@example.com)")

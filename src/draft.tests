@@ -7,7 +7,7 @@ import ./helpers {
   add_pages, commander, insert_page, new_page, publish, remove_page, rewrite_page, saying,
 }
 import ./main { play, play_program, serve_after }
-import ./inspections
+import ./sample_handbook { binder_at }
 
 with scenarios
 
@@ -95,7 +95,7 @@ test "a published number stays its page's, so a removed page can come back" {
 
 test "a page is only restored from a revision that has been published" {
   play(() => {
-    chief = inspections.binder_at(1).0
+    chief = binder_at(1).0
     before = chief.send(Server.draft.page("2"))
     expect chief.send(
       Server.draft.restore(Seen.of(before), each(3, 99, Int.max_value(), -1))

@@ -3,7 +3,7 @@ import test_tabs { BrowserTab, css }
 import server/scenarios { TestClient, wait }
 import ./account { joined }
 import ./draft
-import ./helpers { add_pages, commander, publish, remove_page, rewrite_page }
+import ./helpers { add_pages, commander, publish, remove_page, rewrite_page, saying }
 import ./main { play }
 import ./people { invited }
 
@@ -137,7 +137,7 @@ test "an edit that follows an undo is saved, and isn't taken for a conflict" {
     go_back_to_published(tab)
     tab.type("Text", "Third wording.")
     tab.click("Save to the draft")
-    expect chief.send(Server.draft.page("1")).content == helpers.saying("Alarm", "Third wording.")
+    expect chief.send(Server.draft.page("1")).content == saying("Alarm", "Third wording.")
   })
 }
 

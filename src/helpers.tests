@@ -1,6 +1,6 @@
 // Steps that many scenes share.
 import calls { Edit, Seen }
-import server/scenarios { TestClient, wait }
+import server/scenarios { TestClient }
 import ../share/findings { Entry }
 import ../share/sheet { Content }
 import ./account { signed_in }
@@ -46,32 +46,6 @@ pub fn publish(chief: TestClient, note: Str = "Routine update") {
 
 pub fn add_binder(chief: TestClient, station: Str, keeper_id: Text?, revision: Int) -> Text {
   chief.send(Server.binders.add(Details { station, name: "Duty room", keeper_id }, revision))
-}
-
-// Publishes these on March 1, 2 and 3, and returns the commander.
-//
-//     Page        Revision 1   Revision 2   Revision 3
-//     1  Alarm    first        second       first
-//     1A Muster                first        first
-//     2  Fire     first        second       third
-//     3  Flood    first        first
-//     3A Pumps                 first
-//     4  Gas      first        first        first
-pub fn publish_three_revisions() -> TestClient {
-  chief = commander()
-  add_pages(chief, ["Alarm", "Fire", "Flood", "Gas"])
-  publish(chief, "First edition")
-  wait(24h)
-  for number in ["1", "2"] { rewrite_page(chief, number, "Second wording.") }
-  _ = insert_page(chief, "1", "Muster")
-  _ = insert_page(chief, "3", "Pumps")
-  publish(chief, "After the drill")
-  wait(24h)
-  rewrite_page(chief, "1", "First wording.")
-  rewrite_page(chief, "2", "Third wording.")
-  for number in ["3", "3A"] { remove_page(chief, number) }
-  publish(chief, "After the inspection")
-  chief
 }
 
 pub fn open_list(keeper: TestClient, binder_id: Str, to: Int) -> SwapList {

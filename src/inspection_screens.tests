@@ -1,14 +1,15 @@
-// Inspecting a binder, through the page. inspections.tests has the pages of each revision.
+// Inspecting a binder, through the page.
 import test_tabs { BrowserTab, css }
 import server/scenarios { checkpoint, wait }
 import ./binders
 import ./draft
 import ./helpers {
-  add_binder, add_pages, commander, inspect, new_page, open_list, publish, rewrite_page, saying,
+  add_binder, add_pages, commander, inspect, missing, new_page, open_list, publish, rewrite_page,
 }
-import ./inspections { binder_at, correct, findings_of, publish_wording }
+import ./inspections { correct, findings_of, publish_wording }
 import ./main { play }
 import ./people { invited }
+import ./sample_handbook { binder_at }
 import ./swaps
 
 with scenarios, test_tabs
@@ -140,7 +141,7 @@ test "an inspection with no marks yet doesn't wipe out findings that were saved 
   play(() => {
     (chief, jan, id) = binder_at(2)
     tab = jan.open_tab("/binders/{id}/inspection")
-    inspect(chief, id, [helpers.missing("2")])
+    inspect(chief, id, [missing("2")])
     wait(15s)
     save(tab)
     expect tab.has_text(css("form"), "Nothing was saved")

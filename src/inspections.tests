@@ -3,44 +3,16 @@ import server/scenarios { TestClient, anonymous, kill, start }
 import ./binders
 import ./draft
 import ./helpers {
-  add_binder, begin_inspection, coded, commander, inspect, missing, new_page, open_list, publish,
-  remove_page, rewrite_page, save_inspection, saying, unusable,
+  add_binder, begin_inspection, coded, inspect, missing, new_page, open_list, publish, rewrite_page,
+  save_inspection, unusable,
 }
 import ./main { play }
 import ./overview
 import ./people { invited }
+import ./sample_handbook { binder_at }
 import ./swaps
 
 with scenarios
-
-// Publishes these, and returns the commander, Jan, and the id of Jan's binder at `revision`.
-//
-//     Page        Revision 1   Revision 2
-//     1  Alarm    first        first
-//     1A Muster                first
-//     2  Fire     8AA04B       C75EA7
-//     3  Flood    B2168E
-//     4  Gas      E541DF       E541DF
-pub fn binder_at(revision: Int) -> (TestClient, TestClient, Text) {
-  (chief, (jan, jan_id)) = (commander(), invited("jan"))
-  var last: Text? = none
-  for page in [
-    new_page("Alarm", "Sound the siren."),
-    new_page("Fire", "Use water."),
-    new_page("Flood", "Climb."),
-    new_page("Gas", "Cut the power."),
-  ] {
-    last = chief.send(Server.draft.add(last, page))
-  }
-
-  publish(chief)
-  _ = chief.send(Server.draft.add("1", new_page("Muster", "Count the crew.")))
-  rewrite_page(chief, "2", "Use foam.")
-  remove_page(chief, "3")
-  publish(chief)
-  id = add_binder(chief, "Bytom", jan_id, revision)
-  (chief, jan, id)
-}
 
 pub fn publish_wording(chief: TestClient, number: Str, body: Str) {
   rewrite_page(chief, number, body)

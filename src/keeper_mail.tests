@@ -1,9 +1,9 @@
 import server/scenarios { checkpoint, last_as_reply, wait }
 import ./binders
 import ./helpers { add_binder, add_pages, commander, inspect, missing, publish }
-import ./inspections { binder_at }
 import ./main { play }
 import ./people { invited }
+import ./sample_handbook { binder_at }
 
 test "publishing mails each keeper once, about just their binders that are in use" with scenarios {
   play(() => {

@@ -1,13 +1,12 @@
-// PL and EN change the language, and nothing else. inspections.tests has the pages of each
-// revision.
+// PL and EN change the language, and nothing else.
 import test_tabs { css, open_blank_tab }
 import server/scenarios { anonymous, checkpoint, wait }
 import ./account { joined, mailed_code, signed_in }
-import ./helpers { commander }
-import ./inspections { binder_at }
+import ./helpers { commander, rewrite_page }
 import ./main { play }
 import ./people
 import ./reset
+import ./sample_handbook { binder_at }
 
 with scenarios, test_tabs
 
@@ -93,7 +92,7 @@ test "on every screen, PL and then EN leave the address and all that's shown as 
   set_time_limit(2m)
   play(() => {
     (chief, _, id) = binder_at(1)
-    helpers.rewrite_page(chief, "4", "Withdraw.")
+    rewrite_page(chief, "4", "Withdraw.")
     for at, (address, steps) in screens {
       start = address.replace("ID", id)
       person = if steps.any(it => it.0 == "Email") { anonymous() } else { copy chief }

@@ -1,12 +1,12 @@
 // A sheet that was found missing may be back in the binder by the time that a list is followed.
-// inspections.tests has the pages of each revision.
 import test_tabs { css }
 import server/scenarios
 import ./helpers { inspect, missing }
-import ./inspections { binder_at }
+import ./inspections
 import ./main { play }
-import ./swap_screens { confirm }
 import ./overview
+import ./sample_handbook { binder_at }
+import ./swap_screens { confirm }
 
 with scenarios, test_tabs
 

@@ -3,13 +3,14 @@ import calls { Edit, Seen }
 import test_tabs { css }
 import server/scenarios { TestClient }
 import ./account { UserName }
-import ./helpers { add_binder, open_list, publish_three_revisions }
+import ./binders
+import ./helpers { add_binder, commander, open_list, publish, rewrite_page }
 import ./main { play }
 import ./overview
 import ./people { invited }
 import ./revisions
+import ./sample_handbook { publish_three_revisions }
 import ./swaps
-import ./binders
 
 with scenarios, test_tabs
 
@@ -52,7 +53,7 @@ test "a keeper sees their name, and is told to ask a commander" {
 
 test "under People, a commander can change their own name and nothing else of theirs" {
   play(() => {
-    tab = helpers.commander().open_tab("/people")
+    tab = commander().open_tab("/people")
     tab.click("Change admin@example.com")
     expect tab.texts(test_tabs.role(:menuitem)) == ["Change the name"]
     tab.click("Change the name")
@@ -64,7 +65,7 @@ test "under People, a commander can change their own name and nothing else of th
 
 test "a change of name from a screen that's out of date is refused" {
   play(() => {
-    (chief, (_, jan_id)) = (helpers.commander(), invited("jan"))
+    (chief, (_, jan_id)) = (commander(), invited("jan"))
     late = Edit<UserName>.of("Jan Nowak", "Jan Kowalski")
     expect chief.send(Server.people.rename(jan_id, late)) fails e and e.code == "changed_elsewhere"
     expect chief.send(Server.people.rename("nobody", late)) fails e and e.kind is :not_found
@@ -79,8 +80,8 @@ test "a revision and a log entry keep the name that their commander had" {
     chief.send(
       Server.binders.correct(Seen.of(chief.send(Server.overview.one(id)).record), 2, "Audit")
     )
-    helpers.rewrite_page(chief, "1", "Fourth wording.")
-    helpers.publish(chief)
+    rewrite_page(chief, "1", "Call the dispatcher.")
+    publish(chief)
 
     expect logged_names(chief, id) == ["2 Ewa Wójcik", "1 Commander"]
     expect chief.send(Server.revisions.list()).map(it => copy it.publisher)

@@ -2,9 +2,10 @@ import calls { Seen }
 import test_tabs { BrowserTab, css }
 import server/scenarios
 import ./account { signed_in }
-import ./helpers { add_binder, commander, inspect, missing, open_list, publish_three_revisions }
+import ./helpers { add_binder, commander, inspect, missing, open_list }
 import ./main { play }
 import ./people { invited }
+import ./sample_handbook { publish_three_revisions }
 import ./swaps
 
 with scenarios, test_tabs

@@ -8,14 +8,16 @@ import ../share/sheet
 import ./draft
 import ./handbook
 import ./helpers {
-  add_binder, commander, new_page, open_list, publish, remove_page, rewrite_page, saying,
+  add_binder, coded, commander, inspect, missing, new_page, open_list, publish, remove_page,
+  rewrite_page, saying, unusable,
 }
-import ./numbering
 import ./main { play }
-import ./people { invited }
-import ./swaps { Instruction, SwapList }
+import ./numbering
 import ./overview
+import ./people { invited }
 import ./revisions
+import ./sample_handbook { publish_three_revisions }
+import ./swaps { Instruction, SwapList }
 
 data Paper { number: Text, body: Text }
 
@@ -55,7 +57,7 @@ test "a binder whose list a commander closes partway is still put right by its n
     with scenarios, test_tabs {
   set_time_limit(2m)
   play(() => {
-    (chief, (jan, jan_id)) = (helpers.publish_three_revisions(), invited("jan"))
+    (chief, (jan, jan_id)) = (publish_three_revisions(), invited("jan"))
     (from, to) = each((1, 2), (1, 3), (2, 3))
     id = add_binder(chief, "Bytom", jan_id, from)
     var binder = read_back(jan, from)
@@ -121,7 +123,7 @@ test "whatever happens to its paper, an inspection and one list put a binder rig
 
       printed = editions.flat_map(pages => copy pages)
       for mishap in spell.mishaps { suffer(mishap, edit binder, printed) }
-      helpers.inspect(
+      inspect(
         inspector,
         id,
         Set.of(printed.map(it => copy it.number)).keys().map(number => look_at(binder, number)),
@@ -175,10 +177,10 @@ fn numbered(pile: [Paper], number: Str) -> List<Paper> { pile.filter(it => it.nu
 // The inspector says what's there, and leaves the server to work out what differs.
 fn look_at(binder: [Paper], number: Str) -> Entry {
   match numbered(binder, number)[..] {
-    [] => helpers.missing(number)
+    [] => missing(number)
     [only] if only.body != "Soaked" =>
-      helpers.coded(number, sheet.check_code(number, saying("Title", only.body)))
-    else => helpers.unusable(number)
+      coded(number, sheet.check_code(number, saying("Title", only.body)))
+    else => unusable(number)
   }
 }
 

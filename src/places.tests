@@ -1,10 +1,10 @@
-// A half-written page keeps its place. The draft has pages 1, 1A, 2 and 4, as in inspections.tests.
+// A half-written page keeps its place. The draft has pages 1, 1A, 2 and 4.
 import test_tabs { BrowserTab, css }
 import server/scenarios { TestClient, wait }
 import ./draft { listed }
-import ./helpers { remove_page }
-import ./inspections { binder_at }
+import ./helpers { insert_page, remove_page }
 import ./main { play }
+import ./sample_handbook { binder_at }
 
 with scenarios, test_tabs
 
@@ -187,11 +187,11 @@ test "a page that's being written at the end stays behind another's, until its f
     chief = binder_at(1).0
     tab = chief.open_tab("/draft/new")
     half_write(tab)
-    expect helpers.insert_page(chief, "4", "Pumps") == "5"
+    expect insert_page(chief, "4", "Pumps") == "5"
     wait(15s)
     expect tab.value("Place") == "5"
     tab.click("Revisions")
-    expect helpers.insert_page(chief, "5", "Ropes") == "6"
+    expect insert_page(chief, "5", "Ropes") == "6"
     tab.back()
     wait(15s)
     expect add(tab) == "5A"

@@ -2,10 +2,11 @@
 import calls { Seen }
 import test_tabs { BrowserTab, css }
 import server/scenarios { wait }
-import ./inspections { binder_at }
+import ./helpers { inspect, missing, open_list }
+import ./inspections
 import ./main { play }
-import ./helpers
 import ./revisions
+import ./sample_handbook { binder_at }
 import ./swaps
 
 with scenarios, test_tabs
@@ -30,7 +31,7 @@ test "a printed preview says so at its top, and not on its sheets or once the li
     sheets = office.texts(css(".paper"))
     expect sheets.size == 2 and not sheets.any(it => it.contains(language.preview))
 
-    _ = helpers.open_list(jan, id, 2)
+    _ = open_list(jan, id, 2)
     wait(15s)
     for tab in [office, jan.open_tab("/binders/{id}?lang={language.name}")] {
       expect not printout(tab).contains(language.preview) and tab.texts(css(".paper")) == sheets
@@ -50,7 +51,7 @@ test "a list of any kind prints as a preview just while the keeper hasn't got it
       :needs_repair | :cancels_out => 2
     })
 
-    if start == :needs_repair { helpers.inspect(jan, id, [helpers.missing("2")]) }
+    if start == :needs_repair { inspect(jan, id, [missing("2")]) }
     if start == :cancels_out {
       for body in ["Use sand.", "Use foam."] { inspections.publish_wording(chief, "2", body) }
     }
@@ -58,7 +59,7 @@ test "a list of any kind prints as a preview just while the keeper hasn't got it
     office = chief.open_tab("/binders/{id}")
     for is_open in [false, true, false] {
       if is_open {
-        _ = helpers.open_list(jan, id, jan.send(Server.revisions.latest()))
+        _ = open_list(jan, id, jan.send(Server.revisions.latest()))
       } else if jan.send(Server.swaps.list(id)) is some(listed) {
         jan.send(Server.swaps.close(Seen.of(listed.id)))
       }

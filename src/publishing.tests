@@ -3,7 +3,7 @@ import server/scenarios
 import ./account { joined }
 import ./draft
 import ./handbook
-import ./helpers { add_pages, commander, insert_page, remove_page, rewrite_page, saying }
+import ./helpers { add_pages, commander, insert_page, publish, remove_page, rewrite_page, saying }
 import ./main { play }
 import ./people { invited }
 
@@ -13,11 +13,11 @@ test "edits that cancel out leave nothing to publish" {
   play(() => {
     chief = commander()
     add_pages(chief, ["Alarm"])
-    helpers.publish(chief)
+    publish(chief)
     rewrite_page(chief, "1", "Second wording.")
     rewrite_page(chief, "1", "First wording.  \n")
     remove_page(chief, insert_page(chief, "1", "Mistake"))
-    expect helpers.publish(chief) fails e and e.message.contains("Nothing has changed")
+    expect publish(chief) fails e and e.message.contains("Nothing has changed")
   })
 }
 
@@ -25,7 +25,7 @@ test "a page that's pasted back with a soft hyphen or a zero-width space isn't r
   play(() => {
     chief = commander()
     add_pages(chief, ["Alarm"])
-    helpers.publish(chief)
+    publish(chief)
     rewrite_page(chief, "1", each("First word\u{ad}ing.", "First wording.\u{200b}"))
     expect chief.send(Server.publishing.review()).changes.is_empty()
   })

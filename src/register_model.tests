@@ -3,10 +3,11 @@
 import calls { Edit, Seen }
 import server/scenarios { TestClient, kill, start }
 import ./binders { Details }
-import ./helpers { add_binder, inspect, unusable, publish, publish_three_revisions, rewrite_page }
+import ./helpers { add_binder, inspect, publish, rewrite_page, unusable }
 import ./main { play }
 import ./overview
 import ./people { invited }
+import ./sample_handbook { publish_three_revisions }
 import ./swaps { ListId }
 
 type Person = jan | ola | chief

@@ -1,11 +1,11 @@
-// A binder that has findings, through the page. inspections.tests has the pages of each revision.
+// A binder that has findings, through the page.
 import test_tabs { css }
 import server/scenarios
-import ./helpers { add_binder, coded, inspect, missing, unusable }
-import ./inspections { binder_at, publish_wording }
+import ./helpers { add_binder, coded, inspect, missing, open_list, unusable }
+import ./inspections { publish_wording }
 import ./main { play }
+import ./sample_handbook { binder_at }
 import ./swap_screens { confirm }
-import ../share/sheet
 
 with scenarios, test_tabs
 
@@ -31,7 +31,6 @@ test "a binder with findings needs repair until its keeper confirms the list tha
     tab.click("Open the list")
     expect tab.texts(css(".glance > div"))
       == ["4 pages to take out 1 2 3 4", "3 pages to put in 1 2 4"]
-    alarm = sheet.check_code("1", helpers.saying("Alarm", "Sound the siren."))
     for is_printing in [true, false] {
       tab.set_printing(is_printing)
       expect tab.texts(css(".instruction > header")) == [
@@ -42,7 +41,7 @@ test "a binder with findings needs repair until its keeper confirms the list tha
       ]
       expect tab.texts(css(".move")) == [
         "Take out any sheet numbered 1, if there is one.",
-        "Put in the sheet with code {alarm}, at the front.",
+        "Put in the sheet with code 99E8D0, at the front.",
         "Take out the sheet with code 8AA04B.",
         "Put in the sheet with code C75EA7, after page 1A.",
         "Take out the sheet with code B2168E.",
@@ -118,7 +117,7 @@ test "the contents mark each finding, and the log keeps them after a correction 
     expect not tab.is_visible("Stray sheets")
 
     publish_wording(chief, "4", "Withdraw.")
-    _ = helpers.open_list(jan, id, 3)
+    _ = open_list(jan, id, 3)
     inspect(chief, id, [])
     tab.click("Log")
     expect tab.texts(css(".timeline p")) == [

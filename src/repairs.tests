@@ -1,12 +1,13 @@
-// The lists of a binder that has findings. inspections.tests has the pages of each revision.
+// The lists of a binder that has findings.
 import calls { Seen }
 import tasks
 import server/scenarios { TestClient, kill, start }
 import ../share/sheet { check_code }
 import ./helpers { begin_inspection, coded, inspect, missing, open_list, unusable }
-import ./inspections { Inspection, binder_at, correct, findings_of, publish_wording }
+import ./inspections { Inspection, correct, findings_of, publish_wording }
 import ./main { play }
 import ./overview
+import ./sample_handbook { binder_at }
 import ./swaps { SwapList }
 
 with scenarios

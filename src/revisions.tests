@@ -3,12 +3,15 @@ import test_tabs { css }
 import server/scenarios { wait }
 import ./account { joined }
 import ./binders { Details }
-import ./helpers { add_pages, commander, insert_page, publish, remove_page, rewrite_page }
-import ./main { play }
-import ./inspections
 import ./draft
-import ./overview
 import ./handbook
+import ./helpers {
+  add_pages, begin_inspection, commander, insert_page, publish, remove_page, rewrite_page,
+}
+import ./inspections
+import ./main { play }
+import ./overview
+import ./sample_handbook { binder_at }
 import ./swaps
 
 with scenarios, test_tabs
@@ -62,11 +65,11 @@ test "Publish is stopped once if the draft changes under the review" {
 test "every call that names a revision refuses one that hasn't been published" (number: Int) {
   if 0 <= number <= 2 { return }
   play(() => {
-    (chief, jan, id) = inspections.binder_at(1)
+    (chief, jan, id) = binder_at(1)
     page = Seen.of(chief.send(Server.draft.page("2")))
     standing = chief.send(Server.overview.one(id))
     details = Details { ..standing.details, station: "Zabrze" }
-    inspection = helpers.begin_inspection(jan, id).start
+    inspection = begin_inspection(jan, id).start
     for revision in [number, 3] {
       for reply in [
         chief.post_call(Server.draft.restore(page, revision)),

@@ -2,11 +2,11 @@
 import calls { Seen }
 import test_tabs { BrowserTab, css }
 import server/scenarios { wait }
-import ../share/sheet
-import ./helpers { add_binder, add_pages, commander, open_list, publish, rewrite_page, saying }
+import ./helpers { add_binder, add_pages, commander, open_list, publish, rewrite_page }
 import ./main { play }
 import ./people { invited }
-import ./swaps { ListId, logged, set_up }
+import ./sample_handbook { binder_two_behind }
+import ./swaps { ListId, logged }
 
 with scenarios, test_tabs
 
@@ -17,7 +17,7 @@ pub fn confirm(tab: BrowserTab, revision: Int) {
 
 test "a keeper follows one list for two missed revisions, and the commander watches" {
   play(() => {
-    (chief, jan, _) = set_up()
+    (chief, jan, _) = binder_two_behind()
     (office, tab) = (chief.open_tab("/"), jan.open_tab("/"))
     tab.click(css(".cover"))
     expect tab.texts(css(".list small")) == ["After the inspection", "After the drill"]
@@ -26,12 +26,12 @@ test "a keeper follows one list for two missed revisions, and the commander watc
     expect tab.texts(css(".instruction > header"))
       == ["1A Put in Muster Done", "2 Replace Fire Done", "3 Take out Flood Done"]
     expect tab.texts(css(".move")) == [
-      "Put in the sheet with code {sheet.check_code("1A", saying("Muster"))}, after page 1.",
-      "Take out the sheet with code {sheet.check_code("2", saying("Fire"))}.",
-      "Put in the sheet with code {sheet.check_code("2", saying("Fire", "Third wording."))}, after page 1A.",
-      "Take out the sheet with code {sheet.check_code("3", saying("Flood"))}.",
+      "Put in the sheet with code 3EA4B9, after page 1.",
+      "Take out the sheet with code 8AA04B.",
+      "Put in the sheet with code C75EA7, after page 1A.",
+      "Take out the sheet with code B2168E.",
     ]
-    expect tab.texts(css(".incoming p")) == ["First wording.", "Third wording."]
+    expect tab.texts(css(".incoming p")) == ["Count the crew.", "Use foam."]
 
     for number in ["1A", "2", "1A"] { tab.click("Page {number} done") }
     tab.reload()
@@ -51,25 +51,25 @@ test "a keeper follows one list for two missed revisions, and the commander watc
 
 test "a list on the screen stays put when another revision is published" {
   play(() => {
-    (chief, jan, id) = set_up()
+    (chief, jan, id) = binder_two_behind()
     tab = jan.open_tab("/binders/{id}")
     tab.click("Open the list")
-    rewrite_page(chief, "2", "Fourth wording.")
+    rewrite_page(chief, "2", "Use powder.")
     publish(chief)
     if each(true, false) { tab.reload() } else { wait(15s) }
     expect tab.has_text(css(".alert"), "Revision 4 has been published too.")
-    expect tab.texts(css(".incoming p")) == ["First wording.", "Third wording."]
+    expect tab.texts(css(".incoming p")) == ["Count the crew.", "Use foam."]
 
     confirm(tab, 3)
     expect tab.texts(css(".standing")) == ["Revision 3 1 revision behind since Mar 3, 2027"]
     tab.click("Open the list")
-    expect tab.texts(css(".incoming p")) == ["Fourth wording."]
+    expect tab.texts(css(".incoming p")) == ["Use powder."]
   })
 }
 
 test "a keeper can stop at an earlier revision, or put an untouched list away" {
   play(() => {
-    (_, jan, id) = set_up()
+    (_, jan, id) = binder_two_behind()
     tab = jan.open_tab("/binders/{id}")
     tab.click("Open the list")
     tab.click("Put this list away")
@@ -86,7 +86,7 @@ test "a keeper can stop at an earlier revision, or put an untouched list away" {
 
 test "a keeper who takes their only tick off is told to finish the list" {
   play(() => {
-    (_, jan, id) = set_up()
+    (_, jan, id) = binder_two_behind()
     tab = jan.open_tab("/binders/{id}")
     tab.click("Open the list")
     expect not tab.screen().contains("ask a commander")
@@ -124,7 +124,7 @@ test "an empty binder gets every page, and later changes that cancel out get non
 
 test "a yes that was meant for one list doesn't confirm another" {
   play(() => {
-    (chief, jan, id) = set_up()
+    (chief, jan, id) = binder_two_behind()
     tab = jan.open_tab("/binders/{id}")
     tab.click("Stop at revision 2")
     tab.click("Confirm revision 2")
@@ -139,7 +139,7 @@ test "a yes that was meant for one list doesn't confirm another" {
 
 test "a confirmation is recorded once, whatever the network does" {
   play(() => {
-    (chief, jan, id) = set_up()
+    (chief, jan, id) = binder_two_behind()
     tab = jan.open_tab("/binders/{id}")
     tab.click("Open the list")
     tab.set_network(each(:lost_request(1), :lost_reply(1), :repeat(5s)))
@@ -151,19 +151,19 @@ test "a confirmation is recorded once, whatever the network does" {
 
 test "a printout has the checklist and the new sheets, and none of the old ones" {
   play(() => {
-    (_, jan, id) = set_up()
+    (_, jan, id) = binder_two_behind()
     tab = jan.open_tab("/binders/{id}")
     tab.click("Open the list")
     tab.set_printing(true)
     expect tab.texts(css(".paper header")) == ["Muster 1A", "Fire 2"]
-    expect tab.texts(css(".paper p")) == ["First wording.", "Third wording."]
+    expect tab.texts(css(".paper p")) == ["Count the crew.", "Use foam."]
     expect tab.texts(css(".move")).size == 4 and not tab.is_visible("Confirm revision 3")
   })
 }
 
 test "a keeper can do it all in Polish" {
   play(() => {
-    (_, jan, id) = set_up()
+    (_, jan, id) = binder_two_behind()
     tab = jan.open_tab("/binders/{id}")
     tab.click("Polski")
     tab.click("Otwórz listę")

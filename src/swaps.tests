@@ -1,19 +1,13 @@
 import tasks
 import server/scenarios { TestClient, anonymous, kill, start }
-import ./helpers { add_binder, open_list, publish, publish_three_revisions, rewrite_page }
+import ./binders
+import ./helpers { add_binder, add_pages, commander, open_list, publish, rewrite_page }
 import ./main { play }
 import ./overview
 import ./people { invited }
-import ./binders
+import ./sample_handbook { binder_two_behind }
 
 with scenarios
-
-// Returns the commander, Jan, and the id of Jan's binder, which holds revision 1 of 3.
-pub fn set_up() -> (TestClient, TestClient, Text) {
-  (chief, (jan, jan_id)) = (publish_three_revisions(), invited("jan"))
-  id = add_binder(chief, "Bytom", jan_id, 1)
-  (chief, jan, id)
-}
 
 fn numbers(listed: SwapList) -> List<Text> { listed.instructions.map(it => copy it.step.number) }
 
@@ -23,17 +17,17 @@ pub fn logged(chief: TestClient, id: Str) -> List<Int> {
 
 test "a list leaves out a page that was changed back, and one that came and went" {
   play(() => {
-    (_, jan, id) = set_up()
+    (_, jan, id) = binder_two_behind()
     expect jan.send(Server.swaps.list(id)) is none
     listed = open_list(jan, id, 3)
     expect numbers(listed) == ["1A", "2", "3"] and listed.page_count == 4
-    expect listed.instructions[1].step.put_in?.body == "Third wording."
+    expect listed.instructions[1].step.put_in?.body == "Use foam."
   })
 }
 
 test "a confirmation records the revision shown, after another is published and a restart" {
   play(() => {
-    (chief, jan, id) = set_up()
+    (chief, jan, id) = binder_two_behind()
     listed = open_list(jan, id, 3)
     rewrite_page(chief, "4", "Second wording.")
     publish(chief)
@@ -47,7 +41,7 @@ test "a confirmation records the revision shown, after another is published and 
 
 test "a confirmation leaves the keeper's other binder, and its ticks, alone" {
   play(() => {
-    (chief, jan, id) = set_up()
+    (chief, jan, id) = binder_two_behind()
     other_id = add_binder(chief, "Zabrze", people.id_of(chief, "jan"), 1)
     jan.send(Server.swaps.set_ticked("2", open_list(jan, other_id, 3).id, true))
     other_list = jan.send(Server.swaps.list(other_id))
@@ -59,7 +53,7 @@ test "a confirmation leaves the keeper's other binder, and its ticks, alone" {
 
 test "a keeper can't confirm a list that they haven't opened, or open one that makes no sense" {
   play(() => {
-    (_, jan, id) = set_up()
+    (_, jan, id) = binder_two_behind()
     unseen = Seen.of(ListId { binder_id: id, from: 1, to: 3 })
     expect jan.send(Server.swaps.confirm(unseen)) fails e and e.kind is :invalid
     expect open_list(jan, id, 1) fails e and e.message.contains("already had")
@@ -73,7 +67,7 @@ test "a keeper can't confirm a list that they haven't opened, or open one that m
 
 test "nobody but its keeper works on a binder's list" {
   play(() => {
-    (chief, jan, id) = set_up()
+    (chief, jan, id) = binder_two_behind()
     list_id = open_list(jan, id, 3).id
     others: List<(TestClient, calls.CallErrorKind)> = [
       (chief, :forbidden),
@@ -97,7 +91,7 @@ fn hand_over(chief: TestClient, id: Str, keeper_id: Str) {
 
 test "a list that has been started can't be put away, and passes to a new keeper" {
   play(() => {
-    ((chief, jan, id), (ola, ola_id)) = (set_up(), invited("ola"))
+    ((chief, jan, id), (ola, ola_id)) = (binder_two_behind(), invited("ola"))
     seen = Seen.of(open_list(jan, id, 3).id)
     jan.send(Server.swaps.set_ticked("2", seen.value, true))
     expect jan.send(Server.swaps.close(seen)) fails e and e.message.contains("Finish it")
@@ -112,8 +106,8 @@ test "a list that has been started can't be put away, and passes to a new keeper
 
 test "a list whose tick was taken off stays open, so the next list takes that sheet out" {
   play(() => {
-    (chief, (jan, jan_id), (ola, ola_id)) = (helpers.commander(), invited("jan"), invited("ola"))
-    helpers.add_pages(chief, ["Alarm"])
+    (chief, (jan, jan_id), (ola, ola_id)) = (commander(), invited("jan"), invited("ola"))
+    add_pages(chief, ["Alarm"])
     publish(chief)
     id = add_binder(chief, "Bytom", jan_id, 1)
     rewrite_page(chief, "1", "Second wording.")
@@ -144,7 +138,7 @@ test "a list whose tick was taken off stays open, so the next list takes that sh
 
 test "a correction closes the open list, which began from the wrong pages" {
   play(() => {
-    (chief, jan, id) = set_up()
+    (chief, jan, id) = binder_two_behind()
     stale = Seen.of(open_list(jan, id, 3).id)
     record = Seen.of(chief.send(Server.overview.one(id)).record)
     chief.send(Server.binders.correct(record, 2, "Audit"))
@@ -155,7 +149,7 @@ test "a correction closes the open list, which began from the wrong pages" {
 
 test "of two confirmations and a correction that race, just one is recorded" {
   play(() => {
-    (chief, jan, id) = set_up()
+    (chief, jan, id) = binder_two_behind()
     confirming = Server.swaps.confirm(Seen.of(open_list(jan, id, 3).id))
     record = Seen.of(chief.send(Server.overview.one(id)).record)
     correcting = Server.binders.correct(record, 0, "Lost")
@@ -170,7 +164,7 @@ test "of two confirmations and a correction that race, just one is recorded" {
 
 test "a tick that races with putting the list away isn't accepted and then lost" {
   play(() => {
-    (_, jan, id) = set_up()
+    (_, jan, id) = binder_two_behind()
     list_id = open_list(jan, id, 3).id
     ticker = each(0, 1)
     statuses = simulate(only: [], () => tasks.map_index(2, i => {
@@ -190,7 +184,7 @@ test "a tick that races with putting the list away isn't accepted and then lost"
 test "a confirmation is saved once, even if the server crashes or its disk fails" {
   set_time_limit(2m)
   play(() => {
-    (chief, jan, id) = set_up()
+    (chief, jan, id) = binder_two_behind()
     confirming = Server.swaps.confirm(Seen.of(open_list(jan, id, 3).id))
     same_call = jan.with_header("idempotency-key", "confirmation")
     _ = simulate(() => same_call.post_call(confirming))

@@ -4,8 +4,8 @@ import tasks
 import server/scenarios { TestClient }
 import ./draft { listed }
 import ./helpers {
-  add_binder, commander, insert_page, new_page, open_list, publish, remove_page, rewrite_page,
-  saying,
+  add_binder, begin_inspection, commander, insert_page, new_page, open_list, publish, remove_page,
+  rewrite_page, saying,
 }
 import ./main { play }
 import ./people { invited }
@@ -141,8 +141,7 @@ test "a typed page is like any other in lists and inspections, and its neighbors
     expect only.step.number == "15" and only.goes_after == "10A" and only.step.take_out is none
     expect only.step.put_in == saying("Gas", "Cut the power.")
     jan.send(Server.swaps.confirm(Seen.of(second.id)))
-    expect helpers.begin_inspection(jan, id).start.entries.map(it => it.number)
-      == ["10", "10A", "15", "20"]
+    expect begin_inspection(jan, id).start.entries.map(it => it.number) == ["10", "10A", "15", "20"]
 
     for number in ["", "16", "10"] {
       expect add_as(jan, number, "Mine") fails e and e.kind is :forbidden

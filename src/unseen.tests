@@ -4,11 +4,12 @@ import server/scenarios { TestClient, start }
 import ../share/sheet { Content }
 import ./draft
 import ./handbook
-import ./helpers { commander, publish, rewrite_page, saying }
-import ./inspections { binder_at }
+import ./helpers { commander, insert_page, publish, rewrite_page, saying }
+import ./inspections
 import ./main { play, play_program, serve_after }
 import ./publishing
 import ./revisions
+import ./sample_handbook { binder_at }
 
 with scenarios
 
@@ -86,7 +87,7 @@ test "an unseen change that an older release left in the draft isn't published" 
     chief = commander()
     publish(chief)
     draft_as_older_release(gas.body)
-    _ = helpers.insert_page(chief, "4", "Pumps")
+    _ = insert_page(chief, "4", "Pumps")
     expect publish(chief) fails e and e.message.starts_with("Page 4 differs")
     chief.send(Server.draft.undo(Seen.of(chief.send(Server.draft.page("4")))))
     publish(chief)
