@@ -5,7 +5,10 @@ import server/two_worlds
 import ../share/findings { Began }
 import ./account { joined, signed_in }
 import ./draft
-import ./helpers { add_binder, add_pages, inspect, missing, new_page, open_list, publish, unusable }
+import ./helpers {
+  add_binder, add_pages, confirm_list, inspect, missing, new_page, open_list, publish, put_away,
+  tick, unusable,
+}
 import ./inspections { Inspection }
 import ./main { play }
 import ./people { invited }
@@ -151,11 +154,9 @@ fn remove_deputy(admin: TestClient, name: Str) {
 
 // Shows the test one of each call that a keeper makes, and leaves a list open.
 fn work_on_binder(keeper: TestClient, binder_id: Str) {
-  keeper.send(Server.swaps.close(Seen.of(open_list(keeper, binder_id, 1).id)))
-  keeper.send(Server.swaps.confirm(Seen.of(open_list(keeper, binder_id, 1).id)))
+  put_away(keeper, open_list(keeper, binder_id, 1).id)
+  confirm_list(keeper, open_list(keeper, binder_id, 1).id)
   inspect(keeper, binder_id, [missing("1")])
   list_id = open_list(keeper, binder_id, 2).id
-  for is_ticked in [false, true] {
-    keeper.send(Server.swaps.set_ticked("2", list_id, is_ticked))
-  }
+  for is_ticked in [false, true] { tick(keeper, "2", list_id, is_ticked: is_ticked) }
 }

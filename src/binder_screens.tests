@@ -1,12 +1,10 @@
 // A binder's contents and its log, and what a commander does to it, through the page.
-import calls { Seen }
 import test_tabs { BrowserTab, css }
 import server/scenarios
-import ./helpers { open_list, saying }
+import ./helpers { confirm_list, logged_revisions, open_list, saying, tick }
 import ./main { play }
 import ./people { invited }
 import ./sample_handbook { binder_two_behind }
-import ./swaps { logged }
 
 with scenarios, test_tabs
 
@@ -32,7 +30,7 @@ test "a binder's contents are its own revision's, so a lost page is reprinted as
 test "a commander corrects a mistaken confirmation, and the log tells the whole story" {
   play(() => {
     (chief, jan, id) = binder_two_behind()
-    jan.send(Server.swaps.confirm(Seen.of(open_list(jan, id, 3).id)))
+    confirm_list(jan, open_list(jan, id, 3).id)
     tab = chief.open_tab("/binders/{id}")
     manage(tab, "Correct its record")
     tab.type("What it holds now", "Revision 2")
@@ -55,7 +53,7 @@ test "a commander corrects a mistaken confirmation, and the log tells the whole 
 test "a page that was swapped before a correction isn't left off the next list" {
   play(() => {
     (chief, jan, id) = binder_two_behind()
-    jan.send(Server.swaps.set_ticked("1", open_list(jan, id, 2).id, true))
+    tick(jan, "1", open_list(jan, id, 2).id)
     tab = chief.open_tab("/binders/{id}")
     manage(tab, "Correct its record")
     tab.type("Reason", "So that Jan can go straight to revision 3")
@@ -72,10 +70,10 @@ test "a correction is stopped if the keeper confirms while it's being typed" {
     manage(tab, "Correct its record")
     tab.type("What it holds now", "No pages")
     tab.type("Reason", "Lost")
-    jan.send(Server.swaps.confirm(Seen.of(open_list(jan, id, 3).id)))
+    confirm_list(jan, open_list(jan, id, 3).id)
     scenarios.wait(each(0s, 15s))
     tab.click("Save")
-    expect tab.has_text(css("body"), "has changed since") and logged(chief, id) == [3, 1]
+    expect tab.has_text(css("body"), "has changed since") and logged_revisions(chief, id) == [3, 1]
   })
 }
 

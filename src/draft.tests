@@ -1,19 +1,16 @@
 import random
 import tasks
 import unicode
-import server/scenarios { TestClient }
+import server/scenarios
 import ./account { joined }
 import ./helpers {
-  add_pages, commander, insert_page, new_page, publish, remove_page, rewrite_page, saying,
+  add_pages, commander, insert_page, new_page, outline_of, publish, remove_page, rewrite_page,
+  saying,
 }
 import ./main { play, play_program, serve_after }
 import ./sample_handbook { binder_at }
 
 with scenarios
-
-pub fn listed(chief: TestClient) -> List<Text> {
-  chief.send(Server.draft.outline()).map(entry => "{entry.number} {entry.title}")
-}
 
 test "inserting and removing pages leaves the others' numbers alone" {
   play(() => {
@@ -22,7 +19,7 @@ test "inserting and removing pages leaves the others' numbers alone" {
     expect insert_page(chief, "1", "Muster") == "1A"
     expect chief.send(Server.draft.add(none, new_page("Preface"))) == "0A"
     remove_page(chief, "2")
-    expect listed(chief) == ["0A Preface", "1 Alarm", "1A Muster", "3 Flood"]
+    expect outline_of(chief) == ["0A Preface", "1 Alarm", "1A Muster", "3 Flood"]
     expect insert_page(chief, "2", "Smoke") fails e and e.message.contains("has been removed")
   })
 }
@@ -49,7 +46,7 @@ test "an older page 1I keeps its place, and one after it is 1I1" {
     chief = commander()
     publish(chief)
     expect insert_page(chief, "1I", "Muster") == "1I1"
-    expect listed(chief) == ["1H Older", "1I Older", "1I1 Muster", "1J Older"]
+    expect outline_of(chief) == ["1H Older", "1I Older", "1I1 Muster", "1J Older"]
   })
 }
 
@@ -89,7 +86,7 @@ test "a published number stays its page's, so a removed page can come back" {
     removed = Seen.of(chief.send(Server.draft.page("2")))
     expect chief.send(Server.draft.restore(removed, 2)) fails e and e.kind is :invalid
     chief.send(Server.draft.restore(removed, 1))
-    expect listed(chief) == ["1 Alarm", "1A Muster", "2 Fire", "3 Flood"]
+    expect outline_of(chief) == ["1 Alarm", "1A Muster", "2 Fire", "3 Flood"]
   })
 }
 

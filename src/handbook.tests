@@ -2,7 +2,7 @@ import test_tabs { css }
 import server/scenarios { anonymous, wait }
 import ./account { joined }
 import ./draft
-import ./helpers { insert_page, new_page, publish, remove_page, rewrite_page }
+import ./helpers { insert_page, new_page, publish, publish_wording, remove_page, rewrite_page }
 import ./main { play }
 import ./sample_handbook { publish_two_revisions }
 
@@ -34,8 +34,7 @@ test "a search finds words in a page's title or text, with or without Polish let
     _ = chief.send(Server.draft.add("4", new_page("Łączność", "Use the radio.")))
     publish(chief)
     remove_page(chief, "5")
-    rewrite_page(chief, "2", "Use powder.")
-    publish(chief)
+    publish_wording(chief, "2", "Use powder.")
 
     tab = chief.open_tab("/handbook?revision=3")
     tab.type("Search the pages", "use lacznosc")

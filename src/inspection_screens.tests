@@ -4,13 +4,12 @@ import server/scenarios { checkpoint, wait }
 import ./binders
 import ./draft
 import ./helpers {
-  add_binder, add_pages, commander, inspect, missing, new_page, open_list, publish, rewrite_page,
+  add_binder, add_pages, commander, correct, findings_of, inspect, logged_revisions, missing,
+  new_page, open_list, publish, publish_wording, rewrite_page, tick,
 }
-import ./inspections { correct, findings_of, publish_wording }
 import ./main { play }
 import ./people { invited }
 import ./sample_handbook { binder_at }
-import ./swaps
 
 with scenarios, test_tabs
 
@@ -153,7 +152,7 @@ test "an inspection with no marks yet doesn't wipe out findings that were saved 
 test "with a list open, its keeper is refused, and a commander is warned" {
   play(() => {
     (chief, jan, id) = binder_at(1)
-    jan.send(Server.swaps.set_ticked("2", open_list(jan, id, 2).id, true))
+    tick(jan, "2", open_list(jan, id, 2).id)
     station = jan.open_tab("/binders/{id}/inspection")
     expect station.has_text(css(".alert"), "You can't save an inspection")
     save(station)
@@ -202,7 +201,7 @@ test "an inspection is logged once, whatever the network does" {
     tab.set_network(each(:lost_request(1), :lost_reply(1), :repeat(5s)))
     save(tab)
     wait(45s)
-    expect swaps.logged(chief, id) == [2, 2] and tab.is_visible("Needs repair: 1 finding")
+    expect logged_revisions(chief, id) == [2, 2] and tab.is_visible("Needs repair: 1 finding")
   })
 }
 

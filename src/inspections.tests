@@ -3,8 +3,9 @@ import server/scenarios { TestClient, anonymous, kill, start }
 import ./binders
 import ./draft
 import ./helpers {
-  add_binder, begin_inspection, coded, inspect, missing, new_page, open_list, publish, rewrite_page,
-  save_inspection, unusable,
+  add_binder, begin_inspection, coded, confirm_list, correct, described, findings_of, inspect,
+  missing, new_page, open_list, publish, publish_wording, put_away, rewrite_page, save_inspection,
+  tick, unusable,
 }
 import ./main { play }
 import ./overview
@@ -13,28 +14,6 @@ import ./sample_handbook { binder_at }
 import ./swaps
 
 with scenarios
-
-pub fn publish_wording(chief: TestClient, number: Str, body: Str) {
-  rewrite_page(chief, number, body)
-  publish(chief)
-}
-
-pub fn correct(chief: TestClient, id: Str, revision: Int) {
-  seen = Seen.of(chief.send(Server.overview.one(id)).record)
-  chief.send(Server.binders.correct(seen, revision, "Audit"))
-}
-
-pub fn written(found: Findings) -> List<Text> {
-  found.map((number, finding) => match finding {
-    :missing => "{number} missing"
-    :unusable => "{number} unusable"
-    :sheet(code, issued_in) => "{number} {code} of {issued_in}"
-  })
-}
-
-pub fn findings_of(reader: TestClient, id: Str) -> List<Text> {
-  written(reader.send(Server.overview.one(id)).findings)
-}
 
 const start_again = "so start again"
 
@@ -59,7 +38,7 @@ test "an inspection replaces the findings, leaves the revision, and is logged fo
     expect findings_of(jan, id) == ["1A missing"]
     log = jan.send(Server.overview.log(id))
     expect log.map(it => "{it.revision} {it.name}") == ["2 Commander", "2 jan", "2 Commander"]
-    expect log[1].cause is :inspected(found, false) and written(found) == four
+    expect log[1].cause is :inspected(found, false) and described(found) == four
   })
 }
 
@@ -113,11 +92,11 @@ test "a save is refused if the record has changed since it began, or a list has 
     (chief, jan, id) = binder_at(1)
     (begun, meanwhile) = (begin_inspection(chief, id), each(Meanwhile.all))
     match meanwhile {
-      :confirmed => jan.send(Server.swaps.confirm(Seen.of(open_list(jan, id, 2).id)))
+      :confirmed => confirm_list(jan, open_list(jan, id, 2).id)
       :corrected => for revision in [2, 1] { correct(chief, id, revision) }
       :inspected => inspect(jan, id, [])
       :list_opened => _ = open_list(jan, id, 2)
-      :list_put_away => jan.send(Server.swaps.close(Seen.of(open_list(jan, id, 2).id)))
+      :list_put_away => put_away(jan, open_list(jan, id, 2).id)
       :published => publish_wording(chief, "4", "Withdraw.")
     }
 
@@ -138,12 +117,12 @@ test "only a commander inspects while a list is open, and only closes the one th
     first = open_list(jan, id, 2)
     expect inspect(jan, id, []) fails e and e.kind is :forbidden
     begun = begin_inspection(chief, id)
-    jan.send(Server.swaps.close(Seen.of(first.id)))
+    put_away(jan, first.id)
     second = open_list(jan, id, 2)
     expect save_inspection(chief, id, begun, []) fails e and e.message.contains(start_again)
 
     again = begin_inspection(chief, id)
-    jan.send(Server.swaps.set_ticked("2", second.id, true))
+    tick(jan, "2", second.id)
     save_inspection(chief, id, again, [])
     expect jan.send(Server.swaps.list(id)) is none
     expect jan.send(Server.overview.log(id))[0].cause == :inspected(Map(), true)

@@ -1,12 +1,10 @@
 // A sheet that was found missing may be back in the binder by the time that a list is followed.
 import test_tabs { css }
 import server/scenarios
-import ./helpers { inspect, missing }
-import ./inspections
+import ./helpers { described, inspect, missing, press_confirm }
 import ./main { play }
 import ./overview
 import ./sample_handbook { binder_at }
-import ./swap_screens { confirm }
 
 with scenarios, test_tabs
 
@@ -35,7 +33,7 @@ test "a list takes out any sheet with a missing page's number, even if none goes
 
     tab.click("Page 3 done")
     expect tab.is_visible("1 of 4 done")
-    confirm(tab, 2)
+    press_confirm(tab, 2)
     expect tab.texts(css(".standing")) == ["Revision 2 Up to date"]
   })
 }
@@ -44,7 +42,7 @@ test "a list that only repairs takes it out too, and the finding is still called
   play(() => {
     (chief, jan, id) = binder_at(1)
     inspect(jan, id, [missing("2")])
-    expect inspections.written(chief.send(Server.overview.list())[0].findings) == ["2 missing"]
+    expect described(chief.send(Server.overview.list())[0].findings) == ["2 missing"]
     tab = jan.open_tab("/binders/{id}")
     tab.click("Stop at revision 1")
     expect tab.texts(css(".move")) == [

@@ -1,16 +1,14 @@
 // Who may change a name, and what a change leaves alone.
-import calls { Edit, Seen }
+import calls { Edit }
 import test_tabs { css }
 import server/scenarios { TestClient }
 import ./account { UserName }
-import ./binders
-import ./helpers { add_binder, commander, open_list, publish, rewrite_page }
+import ./helpers { add_binder, commander, confirm_list, correct, open_list, publish_wording }
 import ./main { play }
 import ./overview
 import ./people { invited }
 import ./revisions
 import ./sample_handbook { publish_three_revisions }
-import ./swaps
 
 with scenarios, test_tabs
 
@@ -23,7 +21,7 @@ test "only a commander renames a keeper, whose earlier confirmation keeps the ea
     (chief, (jan, jan_id)) = (publish_three_revisions(), invited("jan"))
     _ = chief.send(Server.people.rename(jan_id, Edit.of("jan", "Jan Nowak")))
     id = add_binder(chief, "Bytom", jan_id, 1)
-    jan.send(Server.swaps.confirm(Seen.of(open_list(jan, id, 2).id)))
+    confirm_list(jan, open_list(jan, id, 2).id)
     promotion = Edit<UserName>.of("Jan Nowak", "Commander")
     expect jan.send(Server.account.rename(promotion)) fails e and e.kind is :forbidden
     expect jan.send(Server.people.rename(jan_id, promotion)) fails e and e.kind is :forbidden
@@ -33,7 +31,7 @@ test "only a commander renames a keeper, whose earlier confirmation keeps the ea
     expect office.value("New name") == "Jan Nowak"
     office.type("New name", "Jan Kowalski")
     office.click("Save")
-    jan.send(Server.swaps.confirm(Seen.of(open_list(jan, id, 3).id)))
+    confirm_list(jan, open_list(jan, id, 3).id)
     office.visit("/binders/{id}?tab=log")
     expect office.texts(css(".timeline p"))
       == ["Swap confirmed by Jan Kowalski", "Swap confirmed by Jan Nowak", "Added by Commander"]
@@ -77,11 +75,8 @@ test "a revision and a log entry keep the name that their commander had" {
     chief = publish_three_revisions()
     id = add_binder(chief, "Bytom", none, 1)
     _ = chief.send(Server.account.rename(Edit.of("Commander", "Ewa Wójcik")))
-    chief.send(
-      Server.binders.correct(Seen.of(chief.send(Server.overview.one(id)).record), 2, "Audit")
-    )
-    rewrite_page(chief, "1", "Call the dispatcher.")
-    publish(chief)
+    correct(chief, id, 2)
+    publish_wording(chief, "1", "Call the dispatcher.")
 
     expect logged_names(chief, id) == ["2 Ewa Wójcik", "1 Commander"]
     expect chief.send(Server.revisions.list()).map(it => copy it.publisher)

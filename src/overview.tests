@@ -1,12 +1,10 @@
-import calls { Seen }
 import test_tabs { BrowserTab, css }
 import server/scenarios
 import ./account { signed_in }
-import ./helpers { add_binder, commander, inspect, missing, open_list }
+import ./helpers { add_binder, commander, confirm_list, inspect, missing, open_list }
 import ./main { play }
 import ./people { invited }
 import ./sample_handbook { publish_three_revisions }
-import ./swaps
 
 with scenarios, test_tabs
 
@@ -78,7 +76,7 @@ test "a binder is due 180 days after it was added or inspected, whatever else is
     expect due_stations().is_empty()
     scenarios.wait(23h)
     jan = signed_in("jan")
-    jan.send(Server.swaps.confirm(Seen.of(open_list(jan, id, 3).id)))
+    confirm_list(jan, open_list(jan, id, 3).id)
     tab = jan.open_tab("/")
     expect tab.texts(css(".last-inspection")) == ["Last inspection: Never"]
     scenarios.wait(1h)

@@ -1,6 +1,5 @@
 // Plays generated histories against the real server. The test keeps its own copy of each revision
 // and its own pile of paper, and files pages only by what a list says.
-import calls { Seen }
 import test_tabs
 import server/scenarios { TestClient }
 import ../share/findings { Entry }
@@ -8,8 +7,8 @@ import ../share/sheet
 import ./draft
 import ./handbook
 import ./helpers {
-  add_binder, coded, commander, inspect, missing, new_page, open_list, publish, remove_page,
-  rewrite_page, saying, unusable,
+  add_binder, coded, commander, confirm_list, inspect, missing, new_page, open_list, publish,
+  remove_page, rewrite_page, saying, tick, unusable,
 }
 import ./main { play }
 import ./numbering
@@ -42,7 +41,7 @@ test "however many revisions a binder misses, its list makes it that revision" (
       // The list was opened in an earlier round, so another revision has come out since.
       if jan.send(Server.swaps.list(id)) is some(listed) {
         follow(listed, edit binder)
-        jan.send(Server.swaps.confirm(Seen.of(listed.id)))
+        confirm_list(jan, listed.id)
         expect binder == editions[jan.send(Server.overview.one(id)).record.revision]
       }
 
@@ -66,7 +65,7 @@ test "a binder whose list a commander closes partway is still put right by its n
     for instruction in begun.instructions[..each(1, 3)] {
       carry_out(instruction, edit binder)
       if is_on_printout { continue }
-      jan.send(Server.swaps.set_ticked(instruction.step.number, begun.id, true))
+      tick(jan, instruction.step.number, begun.id)
     }
 
     // The commander takes whatever the dialog offers.
@@ -152,7 +151,7 @@ test "whatever happens to its paper, an inspection and one list put a binder rig
       }
 
       expect binder == editions[to]
-      jan.send(Server.swaps.confirm(Seen.of(listed.id)))
+      confirm_list(jan, listed.id)
       held = to
     }
   })

@@ -1,8 +1,7 @@
 // A half-written page keeps its place. The draft has pages 1, 1A, 2 and 4.
 import test_tabs { BrowserTab, css }
 import server/scenarios { TestClient, wait }
-import ./draft { listed }
-import ./helpers { insert_page, remove_page }
+import ./helpers { insert_page, outline_of, remove_page }
 import ./main { play }
 import ./sample_handbook { binder_at }
 
@@ -68,7 +67,7 @@ test "a page whose place is gone isn't added until it has another, or a number" 
     tab.click("New page")
     wait(15s)
     expect has_typing(tab) and tab.is_visible(is_gone)
-    expect add(tab) == "none" and listed(chief) == four_pages
+    expect add(tab) == "none" and outline_of(chief) == four_pages
     (field, entry, number) = each(("Place", "At the front", "0A"), ("Number", "7", "7"))
     tab.type(field, entry)
     expect not tab.screen().contains(is_gone) and add(tab) == number
@@ -98,7 +97,7 @@ test "typing from before places were kept isn't given one by guesswork" {
     expect has_typing(tab) and tab.has_text(css("form"), "isn't known")
     tab.type("Text", "Check them all.")
     if each(true, false) { tab.reload() }
-    expect add(tab) == "none" and listed(chief) == four_pages
+    expect add(tab) == "none" and outline_of(chief) == four_pages
     tab.click("Polski")
     expect tab.has_text(css("form"), "Nie wiadomo, gdzie")
     tab.type("Miejsce", "Za stroną 4, Gas")

@@ -1,9 +1,7 @@
 // A list that's followed from a preview isn't recorded, so the paper has to say which it is.
-import calls { Seen }
 import test_tabs { BrowserTab, css }
 import server/scenarios { wait }
-import ./helpers { inspect, missing, open_list }
-import ./inspections
+import ./helpers { inspect, missing, open_list, publish_wording, put_away }
 import ./main { play }
 import ./revisions
 import ./sample_handbook { binder_at }
@@ -53,7 +51,7 @@ test "a list of any kind prints as a preview just while the keeper hasn't got it
 
     if start == :needs_repair { inspect(jan, id, [missing("2")]) }
     if start == :cancels_out {
-      for body in ["Use sand.", "Use foam."] { inspections.publish_wording(chief, "2", body) }
+      for body in ["Use sand.", "Use foam."] { publish_wording(chief, "2", body) }
     }
 
     office = chief.open_tab("/binders/{id}")
@@ -61,7 +59,7 @@ test "a list of any kind prints as a preview just while the keeper hasn't got it
       if is_open {
         _ = open_list(jan, id, jan.send(Server.revisions.latest()))
       } else if jan.send(Server.swaps.list(id)) is some(listed) {
-        jan.send(Server.swaps.close(Seen.of(listed.id)))
+        put_away(jan, listed.id)
       }
 
       wait(15s)

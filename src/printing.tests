@@ -1,36 +1,23 @@
 // A page is one sheet. Whatever spilled onto a second would have no number, so no list would ever
 // take it out.
 import random
-import test_tabs { BrowserTab, css }
-import server/scenarios { TestClient }
+import test_tabs { css }
+import server/scenarios
 import ../share/sheet { Content }
 import ./draft
-import ./helpers { add_binder, commander, new_page, publish, saying }
+import ./helpers {
+  add_binder, commander, expect_page_1_on_one_sheet, lay_out_on_a4, new_page, publish, saying,
+  sheet_height,
+}
 import ./main { play, play_program, serve_after }
 
 with scenarios, test_tabs
-
-// Inside its margins, a sheet of A4 is 170 by 267 mm.
-const sheet_width = 642
-const sheet_height = 1009
-
-fn lay_out_on_a4(tab: BrowserTab) {
-  tab.resize(sheet_width, sheet_height)
-  tab.set_printing(true)
-}
 
 fn expect_one_sheet(content: Content) {
   chief = commander()
   _ = chief.send(Server.draft.add(none, new_page(content.title, content.body)))
   publish(chief)
   expect_page_1_on_one_sheet(chief)
-}
-
-pub fn expect_page_1_on_one_sheet(chief: TestClient) {
-  tab = chief.open_tab("/handbook/1")
-  lay_out_on_a4(tab)
-  printed = tab.bounding_box(css(".paper"))
-  expect printed.y + printed.height <= F64(sheet_height)
 }
 
 // Repeats `words` for as long as the page would be accepted.

@@ -3,7 +3,9 @@ import server/scenarios
 import ./account { joined }
 import ./draft
 import ./handbook
-import ./helpers { add_pages, commander, insert_page, publish, remove_page, rewrite_page, saying }
+import ./helpers {
+  add_pages, commander, insert_page, publish, remove_page, reviewed_version, rewrite_page, saying,
+}
 import ./main { play }
 import ./people { invited }
 
@@ -35,7 +37,7 @@ test "an edit that the commander hasn't reviewed isn't published" {
   play(() => {
     (chief, (deputy, _)) = (commander(), invited("deputy", :commander))
     add_pages(chief, ["Alarm"])
-    reviewed = Seen.of(chief.send(Server.publishing.review()).draft_version)
+    reviewed = reviewed_version(chief)
     rewrite_page(deputy, "1", "Half a sente")
     expect chief.send(Server.publishing.publish(reviewed, "First")) fails e
       and e.message.contains("since you reviewed it")
@@ -46,7 +48,7 @@ test "two commanders who publish at once make one revision, and a keeper makes n
   play(() => {
     people = [joined("jan"), commander(), invited("deputy", :commander).0]
     add_pages(people[1], ["Alarm"])
-    reviewed = Seen.of(people[1].send(Server.publishing.review()).draft_version)
+    reviewed = reviewed_version(people[1])
     replies =
       tasks.map_index(3, i => people[i].post_call(Server.publishing.publish(reviewed, "First")))
     expect replies[0].status() == 403 and replies.count(reply => reply.status() == 200) == 1
@@ -58,7 +60,7 @@ test "an edit that races with a publication is never in it" {
   play(() => {
     chief = commander()
     add_pages(chief, ["Alarm"])
-    reviewed = Seen.of(chief.send(Server.publishing.review()).draft_version)
+    reviewed = reviewed_version(chief)
     late_edit = calls.Edit.of(saying("Alarm"), saying("Alarm", "Half a sente"))
     editor = each(0, 1)
     statuses = simulate(only: [], () => tasks.map_index(2, i => {
@@ -80,7 +82,7 @@ test "a revision is published whole and once, even if the server crashes or its 
   play(() => {
     chief = commander()
     add_pages(chief, ["Alarm", "Fire"])
-    reviewed = Seen.of(chief.send(Server.publishing.review()).draft_version)
+    reviewed = reviewed_version(chief)
     same_call = chief.with_header("idempotency-key", "publication")
     _ = simulate(() => same_call.post_call(Server.publishing.publish(reviewed, "First")))
     expect same_call.send(Server.publishing.publish(reviewed, "First")) == 1

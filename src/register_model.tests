@@ -1,9 +1,11 @@
 // Plays generated work on two binders against the real server, and against a plain register that's
 // written from NOTES.md. After each action, it compares what each person is shown.
-import calls { Edit, Seen }
+import calls { Edit }
 import server/scenarios { TestClient, kill, start }
 import ./binders { Details }
-import ./helpers { add_binder, inspect, publish, rewrite_page, unusable }
+import ./helpers {
+  add_binder, confirm_list, correct, inspect, publish_wording, put_away, tick, unusable,
+}
 import ./main { play }
 import ./overview
 import ./people { invited }
@@ -176,13 +178,10 @@ fn send(accounts: [Account], action: Action, person: Person, held: ListId, lates
     :open(to) => keeper.send(Server.swaps.open(id, to))
 
     // Page 2 is different in every revision, and is the one that's found, so it's on every list.
-    :tick(is_ticked) => keeper.send(Server.swaps.set_ticked("2", held, is_ticked))
-    :confirm => keeper.send(Server.swaps.confirm(Seen.of(held)))
-    :put_away => keeper.send(Server.swaps.close(Seen.of(held)))
-    :correct(to) => {
-      seen = Seen.of(chief.send(Server.overview.one(id)).record)
-      chief.send(Server.binders.correct(seen, to, "Audit"))
-    }
+    :tick(is_ticked) => tick(keeper, "2", held, is_ticked: is_ticked)
+    :confirm => confirm_list(keeper, held)
+    :put_away => put_away(keeper, held)
+    :correct(to) => correct(chief, id, to)
     :inspect(inspector, finds_fault) =>
       inspect(accounts[Int(inspector)].client, id, if finds_fault { [unusable("2")] } else { [] })
     :hand_over(next) => {
@@ -191,10 +190,7 @@ fn send(accounts: [Account], action: Action, person: Person, held: ListId, lates
       _ = chief.send(Server.binders.update(id, Edit.of(was, now)))
     }
     :set_retired(is_retired) => chief.send(Server.binders.set_retired(id, is_retired))
-    :publish => {
-      rewrite_page(chief, "2", "Wording {latest}.")
-      publish(chief)
-    }
+    :publish => publish_wording(chief, "2", "Wording {latest}.")
     :restart => {
       kill()
       start([])

@@ -1,11 +1,11 @@
 // A binder that has findings, through the page.
 import test_tabs { css }
 import server/scenarios
-import ./helpers { add_binder, coded, inspect, missing, open_list, unusable }
-import ./inspections { publish_wording }
+import ./helpers {
+  add_binder, coded, inspect, missing, open_list, press_confirm, publish_wording, unusable,
+}
 import ./main { play }
 import ./sample_handbook { binder_at }
-import ./swap_screens { confirm }
 
 with scenarios, test_tabs
 
@@ -53,7 +53,7 @@ test "a binder with findings needs repair until its keeper confirms the list tha
     for label in ["Put this list away", "Yes, I've moved nothing"] { tab.click(label) }
     expect tab.is_visible("One list repairs this binder") and not tab.is_visible("Up to date")
     tab.click("Open the list")
-    confirm(tab, 2)
+    press_confirm(tab, 2)
     expect tab.texts(css(".standing")) == ["Revision 2 Up to date"]
   })
 }
@@ -75,7 +75,7 @@ test "a keeper who is also behind can take both at once, or just repair" {
     for label in ["Put this list away", "Yes, I've moved nothing"] { tab.click(label) }
     tab.click("Stop at revision 1")
     expect tab.texts(css(".incoming p")) == ["Use water.", "Climb."]
-    confirm(tab, 1)
+    press_confirm(tab, 1)
     expect tab.texts(css(".standing")) == ["Revision 1 1 revision behind since Mar 1, 2027"]
     expect not tab.is_visible("Stop at revision 1")
   })
@@ -91,7 +91,7 @@ test "a binder whose wrong sheet has become right isn't up to date until that's 
       == ["Revision 2 Needs repair: 1 finding 1 revision behind since Mar 1, 2027"]
     tab.click("Open the list")
     expect tab.has_text(css("main"), "there are no pages to swap")
-    confirm(tab, 3)
+    press_confirm(tab, 3)
     expect tab.texts(css(".standing")) == ["Revision 3 Up to date"]
   })
 }

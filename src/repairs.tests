@@ -3,8 +3,11 @@ import calls { Seen }
 import tasks
 import server/scenarios { TestClient, kill, start }
 import ../share/sheet { check_code }
-import ./helpers { begin_inspection, coded, inspect, missing, open_list, unusable }
-import ./inspections { Inspection, correct, findings_of, publish_wording }
+import ./helpers {
+  begin_inspection, coded, confirm_list, correct, findings_of, inspect, logged_revisions, missing,
+  open_list, publish_wording, put_away, tick, unusable,
+}
+import ./inspections { Inspection }
 import ./main { play }
 import ./overview
 import ./sample_handbook { binder_at }
@@ -33,10 +36,6 @@ fn standing(reader: TestClient, id: Str) -> Text {
   "at {it.record.revision}, {it.behind} behind, {it.findings.size} found, {it.pages_out} out, {it.pages_in} in"
 }
 
-fn confirm(keeper: TestClient, listed: SwapList) {
-  keeper.send(Server.swaps.confirm(Seen.of(listed.id)))
-}
-
 test "a list to a binder's own revision repairs it, and only its confirmation clears the findings" {
   play(() => {
     (chief, jan, id) = binder_at(2)
@@ -52,15 +51,15 @@ test "a list to a binder's own revision repairs it, and only its confirmation cl
         "3 out B2168E *",
         "4 out all in E541DF after 2 *",
       ]
-    expect jan.send(Server.swaps.set_ticked("1A", listed.id, true)) fails e and e.kind is :invalid
+    expect tick(jan, "1A", listed.id) fails e and e.kind is :invalid
 
-    jan.send(Server.swaps.close(Seen.of(listed.id)))
+    put_away(jan, listed.id)
     expect findings_of(jan, id).size == 4
-    jan.send(Server.swaps.set_ticked("4", open_list(jan, id, 2).id, true))
-    expect jan.send(Server.swaps.close(Seen.of(listed.id))) fails e and e.message.contains("Finish")
+    tick(jan, "4", open_list(jan, id, 2).id)
+    expect put_away(jan, listed.id) fails e and e.message.contains("Finish")
     kill()
     start([])
-    confirm(jan, listed)
+    confirm_list(jan, listed.id)
     expect standing(jan, id) == "at 2, 0 behind, 0 found, 0 out, 0 in"
     expect open_list(jan, id, 2) fails e and e.message.contains("already had")
     expect chief.send(Server.swaps.list(id)) is none
@@ -86,7 +85,7 @@ test "a commander's inspection sorts out a half-swapped binder" {
   play(() => {
     (chief, jan, id) = binder_at(1)
     earlier = open_list(jan, id, 2)
-    jan.send(Server.swaps.set_ticked("2", earlier.id, true))
+    tick(jan, "2", earlier.id)
     expect inspect(jan, id, [coded("2", "C75EA7")]) fails e and e.kind is :forbidden
     inspect(chief, id, [coded("2", "C75EA7")])
     listed = open_list(jan, id, 2)
@@ -120,10 +119,10 @@ test "any sheet of a missing page is taken out, and a keeper can stop at the bin
     forward = open_list(jan, id, 2)
     expect steps(forward)
       == ["1A in Muster after 1", "2 out all in C75EA7 after 1A *", "3 out all *"]
-    jan.send(Server.swaps.close(Seen.of(forward.id)))
+    put_away(jan, forward.id)
     repair = open_list(jan, id, 1)
     expect steps(repair) == ["2 out all in 8AA04B after 1 *", "3 out all in B2168E after 2 *"]
-    confirm(jan, repair)
+    confirm_list(jan, repair.id)
     expect standing(jan, id) == "at 1, 1 behind, 0 found, 2 out, 2 in"
   })
 }
@@ -146,13 +145,13 @@ test "a wrong sheet that a later revision makes right stays in, unless a list wa
     expect standing(jan, id) == "at 2, 1 behind, 1 found, 0 out, 0 in"
     if repair is some(listed) {
       expect steps(jan.send(Server.swaps.list(id))) == ["2 out 8AA04B in C75EA7 after 1A *"]
-      confirm(jan, listed)
+      confirm_list(jan, listed.id)
       expect standing(jan, id) == "at 2, 1 behind, 0 found, 1 out, 1 in"
       expect steps(open_list(jan, id, 3)) == ["2 out C75EA7 in 8AA04B after 1A"]
     } else {
       empty = open_list(jan, id, 3)
       expect steps(empty).is_empty()
-      confirm(jan, empty)
+      confirm_list(jan, empty.id)
       expect standing(jan, id) == "at 3, 0 behind, 0 found, 0 out, 0 in"
     }
   })
@@ -172,6 +171,6 @@ test "of two inspections and a confirmation that race, just one is recorded" {
     expect statuses.count(status => status == 200) == 1
     winner = statuses.find(200) else panic("there is one")
     expect findings_of(jan, id) == if winner == confirmer { [] } else { ["{winner + 1} missing"] }
-    expect swaps.logged(chief, id) == [if winner == confirmer { 2 } else { 1 }, 1]
+    expect logged_revisions(chief, id) == [if winner == confirmer { 2 } else { 1 }, 1]
   })
 }

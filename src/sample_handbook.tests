@@ -2,7 +2,9 @@
 // Those that need a binder to miss two revisions have the middle edition in between.
 import server/scenarios { TestClient, wait }
 import ./draft
-import ./helpers { add_binder, commander, new_page, publish, remove_page, rewrite_page }
+import ./helpers {
+  add_as, add_binder, commander, new_page, outline_of, publish, remove_page, rewrite_page,
+}
 import ./people { invited }
 
 // Each edition's text, or none if it hasn't got the page. The check codes are 99E8D0 for the siren,
@@ -68,4 +70,18 @@ fn publish_edition(chief: TestClient, note: Str, change: fn(Page) -> (Str?, Str?
   }
 
   publish(chief, note)
+}
+
+// The scenes about typed numbers need gaps between the pages, so they have these instead.
+pub const three_pages: List<Text> = ["10 Alarm", "10A Muster", "20 Fire"]
+
+// Publishes `three_pages`, and returns the commander.
+pub fn publish_three_pages() -> TestClient {
+  chief = commander()
+  expect add_as(chief, "20", "Fire") == "20"
+  expect chief.send(Server.draft.add("20", new_page("Alarm", number: "10"))) == "10"
+  expect chief.send(Server.draft.add("20", new_page("Muster", number: " 10a "))) == "10A"
+  expect outline_of(chief) == three_pages
+  publish(chief)
+  chief
 }

@@ -1,14 +1,14 @@
 // A new wording may shrink to 8 points and no further. An older one stays valid at any size.
-import calls { Edit, Seen }
+import calls { Edit }
 import test_tabs { BrowserTab, css }
 import server/scenarios
 import ./draft
 import ./helpers {
-  add_binder, add_pages, commander, new_page, open_list, publish, rewrite_page, saying,
+  add_binder, add_pages, commander, expect_page_1_on_one_sheet, new_page, open_list, publish,
+  publish_wording, restore_page, rewrite_page, saying, undo_page,
 }
 import ./main { play, play_program, serve_after }
 import ./people { invited }
-import ./printing { expect_page_1_on_one_sheet }
 
 with scenarios, test_tabs
 
@@ -63,9 +63,8 @@ test "an older page in tiny type prints as before, and can be restored without b
     expect_page_1_on_one_sheet(chief)
     expect jan.open_tab("/handbook/1").is_visible("Check code 3FB4B6")
 
-    rewrite_page(chief, "1", form(20))
-    publish(chief)
-    chief.send(Server.draft.restore(Seen.of(chief.send(Server.draft.page("1"))), 1))
+    publish_wording(chief, "1", form(20))
+    restore_page(chief, "1", 1)
     publish(chief)
     expect open_list(jan, id, 3).instructions.is_empty()
   })
@@ -74,18 +73,13 @@ test "an older page in tiny type prints as before, and can be restored without b
 test "an older page in tiny type can be saved as it is, put back or typed again, but not reworded" {
   play_program(with_tiny_page, () => {
     (chief, tiny) = (commander(), saying("Meldunek", form(70)))
-    rewrite_page(chief, "1", form(70))
-    publish(chief)
+    publish_wording(chief, "1", form(70))
     reworded = each(saying("Meldunek", form(69)), saying("Raport", form(70)))
     expect chief.send(Server.draft.update("1", Edit.of(tiny, reworded))) fails e
       and e.message.contains(too_long)
 
     rewrite_page(chief, "1", "Stop.")
-    if each(true, false) {
-      chief.send(Server.draft.undo(Seen.of(chief.send(Server.draft.page("1")))))
-    } else {
-      rewrite_page(chief, "1", form(70))
-    }
+    if each(true, false) { undo_page(chief, "1") } else { rewrite_page(chief, "1", form(70)) }
 
     expect chief.send(Server.draft.page("1")).content == tiny
   })

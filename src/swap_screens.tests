@@ -1,19 +1,16 @@
 // A keeper swaps pages, through the page.
-import calls { Seen }
-import test_tabs { BrowserTab, css }
+import test_tabs { css }
 import server/scenarios { wait }
-import ./helpers { add_binder, add_pages, commander, open_list, publish, rewrite_page }
+import ./helpers {
+  add_binder, add_pages, commander, logged_revisions, open_list, press_confirm, publish,
+  publish_wording, put_away,
+}
 import ./main { play }
 import ./people { invited }
 import ./sample_handbook { binder_two_behind }
-import ./swaps { ListId, logged }
+import ./swaps { ListId }
 
 with scenarios, test_tabs
-
-pub fn confirm(tab: BrowserTab, revision: Int) {
-  tab.click("Confirm revision {revision}")
-  tab.click("Yes, record it")
-}
 
 test "a keeper follows one list for two missed revisions, and the commander watches" {
   play(() => {
@@ -54,13 +51,12 @@ test "a list on the screen stays put when another revision is published" {
     (chief, jan, id) = binder_two_behind()
     tab = jan.open_tab("/binders/{id}")
     tab.click("Open the list")
-    rewrite_page(chief, "2", "Use powder.")
-    publish(chief)
+    publish_wording(chief, "2", "Use powder.")
     if each(true, false) { tab.reload() } else { wait(15s) }
     expect tab.has_text(css(".alert"), "Revision 4 has been published too.")
     expect tab.texts(css(".incoming p")) == ["Count the crew.", "Use foam."]
 
-    confirm(tab, 3)
+    press_confirm(tab, 3)
     expect tab.texts(css(".standing")) == ["Revision 3 1 revision behind since Mar 3, 2027"]
     tab.click("Open the list")
     expect tab.texts(css(".incoming p")) == ["Use powder."]
@@ -79,7 +75,7 @@ test "a keeper can stop at an earlier revision, or put an untouched list away" {
       == ["2 pages to take out 1 2", "4 pages to put in 1 1A 2 3A"]
     expect tab.is_visible("Afterwards the binder has 6 pages.")
     expect tab.is_visible("Swapping to revision 2: 0 of 4 done")
-    confirm(tab, 2)
+    press_confirm(tab, 2)
     expect tab.is_visible("You'll take out 4 pages and put in 2 pages.")
   })
 }
@@ -107,17 +103,14 @@ test "an empty binder gets every page, and later changes that cancel out get non
     tab.click("Open the list")
     expect tab.texts(css(".glance > div")) == ["Nothing to take out", "2 pages to put in 1 2"]
     expect tab.texts(css(".move"))[0].ends_with("at the front.")
-    confirm(tab, 1)
+    press_confirm(tab, 1)
 
-    for body in ["Second wording.", "First wording."] {
-      rewrite_page(chief, "1", body)
-      publish(chief)
-    }
+    for body in ["Second wording.", "First wording."] { publish_wording(chief, "1", body) }
 
     tab.reload()
     tab.click("Open the list")
     expect tab.has_text(css("main"), "The changes cancel out") and tab.count(css(".paper")) == 0
-    confirm(tab, 3)
+    press_confirm(tab, 3)
     expect tab.texts(css(".standing")) == ["Revision 3 Up to date"]
   })
 }
@@ -128,12 +121,12 @@ test "a yes that was meant for one list doesn't confirm another" {
     tab = jan.open_tab("/binders/{id}")
     tab.click("Stop at revision 2")
     tab.click("Confirm revision 2")
-    jan.send(Server.swaps.close(Seen.of(ListId { binder_id: id, from: 1, to: 2 })))
+    put_away(jan, ListId { binder_id: id, from: 1, to: 2 })
     wait(each(0s, 15s))
     _ = open_list(jan, id, 3)
     wait(each(0s, 15s))
     if tab.is_visible("Yes, record it") { tab.click("Yes, record it") }
-    expect logged(chief, id) == [1]
+    expect logged_revisions(chief, id) == [1]
   })
 }
 
@@ -143,9 +136,9 @@ test "a confirmation is recorded once, whatever the network does" {
     tab = jan.open_tab("/binders/{id}")
     tab.click("Open the list")
     tab.set_network(each(:lost_request(1), :lost_reply(1), :repeat(5s)))
-    confirm(tab, 3)
+    press_confirm(tab, 3)
     wait(45s)
-    expect logged(chief, id) == [3, 1] and tab.is_visible("There's nothing to swap.")
+    expect logged_revisions(chief, id) == [3, 1] and tab.is_visible("There's nothing to swap.")
   })
 }
 

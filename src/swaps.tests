@@ -1,7 +1,10 @@
 import tasks
 import server/scenarios { TestClient, anonymous, kill, start }
 import ./binders
-import ./helpers { add_binder, add_pages, commander, open_list, publish, rewrite_page }
+import ./helpers {
+  add_binder, add_pages, commander, confirm_list, correct, logged_revisions, open_list, publish,
+  publish_wording, put_away, tick,
+}
 import ./main { play }
 import ./overview
 import ./people { invited }
@@ -10,10 +13,6 @@ import ./sample_handbook { binder_two_behind }
 with scenarios
 
 fn numbers(listed: SwapList) -> List<Text> { listed.instructions.map(it => copy it.step.number) }
-
-pub fn logged(chief: TestClient, id: Str) -> List<Int> {
-  chief.send(Server.overview.log(id)).map(entry => entry.revision)
-}
 
 test "a list leaves out a page that was changed back, and one that came and went" {
   play(() => {
@@ -29,13 +28,12 @@ test "a confirmation records the revision shown, after another is published and 
   play(() => {
     (chief, jan, id) = binder_two_behind()
     listed = open_list(jan, id, 3)
-    rewrite_page(chief, "4", "Second wording.")
-    publish(chief)
+    publish_wording(chief, "4", "Second wording.")
     kill()
     start([])
     expect jan.send(Server.swaps.list(id)) == listed
-    jan.send(Server.swaps.confirm(Seen.of(listed.id)))
-    expect logged(chief, id) == [3, 1] and numbers(open_list(jan, id, 4)) == ["4"]
+    confirm_list(jan, listed.id)
+    expect logged_revisions(chief, id) == [3, 1] and numbers(open_list(jan, id, 4)) == ["4"]
   })
 }
 
@@ -43,10 +41,10 @@ test "a confirmation leaves the keeper's other binder, and its ticks, alone" {
   play(() => {
     (chief, jan, id) = binder_two_behind()
     other_id = add_binder(chief, "Zabrze", people.id_of(chief, "jan"), 1)
-    jan.send(Server.swaps.set_ticked("2", open_list(jan, other_id, 3).id, true))
+    tick(jan, "2", open_list(jan, other_id, 3).id)
     other_list = jan.send(Server.swaps.list(other_id))
-    jan.send(Server.swaps.confirm(Seen.of(open_list(jan, id, 3).id)))
-    expect logged(chief, id) == [3, 1] and logged(chief, other_id) == [1]
+    confirm_list(jan, open_list(jan, id, 3).id)
+    expect logged_revisions(chief, id) == [3, 1] and logged_revisions(chief, other_id) == [1]
     expect jan.send(Server.swaps.list(other_id)) == other_list
   })
 }
@@ -54,14 +52,14 @@ test "a confirmation leaves the keeper's other binder, and its ticks, alone" {
 test "a keeper can't confirm a list that they haven't opened, or open one that makes no sense" {
   play(() => {
     (_, jan, id) = binder_two_behind()
-    unseen = Seen.of(ListId { binder_id: id, from: 1, to: 3 })
-    expect jan.send(Server.swaps.confirm(unseen)) fails e and e.kind is :invalid
+    unseen = ListId { binder_id: id, from: 1, to: 3 }
+    expect confirm_list(jan, unseen) fails e and e.kind is :invalid
     expect open_list(jan, id, 1) fails e and e.message.contains("already had")
     expect open_list(jan, id, 4) fails e and e.message.contains("hasn't been published")
     listed = open_list(jan, id, 2)
     expect open_list(jan, id, 3) fails e and e.message.contains("already open")
-    expect jan.send(Server.swaps.confirm(unseen)) fails e and e.kind is :invalid
-    expect jan.send(Server.swaps.set_ticked("4", listed.id, true)) fails e and e.kind is :invalid
+    expect confirm_list(jan, unseen) fails e and e.kind is :invalid
+    expect tick(jan, "4", listed.id) fails e and e.kind is :invalid
   })
 }
 
@@ -76,9 +74,9 @@ test "nobody but its keeper works on a binder's list" {
     ]
     for (other, kind) in others {
       expect other.send(Server.swaps.open(id, 3)) fails e and e.kind == kind
-      expect other.send(Server.swaps.set_ticked("2", list_id, true)) fails e and e.kind == kind
-      expect other.send(Server.swaps.confirm(Seen.of(list_id))) fails e and e.kind == kind
-      expect other.send(Server.swaps.close(Seen.of(list_id))) fails e and e.kind == kind
+      expect tick(other, "2", list_id) fails e and e.kind == kind
+      expect confirm_list(other, list_id) fails e and e.kind == kind
+      expect put_away(other, list_id) fails e and e.kind == kind
     }
   })
 }
@@ -92,15 +90,15 @@ fn hand_over(chief: TestClient, id: Str, keeper_id: Str) {
 test "a list that has been started can't be put away, and passes to a new keeper" {
   play(() => {
     ((chief, jan, id), (ola, ola_id)) = (binder_two_behind(), invited("ola"))
-    seen = Seen.of(open_list(jan, id, 3).id)
-    jan.send(Server.swaps.set_ticked("2", seen.value, true))
-    expect jan.send(Server.swaps.close(seen)) fails e and e.message.contains("Finish it")
+    list_id = open_list(jan, id, 3).id
+    tick(jan, "2", list_id)
+    expect put_away(jan, list_id) fails e and e.message.contains("Finish it")
 
     hand_over(chief, id, ola_id)
-    expect jan.send(Server.swaps.confirm(seen)) fails e and e.kind is :not_found
+    expect confirm_list(jan, list_id) fails e and e.kind is :not_found
     listed = ola.send(Server.swaps.list(id)) else panic("it's still open")
     expect listed.instructions.map(it => it.is_ticked) == [false, true, false]
-    ola.send(Server.swaps.confirm(seen))
+    confirm_list(ola, list_id)
   })
 }
 
@@ -110,28 +108,24 @@ test "a list whose tick was taken off stays open, so the next list takes that sh
     add_pages(chief, ["Alarm"])
     publish(chief)
     id = add_binder(chief, "Bytom", jan_id, 1)
-    rewrite_page(chief, "1", "Second wording.")
-    publish(chief)
-    seen = Seen.of(open_list(jan, id, 2).id)
-    for is_ticked in [true, false] {
-      jan.send(Server.swaps.set_ticked("1", seen.value, is_ticked))
-    }
+    publish_wording(chief, "1", "Second wording.")
+    list_id = open_list(jan, id, 2).id
+    for is_ticked in [true, false] { tick(jan, "1", list_id, is_ticked: is_ticked) }
 
-    rewrite_page(chief, "1", "First wording.")
-    publish(chief)
+    publish_wording(chief, "1", "First wording.")
 
-    expect jan.send(Server.swaps.close(seen)) fails e and e.message.contains("ask a commander")
+    expect put_away(jan, list_id) fails e and e.message.contains("ask a commander")
     kill()
     start([])
-    expect jan.send(Server.swaps.close(seen)) fails e and e.message.contains("ask a commander")
+    expect put_away(jan, list_id) fails e and e.message.contains("ask a commander")
     hand_over(chief, id, ola_id)
-    expect ola.send(Server.swaps.close(seen)) fails e and e.message.contains("ask a commander")
+    expect put_away(ola, list_id) fails e and e.message.contains("ask a commander")
 
-    ola.send(Server.swaps.confirm(seen))
+    confirm_list(ola, list_id)
     next = open_list(ola, id, 3)
-    expect logged(chief, id) == [2, 1] and numbers(next) == ["1"]
+    expect logged_revisions(chief, id) == [2, 1] and numbers(next) == ["1"]
     expect next.instructions[0].step.take_out?.body == "Second wording."
-    ola.send(Server.swaps.close(Seen.of(next.id)))
+    put_away(ola, next.id)
     expect ola.send(Server.swaps.list(id)) is none
   })
 }
@@ -139,11 +133,10 @@ test "a list whose tick was taken off stays open, so the next list takes that sh
 test "a correction closes the open list, which began from the wrong pages" {
   play(() => {
     (chief, jan, id) = binder_two_behind()
-    stale = Seen.of(open_list(jan, id, 3).id)
-    record = Seen.of(chief.send(Server.overview.one(id)).record)
-    chief.send(Server.binders.correct(record, 2, "Audit"))
+    stale = open_list(jan, id, 3).id
+    correct(chief, id, 2)
     expect numbers(open_list(jan, id, 3)) == ["1", "2", "3", "3A"]
-    expect jan.send(Server.swaps.confirm(stale)) fails e and e.message.contains("since you saw it")
+    expect confirm_list(jan, stale) fails e and e.message.contains("since you saw it")
   })
 }
 
@@ -158,7 +151,7 @@ test "of two confirmations and a correction that race, just one is recorded" {
     }))
 
     expect statuses.count(status => status == 200) == 1
-    expect logged(chief, id) == [if statuses[0] == 200 { 0 } else { 3 }, 1]
+    expect logged_revisions(chief, id) == [if statuses[0] == 200 { 0 } else { 3 }, 1]
   })
 }
 
@@ -189,6 +182,6 @@ test "a confirmation is saved once, even if the server crashes or its disk fails
     same_call = jan.with_header("idempotency-key", "confirmation")
     _ = simulate(() => same_call.post_call(confirming))
     same_call.send(confirming)
-    expect logged(chief, id) == [3, 1]
+    expect logged_revisions(chief, id) == [3, 1]
   })
 }

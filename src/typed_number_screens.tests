@@ -1,12 +1,12 @@
 // A commander types a new page's number, through the page.
 import test_tabs { BrowserTab, css }
 import server/scenarios { wait }
-import ./draft { listed }
-import ./helpers { add_binder, commander, publish, remove_page }
+import ./helpers {
+  add_as, add_binder, commander, malformed_numbers, outline_of, press_confirm, publish, remove_page,
+}
 import ./main { play }
 import ./people { invited }
-import ./swap_screens { confirm }
-import ./typed_numbers { add_as, malformed, publish_three_pages, three_pages }
+import ./sample_handbook { publish_three_pages, three_pages }
 
 with scenarios, test_tabs
 
@@ -49,14 +49,14 @@ test "a commander enters pages 20, 10 and 10A, and a keeper files them and then 
     keepers.click("Open the list")
     expect keepers.texts(css(".move")).map(it => copy it.cut(',').1 else "")
       == [" at the front.", " after page 10.", " after page 10A."]
-    confirm(keepers, 1)
+    press_confirm(keepers, 1)
 
     add_page(tab, "15", "Gas", "Cut the power.")
     publish(chief)
     keepers.reload()
     keepers.click("Open the list")
     expect keepers.texts(css(".move")) == ["Put in the sheet with code 8D010E, after page 10A."]
-    confirm(keepers, 2)
+    press_confirm(keepers, 2)
     keepers.click("Inspect it")
     expect keepers.texts(css(".entry .page-number")) == ["10", "10A", "15", "20"]
   })
@@ -94,7 +94,7 @@ test "a refusal is shown at the number, and keeps all that was typed" {
     tab = chief.open_tab("/draft/new")
     tab.type("Place", "After page 10, Alarm")
     fill_in(tab, "", "Gas", "Cut the power.")
-    for number in malformed + ["10a"] {
+    for number in malformed_numbers + ["10a"] {
       tab.type("Number", number)
       tab.click("Add to the draft")
       expect refusal(tab).contains(if number == "10a" { "“Muster”" } else { "such as 12 or 12A" })
@@ -102,7 +102,7 @@ test "a refusal is shown at the number, and keeps all that was typed" {
     }
 
     tab.type("Number", "")
-    expect tab.value("Place") == "10" and listed(chief) == three_pages
+    expect tab.value("Place") == "10" and outline_of(chief) == three_pages
   })
 }
 
@@ -120,7 +120,7 @@ test "the second commander to add a page 30 still has their typing, and adds it 
     expect in_form(second) == ["30", "Pumps", "Start both."]
     second.type("Number", "31")
     second.click("Add to the draft")
-    expect listed(chief) == three_pages + ["30 Gas", "31 Pumps"]
+    expect outline_of(chief) == three_pages + ["30 Gas", "31 Pumps"]
   })
 }
 

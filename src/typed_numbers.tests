@@ -1,35 +1,18 @@
 // A commander types a new page's number. typed_number_screens.tests does it through the page.
-import calls { Seen }
 import tasks
 import server/scenarios { TestClient }
-import ./draft { listed }
+import ./draft
 import ./helpers {
-  add_binder, begin_inspection, commander, insert_page, new_page, open_list, publish, remove_page,
+  add_as, add_binder, begin_inspection, commander, confirm_list, insert_page, malformed_numbers,
+  new_page, open_list, outline_of, publish, remove_page, restore_page, reviewed_version,
   rewrite_page, saying,
 }
 import ./main { play }
 import ./people { invited }
 import ./publishing
-import ./swaps
+import ./sample_handbook { publish_three_pages, three_pages }
 
 with scenarios
-
-pub fn add_as(chief: TestClient, number: Str, title: Str, body: Str = "First wording.") -> Text {
-  chief.send(Server.draft.add(none, new_page(title, body, number: number)))
-}
-
-pub const three_pages: List<Text> = ["10 Alarm", "10A Muster", "20 Fire"]
-
-// Publishes `three_pages`, and returns the commander.
-pub fn publish_three_pages() -> TestClient {
-  chief = commander()
-  expect add_as(chief, "20", "Fire") == "20"
-  expect chief.send(Server.draft.add("20", new_page("Alarm", number: "10"))) == "10"
-  expect chief.send(Server.draft.add("20", new_page("Muster", number: " 10a "))) == "10A"
-  expect listed(chief) == three_pages
-  publish(chief)
-  chief
-}
 
 fn numbers(chief: TestClient) -> Text {
   chief.send(Server.draft.outline()).map(entry => entry.number).join(" ")
@@ -61,24 +44,20 @@ test "a typed number ignores a place that has gone, and spaces of any kind" {
   })
 }
 
-pub const malformed: List<Text> = [
-  "0", "0A", "012", "10000", "-3", "A", "1 2", "12AB", "12A1", "12.1", "12I", "12o", "12Ż",
-]
-
 test "any other number is refused, and an earlier review can still be published" {
   play(() => {
     chief = publish_three_pages()
     rewrite_page(chief, "20", "Second wording.")
-    reviewed = Seen.of(chief.send(Server.publishing.review()).draft_version)
+    reviewed = reviewed_version(chief)
 
     // The capitals of the last two are in A to Z.
-    for number in malformed + ["12ſ", "12ß"] {
+    for number in malformed_numbers + ["12ſ", "12ß"] {
       expect add_as(chief, number, "Gas") fails e
         and e.field == "number"
         and e.message.contains("such as 12 or 12A")
     }
 
-    expect listed(chief) == three_pages
+    expect outline_of(chief) == three_pages
     expect chief.send(Server.publishing.publish(reviewed, "Foam")) == 2
   })
 }
@@ -105,7 +84,7 @@ test "of two commanders who add one number at once, just one gets it" {
 
     winner = answers.find("30A") else panic("neither was accepted")
     expect answers[1 - winner] == "Page 30A is already “{titles[winner]}”. Choose another number."
-    expect listed(chiefs[0]) == ["30A {titles[winner]}"]
+    expect outline_of(chiefs[0]) == ["30A {titles[winner]}"]
   })
 }
 
@@ -120,8 +99,8 @@ test "a published number doesn't go to a new page, though its own can be restore
       and e.message.starts_with("Page 10 has been published before")
     expect chief.send(Server.draft.outline()) == outline
 
-    chief.send(Server.draft.restore(Seen.of(chief.send(Server.draft.page("10"))), 1))
-    expect listed(chief) == three_pages
+    restore_page(chief, "10", 1)
+    expect outline_of(chief) == three_pages
   })
 }
 
@@ -132,7 +111,7 @@ test "a typed page is like any other in lists and inspections, and its neighbors
     first = open_list(jan, id, 1)
     expect first.instructions.map(it => "{it.step.number} after {it.goes_after else "none"}")
       == ["10 after none", "10A after 10", "20 after 10A"]
-    jan.send(Server.swaps.confirm(Seen.of(first.id)))
+    confirm_list(jan, first.id)
 
     _ = add_as(chief, "15", "Gas", "Cut the power.")
     publish(chief)
@@ -140,7 +119,7 @@ test "a typed page is like any other in lists and inspections, and its neighbors
     [only] = second.instructions else panic("it should have one step")
     expect only.step.number == "15" and only.goes_after == "10A" and only.step.take_out is none
     expect only.step.put_in == saying("Gas", "Cut the power.")
-    jan.send(Server.swaps.confirm(Seen.of(second.id)))
+    confirm_list(jan, second.id)
     expect begin_inspection(jan, id).start.entries.map(it => it.number) == ["10", "10A", "15", "20"]
 
     for number in ["", "16", "10"] {

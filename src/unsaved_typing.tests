@@ -1,10 +1,9 @@
 // Unsaved typing belongs to the page that it was typed in, whatever becomes of that page's number.
-import calls { Seen }
 import test_tabs { BrowserTab, css }
 import server/scenarios { TestClient, wait }
 import ../share/sheet { Content }
 import ./draft
-import ./helpers { add_pages, commander, new_page, publish, remove_page, saying }
+import ./helpers { add_pages, commander, new_page, publish, remove_page, saying, undo_page }
 import ./main { play }
 import ./people { invited }
 
@@ -120,7 +119,7 @@ test "typing returns to its own page, even once that's published, removed and pu
     tab = type_and_return(chief, "Text", () => {
       publish(deputy)
       remove_page(deputy, "2")
-      deputy.send(Server.draft.undo(Seen.of(deputy.send(Server.draft.page("2")))))
+      undo_page(deputy, "2")
     })
 
     expect in_editor(tab) == ("Fire", typing)

@@ -1,11 +1,12 @@
 // Characters that can't be seen on paper never reissue a page. Page 4 is "Gas", "Cut the power."
-import calls { Edit, Seen }
+import calls { Edit }
 import server/scenarios { TestClient, start }
 import ../share/sheet { Content }
 import ./draft
 import ./handbook
-import ./helpers { commander, insert_page, publish, rewrite_page, saying }
-import ./inspections
+import ./helpers {
+  commander, insert_page, publish, publish_wording, restore_page, rewrite_page, saying, undo_page,
+}
 import ./main { play, play_program, serve_after }
 import ./publishing
 import ./revisions
@@ -74,10 +75,10 @@ test "restoring a wording that reads as the latest does is no change" {
   play_program(older_release, () => {
     chief = commander()
     publish(chief)
-    inspections.publish_wording(chief, "4", "Withdraw.")
+    publish_wording(chief, "4", "Withdraw.")
     draft_as_older_release(gas.body)
     publish(chief)
-    chief.send(Server.draft.restore(Seen.of(chief.send(Server.draft.page("4"))), 1))
+    restore_page(chief, "4", 1)
     expect change_count(chief) == 0
   })
 }
@@ -89,7 +90,7 @@ test "an unseen change that an older release left in the draft isn't published" 
     draft_as_older_release(gas.body)
     _ = insert_page(chief, "4", "Pumps")
     expect publish(chief) fails e and e.message.starts_with("Page 4 differs")
-    chief.send(Server.draft.undo(Seen.of(chief.send(Server.draft.page("4")))))
+    undo_page(chief, "4")
     publish(chief)
     expect chief.send(Server.revisions.details(2)).publication.page_numbers == ["5"]
   })
