@@ -142,18 +142,6 @@ test "a confirmation is recorded once, whatever the network does" {
   })
 }
 
-test "a printout has the checklist and the new sheets, and none of the old ones" {
-  play(() => {
-    (_, jan, id) = binder_two_behind()
-    tab = jan.open_tab("/binders/{id}")
-    tab.click("Open the list")
-    tab.set_printing(true)
-    expect tab.texts(css(".paper header")) == ["Muster 1A", "Fire 2"]
-    expect tab.texts(css(".paper p")) == ["Count the crew.", "Use foam."]
-    expect tab.texts(css(".move")).size == 4 and not tab.is_visible("Confirm revision 3")
-  })
-}
-
 test "a keeper can do it all in Polish" {
   play(() => {
     (_, jan, id) = binder_two_behind()

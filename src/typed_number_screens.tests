@@ -2,7 +2,7 @@
 import test_tabs { BrowserTab, css }
 import server/scenarios { wait }
 import ./helpers {
-  add_as, add_binder, commander, malformed_numbers, outline_of, press_confirm, publish, remove_page,
+  add_binder, commander, malformed_numbers, outline_of, press_confirm, publish, remove_page,
 }
 import ./main { play }
 import ./people { invited }
@@ -141,19 +141,6 @@ test "a number survives a reload, isn't offered again, and is free once its page
     add_page(tab, "40", "Pumps", "Start both.")
     expect tab.address() == "/draft/pages/40"
     expect tab.value("Title") == "Pumps" and tab.value("Text") == "Start both."
-  })
-}
-
-test "unsaved typing stays out of another page that's given its number" {
-  play(() => {
-    (chief, (deputy, _)) = (commander(), invited("deputy", :commander))
-    _ = add_as(chief, "40", "Gas")
-    tab = chief.open_tab("/draft/pages/40")
-    tab.type("Text", "Half a sente")
-    remove_page(deputy, "40")
-    _ = add_as(deputy, "40", "Pumps", "Start both.")
-    if each(true, false) { tab.reload() } else { wait(15s) }
-    expect tab.value("Text") == "Start both." and tab.screen().contains("Half a sente")
   })
 }
 

@@ -3,7 +3,9 @@ import test_tabs { BrowserTab, css }
 import server/scenarios { TestClient, wait }
 import ../share/sheet { Content }
 import ./draft
-import ./helpers { add_pages, commander, new_page, publish, remove_page, saying, undo_page }
+import ./helpers {
+  add_as, add_pages, commander, new_page, publish, remove_page, rewrite_page, saying, undo_page,
+}
 import ./main { play }
 import ./people { invited }
 
@@ -46,6 +48,41 @@ fn replace_page(deputy: TestClient, content: Content) {
   expect deputy.send(Server.draft.add("1", new_page(content.title, content.body))) == "2"
 }
 
+test "what was typed in a page that's then removed doesn't turn up in the next new page" {
+  play(() => {
+    chief = commander()
+    add_pages(chief, ["Alarm", "Fire"])
+    tab = chief.open_tab("/draft/pages/2")
+    tab.type("Text", "Use the extinguisher.")
+    for label in ["Remove", "Remove it", "New page"] { tab.click(label) }
+    tab.type("Title", "Gas")
+    tab.type("Text", "Cut the power.")
+    tab.click("Add to the draft")
+    expect tab.address() == "/draft/pages/2" and tab.value("Text") == "Cut the power."
+  })
+}
+
+test "what was typed in a page that another commander removes stays out of the next new page" {
+  play(() => {
+    (chief, (deputy, _)) = (commander(), invited("deputy", :commander))
+    add_pages(chief, ["Alarm", "Fire"])
+    tab = chief.open_tab("/draft/pages/2")
+    tab.type("Text", "Use the extinguisher.")
+    remove_page(deputy, "2")
+    wait(15s)
+    expect tab.screen().contains("Use the extinguisher.")
+
+    tab.click("New page")
+    tab.type("Title", "Gas")
+    tab.type("Text", "Cut the power.")
+    tab.click("Add to the draft")
+    expect tab.address() == "/draft/pages/2"
+    expect tab.value("Title") == "Gas" and tab.value("Text") == "Cut the power."
+    tab.reload()
+    expect tab.value("Title") == "Gas" and tab.value("Text") == "Cut the power."
+  })
+}
+
 test "a page that takes a number has just its own text, and the old typing can still be read" {
   set_time_limit(2m)
   play(() => {
@@ -62,6 +99,19 @@ test "a page that takes a number has just its own text, and the old typing can s
 
     tab.click("Save to the draft")
     expect chief.send(Server.draft.page("2")).content == next
+  })
+}
+
+test "unsaved typing stays out of another page that's given its number" {
+  play(() => {
+    (chief, (deputy, _)) = (commander(), invited("deputy", :commander))
+    _ = add_as(chief, "40", "Gas")
+    tab = chief.open_tab("/draft/pages/40")
+    tab.type("Text", typing)
+    remove_page(deputy, "40")
+    _ = add_as(deputy, "40", "Pumps", "Start both.")
+    if each(true, false) { tab.reload() } else { wait(15s) }
+    expect tab.value("Text") == "Start both." and tab.screen().contains(typing)
   })
 }
 
@@ -123,6 +173,60 @@ test "typing returns to its own page, even once that's published, removed and pu
     })
 
     expect in_editor(tab) == ("Fire", typing)
+  })
+}
+
+// Page 1 has been published and changed since, and has something unsaved in one of its fields.
+fn tab_with_typing(chief: TestClient) -> BrowserTab {
+  add_pages(chief, ["Alarm"])
+  publish(chief)
+  rewrite_page(chief, "1", "Second wording.")
+  tab = chief.open_tab("/draft/pages/1")
+  tab.type(each("Title", "Text"), typing)
+  tab
+}
+
+fn go_back_to_published(tab: BrowserTab) {
+  presses: List<Text> =
+    each(["Undo changes", "Put it back"], ["Remove", "Remove it", "Undo changes"])
+  for label in presses { tab.click(label) }
+}
+
+test "once a commander agrees to lose a page's text, its editor has just what the draft has" {
+  play(() => {
+    tab = tab_with_typing(commander())
+    if each(true, false) { tab.reload() }
+    go_back_to_published(tab)
+    expect tab.value("Title") == "Alarm" and tab.value("Text") == "First wording."
+    tab.reload()
+    expect not tab.screen().contains(typing)
+  })
+}
+
+test "an edit that follows an undo is saved, and isn't taken for a conflict" {
+  play(() => {
+    chief = commander()
+    tab = tab_with_typing(chief)
+    go_back_to_published(tab)
+    tab.type("Text", "Third wording.")
+    tab.click("Save to the draft")
+    expect chief.send(Server.draft.page("1")).content == saying("Alarm", "Third wording.")
+  })
+}
+
+test "typing is kept if someone else removes the page, or if an undo is refused" {
+  play(() => {
+    chief = commander()
+    tab = tab_with_typing(chief)
+    if each(true, false) {
+      remove_page(chief, "1")
+    } else {
+      rewrite_page(chief, "1", "Third wording.")
+      for label in ["Undo changes", "Put it back"] { tab.click(label) }
+    }
+
+    wait(15s)
+    expect tab.screen().contains(typing)
   })
 }
 
