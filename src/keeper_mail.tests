@@ -1,6 +1,6 @@
 import server/scenarios { checkpoint, last_as_reply, wait }
 import ./binders
-import ./helpers { add_binder, add_pages, commander, inspect, missing, publish }
+import ./helpers { add_binder, add_pages, commander, inspect, missing, publish, publish_wording }
 import ./main { play }
 import ./people { invited }
 import ./sample_handbook { binder_at }
@@ -44,6 +44,28 @@ test "a keeper is mailed just when someone else saves an inspection with finding
     body = last_as_reply(to_jan).body
     expect body.contains("- Bytom, Duty room") and body.contains("https://app.example")
     expect body.contains("Kontrola") and body.contains("An inspection")
+  })
+}
+
+test "an inspection and then a publication send a mail each" with scenarios {
+  play(() => {
+    (chief, _, id) = binder_at(1)
+    since = checkpoint()
+    inspect(chief, id, [missing("2")])
+    publish_wording(chief, "4", "Withdraw.")
+    wait(1m)
+    mails = since.outgoing_calls("MAIL jan@example.com").map(it => last_as_reply([it]))
+    ending = "\n\n- Bytom, Duty room\n\nhttps://app.example\n"
+    expect mails.map(it => (it.header("subject"), it.body)).sorted() == [
+      (
+        "Segregator wymaga naprawy / Binder needs repair",
+        "Kontrola wykazała usterki w tym segregatorze. / An inspection found that this binder needs repair.{ending}",
+      ),
+      (
+        "Wydanie 3 / Revision 3",
+        "Te segregatory wymagają aktualizacji. / These binders need updating.{ending}",
+      ),
+    ]
   })
 }
 

@@ -19,13 +19,15 @@ fn has_typing(tab: BrowserTab) -> Bool {
   tab.value("Title") == "Lamps" and tab.value("Text") == "Check them."
 }
 
+fn look_at(tab: BrowserTab, title: Str) { tab.click(css(".outline a", showing: title)) }
+
 // Leaves the tab on page 4.
 fn half_write_after_page_2(chief: TestClient) -> BrowserTab {
   tab = chief.open_tab("/draft")
   tab.click("New page")
   tab.type("Place", "After page 2, Fire")
   half_write(tab)
-  tab.click(css(".outline a", showing: "Gas"))
+  look_at(tab, "Gas")
   tab
 }
 
@@ -71,6 +73,60 @@ test "a page whose place is gone isn't added until it has another, or a number" 
     (field, entry, number) = each(("Place", "At the front", "0A"), ("Number", "7", "7"))
     tab.type(field, entry)
     expect not tab.screen().contains(is_gone) and add(tab) == number
+  })
+}
+
+test "a place that was gone is back once its page is" {
+  play(() => {
+    chief = binder_at(1).0
+    tab = half_write_after_page_2(chief)
+    remove_page(chief, "2")
+    tab.click("New page")
+    wait(15s)
+    expect tab.is_visible(is_gone)
+    look_at(tab, "Fire")
+    for label in ["Undo changes", "New page"] { tab.click(label) }
+    expect has_typing(tab) and not tab.screen().contains(is_gone) and add(tab) == "2A"
+  })
+}
+
+test "an address that names no page has a place that's gone" {
+  play(() => {
+    chief = binder_at(1).0
+    tab = chief.open_tab("/draft/new?after=77")
+    expect tab.is_visible(is_gone)
+    half_write(tab)
+    expect tab.is_visible(is_gone) and add(tab) == "none" and outline_of(chief) == four_pages
+  })
+}
+
+test "a place comes back behind a typed number, and counts once that's cleared" {
+  play(() => {
+    tab = binder_at(1).0.open_tab("/draft/pages/1A")
+    tab.click("Insert a page after")
+    half_write(tab)
+    tab.type("Number", "7")
+    look_at(tab, "Gas")
+    tab.click("New page")
+    expect tab.value("Number") == "7" and tab.is_disabled("Place")
+    tab.type("Number", "")
+    expect add(tab) == "1B"
+  })
+}
+
+test "with nothing typed, a chosen place comes back, and one from the address doesn't" {
+  play(() => {
+    tab = binder_at(1).0.open_tab("/draft/pages/1")
+    tab.click("Insert a page after")
+    expect tab.value("Place") == "1"
+    look_at(tab, "Gas")
+    tab.click("New page")
+    expect tab.value("Place") == "4"
+
+    tab.type("Place", "At the front")
+    look_at(tab, "Gas")
+    tab.click("New page")
+    expect tab.value("Place") == "" and tab.count(css("form .place-notice")) == 0
   })
 }
 
@@ -154,9 +210,7 @@ test "however the form is left and reached, the page goes where it was last put"
 }
 
 fn travel(chief: TestClient, edit tab: BrowserTab, trip: Trip) {
-  if trip is :back | :new_page | :insert_after_2 | :back_twice {
-    tab.click(css(".outline a", showing: "Fire"))
-  }
+  if trip is :back | :new_page | :insert_after_2 | :back_twice { look_at(tab, "Fire") }
 
   match trip {
     :reload => tab.reload()
@@ -197,10 +251,33 @@ test "a page that's being written at the end stays behind another's, until its f
   })
 }
 
+test "a page that's being written at the end stays there when the last page is removed" {
+  play(() => {
+    chief = binder_at(1).0
+    tab = chief.open_tab("/draft/new")
+    half_write(tab)
+    remove_page(chief, "4")
+    wait(15s)
+    expect tab.value("Place") == "2" and not tab.screen().contains(is_gone) and add(tab) == "5"
+  })
+}
+
+test "a page that was put after the last one by choice doesn't follow the end" {
+  play(() => {
+    chief = binder_at(1).0
+    tab = chief.open_tab("/draft/new")
+    half_write(tab)
+    for place in ["After page 2, Fire", "After page 4, Gas"] { tab.type("Place", place) }
+    expect insert_page(chief, "4", "Pumps") == "5"
+    wait(15s)
+    expect tab.value("Place") == "4" and add(tab) == "4A"
+  })
+}
+
 test "typing that's discarded takes its place with it" {
   play(() => {
     tab = half_write_after_page_2(binder_at(1).0)
-    tab.click(css(".outline a", showing: "Muster"))
+    look_at(tab, "Muster")
     (link, number) = each(("New page", "5"), ("Insert a page after", "1B"))
     for label in [link, "Discard"] { tab.click(label) }
     half_write(tab)

@@ -83,6 +83,29 @@ test "a keeper who is also behind can take both at once, or just repair" {
   })
 }
 
+test "a list that stops short mends the findings too, while the overview counts to the latest" {
+  play(() => {
+    (chief, jan, id) = binder_at(1)
+    publish_wording(chief, "4", "Withdraw.")
+    inspect(jan, id, [missing("1"), unusable("3")])
+    tab = jan.open_tab("/binders/{id}")
+    tab.click("Stop at revision 2")
+    expect tab.texts(css(".move")) == [
+      "Take out any sheet numbered 1, if there is one.",
+      "Put in the sheet with code 99E8D0, at the front.",
+      "Put in the sheet with code 3EA4B9, after page 1.",
+      "Take out the sheet with code 8AA04B.",
+      "Put in the sheet with code C75EA7, after page 1A.",
+      "Take out every sheet numbered 3.",
+    ]
+
+    tab.click("Page 1 done")
+    office = chief.open_tab("/")
+    expect office.has_text(css("tbody"), "Swapping to revision 2: 1 of 4 done")
+    expect office.has_text(css("tbody"), "4 out, 4 in")
+  })
+}
+
 // A sheet that was found missing may be back in the binder by the time that a list is followed.
 test "a list takes out any sheet with a missing page's number, even if none goes in there" {
   play(() => {

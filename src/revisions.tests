@@ -1,4 +1,4 @@
-import calls { Seen }
+import calls { CallError, CallErrorKind, Seen }
 import test_tabs { css }
 import server/scenarios { wait }
 import ./account { joined }
@@ -6,7 +6,8 @@ import ./binders { Details }
 import ./draft
 import ./handbook
 import ./helpers {
-  add_pages, begin_inspection, commander, insert_page, publish, remove_page, rewrite_page,
+  add_binder, add_pages, begin_inspection, commander, correct, insert_page, open_list, publish,
+  remove_page, restore_page, rewrite_page,
 }
 import ./inspections
 import ./main { play }
@@ -84,5 +85,26 @@ test "every call that names a revision refuses one that hasn't been published" (
         expect reply.status() is 400 | 404 and reply.body.contains("hasn't been published")
       }
     }
+  })
+}
+
+fn is_unpublished(refusal: CallError, kind: CallErrorKind, field: Str? = none) -> Bool {
+  refusal.message == "That revision hasn't been published."
+    and refusal.kind == kind
+    and refusal.field == field
+}
+
+test "each call has its own kind of refusal for such a revision, in the same words" {
+  play(() => {
+    (chief, jan, id) = binder_at(1)
+    expect open_list(jan, id, 9) fails e and is_unpublished(e, :not_found)
+    expect jan.send(Server.handbook.page("2", 9)) fails e and is_unpublished(e, :not_found)
+    expect add_binder(chief, "Zabrze", none, 9) fails e
+      and is_unpublished(e, :invalid, field: "revision")
+    expect correct(chief, id, 9) fails e and is_unpublished(e, :invalid, field: "revision")
+    expect restore_page(chief, "2", 9) fails e and is_unpublished(e, :invalid)
+    expect jan.send(Server.inspections.save(id, 9, begin_inspection(jan, id).start)) fails e
+      and is_unpublished(e, :invalid)
+    expect jan.open_tab("/revisions/9?lang=pl").is_visible("Takiego wydania nie opublikowano.")
   })
 }

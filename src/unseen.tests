@@ -53,6 +53,19 @@ test "a text of only a NUL is refused, and an emoji or a tab is a change" {
   })
 }
 
+test "a published emoji is the same with a spare selector and joiner, but not without its own" {
+  play(() => {
+    chief = binder_at(1).0
+    warning = saying("⚠\u{fe0f} Gas", gas.body)
+    _ = chief.send(Server.draft.update("4", Edit.of(gas, warning)))
+    publish(chief)
+    for (title, changes) in [("⚠\u{fe0f}\u{fe0f} Gas\u{200d}", 0), ("⚠ Gas", 1)] {
+      _ = chief.send(Server.draft.update("4", Edit.of(warning, saying(title, gas.body))))
+      expect change_count(chief) == changes
+    }
+  })
+}
+
 // Each start with a new commander drafts page 4 as an older release would, with nothing dropped.
 fn older_release() -> u8 {
   body = Env.get("BODY").map(it => Text(Str(it))) else Text(with_form_feed)
