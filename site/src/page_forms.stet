@@ -10,6 +10,7 @@ import ../../share/sheet_fit
 import ../../share/visible
 import ../../src/draft { Entry, NewPage }
 import ./layout { Field }
+import ./placing { Destination, Event, Place, Placing, Situation }
 
 table Say                           | text: Literal? {
   number                            | `Number`
@@ -34,70 +35,41 @@ table Say                           | text: Literal? {
 
 Say is translated
 
-// A place is the number of the page before, or "" for the front. `after` is the one in the address.
+// `after` is the place in the address. placing.stet decides where the page goes.
 pub view NewPageForm(pages: List<Entry>, after: Text?) {
   var typed = Draft<NewPage>.blank()
+  var state = Placing.blank
   live has_number = not @typed.number.text().is_blank()
-  live has_typing = @has_number or @typed.title.text() != "" or @typed.body.text() != ""
-  live kept = @typed.place.value()
-  live end: Text = pages.last()?.number else ""
-
-  // This is none for typing that an older release kept, which has no place.
-  live place: Text? = if after is not none {
-    after
-  } else if @has_typing or @kept is not none {
-    @kept
-  } else {
-    @end
+  live situation = Situation {
+    given: after.map(it => Place.parse(it)),
+    kept: @typed.place.value().map(it => Place.parse(it)),
+    has_typing: @has_number or @typed.title.text() != "" or @typed.body.text() != "",
+    end: placing.end_of(pages),
   }
 
-  live is_placed = @place == "" or pages.any(it => it.number == @place)
+  live destination = @situation.destination(pages)
 
-  // By the time that a key's handler runs, new typing looks just like that older typing.
-  var was_unknown = false
-
-  task note_unknown_place {
-    restart on @place
-    @was_unknown = @place is none
+  fn move_on(event: Event) {
+    move = @state.next(event, @situation)
+    @state = move.to
+    if move.drops_given { router.replace("/draft/new") }
+    place = move.to.to_keep()
+    if place != @situation.kept { @typed.place.set(place?.spelling()) }
   }
 
-  // A page that's begun at the end stays there while the form is open, whatever others add.
-  var followed_end: Text? = none
-
-  fn follow_end() {
-    @followed_end = if @has_typing { @end } else { none }
-    @typed.place.set(@followed_end)
-  }
-
-  task stay_at_end {
-    restart on @end, @has_typing
-    if @followed_end is not none and @followed_end == @kept { follow_end() }
-  }
-
-  // "Insert a page after" gives the typing a new place, but going Back to its address doesn't.
-  task take_given_place {
-    restart on after, @has_typing, @kept
-    if after is none or after == @kept { return }
-    if @kept is not none and router.arrival == :back_forward {
-      router.replace("/draft/new")
-    } else if @has_typing or @kept is not none {
-      @typed.place.set(after)
-    }
-  }
-
-  fn choose(chosen: Str) {
-    if after is not none { router.replace("/draft/new") }
-    @followed_end = none
-    @typed.place.set(Text(chosen))
+  task follow_situation {
+    restart on @situation
+    move_on(:changed(router.arrival == :back_forward))
   }
 
   <form
     edits={edit @typed}
     key={1}
-    on.input={if after is none and @kept is none and not @was_unknown { follow_end() }}
+    on.input={move_on(:typed)}
     on.submit={
-      if not @has_number and not @is_placed { return Window.focus("place") }
-      number = await Server.draft.add(if @place == "" { none } else { @place }, form)
+      if not @has_number and @destination is not :at(_) { return Window.focus("place") }
+      previous = if @destination is :at(place) { place.previous() } else { none }
+      number = await Server.draft.add(previous, form)
       form.reset()
       toasts.show(say(:added(number)), kind: :success)
       router.push("/draft/pages/{number}")
@@ -117,36 +89,41 @@ pub view NewPageForm(pages: List<Entry>, after: Text?) {
       <small id="number-hint" class="muted">{say(:number_hint)}</small>
     </div>
     <div>
-      <label>
-        {say(:place)}
-        if @has_number {
-          <select disabled><option>{say(:by_number)}</option></select>
-        } else {
-          <select
-            id="place"
-            value={if @is_placed { @place else "" } else { "lost" }}
-            on.change={choose(value)}
-          >
-            if not @is_placed {
-              <option value="lost" disabled>{say(:choose_place)}</option>
-            }
-            <option value="">{say(:at_front)}</option>
-            for entry in pages {
-              <option value={entry.number}>{say(:after(entry.number, entry.title))}</option>
-            }
-          </select>
-        }
-      </label>
-      if not @has_number and not @is_placed {
-        <p class="alert danger place-notice" role="alert">
-          {say(if @place is none { :place_unknown } else { :place_gone })}
-        </p>
+      if @has_number {
+        <label>{say(:place)} <select disabled><option>{say(:by_number)}</option></select></label>
+      } else {
+        <PlaceField pages={pages} destination={@destination} on.choose={move_on(:chose(value))}/>
       }
     </div>
     <ContentFields title={edit @typed.title} body={edit @typed.body}/>
     <drafts.Autosave name="new page"/>
     <footer><button class="primary">{say(:add)}</button></footer>
   </form>
+}
+
+// A select has to show some option. This one can't be chosen, and no page has it for a number.
+const no_place = "lost"
+
+view PlaceField(pages: List<Entry>, destination: Destination, on.choose: Place) {
+  live shown: Text = if destination is :at(place) { place.spelling() } else { no_place }
+
+  <label>
+    {say(:place)}
+    <select id="place" value={@shown} on.change={on.choose(Place.parse(value))}>
+      if destination is not :at(_) {
+        <option value={no_place} disabled>{say(:choose_place)}</option>
+      }
+      <option value={Place.front.spelling()}>{say(:at_front)}</option>
+      for entry in pages {
+        <option value={entry.number}>{say(:after(entry.number, entry.title))}</option>
+      }
+    </select>
+  </label>
+  if destination is not :at(_) {
+    <p class="alert danger place-notice" role="alert">
+      {say(if destination is :gone { :place_gone } else { :place_unknown })}
+    </p>
+  }
 }
 
 // Unsaved typing is kept under `id`, since the number may go to another page.
