@@ -131,7 +131,7 @@ proof fn stays_until_reissued(issues: Issues, from: Int, to: Int, number: Text) 
 }
 
 // Whether each revision up to `latest` has the same pages in both.
-spec fn reads_the_same(was: Issues, now: Issues, latest: Int) -> Bool {
+spec fn has_same_pages(was: Issues, now: Issues, latest: Int) -> Bool {
   claim if every key: (Text, Int) { key.1 > latest or now.row(key) == was.row(key) } { result } by {
     prove every revision in 0..=latest {
       every number: Text {

@@ -2,6 +2,7 @@
 // synced to a log on disk before the reply is sent.
 part history
 part recorded_pages
+part rules
 part validity
 
 import server/members
@@ -159,177 +160,28 @@ pub State is saved_state.Stored {
   staff_role = Role.commander.rank()  // The lowest rank for an export that takes `Staff`.
 
   // This runs after every change, whichever mutation, job or sign-up made it. If a rule is broken,
-  // nothing is saved. One with a `proved require` is also proved for every mutation.
+  // nothing is saved. The rules themselves are in rules.stet.
   fn rules(before: State, after: State, edit tx: saved_state.Tx) {
+    // A new table won't compile until it's listed here, which is the time to give it rules.
     State {
-      names,
-      inviters,
-      binders,
-      log,
-      draft,
+      names: _,
+      inviters: _,
+      binders: _,
+      log: _,
+      draft: _,
       page_ids: _,
-      draft_version,
-      revisions,
+      draft_version: _,
+      revisions: _,
       issues: _,
     } = after
 
-    is_commander = roles.is_commander(tx.role)
-
-    same_names = names.all_changes(before.names, (_, _, _) => false)
-    kept_names = tx.keeps_rule("only a commander changes a name", same_names or is_commander)
-    proved require kept_names
-
-    is_backed = inviters.all().values().all(id => rule_checks.is_in_command(tx.members.get(id)))
-    tx.guard_rule("an invitation's sender is still a commander", is_backed)
-
-    is_senders = inviters.all_changes(before.inviters, (id, _, sender) => {
-      rule_checks.may_set_inviter(id, sender, tx.members, tx.user_id)
-    })
-
-    tx.guard_rule("an invitation is its last sender's until it's accepted or withdrawn", is_senders)
-
-    same_draft = draft.all_changes(before.draft, (_, _, _) => false)
-    kept_editor = tx.keeps_rule("only a commander edits the draft", same_draft or is_commander)
-    proved require kept_editor
-
-    is_counted =
-      draft_version > before.draft_version or (same_draft and draft_version == before.draft_version)
-    kept_version = tx.keeps_rule("each edit gives the draft a new version", is_counted)
-    proved require kept_version
-
-    is_same_page = draft.all_changes(before.draft, (number, was, now) => {
-      (none, some(added)) = (was, now) else return true
-      rule_checks.may_take_number(before, number, added)
-    })
-
-    kept_number = tx.keeps_rule("a published number only comes back with its page", is_same_page)
-    proved require kept_number
-
-    same_revisions = revisions.all_changes(before.revisions, (_, _, _) => false)
-    kept_publisher = tx.keeps_rule("only a commander publishes", same_revisions or is_commander)
-    proved require kept_publisher
-
-    only_adds = rule_checks.only_adds_next_revision(before, after)
-    kept_published = tx.keeps_rule("a published revision never changes", only_adds)
-    proved require kept_published
-
-    // The same rule as a reader sees it: each revision has the pages that it had.
-    if not tx.skips_proof {
-      proved require reads_the_same(before.issues, after.issues, before.latest())
-    }
-
-    is_the_draft = same_revisions or after.is_draft(after.pages_at(after.latest()))
-    tx.guard_rule("a revision is exactly the draft", is_the_draft)
-    if not tx.skips_proof {
-      proved require if before.is_valid() and after.latest() != before.latest() {
-        every number: Text {
-          page_at(after.issues, after.latest(), number) == before.drafted_page(number)
-        }
-      }
-    }
-
-    kept_review =
-      tx.keeps_rule("nothing is slipped in as it's published", same_revisions or same_draft)
-    proved require kept_review
-
-    only_swaps = binders.all_changes(
-      before.binders,
-      (_, was, now) => is_commander or rule_checks.is_keepers_work(was, now, tx.user_id),
-    )
-    kept_manager = tx.keeps_rule("only a commander manages the binders", only_swaps)
-    proved require kept_manager
-
-    is_earned = log.all_changes(before.log, (key, _, entry) => {
-      if entry?.cause == :swapped {
-        rule_checks.confirms_open_list(before.binders.get(key.0), entry, tx.user_id)
-      } else {
-        is_commander or entry?.cause is some(:inspected(_, _))
-      }
-    })
-
-    kept_confirmation = tx.keeps_rule("only its keeper confirms a binder's open list", is_earned)
-    proved require kept_confirmation
-
-    is_inspected = log.all_changes(before.log, (key, _, entry) => {
-      rule_checks.is_fair_inspection(before.binders.get(key.0), entry, tx.user_id, is_commander)
-    })
-
-    kept_inspector =
-      tx.keeps_rule("its keeper or a commander inspects a binder, at its revision", is_inspected)
-    proved require kept_inspector
-
-    is_explained = binders.all_changes(before.binders, (id, was, now) => {
-      rule_checks.logs_findings(was, now, log.get((id, before.log.count_under(id))), tx.user_id)
-    })
-
-    kept_findings = tx.keeps_rule("findings only change with a log entry", is_explained)
-    proved require kept_findings
-
-    is_tallied = binders.all_changes(before.binders, (_, was, now) => {
-      rule_checks.counts_findings(was, now)
-    })
-
-    kept_tally = tx.keeps_rule("only an inspection adds findings, and each is counted", is_tallied)
-    proved require kept_tally
-
-    is_steady =
-      binders.all_changes(before.binders, (_, was, now) => rule_checks.keeps_open_list(was, now))
-    kept_list = tx.keeps_rule("a list doesn't change while it's open", is_steady)
-    proved require kept_list
-
-    is_known = rule_checks.uses_published_revisions(before, after)
-    kept_known = tx.keeps_rule("a binder's revision has been published", is_known)
-    proved require kept_known
-
-    is_forward = binders.all_changes(
-      before.binders,
-      (_, was, now) => rule_checks.opens_forward(was, now, after),
-    )
-    kept_forward =
-      tx.keeps_rule("a list leads forward or repairs, to a published revision", is_forward)
-    proved require kept_forward
-
-    is_logged = binders.all_changes(before.binders, (id, was, now) => {
-      rule_checks.is_logged(was, now, log.get((id, before.log.count_under(id))), tx.user_id)
-    })
-
-    kept_logged = tx.keeps_rule("each change of a binder's revision is logged", is_logged)
-    proved require kept_logged
-
-    kept_log = tx.keeps_rule("the log is never rewritten", log.all_old_rows(before.log, _ => false))
-    proved require kept_log
-
-    is_finished = binders.all_changes(before.binders, (id, was, now) => {
-      rule_checks.keeps_started_list(was, now, log.get((id, before.log.count_under(id))))
-    })
-
-    kept_started =
-      tx.keeps_rule("a started list stays until it's confirmed or corrected", is_finished)
-    proved require kept_started
-
-    is_own_list = binders.all_changes(before.binders, (id, was, now) => {
-      rule_checks.leaves_list_to_keeper(
-        was,
-        now,
-        log.get((id, before.log.count_under(id))),
-        tx.user_id,
-      )
-    })
-
-    kept_own_list = tx.keeps_rule("only its keeper opens, ticks or puts away a list", is_own_list)
-    proved require kept_own_list
-
-    is_true = log.all_changes(
-      before.log,
-      (key, _, entry) => rule_checks.is_recorded(binders.get(key.0), entry),
-    )
-    kept_true = tx.keeps_rule("what's logged is what's recorded", is_true)
-    proved require kept_true
-
-    is_signed = rule_checks.has_authors_names(before, after, tx.user_id)
-    kept_signed = tx.keeps_rule("a log entry or a revision has its author's name", is_signed)
-    proved require kept_signed
-
+    check_people(before, after, edit tx)
+    check_draft(before, after, edit tx)
+    check_publishing(before, after, edit tx)
+    check_binder_records(before, after, edit tx)
+    check_lists(before, after, edit tx)
+    check_findings(before, after, edit tx)
+    check_log_entries(before, after, edit tx)
     if not tx.skips_proof {
       proved require if before.is_valid() { after.is_valid() }
     }
@@ -365,11 +217,6 @@ pub spec fn only_saves(was: State, now: State, id: Text, binder: Binder) -> Bool
 pub spec fn State.drafted_page(self, number: Text) -> Content? {
   stored = try @draft.row(number)
   stored.read(private_rows.read_as(stored.owner))?.content
-}
-
-fn State.is_draft(self, pages: Pages) -> Bool {
-  pages.size == @draft.size()
-    and pages.all((number, content) => @draft.get(number) == drafted(content))
 }
 
 fn drafted(content: Content) -> Private<Drafted> { Private("commanders", Drafted { content }) }
