@@ -1,5 +1,4 @@
 import random
-import tasks
 import unicode
 import server/scenarios
 import ./account { joined }
@@ -7,7 +6,7 @@ import ./helpers {
   add_pages, commander, insert_page, new_page, outline_of, publish, remove_page, rewrite_page,
   saying,
 }
-import ./main { play, play_program, serve_after }
+import ./main { play }
 import ./sample_handbook { binder_at }
 
 with scenarios
@@ -21,41 +20,6 @@ test "inserting and removing pages leaves the others' numbers alone" {
     remove_page(chief, "2")
     expect outline_of(chief) == ["0A Preface", "1 Alarm", "1A Muster", "3 Flood"]
     expect insert_page(chief, "2", "Smoke") fails e and e.message.contains("has been removed")
-  })
-}
-
-test "inserted pages skip the letters I and O" {
-  play(() => {
-    chief = commander()
-    add_pages(chief, ["Alarm", "Fire"])
-    var numbers: List<Text> = ["1"]
-    for at in 0..14 { numbers.push(insert_page(chief, numbers[at], "Muster")) }
-    expect numbers.join(" ") == "1 1A 1B 1C 1D 1E 1F 1G 1H 1J 1K 1L 1M 1N 1P"
-    expect insert_page(chief, "1H", "Muster") == "1H1"
-  })
-}
-
-fn with_page_1i() -> u8 {
-  serve_after((db, _) => {
-    for number in ["1J", "1I", "1H"] { db.set_draft_page(number, saying("Older")) }
-  })
-}
-
-test "an older page 1I keeps its place, and one after it is 1I1" {
-  play_program(with_page_1i, () => {
-    chief = commander()
-    publish(chief)
-    expect insert_page(chief, "1I", "Muster") == "1I1"
-    expect outline_of(chief) == ["1H Older", "1I Older", "1I1 Muster", "1J Older"]
-  })
-}
-
-test "pages that are inserted in one place at once all get their own numbers" {
-  play(() => {
-    chief = commander()
-    add_pages(chief, ["Alarm", "Fire"])
-    numbers = tasks.map_index(3, i => insert_page(chief, "1", "Page {i}"))
-    expect numbering.filed(numbers) == ["1.0A", "1.1", "1A"]
   })
 }
 

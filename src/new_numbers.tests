@@ -1,13 +1,13 @@
-// A commander types a new page's number. typed_number_screens.tests does it through the page.
+// A new page's number, by direct calls. typed_number_screens.tests types one through the page.
 import tasks
 import server/scenarios { TestClient }
 import ./draft
 import ./helpers {
-  add_as, add_binder, begin_inspection, commander, confirm_list, insert_page, malformed_numbers,
-  new_page, open_list, outline_of, publish, remove_page, restore_page, reviewed_version,
-  rewrite_page, saying,
+  add_as, add_binder, add_pages, begin_inspection, commander, confirm_list, insert_page,
+  malformed_numbers, new_page, open_list, outline_of, publish, remove_page, restore_page,
+  reviewed_version, rewrite_page, saying,
 }
-import ./main { play }
+import ./main { play, play_program, serve_after }
 import ./people { invited }
 import ./publishing
 import ./sample_handbook { publish_three_pages, three_pages }
@@ -18,7 +18,44 @@ fn numbers(chief: TestClient) -> Text {
   chief.send(Server.draft.outline()).map(entry => entry.number).join(" ")
 }
 
-test "automatic numbers are chosen as ever, and may fill a gap" {
+// ## Automatic numbers
+
+test "inserted pages skip the letters I and O" {
+  play(() => {
+    chief = commander()
+    add_pages(chief, ["Alarm", "Fire"])
+    var numbers: List<Text> = ["1"]
+    for at in 0..14 { numbers.push(insert_page(chief, numbers[at], "Muster")) }
+    expect numbers.join(" ") == "1 1A 1B 1C 1D 1E 1F 1G 1H 1J 1K 1L 1M 1N 1P"
+    expect insert_page(chief, "1H", "Muster") == "1H1"
+  })
+}
+
+fn with_page_1i() -> u8 {
+  serve_after((db, _) => {
+    for number in ["1J", "1I", "1H"] { db.set_draft_page(number, saying("Older")) }
+  })
+}
+
+test "an older page 1I keeps its place, and one after it is 1I1" {
+  play_program(with_page_1i, () => {
+    chief = commander()
+    publish(chief)
+    expect insert_page(chief, "1I", "Muster") == "1I1"
+    expect outline_of(chief) == ["1H Older", "1I Older", "1I1 Muster", "1J Older"]
+  })
+}
+
+test "pages that are inserted in one place at once all get their own numbers" {
+  play(() => {
+    chief = commander()
+    add_pages(chief, ["Alarm", "Fire"])
+    numbers = tasks.map_index(3, i => insert_page(chief, "1", "Page {i}"))
+    expect numbering.filed(numbers) == ["1.0A", "1.1", "1A"]
+  })
+}
+
+test "an automatic number may fill a gap" {
   play(() => {
     chief = publish_three_pages()
     expect ["20", "10A", "10"].map(after => insert_page(chief, after, "Gas"))
@@ -27,6 +64,8 @@ test "automatic numbers are chosen as ever, and may fill a gap" {
     expect numbers(chief) == "1 10 10.1 10A 11 20 21"
   })
 }
+
+// ## Typed numbers
 
 test "a page is filed where its number belongs, and an automatic one may pass 9999" {
   play(() => {
