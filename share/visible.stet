@@ -3,13 +3,24 @@
 import unicode
 import ./sheet { Content }
 
-pub fn text(title: Str, body: Str) -> (Text, Text) {
-  lines = body.lines().map(line => visible_line(line))
-  (unicode.trim(visible_line(title)).words().list().join(" "), lines.join("\n").trim_end())
+// How a title and a text read. Unlike a Content's, they may be blank or too long.
+pub data Reading { title: Text, body: Text }
+
+pub fn reading(title: Str, body: Str) -> Reading {
+  Reading {
+    title: unicode.trim(visible_line(title)).words().list().join(" "),
+    body: body.lines().map(line => visible_line(line)).join("\n").trim_end(),
+  }
+}
+
+// This is the one test of whether two wordings read the same. A search among several calls it
+// directly, so that what it's looking for is only read once.
+pub fn Reading.matches(self, wording: Content) -> Bool {
+  self == reading(wording.title, wording.body)
 }
 
 pub fn reads_the_same(one: Content, other: Content) -> Bool {
-  text(one.title, one.body) == text(other.title, other.body)
+  reading(one.title, one.body).matches(other)
 }
 
 fn visible_line(line: Str) -> Text {

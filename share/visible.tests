@@ -1,3 +1,4 @@
+// Which characters can't be seen. src/wordings.tests has what the server does about them.
 fn characters(ranges: [(Int, Int)]) -> List<Char> {
   var all = List<Char>()
   for (first, last) in ranges {
@@ -30,15 +31,21 @@ fn with_inserted(plain: Str, extra: Char) -> List<Text> {
 test "no control character, joiner or selector shows anywhere in a text that has no emoji" {
   (title, body) = ("Pożar #1", " *Dzwoń: 112\n\n\tCO₂")
   for extra in controls + joiners_and_selectors {
-    for typed in with_inserted(title, extra) { expect text(typed, body) == (title, body) }
-    for typed in with_inserted(body + " \n", extra) { expect text(title, typed) == (title, body) }
+    for typed in with_inserted(title, extra) {
+      expect reading(typed, body) == Reading { title, body }
+    }
+
+    for typed in with_inserted(body + " \n", extra) {
+      expect reading(title, typed) == Reading { title, body }
+    }
   }
 }
 
 test "a vertical tab, U+2028 and U+2029 are spaces, and a tab in a text isn't" {
   gap = each("\u{b}", "\u{2028}", "\u{2029}")
-  expect text("{gap}Gas {gap}leak", "{gap}Cut{gap}it{gap}\n{gap}") == ("Gas leak", " Cut it")
-  expect text("Gas\tleak", "\tCut\tit") == ("Gas leak", "\tCut\tit")
+  expect reading("{gap}Gas {gap}leak", "{gap}Cut{gap}it{gap}\n{gap}")
+    == Reading { title: "Gas leak", body: " Cut it" }
+  expect reading("Gas\tleak", "\tCut\tit") == Reading { title: "Gas leak", body: "\tCut\tit" }
 }
 
 test "an emoji keeps its own joiners and selectors, and no others" {
@@ -50,13 +57,13 @@ test "an emoji keeps its own joiners and selectors, and no others" {
     "🧑🏽\u{200d}⚕\u{fe0f}",
     "⛓\u{fe0f}\u{200d}💥",
   )
-  expect text(emoji, "{emoji} {emoji}") == (emoji, "{emoji} {emoji}")
+  expect reading(emoji, "{emoji} {emoji}") == Reading { title: emoji, body: "{emoji} {emoji}" }
   for extra in controls {
-    for typed in with_inserted(emoji, extra) { expect text("Gas", typed).1 == emoji }
+    for typed in with_inserted(emoji, extra) { expect reading("Gas", typed).body == emoji }
   }
 
   doubled = emoji.replace("\u{fe0f}", "\u{fe0f}\u{fe0f}").replace("\u{200d}", "\u{200d}\u{200d}")
-  expect text("Gas", "\u{fe0f}\u{200d}{doubled}\u{fe00}\u{200d}Stop").1 == "{emoji}Stop"
+  expect reading("Gas", "\u{fe0f}\u{200d}{doubled}\u{fe00}\u{200d}Stop").body == "{emoji}Stop"
 }
 
 const pieces: List<Text> = [
@@ -78,6 +85,6 @@ const pieces: List<Text> = [
 
 test "a wording that has been saved once is saved again as it is" (drawn: List<u8>) {
   typed = drawn.map(choice => copy pieces[Int(choice) % pieces.size]).join("")
-  saved = text(typed, typed)
-  expect text(saved.0, saved.1) == saved
+  saved = reading(typed, typed)
+  expect reading(saved.title, saved.body) == saved
 }

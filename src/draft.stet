@@ -1,4 +1,5 @@
 // The commanders' working copy of the handbook. Keepers see none of it until it's published.
+// new_numbers.stet chooses a page's number, and wordings.stet the text that's saved.
 import calls { Edit, Seen }
 import server/backend { Staff, Tx }
 import ../share/sheet { Body, Content, Title }
@@ -8,6 +9,7 @@ import ./access
 import ./new_numbers { as_meant, is_next_after, is_unused }
 import ./numbering
 import ./state { State }
+import ./wordings
 
 // How a page of the draft compares with the latest revision.
 pub type Status = unchanged | added | changed | removed
@@ -87,8 +89,8 @@ export mutation add(
     new_numbers.typed_number(db, staff, content.number)
   }
 
-  tidied = tidy(Content { title: content.title, body: content.body })
-  check_legible(tidied)
+  tidied = wordings.tidy(Content { title: content.title, body: content.body })
+  wordings.check_legible(tidied)
   db.set_draft_page(number, tidied)
   db.page_ids.put(number, tx.new_id())
   number
@@ -110,9 +112,9 @@ export mutation update(
 
   saved = access.draft_page(db, staff, number)
     else fail calls.not_found("That page has been removed from the draft.")
-  tidied = tidy(change.over(saved))
-  published = as_published(db, number, tidied)
-  if published is none and tidied != saved { check_legible(tidied) }
+  tidied = wordings.tidy(change.over(saved))
+  published = wordings.as_published(db, number, tidied)
+  if published is none and tidied != saved { wordings.check_legible(tidied) }
   content = published else tidied
   if content != saved { db.set_draft_page(number, content) }
   content
@@ -136,29 +138,30 @@ export mutation undo(staff: Staff, edit db: State, seen: Seen<DraftPage>) {
   db.set_draft_page(saved.number, saved.published)
 }
 
-// Puts a page back as an earlier revision had it, even if it has been removed since. If the latest
-// revision's wording reads the same, that one is used, so that the page isn't reissued.
+// Puts a page back as an earlier revision had it, even if it has been removed since.
 export mutation restore(staff: Staff, edit db: State, seen: Seen<DraftPage>, revision: Int) {
   claim if succeeds { (old db).revisions.has(revision) }
 
-  spec published = state.page_at((old db).issues, revision, seen.value.number)
-  spec latest = state.page_at((old db).issues, (old db).latest(), seen.value.number)
+  // If the latest revision's wording reads the same, that one is used, so the page isn't reissued.
+  spec in_older = state.page_at((old db).issues, revision, seen.value.number)
+  spec in_latest = state.page_at((old db).issues, (old db).latest(), seen.value.number)
   spec is_alike =
-    published is some(one) and latest is some(other) and visible.reads_the_same(one, other)
+    in_older is some(one) and in_latest is some(other) and visible.reads_the_same(one, other)
   claim if succeeds {
-    only_drafts(old db, db, seen.value.number, if is_alike { latest } else { published })
+    only_drafts(old db, db, seen.value.number, if is_alike { in_latest } else { in_older })
   }
 
   if not db.revisions.has(revision) { fail calls.invalid("That revision hasn't been published.") }
   number = seen.value.number
-  saved = page(staff, db, number)
-  seen.check_unchanged(saved)
-  earlier = db.pages_at(revision)
-  content = earlier.get(number) else fail calls.invalid("That revision doesn't have this page.")
-  is_current = saved.published is some(current) and visible.reads_the_same(content, current)
-  prove identical(published, some(content)) and identical(latest, saved.published)
-  prove is_current == is_alike
-  db.set_draft_page(number, if is_current { saved.published } else { some(content) })
+  shown = page(staff, db, number)
+  seen.check_unchanged(shown)
+  pages = db.pages_at(revision)
+  older = pages.get(number) else fail calls.invalid("That revision doesn't have this page.")
+  latest = shown.published
+
+  // These are the two wordings that the claim names. Without this, the proof takes about a minute.
+  prove identical(in_older, some(older)) and identical(in_latest, latest)
+  db.set_draft_page(number, wordings.to_restore(older, latest))
 }
 
 // Whether `now` has `content` at `number`, and every other page where `was` has it.
@@ -166,34 +169,4 @@ spec fn only_drafts(was: State, now: State, number: Text, content: Content?) -> 
   every other: Text {
     now.drafted_page(other) == if other == number { content } else { was.drafted_page(other) }
   }
-}
-
-// A published wording may not be tidy, and never changes. So one that reads the same is saved with
-// that very text, and the binders that have it keep their sheet.
-fn as_published(db: State, number: Str, content: Content) -> Content? {
-  claim result is none or any revision: Int { db.issues.row((number, revision))?.content == result }
-
-  keys = db.issues.all().under(number).keys()
-  prove every key in keys { key.0 == number }
-  wordings = keys.filter_map(key => db.issues.get((number, key.1))?.content)
-  typed = visible.text(content.title, content.body)
-  wordings.last_where(wording => visible.text(wording.title, wording.body) == typed)
-}
-
-fn check_legible(content: Content) {
-  if not sheet_fit.is_legible(content.body) {
-    fail calls.invalid(
-      "Enter text that fits on one sheet. If there's more, put the rest on a new page.",
-      field: "body",
-    )
-  }
-}
-
-fn tidy(content: Content) -> Content {
-  (title, body) = visible.text(content.title, content.body)
-  if title.is_blank() or body.is_blank() { fail calls.invalid("Enter a title and some text.") }
-
-  // `unicode.nfc` splits a few rare characters in two.
-  too_long = calls.invalid("That's a little too long for one sheet.")
-  Content { title: Title.of(title) else fail too_long, body: Body.of(body) else fail too_long }
 }

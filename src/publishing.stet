@@ -44,7 +44,8 @@ export mutation publish(
   spec is_commander = roles.is_commander(staff.role)
 
   // It's accepted just if the draft is still the version that was reviewed, has something new, and
-  // has no change that can't be seen.
+  // has no change that can't be seen. So however a wording got into the draft, it doesn't replace a
+  // sheet that reads the same.
   spec has_changes = any number: Text {
     was.drafted_page(number) != page_at(was.issues, was.latest(), number)
   }
@@ -60,11 +61,6 @@ export mutation publish(
     every number: Text {
       page_at(db.issues, result, number) == was.drafted_page(number)
     }
-  }
-
-  // However a wording got into the draft, it doesn't replace a sheet that reads the same.
-  claim if succeeds and is_commander {
-    every number: Text { not is_unseen_change(was, number) }
   }
 
   reviewed.check_unchanged(

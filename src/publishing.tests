@@ -23,16 +23,6 @@ test "edits that cancel out leave nothing to publish" {
   })
 }
 
-test "a page that's pasted back with a soft hyphen or a zero-width space isn't reissued" {
-  play(() => {
-    chief = commander()
-    add_pages(chief, ["Alarm"])
-    publish(chief)
-    rewrite_page(chief, "1", each("First word\u{ad}ing.", "First wording.\u{200b}"))
-    expect chief.send(Server.publishing.review()).changes.is_empty()
-  })
-}
-
 test "an edit that the commander hasn't reviewed isn't published" {
   play(() => {
     (chief, (deputy, _)) = (commander(), invited("deputy", :commander))

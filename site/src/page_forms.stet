@@ -181,12 +181,10 @@ view ContentFields(
 // In points, or none if the page would be refused. A wording that it has `kept` never is.
 fn printed_size(title: Str, body: Str, kept: [Content?]) -> F64? {
   if sheet.lines_used(body) > max_lines { return none }
-  tidied = visible.text(title, body)
+  typed = visible.reading(title, body)
   for wording in kept {
-    if wording is some(it) and visible.text(it.title, it.body) == tidied {
-      return sheet_fit.type_size(it.body)
-    }
+    if wording is some(it) and typed.matches(it) { return sheet_fit.type_size(it.body) }
   }
 
-  if sheet_fit.is_legible(tidied.1) { sheet_fit.type_size(tidied.1) } else { none }
+  if sheet_fit.is_legible(typed.body) { sheet_fit.type_size(typed.body) } else { none }
 }
