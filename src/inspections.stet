@@ -106,7 +106,7 @@ export mutation save(
 
   db.add_to_log(tx, binder_id, saved.revision, :inspected(found, saved.open_list is not none))
   if not found.is_empty() and saved.keeper_id is not none and not access.is_keeper(user, saved) {
-    keeper_mail.queue_for_repair(edit tx, binder_id)
+    keeper_mail.queue_repair_notice(edit tx, binder_id)
   }
 }
 

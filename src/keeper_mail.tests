@@ -80,13 +80,16 @@ test "a mail leaves out a binder that has caught up" {
 
   db.binders.put("a", state.Binder { station: "Bytom", name: "Van", keeper_id: "jan", revision: 1 })
   db.binders.put("b", state.Binder { station: "Lubin", name: "Van", keeper_id: "jan", revision: 0 })
-  expect binders_behind(db, "jan") == ["- Lubin, Van"]
+  expect revision_notice(db, "jan")?.binders.map(it => "{it.station}, {it.name}") == ["Lubin, Van"]
 }
 
 test "a late mail about findings is dropped if the binder has been repaired or retired" {
   repaired = Binder { station: "Bytom", name: "Van", keeper_id: "ola", revision: 1 }
   var faulty = copy repaired
   faulty.findings["1"] = :missing
-  expect who_must_repair(faulty) == "ola"
-  expect who_must_repair(each(repaired, Binder { ..faulty, is_retired: true })) is none
+  var db = State {}
+  db.binders.put("a", faulty)
+  expect repair_notice(db, "a")?.keeper_id == "ola"
+  db.binders.put("a", each(repaired, Binder { ..faulty, is_retired: true }))
+  expect repair_notice(db, "a") is none
 }

@@ -88,7 +88,7 @@ export mutation publish(
   })
 
   state.issue_pages(edit db.issues, revision, steps)
-  keeper_mail.queue_for_all(db, edit tx)
+  keeper_mail.queue_revision_notices(db, edit tx)
   revision
 }
 

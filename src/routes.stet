@@ -38,8 +38,8 @@ pub fn add(edit router: backend.Router) {
   swaps.add_routes(edit router)
   backend.add_sign_out(edit router, database)
   router.background(() => account_mail.send_links(database))
-  router.background(() => keeper_mail.send_queued())
-  router.background(() => keeper_mail.send_queued_repairs())
+  router.background(() => keeper_mail.send_revision_notices())
+  router.background(() => keeper_mail.send_repair_notices())
 }
 
 // Says who sent each request.
