@@ -40,9 +40,12 @@ pub fn draft(db: State, staff: Staff) -> Pages {
 
 // ## Revisions
 
+// Every call that names such a revision is refused in these words.
+pub const unpublished_revision: Literal = "That revision hasn't been published."
+
 // Everyone who has an account may read every revision.
 pub fn revision(db: State, _: User, number: Int) -> Revision {
-  db.revisions.get(number) else fail calls.not_found("That revision hasn't been published.")
+  db.revisions.get(number) else fail calls.not_found(unpublished_revision)
 }
 
 // Revision 0 is the empty handbook that comes before the first.

@@ -140,7 +140,7 @@ pub fn release_all(edit db: State, keeper_id: Str) {
 
 fn check_published(db: State, revision: Int) {
   if not db.is_known_revision(revision) {
-    fail calls.invalid("That revision hasn't been published.", field: "revision")
+    fail calls.invalid(access.unpublished_revision, field: "revision")
   }
 }
 

@@ -151,7 +151,7 @@ export mutation restore(staff: Staff, edit db: State, seen: Seen<DraftPage>, rev
     only_drafts(old db, db, seen.value.number, if is_alike { in_latest } else { in_older })
   }
 
-  if not db.revisions.has(revision) { fail calls.invalid("That revision hasn't been published.") }
+  if not db.revisions.has(revision) { fail calls.invalid(access.unpublished_revision) }
   number = seen.value.number
   shown = page(staff, db, number)
   seen.check_unchanged(shown)

@@ -92,7 +92,7 @@ export mutation save(
   }
 
   if not saved.revision <= shown_latest <= db.latest() {
-    fail calls.invalid("That revision hasn't been published.")
+    fail calls.invalid(access.unpublished_revision)
   }
 
   found = findings_in(db, inspection.entries, saved.revision, shown_latest)

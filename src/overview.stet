@@ -1,11 +1,11 @@
 // How far behind each binder is, and how its record came to be.
 import server/backend { Now, User }
 import ../share/findings { Findings }
+import ../share/swap_step { Step }
 import ./access
 import ./binders { Details, Record }
 import ./roles
 import ./state { Binder, is_kept_by, State }
-import ./swap_list { Step }
 
 const inspection_interval = 24h * 180
 

@@ -1,12 +1,13 @@
 // Turning the draft into a revision.
 import calls { Seen }
 import server/backend { Staff, Tx }
+import ../share/swap_step { Step }
 import ../share/visible
 import ./access
 import ./keeper_mail
 import ./roles
 import ./state { page_at, Revision, State }
-import ./swap_list { Step }
+import ./swap_list
 
 pub type Note = state.Note
 

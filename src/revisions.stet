@@ -1,8 +1,8 @@
 // The revisions that have been published, which everyone in the brigade may read.
 import server/backend { User }
+import ../share/swap_step { Step }
 import ./access
 import ./state { State }
-import ./swap_list { Step }
 import ./numbering
 
 // `page_numbers` has the pages that it changed, added or removed.

@@ -11,9 +11,10 @@ import server/saved_state
 import server/store
 import ../share/findings { Findings }
 import ../share/sheet { Content }
+import ../share/swap_step { Step }
 import ./roles { Role }
 import ./rule_checks
-import ./swap_list { Pages, Step }
+import ./swap_list { Pages }
 
 // A form shows the message that follows each `where`.
 pub type UserName = Text

@@ -1,25 +1,11 @@
 // The list that turns one set of pages into another. It compares just those two sets, so whatever
 // happened to a page in between makes no difference.
 import ../share/sheet { Content }
+import ../share/swap_step { Step }
 import ./numbering
 
 // A binder's pages, a revision's or the draft's, by number.
 pub type Pages = Map<Text, Content>
-
-// What to do at one page number. A page that's replaced has both parts. With `takes_out_all`, every
-// sheet that has the number comes out, whatever it says, and there may be none.
-pub data Step {
-  key number: Text,
-  take_out: Content?,
-  put_in: Content?,
-  takes_out_all: Bool = false,
-}
-
-pub fn Step.takes_any_out(self) -> Bool {
-  claim result == (@take_out is not none or @takes_out_all)
-
-  @takes_out_all or @take_out is not none
-}
 
 // Returns the steps in the order that their pages are filed. `uncertain` has the numbers at which
 // there may be paper that can't stay.

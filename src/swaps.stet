@@ -4,10 +4,10 @@
 // phone on Friday, and it has to be the same list, whatever has been published in between.
 import calls { Seen }
 import server/backend { Tx, User }
+import ../share/swap_step { Step }
 import ./access
 import ./numbering
 import ./state { Binder, FindingsVersion, is_kept_by, only_saves, OpenList, State }
-import ./swap_list { Step }
 
 // Revisions never change, nor does a version of the findings, so this says exactly what's on a
 // list.

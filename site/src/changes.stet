@@ -1,7 +1,7 @@
 // What a revision does to each page that it changes.
 import messages
+import ../../share/swap_step { Step }
 import ../../src/draft { Status }
-import ../../src/swap_list { Step }
 import ./draft_layout { StatusBadge }
 import ./page_views { Difference, PageNumber, Sheet }
 
@@ -33,8 +33,6 @@ pub view Changes(steps: List<Step>) {
 }
 
 pub fn title_of(step: Step) -> Text { step.put_in?.title else step.take_out?.title else "" }
-
-pub fn takes_any_out(step: Step) -> Bool { step.takes_out_all or step.take_out is not none }
 
 fn status_of(step: Step) -> Status {
   if step.take_out is none { :added } else if step.put_in is none { :removed } else { :changed }

@@ -2,7 +2,7 @@
 import icons { Icon }
 import messages
 import ../../share/sheet { Content }
-import ../../src/swap_list { Step }
+import ../../share/swap_step { Step }
 import ../../src/swaps { Instruction, ListId }
 import ./changes
 import ./page_views { PageNumber, Sheet }
@@ -68,7 +68,7 @@ pub view InstructionRow(instruction: Instruction, list_id: ListId, may_tick: Boo
 }
 
 view Verb(step: Step) {
-  if not changes.takes_any_out(step) {
+  if not step.takes_any_out() {
     <span class="badge success">{say(:put_in)}</span>
   } else if step.put_in is none {
     <span class="badge danger">{say(:take_out)}</span>

@@ -5,7 +5,6 @@ import messages
 import widgets/dialog
 import widgets/toasts
 import ../../src/swaps { SwapList }
-import ./changes
 import ./instructions { InstructionRow }
 import ./page_views { PageNumber, Sheet }
 
@@ -89,7 +88,7 @@ view Heading(list: SwapList) {
 }
 
 view AtAGlance(list: SwapList) {
-  live going_out = list.instructions.filter(it => changes.takes_any_out(it.step))
+  live going_out = list.instructions.filter(it => it.step.takes_any_out())
   live going_in = list.instructions.filter(it => it.step.put_in is not none)
 
   <div class="glance">
